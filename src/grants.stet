@@ -1,0 +1,122 @@
+// Shares the village's repair grant, by urgency and within the cap for each household.
+import ./units { Amount, Money }
+
+pub type Urgency = urgent | soon | routine
+
+// Money for repairs, by how urgent they are.
+pub data Repairs { urgent: Amount = 0, soon: Amount = 0, routine: Amount = 0 }
+
+pub fn Repairs.total(self) -> Amount { @urgent + @soon + @routine }
+
+pub fn Repairs.plus(self, other: Repairs) -> Repairs {
+  Repairs {
+    urgent: @urgent + other.urgent,
+    soon: @soon + other.soon,
+    routine: @routine + other.routine,
+  }
+}
+
+pub spec fn worth(repairs: Repairs) -> Money { repairs.urgent + repairs.soon + repairs.routine }
+
+pub spec fn total_of(all: [Repairs]) -> Money { all.sum(repairs => worth(repairs)) }
+
+pub spec fn is_within(paid: Repairs, need: Repairs) -> Bool {
+  paid.urgent <= need.urgent and paid.soon <= need.soon and paid.routine <= need.routine
+}
+
+// Takes what each member of each household has to pay for repairs, and returns each one's grant.
+pub fn share_grant(grant: Amount, cap: Amount, households: [List<Repairs>]) -> List<List<Repairs>> {
+  claim result.size == households.size
+  claim every h, paid in result { paid.size == households[h].size and total_of(paid) <= cap }
+  claim every h, paid in result {
+    every m, one in paid { is_within(one, households[h][m]) }
+  }
+
+  // All of the grant is given out, unless every household has its repairs paid or is at the cap.
+  claim result.sum(paid => total_of(paid))
+    == min(grant, households.sum(members => min(cap, total_of(members))))
+
+  // The cap can be applied first, since a household only gets money for a less urgent repair once
+  // it has had all that it can for its more urgent ones.
+  requests = households.map(members => request_of(members, cap))
+  prove total_of(requests) == households.sum(members => min(cap, total_of(members)))
+  awards = pay_by_urgency(grant, requests)
+  var grants = List<List<Repairs>>()
+  for h, members in households {
+    invariant grants.size == h and grants.sum(paid => total_of(paid)) == total_of(awards[..h])
+    invariant every done, paid in grants {
+      paid.size == households[done].size and total_of(paid) <= cap
+    }
+
+    invariant every done, paid in grants {
+      every m, one in paid { is_within(one, households[done][m]) }
+    }
+
+    grants.push(pay_by_urgency(awards[h].total(), members))
+  }
+
+  grants
+}
+
+// What a household asks for: its members' most urgent repairs, up to the cap.
+fn request_of(members: [Repairs], cap: Amount) -> Repairs {
+  claim worth(result) == min(cap, total_of(members))
+
+  urgent = min(cap, members.sum(need => need.urgent))
+  soon = min(cap - urgent, members.sum(need => need.soon))
+  routine = min(cap - urgent - soon, members.sum(need => need.routine))
+  Repairs { urgent, soon, routine }
+}
+
+// Pays the needs from the pot, the most urgent first, until it runs out.
+fn pay_by_urgency(pot: Amount, needs: [Repairs]) -> List<Repairs> {
+  claim result.size == needs.size
+  claim every i, paid in result { is_within(paid, needs[i]) }
+  claim total_of(result) == min(pot, total_of(needs))
+
+  // Nothing is paid while a more urgent need is short.
+  claim if any paid in result { paid.soon > 0 or paid.routine > 0 } {
+    every i, paid in result { paid.urgent == needs[i].urgent }
+  }
+
+  claim if any paid in result { paid.routine > 0 } {
+    every i, paid in result { paid.soon == needs[i].soon }
+  }
+
+  urgent = ration(pot, needs.map(need => need.urgent))
+  soon = ration(pot - urgent.sum(), needs.map(need => need.soon))
+  routine = ration(pot - urgent.sum() - soon.sum(), needs.map(need => need.routine))
+  prove total_of(needs)
+    == needs.sum(need => need.urgent)
+      + needs.sum(need => need.soon)
+      + needs.sum(need => need.routine)
+  prove if urgent.sum() == pot { soon.sum() == 0 and routine.sum() == 0 }
+  prove every paid in soon { paid <= soon.sum() }
+  prove every paid in routine { paid <= routine.sum() }
+
+  var payments = List<Repairs>()
+  for i in 0..needs.size {
+    invariant payments.size == i
+    invariant total_of(payments) == urgent[..i].sum() + soon[..i].sum() + routine[..i].sum()
+    invariant every j, paid in payments {
+      paid.urgent == urgent[j] and paid.soon == soon[j] and paid.routine == routine[j]
+    }
+
+    payments.push(Repairs { urgent: urgent[i], soon: soon[i], routine: routine[i] })
+  }
+
+  payments
+}
+
+// Pays every need in full if the pot is enough, and otherwise the same fraction of each.
+fn ration(pot: Amount, needs: [Amount]) -> List<Money> {
+  claim result.size == needs.size
+  claim every i, paid in result { 0 <= paid <= needs[i] }
+  claim result.sum() == min(pot, needs.sum())
+  claim if needs.sum() <= pot {
+    every i, paid in result { paid == needs[i] }
+  }
+
+  if needs.sum() <= pot { return needs.map(need => need) }
+  pot.split_by_weights(needs.map(need => need.units)) else panic("the needs exceed the pot")
+}
