@@ -1,10 +1,21 @@
 // A boundary as a row of sections, and its division into a stretch for each neighbor.
-import ./units { GroundPercent, Percent }
+import ./grants { Urgency }
+import ./units { Amount, GroundPercent, Percent }
 
 pub type Centimeters = Int where it >= 1
 
+// The two neighbors of a boundary, as seen by someone who walks along it.
+pub type Side = left | right
+
+// A kind of fence, with its price for a meter on ordinary ground. A dearer standard is a better
+// one.
+pub data Standard { name: Text, price: Amount }
+
+// A fence that's already there. `paid_by` is the neighbor who paid for it alone, if one did.
+pub data OldFence { standard: Standard, damage: Percent, urgency: Urgency, paid_by: Side? = none }
+
 // A length of boundary that's alike all the way along.
-pub data Section { length: Centimeters, ground: GroundPercent }
+pub data Section { length: Centimeters, ground: GroundPercent, fence: OldFence? = none }
 
 // The effort of keeping a section up. A centimeter on ordinary ground counts for 100.
 pub fn Section.upkeep(self) -> Int { @length * @ground }
