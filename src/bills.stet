@@ -1,0 +1,183 @@
+// Works out what each of two neighbors owes for one boundary.
+import ./grants { Repairs, worth }
+import ./prices { cost_of }
+import ./sections { Division, Section, Side, Standard }
+import ./units { Amount, Money, Percent }
+
+// What holds between two neighbors. One who wants nothing better wants the required standard.
+pub data Terms {
+  required: Standard,
+  left_wants: Standard,
+  right_wants: Standard,
+  left_percent: Percent,  // the left neighbor's share of the upkeep and of the required cost
+} where required.price <= left_wants.price and required.price <= right_wants.price
+
+// The standard that the fence is brought to.
+pub fn Terms.built(self) -> Standard {
+  if @left_wants.price >= @right_wants.price { @left_wants } else { @right_wants }
+}
+
+// One neighbor's part in a boundary, or an owner's parts in several added up.
+pub data Part {
+  work: Amount = 0,  // the cost of their own stretch, which they pay in the first place
+  share: Amount = 0,  // their share of the cost at the required standard
+  upgrade: Amount = 0,  // what they pay for wanting more than that
+  credit: Money = 0,  // what they're owed for earlier work, less what they owe for it
+  repairs: Repairs = Repairs {},  // the part of their share that a grant may pay for
+}
+
+// What they have to pay their neighbors to even things out. If it's negative, they're paid.
+pub fn Part.balancing(self) -> Money { @share + @upgrade - @credit - @work }
+
+pub data Bill { left: Part, right: Part }
+
+pub spec fn stretch_cost(stretch: [Section], standard: Standard) -> Money {
+  stretch.sum(section => cost_of(section, standard))
+}
+
+pub spec fn boundary_cost(division: Division, standard: Standard) -> Money {
+  stretch_cost(division.first, standard) + stretch_cost(division.second, standard)
+}
+
+// The left neighbor has the first stretch.
+pub fn bill(division: Division, terms: Terms) -> Bill {
+  spec required_cost = boundary_cost(division, terms.required)
+  spec built_cost = boundary_cost(division, terms.built())
+
+  claim result.left.work == stretch_cost(division.first, terms.built())
+  claim result.right.work == stretch_cost(division.second, terms.built())
+
+  // The shares cover the required standard, to the nearest cent, whatever anybody wants.
+  claim result.left.share + result.right.share == required_cost
+  claim (100 * result.left.share.units - terms.left_percent * required_cost.units).abs() <= 50
+
+  // The whole difference is paid, and nobody pays for more than they wanted.
+  claim result.left.upgrade + result.right.upgrade == built_cost - required_cost
+  claim result.left.upgrade <= boundary_cost(division, terms.left_wants) - required_cost
+  claim result.right.upgrade <= boundary_cost(division, terms.right_wants) - required_cost
+  claim if terms.left_wants == terms.required { result.left.upgrade == 0 }
+  claim if terms.right_wants == terms.required { result.right.upgrade == 0 }
+
+  // What one neighbor pays, the other gets.
+  claim result.left.credit + result.right.credit == 0
+  claim result.left.balancing() + result.right.balancing() == 0
+
+  // So no grant can reach an upgrade.
+  claim worth(result.left.repairs) <= result.left.share
+  claim worth(result.right.repairs) <= result.right.share
+
+  whole = division.first + division.second
+  proof costs_rise(whole, terms.required, terms.left_wants)
+  proof costs_rise(whole, terms.required, terms.right_wants)
+  proof costs_rise(whole, terms.left_wants, terms.right_wants)
+  proof costs_rise(whole, terms.right_wants, terms.left_wants)
+
+  required = total_cost(whole, terms.required)
+  (left_share, right_share) = split(required, terms.left_percent)
+  (left_upgrade, right_upgrade) = split_upgrade(
+    total_cost(whole, terms.left_wants) - required,
+    total_cost(whole, terms.right_wants) - required,
+  )
+  (left_repairs, right_repairs) =
+    split_repairs(total_repairs(whole, terms.required), terms.left_percent)
+  proof shares_rise(worth(left_repairs) + worth(right_repairs), required, terms.left_percent)
+
+  (_, owed_to_left) = split(saving_by(:left, whole, terms.required), terms.left_percent)
+  (owed_to_right, _) = split(saving_by(:right, whole, terms.required), terms.left_percent)
+
+  Bill {
+    left: Part {
+      work: total_cost(division.first, terms.built()),
+      share: left_share,
+      upgrade: left_upgrade,
+      credit: owed_to_left - owed_to_right,
+      repairs: left_repairs,
+    },
+    right: Part {
+      work: total_cost(division.second, terms.built()),
+      share: right_share,
+      upgrade: right_upgrade,
+      credit: owed_to_right - owed_to_left,
+      repairs: right_repairs,
+    },
+  }
+}
+
+fn total_cost(stretch: [Section], standard: Standard) -> Amount {
+  claim result == stretch_cost(stretch, standard)
+
+  stretch.sum(section => prices.cost(section, standard))
+}
+
+fn total_repairs(stretch: [Section], required: Standard) -> Repairs {
+  claim worth(result) <= stretch_cost(stretch, required)
+
+  var total = Repairs {}
+  for at, section in stretch {
+    invariant worth(total) <= stretch_cost(stretch[..at], required)
+
+    total = total.plus(prices.repairs(section, required))
+  }
+
+  total
+}
+
+// How much of the required work is saved by the fences that one neighbor paid for alone.
+fn saving_by(side: Side, stretch: [Section], required: Standard) -> Amount {
+  stretch
+    .filter(section => section.fence is some(fence) and fence.paid_by == side)
+    .sum(section => prices.saving(section, required))
+}
+
+// Takes the extra cost of what each neighbor wants. They pay half each for as much as they both
+// want, and the one who wants more pays the rest.
+fn split_upgrade(left_extra: Amount, right_extra: Amount) -> (Amount, Amount) {
+  common = min(left_extra, right_extra)
+  (left_half, right_half) = split(common, 50)
+  (left_extra - common + left_half, right_extra - common + right_half)
+}
+
+// Running totals are split, since rounding each urgency apart could add up to more than a share.
+fn split_repairs(repairs: Repairs, left_percent: Percent) -> (Repairs, Repairs) {
+  claim worth(result.0) == left_share_of(worth(repairs), left_percent)
+  claim worth(result.0) + worth(result.1) == worth(repairs)
+
+  urgent = split(repairs.urgent, left_percent)
+  pressing = split(repairs.urgent + repairs.soon, left_percent)
+  all = split(repairs.total(), left_percent)
+  (
+    Repairs { urgent: urgent.0, soon: pressing.0 - urgent.0, routine: all.0 - pressing.0 },
+    Repairs { urgent: urgent.1, soon: pressing.1 - urgent.1, routine: all.1 - pressing.1 },
+  )
+}
+
+// Returns the left and right shares of an amount. Half a cent falls to the left neighbor.
+fn split(amount: Amount, left_percent: Percent) -> (Amount, Amount) {
+  claim result.0 == left_share_of(amount, left_percent) and result.0 + result.1 == amount
+
+  left = Money.units(Int((i128(amount.units) * left_percent + 50) / 100))
+  (left, amount - left)
+}
+
+spec fn left_share_of(amount: Money, left_percent: Int) -> Money {
+  Money.units((amount.units * left_percent + 50) / 100)
+}
+
+proof fn shares_rise(less: Money, more: Money, left_percent: Percent) {
+  require 0 <= less <= more
+
+  claim left_share_of(less, left_percent) <= left_share_of(more, left_percent)
+  claim less - left_share_of(less, left_percent) <= more - left_share_of(more, left_percent)
+}
+
+proof fn costs_rise(stretch: [Section], lesser: Standard, better: Standard) {
+  claim if lesser.price <= better.price {
+    stretch_cost(stretch, lesser) <= stretch_cost(stretch, better)
+  }
+
+  if lesser.price <= better.price {
+    prove every section in stretch { cost_of(section, lesser) <= cost_of(section, better) } by {
+      prices.better_costs_more(section, lesser, better)
+    }
+  }
+}
