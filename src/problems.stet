@@ -1,0 +1,23 @@
+// The reasons why a village can't be settled. Each is a mistake in what the clerk wrote down.
+import ./geometry { Point }
+
+// A plot, by its place in the list, counting from 1.
+pub data PlotName { number: Int, owner: Text }
+
+pub type Problem =
+  | plot_has_no_area(PlotName)
+  | plot_crosses_itself(PlotName, Point)
+  | plots_overlap(PlotName, PlotName, Point)
+
+fn PlotName.label(self) -> Text { "plot {@number} ({@owner})" }
+
+pub Problem is Shown {
+  fn text(self) -> Text {
+    match self {
+      :plot_has_no_area(plot) => "{plot.label()} has no area"
+      :plot_crosses_itself(plot, place) => "{plot.label()} crosses itself near {place.label()}"
+      :plots_overlap(one, other, place) =>
+        "{one.label()} and {other.label()} overlap near {place.label()}"
+    }
+  }
+}

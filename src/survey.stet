@@ -1,0 +1,104 @@
+// Fits the plots' outlines together, and refuses a map on which some land has two owners.
+import ./box_tree { Bounds, BoxTree }
+import ./corners { Corners }
+import ./geometry { Point, Segment, Tolerance }
+import ./problems { PlotName, Problem }
+import ./regions { Region }
+
+// The outline may go either way around.
+pub data Plot { owner: Text, outline: List<Point> }
+
+pub type Survey {
+  pub readonly corners: Corners,
+
+  // Every edge of a plot, with the owner of the land on its left. Where two plots meet, each has
+  // the reverse of the other's edge.
+  pub readonly edges: Map<Segment, Text>,
+}
+
+// A plot whose edges have been fitted to the others', and go counterclockwise.
+type Land { name: PlotName, region: Region }
+
+pub fn Survey.new(plots: [Plot], tolerance: Tolerance) -> Survey {
+  // They're sorted so that the order of the plots makes no difference.
+  merged = corners.merge_close_points(plots.flat_map(plot => plot.outline).sorted(), tolerance)
+  fitted = Corners(merged, tolerance)
+
+  var lands = List<Land>()
+  for i, plot in plots {
+    name = PlotName { number: i + 1, owner: plot.owner }
+    around = fitted.route(plot.outline + plot.outline.first_items(1), merged)
+    region =
+      Region.of(counterclockwise(without_retraced(around))) else fail Problem.plot_has_no_area(name)
+    lands.push(Land { name, region })
+  }
+
+  land_on_left = lands_by_edge(lands)
+  check_no_crossings(lands, land_on_left)
+  check_no_covering(lands, land_on_left)
+  edges = Map.of_pairs(land_on_left.map((edge, land) => (edge, lands[land].name.owner)))
+  Survey { corners: fitted, edges }
+}
+
+// An outline that goes out and back along one line has no edge there. That happens at the tip of a
+// sharp corner, and where an outline goes in to draw a hole.
+fn without_retraced(edges: [Segment]) -> List<Segment> {
+  var unmatched = Map<Segment, Int>()
+  for edge in edges {
+    if unmatched.get(edge.reversed()) is some(count) and count > 0 {
+      unmatched[edge.reversed()] = count - 1
+    } else {
+      unmatched.increment(edge)
+    }
+  }
+
+  unmatched.map((edge, count) => List.filled(count, edge)).flat_map(copies => copies)
+}
+
+fn counterclockwise(take edges: List<Segment>) -> List<Segment> {
+  twice_area = edges.sum(edge => edge.leftward(Point { x: 0, y: 0 }))
+  if twice_area < 0 { edges.map(edge => edge.reversed()) } else { edges }
+}
+
+fn lands_by_edge(lands: [Land]) -> Map<Segment, Size> {
+  var land_on_left = Map<Segment, Size>()
+  for i, land in lands {
+    for edge in land.region.sides {
+      if land_on_left.get(edge) is some(other) { fail clash(lands[other], land, edge.from) }
+      land_on_left[edge] = i
+    }
+  }
+
+  land_on_left
+}
+
+fn check_no_crossings(lands: [Land], land_on_left: Map<Segment, Size>) {
+  edges = land_on_left.entry_list()
+  tree = BoxTree(edges.map(edge => Bounds.of_segment(edge.key)))
+  for edge in edges {
+    for i in tree.touching(Bounds.of_segment(edge.key)) {
+      position = edge.key.crossing(edges[i].key) else continue
+      fail clash(lands[edge.value], lands[edges[i].value], edge.key.point_at(position))
+    }
+  }
+}
+
+// Plots can overlap with no crossing, as when one is inside another. So this looks at the ground
+// beside the middle of each edge, which has to be in the plot on that side, once, and in no other.
+fn check_no_covering(lands: [Land], land_on_left: Map<Segment, Size>) {
+  tree = BoxTree(lands.map(land => land.region.bounds))
+  for edge, own in land_on_left {
+    expected = if regions.is_wound_on_left(edge) { own } else { land_on_left.get(edge.reversed()) }
+    for other in tree.touching(Bounds.of_segment(edge)) {
+      winding = lands[other].region.winding_between(edge.from, edge.to)
+      if winding == (if expected == other { 1 } else { 0 }) { continue }
+      is_own_fault = winding != 1
+      fail clash(lands[if is_own_fault { other } else { own }], lands[other], edge.from)
+    }
+  }
+}
+
+fn clash(one: Land, other: Land, place: Point) -> Problem {
+  if one.name == other.name { return :plot_crosses_itself(one.name, place) }
+  :plots_overlap(one.name, other.name, place)
+}
