@@ -1,0 +1,48 @@
+import ./drawing { line, path, plot, rectangle }
+import ./survey { Plot }
+
+fn boundaries_of(plots: [Plot]) -> List<Boundary> { find_boundaries(Survey(plots, 0.05)) }
+
+fn lengths(plots: [Plot]) -> List<Text> {
+  boundaries_of(plots).map(boundary => "{boundary.left}-{boundary.right} {boundary.length()}")
+}
+
+const ann = plot("Ann", rectangle(0, 0, 10, 10))
+
+test "each pair of neighbors has its own boundary" {
+  plots = [plot("Cy", rectangle(10, 4, 20, 12)), plot("Bob", rectangle(10, 0, 20, 4)), ann]
+  expect lengths(plots) == ["Ann-Bob 400", "Ann-Cy 600", "Bob-Cy 1000"]
+}
+
+test "a boundary carries on around a corner, and past the plots of one owner" {
+  plots = [ann, plot("Bob", rectangle(10, 0, 20, 10)), plot("Bob", rectangle(0, 10, 20, 20))]
+  expect boundaries_of(plots)
+    == [Boundary { left: "Ann", right: "Bob", edges: [line(10, 0, 10, 10), line(10, 10, 0, 10)] }]
+}
+
+test "owners who meet in two places have two boundaries" {
+  plots = [ann, plot("Bob", rectangle(10, 0, 20, 3)), plot("Bob", rectangle(10, 6, 20, 10))]
+  expect lengths(plots) == ["Ann-Bob 300", "Ann-Bob 400"]
+}
+
+test "a plot that's surrounded has one boundary all the way around" {
+  farm = plot("Ann", path([(0, 0), (4, 4), (4, 6), (6, 6), (6, 4), (4, 4)]) + ann.outline)
+  expect lengths([farm, plot("Bob", rectangle(4, 4, 6, 6))]) == ["Ann-Bob 800"]
+}
+
+test "where two boundaries meet at a point, each edge is in one of them" {
+  plots = [
+    ann,
+    plot("Ann", rectangle(10, 10, 20, 20)),
+    plot("Bob", rectangle(10, 0, 20, 10)),
+    plot("Bob", rectangle(0, 10, 10, 20)),
+  ]
+  expect lengths(plots) == ["Ann-Bob 2000", "Ann-Bob 2000"]
+}
+
+test "a path has its two ends and the corners between them" {
+  boundary = Boundary { left: "Ann", right: "Bob", edges: [line(0, 0, 10, 0), line(10, 0, 10, 10)] }
+  expect boundary.path(250, 1400) == path([(2.5, 0), (10, 0), (10, 4)])
+  expect boundary.path(0, 1000) == path([(0, 0), (10, 0)])
+  expect boundary.path(1000, 2000) == path([(10, 0), (10, 10)])
+}
