@@ -8,6 +8,7 @@ pub type Problem =
   | plot_has_no_area(PlotName)
   | plot_crosses_itself(PlotName, Point)
   | plots_overlap(PlotName, PlotName, Point)
+  | terrain_has_no_area(number: Int)
 
 fn PlotName.label(self) -> Text { "plot {@number} ({@owner})" }
 
@@ -18,6 +19,7 @@ pub Problem is Shown {
       :plot_crosses_itself(plot, place) => "{plot.label()} crosses itself near {place.label()}"
       :plots_overlap(one, other, place) =>
         "{one.label()} and {other.label()} overlap near {place.label()}"
+      :terrain_has_no_area(number) => "terrain {number} has no area"
     }
   }
 }
