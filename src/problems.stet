@@ -1,5 +1,5 @@
 // The reasons why a village can't be settled. Each is a mistake in what the clerk wrote down.
-import ./geometry { Point }
+import ./geometry { Point, Segment }
 
 // A plot, by its place in the list, counting from 1.
 pub data PlotName { number: Int, owner: Text }
@@ -9,6 +9,9 @@ pub type Problem =
   | plot_crosses_itself(PlotName, Point)
   | plots_overlap(PlotName, PlotName, Point)
   | terrain_has_no_area(number: Int)
+  | fence_has_no_length(number: Int)
+  | fence_leaves_edges(number: Int, Segment)
+  | fences_overlap(one: Int, other: Int, Point)
 
 fn PlotName.label(self) -> Text { "plot {@number} ({@owner})" }
 
@@ -20,6 +23,10 @@ pub Problem is Shown {
       :plots_overlap(one, other, place) =>
         "{one.label()} and {other.label()} overlap near {place.label()}"
       :terrain_has_no_area(number) => "terrain {number} has no area"
+      :fence_has_no_length(number) => "fence {number} has no length"
+      :fence_leaves_edges(number, piece) =>
+        "fence {number} follows no plot's edge from {piece.from.label()} to {piece.to.label()}"
+      :fences_overlap(one, other, place) => "fences {one} and {other} overlap near {place.label()}"
     }
   }
 }

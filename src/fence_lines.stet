@@ -1,0 +1,69 @@
+// Finds which parts of which edges the existing fences stand on.
+import ./box_tree { Bounds, BoxTree }
+import ./corners
+import ./geometry { Point, Segment, Tolerance }
+import ./problems { Problem }
+import ./survey { Survey }
+
+// A part of an edge, in centimeters from the edge's start, and the index of the fence that's on it.
+pub data Run { from: Int, to: Int, fence: Size }
+
+// Returns the runs on each edge that has any, in order. A fence that's on no edge is refused, since
+// it was probably drawn wrong, and its owners would be charged for building it again.
+pub fn place_fences(survey: Survey, lines: [List<Point>]) -> Map<Segment, List<Run>> {
+  tolerance = survey.corners.tolerance
+
+  // The plots' corners come first, so that a fence moves to them and they stay where they are.
+  points = survey.corners.points + lines.flat_map(line => line).sorted()
+  merged = corners.merge_close_points(points, tolerance)
+  edges = survey.edges.keys().sorted()
+  tree = BoxTree(edges.map(edge => Bounds.of_segment(edge)))
+
+  var placed = Map<Segment, List<Run>>()
+  for fence, line in lines {
+    pieces = survey.corners.route(line, merged)
+    if pieces.is_empty() { fail Problem.fence_has_no_length(fence + 1) }
+    for piece in pieces {
+      nearby = tree.touching(Bounds.of_point(piece.from).grown(tolerance)).map(i => edges[i])
+      edge =
+        edge_under(piece, nearby, tolerance) else fail Problem.fence_leaves_edges(fence + 1, piece)
+      (from, to) = extent(piece, edge)
+      if from == to { continue }  // It steps across the edge.
+
+      placed.get_or_insert(edge, []).push(Run { from, to, fence })
+      placed.get_or_insert(edge.reversed(), [])
+        .push(Run { from: edge.length() - to, to: edge.length() - from, fence })
+    }
+  }
+
+  for edge, edit runs in placed {
+    runs.sort_by(run => run.from)
+    check_apart(runs, edge)
+  }
+
+  placed
+}
+
+// A short piece at a corner is near two edges, so this picks the one that it covers more of.
+fn edge_under(piece: Segment, edges: [Segment], tolerance: Tolerance) -> Segment? {
+  edges
+    .filter(edge => edge.is_near(piece.from, tolerance) and edge.is_near(piece.to, tolerance))
+    .max_by(edge => {
+      (from, to) = extent(piece, edge)
+      to - from
+    })
+}
+
+fn extent(piece: Segment, edge: Segment) -> (Int, Int) {
+  (a, b) = (edge.position_of(piece.from), edge.position_of(piece.to))
+  (min(a, b), max(a, b))
+}
+
+fn check_apart(runs: [Run], edge: Segment) {
+  for i in 1..runs.size {
+    (before, after) = (runs[i - 1], runs[i])
+    if after.from < before.to {
+      fail Problem.fences_overlap(before.fence + 1, after.fence + 1, edge.point_at(after.from))
+    }
+  }
+}

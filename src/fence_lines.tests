@@ -1,0 +1,51 @@
+import ./drawing { line, path, plot, point, rectangle }
+
+// Ann's east edge is shared with Bob up to y = 4, and with Cy from there on.
+fn placed(lines: [List<Point>]) -> Map<Segment, List<Run>> {
+  plots = [
+    plot("Ann", rectangle(0, 0, 10, 10)),
+    plot("Bob", rectangle(10, 0, 20, 4)),
+    plot("Cy", rectangle(10, 4, 20, 10)),
+  ]
+  place_fences(Survey(plots, 0.05), lines)
+}
+
+test "a fence is cut where it passes from one neighbor to the next" {
+  runs = placed([path([(10, 7), (10, 1)])])
+  expect runs.size == 4
+  expect runs.get(line(10, 0, 10, 4)) == [Run { from: 100, to: 400, fence: 0 }]
+  expect runs.get(line(10, 4, 10, 0)) == [Run { from: 0, to: 300, fence: 0 }]
+  expect runs.get(line(10, 4, 10, 10)) == [Run { from: 0, to: 300, fence: 0 }]
+}
+
+test "fences that were measured a little off still meet each other and the corners" {
+  runs = placed([path([(10.02, 2.02), (10.03, 3.97)]), path([(10, -0.04), (9.99, 2.04)])])
+  expect runs.get(line(10, 0, 10, 4))
+    == [Run { from: 0, to: 204, fence: 1 }, Run { from: 204, to: 400, fence: 0 }]
+}
+
+test "a fence may go all the way around a plot" {
+  around = rectangle(10, 0, 20, 4) + [point(10, 0)]
+  expect placed([around]).size == 8
+}
+
+test "a fence that strays from the edges is refused" {
+  expect placed([path([(10, 0), (10, 2), (10.06, 3)])]) fails :fence_leaves_edges(
+    1,
+    line(10, 2, 10.06, 3),
+  )
+  expect placed([path([(0, 0), (10, 10)])]) fails :fence_leaves_edges(1, line(0, 0, 10, 10))
+}
+
+test "a length can't have two fences on record" {
+  expect placed([path([(10, 0), (10, 3)]), path([(10, 4), (10, 2)])]) fails :fences_overlap(
+    1,
+    2,
+    point(10, 2),
+  )
+}
+
+test "a fence needs two ends" {
+  points = each(path([]), path([(10, 1)]), path([(10, 1), (10, 1.02)]))
+  expect placed([points]) fails :fence_has_no_length(1)
+}
