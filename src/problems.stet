@@ -12,6 +12,12 @@ pub type Problem =
   | fence_has_no_length(number: Int)
   | fence_leaves_edges(number: Int, Segment)
   | fences_overlap(one: Int, other: Int, Point)
+  | repeated_standard(Text)
+  | unknown_standard(Text)
+  | repeated_owner(Text)
+  | unknown_owner(Text)
+  | repeated_agreement(Text, Text)
+  | not_neighbors(Text, Text)
 
 fn PlotName.label(self) -> Text { "plot {@number} ({@owner})" }
 
@@ -27,6 +33,13 @@ pub Problem is Shown {
       :fence_leaves_edges(number, piece) =>
         "fence {number} follows no plot's edge from {piece.from.label()} to {piece.to.label()}"
       :fences_overlap(one, other, place) => "fences {one} and {other} overlap near {place.label()}"
+      :repeated_standard(name) => "the standard \"{name}\" is listed twice"
+      :unknown_standard(name) => "\"{name}\" isn't one of the standards"
+      :repeated_owner(name) => "the owner \"{name}\" is listed twice"
+      :unknown_owner(name) => "\"{name}\" isn't one of the owners"
+      :repeated_agreement(one, other) => "{one} and {other} have two agreements"
+      :not_neighbors(one, other) =>
+        "a wish or an agreement names {one} and {other}, who have no common boundary"
     }
   }
 }
