@@ -18,6 +18,7 @@ pub type Problem =
   | unknown_owner(Text)
   | repeated_agreement(Text, Text)
   | not_neighbors(Text, Text)
+  | fence_paid_by_stranger(number: Int, left: Text, right: Text)
 
 fn PlotName.label(self) -> Text { "plot {@number} ({@owner})" }
 
@@ -40,6 +41,8 @@ pub Problem is Shown {
       :repeated_agreement(one, other) => "{one} and {other} have two agreements"
       :not_neighbors(one, other) =>
         "a wish or an agreement names {one} and {other}, who have no common boundary"
+      :fence_paid_by_stranger(number, left, right) =>
+        "fence {number} runs between {left} and {right}, but someone else paid for it"
     }
   }
 }

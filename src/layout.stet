@@ -1,0 +1,98 @@
+// Breaks a boundary into sections, wherever the ground or the existing fence changes.
+import ./boundaries { Boundary }
+import ./fence_lines { Run }
+import ./geometry { Segment }
+import ./problems { Problem }
+import ./register { Register }
+import ./sections { OldFence, Section, Side, length_of }
+import ./survey { Survey }
+import ./terrain { Terrain }
+import ./village { Fence, Village }
+
+// What's on the ground along every edge.
+pub type Layout {
+  terrain: Terrain,
+  fences: List<Fence>,
+  runs: Map<Segment, List<Run>>,
+  credits_earlier_work: Bool,
+}
+
+pub fn Layout.new(village: Village, survey: Survey) -> Layout {
+  Layout {
+    terrain: Terrain(village.terrain, village.rules.tolerance),
+    fences: village.fences,
+    runs: fence_lines.place_fences(survey, village.fences.map(fence => fence.line)),
+    credits_earlier_work: village.rules.credit_earlier_work,
+  }
+}
+
+pub fn Layout.sections(self, boundary: Boundary, register: Register) -> List<Section> {
+  claim if succeeds {
+    length_of(result) == boundary.edges.sum(edge => edge.length())
+  }
+
+  var row = List<Section>()
+  for at, edge in boundary.edges {
+    invariant length_of(row) == boundary.edges[..at].sum(done => done.length())
+
+    @append_edge(edit row, edge, boundary, register)
+  }
+
+  row
+}
+
+fn Layout.append_edge(
+  self,
+  edit row: List<Section>,
+  edge: Segment,
+  boundary: Boundary,
+  register: Register,
+) {
+  claim if succeeds { length_of(row) == length_of(old row) + edge.length() }
+
+  patches = @terrain.patches_along(edge)
+  runs = @runs.get(edge) else []
+  changes =
+    patches.flat_map(patch => [patch.from, patch.to]) + runs.flat_map(run => [run.from, run.to])
+  length = edge.length()
+  var from = 0
+  while from < length {
+    invariant from <= length and length_of(row) == length_of(old row) + from
+
+    to = changes.filter(change => from < change < length).min() else length
+    fence = runs
+      .first_where(run => run.from <= from < run.to)
+      .map(run => @old_fence(run.fence, boundary, register))
+    append(edit row, Section { length: to - from, ground: terrain.ground_at(patches, from), fence })
+    from = to
+  }
+}
+
+fn Layout.old_fence(self, index: Size, boundary: Boundary, register: Register) -> OldFence {
+  fence = @fences[index]
+  OldFence {
+    standard: register.standard(fence.standard),
+    damage: fence.damage_percent,
+    urgency: fence.urgency,
+    paid_by: @side_to_credit(index, boundary),
+  }
+}
+
+fn Layout.side_to_credit(self, index: Size, boundary: Boundary) -> Side? {
+  if not @credits_earlier_work { return none }
+  payer = try @fences[index].paid_by
+  if payer == boundary.left { return :left }
+  if payer == boundary.right { return :right }
+  fail Problem.fence_paid_by_stranger(index + 1, boundary.left, boundary.right)
+}
+
+// Adds a section, or lengthens the last one if they're alike.
+fn append(edit row: List<Section>, take section: Section) {
+  claim length_of(row) == length_of(old row) + (old section).length
+
+  if row.last() is some(last) and last.ground == section.ground and last.fence == section.fence {
+    row[row.size - 1].length += section.length
+  } else {
+    row.push(section)
+  }
+}
