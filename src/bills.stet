@@ -55,8 +55,8 @@ pub fn bill(division: Division, terms: Terms) -> Bill {
   claim result.left.upgrade + result.right.upgrade == built_cost - required_cost
   claim result.left.upgrade <= boundary_cost(division, terms.left_wants) - required_cost
   claim result.right.upgrade <= boundary_cost(division, terms.right_wants) - required_cost
-  claim if terms.left_wants == terms.required { result.left.upgrade == 0 }
-  claim if terms.right_wants == terms.required { result.right.upgrade == 0 }
+  claim if terms.left_wants.price == terms.required.price { result.left.upgrade == 0 }
+  claim if terms.right_wants.price == terms.required.price { result.right.upgrade == 0 }
 
   // What one neighbor pays, the other gets.
   claim result.left.credit + result.right.credit == 0

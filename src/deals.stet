@@ -1,0 +1,118 @@
+// Settles one boundary: who keeps up which stretch, and what each of them owes.
+import ./bills { Part, Terms, stretch_cost }
+import ./boundaries { Boundary }
+import ./geometry { Point }
+import ./grants
+import ./prices
+import ./sections { Section, Standard, length_of }
+import ./units { Amount, GroundPercent, Meters, Money }
+
+// The unbroken part of a boundary that one owner is responsible for.
+pub data Stretch {
+  neighbor: Text,
+  path: List<Point>,
+  length: Meters,
+  upkeep: Meters,  // the length on ordinary ground that would be as much work to keep up
+  required: Text,  // the standard that the neighbors share the cost of
+  standard: Text,  // the standard that the fence is brought to
+  cost: Amount,
+  jobs: List<Job>,  // in order along the path
+}
+
+pub data Job { task: Task, length: Meters, ground_percent: GroundPercent, cost: Amount }
+
+pub type Task = keep | repair | replace | build
+
+// What a boundary means for one of its owners. They have no stretch if it all fell to the other.
+pub data Entry { owner: Text, neighbor: Text, part: Part, stretch: Stretch? }
+
+pub data Deal { left: Entry, right: Entry }
+
+pub spec fn length_kept(entry: Entry) -> Int {
+  if entry.stretch is some(stretch) { stretch.length.units } else { 0 }
+}
+
+pub spec fn cost_kept(entry: Entry) -> Money {
+  if entry.stretch is some(stretch) { stretch.cost } else { 0 }
+}
+
+// An entry that charges its owner for their own stretch, and asks no grant for an upgrade.
+pub spec fn is_sound(entry: Entry) -> Bool {
+  entry.part.work == cost_kept(entry) and grants.worth(entry.part.repairs) <= entry.part.share
+}
+
+pub spec fn is_balanced(deal: Deal) -> Bool {
+  (left, right) = (deal.left.part, deal.right.part)
+  left.share + left.upgrade + right.share + right.upgrade == left.work + right.work
+    and left.credit + right.credit == 0
+}
+
+// The left neighbor gets the start of the boundary. So each of them, standing on their own land and
+// facing the fence, has the stretch on their right.
+pub fn make_deal(boundary: Boundary, row: [Section], terms: Terms) -> Deal {
+  claim length_kept(result.left) + length_kept(result.right) == length_of(row)
+  claim is_sound(result.left) and is_sound(result.right) and is_balanced(result)
+  claim if terms.left_wants.price == terms.required.price { result.left.part.upgrade == 0 }
+  claim if terms.right_wants.price == terms.required.price { result.right.part.upgrade == 0 }
+
+  division = sections.divide(row, terms.left_percent)
+  bill = bills.bill(division, terms)
+  cut = division.first.sum(section => section.length)
+  Deal {
+    left: Entry {
+      owner: boundary.left,
+      neighbor: boundary.right,
+      part: bill.left,
+      stretch: describe(division.first, boundary, 0, boundary.right, terms),
+    },
+    right: Entry {
+      owner: boundary.right,
+      neighbor: boundary.left,
+      part: bill.right,
+      stretch: describe(division.second, boundary, cut, boundary.left, terms),
+    },
+  }
+}
+
+// Describes the sections that start `start` centimeters along the boundary.
+fn describe(
+  row: [Section],
+  boundary: Boundary,
+  start: Int,
+  neighbor: Str,
+  terms: Terms,
+) -> Stretch? {
+  claim (result is none) == row.is_empty()
+  claim if result is some(stretch) {
+    stretch.length.units == length_of(row) and stretch.cost == stretch_cost(row, terms.built())
+  }
+
+  if row.is_empty() { return none }
+  length = row.sum(section => section.length)
+  built = terms.built()
+  Stretch {
+    neighbor,
+    path: boundary.path(start, start + length),
+    length: Meters.units(length),
+    upkeep: Meters.units(row.sum(section => section.upkeep())).div(units.ordinary_ground, :half_up),
+    required: terms.required.name,
+    standard: built.name,
+    cost: row.sum(section => prices.cost(section, built)),
+    jobs: row.map(section => job_on(section, built)),
+  }
+}
+
+fn job_on(section: Section, standard: Standard) -> Job {
+  task: Task = match prices.damage_if_kept(section, standard) {
+    some(0) => :keep
+    some(_) => :repair
+    none => if section.fence is none { :build } else { :replace }
+  }
+
+  Job {
+    task,
+    length: Meters.units(section.length),
+    ground_percent: section.ground,
+    cost: prices.cost(section, standard),
+  }
+}
