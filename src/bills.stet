@@ -29,6 +29,16 @@ pub data Part {
 // What they have to pay their neighbors to even things out. If it's negative, they're paid.
 pub fn Part.balancing(self) -> Money { @share + @upgrade - @credit - @work }
 
+pub fn Part.plus(self, other: Part) -> Part {
+  Part {
+    work: @work + other.work,
+    share: @share + other.share,
+    upgrade: @upgrade + other.upgrade,
+    credit: @credit + other.credit,
+    repairs: @repairs.plus(other.repairs),
+  }
+}
+
 pub data Bill { left: Part, right: Part }
 
 pub spec fn stretch_cost(stretch: [Section], standard: Standard) -> Money {
