@@ -19,6 +19,7 @@ pub type Problem =
   | repeated_agreement(Text, Text)
   | not_neighbors(Text, Text)
   | fence_paid_by_stranger(number: Int, left: Text, right: Text)
+  | too_large
 
 fn PlotName.label(self) -> Text { "plot {@number} ({@owner})" }
 
@@ -43,6 +44,7 @@ pub Problem is Shown {
         "a wish or an agreement names {one} and {other}, who have no common boundary"
       :fence_paid_by_stranger(number, left, right) =>
         "fence {number} runs between {left} and {right}, but someone else paid for it"
+      :too_large => "the prices or the terrain costs are too large to add up"
     }
   }
 }

@@ -1,0 +1,94 @@
+import ./drawing { path, plot, rectangle }
+import ./ledger { Statement }
+import ./samples { row_of_three }
+import ./sections { Standard }
+import ./terrain { Zone }
+import ./units { Money }
+import ./village { Fence, Grant }
+
+fn statements(village: Village) -> List<Statement> {
+  settle(village).households.flat_map(household => household.statements)
+}
+
+test "each owner has the half on their right as they face the fence" {
+  [ann, bob, cy] = statements(row_of_three()) else panic("three owners")
+  expect ann.stretches.map(stretch => stretch.path) == [path([(50, 0), (50, 50)])]
+  expect bob.stretches.map(stretch => stretch.path)
+    == [path([(50, 50), (50, 100)]), path([(100, 0), (100, 50)])]
+  expect cy.stretches.map(stretch => stretch.path) == [path([(100, 50), (100, 100)])]
+  expect [ann.contribution, bob.contribution, cy.contribution] == [500, 1000, 500]
+}
+
+test "difficult ground, existing work, an upgrade and a grant together" {
+  var village = row_of_three()
+  village.terrain = [Zone { outline: rectangle(40, 80, 60, 120), cost_percent: 200 }]
+  village.fences = [
+    Fence {
+      line: path([(50, 0), (50, 40)]),
+      standard: "wire",
+      damage_percent: 50,
+      urgency: :urgent,
+      paid_by: "Ann",
+    },
+    Fence { line: path([(100, 0), (100, 100)]), standard: "wire", damage_percent: 20 },
+  ]
+  village.owners[2].wants = "rail"
+  village.rules.grant = Grant { total: 300, household_cap: 150 }
+  [ann, bob, cy] = statements(village) else panic("three owners")
+
+  // Ann and Bob's 100 m count as 120 m. Mending the old wire costs 200, and the gap costs 800.
+  expect ann.stretches[0].length == 60 and bob.stretches[0].length == 40
+  expect ann.work == 400 and ann.share == 500 and ann.credit == 100
+
+  // Mending Bob and Cy's wire would cost 200, and Cy's rails cost 2,500.
+  expect bob.work == 600 + 1250 and bob.share == 500 + 100 and bob.upgrade == 0
+  expect cy.work == 1250 and cy.share == 100 and cy.upgrade == 2300
+  expect cy.balancing.get("Bob") == 1150 and ann.balancing.get("Bob") == 0
+
+  // The urgent repair takes 200. Bob can ask for 50 of the last 100, and Cy for 100.
+  expect [ann.grant, bob.grant, cy.grant] == [100, 133.33, 66.67]
+  expect [ann.contribution, bob.contribution, cy.contribution] == [300, 566.67, 2333.33]
+  expect settle(village).cost == 3500 and settle(village).granted == 300
+}
+
+test "a village with no neighbors costs nothing" {
+  expect settle(Village { standards: [], owners: [], plots: [] })
+    == Settlement { cost: 0, granted: 0, households: [] }
+
+  alone = Village { ..row_of_three(), plots: [plot("Ann", rectangle(0, 0, 9, 9))] }
+  expect statements(alone).map(statement => statement.contribution) == [0, 0, 0]
+}
+
+test "amounts that wouldn't fit are refused" {
+  most = Money.units(Int.max_value())
+  expect settle(Village {
+    ..row_of_three(),
+    standards: [Standard { name: "wire", price: most }],
+  }) fails :too_large
+
+  cliff = Zone { outline: rectangle(0, 0, 200, 200), cost_percent: Int.max_value() }
+  expect settle(Village { ..row_of_three(), terrain: [cliff] }) fails :too_large
+}
+
+test "no price, ground or grant makes it panic" (
+  price_bits: u8,
+  ground_bits: u8,
+  damage_percent: units.Percent,
+  grant: Grant,
+) {
+  var village = row_of_three()
+  village.standards[0].price = Money.units(Int.max_value() >> (price_bits % 63))
+  village.terrain = [
+    Zone { outline: rectangle(0, 0, 200, 70), cost_percent: Int.max_value() >> (ground_bits % 63) },
+  ]
+  village.fences = [
+    Fence {
+      line: rectangle(100, 0, 50, 100).reversed() + path([(100, 100)]),
+      standard: "wire",
+      damage_percent,
+      paid_by: "Bob",
+    },
+  ]
+  village.rules.grant = grant
+  _ = settle(village) catch :too_large {}
+}
