@@ -14,6 +14,12 @@ pub data Point { x: Coordinate, y: Coordinate }
 
 pub Point is Ordered
 
+// In a file, a point is [x, y].
+pub Point is StandIn {
+  fn stand_in(self) -> (Coordinate, Coordinate) { (@x, @y) }
+  fn from_stand_in(take pair: (Coordinate, Coordinate)) -> Point? { Point { x: pair.0, y: pair.1 } }
+}
+
 pub fn Point.label(self) -> Text { "({@x}, {@y})" }
 
 pub fn Point.is_near(self, other: Point, tolerance: Tolerance) -> Bool {

@@ -1,4 +1,5 @@
 // The library's entry point: `settle` takes a village, and says who keeps up and pays for what.
+import json { Json }
 import ./bills { Terms }
 import ./boundaries
 import ./deals
@@ -11,7 +12,7 @@ import ./survey { Survey }
 import ./units { Amount }
 import ./village { Village }
 
-pub data Settlement {
+pub data Settlement is Json {
   cost: Amount,  // of all the work on all the shared boundaries
   granted: Amount,
   households: List<Household>,

@@ -1,4 +1,5 @@
 // What the clerk writes down about a village.
+import json { Json }
 import ./geometry { Point, Tolerance }
 import ./grants { Urgency }
 import ./sections { Standard }
@@ -6,7 +7,7 @@ import ./survey { Plot }
 import ./terrain { Zone }
 import ./units { Amount, Percent }
 
-pub data Village {
+pub data Village is Json {
   standards: List<Standard>,
   owners: List<Owner>,
   plots: List<Plot>,
