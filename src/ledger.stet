@@ -1,4 +1,5 @@
 // Adds up each owner's boundaries, and closes with the grant into a statement for each of them.
+import json { Json }
 import unicode
 import ./bills { Part }
 import ./deals { Deal, Entry, Stretch, is_balanced, is_sound }
@@ -7,7 +8,7 @@ import ./units { Amount, Money }
 import ./village { Grant, Owner }
 
 // All that one owner is told.
-pub data Statement {
+pub data Statement is Json {
   owner: Text,
   stretches: List<Stretch>,
 

@@ -1,19 +1,23 @@
-// fence-shares [FILE]
+// fence-shares [FILE] [--owner NAME] [--json]
 //
 // Reads a village as JSON, settles it, and prints the settlement.
 import cli
 import io
 import json
 import system
-import ./settlement
+import ./problems { Problem }
+import ./report
+import ./settlement { Settlement }
 import ./village { Village }
 
 // Divides a village's shared fences and its repair grant among the owners.
 data Options {
   file: cli.File?,  // the village, as JSON (standard input if it's left out)
+  owner: Text?,     // print only this owner's statement
+  as_json: Bool,    // print JSON
 }
 
-Options is cli.Cli { file as "FILE" }
+Options is cli.Cli { file as "FILE", owner as "--owner NAME", as_json as "--json" }
 
 // The ways that a run can fail. Each one holds the message for the user.
 type Failure = refused(Text) | read_failed(Text) | write_failed(Text)
@@ -23,13 +27,28 @@ fn read_input(file: cli.File?) -> List<u8> {
   reader.read_all()
 }
 
+fn render(settled: Settlement, options: Options) -> Text {
+  name = options.owner else {
+    return if options.as_json {
+      json.encode(settled) + "\n"
+    } else {
+      report.village_report(settled)
+    }
+  }
+
+  statements = settled.statements()
+  statement = statements.first_where(statement => statement.owner == name)
+    else fail Failure.refused("{Problem.unknown_owner(name)}")
+  if options.as_json { json.encode(statement) + "\n" } else { report.owner_report(statement) }
+}
+
 fn run(options: Options) {
   input = read_input(options.file) catch e { fail Failure.read_failed("{e}") }
 
   // It's strict, so that a misspelled rule isn't left at its default.
   records = json.decode_strict<Village>(input) catch e { fail Failure.refused("{e}") }
   settled = settlement.settle(records) catch problem { fail Failure.refused("{problem}") }
-  output = json.encode(settled) + "\n"
+  output = render(settled, options)
   io.with_stdout(printer => printer(output)) catch e {
     fail Failure.write_failed("the output is incomplete: {e.text()}")
   }

@@ -3,6 +3,7 @@ import tasks
 import server/scenarios { CommandResult, run_command, start_command }
 
 const example: [u8] = embed "../examples/village.json"
+const example_report: Str = embed "../examples/village.txt"
 
 fn example_text() -> Text { example.utf8() else panic("the example is text") }
 
@@ -18,6 +19,28 @@ fn run_changed(from: Str, to: Str) -> CommandResult {
 
 fn refusal(message: Str) -> CommandResult {
   CommandResult { exit_code: 1, stderr: "fence-shares: {message}\n" }
+}
+
+test "the example's statements" with scenarios {
+  with_tool(() => {
+    expect run_command("village.json") == CommandResult { stdout: example_report }
+  })
+}
+
+test "an owner can be given just their own statement" with scenarios {
+  with_tool(() => {
+    bobs = example_report.split_text("\n\n").get(1) else panic("Bob is second")
+    expect run_command("village.json --owner Bob") == CommandResult { stdout: "{bobs}\n" }
+    expect run_command("village.json --owner Bob --json").stdout.starts_with(`{"owner":"Bob",`)
+    expect run_command("village.json --owner Di") == refusal(`"Di" isn't one of the owners`)
+  })
+}
+
+test "a name can't forge a line of a statement" with scenarios {
+  with_tool(() => {
+    lines = run_changed(`"Cy"`, `"Cy\nYou pay Cy 900.00"`).stdout
+    expect lines.lines().size == example_report.lines().size
+  })
 }
 
 test "the settlement is written as JSON" with scenarios {
@@ -39,7 +62,7 @@ test "the settlement is written as JSON" with scenarios {
     + `"work":0.00,"balancing":{"Ann":0.00},"grant":0.00,"contribution":0.00,`
     + `"share":0.00,"repairs":0.00,"upgrade":0.00,"credit":0.00}]}]}`
   with_tool(() => {
-    expect run_command("", input: village) == CommandResult { stdout: expected + "\n" }
+    expect run_command("--json", input: village) == CommandResult { stdout: expected + "\n" }
   })
 }
 

@@ -132,9 +132,7 @@ fn slanted(x: Int, y: Int) -> Point {
   upright(51_234_567 + (4 * x - 3 * y) / 5, -987_654_321 + (3 * x + 4 * y) / 5)
 }
 
-fn statements_of(village: Village) -> List<Statement> {
-  settle(village).households.flat_map(household => household.statements)
-}
+fn statements_of(village: Village) -> List<Statement> { settle(village).statements() }
 
 // What a centimeter of the wall costs to bring to a standard.
 fn Wall.price(self, standard: Int) -> Int {

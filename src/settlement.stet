@@ -4,7 +4,7 @@ import ./bills { Terms }
 import ./boundaries
 import ./deals
 import ./layout { Layout }
-import ./ledger { Household, Ledger, is_in_order, paid_in, work_of }
+import ./ledger { Household, Ledger, Statement, is_in_order, paid_in, work_of }
 import ./problems { Problem }
 import ./register { Register }
 import ./sections { Section }
@@ -16,6 +16,13 @@ pub data Settlement is Json {
   cost: Amount,  // of all the work on all the shared boundaries
   granted: Amount,
   households: List<Household>,
+}
+
+// Every owner's statement, in order of their names.
+pub fn Settlement.statements(self) -> List<Statement> {
+  @households
+    .flat_map(household => household.statements)
+    .sorted_by(statement => statement.owner[..])
 }
 
 pub fn settle(village: Village) -> Settlement fails Problem {

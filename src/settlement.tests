@@ -6,9 +6,7 @@ import ./terrain { Zone }
 import ./units { Money }
 import ./village { Fence, Grant }
 
-fn statements(village: Village) -> List<Statement> {
-  settle(village).households.flat_map(household => household.statements)
-}
+fn statements(village: Village) -> List<Statement> { settle(village).statements() }
 
 test "each owner has the half on their right as they face the fence" {
   [ann, bob, cy] = statements(row_of_three()) else panic("three owners")

@@ -24,8 +24,11 @@ cat > village.json <<'END'
  "plots": [{"owner": "Ann", "outline": [[0, 0], [3, 4], [0, 4]]},
            {"owner": "Bob", "outline": [[0, 0], [3, 4], [3, 0]]}]}
 END
-expect_exit 0 "$PROGRAM" village.json
+expect_exit 0 "$PROGRAM" village.json --json
 expect_text out '{"cost":50.00,"granted":0.00,'
+
+expect_exit 0 "$PROGRAM" village.json --owner Bob
+expect_text out 'from (1.50, 2.00) to (3.00, 4.00)'
 
 sed 's/"owner": "Bob"/"owner": "Rob"/' village.json > misspelled.json
 expect_exit 1 "$PROGRAM" < misspelled.json
