@@ -60,7 +60,7 @@ test "the settlement is written as JSON" with scenarios {
     + `"share":50.00,"repairs":0.00,"upgrade":0.00,"credit":0.00}]},`
     + `{"name":"Bob","grant":0.00,"statements":[{"owner":"Bob","stretches":[],`
     + `"work":0.00,"balancing":{"Ann":0.00},"grant":0.00,"contribution":0.00,`
-    + `"share":0.00,"repairs":0.00,"upgrade":0.00,"credit":0.00}]}]}`
+    + `"share":0.00,"repairs":0.00,"upgrade":0.00,"credit":0.00}]}],"gaps":[]}`
   with_tool(() => {
     expect run_command("--json", input: village) == CommandResult { stdout: expected + "\n" }
   })
@@ -80,6 +80,16 @@ test "a mistake in the village is refused, and says where it is" with scenarios 
     expect run_changed("household_cap", "cap") == refusal(
       `"rules.grant": line 25: the name at column 32 isn't allowed here. Did you mean household_cap?`
     )
+  })
+}
+
+test "plots that nearly meet get a warning" with scenarios {
+  with_tool(() => {
+    outcome = run_changed("[[0, 0], [50, 0], [50, 100]", "[[0, 0], [49.7, 0], [49.7, 100]")
+    expect outcome.exit_code == 0
+    expect outcome.stderr
+      == "fence-shares: warning: Ann and Bob share no fence along 100.00 m near "
+        + "(49.70, 50.00), where their plots come within 1.00 m but don't meet\n"
   })
 }
 

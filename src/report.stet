@@ -2,6 +2,7 @@
 import printf
 import unicode
 import ./deals { Job, Stretch }
+import ./gaps { Gap }
 import ./ledger { Statement }
 import ./settlement { Settlement }
 import ./units { Money }
@@ -46,6 +47,11 @@ pub fn owner_report(statement: Statement) -> Text {
 
   if statement.grant > 0 { rows.push(("  the grant", -statement.grant)) }
   report + money_table(rows)
+}
+
+pub fn gap_warning(gap: Gap) -> Text {
+  "{gap.owner} and {gap.neighbor} share no fence along {gap.length} m near {gap.place.label()}, "
+    + "where their plots come within {gaps.max_width} m but don't meet"
 }
 
 fn stretch_report(stretch: Stretch) -> Text {

@@ -3,6 +3,7 @@ import json { Json }
 import ./bills { Terms }
 import ./boundaries
 import ./deals
+import ./gaps { Gap }
 import ./layout { Layout }
 import ./ledger { Household, Ledger, Statement, is_in_order, paid_in, work_of }
 import ./problems { Problem }
@@ -16,6 +17,7 @@ pub data Settlement is Json {
   cost: Amount,  // of all the work on all the shared boundaries
   granted: Amount,
   households: List<Household>,
+  gaps: List<Gap>,  // where plots nearly meet, for the clerk to check
 }
 
 // Every owner's statement, in order of their names.
@@ -65,6 +67,7 @@ pub fn settle(village: Village) -> Settlement fails Problem {
     cost: accounts.cost,
     granted: households.sum(household => household.grant),
     households,
+    gaps: gaps.find_gaps(map),
   }
 }
 

@@ -51,7 +51,7 @@ test "difficult ground, existing work, an upgrade and a grant together" {
 
 test "a village with no neighbors costs nothing" {
   expect settle(Village { standards: [], owners: [], plots: [] })
-    == Settlement { cost: 0, granted: 0, households: [] }
+    == Settlement { cost: 0, granted: 0, households: [], gaps: [] }
 
   alone = Village { ..row_of_three(), plots: [plot("Ann", rectangle(0, 0, 9, 9))] }
   expect statements(alone).map(statement => statement.contribution) == [0, 0, 0]
