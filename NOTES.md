@@ -9,6 +9,9 @@
 - **Does "the whole difference" include the later upkeep of a better fence?** Only today's work is
   priced. A later repair is a new settlement, in which the owner who still wants more pays the
   difference again.
+- **If an upgrade replaces a damaged fence, is there still a grant?** Yes, for what mending it would
+  have cost. Otherwise one owner's wish would take away their neighbor's grant.
+- **Which sharing rules does a village have?** The spec names none. README.md lists those chosen.
 
 ## Rules that must always hold
 1. Every length of fence that two neighbors share has exactly one responsible owner.
@@ -17,4 +20,45 @@
 4. A grant never pays for an upgrade, or for more than my own share of the repairs.
 5. The village never gives out more than its grant, and no household gets more than the cap.
 6. A less urgent repair gets nothing while a more urgent one could still be given more.
-7. My stretch is in one piece, and is no more than my share of the upkeep, to the centimeter.
+7. My stretch of a boundary is in one piece, and is my share of the upkeep, to the centimeter.
+
+## Other rules
+The map
+- A boundary is an unbroken line between two owners, across any number of their plots. Two owners
+  who meet in several places have several, and each is divided separately.
+- Fences on the village's outer edge, or between one owner's plots, are left out.
+- Each straight piece's length is rounded to the centimeter.
+- Plots that overlap, and outlines that cross themselves or enclose nothing, are refused.
+- Plots that are further apart than the tolerance share no fence. If they're within 1 m of each
+  other for more than 2 m, the settlement lists the gap and the command warns of it.
+- A boundary along the rim of a terrain zone is in it. Where zones overlap, the dearest counts.
+- A fence that follows no plot's edge, or overlaps another fence, is refused.
+
+Stretches and costs
+- Upkeep is length times the ground's cost. Today's damage affects the payments, and not the cut.
+- Each owner gets the stretch on their right, as they stand on their own land and face the fence.
+- A fence that meets the standard costs its damage percentage of that standard's price to mend, even
+  if it's a better kind. Any other is replaced at the full price.
+- Standards with the same price are equally good. Wanting less than is required changes nothing.
+- Neighbors pay half each for as much of an upgrade as they both want, whatever their agreement.
+- Each job's cost is rounded to the nearest cent. When a share is split, half a cent falls to the
+  owner whose name sorts first.
+- Credit for earlier work is the neighbor's share of the required work that the fence saves today.
+  Remove `paid_by` once it's been paid, or the next settlement will credit it again.
+- While earlier work is credited, a fence is refused if it's `paid_by` one owner and runs between
+  two others.
+
+The grant
+- A repair is the damage to a fence, priced at its own standard or the required one, whichever is
+  lower. Both neighbors may get a grant for their shares of it, whoever has the stretch.
+- A household asks for its most urgent repairs, up to the cap. If the grant runs out within one
+  urgency, each household gets the same fraction of what it asked for, and so does each member.
+- An odd cent goes to the largest remainder, and in a tie to the name that sorts first.
+- An owner with no household is in the one with their own name. Households' names are compared
+  without regard to case or surrounding spaces, and no two owners' names may differ only in that way.
+
+The file
+- An unknown field or name, something listed twice, and a wish or an agreement between owners who
+  aren't neighbors are refused.
+- So is a village whose fences would cost more than about 2 × 10^16 to build new, or whose terrain
+  costs are too large to add up.
