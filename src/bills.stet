@@ -14,6 +14,8 @@ pub data Terms {
 
 // The standard that the fence is brought to.
 pub fn Terms.built(self) -> Standard {
+  claim result.price == max(@left_wants.price, @right_wants.price)
+
   if @left_wants.price >= @right_wants.price { @left_wants } else { @right_wants }
 }
 

@@ -55,6 +55,12 @@ pub fn make_deal(boundary: Boundary, row: [Section], terms: Terms) -> Deal {
   claim if terms.left_wants.price == terms.required.price { result.left.part.upgrade == 0 }
   claim if terms.right_wants.price == terms.required.price { result.right.part.upgrade == 0 }
 
+  // What's claimed of `divide` and `bill` holds of the deal too.
+  spec stretches = sections.divide(row, terms.left_percent)
+  claim length_kept(result.left) == length_of(stretches.first)
+  claim result.left.part == bills.bill(stretches, terms).left
+  claim result.right.part == bills.bill(stretches, terms).right
+
   division = sections.divide(row, terms.left_percent)
   bill = bills.bill(division, terms)
   cut = division.first.sum(section => section.length)
