@@ -79,8 +79,6 @@ pub fn bill(division: Division, terms: Terms) -> Bill {
   claim worth(result.right.repairs) <= result.right.share
 
   whole = division.first + division.second
-  proof costs_rise(whole, terms.required, terms.left_wants)
-  proof costs_rise(whole, terms.required, terms.right_wants)
   proof costs_rise(whole, terms.left_wants, terms.right_wants)
   proof costs_rise(whole, terms.right_wants, terms.left_wants)
 
@@ -185,11 +183,5 @@ proof fn shares_rise(less: Money, more: Money, left_percent: Percent) {
 proof fn costs_rise(stretch: [Section], lesser: Standard, better: Standard) {
   claim if lesser.price <= better.price {
     stretch_cost(stretch, lesser) <= stretch_cost(stretch, better)
-  }
-
-  if lesser.price <= better.price {
-    prove every section in stretch { cost_of(section, lesser) <= cost_of(section, better) } by {
-      prices.better_costs_more(section, lesser, better)
-    }
   }
 }

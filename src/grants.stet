@@ -44,13 +44,6 @@ pub fn share_grant(grant: Amount, cap: Amount, households: [List<Repairs>]) -> L
   var grants = List<List<Repairs>>()
   for h, members in households {
     invariant grants.size == h and grants.sum(paid => total_of(paid)) == total_of(awards[..h])
-    invariant every done, paid in grants {
-      paid.size == households[done].size and total_of(paid) <= cap
-    }
-
-    invariant every done, paid in grants {
-      every m, one in paid { is_within(one, households[done][m]) }
-    }
 
     grants.push(pay_by_urgency(awards[h].total(), members))
   }

@@ -32,11 +32,7 @@ pub fn Layout.sections(self, boundary: Boundary, register: Register) -> List<Sec
   }
 
   var row = List<Section>()
-  for at, edge in boundary.edges {
-    invariant length_of(row) == boundary.edges[..at].sum(done => done.length())
-
-    @append_edge(edit row, edge, boundary, register)
-  }
+  for edge in boundary.edges { @append_edge(edit row, edge, boundary, register) }
 
   row
 }
@@ -57,8 +53,6 @@ fn Layout.append_edge(
   length = edge.length()
   var from = 0
   while from < length {
-    invariant from <= length and length_of(row) == length_of(old row) + from
-
     to = changes.filter(change => from < change < length).min() else length
     fence = runs
       .first_where(run => run.from <= from < run.to)

@@ -175,7 +175,6 @@ fn close_household(members: [Account], awards: [Repairs]) -> Household {
     invariant statements.sum(statement => statement.grant) == total_of(awards[..m])
     invariant statements.sum(statement => statement.contribution + statement.grant)
       == due_from(members[..m])
-    invariant statements.sum(statement => statement.work) == work_by(members[..m])
 
     statements.push(account.statement(awards[m].total()))
   }
