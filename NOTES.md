@@ -1,18 +1,5 @@
 # Notes
 
-## Open questions
-- **What is "similar" in "continuous stretches of similar upkeep"?** It's read as the stretches
-  being similar to each other: each neighbor gets one unbroken stretch of a boundary, and the two
-  take the same effort to keep up.
-- **May a "repair grant" pay for a new fence?** It's read as no. It only pays toward the damage to
-  a fence that's on record. A fence that has fallen down can be recorded as 100% damaged.
-- **Does "the whole difference" include the later upkeep of a better fence?** Only today's work is
-  priced. A later repair is a new settlement, in which the owner who still wants more pays the
-  difference again.
-- **If an upgrade replaces a damaged fence, is there still a grant?** Yes, for what mending it would
-  have cost. Otherwise one owner's wish would take away their neighbor's grant.
-- **Which sharing rules does a village have?** The spec names none. README.md lists those chosen.
-
 ## Rules that must always hold
 1. Every length of fence that two neighbors share has exactly one responsible owner.
 2. If I want more than the required standard, I pay the whole difference, and my neighbor pays none.
@@ -35,12 +22,17 @@ The map
 - A fence that follows no plot's edge, or overlaps another fence, is refused.
 
 Stretches and costs
+- A village's sharing rules are those that README.md lists.
+- Stretches of "similar upkeep" are similar to each other: each neighbor gets one unbroken stretch
+  of a boundary, and the two take the same effort to keep up, unless they've agreed otherwise.
 - Upkeep is length times the ground's cost. Today's damage affects the payments, and not the cut.
 - Each owner gets the stretch on their right, as they stand on their own land and face the fence.
 - A fence that meets the standard costs its damage percentage of that standard's price to mend, even
   if it's a better kind. Any other is replaced at the full price.
 - Standards with the same price are equally good. Wanting less than is required changes nothing.
 - Neighbors pay half each for as much of an upgrade as they both want, whatever their agreement.
+- "The whole difference" is in today's work, and not in the later upkeep of a better fence. A later
+  repair is a new settlement, in which the owner who still wants more pays the difference again.
 - Each job's cost is rounded to the nearest cent. When a share is split, half a cent falls to the
   owner whose name sorts first.
 - Credit for earlier work is the neighbor's share of the required work that the fence saves today.
@@ -49,6 +41,9 @@ Stretches and costs
   two others.
 
 The grant
+- It never pays for a new fence, only toward the damage to one that's on record. A fence that has
+  fallen down can be recorded as 100% damaged.
+- If an upgrade replaces a damaged fence, there's still a grant for what mending it would have cost.
 - A repair is the damage to a fence, priced at its own standard or the required one, whichever is
   lower. Both neighbors may get a grant for their shares of it, whoever has the stretch.
 - A household asks for its most urgent repairs, up to the cap. If the grant runs out within one
