@@ -1,9 +1,10 @@
 import ./drawing { path, plot, rectangle }
+import ./geometry { Point }
 import ./ledger { Statement }
 import ./samples { row_of_three }
 import ./sections { Standard }
 import ./terrain { Zone }
-import ./units { Money }
+import ./units { Meters, Money }
 import ./village { Fence, Grant }
 
 fn statements(village: Village) -> List<Statement> { settle(village).statements() }
@@ -89,4 +90,45 @@ test "no price, ground or grant makes it panic" (
   ]
   village.rules.grant = grant
   _ = settle(village) catch :too_large {}
+}
+
+// Ann's east edge goes from (50, 0) to (50, 100), and Bob's plot has this outline.
+fn beside_ann(outline: [Point]) -> Village {
+  Village { ..row_of_three(), plots: [plot("Ann", rectangle(0, 0, 50, 100)), plot("Bob", outline)] }
+}
+
+fn cost_and_gaps(village: Village) -> (Money, List<Meters>) {
+  settled = settle(village)
+  (settled.cost, settled.gaps.map(gap => gap.length))
+}
+
+test "a mistyped corner leaves a gap, unless somebody owns the sliver" {
+  var village = beside_ann(path([(50, 0), (100, 0), (100, 100), (53, 100)]))
+  expect cost_and_gaps(village) == (0, [33.35])
+
+  village.plots.push(plot("Cy", path([(50, 0), (53, 100), (50, 100)])))
+  expect cost_and_gaps(village) == (2000.40, [])
+}
+
+test "a gap may begin where a boundary ends" {
+  village = beside_ann(path([(50, 0), (100, 0), (100, 100), (53, 100), (50, 60)]))
+  expect cost_and_gaps(village) == (600, [13.37])
+}
+
+test "two narrow parts are one gap, whose place is on one of them" {
+  village = beside_ann(path([(50, 0), (100, 0), (100, 100), (50, 100), (52, 50)]))
+  expect cost_and_gaps(village) == (0, [50.04])
+
+  place = settle(village).gaps[0].place
+  expect place.x == 50 and (place.y < 25.1 or place.y > 74.9)
+}
+
+test "plots that never touch have a gap as far as they're within a meter" {
+  village = beside_ann(path([(50.5, 0), (100, 0), (100, 100), (51.5, 100)]))
+  expect cost_and_gaps(village) == (0, [50])
+}
+
+test "a lane and a wide corner aren't gaps" {
+  outline = each(rectangle(51.5, 0, 100, 100), path([(50, 0), (150, 0), (150, 100)]))
+  expect cost_and_gaps(beside_ann(outline)) == (0, [])
 }
