@@ -1,6 +1,7 @@
 // Short ways for tests to draw on the map, in meters.
 import ./geometry { Coordinate, Point, Segment }
 import ./survey { Plot }
+import ./units { Meters }
 
 pub fn point(x: Coordinate, y: Coordinate) -> Point { Point { x, y } }
 
@@ -22,3 +23,11 @@ pub fn rectangle(
 }
 
 pub fn plot(owner: Str, outline: [Point]) -> Plot { Plot { owner, outline: copy outline } }
+
+// This and `slanted` take centimeters.
+pub fn upright(x: Int, y: Int) -> Point { Point { x: Meters.units(x), y: Meters.units(y) } }
+
+// Turns the grid by the angle of a 3-4-5 triangle, and moves it far from the origin.
+pub fn slanted(x: Int, y: Int) -> Point {
+  upright(51_234_567 + (4 * x - 3 * y) / 5, -987_654_321 + (3 * x + 4 * y) / 5)
+}

@@ -1,5 +1,6 @@
 // Compares whole settlements with a slow model, which goes along a grid a centimeter at a time and
 // shares no code with the library.
+import ./drawing { slanted, upright }
 import ./geometry { Point }
 import ./grants { Urgency }
 import ./ledger { Statement }
@@ -7,7 +8,7 @@ import ./sections { Standard }
 import ./settlement { settle }
 import ./survey { Plot }
 import ./terrain { Zone }
-import ./units { Meters, Money }
+import ./units { Money }
 import ./village { Agreement, Fence, Grant, Owner, Rules, SharedStandard, Village }
 
 const cell_size = 20  // in centimeters
@@ -123,13 +124,6 @@ fn Sketch.village(self, place: fn(Int, Int) -> Point) -> Village {
     fences,
     rules,
   }
-}
-
-fn upright(x: Int, y: Int) -> Point { Point { x: Meters.units(x), y: Meters.units(y) } }
-
-// Turns the grid by the angle of a 3-4-5 triangle, and moves it far from the origin.
-fn slanted(x: Int, y: Int) -> Point {
-  upright(51_234_567 + (4 * x - 3 * y) / 5, -987_654_321 + (3 * x + 4 * y) / 5)
 }
 
 fn statements_of(village: Village) -> List<Statement> { settle(village).statements() }
