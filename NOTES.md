@@ -8,6 +8,8 @@
 5. The village never gives out more than its grant, and no household gets more than the cap.
 6. A less urgent repair gets nothing while a more urgent one could still be given more.
 7. My stretch of a boundary is in one piece, and is my share of the upkeep, to the centimeter.
+8. If my plot and a neighbor's face each other within 1 m for more than 2 m without meeting, the
+   clerk is warned.
 
 ## Other rules
 The map
@@ -16,8 +18,14 @@ The map
 - Fences on the village's outer edge, or between one owner's plots, are left out.
 - Each straight piece's length is rounded to the centimeter.
 - Plots that overlap, and outlines that cross themselves or enclose nothing, are refused.
-- Plots that are further apart than the tolerance share no fence. If they're within 1 m of each
-  other for more than 2 m, the settlement lists the gap and the command warns of it.
+- Plots that are further apart than the tolerance share no fence. Where two owners' unshared edges
+  face each other, the part within 1 m is a gap, however far apart they are elsewhere. It's measured
+  along the edges of the owner whose name sorts first, with no part counted twice.
+- A place on such an edge faces a neighbor's edge that's straight out from it, and turned toward it
+  at less than a right angle. Edges that are back to back don't face each other.
+- Two owners have one gap, with their total, and its place is on the longest narrow part. If it's
+  more than 2 m, the settlement lists it and the command warns of it, even if it's only made of
+  several corners. It changes no amount, and the run still succeeds.
 - A boundary along the rim of a terrain zone is in it. Where zones overlap, the dearest counts.
 - A fence that follows no plot's edge, or overlaps another fence, is refused.
 

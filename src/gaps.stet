@@ -2,6 +2,7 @@
 // is right for a ditch, but may also mean that a corner was written down wrong.
 import ./box_tree { Bounds, BoxTree }
 import ./geometry { Point, Segment }
+import ./spans { Span }
 import ./survey { Survey }
 import ./units { Meters }
 
@@ -14,31 +15,82 @@ const max_corner_length = max_width * 2
 // All the narrow gaps between two owners, with their total length and a place on one of them.
 pub data Gap { owner: Text, neighbor: Text, length: Meters, place: Point }
 
-pub fn find_gaps(survey: Survey) -> List<Gap> {
-  unshared = survey.edges.entry_list()
-    .filter(entry => not survey.edges.has(entry.key.reversed()))
-    .sorted_by(entry => entry.key)
-  tree = BoxTree(unshared.map(entry => Bounds.of_segment(entry.key)))
+// An edge that no other plot has, and the owner of the land on its left.
+data Unshared { edge: Segment, owner: Text }
 
-  var gaps = Map<(Text, Text), Gap>()
-  for entry in unshared {
-    (edge, owner) = (entry.key, entry.value)
+// The unshared edges that start and end at each corner.
+type Joints { leaving: Map<Point, List<Unshared>>, arriving: Map<Point, List<Unshared>> }
+
+pub fn find_gaps(survey: Survey) -> List<Gap> {
+  narrow_parts(survey)
+    .group_by(part => (part.owner, part.neighbor))
+    .map((_, parts) => total(parts))
+    .filter(gap => gap.length > max_corner_length)
+}
+
+// The place is on the longest part, since a short one may only be a corner.
+fn total(parts: [Gap]) -> Gap {
+  longest = parts.max_by(part => part.length) else panic("a group isn't empty")
+  Gap { ..longest, length: parts.sum(part => part.length) }
+}
+
+// Each is on one edge of the owner whose name sorts first. No two with one neighbor overlap.
+fn narrow_parts(survey: Survey) -> List<Gap> {
+  unshared = survey.edges
+    .filter((edge, _) => not survey.edges.has(edge.reversed()))
+    .map((edge, owner) => Unshared { edge, owner })
+    .sorted_by(side => side.edge)
+  tree = BoxTree(unshared.map(side => Bounds.of_segment(side.edge)))
+  joints = Joints {
+    leaving: unshared.group_by(side => side.edge.from),
+    arriving: unshared.group_by(side => side.edge.to),
+  }
+
+  var parts = List<Gap>()
+  for side in unshared {
+    (edge, owner) = (side.edge, side.owner)
+    var by_neighbor = Map<Text, List<Span>>()
     for i in tree.touching(Bounds.of_segment(edge).grown(max_width)) {
-      neighbor = unshared[i].value
-      if neighbor <= owner { continue }
-      (from, to) = facing_part(edge, unshared[i].key) else continue
-      first = Gap { owner, neighbor, length: 0, place: edge.point_at((from + to) / 2) }
-      gaps.get_or_insert((owner, neighbor), first).length += Meters.units(to - from)
+      other = unshared[i]
+      if other.owner <= owner or not are_opposed(edge, other.edge) { continue }
+      by_neighbor.get_or_insert(other.owner, []).append(joints.narrow_spans(edge, other))
+    }
+
+    for neighbor, narrow in by_neighbor {
+      for span in spans.joined(narrow) {
+        place = edge.point_at((span.from + span.to) / 2)
+        parts.push(Gap { owner, neighbor, length: Meters.units(span.length()), place })
+      }
     }
   }
 
-  gaps.values().filter(gap => gap.length > max_corner_length)
+  parts
 }
 
-// The part of an edge that another one runs close beside, in the opposite direction.
-fn facing_part(edge: Segment, other: Segment) -> (Int, Int)? {
-  (from, to) = (edge.position_of(other.to), edge.position_of(other.from))
-  if from >= to { return none }
-  is_close = [from, to].all(position => other.is_near(edge.point_at(position), max_width))
-  if is_close { (from, to) } else { none }
+// The parts of an edge that are close to a neighbor's edge, and face it. A place may be close to
+// one edge and straight across from the next, so this follows the neighbor's outline both ways for
+// as long as it's opposed. Otherwise a line with more corners on it would give a shorter gap.
+fn Joints.narrow_spans(self, edge: Segment, other: Unshared) -> List<Span> {
+  near = spans.near_part(edge, other.edge, max_width) else return []
+  var line: List<Segment> = [other.edge], first = other.edge, last = other.edge
+  while edge.position_of(first.from) < near.to {
+    first = opposed_edge(@arriving.get(first.from) else [], other.owner, edge) else break
+    line.push(first)
+  }
+
+  while edge.position_of(last.to) > near.from {
+    last = opposed_edge(@leaving.get(last.to) else [], other.owner, edge) else break
+    line.push(last)
+  }
+
+  line.filter_map(piece => near.overlap(try spans.facing_part(edge, piece)))
+}
+
+fn opposed_edge(sides: [Unshared], owner: Str, edge: Segment) -> Segment? {
+  sides.first_where(side => side.owner == owner and are_opposed(edge, side.edge))?.edge
+}
+
+// Whether their directions are more than a right angle apart.
+fn are_opposed(edge: Segment, other: Segment) -> Bool {
+  edge.forward(other.to) < edge.forward(other.from)
 }

@@ -1,4 +1,5 @@
 import ./drawing { path, plot, point, rectangle, slanted, upright }
+import ./geometry { Coordinate }
 
 fn gaps_beside_ann(owner: Str, outline: [Point]) -> List<Gap> {
   find_gaps(Survey([plot("Ann", rectangle(0, 0, 100, 9)), plot(owner, outline)], 0.05))
@@ -18,6 +19,44 @@ test "a common boundary, a lane, a near corner and a gap in one owner's land are
   expect gaps_beside_ann("Bob", rectangle(0, 10.01, 100, 20)).is_empty()
   expect gaps_beside_ann("Bob", rectangle(99, 9.5, 200, 20)).is_empty()
   expect gaps_beside_ann("Ann", rectangle(0, 9.5, 100, 20)).is_empty()
+}
+
+fn lengths_beside_ann(outlines: [List<Point>]) -> List<Meters> {
+  plots = outlines.map(outline => plot("Bob", outline)) + [plot("Ann", rectangle(0, 0, 100, 9))]
+  find_gaps(Survey(plots, 0.05)).map(gap => gap.length)
+}
+
+test "a slip of any size leaves a gap as far as it's within a meter" {
+  slips: List<(Coordinate, Meters)> = [(-1, 100), (-1.01, 99.01), (-10, 10.05), (-40, 2.69)]
+  for (slip, length) in slips {
+    expect lengths_beside_ann([path([(0, 0), (100, slip), (100, -50), (0, -50)])]) == [length]
+  }
+}
+
+test "more corners on the same line don't shorten a gap" {
+  detailed = path([(0, 0), (2, -1), (2.2, -1.1), (100, -50), (0, -50)])
+  expect lengths_beside_ann([detailed]) == [2.24]
+}
+
+test "a gap is listed if its parts come to more than 2 m" {
+  expect lengths_beside_ann([rectangle(10, 9.5, 12, 20)]).is_empty()
+  expect lengths_beside_ann([rectangle(10, 9.5, 11, 20), rectangle(30, 9.5, 31.01, 20)]) == [2.01]
+}
+
+test "a part that faces two of the neighbor's edges is counted once" {
+  expect lengths_beside_ann([rectangle(10, 9.2, 40, 9.4), rectangle(30, 9.8, 60, 20)]) == [50]
+}
+
+test "edges that are back to back don't face each other" {
+  north = plot("Ann", path([(0, 0), (100, 0), (100, each(0.4, 5))]))
+  south = plot("Bob", path([(0, 0), (100, 0), (100, -0.4)]))
+  expect find_gaps(Survey([north, south], 0.05)).is_empty()
+}
+
+test "the place is on the long part of a gap, and not at a corner" {
+  outline = path([(0, 0), (5, -5), (60, -5), (60, -0.5), (80, -0.5), (80, -9), (0, -9)])
+  expect gaps_beside_ann("Bob", outline)
+    == [Gap { owner: "Ann", neighbor: "Bob", length: 21.41, place: point(70, 0) }]
 }
 
 // The rest compares gaps with a slow model, which measures from every centimeter of an edge. One
@@ -98,7 +137,20 @@ test "the gap along a straight edge is every centimeter that faces the neighbor 
   expect_gap(narrow, [("Ann", south_plot(west, east)), ("Bob", north_plot(crooked))])
 }
 
-test "the gap along a crooked edge is every unshared centimeter within a meter of the neighbor" (
+// The ends of the unshared part of the straight edge that this place is on.
+fn unshared_around(x: F64, crooked: [(Int, Int)]) -> (Int, Int)? {
+  var west = -9000
+  for i in 1..crooked.size {
+    if crooked[i - 1].1 > 0 or crooked[i].1 > 0 { continue }
+    if x < F64(crooked[i - 1].0) { return (west, crooked[i - 1].0) }
+    if x < F64(crooked[i].0) { return none }
+    west = crooked[i].0
+  }
+
+  (west, 9000)
+}
+
+test "the gap along a crooked edge is every centimeter that faces the neighbor within a meter" (
   start: Steps,
   legs: [Leg; 4],
 ) {
@@ -110,7 +162,10 @@ test "the gap along a crooked edge is every unshared centimeter within a meter o
     (east, north) = (F64(crooked[i].0) - x, F64(crooked[i].1) - y)
     for centimeter in 0..east.hypot(north).round().to_int_clamped() {
       along = (F64(centimeter) + 0.5) / east.hypot(north)
-      if 0.0 < y + along * north <= 100.0 { narrow.push((x + along * east, y + along * north)) }
+      place = (x + along * east, y + along * north)
+      straight_across = place.0 + place.1 * north / east
+      (from, to) = unshared_around(straight_across, crooked) else continue
+      if distance(place, (from, 0), (to, 0)) <= 100.0 { narrow.push(place) }
     }
   }
 

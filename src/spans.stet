@@ -1,0 +1,88 @@
+// Finds the parts of an edge that are near another edge, or face it.
+//
+// This measures with floats, and not from the points of `point_at`. Where two edges part slowly,
+// moving a point to the nearest centimeter would move the end of the near part by meters.
+import ./geometry { Point, Segment }
+import ./units { Meters }
+
+// A part of an edge, in centimeters from the edge's start.
+pub data Span { from: Int, to: Int } where from < to
+
+fn between(from: Int, to: Int) -> Span? {
+  if from < to { Span { from, to } } else { none }
+}
+
+pub fn Span.length(self) -> Int { @to - @from }
+
+pub fn Span.overlap(self, other: Span) -> Span? {
+  between(max(@from, other.from), min(@to, other.to))
+}
+
+// Joins the spans that overlap or touch, and returns them in order.
+pub fn joined(spans: [Span]) -> List<Span> {
+  var apart = List<Span>()
+  for span in spans.sorted_by(span => span.from) {
+    if apart.last() is some(last) and span.from <= last.to {
+      apart[apart.size - 1] = Span { from: last.from, to: max(last.to, span.to) }
+    } else {
+      apart.push(span)
+    }
+  }
+
+  apart
+}
+
+// The part of an edge that has the other straight across on its right, going the opposite way.
+pub fn facing_part(edge: Segment, other: Segment) -> Span? {
+  across = try between(edge.position_of(other.to), edge.position_of(other.from))
+  across.overlap(try part_where(edge, -F64.infinity(), 0.0, point => other.leftward(point)))
+}
+
+// The part of an edge that's within this distance of the other.
+pub fn near_part(edge: Segment, other: Segment, distance: Meters) -> Span? {
+  reach = F64(distance.units)
+  parts = [
+    part_around(edge, other.from, reach),
+    part_beside(edge, other, reach),
+    part_around(edge, other.to, reach),
+  ].filter_map(part => part)
+  between(try parts.map(part => part.from).min(), try parts.map(part => part.to).max())
+}
+
+fn part_around(edge: Segment, center: Point, reach: F64) -> Span? {
+  length = exact_length(edge)
+  (along, aside) = (F64(edge.forward(center)) / length, F64(edge.leftward(center)) / length)
+  if aside.abs() > reach { return none }
+  half = (reach * reach - aside * aside).sqrt()
+  part_by_fractions(edge, (along - half) / length, (along + half) / length)
+}
+
+fn part_beside(edge: Segment, other: Segment, reach: F64) -> Span? {
+  length = exact_length(other)
+  abreast = try part_where(edge, 0.0, length * length, point => other.forward(point))
+  close = try part_where(edge, -reach * length, reach * length, point => other.leftward(point))
+  abreast.overlap(close)
+}
+
+// The part of an edge where a measure, which changes evenly along it, is from `low` to `high`.
+fn part_where(edge: Segment, low: F64, high: F64, measure: fn(Point) -> i128) -> Span? {
+  start = F64(measure(edge.from))
+  change = F64(measure(edge.to) - measure(edge.from))
+  if change == 0.0 {
+    return if low <= start <= high { between(0, edge.length()) } else { none }
+  }
+
+  (a, b) = ((low - start) / change, (high - start) / change)
+  part_by_fractions(edge, min(a, b), max(a, b))
+}
+
+// What's beyond the edge's ends, which are at 0 and 1, is left out.
+fn part_by_fractions(edge: Segment, from: F64, to: F64) -> Span? {
+  length = edge.length()
+  between(
+    (from * F64(length)).round().to_int_clamped(0, length),
+    (to * F64(length)).round().to_int_clamped(0, length),
+  )
+}
+
+fn exact_length(edge: Segment) -> F64 { F64(edge.forward(edge.to)).sqrt() }
