@@ -132,3 +132,33 @@ test "a lane and a wide corner aren't gaps" {
   outline = each(rectangle(51.5, 0, 100, 100), path([(50, 0), (150, 0), (150, 100)]))
   expect cost_and_gaps(beside_ann(outline)) == (0, [])
 }
+
+fn with_bog(outline: [Point]) -> Village {
+  bog = Zone { outline: copy outline, cost_percent: 300 }
+  Village { ..beside_ann(rectangle(50, 0, 100, 100)), terrain: [bog] }
+}
+
+fn refusal(village: Village) -> Text {
+  settled = settle(village) catch problem { return "{problem}" }
+  "accepted, at {settled.cost}"
+}
+
+test "terrain whose corners are listed row by row is refused" {
+  expect settle(with_bog(path([(40, 0), (70, 0), (70, 100), (40, 100)]))).cost == 3000
+  expect refusal(with_bog(path([(40, 0), (70, 0), (40, 100), (70, 100)])))
+    == "terrain 1 crosses itself near (55.00, 50.00)"
+}
+
+test "terrain with all its corners on one line is refused" {
+  expect refusal(with_bog(path([(50, 0), (50, 50), (50, 100)]))) == "terrain 1 has no area"
+}
+
+test "terrain may have a hole" {
+  hole = path([(40, 0), (45, 40), (45, 60), (55, 60), (55, 40), (45, 40)])
+  expect settle(with_bog(rectangle(40, 0, 70, 100) + hole)).cost == 2600
+}
+
+test "a plot is refused if it goes out through its own side and back" {
+  outline = path([(50, 0), (100, 0), (100, 100), (60, -100), (100, 100), (50, 100)])
+  expect refusal(beside_ann(outline)) == "plot 2 (Bob) crosses itself near (80.00, 0.00)"
+}
