@@ -10,6 +10,8 @@
 7. My stretch of a boundary is in one piece, and is my share of the upkeep, to the centimeter.
 8. If my plot and a neighbor's face each other within 1 m for more than 2 m without meeting, the
    clerk is warned.
+9. No bill is worked out from an outline, of a plot or of terrain, that crosses itself or encloses
+   nothing.
 
 ## Other rules
 The map
@@ -18,6 +20,10 @@ The map
 - Fences on the village's outer edge, or between one owner's plots, are left out.
 - Each straight piece's length is rounded to the centimeter.
 - Plots that overlap, and outlines that cross themselves or enclose nothing, are refused.
+- An outline may meet itself at a corner, so long as it goes around its ground once and one way. A
+  line that's drawn out and back, as to a hole, may not cross another side between corners.
+- A zone may be narrower than the tolerance, though a plot may not. One whose corners are on one
+  line, to the centimeter, has no area. Either may cross itself by less than the tolerance.
 - Plots that are further apart than the tolerance share no fence. Where two owners' unshared edges
   face each other, the part within 1 m is a gap, however far apart they are elsewhere. It's measured
   along the edges of the owner whose name sorts first, with no part counted twice.

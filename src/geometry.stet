@@ -9,6 +9,8 @@ pub type Coordinate = Meters where -10_000_000 <= it <= 10_000_000
 // so it can't be less than that.
 pub type Tolerance = Meters where 0.01 <= it <= 10_000_000
 
+pub const least_tolerance: Tolerance = 0.01
+
 // x is east and y is north.
 pub data Point { x: Coordinate, y: Coordinate }
 

@@ -9,6 +9,7 @@ pub type Problem =
   | plot_crosses_itself(PlotName, Point)
   | plots_overlap(PlotName, PlotName, Point)
   | terrain_has_no_area(number: Int)
+  | terrain_crosses_itself(number: Int, Point)
   | fence_has_no_length(number: Int)
   | fence_leaves_edges(number: Int, Segment)
   | fences_overlap(one: Int, other: Int, Point)
@@ -31,6 +32,8 @@ pub Problem is Shown {
       :plots_overlap(one, other, place) =>
         "{one.label()} and {other.label()} overlap near {place.label()}"
       :terrain_has_no_area(number) => "terrain {number} has no area"
+      :terrain_crosses_itself(number, place) =>
+        "terrain {number} crosses itself near {place.label()}"
       :fence_has_no_length(number) => "fence {number} has no length"
       :fence_leaves_edges(number, piece) =>
         "fence {number} follows no plot's edge from {piece.from.label()} to {piece.to.label()}"

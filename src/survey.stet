@@ -2,6 +2,7 @@
 import ./box_tree { Bounds, BoxTree }
 import ./corners { Corners }
 import ./geometry { Point, Segment, Tolerance }
+import ./outlines
 import ./problems { PlotName, Problem }
 import ./regions { Region }
 
@@ -28,8 +29,13 @@ pub fn Survey.new(plots: [Plot], tolerance: Tolerance) -> Survey {
   for i, plot in plots {
     name = PlotName { number: i + 1, owner: plot.owner }
     around = fitted.route(plot.outline + plot.outline.first_items(1), merged)
-    region =
-      Region.of(counterclockwise(without_retraced(around))) else fail Problem.plot_has_no_area(name)
+    region = outlines.region_inside(around) else fail Problem.plot_has_no_area(name)
+
+    // The checks below don't see a line that was drawn out and back.
+    if region.sides.size < around.size and outlines.first_crossing(around) is some(place) {
+      fail Problem.plot_crosses_itself(name, place)
+    }
+
     lands.push(Land { name, region })
   }
 
@@ -38,26 +44,6 @@ pub fn Survey.new(plots: [Plot], tolerance: Tolerance) -> Survey {
   check_no_covering(lands, land_on_left)
   edges = Map.of_pairs(land_on_left.map((edge, land) => (edge, lands[land].name.owner)))
   Survey { corners: fitted, edges }
-}
-
-// An outline that goes out and back along one line has no edge there. That happens at the tip of a
-// sharp corner, and where an outline goes in to draw a hole.
-fn without_retraced(edges: [Segment]) -> List<Segment> {
-  var unmatched = Map<Segment, Int>()
-  for edge in edges {
-    if unmatched.get(edge.reversed()) is some(count) and count > 0 {
-      unmatched[edge.reversed()] = count - 1
-    } else {
-      unmatched.increment(edge)
-    }
-  }
-
-  unmatched.map((edge, count) => List.filled(count, edge)).flat_map(copies => copies)
-}
-
-fn counterclockwise(take edges: List<Segment>) -> List<Segment> {
-  twice_area = edges.sum(edge => edge.leftward(Point { x: 0, y: 0 }))
-  if twice_area < 0 { edges.map(edge => edge.reversed()) } else { edges }
 }
 
 fn lands_by_edge(lands: [Land]) -> Map<Segment, Size> {

@@ -1,6 +1,7 @@
 // Finds what kind of ground each part of an edge is on.
 import ./box_tree { Bounds, BoxTree }
 import ./geometry { Point, Segment, Tolerance }
+import ./outlines
 import ./problems { Problem }
 import ./regions { Region }
 import ./units { GroundPercent }
@@ -16,13 +17,24 @@ pub data Patch { from: Int, to: Int, ground: GroundPercent }
 pub fn Terrain.new(zones: [Zone], tolerance: Tolerance) -> Terrain {
   var areas = List<(Region, GroundPercent)>()
   for i, zone in zones {
-    if Set.of(zone.outline).size < 3 { fail Problem.terrain_has_no_area(i + 1) }
-    region = Region.of(geometry.segments_around(zone.outline)) else panic("it has three corners")
+    check_outline(zone.outline, i + 1, tolerance)
+    region = Region.of(geometry.segments_around(zone.outline)) else panic("it has an area")
     areas.push((region, zone.cost_percent))
   }
 
   tree = BoxTree(areas.map(((region, _)) => region.bounds))
   Terrain { zones: areas, tree, tolerance }
+}
+
+// A zone is priced as it's drawn, so unlike a plot it may be narrower than the tolerance. But as in
+// a plot, two measurements of one corner, or of the line to a hole, may cross by that much.
+fn check_outline(outline: [Point], number: Int, tolerance: Tolerance) {
+  flaw = outlines.flaw_in(outline, geometry.least_tolerance) else return
+  if outlines.flaw_in(outline, tolerance) is none { return }
+  match flaw {
+    :no_area => fail Problem.terrain_has_no_area(number)
+    :crosses_itself(place) => fail Problem.terrain_crosses_itself(number, place)
+  }
 }
 
 // Returns the parts of an edge that are in a zone or follow its rim. They overlap where zones do.
