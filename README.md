@@ -18,14 +18,16 @@ option or a file that can't be read, and 3 if output was lost. Warnings go to st
 ## Describing a village
 
 [examples/village.json](examples/village.json) is a small one. A point is `[east, north]` in meters,
-within 10,000 km of the origin. Meters and money have up to two decimal places.
+within 10,000 km of the origin. Meters and money have up to two decimal places. An outline may go
+either way around, and is refused if it crosses itself or encloses nothing. If two owners' plots face
+each other within 1 m for more than 2 m without meeting, the gap is listed and warned of.
 
 | Field | What it holds |
 |-|-|
 | `standards` | Kinds of fence, each with a `name` and a `price` per meter. Dearer means better. |
 | `owners` | A `name`, and the standard that they `requires`. Optionally a `household`, a better standard that they `wants`, and `wants_beside`, which gives a standard for each neighbor named. |
 | `plots` | An `owner` and an `outline`. An owner may have several. For a plot inside another, take the outer outline in, around the hole the opposite way, and back out along the same line. |
-| `terrain` | Optional. An `outline`, and a `cost_percent`, where ordinary ground is 100. |
+| `terrain` | Optional. An `outline`, and a `cost_percent`, where ordinary ground is 100. Zones may overlap, and may have a hole that's drawn as a plot's is. |
 | `fences` | Optional. A `line` and a `standard`. Optionally `damage_percent` (0), `urgency` (`urgent`, `soon` or by default `routine`), and `paid_by`, if one neighbor paid for it alone. |
 
 All of the `rules` are optional:
@@ -100,6 +102,8 @@ Only tested:
 - All of the geometry: finding the boundaries, refusing overlaps, placing terrain and fences, and
   drawing each stretch's path. A slow model checks on generated villages that every shared
   centimeter is in exactly one stretch, and that each owner owes the right amount.
+- Finding gaps, and refusing outlines that cross themselves or enclose nothing. Each is compared
+  with a slow model on generated outlines.
 - That the grant goes by urgency across households, and the amounts of repairs and credit.
 - Looking up each boundary's terms, and carrying its amounts to the right lines of the right
   owners' statements.
