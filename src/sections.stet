@@ -29,9 +29,40 @@ pub spec fn upkeep_of(sections: [Section]) -> Int {
 // The two stretches of a boundary, in order along it. Either may be empty.
 pub data Division { first: List<Section>, second: List<Section> }
 
+// Whether the stretches, end to end, are this row of sections, with its ground and its fences. One
+// section may have been cut, to end the first stretch and start the second.
+pub spec fn is_division_of(division: Division, row: [Section]) -> Bool {
+  (first, second) = (division.first, division.second)
+  if first + second == row { return true }
+  at = first.size - 1
+  0 <= at < row.size
+    and second.size > 0
+    and first[..at] == row[..at]
+    and are_pieces_of(first[at], second[0], row[at])
+    and second[1..] == row[at + 1..]
+}
+
+spec fn are_pieces_of(one: Section, other: Section, whole: Section) -> Bool {
+  one.length + other.length == whole.length
+    and one.ground == whole.ground == other.ground
+    and one.fence == whole.fence == other.fence
+}
+
+// Whether the cut is at the centimeter that brings the first stretch closest to its share of the
+// upkeep. Moving it one centimeter toward that share would bring it no closer.
+pub spec fn is_fairest_cut(division: Division, first_percent: Int) -> Bool {
+  (first, second) = (division.first, division.second)
+  excess = 100 * upkeep_of(first) - first_percent * (upkeep_of(first) + upkeep_of(second))
+  (excess <= 0 or (first.last() is some(last) and excess <= 50 * last.ground))
+    and (excess >= 0 or (second.first() is some(next) and -excess <= 50 * next.ground))
+}
+
 // Cuts a boundary in two, at the centimeter that brings the first stretch closest to
 // `first_percent` of the upkeep.
 pub fn divide(sections: [Section], first_percent: Percent) -> Division {
+  claim is_division_of(result, sections)
+  claim is_fairest_cut(result, first_percent)
+
   // No length is lost or given out twice.
   claim length_of(result.first) + length_of(result.second) == length_of(sections)
   claim upkeep_of(result.first) + upkeep_of(result.second) == upkeep_of(sections)
@@ -59,6 +90,15 @@ pub fn divide(sections: [Section], first_percent: Percent) -> Division {
 // Cuts `offset` centimeters into the section at index `at`.
 fn cut(sections: [Section], at: Size, offset: Size) -> Division {
   require at < sections.size and offset <= sections[at].length
+
+  claim is_division_of(result, sections)
+  claim if offset > 0 {
+    result.first.last() is some(last) and last.ground == sections[at].ground
+  }
+
+  claim if offset < sections[at].length {
+    result.second.first() is some(next) and next.ground == sections[at].ground
+  }
 
   claim length_of(result.first) + length_of(result.second) == length_of(sections)
   claim upkeep_of(result.first) + upkeep_of(result.second) == upkeep_of(sections)
