@@ -1,6 +1,6 @@
 // Works out what each of two neighbors owes for one boundary.
-import ./grants { Repairs, worth }
-import ./prices { cost_of }
+import ./grants { Repairs, Urgency, down_to, worth }
+import ./prices { cost_of, damage_of, saving_of }
 import ./sections { Division, Section, Side, Standard }
 import ./units { Amount, Money, Percent }
 
@@ -51,10 +51,74 @@ pub spec fn boundary_cost(division: Division, standard: Standard) -> Money {
   stretch_cost(division.first, standard) + stretch_cost(division.second, standard)
 }
 
+// One neighbor's share of an amount, to the nearest cent. Half a cent falls to the left one.
+spec fn share_of(side: Side, amount: Money, left_percent: Int) -> Money {
+  left = Money.units((amount.units * left_percent + 50) / 100)
+  if side == :left { left } else { amount - left }
+}
+
+spec fn opposite(side: Side) -> Side {
+  if side == :left { :right } else { :left }
+}
+
+pub spec fn share_owed(side: Side, division: Division, terms: Terms) -> Money {
+  share_of(side, boundary_cost(division, terms.required), terms.left_percent)
+}
+
+// What the standard that this neighbor wants would cost, over the required one.
+pub spec fn extra_wanted(side: Side, division: Division, terms: Terms) -> Money {
+  wanted = if side == :left { terms.left_wants } else { terms.right_wants }
+  boundary_cost(division, wanted) - boundary_cost(division, terms.required)
+}
+
+// They owe all of the extra that they want, less their neighbor's half of what they both want.
+pub spec fn upgrade_owed(side: Side, division: Division, terms: Terms) -> Money {
+  both_want = min(extra_wanted(:left, division, terms), extra_wanted(:right, division, terms))
+  extra_wanted(side, division, terms) - share_of(opposite(side), both_want, 50)
+}
+
+// The required work that's saved by the fences that this neighbor paid for alone.
+spec fn saved_by(side: Side, stretch: [Section], required: Standard) -> Money {
+  stretch.sum(section => if is_paid_by(side, section) { saving_of(section, required) } else { 0 })
+}
+
+spec fn is_paid_by(side: Side, section: Section) -> Bool {
+  section.fence is some(fence) and fence.paid_by == side
+}
+
+// Their neighbor's share of what their fences save, less their own share of what the neighbor's do.
+pub spec fn credit_due(side: Side, division: Division, terms: Terms) -> Money {
+  (whole, other) = (division.first + division.second, opposite(side))
+  share_of(other, saved_by(side, whole, terms.required), terms.left_percent)
+    - share_of(side, saved_by(other, whole, terms.required), terms.left_percent)
+}
+
+// Their share of the repairs that are at least this urgent.
+pub spec fn repairs_owed(side: Side, division: Division, terms: Terms, urgency: Urgency) -> Money {
+  damage = stretch_damage(division.first + division.second, terms.required, urgency)
+  share_of(side, damage, terms.left_percent)
+}
+
+spec fn stretch_damage(stretch: [Section], required: Standard, urgency: Urgency) -> Money {
+  stretch.sum(section => damage_of(section, required, urgency))
+}
+
+pub spec fn is_part_of(side: Side, part: Part, division: Division, terms: Terms) -> Bool {
+  part.share == share_owed(side, division, terms)
+    and part.upgrade == upgrade_owed(side, division, terms)
+    and part.credit == credit_due(side, division, terms)
+    and every urgency: Urgency {
+      down_to(urgency, part.repairs) == repairs_owed(side, division, terms, urgency)
+    }
+}
+
 // The left neighbor has the first stretch.
 pub fn bill(division: Division, terms: Terms) -> Bill {
   spec required_cost = boundary_cost(division, terms.required)
   spec built_cost = boundary_cost(division, terms.built())
+
+  claim is_part_of(:left, result.left, division, terms)
+  claim is_part_of(:right, result.right, division, terms)
 
   claim result.left.work == stretch_cost(division.first, terms.built())
   claim result.right.work == stretch_cost(division.second, terms.built())
@@ -69,6 +133,18 @@ pub fn bill(division: Division, terms: Terms) -> Bill {
   claim result.right.upgrade <= boundary_cost(division, terms.right_wants) - required_cost
   claim if terms.left_wants.price == terms.required.price { result.left.upgrade == 0 }
   claim if terms.right_wants.price == terms.required.price { result.right.upgrade == 0 }
+
+  // Two who want the same pay the same for it, to the cent, whatever shares they've agreed.
+  claim if terms.left_wants.price == terms.right_wants.price {
+    0 <= (result.left.upgrade - result.right.upgrade).units <= 1
+  }
+
+  // Nobody is credited unless they paid for a fence, or with more than their fences save.
+  spec row = division.first + division.second
+  claim if not row.any(section => is_paid_by(:left, section)) { result.left.credit <= 0 }
+  claim if not row.any(section => is_paid_by(:right, section)) { result.right.credit <= 0 }
+  claim result.left.credit <= saved_by(:left, row, terms.required)
+  claim result.right.credit <= saved_by(:right, row, terms.required)
 
   // What one neighbor pays, the other gets.
   claim result.left.credit + result.right.credit == 0
@@ -121,10 +197,16 @@ fn total_cost(stretch: [Section], standard: Standard) -> Amount {
 
 fn total_repairs(stretch: [Section], required: Standard) -> Repairs {
   claim worth(result) <= stretch_cost(stretch, required)
+  claim every urgency: Urgency {
+    down_to(urgency, result) == stretch_damage(stretch, required, urgency)
+  }
 
   var total = Repairs {}
   for at, section in stretch {
     invariant worth(total) <= stretch_cost(stretch[..at], required)
+    invariant every urgency: Urgency {
+      down_to(urgency, total) == stretch_damage(stretch[..at], required, urgency)
+    }
 
     total = total.plus(prices.repairs(section, required))
   }
@@ -134,6 +216,8 @@ fn total_repairs(stretch: [Section], required: Standard) -> Repairs {
 
 // How much of the required work is saved by the fences that one neighbor paid for alone.
 fn saving_by(side: Side, stretch: [Section], required: Standard) -> Amount {
+  claim result == saved_by(side, stretch, required)
+
   stretch
     .filter(section => section.fence is some(fence) and fence.paid_by == side)
     .sum(section => prices.saving(section, required))
@@ -149,7 +233,12 @@ fn split_upgrade(left_extra: Amount, right_extra: Amount) -> (Amount, Amount) {
 
 // Running totals are split, since rounding each urgency apart could add up to more than a share.
 fn split_repairs(repairs: Repairs, left_percent: Percent) -> (Repairs, Repairs) {
-  claim worth(result.0) == left_share_of(worth(repairs), left_percent)
+  claim every urgency: Urgency {
+    down_to(urgency, result.0) == share_of(:left, down_to(urgency, repairs), left_percent)
+      and down_to(urgency, result.1) == share_of(:right, down_to(urgency, repairs), left_percent)
+  }
+
+  claim worth(result.0) == share_of(:left, worth(repairs), left_percent)
   claim worth(result.0) + worth(result.1) == worth(repairs)
 
   urgent = split(repairs.urgent, left_percent)
@@ -163,21 +252,17 @@ fn split_repairs(repairs: Repairs, left_percent: Percent) -> (Repairs, Repairs) 
 
 // Returns the left and right shares of an amount. Half a cent falls to the left neighbor.
 fn split(amount: Amount, left_percent: Percent) -> (Amount, Amount) {
-  claim result.0 == left_share_of(amount, left_percent) and result.0 + result.1 == amount
+  claim result.0 == share_of(:left, amount, left_percent) and result.0 + result.1 == amount
 
   left = Money.units(Int((i128(amount.units) * left_percent + 50) / 100))
   (left, amount - left)
 }
 
-spec fn left_share_of(amount: Money, left_percent: Int) -> Money {
-  Money.units((amount.units * left_percent + 50) / 100)
-}
-
 proof fn shares_rise(less: Money, more: Money, left_percent: Percent) {
   require 0 <= less <= more
 
-  claim left_share_of(less, left_percent) <= left_share_of(more, left_percent)
-  claim less - left_share_of(less, left_percent) <= more - left_share_of(more, left_percent)
+  claim share_of(:left, less, left_percent) <= share_of(:left, more, left_percent)
+  claim share_of(:right, less, left_percent) <= share_of(:right, more, left_percent)
 }
 
 proof fn costs_rise(stretch: [Section], lesser: Standard, better: Standard) {

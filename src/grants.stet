@@ -18,6 +18,15 @@ pub fn Repairs.plus(self, other: Repairs) -> Repairs {
 
 pub spec fn worth(repairs: Repairs) -> Money { repairs.urgent + repairs.soon + repairs.routine }
 
+// The money for repairs that are at least this urgent.
+pub spec fn down_to(urgency: Urgency, repairs: Repairs) -> Money {
+  match urgency {
+    :urgent => repairs.urgent
+    :soon => repairs.urgent + repairs.soon
+    :routine => worth(repairs)
+  }
+}
+
 pub spec fn total_of(all: [Repairs]) -> Money { all.sum(repairs => worth(repairs)) }
 
 pub spec fn is_within(paid: Repairs, need: Repairs) -> Bool {

@@ -1,5 +1,5 @@
 // What the work on one section costs. Each price is rounded to the nearest cent.
-import ./grants { Repairs, worth }
+import ./grants { Repairs, Urgency, down_to, worth }
 import ./sections { Section, Standard }
 import ./units { Amount, Money, Percent }
 
@@ -15,9 +15,23 @@ pub spec fn cost_of(section: Section, standard: Standard) -> Money {
     100
   }
 
-  Money.units(
-    (standard.price.units * section.length * section.ground * percent + 500_000) / 1_000_000
-  )
+  priced(section, standard.price, percent)
+}
+
+// What the section would cost if it had no fence, less what it does cost.
+pub spec fn saving_of(section: Section, required: Standard) -> Money {
+  priced(section, required.price, 100) - cost_of(section, required)
+}
+
+// What mending the section's fence would cost, if that's at least this urgent.
+pub spec fn damage_of(section: Section, required: Standard, urgency: Urgency) -> Money {
+  fence = section.fence else return 0
+  if not (urgency == :routine or fence.urgency == :urgent or fence.urgency == urgency) { return 0 }
+  priced(section, min(fence.standard.price, required.price), fence.damage)
+}
+
+spec fn priced(section: Section, per_meter: Money, percent: Int) -> Money {
+  Money.units((per_meter.units * section.length * section.ground * percent + 500_000) / 1_000_000)
 }
 
 pub fn cost(section: Section, standard: Standard) -> Amount {
@@ -36,6 +50,10 @@ pub proof fn better_costs_more(section: Section, lesser: Standard, better: Stand
 // The part of a section's required work that a grant may pay for: the damage to the fence that's
 // there, priced at its own standard or the required one, whichever is lower.
 pub fn repairs(section: Section, required: Standard) -> Repairs {
+  claim every urgency: Urgency {
+    down_to(urgency, result) == damage_of(section, required, urgency)
+  }
+
   claim worth(result) <= cost_of(section, required)
   claim if section.fence is none { worth(result) == 0 }
 
@@ -51,6 +69,8 @@ pub fn repairs(section: Section, required: Standard) -> Repairs {
 
 // How much of the required work the fence that's there saves.
 pub fn saving(section: Section, required: Standard) -> Amount {
+  claim result == saving_of(section, required)
+
   price_for(section, required, 100) - cost(section, required)
 }
 
