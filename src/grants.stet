@@ -33,6 +33,16 @@ pub spec fn is_within(paid: Repairs, need: Repairs) -> Bool {
   paid.urgent <= need.urgent and paid.soon <= need.soon and paid.routine <= need.routine
 }
 
+// Whether some of the repairs that are at least this urgent go unpaid.
+pub spec fn falls_short(urgency: Urgency, paid: Repairs, need: Repairs) -> Bool {
+  worth(paid) < down_to(urgency, need)
+}
+
+// Whether there's money for repairs that are less urgent than this.
+pub spec fn goes_beyond(urgency: Urgency, paid: Repairs, need: Repairs) -> Bool {
+  worth(paid) > down_to(urgency, need)
+}
+
 // Takes what each member of each household has to pay for repairs, and returns each one's grant.
 pub fn share_grant(grant: Amount, cap: Amount, households: [List<Repairs>]) -> List<List<Repairs>> {
   claim result.size == households.size
@@ -45,6 +55,24 @@ pub fn share_grant(grant: Amount, cap: Amount, households: [List<Repairs>]) -> L
   claim result.sum(paid => total_of(paid))
     == min(grant, households.sum(members => min(cap, total_of(members))))
 
+  // While one member is short for a repair, a less urgent one only gets money if it's in another
+  // household, and that member's own is at the cap.
+  claim every urgency: Urgency {
+    every h, paid in result {
+      every m, one in paid {
+        if falls_short(urgency, one, households[h][m]) {
+          every other_h, other_paid in result {
+            every other_m, other in other_paid {
+              if goes_beyond(urgency, other, households[other_h][other_m]) {
+                other_h != h and total_of(paid) == cap
+              }
+            }
+          }
+        }
+      }
+    }
+  }
+
   // The cap can be applied first, since a household only gets money for a less urgent repair once
   // it has had all that it can for its more urgent ones.
   requests = households.map(members => request_of(members, cap))
@@ -53,6 +81,9 @@ pub fn share_grant(grant: Amount, cap: Amount, households: [List<Repairs>]) -> L
   var grants = List<List<Repairs>>()
   for h, members in households {
     invariant grants.size == h and grants.sum(paid => total_of(paid)) == total_of(awards[..h])
+    invariant every g, paid in grants {
+      total_of(paid) == worth(awards[g]) and is_by_urgency(worth(awards[g]), paid, households[g])
+    }
 
     grants.push(pay_by_urgency(awards[h].total(), members))
   }
@@ -63,11 +94,29 @@ pub fn share_grant(grant: Amount, cap: Amount, households: [List<Repairs>]) -> L
 // What a household asks for: its members' most urgent repairs, up to the cap.
 fn request_of(members: [Repairs], cap: Amount) -> Repairs {
   claim worth(result) == min(cap, total_of(members))
+  claim every urgency: Urgency {
+    down_to(urgency, result) == min(cap, total_down_to(urgency, members))
+  }
 
   urgent = min(cap, members.sum(need => need.urgent))
   soon = min(cap - urgent, members.sum(need => need.soon))
   routine = min(cap - urgent - soon, members.sum(need => need.routine))
   Repairs { urgent, soon, routine }
+}
+
+spec fn total_down_to(urgency: Urgency, all: [Repairs]) -> Money {
+  all.sum(repairs => down_to(urgency, repairs))
+}
+
+// Nobody falls short at an urgency that the pot covers, or goes beyond one that uses it up.
+spec fn is_by_urgency(pot: Money, payments: [Repairs], needs: [Repairs]) -> Bool {
+  payments.size == needs.size and every urgency: Urgency {
+    needed = total_down_to(urgency, needs)
+    every i, paid in payments {
+      (pot < needed or not falls_short(urgency, paid, needs[i]))
+        and (pot > needed or not goes_beyond(urgency, paid, needs[i]))
+    }
+  }
 }
 
 // Pays the needs from the pot, the most urgent first, until it runs out.
@@ -77,6 +126,7 @@ fn pay_by_urgency(pot: Amount, needs: [Repairs]) -> List<Repairs> {
   claim total_of(result) == min(pot, total_of(needs))
 
   // Nothing is paid while a more urgent need is short.
+  claim is_by_urgency(pot, result, needs)
   claim if any paid in result { paid.soon > 0 or paid.routine > 0 } {
     every i, paid in result { paid.urgent == needs[i].urgent }
   }
@@ -88,10 +138,12 @@ fn pay_by_urgency(pot: Amount, needs: [Repairs]) -> List<Repairs> {
   urgent = ration(pot, needs.map(need => need.urgent))
   soon = ration(pot - urgent.sum(), needs.map(need => need.soon))
   routine = ration(pot - urgent.sum() - soon.sum(), needs.map(need => need.routine))
-  prove total_of(needs)
-    == needs.sum(need => need.urgent)
-      + needs.sum(need => need.soon)
-      + needs.sum(need => need.routine)
+  proof totals_by_urgency(needs)
+
+  // These steps make the proof much quicker.
+  prove urgent.sum() == min(pot, total_down_to(:urgent, needs))
+  prove urgent.sum() + soon.sum() == min(pot, total_down_to(:soon, needs))
+  prove urgent.sum() + soon.sum() + routine.sum() == min(pot, total_of(needs))
   prove if urgent.sum() == pot { soon.sum() == 0 and routine.sum() == 0 }
   prove every paid in soon { paid <= soon.sum() }
   prove every paid in routine { paid <= routine.sum() }
@@ -107,7 +159,37 @@ fn pay_by_urgency(pot: Amount, needs: [Repairs]) -> List<Repairs> {
     payments.push(Repairs { urgent: urgent[i], soon: soon[i], routine: routine[i] })
   }
 
+  // These make the proof much quicker.
+  prove every i, paid in payments { is_within(paid, needs[i]) }
+  prove if pot >= total_down_to(:urgent, needs) {
+    every i, paid in payments { paid.urgent == needs[i].urgent }
+  }
+
+  prove if pot >= total_down_to(:soon, needs) {
+    every i, paid in payments { paid.soon == needs[i].soon }
+  }
+
+  prove if pot >= total_of(needs) {
+    every i, paid in payments { paid.routine == needs[i].routine }
+  }
+
+  prove if pot <= total_down_to(:urgent, needs) {
+    every paid in payments { paid.soon == 0 }
+  }
+
+  prove if pot <= total_down_to(:soon, needs) {
+    every paid in payments { paid.routine == 0 }
+  }
+
   payments
+}
+
+proof fn totals_by_urgency(all: [Repairs]) {
+  spec urgent = all.sum(repairs => repairs.urgent)
+  spec soon = all.sum(repairs => repairs.soon)
+  spec routine = all.sum(repairs => repairs.routine)
+  claim total_down_to(:urgent, all) == urgent and total_down_to(:soon, all) == urgent + soon
+  claim total_down_to(:routine, all) == total_of(all) == urgent + soon + routine
 }
 
 // Pays every need in full if the pot is enough, and otherwise the same fraction of each.
