@@ -4,8 +4,11 @@ import ./boundaries { Boundary }
 import ./geometry { Point }
 import ./grants
 import ./prices
-import ./sections { Section, Standard, length_of }
+import ./sections { Division, Section, Standard, length_of }
 import ./units { Amount, GroundPercent, Meters, Money }
+
+// A boundary that has been cut in two, and the terms between its neighbors.
+pub data SharedFence { boundary: Boundary, division: Division, terms: Terms }
 
 // The unbroken part of a boundary that one owner is responsible for.
 pub data Stretch {
@@ -49,19 +52,23 @@ pub spec fn is_balanced(deal: Deal) -> Bool {
 
 // The left neighbor gets the start of the boundary. So each of them, standing on their own land and
 // facing the fence, has the stretch on their right.
-pub fn make_deal(boundary: Boundary, row: [Section], terms: Terms) -> Deal {
-  claim length_kept(result.left) + length_kept(result.right) == length_of(row)
+pub fn make_deal(fence: SharedFence) -> Deal {
+  claim length_kept(result.left) == length_of(fence.division.first)
+  claim length_kept(result.right) == length_of(fence.division.second)
   claim is_sound(result.left) and is_sound(result.right) and is_balanced(result)
-  claim if terms.left_wants.price == terms.required.price { result.left.part.upgrade == 0 }
-  claim if terms.right_wants.price == terms.required.price { result.right.part.upgrade == 0 }
+  claim if fence.terms.left_wants.price == fence.terms.required.price {
+    result.left.part.upgrade == 0
+  }
 
-  // What's claimed of `divide` and `bill` holds of the deal too.
-  spec stretches = sections.divide(row, terms.left_percent)
-  claim length_kept(result.left) == length_of(stretches.first)
-  claim result.left.part == bills.bill(stretches, terms).left
-  claim result.right.part == bills.bill(stretches, terms).right
+  claim if fence.terms.right_wants.price == fence.terms.required.price {
+    result.right.part.upgrade == 0
+  }
 
-  division = sections.divide(row, terms.left_percent)
+  // What's claimed of `bill` holds of the deal too.
+  claim result.left.part == bills.bill(fence.division, fence.terms).left
+  claim result.right.part == bills.bill(fence.division, fence.terms).right
+
+  SharedFence { boundary, division, terms } = fence
   bill = bills.bill(division, terms)
   cut = division.first.sum(section => section.length)
   Deal {

@@ -21,8 +21,16 @@ const mixed: List<Section> = [
   Section { length: 3000, ground: 200 },
 ]
 
+fn mixed_deal(terms: Terms) -> Deal {
+  make_deal(SharedFence {
+    boundary: corner,
+    division: sections.divide(mixed, terms.left_percent),
+    terms,
+  })
+}
+
 test "each neighbor gets a path, and the jobs along it" {
-  deal = make_deal(corner, mixed, rails)
+  deal = mixed_deal(rails)
   expect deal.left.stretch == Stretch {
     neighbor: "Bob",
     path: path([(0, 0), (30, 0), (30, 7.5)]),
@@ -54,7 +62,7 @@ test "each neighbor gets a path, and the jobs along it" {
 }
 
 test "a neighbor who bears nothing has no stretch" {
-  deal = make_deal(corner, mixed, Terms { ..rails, left_percent: 0 })
+  deal = mixed_deal(Terms { ..rails, left_percent: 0 })
   expect deal.left.stretch is none and deal.left.part == Part {}
   expect deal.right.stretch?.path == path([(0, 0), (30, 0), (30, 30)])
 }

@@ -2,7 +2,7 @@ import ./bills { Terms }
 import ./boundaries { Boundary }
 import ./drawing { line }
 import ./samples { wire }
-import ./sections { OldFence, Section }
+import ./sections { Division, OldFence, Section }
 
 // Twenty meters of wire. The left neighbor's half is down, at a cost of 100.00, and the rest is
 // sound.
@@ -15,7 +15,12 @@ fn half_down(left: Str, right: Str, urgency: grants.Urgency) -> Deal {
 
   sound = Section { ..down, fence: OldFence { standard: wire, damage: 0, urgency } }
   terms = Terms { required: wire, left_wants: wire, right_wants: wire, left_percent: 50 }
-  deals.make_deal(Boundary { left, right, edges: [line(0, 0, 20, 0)] }, [down, sound], terms)
+  boundary = Boundary { left, right, edges: [line(0, 0, 20, 0)] }
+  deals.make_deal(deals.SharedFence {
+    boundary,
+    division: Division { first: [down], second: [sound] },
+    terms,
+  })
 }
 
 fn owner(name: Str, take household: Text? = none) -> Owner {

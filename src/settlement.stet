@@ -1,15 +1,10 @@
 // The library's entry point: `settle` takes a village, and says who keeps up and pays for what.
 import json { Json }
-import ./bills { Terms }
-import ./boundaries
 import ./deals
 import ./gaps { Gap }
-import ./layout { Layout }
+import ./inspection { inspect }
 import ./ledger { Household, Ledger, Statement, is_in_order, paid_in, work_of }
 import ./problems { Problem }
-import ./register { Register }
-import ./sections { Section }
-import ./survey { Survey }
 import ./units { Amount }
 import ./village { Village }
 
@@ -47,38 +42,15 @@ pub fn settle(village: Village) -> Settlement fails Problem {
     every household in result.households { is_in_order(household, grant.household_cap) }
   }
 
-  names = Register(village)
-  map = Survey(village.plots, village.rules.tolerance)
-  ground = Layout(village, map)
-  shared = boundaries.find_boundaries(map)
-  names.check_neighbors(shared)
-
-  var accounts = Ledger(village.owners), new_price = i128(0)
-  for boundary in shared {
-    row = ground.sections(boundary, names)
-    terms = names.terms(boundary)
-    new_price += price_if_all_new(row, terms)
-    if new_price > max_cents { fail Problem.too_large }
-    accounts.post(deals.make_deal(boundary, row, terms))
-  }
+  found = inspect(village)
+  var accounts = Ledger(village.owners)
+  for fence in found.fences { accounts.post(deals.make_deal(fence)) }
 
   households = accounts.close(village.rules.grant)
   Settlement {
     cost: accounts.cost,
     granted: households.sum(household => household.grant),
     households,
-    gaps: gaps.find_gaps(map),
+    gaps: found.gaps,
   }
-}
-
-// No cost, share, upgrade or credit is more than the price of building everything new. These limits
-// leave room in an Int to add a few of those, and to take a percentage of a boundary's upkeep.
-const max_cents = Int.max_value() / 4
-const max_upkeep = Int.max_value() / 200
-
-// In cents, with one to spare for each time that a price is rounded.
-fn price_if_all_new(row: [Section], terms: Terms) -> i128 {
-  upkeep = row.sum(section => i128(section.length) * section.ground)
-  if upkeep > max_upkeep { fail Problem.too_large }
-  upkeep * terms.built().price.units / (100 * units.ordinary_ground) + row.size + 2
 }

@@ -1,0 +1,71 @@
+// Reads a village's map and rules, and finds every fence that two neighbors share.
+import ./bills { Terms }
+import ./boundaries
+import ./deals { SharedFence }
+import ./gaps { Gap }
+import ./layout { Layout }
+import ./problems { Problem }
+import ./register { Register }
+import ./sections { Section, is_division_of, is_fairest_cut, length_of }
+import ./survey { Survey }
+import ./village { Village }
+import ./units
+
+pub data Findings { fences: List<SharedFence>, gaps: List<Gap> }
+
+// Whether the two stretches are as long as the boundary, and each has its share of the upkeep.
+pub spec fn is_fairly_divided(fence: SharedFence) -> Bool {
+  length_of(fence.division.first) + length_of(fence.division.second)
+      == fence.boundary.edges.sum(edge => edge.length())
+    and is_fairest_cut(fence.division, fence.terms.left_percent)
+}
+
+pub fn inspect(village: Village) -> Findings fails Problem {
+  // There's one fence for each boundary, divided with the ground and the old fences that are on it.
+  claim if succeeds {
+    surveyed = Survey(village.plots, village.rules.tolerance)
+    result.fences.map(fence => fence.boundary) == boundaries.find_boundaries(surveyed)
+      and every fence in result.fences {
+        is_fairly_divided(fence)
+          and is_division_of(
+            fence.division,
+            Layout(village, surveyed).sections(fence.boundary, Register(village)),
+          )
+      }
+  }
+
+  names = Register(village)
+  map = Survey(village.plots, village.rules.tolerance)
+  ground = Layout(village, map)
+  shared = boundaries.find_boundaries(map)
+  names.check_neighbors(shared)
+
+  var fences = List<SharedFence>(), new_price = i128(0)
+  for at, boundary in shared {
+    invariant fences.map(fence => fence.boundary) == shared[..at]
+    invariant every fence in fences {
+      is_fairly_divided(fence)
+        and is_division_of(fence.division, ground.sections(fence.boundary, names))
+    }
+
+    row = ground.sections(boundary, names)
+    terms = names.terms(boundary)
+    new_price += price_if_all_new(row, terms)
+    if new_price > max_cents { fail Problem.too_large }
+    fences.push(SharedFence { boundary, division: sections.divide(row, terms.left_percent), terms })
+  }
+
+  Findings { fences, gaps: gaps.find_gaps(map) }
+}
+
+// No cost, share, upgrade or credit is more than the price of building everything new. These limits
+// leave room in an Int to add a few of those, and to take a percentage of a boundary's upkeep.
+const max_cents = Int.max_value() / 4
+const max_upkeep = Int.max_value() / 200
+
+// In cents, with one to spare for each time that a price is rounded.
+fn price_if_all_new(row: [Section], terms: Terms) -> i128 {
+  upkeep = row.sum(section => i128(section.length) * section.ground)
+  if upkeep > max_upkeep { fail Problem.too_large }
+  upkeep * terms.built().price.units / (100 * units.ordinary_ground) + row.size + 2
+}
