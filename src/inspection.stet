@@ -5,7 +5,7 @@ import ./deals { SharedFence }
 import ./gaps { Gap }
 import ./layout { Layout }
 import ./problems { Problem }
-import ./register { Register }
+import ./register { Register, are_terms_in }
 import ./sections { Section, is_division_of, is_fairest_cut, length_of }
 import ./survey { Survey }
 import ./village { Village }
@@ -34,6 +34,10 @@ pub fn inspect(village: Village) -> Findings fails Problem {
       }
   }
 
+  claim if succeeds {
+    every fence in result.fences { are_terms_in(village, fence.boundary, fence.terms) }
+  }
+
   names = Register(village)
   map = Survey(village.plots, village.rules.tolerance)
   ground = Layout(village, map)
@@ -43,6 +47,7 @@ pub fn inspect(village: Village) -> Findings fails Problem {
   var fences = List<SharedFence>(), new_price = i128(0)
   for at, boundary in shared {
     invariant fences.map(fence => fence.boundary) == shared[..at]
+    invariant every fence in fences { are_terms_in(village, fence.boundary, fence.terms) }
     invariant every fence in fences {
       is_fairly_divided(fence)
         and is_division_of(fence.division, ground.sections(fence.boundary, names))

@@ -5,7 +5,7 @@ import ./boundaries { Boundary }
 import ./problems { Problem }
 import ./sections { Standard }
 import ./units { Money, Percent }
-import ./village { Owner, SharedStandard, Village }
+import ./village { Agreement, Owner, SharedStandard, Village }
 
 // Every name in the village that it was made from is known to it.
 pub type Register {
@@ -15,7 +15,61 @@ pub type Register {
   shared_standard: SharedStandard,
 }
 
+// Whether these are the terms that the village's own lists give for a boundary.
+pub spec fn are_terms_in(village: Village, boundary: Boundary, terms: Terms) -> Bool {
+  left = owner_in(village.owners, boundary.left) else return false
+  right = owner_in(village.owners, boundary.right) else return false
+  (left_needs, right_needs) = (price_in(village, left.requires), price_in(village, right.requires))
+  required = match village.rules.shared_standard {
+    :higher => max(left_needs, right_needs)
+    :lower => min(left_needs, right_needs)
+  }
+
+  terms.required.price == required
+    and terms.left_wants.price == max(required, price_asked(village, left, boundary.right))
+    and terms.right_wants.price == max(required, price_asked(village, right, boundary.left))
+    and terms.left_percent
+      == (percent_in(village.rules.agreements, boundary.left, boundary.right) else 50)
+}
+
+// The price of the best standard that an owner requires or wants beside this neighbor.
+pub spec fn price_asked(village: Village, owner: Owner, neighbor: Text) -> Money {
+  wish = owner.wants_beside.get(neighbor) else owner.wants else owner.requires
+  max(price_in(village, owner.requires), price_in(village, wish))
+}
+
+pub spec fn price_in(village: Village, name: Text) -> Money {
+  if standard_in(village.standards, name) is some(standard) { standard.price } else { 0 }
+}
+
+spec fn standard_in(standards: [Standard], name: Text) -> Standard? {
+  standards.last_where(standard => standard.name == name)
+}
+
+pub spec fn owner_in(owners: [Owner], name: Text) -> Owner? {
+  owners.last_where(owner => owner.name == name)
+}
+
+// What an owner has agreed to bear beside a neighbor, whichever of them the agreement names first.
+spec fn percent_in(agreements: [Agreement], owner: Text, neighbor: Text) -> Int? {
+  last = agreements.last() else return none
+  if last.neighbor == owner and last.owner == neighbor { return 100 - last.percent }
+  if last.owner == owner and last.neighbor == neighbor { return last.percent }
+  percent_in(agreements[..agreements.size - 1], owner, neighbor)
+}
+
+pub spec fn Register.is_for(self, village: Village) -> Bool {
+  @shared_standard == village.rules.shared_standard
+    and every name: Text { @standards.get(name) == standard_in(village.standards, name) }
+    and every name: Text { identical(@owners.get(name), owner_in(village.owners, name)) }
+    and every pair: (Text, Text) {
+      @agreed_percents.get(pair) == percent_in(village.rules.agreements, pair.0, pair.1)
+    }
+}
+
 pub fn Register.new(village: Village) -> Register {
+  claim if succeeds { result.is_for(village) }
+
   var register = Register {
     standards: Map(),
     owners: Map(),
@@ -23,19 +77,32 @@ pub fn Register.new(village: Village) -> Register {
     shared_standard: village.rules.shared_standard,
   }
 
-  for standard in village.standards {
+  for at, standard in village.standards {
+    invariant every name: Text {
+      register.standards.get(name) == standard_in(village.standards[..at], name)
+    }
+
     if register.standards.has(standard.name) { fail Problem.repeated_standard(standard.name) }
     register.standards[standard.name] = standard
   }
 
   // An owner who was listed as both "Ann" and "ann" would have a fence with herself.
   var spellings = Set<Text>()
-  for owner in village.owners {
+  for at, owner in village.owners {
+    invariant every name: Text {
+      identical(register.owners.get(name), owner_in(village.owners[..at], name))
+    }
+
     if not spellings.add(unicode.name_key(owner.name)) { fail Problem.repeated_owner(owner.name) }
     register.owners[owner.name] = owner
   }
 
-  for agreement in village.rules.agreements {
+  for at, agreement in village.rules.agreements {
+    invariant every pair: (Text, Text) {
+      register.agreed_percents.get(pair)
+        == percent_in(village.rules.agreements[..at], pair.0, pair.1)
+    }
+
     (owner, neighbor) = (agreement.owner, agreement.neighbor)
     if register.agreed_percents.has((owner, neighbor)) {
       fail Problem.repeated_agreement(owner, neighbor)
@@ -95,6 +162,10 @@ pub fn Register.standard(self, name: Str) -> Standard {
 }
 
 pub fn Register.terms(self, boundary: Boundary) -> Terms {
+  claim every village: Village {
+    if @is_for(village) { are_terms_in(village, boundary, result) }
+  }
+
   (left, right) = (boundary.left, boundary.right)
   left_percent = @agreed_percents.get((left, right)) else 50
   terms_between(@position(left, right), @position(right, left), @shared_standard, left_percent)
