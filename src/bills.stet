@@ -189,7 +189,7 @@ pub fn bill(division: Division, terms: Terms) -> Bill {
   }
 }
 
-fn total_cost(stretch: [Section], standard: Standard) -> Amount {
+pub fn total_cost(stretch: [Section], standard: Standard) -> Amount {
   claim result == stretch_cost(stretch, standard)
 
   stretch.sum(section => prices.cost(section, standard))

@@ -1,10 +1,11 @@
 // Settles one boundary: who keeps up which stretch, and what each of them owes.
 import ./bills { Part, Terms, stretch_cost }
 import ./boundaries { Boundary }
+import ./duties { Duty, is_job_on }
 import ./geometry { Point }
 import ./grants
 import ./prices
-import ./sections { Division, Section, Standard, length_of }
+import ./sections { Division, Section, Side, Standard, length_of }
 import ./units { Amount, GroundPercent, Meters, Money }
 
 // A boundary that has been cut in two, and the terms between its neighbors.
@@ -27,7 +28,7 @@ pub data Job { task: Task, length: Meters, ground_percent: GroundPercent, cost: 
 pub type Task = keep | repair | replace | build
 
 // What a boundary means for one of its owners. They have no stretch if it all fell to the other.
-pub data Entry { owner: Text, neighbor: Text, part: Part, stretch: Stretch? }
+pub data Entry { owner: Text, neighbor: Text, part: Part, stretch: Stretch?, duty: ProofOnly<Duty> }
 
 pub data Deal { left: Entry, right: Entry }
 
@@ -44,6 +45,17 @@ pub spec fn is_sound(entry: Entry) -> Bool {
   entry.part.work == cost_kept(entry) and grants.worth(entry.part.repairs) <= entry.part.share
 }
 
+// An entry that gives its duty's owner the right amounts, and a stretch unless they have no
+// section.
+pub spec fn is_faithful(entry: Entry) -> Bool {
+  duty = entry.duty
+  entry.owner == duty.owner()
+    and entry.neighbor == duty.neighbor()
+    and bills.is_part_of(duty.side, entry.part, duty.fence.division, duty.fence.terms)
+    and (entry.stretch is none) == duty.row().is_empty()
+    and if entry.stretch is some(stretch) { duty.is_described_by(stretch) }
+}
+
 pub spec fn is_balanced(deal: Deal) -> Bool {
   (left, right) = (deal.left.part, deal.right.part)
   left.share + left.upgrade + right.share + right.upgrade == left.work + right.work
@@ -53,6 +65,9 @@ pub spec fn is_balanced(deal: Deal) -> Bool {
 // The left neighbor gets the start of the boundary. So each of them, standing on their own land and
 // facing the fence, has the stretch on their right.
 pub fn make_deal(fence: SharedFence) -> Deal {
+  claim identical(result.left.duty, Duty { fence, side: :left }) and is_faithful(result.left)
+  claim identical(result.right.duty, Duty { fence, side: :right }) and is_faithful(result.right)
+
   claim length_kept(result.left) == length_of(fence.division.first)
   claim length_kept(result.right) == length_of(fence.division.second)
   claim is_sound(result.left) and is_sound(result.right) and is_balanced(result)
@@ -68,54 +83,57 @@ pub fn make_deal(fence: SharedFence) -> Deal {
   claim result.left.part == bills.bill(fence.division, fence.terms).left
   claim result.right.part == bills.bill(fence.division, fence.terms).right
 
-  SharedFence { boundary, division, terms } = fence
-  bill = bills.bill(division, terms)
-  cut = division.first.sum(section => section.length)
+  bill = bills.bill(fence.division, fence.terms)
   Deal {
     left: Entry {
-      owner: boundary.left,
-      neighbor: boundary.right,
+      owner: fence.boundary.left,
+      neighbor: fence.boundary.right,
       part: bill.left,
-      stretch: describe(division.first, boundary, 0, boundary.right, terms),
+      stretch: describe(fence, :left),
+      duty: proof_only(Duty { fence, side: :left }),
     },
     right: Entry {
-      owner: boundary.right,
-      neighbor: boundary.left,
+      owner: fence.boundary.right,
+      neighbor: fence.boundary.left,
       part: bill.right,
-      stretch: describe(division.second, boundary, cut, boundary.left, terms),
+      stretch: describe(fence, :right),
+      duty: proof_only(Duty { fence, side: :right }),
     },
   }
 }
 
-// Describes the sections that start `start` centimeters along the boundary.
-fn describe(
-  row: [Section],
-  boundary: Boundary,
-  start: Int,
-  neighbor: Str,
-  terms: Terms,
-) -> Stretch? {
-  claim (result is none) == row.is_empty()
+fn describe(fence: SharedFence, side: Side) -> Stretch? {
+  spec duty = Duty { fence, side }
+  claim (result is none) == duty.row().is_empty()
+  claim if result is some(stretch) { duty.is_described_by(stretch) }
   claim if result is some(stretch) {
-    stretch.length.units == length_of(row) and stretch.cost == stretch_cost(row, terms.built())
+    stretch.length.units == length_of(duty.row())
+      and stretch.cost == stretch_cost(duty.row(), fence.terms.built())
   }
 
+  SharedFence { boundary, division, terms } = fence
+  row = if side == :left { division.first[..] } else { division.second[..] }
+  prove identical(row, duty.row())
   if row.is_empty() { return none }
+
+  start = if side == :left { 0 } else { division.first.sum(section => section.length) }
   length = row.sum(section => section.length)
   built = terms.built()
   Stretch {
-    neighbor,
+    neighbor: if side == :left { boundary.right } else { boundary.left },
     path: boundary.path(start, start + length),
     length: Meters.units(length),
     upkeep: Meters.units(row.sum(section => section.upkeep())).div(units.ordinary_ground, :half_up),
     required: terms.required.name,
     standard: built.name,
-    cost: row.sum(section => prices.cost(section, built)),
+    cost: bills.total_cost(row, built),
     jobs: row.map(section => job_on(section, built)),
   }
 }
 
 fn job_on(section: Section, standard: Standard) -> Job {
+  claim is_job_on(result, section, standard)
+
   task: Task = match prices.damage_if_kept(section, standard) {
     some(0) => :keep
     some(_) => :repair

@@ -1,0 +1,66 @@
+// Terms for claims: what each owner should be given and charged, on the fences that they share.
+import ./bills
+import ./boundaries { Boundary }
+import ./deals { Job, SharedFence, Stretch }
+import ./geometry { Point }
+import ./grants { Urgency }
+import ./prices { cost_of }
+import ./sections { Section, Side, Standard, length_of, upkeep_of }
+import ./units { Money }
+
+// One neighbor's side of a shared fence.
+pub spec data Duty { fence: SharedFence, side: Side }
+
+pub spec fn Duty.owner(self) -> Text {
+  if @side == :left { @fence.boundary.left } else { @fence.boundary.right }
+}
+
+pub spec fn Duty.neighbor(self) -> Text {
+  if @side == :left { @fence.boundary.right } else { @fence.boundary.left }
+}
+
+// The sections that they keep up.
+pub spec fn Duty.row(self) -> [Section] {
+  if @side == :left { @fence.division.first } else { @fence.division.second }
+}
+
+pub spec fn Duty.share(self) -> Money { bills.share_owed(@side, @fence.division, @fence.terms) }
+pub spec fn Duty.upgrade(self) -> Money { bills.upgrade_owed(@side, @fence.division, @fence.terms) }
+pub spec fn Duty.credit(self) -> Money { bills.credit_due(@side, @fence.division, @fence.terms) }
+
+pub spec fn Duty.repairs(self, urgency: Urgency) -> Money {
+  bills.repairs_owed(@side, @fence.division, @fence.terms, urgency)
+}
+
+// Whether this is their stretch: its part of the boundary, and a job for each of its sections.
+pub spec fn Duty.is_described_by(self, stretch: Stretch) -> Bool {
+  opaque
+  (row, terms) = (@row(), @fence.terms)
+  start = if @side == :left { 0 } else { length_of(@fence.division.first) }
+  stretch.neighbor == @neighbor()
+    and is_path_along(stretch.path, @fence.boundary, start, start + length_of(row))
+    and stretch.length.units == length_of(row)
+    and (100 * stretch.upkeep.units - upkeep_of(row)).abs() <= 50
+    and stretch.required == terms.required.name
+    and stretch.standard == terms.built().name
+    and stretch.cost == bills.stretch_cost(row, terms.built())
+    and stretch.jobs.size == row.size
+    and every i, job in stretch.jobs { is_job_on(job, row[i], terms.built()) }
+}
+
+pub spec fn is_path_along(path: [Point], boundary: Boundary, from: Int, to: Int) -> Bool {
+  Int.min_value() <= from <= to <= Int.max_value()
+    and boundary.path(from, to) returns _
+    and path == boundary.path(from, to)
+}
+
+pub spec fn is_job_on(job: Job, section: Section, standard: Standard) -> Bool {
+  job.length.units == section.length
+    and job.ground_percent == section.ground
+    and job.cost == cost_of(section, standard)
+    and match section.fence {
+      none => job.task == :build
+      some(fence) if fence.standard.price < standard.price => job.task == :replace
+      some(fence) => if fence.damage > 0 { job.task == :repair } else { job.task == :keep }
+    }
+}
