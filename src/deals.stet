@@ -52,6 +52,7 @@ pub spec fn is_faithful(entry: Entry) -> Bool {
   entry.owner == duty.owner()
     and entry.neighbor == duty.neighbor()
     and bills.is_part_of(duty.side, entry.part, duty.fence.division, duty.fence.terms)
+    and entry.part.work == stretch_cost(duty.row(), duty.fence.terms.built())
     and (entry.stretch is none) == duty.row().is_empty()
     and if entry.stretch is some(stretch) { duty.is_described_by(stretch) }
 }

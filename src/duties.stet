@@ -32,6 +32,37 @@ pub spec fn Duty.repairs(self, urgency: Urgency) -> Money {
   bills.repairs_owed(@side, @fence.division, @fence.terms, urgency)
 }
 
+// What they pay their neighbor, for what they owe beyond the work on their own stretch.
+pub spec fn Duty.balancing(self) -> Money {
+  @share() + @upgrade() - @credit() - bills.stretch_cost(@row(), @fence.terms.built())
+}
+
+// Both sides of every fence.
+pub spec fn duties_on(fences: [SharedFence]) -> [Duty] {
+  fences.flat_map(fence => [Duty { fence, side: :left }, Duty { fence, side: :right }])
+}
+
+pub spec fn duties_of(owner: Text, all: [Duty]) -> [Duty] {
+  all.filter(duty => duty.owner() == owner)
+}
+
+pub spec fn repairs_on(own: [Duty], urgency: Urgency) -> Money {
+  own.sum(duty => duty.repairs(urgency))
+}
+
+pub spec fn are_payments_for(balancing: Map<Text, Money>, own: [Duty]) -> Bool {
+  every neighbor: Text {
+    (balancing.get(neighbor) else 0)
+      == own.sum(duty => if duty.neighbor() == neighbor { duty.balancing() } else { 0 })
+  }
+}
+
+// Whether there's one stretch for each duty that has any length, and no other.
+pub spec fn are_stretches_for(stretches: [Stretch], own: [Duty]) -> Bool {
+  kept = own.filter(duty => not duty.row().is_empty())
+  stretches.size == kept.size and every i, stretch in stretches { kept[i].is_described_by(stretch) }
+}
+
 // Whether this is their stretch: its part of the boundary, and a job for each of its sections.
 pub spec fn Duty.is_described_by(self, stretch: Stretch) -> Bool {
   opaque

@@ -2,8 +2,9 @@
 import json { Json }
 import unicode
 import ./bills { Part }
-import ./deals { Deal, Entry, Stretch, is_balanced, is_sound }
-import ./grants { Repairs, total_of, worth }
+import ./deals { Deal, Entry, Stretch, is_balanced, is_faithful, is_sound }
+import ./duties { Duty, are_payments_for, are_stretches_for, duties_of, repairs_on }
+import ./grants { Repairs, Urgency, down_to, total_of, worth }
 import ./units { Amount, Money }
 import ./village { Grant, Owner }
 
@@ -48,6 +49,23 @@ pub spec fn is_in_order(household: Household, cap: Money) -> Bool {
     }
 }
 
+// Whether a statement has the stretches and the amounts of these duties, and of no others.
+pub spec fn is_statement_of(statement: Statement, own: [Duty]) -> Bool {
+  opaque
+  are_stretches_for(statement.stretches, own)
+    and are_payments_for(statement.balancing, own)
+    and statement.share == own.sum(duty => duty.share())
+    and statement.upgrade == own.sum(duty => duty.upgrade())
+    and statement.credit == own.sum(duty => duty.credit())
+    and statement.repairs == repairs_on(own, :routine)
+}
+
+pub spec fn has_statements_of(household: Household, all: [Duty]) -> Bool {
+  every statement in household.statements {
+    is_statement_of(statement, duties_of(statement.owner, all))
+  }
+}
+
 pub spec fn paid_in(household: Household) -> Money {
   household.statements.sum(statement => statement.contribution + statement.grant)
 }
@@ -62,39 +80,68 @@ type Account {
   part: Part = Part {},
   stretches: List<Stretch> = [],
   balancing: Map<Text, Money> = Map(),
+  duties: ProofOnly<List<Duty>> = proof_only([]),
 }
+  claim are_stretches_for(@stretches, @duties)
+  claim are_payments_for(@balancing, @duties)
+  claim @part.share == @duties.sum(duty => duty.share())
+  claim @part.upgrade == @duties.sum(duty => duty.upgrade())
+  claim @part.credit == @duties.sum(duty => duty.credit())
+  claim every urgency: Urgency {
+    down_to(urgency, @part.repairs) == repairs_on(@duties, urgency)
+  }
   claim worth(@part.repairs) <= @part.share
   claim @part.work == @stretches.sum(stretch => stretch.cost)
   claim @balancing.values().sum() == due(@part) - @part.work
 
 spec fn due(part: Part) -> Money { part.share + part.upgrade - part.credit }
 
-pub type Ledger { accounts: Map<Text, Account>, pub readonly cost: Amount }
+pub type Ledger {
+  accounts: Map<Text, Account>,
+  pub readonly cost: Amount,
+  pub readonly duties: ProofOnly<List<Duty>>,
+}
+  claim are_accounts_for(@accounts, @duties)
   claim @accounts.values().sum(account => account.part.work) == @cost
   claim @accounts.values().sum(account => due(account.part)) == @cost
 
+spec fn are_accounts_for(accounts: Map<Text, Account>, all: [Duty]) -> Bool {
+  every name, account in accounts {
+    account.owner == name and identical(account.duties, duties_of(name, all))
+  }
+}
+
 pub fn Ledger.new(owners: [Owner]) -> Ledger {
+  claim result.duties.is_empty()
+
   var accounts = Map<Text, Account>()
   for owner in owners.sorted_by(owner => owner.name[..]) {
     invariant every _, account in accounts { account.part.work == 0 and due(account.part) == 0 }
+    invariant are_accounts_for(accounts, [])
 
     accounts[owner.name] = Account { owner: owner.name, household: owner.household else owner.name }
   }
 
-  Ledger { accounts, cost: 0 }
+  Ledger { accounts, cost: 0, duties: proof_only([]) }
 }
 
 pub fn Ledger.post(edit self, deal: Deal) {
   proved require is_sound(deal.left) and is_sound(deal.right) and is_balanced(deal)
+  proved require is_faithful(deal.left) and is_faithful(deal.right)
 
-  post_entry(edit @accounts, deal.left)
-  post_entry(edit @accounts, deal.right)
+  claim identical(@duties, old @duties + [deal.left.duty, deal.right.duty])
+
+  post_entry(edit @accounts, deal.left, @duties)
+  @duties = proof_only(@duties + [deal.left.duty])
+  post_entry(edit @accounts, deal.right, @duties)
+  @duties = proof_only(@duties + [deal.right.duty])
   @cost += deal.left.part.work + deal.right.part.work
 }
 
-fn post_entry(edit accounts: Map<Text, Account>, entry: Entry) {
-  proved require is_sound(entry)
+fn post_entry(edit accounts: Map<Text, Account>, entry: Entry, posted: ProofOnly<List<Duty>>) {
+  proved require is_sound(entry) and is_faithful(entry) and are_accounts_for(accounts, posted)
 
+  claim are_accounts_for(accounts, posted + [entry.duty])
   claim accounts.values().sum(account => account.part.work)
     == (old accounts).values().sum(account => account.part.work) + entry.part.work
   claim accounts.values().sum(account => due(account.part))
@@ -105,8 +152,9 @@ fn post_entry(edit accounts: Map<Text, Account>, entry: Entry) {
 }
 
 fn Account.add(edit self, entry: Entry) {
-  proved require is_sound(entry)
+  proved require is_sound(entry) and is_faithful(entry)
 
+  @duties = proof_only(@duties + [entry.duty])
   @part = @part.plus(entry.part)
   @balancing.get_or_insert(entry.neighbor, 0) += entry.part.balancing()
   if entry.stretch is some(stretch) { @stretches.push(stretch) }
@@ -114,6 +162,7 @@ fn Account.add(edit self, entry: Entry) {
 
 // Returns the households in order of their names.
 pub fn Ledger.close(self, grant: Grant) -> List<Household> {
+  claim every household in result { has_statements_of(household, @duties) }
   claim every household in result { is_in_order(household, grant.household_cap) }
   claim result.sum(household => household.grant) <= grant.total
   claim result.sum(household => paid_in(household)) == @cost
@@ -125,6 +174,7 @@ pub fn Ledger.close(self, grant: Grant) -> List<Household> {
 
   var households = List<Household>()
   for h, members in families {
+    invariant every household in households { has_statements_of(household, @duties) }
     invariant every household in households { is_in_order(household, grant.household_cap) }
     invariant households.sum(household => household.grant)
       == awards[..h].sum(paid => total_of(paid))
@@ -133,10 +183,14 @@ pub fn Ledger.close(self, grant: Grant) -> List<Household> {
     invariant households.sum(household => work_of(household))
       == families[..h].sum(done => work_by(done))
 
-    households.push(close_household(members, awards[h]))
+    households.push(close_household(members, awards[h], @duties))
   }
 
   households
+}
+
+spec fn are_posted(members: [Account], all: [Duty]) -> Bool {
+  every account in members { identical(account.duties, duties_of(account.owner, all)) }
 }
 
 spec fn due_from(members: [Account]) -> Money { members.sum(account => due(account.part)) }
@@ -144,12 +198,14 @@ spec fn work_by(members: [Account]) -> Money { members.sum(account => account.pa
 
 // Groups the accounts by household. Spelling its name another way doesn't get it a second cap.
 fn Ledger.families(self) -> List<List<Account>> {
+  claim every members in result { are_posted(members, @duties) }
   claim result.sum(members => due_from(members)) == @cost
   claim result.sum(members => work_by(members)) == @cost
 
   var families = Map<Text, List<Account>>()
   accounts = @accounts.values().sorted_by(account => unicode.name_key(account.household))
   for at, account in accounts {
+    invariant every _, members in families { are_posted(members, @duties) }
     invariant families.values().sum(members => due_from(members)) == due_from(accounts[..at])
     invariant families.values().sum(members => work_by(members)) == work_by(accounts[..at])
 
@@ -159,15 +215,24 @@ fn Ledger.families(self) -> List<List<Account>> {
   families.values()
 }
 
-fn close_household(members: [Account], awards: [Repairs]) -> Household {
-  proved require awards.size == members.size
+fn close_household(
+  members: [Account],
+  awards: [Repairs],
+  posted: ProofOnly<List<Duty>>,
+) -> Household {
+  proved require awards.size == members.size and are_posted(members, posted)
   proved require every m, award in awards { grants.is_within(award, members[m].part.repairs) }
 
+  claim has_statements_of(result, posted)
   claim is_in_order(result, result.grant) and result.grant == total_of(awards)
   claim paid_in(result) == due_from(members) and work_of(result) == work_by(members)
 
   var statements = List<Statement>()
   for m, account in members {
+    invariant every statement in statements {
+      is_statement_of(statement, duties_of(statement.owner, posted))
+    }
+
     invariant every statement in statements {
       adds_up(statement) and is_granted_only_repairs(statement)
     }
@@ -187,6 +252,8 @@ fn close_household(members: [Account], awards: [Repairs]) -> Household {
 }
 
 fn Account.statement(self, grant: Amount) -> Statement {
+  claim is_statement_of(result, @duties)
+
   Statement {
     owner: @owner,
     stretches: @stretches,

@@ -1,9 +1,10 @@
 // The library's entry point: `settle` takes a village, and says who keeps up and pays for what.
 import json { Json }
 import ./deals
+import ./duties { duties_on }
 import ./gaps { Gap }
 import ./inspection { inspect }
-import ./ledger { Household, Ledger, Statement, is_in_order, paid_in, work_of }
+import ./ledger { Household, Ledger, Statement, has_statements_of, is_in_order, paid_in, work_of }
 import ./problems { Problem }
 import ./units { Amount }
 import ./village { Village }
@@ -42,9 +43,19 @@ pub fn settle(village: Village) -> Settlement fails Problem {
     every household in result.households { is_in_order(household, grant.household_cap) }
   }
 
+  // Each statement has its owner's stretch of each of their fences, and what they owe for those.
+  claim if succeeds {
+    all = duties_on(inspect(village).fences)
+    every household in result.households { has_statements_of(household, all) }
+  }
+
   found = inspect(village)
   var accounts = Ledger(village.owners)
-  for fence in found.fences { accounts.post(deals.make_deal(fence)) }
+  for at, fence in found.fences {
+    invariant identical(accounts.duties, duties_on(found.fences[..at]))
+
+    accounts.post(deals.make_deal(fence))
+  }
 
   households = accounts.close(village.rules.grant)
   Settlement {
