@@ -46,6 +46,8 @@ pub spec fn duties_of(owner: Text, all: [Duty]) -> [Duty] {
   all.filter(duty => duty.owner() == owner)
 }
 
+pub spec fn length_due(all: [Duty]) -> Int { all.sum(duty => length_of(duty.row())) }
+
 pub spec fn repairs_on(own: [Duty], urgency: Urgency) -> Money {
   own.sum(duty => duty.repairs(urgency))
 }

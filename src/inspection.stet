@@ -13,10 +13,13 @@ import ./units
 
 pub data Findings { fences: List<SharedFence>, gaps: List<Gap> }
 
+pub spec fn shared_length(fence: SharedFence) -> Int {
+  fence.boundary.edges.sum(edge => edge.length())
+}
+
 // Whether the two stretches are as long as the boundary, and each has its share of the upkeep.
 pub spec fn is_fairly_divided(fence: SharedFence) -> Bool {
-  length_of(fence.division.first) + length_of(fence.division.second)
-      == fence.boundary.edges.sum(edge => edge.length())
+  length_of(fence.division.first) + length_of(fence.division.second) == shared_length(fence)
     and is_fairest_cut(fence.division, fence.terms.left_percent)
 }
 

@@ -3,7 +3,7 @@ import json { Json }
 import unicode
 import ./bills { Part }
 import ./deals { Deal, Entry, Stretch, is_balanced, is_faithful, is_sound }
-import ./duties { Duty, are_payments_for, are_stretches_for, duties_of, repairs_on }
+import ./duties { Duty, are_payments_for, are_stretches_for, duties_of, length_due, repairs_on }
 import ./grants { Repairs, Urgency, down_to, total_of, worth }
 import ./units { Amount, Money }
 import ./village { Grant, Owner }
@@ -66,6 +66,17 @@ pub spec fn has_statements_of(household: Household, all: [Duty]) -> Bool {
   }
 }
 
+// How many statements in the household are for an owner of this name.
+pub spec fn statements_for(name: Text, household: Household) -> Int {
+  household.statements.count(statement => statement.owner == name)
+}
+
+pub spec fn length_kept_by(household: Household) -> Int {
+  household.statements.sum(statement => total_length(statement.stretches))
+}
+
+spec fn total_length(stretches: [Stretch]) -> Int { stretches.sum(stretch => stretch.length.units) }
+
 pub spec fn paid_in(household: Household) -> Money {
   household.statements.sum(statement => statement.contribution + statement.grant)
 }
@@ -77,6 +88,7 @@ pub spec fn work_of(household: Household) -> Money {
 type Account {
   owner: Text,
   household: Text,
+  household_key: Text,  // the same for every spelling of the household's name
   part: Part = Part {},
   stretches: List<Stretch> = [],
   balancing: Map<Text, Money> = Map(),
@@ -102,6 +114,7 @@ pub type Ledger {
   pub readonly duties: ProofOnly<List<Duty>>,
 }
   claim are_accounts_for(@accounts, @duties)
+  claim length_in(@accounts.values()) == length_due(@duties)
   claim @accounts.values().sum(account => account.part.work) == @cost
   claim @accounts.values().sum(account => due(account.part)) == @cost
 
@@ -111,15 +124,29 @@ spec fn are_accounts_for(accounts: Map<Text, Account>, all: [Duty]) -> Bool {
   }
 }
 
+pub spec fn Ledger.has(self, name: Text) -> Bool { @accounts.has(name) }
+
 pub fn Ledger.new(owners: [Owner]) -> Ledger {
+  claim every name: Text { result.has(name) == owners.any(owner => owner.name == name) }
   claim result.duties.is_empty()
 
   var accounts = Map<Text, Account>()
-  for owner in owners.sorted_by(owner => owner.name[..]) {
+  sorted = owners.sorted_by(owner => owner.name[..])
+  for at, owner in sorted {
+    invariant every name: Text {
+      accounts.has(name) == sorted[..at].any(done => done.name == name)
+    }
+
+    invariant every _, account in accounts { account.stretches.is_empty() }
     invariant every _, account in accounts { account.part.work == 0 and due(account.part) == 0 }
     invariant are_accounts_for(accounts, [])
 
-    accounts[owner.name] = Account { owner: owner.name, household: owner.household else owner.name }
+    household = owner.household else owner.name
+    accounts[owner.name] = Account {
+      owner: owner.name,
+      household,
+      household_key: unicode.name_key(household),
+    }
   }
 
   Ledger { accounts, cost: 0, duties: proof_only([]) }
@@ -130,6 +157,7 @@ pub fn Ledger.post(edit self, deal: Deal) {
   proved require is_faithful(deal.left) and is_faithful(deal.right)
 
   claim identical(@duties, old @duties + [deal.left.duty, deal.right.duty])
+  claim every name: Text { @has(name) == (old self).has(name) }
 
   post_entry(edit @accounts, deal.left, @duties)
   @duties = proof_only(@duties + [deal.left.duty])
@@ -142,6 +170,9 @@ fn post_entry(edit accounts: Map<Text, Account>, entry: Entry, posted: ProofOnly
   proved require is_sound(entry) and is_faithful(entry) and are_accounts_for(accounts, posted)
 
   claim are_accounts_for(accounts, posted + [entry.duty])
+  claim every name: Text { accounts.has(name) == (old accounts).has(name) }
+  claim length_in(accounts.values())
+    == length_in((old accounts).values()) + length_due([entry.duty])
   claim accounts.values().sum(account => account.part.work)
     == (old accounts).values().sum(account => account.part.work) + entry.part.work
   claim accounts.values().sum(account => due(account.part))
@@ -162,6 +193,11 @@ fn Account.add(edit self, entry: Entry) {
 
 // Returns the households in order of their names.
 pub fn Ledger.close(self, grant: Grant) -> List<Household> {
+  claim every name: Text {
+    result.sum(household => statements_for(name, household)) == if @has(name) { 1 } else { 0 }
+  }
+
+  claim result.sum(household => length_kept_by(household)) == length_due(@duties)
   claim every household in result { has_statements_of(household, @duties) }
   claim every household in result { is_in_order(household, grant.household_cap) }
   claim result.sum(household => household.grant) <= grant.total
@@ -174,6 +210,13 @@ pub fn Ledger.close(self, grant: Grant) -> List<Household> {
 
   var households = List<Household>()
   for h, members in families {
+    invariant every name: Text {
+      households.sum(household => statements_for(name, household))
+        == families[..h].sum(done => accounts_for(name, done))
+    }
+
+    invariant households.sum(household => length_kept_by(household))
+      == families[..h].sum(done => length_in(done))
     invariant every household in households { has_statements_of(household, @duties) }
     invariant every household in households { is_in_order(household, grant.household_cap) }
     invariant households.sum(household => household.grant)
@@ -193,26 +236,91 @@ spec fn are_posted(members: [Account], all: [Duty]) -> Bool {
   every account in members { identical(account.duties, duties_of(account.owner, all)) }
 }
 
+spec fn accounts_for(name: Text, members: [Account]) -> Int {
+  members.count(account => account.owner == name)
+}
+
+spec fn length_in(members: [Account]) -> Int {
+  members.sum(account => total_length(account.stretches))
+}
+
 spec fn due_from(members: [Account]) -> Money { members.sum(account => due(account.part)) }
 spec fn work_by(members: [Account]) -> Money { members.sum(account => account.part.work) }
 
 // Groups the accounts by household. Spelling its name another way doesn't get it a second cap.
 fn Ledger.families(self) -> List<List<Account>> {
+  claim every name: Text {
+    result.sum(members => accounts_for(name, members)) == if @has(name) { 1 } else { 0 }
+  }
+
+  claim result.sum(members => length_in(members)) == length_due(@duties)
   claim every members in result { are_posted(members, @duties) }
   claim result.sum(members => due_from(members)) == @cost
   claim result.sum(members => work_by(members)) == @cost
 
-  var families = Map<Text, List<Account>>()
-  accounts = @accounts.values().sorted_by(account => unicode.name_key(account.household))
-  for at, account in accounts {
-    invariant every _, members in families { are_posted(members, @duties) }
-    invariant families.values().sum(members => due_from(members)) == due_from(accounts[..at])
-    invariant families.values().sum(members => work_by(members)) == work_by(accounts[..at])
-
-    families.get_or_insert(unicode.name_key(account.household), []).push(account)
+  accounts = @accounts.values().sorted_by(account => account.household_key[..])
+  prove are_posted(accounts, @duties)
+  prove every name: Text {
+    accounts_for(name, accounts) == if @has(name) { 1 } else { 0 }
+  } by {
+    one_account_each(@accounts, name)
   }
 
+  families = accounts.group_by(account => account.household_key)
+  proof groups_add_up(accounts, families)
+  prove every _, members in families { are_posted(members, @duties) }
   families.values()
+}
+
+proof fn one_account_each(accounts: Map<Text, Account>, name: Text) {
+  require every key, account in accounts { account.owner == key }
+
+  claim accounts_for(name, accounts.values()) == if accounts.has(name) { 1 } else { 0 }
+}
+
+proof fn groups_add_up(accounts: [Account], families: Map<Text, List<Account>>) {
+  require every account in accounts { families.has(account.household_key) }
+  require every key, members in families {
+    identical(members, accounts.filter(account => account.household_key == key))
+  }
+
+  claim families.values().sum(members => due_from(members)) == due_from(accounts) by {
+    sum_by_groups(
+      accounts,
+      account => account.household_key,
+      families,
+      account => due(account.part).units,
+    )
+  }
+
+  claim families.values().sum(members => work_by(members)) == work_by(accounts) by {
+    sum_by_groups(
+      accounts,
+      account => account.household_key,
+      families,
+      account => account.part.work.units,
+    )
+  }
+
+  claim families.values().sum(members => length_in(members)) == length_in(accounts) by {
+    sum_by_groups(
+      accounts,
+      account => account.household_key,
+      families,
+      account => total_length(account.stretches),
+    )
+  }
+
+  claim every name: Text {
+    families.values().sum(members => accounts_for(name, members)) == accounts_for(name, accounts)
+  } by {
+    sum_by_groups(
+      accounts,
+      account => account.household_key,
+      families,
+      account => if account.owner == name { 1 } else { 0 },
+    )
+  }
 }
 
 fn close_household(
@@ -223,7 +331,8 @@ fn close_household(
   proved require awards.size == members.size and are_posted(members, posted)
   proved require every m, award in awards { grants.is_within(award, members[m].part.repairs) }
 
-  claim has_statements_of(result, posted)
+  claim has_statements_of(result, posted) and length_kept_by(result) == length_in(members)
+  claim every name: Text { statements_for(name, result) == accounts_for(name, members) }
   claim is_in_order(result, result.grant) and result.grant == total_of(awards)
   claim paid_in(result) == due_from(members) and work_of(result) == work_by(members)
 

@@ -1,10 +1,13 @@
 // The library's entry point: `settle` takes a village, and says who keeps up and pays for what.
 import json { Json }
 import ./deals
-import ./duties { duties_on }
+import ./duties { duties_on, length_due }
 import ./gaps { Gap }
-import ./inspection { inspect }
-import ./ledger { Household, Ledger, Statement, has_statements_of, is_in_order, paid_in, work_of }
+import ./inspection { inspect, shared_length }
+import ./ledger {
+  Household, Ledger, Statement, has_statements_of, is_in_order, length_kept_by, paid_in,
+  statements_for, work_of,
+}
 import ./problems { Problem }
 import ./units { Amount }
 import ./village { Village }
@@ -49,10 +52,27 @@ pub fn settle(village: Village) -> Settlement fails Problem {
     every household in result.households { has_statements_of(household, all) }
   }
 
+  // Each owner has one statement, so no stretch is lost or given out twice.
+  claim if succeeds {
+    every name: Text {
+      result.households.sum(household => statements_for(name, household))
+        == if village.owners.any(owner => owner.name == name) { 1 } else { 0 }
+    }
+  }
+
+  claim if succeeds {
+    result.households.sum(household => length_kept_by(household))
+      == inspect(village).fences.sum(fence => shared_length(fence))
+  }
+
   found = inspect(village)
   var accounts = Ledger(village.owners)
   for at, fence in found.fences {
     invariant identical(accounts.duties, duties_on(found.fences[..at]))
+    invariant length_due(accounts.duties) == found.fences[..at].sum(done => shared_length(done))
+    invariant every name: Text {
+      accounts.has(name) == village.owners.any(owner => owner.name == name)
+    }
 
     accounts.post(deals.make_deal(fence))
   }
