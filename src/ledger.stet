@@ -66,6 +66,23 @@ pub spec fn has_statements_of(household: Household, all: [Duty]) -> Bool {
   }
 }
 
+// Whether each statement is in the household that its owner named, and no two households are
+// spellings of one name, which would give it a second cap.
+pub spec fn are_households_of(households: [Household], owners: [Owner]) -> Bool {
+  every h, household in households {
+    key = unicode.name_key(household.name)
+    every statement in household.statements { is_member(statement.owner, key, owners) }
+      and every other in households[..h] { unicode.name_key(other.name) != key }
+  }
+}
+
+spec fn is_member(name: Text, household_key: Text, owners: [Owner]) -> Bool {
+  opaque
+  any owner in owners {
+    owner.name == name and unicode.name_key(owner.household else owner.name) == household_key
+  }
+}
+
 // How many statements in the household are for an owner of this name.
 pub spec fn statements_for(name: Text, household: Household) -> Int {
   household.statements.count(statement => statement.owner == name)
@@ -94,6 +111,7 @@ type Account {
   balancing: Map<Text, Money> = Map(),
   duties: ProofOnly<List<Duty>> = proof_only([]),
 }
+  claim @household_key == unicode.name_key(@household)
   claim are_stretches_for(@stretches, @duties)
   claim are_payments_for(@balancing, @duties)
   claim @part.share == @duties.sum(duty => duty.share())
@@ -111,8 +129,13 @@ spec fn due(part: Part) -> Money { part.share + part.upgrade - part.credit }
 pub type Ledger {
   accounts: Map<Text, Account>,
   pub readonly cost: Amount,
+  pub readonly owners: ProofOnly<List<Owner>>,
   pub readonly duties: ProofOnly<List<Duty>>,
 }
+  claim every name: Text {
+    @accounts.has(name) == @owners.any(owner => owner.name == name)
+  }
+  claim every name, account in @accounts { is_member(name, account.household_key, @owners) }
   claim are_accounts_for(@accounts, @duties)
   claim length_in(@accounts.values()) == length_due(@duties)
   claim @accounts.values().sum(account => account.part.work) == @cost
@@ -124,11 +147,8 @@ spec fn are_accounts_for(accounts: Map<Text, Account>, all: [Duty]) -> Bool {
   }
 }
 
-pub spec fn Ledger.has(self, name: Text) -> Bool { @accounts.has(name) }
-
 pub fn Ledger.new(owners: [Owner]) -> Ledger {
-  claim every name: Text { result.has(name) == owners.any(owner => owner.name == name) }
-  claim result.duties.is_empty()
+  claim identical(result.owners, owners) and result.duties.is_empty()
 
   var accounts = Map<Text, Account>()
   sorted = owners.sorted_by(owner => owner.name[..])
@@ -140,6 +160,7 @@ pub fn Ledger.new(owners: [Owner]) -> Ledger {
     invariant every _, account in accounts { account.stretches.is_empty() }
     invariant every _, account in accounts { account.part.work == 0 and due(account.part) == 0 }
     invariant are_accounts_for(accounts, [])
+    invariant every name, account in accounts { is_member(name, account.household_key, owners) }
 
     household = owner.household else owner.name
     accounts[owner.name] = Account {
@@ -149,7 +170,7 @@ pub fn Ledger.new(owners: [Owner]) -> Ledger {
     }
   }
 
-  Ledger { accounts, cost: 0, duties: proof_only([]) }
+  Ledger { accounts, cost: 0, owners: proof_only(owners), duties: proof_only([]) }
 }
 
 pub fn Ledger.post(edit self, deal: Deal) {
@@ -157,7 +178,7 @@ pub fn Ledger.post(edit self, deal: Deal) {
   proved require is_faithful(deal.left) and is_faithful(deal.right)
 
   claim identical(@duties, old @duties + [deal.left.duty, deal.right.duty])
-  claim every name: Text { @has(name) == (old self).has(name) }
+  claim identical(@owners, old @owners)
 
   post_entry(edit @accounts, deal.left, @duties)
   @duties = proof_only(@duties + [deal.left.duty])
@@ -170,7 +191,10 @@ fn post_entry(edit accounts: Map<Text, Account>, entry: Entry, posted: ProofOnly
   proved require is_sound(entry) and is_faithful(entry) and are_accounts_for(accounts, posted)
 
   claim are_accounts_for(accounts, posted + [entry.duty])
-  claim every name: Text { accounts.has(name) == (old accounts).has(name) }
+  claim every name: Text {
+    accounts.get(name)?.household_key == (old accounts).get(name)?.household_key
+  }
+
   claim length_in(accounts.values())
     == length_in((old accounts).values()) + length_due([entry.duty])
   claim accounts.values().sum(account => account.part.work)
@@ -193,8 +217,10 @@ fn Account.add(edit self, entry: Entry) {
 
 // Returns the households in order of their names.
 pub fn Ledger.close(self, grant: Grant) -> List<Household> {
+  claim are_households_of(result, @owners)
   claim every name: Text {
-    result.sum(household => statements_for(name, household)) == if @has(name) { 1 } else { 0 }
+    result.sum(household => statements_for(name, household))
+      == if @owners.any(owner => owner.name == name) { 1 } else { 0 }
   }
 
   claim result.sum(household => length_kept_by(household)) == length_due(@duties)
@@ -210,6 +236,8 @@ pub fn Ledger.close(self, grant: Grant) -> List<Household> {
 
   var households = List<Household>()
   for h, members in families {
+    invariant households.size == h
+    invariant every g, household in households { is_household_of(household, families[g]) }
     invariant every name: Text {
       households.sum(household => statements_for(name, household))
         == families[..h].sum(done => accounts_for(name, done))
@@ -236,6 +264,21 @@ spec fn are_posted(members: [Account], all: [Duty]) -> Bool {
   every account in members { identical(account.duties, duties_of(account.owner, all)) }
 }
 
+spec fn is_household_of(household: Household, members: [Account]) -> Bool {
+  members.size > 0
+    and household.name == members[0].household
+    and household.statements.size == members.size
+    and every m, statement in household.statements { statement.owner == members[m].owner }
+}
+
+spec fn are_families_of(families: [List<Account>], owners: [Owner]) -> Bool {
+  every members in families { members.size > 0 } and every h, members in families {
+    key = members[0].household_key
+    every account in members { is_member(account.owner, key, owners) }
+      and every other in families[..h] { other[0].household_key != key }
+  }
+}
+
 spec fn accounts_for(name: Text, members: [Account]) -> Int {
   members.count(account => account.owner == name)
 }
@@ -249,8 +292,9 @@ spec fn work_by(members: [Account]) -> Money { members.sum(account => account.pa
 
 // Groups the accounts by household. Spelling its name another way doesn't get it a second cap.
 fn Ledger.families(self) -> List<List<Account>> {
+  claim are_families_of(result, @owners)
   claim every name: Text {
-    result.sum(members => accounts_for(name, members)) == if @has(name) { 1 } else { 0 }
+    result.sum(members => accounts_for(name, members)) == if @accounts.has(name) { 1 } else { 0 }
   }
 
   claim result.sum(members => length_in(members)) == length_due(@duties)
@@ -260,8 +304,9 @@ fn Ledger.families(self) -> List<List<Account>> {
 
   accounts = @accounts.values().sorted_by(account => account.household_key[..])
   prove are_posted(accounts, @duties)
+  prove every account in accounts { is_member(account.owner, account.household_key, @owners) }
   prove every name: Text {
-    accounts_for(name, accounts) == if @has(name) { 1 } else { 0 }
+    accounts_for(name, accounts) == if @accounts.has(name) { 1 } else { 0 }
   } by {
     one_account_each(@accounts, name)
   }
@@ -269,6 +314,12 @@ fn Ledger.families(self) -> List<List<Account>> {
   families = accounts.group_by(account => account.household_key)
   proof groups_add_up(accounts, families)
   prove every _, members in families { are_posted(members, @duties) }
+  prove every key, members in families {
+    every account in members {
+      account.household_key == key and is_member(account.owner, key, @owners)
+    }
+  }
+
   families.values()
 }
 
@@ -331,6 +382,7 @@ fn close_household(
   proved require awards.size == members.size and are_posted(members, posted)
   proved require every m, award in awards { grants.is_within(award, members[m].part.repairs) }
 
+  claim is_household_of(result, members)
   claim has_statements_of(result, posted) and length_kept_by(result) == length_in(members)
   claim every name: Text { statements_for(name, result) == accounts_for(name, members) }
   claim is_in_order(result, result.grant) and result.grant == total_of(awards)

@@ -5,8 +5,8 @@ import ./duties { duties_on, length_due }
 import ./gaps { Gap }
 import ./inspection { inspect, shared_length }
 import ./ledger {
-  Household, Ledger, Statement, has_statements_of, is_in_order, length_kept_by, paid_in,
-  statements_for, work_of,
+  Household, Ledger, Statement, are_households_of, has_statements_of, is_in_order, length_kept_by,
+  paid_in, statements_for, work_of,
 }
 import ./problems { Problem }
 import ./units { Amount }
@@ -46,6 +46,8 @@ pub fn settle(village: Village) -> Settlement fails Problem {
     every household in result.households { is_in_order(household, grant.household_cap) }
   }
 
+  claim if succeeds { are_households_of(result.households, village.owners) }
+
   // Each statement has its owner's stretch of each of their fences, and what they owe for those.
   claim if succeeds {
     all = duties_on(inspect(village).fences)
@@ -70,9 +72,7 @@ pub fn settle(village: Village) -> Settlement fails Problem {
   for at, fence in found.fences {
     invariant identical(accounts.duties, duties_on(found.fences[..at]))
     invariant length_due(accounts.duties) == found.fences[..at].sum(done => shared_length(done))
-    invariant every name: Text {
-      accounts.has(name) == village.owners.any(owner => owner.name == name)
-    }
+    invariant identical(accounts.owners, village.owners)
 
     accounts.post(deals.make_deal(fence))
   }
