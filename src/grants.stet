@@ -33,14 +33,14 @@ pub spec fn is_within(paid: Repairs, need: Repairs) -> Bool {
   paid.urgent <= need.urgent and paid.soon <= need.soon and paid.routine <= need.routine
 }
 
-// Whether some of the repairs that are at least this urgent go unpaid.
-pub spec fn falls_short(urgency: Urgency, paid: Repairs, need: Repairs) -> Bool {
-  worth(paid) < down_to(urgency, need)
+// Whether someone gets less than their repairs that are at least this urgent.
+pub spec fn falls_short(urgency: Urgency, payments: [Repairs], needs: [Repairs]) -> Bool {
+  any i, paid in payments { i < needs.size and worth(paid) < down_to(urgency, needs[i]) }
 }
 
-// Whether there's money for repairs that are less urgent than this.
-pub spec fn goes_beyond(urgency: Urgency, paid: Repairs, need: Repairs) -> Bool {
-  worth(paid) > down_to(urgency, need)
+// Whether someone gets money for repairs that are less urgent than this.
+pub spec fn goes_beyond(urgency: Urgency, payments: [Repairs], needs: [Repairs]) -> Bool {
+  any i, paid in payments { i < needs.size and worth(paid) > down_to(urgency, needs[i]) }
 }
 
 // Takes what each member of each household has to pay for repairs, and returns each one's grant.
@@ -59,15 +59,10 @@ pub fn share_grant(grant: Amount, cap: Amount, households: [List<Repairs>]) -> L
   // household, and that member's own is at the cap.
   claim every urgency: Urgency {
     every h, paid in result {
-      every m, one in paid {
-        if falls_short(urgency, one, households[h][m]) {
-          every other_h, other_paid in result {
-            every other_m, other in other_paid {
-              if goes_beyond(urgency, other, households[other_h][other_m]) {
-                other_h != h and total_of(paid) == cap
-              }
-            }
-          }
+      every other, other_paid in result {
+        if falls_short(urgency, paid, households[h])
+            and goes_beyond(urgency, other_paid, households[other]) {
+          other != h and total_of(paid) == cap
         }
       }
     }
@@ -110,12 +105,10 @@ spec fn total_down_to(urgency: Urgency, all: [Repairs]) -> Money {
 
 // Nobody falls short at an urgency that the pot covers, or goes beyond one that uses it up.
 spec fn is_by_urgency(pot: Money, payments: [Repairs], needs: [Repairs]) -> Bool {
-  payments.size == needs.size and every urgency: Urgency {
+  every urgency: Urgency {
     needed = total_down_to(urgency, needs)
-    every i, paid in payments {
-      (pot < needed or not falls_short(urgency, paid, needs[i]))
-        and (pot > needed or not goes_beyond(urgency, paid, needs[i]))
-    }
+    (pot < needed or not falls_short(urgency, payments, needs))
+      and (pot > needed or not goes_beyond(urgency, payments, needs))
   }
 }
 

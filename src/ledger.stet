@@ -66,6 +66,40 @@ pub spec fn has_statements_of(household: Household, all: [Duty]) -> Bool {
   }
 }
 
+// While an owner is short for a repair, a less urgent one only gets money if it's in another
+// household, and that owner's own is at the cap.
+pub spec fn is_granted_by_urgency(households: [Household], all: [Duty], cap: Money) -> Bool {
+  every urgency: Urgency {
+    every h, household in households {
+      if is_short(household, all, urgency) {
+        every other_h, other in households {
+          if has_more(other, all, urgency) { other_h != h and household.grant == cap }
+        }
+      }
+    }
+  }
+}
+
+spec fn is_short(household: Household, all: [Duty], urgency: Urgency) -> Bool {
+  opaque
+  any statement in household.statements { surplus(statement, all, urgency) < 0 }
+}
+
+spec fn has_more(household: Household, all: [Duty], urgency: Urgency) -> Bool {
+  opaque
+  any statement in household.statements { surplus(statement, all, urgency) > 0 }
+}
+
+// An owner's grant, less their repairs that are at least this urgent.
+spec fn surplus(statement: Statement, all: [Duty], urgency: Urgency) -> Money {
+  statement.grant - repairs_on(duties_of(statement.owner, all), urgency)
+}
+
+// The most that a household could be granted.
+pub spec fn most_for(household: Household, cap: Money) -> Money {
+  min(cap, household.statements.sum(statement => statement.repairs))
+}
+
 // Whether each statement is in the household that its owner named, and no two households are
 // spellings of one name, which would give it a second cap.
 pub spec fn are_households_of(households: [Household], owners: [Owner]) -> Bool {
@@ -217,6 +251,9 @@ fn Account.add(edit self, entry: Entry) {
 
 // Returns the households in order of their names.
 pub fn Ledger.close(self, grant: Grant) -> List<Household> {
+  claim is_granted_by_urgency(result, @duties, grant.household_cap)
+  claim result.sum(household => household.grant)
+    == min(grant.total, result.sum(household => most_for(household, grant.household_cap)))
   claim are_households_of(result, @owners)
   claim every name: Text {
     result.sum(household => statements_for(name, household))
@@ -237,6 +274,12 @@ pub fn Ledger.close(self, grant: Grant) -> List<Household> {
   var households = List<Household>()
   for h, members in families {
     invariant households.size == h
+    invariant every g, household in households {
+      is_awarded(household, awards[g], needs[g], @duties)
+    }
+
+    invariant households.sum(household => most_for(household, grant.household_cap))
+      == needs[..h].sum(done => min(grant.household_cap, total_of(done)))
     invariant every g, household in households { is_household_of(household, families[g]) }
     invariant every name: Text {
       households.sum(household => statements_for(name, household))
@@ -269,6 +312,13 @@ spec fn is_household_of(household: Household, members: [Account]) -> Bool {
     and household.name == members[0].household
     and household.statements.size == members.size
     and every m, statement in household.statements { statement.owner == members[m].owner }
+}
+
+spec fn is_awarded(household: Household, awards: [Repairs], needs: [Repairs], all: [Duty]) -> Bool {
+  household.grant == total_of(awards) and every urgency: Urgency {
+    is_short(household, all, urgency) == grants.falls_short(urgency, awards, needs)
+      and has_more(household, all, urgency) == grants.goes_beyond(urgency, awards, needs)
+  }
 }
 
 spec fn are_families_of(families: [List<Account>], owners: [Owner]) -> Bool {
@@ -382,7 +432,9 @@ fn close_household(
   proved require awards.size == members.size and are_posted(members, posted)
   proved require every m, award in awards { grants.is_within(award, members[m].part.repairs) }
 
-  claim is_household_of(result, members)
+  spec needs = members.map(account => account.part.repairs)
+  claim is_household_of(result, members) and is_awarded(result, awards, needs, posted)
+  claim result.statements.sum(statement => statement.repairs) == total_of(needs)
   claim has_statements_of(result, posted) and length_kept_by(result) == length_in(members)
   claim every name: Text { statements_for(name, result) == accounts_for(name, members) }
   claim is_in_order(result, result.grant) and result.grant == total_of(awards)
@@ -390,6 +442,22 @@ fn close_household(
 
   var statements = List<Statement>()
   for m, account in members {
+    invariant statements.size == m
+    invariant every i, statement in statements { statement.owner == members[i].owner }
+    invariant every name: Text {
+      statements.count(statement => statement.owner == name) == accounts_for(name, members[..m])
+    }
+
+    invariant statements.sum(statement => total_length(statement.stretches))
+      == length_in(members[..m])
+    invariant statements.sum(statement => statement.work) == work_by(members[..m])
+    invariant statements.sum(statement => statement.repairs) == total_of(needs[..m])
+    invariant every i, statement in statements {
+      every urgency: Urgency {
+        surplus(statement, posted, urgency) == worth(awards[i]) - down_to(urgency, needs[i])
+      }
+    }
+
     invariant every statement in statements {
       is_statement_of(statement, duties_of(statement.owner, posted))
     }

@@ -5,8 +5,8 @@ import ./duties { duties_on, length_due }
 import ./gaps { Gap }
 import ./inspection { inspect, shared_length }
 import ./ledger {
-  Household, Ledger, Statement, are_households_of, has_statements_of, is_in_order, length_kept_by,
-  paid_in, statements_for, work_of,
+  Household, Ledger, Statement, are_households_of, has_statements_of, is_granted_by_urgency,
+  is_in_order, most_for, length_kept_by, paid_in, statements_for, work_of,
 }
 import ./problems { Problem }
 import ./units { Amount }
@@ -52,6 +52,22 @@ pub fn settle(village: Village) -> Settlement fails Problem {
   claim if succeeds {
     all = duties_on(inspect(village).fences)
     every household in result.households { has_statements_of(household, all) }
+  }
+
+  // The grant goes to the most urgent repairs, and is only left over if nobody can be given more.
+  claim if succeeds {
+    is_granted_by_urgency(
+      result.households,
+      duties_on(inspect(village).fences),
+      grant.household_cap,
+    )
+  }
+
+  claim if succeeds {
+    result.granted == min(
+      grant.total,
+      result.households.sum(household => most_for(household, grant.household_cap)),
+    )
   }
 
   // Each owner has one statement, so no stretch is lost or given out twice.
