@@ -1,10 +1,17 @@
 // Adds up each owner's boundaries, and closes with the grant into a statement for each of them.
+part proofs/ledger
+
 import json { Json }
 import unicode
 import ./bills { Part }
 import ./deals { Deal, Entry, Stretch, is_balanced, is_faithful, is_sound }
 import ./duties { Duty, are_payments_for, are_stretches_for, duties_of, length_due, repairs_on }
 import ./grants { Repairs, Urgency, down_to, total_of, worth }
+import ./promises {
+  adds_up, are_households_of, has_more, has_statements_of, is_granted_by_urgency,
+  is_granted_only_repairs, is_in_order, is_member, is_short, is_statement_of, length_kept_by,
+  most_for, paid_in, statements_for, surplus, total_length, work_of,
+}
 import ./units { Amount, Money }
 import ./village { Grant, Owner }
 
@@ -28,114 +35,6 @@ pub data Statement is Json {
 
 pub data Household { name: Text, grant: Amount, statements: List<Statement> }
 
-pub spec fn adds_up(statement: Statement) -> Bool {
-  statement.work == statement.stretches.sum(stretch => stretch.cost)
-    and statement.contribution + statement.grant
-      == statement.work + statement.balancing.values().sum()
-    and statement.contribution + statement.grant
-      == statement.share + statement.upgrade - statement.credit
-}
-
-pub spec fn is_granted_only_repairs(statement: Statement) -> Bool {
-  statement.grant <= statement.repairs <= statement.share
-}
-
-// Whether a household's statements add up, and its grant is for repairs and within the cap.
-pub spec fn is_in_order(household: Household, cap: Money) -> Bool {
-  household.grant == household.statements.sum(statement => statement.grant)
-    and household.grant <= cap
-    and every statement in household.statements {
-      adds_up(statement) and is_granted_only_repairs(statement)
-    }
-}
-
-// Whether a statement has the stretches and the amounts of these duties, and of no others.
-pub spec fn is_statement_of(statement: Statement, own: [Duty]) -> Bool {
-  opaque
-  are_stretches_for(statement.stretches, own)
-    and are_payments_for(statement.balancing, own)
-    and statement.share == own.sum(duty => duty.share())
-    and statement.upgrade == own.sum(duty => duty.upgrade())
-    and statement.credit == own.sum(duty => duty.credit())
-    and statement.repairs == repairs_on(own, :routine)
-}
-
-pub spec fn has_statements_of(household: Household, all: [Duty]) -> Bool {
-  every statement in household.statements {
-    is_statement_of(statement, duties_of(statement.owner, all))
-  }
-}
-
-// While an owner is short for a repair, a less urgent one only gets money if it's in another
-// household, and that owner's own is at the cap.
-pub spec fn is_granted_by_urgency(households: [Household], all: [Duty], cap: Money) -> Bool {
-  every urgency: Urgency {
-    every h, household in households {
-      if is_short(household, all, urgency) {
-        every other_h, other in households {
-          if has_more(other, all, urgency) { other_h != h and household.grant == cap }
-        }
-      }
-    }
-  }
-}
-
-spec fn is_short(household: Household, all: [Duty], urgency: Urgency) -> Bool {
-  opaque
-  any statement in household.statements { surplus(statement, all, urgency) < 0 }
-}
-
-spec fn has_more(household: Household, all: [Duty], urgency: Urgency) -> Bool {
-  opaque
-  any statement in household.statements { surplus(statement, all, urgency) > 0 }
-}
-
-// An owner's grant, less their repairs that are at least this urgent.
-spec fn surplus(statement: Statement, all: [Duty], urgency: Urgency) -> Money {
-  statement.grant - repairs_on(duties_of(statement.owner, all), urgency)
-}
-
-// The most that a household could be granted.
-pub spec fn most_for(household: Household, cap: Money) -> Money {
-  min(cap, household.statements.sum(statement => statement.repairs))
-}
-
-// Whether each statement is in the household that its owner named, and no two households are
-// spellings of one name, which would give it a second cap.
-pub spec fn are_households_of(households: [Household], owners: [Owner]) -> Bool {
-  every h, household in households {
-    key = unicode.name_key(household.name)
-    every statement in household.statements { is_member(statement.owner, key, owners) }
-      and every other in households[..h] { unicode.name_key(other.name) != key }
-  }
-}
-
-spec fn is_member(name: Text, household_key: Text, owners: [Owner]) -> Bool {
-  opaque
-  any owner in owners {
-    owner.name == name and unicode.name_key(owner.household else owner.name) == household_key
-  }
-}
-
-// How many statements in the household are for an owner of this name.
-pub spec fn statements_for(name: Text, household: Household) -> Int {
-  household.statements.count(statement => statement.owner == name)
-}
-
-pub spec fn length_kept_by(household: Household) -> Int {
-  household.statements.sum(statement => total_length(statement.stretches))
-}
-
-spec fn total_length(stretches: [Stretch]) -> Int { stretches.sum(stretch => stretch.length.units) }
-
-pub spec fn paid_in(household: Household) -> Money {
-  household.statements.sum(statement => statement.contribution + statement.grant)
-}
-
-pub spec fn work_of(household: Household) -> Money {
-  household.statements.sum(statement => statement.work)
-}
-
 type Account {
   owner: Text,
   household: Text,
@@ -158,8 +57,6 @@ type Account {
   claim @part.work == @stretches.sum(stretch => stretch.cost)
   claim @balancing.values().sum() == due(@part) - @part.work
 
-spec fn due(part: Part) -> Money { part.share + part.upgrade - part.credit }
-
 pub type Ledger {
   accounts: Map<Text, Account>,
   pub readonly cost: Amount,
@@ -174,12 +71,6 @@ pub type Ledger {
   claim length_in(@accounts.values()) == length_due(@duties)
   claim @accounts.values().sum(account => account.part.work) == @cost
   claim @accounts.values().sum(account => due(account.part)) == @cost
-
-spec fn are_accounts_for(accounts: Map<Text, Account>, all: [Duty]) -> Bool {
-  every name, account in accounts {
-    account.owner == name and identical(account.duties, duties_of(name, all))
-  }
-}
 
 pub fn Ledger.new(owners: [Owner]) -> Ledger {
   claim identical(result.owners, owners) and result.duties.is_empty()
@@ -303,43 +194,6 @@ pub fn Ledger.close(self, grant: Grant) -> List<Household> {
   households
 }
 
-spec fn are_posted(members: [Account], all: [Duty]) -> Bool {
-  every account in members { identical(account.duties, duties_of(account.owner, all)) }
-}
-
-spec fn is_household_of(household: Household, members: [Account]) -> Bool {
-  members.size > 0
-    and household.name == members[0].household
-    and household.statements.size == members.size
-    and every m, statement in household.statements { statement.owner == members[m].owner }
-}
-
-spec fn is_awarded(household: Household, awards: [Repairs], needs: [Repairs], all: [Duty]) -> Bool {
-  household.grant == total_of(awards) and every urgency: Urgency {
-    is_short(household, all, urgency) == grants.falls_short(urgency, awards, needs)
-      and has_more(household, all, urgency) == grants.goes_beyond(urgency, awards, needs)
-  }
-}
-
-spec fn are_families_of(families: [List<Account>], owners: [Owner]) -> Bool {
-  every members in families { members.size > 0 } and every h, members in families {
-    key = members[0].household_key
-    every account in members { is_member(account.owner, key, owners) }
-      and every other in families[..h] { other[0].household_key != key }
-  }
-}
-
-spec fn accounts_for(name: Text, members: [Account]) -> Int {
-  members.count(account => account.owner == name)
-}
-
-spec fn length_in(members: [Account]) -> Int {
-  members.sum(account => total_length(account.stretches))
-}
-
-spec fn due_from(members: [Account]) -> Money { members.sum(account => due(account.part)) }
-spec fn work_by(members: [Account]) -> Money { members.sum(account => account.part.work) }
-
 // Groups the accounts by household. Spelling its name another way doesn't get it a second cap.
 fn Ledger.families(self) -> List<List<Account>> {
   claim are_families_of(result, @owners)
@@ -371,57 +225,6 @@ fn Ledger.families(self) -> List<List<Account>> {
   }
 
   families.values()
-}
-
-proof fn one_account_each(accounts: Map<Text, Account>, name: Text) {
-  require every key, account in accounts { account.owner == key }
-
-  claim accounts_for(name, accounts.values()) == if accounts.has(name) { 1 } else { 0 }
-}
-
-proof fn groups_add_up(accounts: [Account], families: Map<Text, List<Account>>) {
-  require every account in accounts { families.has(account.household_key) }
-  require every key, members in families {
-    identical(members, accounts.filter(account => account.household_key == key))
-  }
-
-  claim families.values().sum(members => due_from(members)) == due_from(accounts) by {
-    sum_by_groups(
-      accounts,
-      account => account.household_key,
-      families,
-      account => due(account.part).units,
-    )
-  }
-
-  claim families.values().sum(members => work_by(members)) == work_by(accounts) by {
-    sum_by_groups(
-      accounts,
-      account => account.household_key,
-      families,
-      account => account.part.work.units,
-    )
-  }
-
-  claim families.values().sum(members => length_in(members)) == length_in(accounts) by {
-    sum_by_groups(
-      accounts,
-      account => account.household_key,
-      families,
-      account => total_length(account.stretches),
-    )
-  }
-
-  claim every name: Text {
-    families.values().sum(members => accounts_for(name, members)) == accounts_for(name, accounts)
-  } by {
-    sum_by_groups(
-      accounts,
-      account => account.household_key,
-      families,
-      account => if account.owner == name { 1 } else { 0 },
-    )
-  }
 }
 
 fn close_household(

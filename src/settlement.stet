@@ -4,11 +4,12 @@ import ./deals
 import ./duties { duties_on, length_due }
 import ./gaps { Gap }
 import ./inspection { inspect, shared_length }
-import ./ledger {
-  Household, Ledger, Statement, are_households_of, has_statements_of, is_granted_by_urgency,
-  is_in_order, most_for, length_kept_by, paid_in, statements_for, work_of,
-}
+import ./ledger { Household, Ledger, Statement }
 import ./problems { Problem }
+import ./promises {
+  are_households_of, has_statements_of, is_granted_by_urgency, is_in_order, most_for,
+  length_kept_by, paid_in, statements_for, work_of,
+}
 import ./units { Amount }
 import ./village { Village }
 
