@@ -265,6 +265,15 @@ proof fn shares_rise(less: Money, more: Money, left_percent: Percent) {
   claim share_of(:right, less, left_percent) <= share_of(:right, more, left_percent)
 }
 
+pub proof fn boundary_costs_rise(division: Division, lesser: Standard, better: Standard) {
+  claim if lesser.price <= better.price {
+    boundary_cost(division, lesser) <= boundary_cost(division, better)
+  }
+
+  costs_rise(division.first, lesser, better)
+  costs_rise(division.second, lesser, better)
+}
+
 proof fn costs_rise(stretch: [Section], lesser: Standard, better: Standard) {
   claim if lesser.price <= better.price {
     stretch_cost(stretch, lesser) <= stretch_cost(stretch, better)

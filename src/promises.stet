@@ -1,11 +1,14 @@
 // Terms for claims: what's promised of a settlement's statements and households.
 import unicode
-import ./deals { Stretch }
+import ./bills { boundary_cost }
+import ./deals { SharedFence, Stretch }
 import ./duties { Duty, are_payments_for, are_stretches_for, duties_of, repairs_on }
 import ./grants { Urgency }
 import ./ledger { Household, Statement }
+import ./register { owner_in, price_asked }
+import ./sections { Standard }
 import ./units { Money }
-import ./village { Owner }
+import ./village { Owner, Village }
 
 pub spec fn adds_up(statement: Statement) -> Bool {
   statement.work == statement.stretches.sum(stretch => stretch.cost)
@@ -43,6 +46,37 @@ pub spec fn has_statements_of(household: Household, all: [Duty]) -> Bool {
   every statement in household.statements {
     is_statement_of(statement, duties_of(statement.owner, all))
   }
+}
+
+// Whether, by the village's own lists, an owner asks for a better fence than the one that's
+// required.
+pub spec fn asks_for_better(
+  village: Village,
+  name: Text,
+  neighbor: Text,
+  required: Standard,
+) -> Bool {
+  owner_in(village.owners, name) is some(owner)
+    and price_asked(village, owner, neighbor) > required.price
+}
+
+// An owner who asks for nothing better pays for no upgrade, whatever their neighbors want. One
+// whose neighbors ask for nothing better pays the whole difference on each of their boundaries.
+pub spec fn pays_for_own_wishes(statement: Statement, own: [Duty], village: Village) -> Bool {
+  opaque
+  wants_better = own.any(
+    duty => asks_for_better(village, duty.owner(), duty.neighbor(), duty.fence.terms.required)
+  )
+  neighbor_does = own.any(
+    duty => asks_for_better(village, duty.neighbor(), duty.owner(), duty.fence.terms.required)
+  )
+  (wants_better or statement.upgrade == 0)
+    and (neighbor_does or statement.upgrade == own.sum(duty => whole_difference(duty.fence)))
+}
+
+pub spec fn whole_difference(fence: SharedFence) -> Money {
+  boundary_cost(fence.division, fence.terms.built())
+    - boundary_cost(fence.division, fence.terms.required)
 }
 
 // While an owner is short for a repair, a less urgent one only gets money if it's in another

@@ -1,15 +1,20 @@
 // The library's entry point: `settle` takes a village, and says who keeps up and pays for what.
+part proofs/settlement
+
 import json { Json }
-import ./deals
-import ./duties { duties_on, length_due }
+import ./bills { boundary_cost }
+import ./deals { SharedFence }
+import ./duties { Duty, duties_of, duties_on, length_due }
 import ./gaps { Gap }
 import ./inspection { inspect, shared_length }
 import ./ledger { Household, Ledger, Statement }
 import ./problems { Problem }
 import ./promises {
-  are_households_of, has_statements_of, is_granted_by_urgency, is_in_order, most_for,
-  length_kept_by, paid_in, statements_for, work_of,
+  are_households_of, asks_for_better, has_statements_of, is_granted_by_urgency, is_in_order,
+  is_statement_of, length_kept_by, most_for, paid_in, pays_for_own_wishes, statements_for,
+  whole_difference, work_of,
 }
+import ./register { are_terms_in }
 import ./units { Amount }
 import ./village { Village }
 
@@ -30,6 +35,35 @@ pub fn Settlement.statements(self) -> List<Statement> {
 pub fn settle(village: Village) -> Settlement fails Problem {
   spec grant = village.rules.grant
 
+  // Each statement has its owner's stretch of each of their fences, and what they owe for those.
+  claim if succeeds {
+    all = duties_on(inspect(village).fences)
+    every household in result.households { has_statements_of(household, all) }
+  }
+
+  // Each owner has one statement, so no stretch is lost or given out twice.
+  claim if succeeds {
+    every name: Text {
+      result.households.sum(household => statements_for(name, household))
+        == if village.owners.any(owner => owner.name == name) { 1 } else { 0 }
+    }
+  }
+
+  claim if succeeds {
+    result.households.sum(household => length_kept_by(household))
+      == inspect(village).fences.sum(fence => shared_length(fence))
+  }
+
+  // Nobody pays for a neighbor's wish, or leaves a neighbor to pay for their own.
+  claim if succeeds {
+    all = duties_on(inspect(village).fences)
+    every household in result.households {
+      every statement in household.statements {
+        pays_for_own_wishes(statement, duties_of(statement.owner, all), village)
+      }
+    }
+  }
+
   // The cost is that of the owners' stretches, and contributions and grants meet it to the cent.
   claim if succeeds {
     result.households.sum(household => work_of(household)) == result.cost
@@ -49,12 +83,6 @@ pub fn settle(village: Village) -> Settlement fails Problem {
 
   claim if succeeds { are_households_of(result.households, village.owners) }
 
-  // Each statement has its owner's stretch of each of their fences, and what they owe for those.
-  claim if succeeds {
-    all = duties_on(inspect(village).fences)
-    every household in result.households { has_statements_of(household, all) }
-  }
-
   // The grant goes to the most urgent repairs, and is only left over if nobody can be given more.
   claim if succeeds {
     is_granted_by_urgency(
@@ -71,19 +99,6 @@ pub fn settle(village: Village) -> Settlement fails Problem {
     )
   }
 
-  // Each owner has one statement, so no stretch is lost or given out twice.
-  claim if succeeds {
-    every name: Text {
-      result.households.sum(household => statements_for(name, household))
-        == if village.owners.any(owner => owner.name == name) { 1 } else { 0 }
-    }
-  }
-
-  claim if succeeds {
-    result.households.sum(household => length_kept_by(household))
-      == inspect(village).fences.sum(fence => shared_length(fence))
-  }
-
   found = inspect(village)
   var accounts = Ledger(village.owners)
   for at, fence in found.fences {
@@ -95,6 +110,7 @@ pub fn settle(village: Village) -> Settlement fails Problem {
   }
 
   households = accounts.close(village.rules.grant)
+  proof wishes_are_paid_for(households, found.fences, village)
   Settlement {
     cost: accounts.cost,
     granted: households.sum(household => household.grant),
