@@ -17,6 +17,8 @@
 The map
 - A boundary is an unbroken line between two owners, across any number of their plots. Two owners
   who meet in several places have several, and each is divided separately.
+- Where two owners' plots meet at a point, like the squares of a checkerboard, a boundary may go on
+  either way. One that goes around in a ring starts at its westernmost corner.
 - Fences on the village's outer edge, or between one owner's plots, are left out.
 - Each straight piece's length is rounded to the centimeter.
 - Plots that overlap, and outlines that cross themselves or enclose nothing, are refused.
@@ -41,6 +43,7 @@ Stretches and costs
   of a boundary, and the two take the same effort to keep up, unless they've agreed otherwise.
 - Upkeep is length times the ground's cost. Today's damage affects the payments, and not the cut.
 - Each owner gets the stretch on their right, as they stand on their own land and face the fence.
+- If two cuts are equally fair, the owner whose name sorts first gets the odd centimeter.
 - A fence that meets the standard costs its damage percentage of that standard's price to mend, even
   if it's a better kind. Any other is replaced at the full price.
 - Standards with the same price are equally good. Wanting less than is required changes nothing.

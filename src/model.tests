@@ -1,198 +1,271 @@
 // Compares whole settlements with a slow model, which goes along a grid a centimeter at a time and
 // shares no code with the library.
+import arrays
+import ./deals { Job, Task }
 import ./drawing { slanted, upright }
 import ./geometry { Point }
 import ./grants { Urgency }
 import ./ledger { Statement }
-import ./sections { Standard }
 import ./settlement { settle }
-import ./survey { Plot }
-import ./terrain { Zone }
-import ./units { Money }
-import ./village { Agreement, Fence, Grant, Owner, Rules, SharedStandard, Village }
-
-const cell_size = 20  // in centimeters
-const names: List<Text> = ["Ann", "Bob", "Cy"]
-
-// A centimeter costs this many cents, so that every quarter of a quarter is a whole cent.
-const cents: List<Int> = [16, 48, 160]
-
-type Three = Int where 0 <= it <= 2
-type Quarters = Int where 0 <= it <= 4
-data Needs { requires: Three, wants: Three }
-data Built { standard: Three, damage: Quarters, urgency: Urgency, is_own_work: Bool }
-
-// The fences are on its east and north sides.
-data Cell { owner: Three, hardness: Three, east: Built?, north: Built? }
-
-data Sketch {
-  cells: [[Cell; 3]; 3],
-  needs: [Needs; 3],
-  shared_standard: SharedStandard,
-  ann_beside_bob: Quarters,
-  grant: u16,
-  cap: u16,
-}
-
-// A side of a cell, which has another owner's cell beyond it.
-data Wall { x: Int, y: Int, is_east: Bool, owner: Int, neighbor: Int, ground: Int, fence: Built? }
-
-fn Sketch.walls(self) -> List<Wall> {
-  var walls = List<Wall>()
-  for x in 0..3 {
-    for y in 0..3 {
-      for (is_east, next_x, next_y) in [(true, x + 1, y), (false, x, y + 1)] {
-        if next_x == 3 or next_y == 3 { continue }
-        (cell, next) = (@cells[x][y], @cells[next_x][next_y])
-        if cell.owner == next.owner { continue }
-        walls.push(Wall {
-          x: if is_east { next_x * cell_size } else { x * cell_size },
-          y: if is_east { y * cell_size } else { next_y * cell_size },
-          is_east,
-          owner: cell.owner,
-          neighbor: next.owner,
-          ground: 1 + max(cell.hardness, next.hardness),
-          fence: if is_east { cell.east } else { cell.north },
-        })
-      }
-    }
-  }
-
-  walls
-}
-
-fn Wall.place(self, along: Int) -> (Int, Int) {
-  if @is_east { (@x, @y + along) } else { (@x + along, @y) }
-}
-
-// The quarters of a boundary that an owner bears.
-fn Sketch.quarters(self, owner: Int, neighbor: Int) -> Int {
-  match (owner, neighbor) {
-    (0, 1) => @ann_beside_bob
-    (1, 0) => 4 - @ann_beside_bob
-    else => 2
-  }
-}
-
-// Draws the sketch, with `place` to say where on the map each of its points is.
-fn Sketch.village(self, place: fn(Int, Int) -> Point) -> Village {
-  var plots = List<Plot>(), zones = List<Zone>(), fences = List<Fence>()
-  for x in 0..3 {
-    for y in 0..3 {
-      outline = [(x, y), (x + 1, y), (x + 1, y + 1), (x, y + 1)].map(
-        ((east, north)) => place(east * cell_size, north * cell_size)
-      )
-      cell = @cells[x][y]
-      plots.push(Plot { owner: names[cell.owner], outline })
-      if cell.hardness > 0 {
-        zones.push(Zone { outline, cost_percent: 100 + 100 * cell.hardness })
-      }
-    }
-  }
-
-  for wall in @walls() {
-    built = wall.fence else continue
-    fences.push(Fence {
-      line: [wall.place(0), wall.place(cell_size)].map(((x, y)) => place(x, y)),
-      standard: "{built.standard}",
-      damage_percent: 25 * built.damage,
-      urgency: built.urgency,
-      paid_by: if built.is_own_work { names[wall.owner] } else { none },
-    })
-  }
-
-  var rules = Rules {
-    shared_standard: @shared_standard,
-    grant: Grant { total: Money.units(@grant), household_cap: Money.units(@cap) },
-  }
-
-  if @walls().any(wall => wall.owner + wall.neighbor == 1) {
-    rules.agreements.push(Agreement {
-      owner: "Ann",
-      neighbor: "Bob",
-      percent: 25 * @ann_beside_bob,
-    })
-  }
-
-  Village {
-    standards: List.filled_by(3, i => Standard { name: "{i}", price: Money(cents[i]) }),
-    owners: List.filled_by(3, i => {
-      Owner { name: names[i], requires: "{@needs[i].requires}", wants: "{@needs[i].wants}" }
-    }),
-    plots,
-    terrain: zones,
-    fences,
-    rules,
-  }
-}
+import ./sketches { Needs, Sketch, Three, Wall, cell_size, names }
+import ./units { Meters, Money }
+import ./village { Village }
 
 fn statements_of(village: Village) -> List<Statement> { settle(village).statements() }
 
-// What a centimeter of the wall costs to bring to a standard.
-fn Wall.price(self, standard: Int) -> Int {
-  new = cents[standard] * @ground
-  if @fence is some(old_one) and old_one.standard >= standard {
-    new * old_one.damage / 4
-  } else {
-    new
+fn rounded(amount: Int, divisor: Int) -> Int { (2 * amount + divisor) / (2 * divisor) }
+
+// A wall is walked with the owner whose name sorts first on the left.
+fn Wall.pair(self) -> (Int, Int) { (min(@owner, @neighbor), max(@owner, @neighbor)) }
+fn Wall.is_walked_forward(self) -> Bool { (@owner < @neighbor) == @is_east }
+
+fn Wall.start(self) -> (Int, Int) {
+  @place(if @is_walked_forward() { 0 } else { cell_size })
+}
+
+fn Wall.end(self) -> (Int, Int) {
+  @place(if @is_walked_forward() { cell_size } else { 0 })
+}
+
+// Where two owners' cells meet as on a checkerboard, a boundary may go on either way. `turns` has a
+// bit for each inner corner, which says to turn left there.
+fn Wall.next(self, walls: [Wall], turns: Int) -> Wall? {
+  onward = walls.filter(other => other.pair() == @pair() and other.start() == @end())
+  if onward.size < 2 { return onward.first() }
+  ((from_x, from_y), (x, y)) = (@start(), @end())
+  to_left = (x - (y - from_y), y + (x - from_x))
+  goes_left = (turns >> (x / cell_size + 2 * y / cell_size - 3)) % 2 == 1
+  onward.first_where(other => (other.end() == to_left) == goes_left)
+}
+
+// A ring starts at its westernmost corner on the map.
+fn boundaries_along(walls: [Wall], turns: Int, place: fn(Int, Int) -> Point) -> List<List<Wall>> {
+  followers = walls.filter_map(wall => wall.next(walls, turns))
+  var lines = List<List<Wall>>(), walked = List<Wall>()
+  for first in walls.sorted_by(
+    wall => (followers.has(wall), place(wall.start().0, wall.start().1))
+  ) {
+    var line = List<Wall>(), wall = copy first
+    while not walked.has(wall) {
+      line.push(wall)
+      walked.push(wall)
+      wall = wall.next(walls, turns) else break
+    }
+
+    if not line.is_empty() { lines.push(line) }
+  }
+
+  lines
+}
+
+// What's on one centimeter. The payer is the owner who's to be credited for the fence.
+data Spot { ground: Int, fence: Standing? }
+data Standing { standard: Int, damage: Int, urgency: Urgency, payer: Int? }
+
+fn Sketch.spots_along(self, wall: Wall) -> List<Spot> {
+  payer = if @ignores_earlier_work { none } else { wall.payer() }
+  fence = wall.fence.map(built => Standing {
+    standard: built.standard,
+    damage: built.damage,
+    urgency: built.urgency,
+    payer,
+  })
+
+  List.filled(cell_size, Spot { ground: wall.ground, fence })
+}
+
+// Centimeters that are alike, in one stretch. Their cost is rounded as one.
+data Piece { spot: Spot, length: Int }
+
+fn pieces_of(spots: [Spot]) -> List<Piece> {
+  spots.chunks_by(spot => spot).map(alike => Piece { spot: alike[0], length: alike.size })
+}
+
+fn Piece.priced(self, price: Int, percent: Int) -> Int {
+  rounded(price * @length * @spot.ground * percent, 1_000_000)
+}
+
+// The work that brings a piece to the standard with this price.
+fn Sketch.job(self, piece: Piece, price: Int) -> Job {
+  (task, percent): (Task, Int) = match piece.spot.fence {
+    none => (:build, 100)
+    some(fence) if @price(fence.standard) < price => (:replace, 100)
+    some(fence) if fence.damage == 0 => (:keep, 0)
+    some(fence) => (:repair, fence.damage)
+  }
+
+  Job {
+    task,
+    length: Meters.units(piece.length),
+    ground_percent: piece.spot.ground,
+    cost: Money.units(piece.priced(price, percent)),
   }
 }
 
-// In cents.
-data Owed { share: Int = 0, upgrade: Int = 0, credit: Int = 0, repairs: Int = 0 }
+fn Sketch.cost(self, pieces: [Piece], price: Int) -> Int {
+  pieces.sum(piece => @job(piece, price).cost.units)
+}
 
-fn Sketch.owed_by(self, owner: Int) -> Owed {
-  var owed = Owed {}
-  for wall in @walls() {
-    if wall.owner != owner and wall.neighbor != owner { continue }
-    other = wall.owner + wall.neighbor - owner
-    (mine, theirs) = (@needs[owner], @needs[other])
-    required = match @shared_standard {
-      :higher => max(mine.requires, theirs.requires)
-      :lower => min(mine.requires, theirs.requires)
-    }
+// What the fences that one owner paid for save of the required work.
+fn Sketch.saved_by(self, owner: Int, pieces: [Piece], required: Int) -> Int {
+  own = pieces.filter(piece => piece.spot.fence?.payer == owner)
+  own.sum(piece => piece.priced(required, 100)) - @cost(own, required)
+}
 
-    quarters = @quarters(owner, other)
-    owed.share += cell_size * wall.price(required) * quarters / 4
+// What it costs to mend the fences that are at least this urgent.
+fn Sketch.mending(self, urgency: Urgency, pieces: [Piece], required: Int) -> Int {
+  pieces.sum(piece => {
+    fence = piece.spot.fence else return 0
+    if Int(fence.urgency) > Int(urgency) { return 0 }
+    piece.priced(min(required, @price(fence.standard)), fence.damage)
+  })
+}
 
-    // Each step up is paid for by those who want it.
-    for step in required + 1..=max(mine.requires, mine.wants) {
-      payers = if max(theirs.requires, theirs.wants) >= step { 2 } else { 1 }
-      owed.upgrade += cell_size * (wall.price(step) - wall.price(step - 1)) / payers
-    }
+// The percentage of a boundary that an owner bears.
+fn Sketch.percent(self, owner: Int, neighbor: Int) -> Int {
+  if neighbor == (owner + 1) % 3 {
+    @needs[owner].percent else 50
+  } else {
+    100 - @percent(neighbor, owner)
+  }
+}
 
-    built = wall.fence else continue
-    mended = cell_size * cents[min(built.standard, required)] * wall.ground * built.damage / 4
-    owed.repairs += mended * quarters / 4
-    if built.is_own_work {
-      saved = cell_size * (cents[required] * wall.ground - wall.price(required))
-      owed.credit += saved * (if wall.owner == owner { 4 - quarters } else { -quarters }) / 4
+fn Sketch.price_asked(self, owner: Int, neighbor: Int) -> Int {
+  needs = @needs[owner]
+  beside = if neighbor == (owner + 1) % 3 { needs.beside_next } else { none }
+  max(@price(needs.requires), @price(beside else needs.wants else needs.requires))
+}
+
+// An owner's part of an amount. Half a cent falls to the name that sorts first.
+fn portion(amount: Int, percent: Int, owner: Int, neighbor: Int) -> Int {
+  if owner < neighbor {
+    rounded(amount * percent, 100)
+  } else {
+    amount - rounded(amount * (100 - percent), 100)
+  }
+}
+
+// Tries every cut, and in a tie takes the later one.
+fn fairest_cut(spots: [Spot], percent: Int) -> Int {
+  var excess = -percent * spots.sum(spot => spot.ground), best = 0, least = excess.abs()
+  for at, spot in spots {
+    excess += 100 * spot.ground
+    if excess.abs() <= least {
+      best = at + 1
+      least = excess.abs()
     }
   }
 
+  best
+}
+
+// A stretch, with the prices of its standards. Its anchor is its end that's away from the cut.
+data Kept { neighbor: Text, anchor: Point, required: Int, built: Int, cost: Int, jobs: List<Job> }
+
+// In cents. `paid_to` is for each owner in turn.
+data Owed {
+  kept: List<Kept> = [],
+  share: Int = 0,
+  upgrade: Int = 0,
+  credit: Int = 0,
+  repairs: Int = 0,
+  paid_to: [Int; 3] = [0; 3],
+}
+
+fn Sketch.owed_by(self, owner: Int, turns: Int, place: fn(Int, Int) -> Point) -> Owed {
+  var owed = Owed {}
+  for line in boundaries_along(@walls(), turns, place) {
+    (left, right) = line[0].pair()
+    if owner != left and owner != right { continue }
+    other = left + right - owner
+    spots = line.flat_map(wall => @spots_along(wall))
+    cut = fairest_cut(spots, @percent(left, right))
+    (first, second) = (pieces_of(spots[..cut]), pieces_of(spots[cut..]))
+    (pieces, own) = (first + second, if owner == left { first } else { second })
+
+    requires = [left, right].map(one => @price(@needs[one].requires))
+    required = match @shared_standard {
+      :higher => max(requires[0], requires[1])
+      :lower => min(requires[0], requires[1])
+    }
+
+    mine = max(required, @price_asked(owner, other))
+    theirs = max(required, @price_asked(other, owner))
+    (common, built) = (min(mine, theirs), max(mine, theirs))
+    percent = @percent(owner, other)
+
+    share = portion(@cost(pieces, required), percent, owner, other)
+    upgrade = portion(@cost(pieces, common) - @cost(pieces, required), 50, owner, other)
+      + (@cost(pieces, mine) - @cost(pieces, common))
+    credit = portion(@saved_by(owner, pieces, required), 100 - percent, other, owner)
+      - portion(@saved_by(other, pieces, required), percent, owner, other)
+    owed.share += share
+    owed.upgrade += upgrade
+    owed.credit += credit
+    owed.repairs += portion(@mending(:routine, pieces, required), percent, owner, other)
+    owed.paid_to[other] += share + upgrade - credit - @cost(own, built)
+
+    if own.is_empty() { continue }
+    (x, y) = if owner == left { line[0].start() } else { line[line.size - 1].end() }
+    jobs = own.map(piece => @job(piece, built))
+    owed.kept.push(Kept {
+      neighbor: names[other],
+      anchor: place(x, y),
+      required,
+      built,
+      cost: @cost(own, built),
+      jobs,
+    })
+  }
+
+  owed.kept.sort_by(kept => (kept.neighbor[..], kept.anchor))
   owed
 }
 
-test "each owner owes what the model says, however the map is turned" (
-  sketch: Sketch,
-  is_slanted: Bool,
-) {
-  statements =
-    statements_of(if is_slanted { sketch.village(slanted) } else { sketch.village(upright) })
+// The same, as a statement has it.
+fn Sketch.read(self, statement: Statement) -> Owed {
+  kept = statement.stretches.map(stretch => Kept {
+    neighbor: stretch.neighbor,
+    anchor: stretch.path[
+      if statement.owner < stretch.neighbor { 0 } else { stretch.path.size - 1 }
+    ],
+    required: @price(stretch.required.to_int() else panic("it's named by its number")),
+    built: @price(stretch.standard.to_int() else panic("it's named by its number")),
+    cost: stretch.cost.units,
+    jobs: stretch.jobs,
+  })
+
+  Owed {
+    kept: kept.sorted_by(one => (one.neighbor[..], one.anchor)),
+    share: statement.share.units,
+    upgrade: statement.upgrade.units,
+    credit: statement.credit.units,
+    repairs: statement.repairs.units,
+    paid_to: arrays.map([0, 1, 2], other => statement.balancing.get(names[other])?.units else 0),
+  }
+}
+
+// Finds which way the settlement went at each checkerboard corner.
+fn Sketch.turns_taken(self, stated: [Owed], place: fn(Int, Int) -> Point) -> Int {
+  for turns in 0..16 {
+    if [0, 1, 2].all(owner => @owed_by(owner, turns, place) == stated[owner]) { return turns }
+  }
+
+  0
+}
+
+fn Sketch.compare(self, place: fn(Int, Int) -> Point) {
+  statements = statements_of(@village(place))
+  stated = statements.map(statement => @read(statement))
+  turns = @turns_taken(stated, place)
   var askable = 0
   for owner, statement in statements {
-    owed = sketch.owed_by(owner)
-    expect owed == Owed {
-      share: statement.share.units,
-      upgrade: statement.upgrade.units,
-      credit: statement.credit.units,
-      repairs: statement.repairs.units,
-    }
-
+    owed = @owed_by(owner, turns, place)
+    expect stated[owner] == owed
     expect statement.contribution.units
       == owed.share + owed.upgrade - owed.credit - statement.grant.units
-    expect statement.grant.units <= min(owed.repairs, sketch.cap)
-    askable += min(owed.repairs, sketch.cap)
+    expect statement.grant.units <= min(owed.repairs, @cap)
+    askable += min(owed.repairs, @cap)
 
     for neighbor, payment in statement.balancing {
       theirs = statements.first_where(other => other.owner == neighbor) else panic("it's an owner")
@@ -200,7 +273,14 @@ test "each owner owes what the model says, however the map is turned" (
     }
   }
 
-  expect statements.sum(statement => statement.grant).units == min(askable, sketch.grant)
+  expect statements.sum(statement => statement.grant).units == min(askable, @grant)
+}
+
+test "each owner keeps and owes what the model says, however the map is turned" (
+  sketch: Sketch,
+  is_slanted: Bool,
+) {
+  if is_slanted { sketch.compare(slanted) } else { sketch.compare(upright) }
 }
 
 // Names each centimeter of a path by its west or south end, and whether it goes north from there.
@@ -224,19 +304,16 @@ test "every shared centimeter is in one stretch, of an owner beside it" (sketch:
 
   for owner, statement in statements_of(sketch.village(upright)) {
     for stretch in statement.stretches {
-      var length = 0, upkeep = 0, cost = 0
+      var length = 0, upkeep = 0
       for centimeter in centimeters_of(stretch.path) {
         wall = unclaimed.swap_remove(centimeter) else panic("it isn't shared, or was given twice")
         other = wall.owner + wall.neighbor - owner
         expect (wall.owner == owner or wall.neighbor == owner) and names[other] == stretch.neighbor
-        (mine, theirs) = (sketch.needs[owner], sketch.needs[other])
         length += 1
         upkeep += wall.ground
-        cost += wall.price(max(max(mine.requires, mine.wants), max(theirs.requires, theirs.wants)))
       }
 
-      expect (stretch.length.units, stretch.upkeep.units, stretch.cost.units)
-        == (length, upkeep, cost)
+      expect (stretch.length.units, stretch.upkeep.units) == (length, rounded(upkeep, 100))
     }
   }
 
@@ -259,7 +336,8 @@ test "the order of the lists, and of the points in them, changes nothing" (sketc
 
 test "wanting better changes nobody's grant, and costs no other owner more" (sketch: Sketch) {
   var keener = copy sketch
-  keener.needs[1].wants = 2
+  dearest = [0, 1, 2].find_max_by(standard => sketch.price(standard)) else panic("there are three")
+  keener.needs[1] = Needs { ..sketch.needs[1], wants: Three(dearest), beside_next: none }
   (before, after) = (statements_of(sketch.village(upright)), statements_of(keener.village(upright)))
   expect after.map(statement => statement.grant) == before.map(statement => statement.grant)
   expect after[0].contribution <= before[0].contribution
