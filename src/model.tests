@@ -172,8 +172,11 @@ data Owed {
   paid_to: [Int; 3] = [0; 3],
 }
 
-fn Sketch.owed_by(self, owner: Int, turns: Int, place: fn(Int, Int) -> Point) -> Owed {
-  var owed = Owed {}
+// An owner's repairs, from the most urgent to the least, in cents.
+type Tiers = [Int; 3]
+
+fn Sketch.owed_by(self, owner: Int, turns: Int, place: fn(Int, Int) -> Point) -> (Owed, Tiers) {
+  var owed = Owed {}, tiers: Tiers = [0; 3]
   for line in boundaries_along(@walls(), turns, place) {
     (left, right) = line[0].pair()
     if owner != left and owner != right { continue }
@@ -202,8 +205,14 @@ fn Sketch.owed_by(self, owner: Int, turns: Int, place: fn(Int, Int) -> Point) ->
     owed.share += share
     owed.upgrade += upgrade
     owed.credit += credit
-    owed.repairs += portion(@mending(:routine, pieces, required), percent, owner, other)
     owed.paid_to[other] += share + upgrade - credit - @cost(own, built)
+
+    var more_urgent = 0
+    for tier, urgency in Urgency.all {
+      so_far = portion(@mending(urgency, pieces, required), percent, owner, other)
+      tiers[tier] += so_far - more_urgent
+      more_urgent = so_far
+    }
 
     if own.is_empty() { continue }
     (x, y) = if owner == left { line[0].start() } else { line[line.size - 1].end() }
@@ -219,7 +228,8 @@ fn Sketch.owed_by(self, owner: Int, turns: Int, place: fn(Int, Int) -> Point) ->
   }
 
   owed.kept.sort_by(kept => (kept.neighbor[..], kept.anchor))
-  owed
+  owed.repairs = tiers.sum()
+  (owed, tiers)
 }
 
 // The same, as a statement has it.
@@ -248,24 +258,70 @@ fn Sketch.read(self, statement: Statement) -> Owed {
 // Finds which way the settlement went at each checkerboard corner.
 fn Sketch.turns_taken(self, stated: [Owed], place: fn(Int, Int) -> Point) -> Int {
   for turns in 0..16 {
-    if [0, 1, 2].all(owner => @owed_by(owner, turns, place) == stated[owner]) { return turns }
+    if [0, 1, 2].all(owner => @owed_by(owner, turns, place).0 == stated[owner]) { return turns }
   }
 
   0
 }
 
+// Gives each need the same fraction, and then each odd cent to the first of the largest remainders.
+fn rationed(pot: Int, needs: [Int]) -> List<Int> {
+  total = needs.sum()
+  if total <= pot { return copy needs }
+  var paid = needs.map(need => pot * need / total)
+  var remainders = needs.map(need => pot * need % total)
+  while paid.sum() < pot {
+    next =
+      remainders.find_where(remainder => remainder == remainders.max()) else panic("there's a need")
+    paid[next] += 1
+    remainders[next] = -1
+  }
+
+  paid
+}
+
+// The owners in each household, in order of the households' names.
+fn Sketch.families(self) -> List<List<Int>> {
+  Set.of([0, 1, 2].map(owner => @household_of(owner)))
+    .keys()
+    .sorted()
+    .map(name => [0, 1, 2].filter(owner => @household_of(owner) == name))
+}
+
+// Goes through the urgencies, and at each one keeps track of the room that's left under each cap.
+fn Sketch.grants(self, repairs: [Tiers]) -> [Int; 3] {
+  families = @families()
+  var grants = [0; 3], pot = Int(@grant)
+  for tier in 0..3 {
+    asked = families.map(members => {
+      min(@cap - members.sum(owner => grants[owner]), members.sum(owner => repairs[owner][tier]))
+    })
+
+    for h, award in rationed(pot, asked) {
+      for m, amount in rationed(award, families[h].map(owner => repairs[owner][tier])) {
+        grants[families[h][m]] += amount
+      }
+
+      pot -= award
+    }
+  }
+
+  grants
+}
+
 fn Sketch.compare(self, place: fn(Int, Int) -> Point) {
-  statements = statements_of(@village(place))
+  settled = settle(@village(place))
+  statements = settled.statements()
   stated = statements.map(statement => @read(statement))
   turns = @turns_taken(stated, place)
-  var askable = 0
+  modeled = [0, 1, 2].map(owner => @owed_by(owner, turns, place))
+  expect stated == modeled.map(((owed, _)) => owed)
+
+  grants = @grants(modeled.map(((_, tiers)) => tiers))
   for owner, statement in statements {
-    owed = @owed_by(owner, turns, place)
-    expect stated[owner] == owed
-    expect statement.contribution.units
-      == owed.share + owed.upgrade - owed.credit - statement.grant.units
-    expect statement.grant.units <= min(owed.repairs, @cap)
-    askable += min(owed.repairs, @cap)
+    owed = modeled[owner].0
+    expect statement.grant.units == grants[owner]
+    expect statement.contribution.units == owed.share + owed.upgrade - owed.credit - grants[owner]
 
     for neighbor, payment in statement.balancing {
       theirs = statements.first_where(other => other.owner == neighbor) else panic("it's an owner")
@@ -273,7 +329,8 @@ fn Sketch.compare(self, place: fn(Int, Int) -> Point) {
     }
   }
 
-  expect statements.sum(statement => statement.grant).units == min(askable, @grant)
+  expect settled.households.map(household => household.statements.map(statement => statement.owner))
+    == @families().map(members => members.map(owner => names[owner]))
 }
 
 test "each owner keeps and owes what the model says, however the map is turned" (

@@ -14,6 +14,16 @@ pub const names: List<Text> = ["Ann", "Bob", "Cy"]
 // In cents for a meter. Standards may be in any order of price, and may have the same one.
 const odd_prices: List<Int> = [975, 2499, 8153, 16_000, 49, 0]
 
+// Ways to write a household's name, each with the household that it means.
+const spellings: List<(Text, Text)> = [
+  ("Mill", "mill"),
+  (" ANN", "ann"),
+  ("mill ", "mill"),
+  ("Abbey", "abbey"),
+  ("cy", "cy"),
+  ("Bob", "bob"),
+]
+
 pub type Three = Int where 0 <= it <= 2
 pub type Six = Int where 0 <= it <= 5
 
@@ -31,6 +41,7 @@ pub data Sketch {
   cells: [[Cell; 3]; 3],
   prices: [Six; 3],
   needs: [Needs; 3],
+  households: [Six?; 3],
   shared_standard: SharedStandard,
   ignores_earlier_work: Bool,
   grant: u16,
@@ -49,6 +60,10 @@ pub data Wall {
 }
 
 pub fn Sketch.price(self, standard: Int) -> Int { odd_prices[(standard + @prices[standard]) % 6] }
+
+pub fn Sketch.household_of(self, owner: Int) -> Text {
+  if @households[owner] is some(i) { spellings[i].1 } else { names[owner].lower_ascii() }
+}
 
 fn Cell.ground(self) -> Int? { @hardness.map(hardness => 63 + Int(hardness)) }
 
@@ -124,6 +139,7 @@ pub fn Sketch.village(self, place: fn(Int, Int) -> Point) -> Village {
     var owner = Owner {
       name: names[i],
       requires: "{needs.requires}",
+      household: @households[i].map(spelling => spellings[spelling].0),
       wants: needs.wants.map(wish => "{wish}"),
     }
 
