@@ -7,7 +7,7 @@ import ./geometry { Point }
 import ./grants { Urgency }
 import ./ledger { Statement }
 import ./settlement { settle }
-import ./sketches { Needs, Sketch, Three, Wall, cell_size, names }
+import ./sketches { Area, Needs, Sketch, Three, Wall, cell_size, names, quarter }
 import ./units { Meters, Money }
 import ./village { Village }
 
@@ -62,16 +62,38 @@ fn boundaries_along(walls: [Wall], turns: Int, place: fn(Int, Int) -> Point) -> 
 data Spot { ground: Int, fence: Standing? }
 data Standing { standard: Int, damage: Int, urgency: Urgency, payer: Int? }
 
-fn Sketch.spots_along(self, wall: Wall) -> List<Spot> {
-  payer = if @ignores_earlier_work { none } else { wall.payer() }
-  fence = wall.fence.map(built => Standing {
-    standard: built.standard,
-    damage: built.damage,
-    urgency: built.urgency,
-    payer,
-  })
+// Its rim counts too.
+fn Area.has(self, place: (Int, Int)) -> Bool {
+  for i, (x, y) in @corners {
+    (next_x, next_y) = @corners[(i + 1) % @corners.size]
+    if (next_x - x) * (place.1 - y) < (next_y - y) * (place.0 - x) { return false }
+  }
 
-  List.filled(cell_size, Spot { ground: wall.ground, fence })
+  true
+}
+
+// From the wall's west or south end.
+fn Sketch.spots_on(self, wall: Wall) -> List<Spot> {
+  var spots = List<Spot>()
+  areas = @areas()
+  for from in 0..cell_size by quarter {
+    under =
+      areas.filter(area => area.has(wall.place(from)) and area.has(wall.place(from + quarter)))
+    fence = wall.fence_at(from).map(built => Standing {
+      standard: built.standard,
+      damage: built.damage,
+      urgency: built.urgency,
+      payer: if @ignores_earlier_work { none } else { wall.payer_of(built) },
+    })
+
+    spots.grow_by(quarter, Spot { ground: under.map(area => area.ground).max() else 100, fence })
+  }
+
+  spots
+}
+
+fn Sketch.spots_along(self, wall: Wall) -> List<Spot> {
+  if wall.is_walked_forward() { @spots_on(wall) } else { @spots_on(wall).reversed() }
 }
 
 // Centimeters that are alike, in one stretch. Their cost is rounded as one.
@@ -354,20 +376,23 @@ fn centimeters_of(path: [Point]) -> List<((Int, Int), Bool)> {
 }
 
 test "every shared centimeter is in one stretch, of an owner beside it" (sketch: Sketch) {
-  var unclaimed = Map<((Int, Int), Bool), Wall>()
+  var unclaimed = Map<((Int, Int), Bool), (Wall, Spot)>()
   for wall in sketch.walls() {
-    for along in 0..cell_size { unclaimed[(wall.place(along), wall.is_east)] = wall }
+    for along, spot in sketch.spots_on(wall) {
+      unclaimed[(wall.place(along), wall.is_east)] = (wall, spot)
+    }
   }
 
   for owner, statement in statements_of(sketch.village(upright)) {
     for stretch in statement.stretches {
       var length = 0, upkeep = 0
       for centimeter in centimeters_of(stretch.path) {
-        wall = unclaimed.swap_remove(centimeter) else panic("it isn't shared, or was given twice")
+        (wall, spot) =
+          unclaimed.swap_remove(centimeter) else panic("it isn't shared, or was given twice")
         other = wall.owner + wall.neighbor - owner
         expect (wall.owner == owner or wall.neighbor == owner) and names[other] == stretch.neighbor
         length += 1
-        upkeep += wall.ground
+        upkeep += spot.ground
       }
 
       expect (stretch.length.units, stretch.upkeep.units) == (length, rounded(upkeep, 100))

@@ -8,7 +8,10 @@ import ./terrain { Zone }
 import ./units { Money, Percent }
 import ./village { Agreement, Fence, Grant, Owner, Rules, SharedStandard, Village }
 
-pub const cell_size = 20  // in centimeters
+// In centimeters. Fences and terrain may start and stop at each quarter of a cell's side.
+pub const quarter = 15
+pub const cell_size = 4 * quarter
+
 pub const names: List<Text> = ["Ann", "Bob", "Cy"]
 
 // In cents for a meter. Standards may be in any order of price, and may have the same one.
@@ -34,11 +37,21 @@ pub data Needs { requires: Three, wants: Three?, beside_next: Three?, percent: P
 pub data Built { standard: Three, damage: Percent, urgency: Urgency, paid_by: Payer? }
 pub type Payer = owner | neighbor
 
+// Each quarter of a side has one of the two fences, or none.
+pub data Fencing { kinds: [Built; 2], quarters: [Bool?; 4] }
+
 // The fences are on its east and north sides.
-pub data Cell { owner: Three, hardness: u8?, east: Built?, north: Built? }
+pub data Cell { owner: Three, hardness: u8?, east: Fencing, north: Fencing }
+
+// Terrain that doesn't follow the cells. Its place and its reach are in quarters.
+pub data Patch { x: Mark, y: Mark, shape: Shape, hardness: u8 }
+pub type Shape = rectangle(east: Six, north: Six) | diamond(Six)
+pub type Mark = Int where 0 <= it <= 12
+pub type Patches = List<Patch> where it.size <= 4
 
 pub data Sketch {
   cells: [[Cell; 3]; 3],
+  patches: Patches,
   prices: [Six; 3],
   needs: [Needs; 3],
   households: [Six?; 3],
@@ -49,15 +62,7 @@ pub data Sketch {
 }
 
 // A side of a cell, which has another owner's cell beyond it.
-pub data Wall {
-  x: Int,
-  y: Int,
-  is_east: Bool,
-  owner: Int,
-  neighbor: Int,
-  ground: Int,
-  fence: Built?,
-}
+pub data Wall { x: Int, y: Int, is_east: Bool, owner: Int, neighbor: Int, fencing: Fencing }
 
 pub fn Sketch.price(self, standard: Int) -> Int { odd_prices[(standard + @prices[standard]) % 6] }
 
@@ -65,7 +70,39 @@ pub fn Sketch.household_of(self, owner: Int) -> Text {
   if @households[owner] is some(i) { spellings[i].1 } else { names[owner].lower_ascii() }
 }
 
-fn Cell.ground(self) -> Int? { @hardness.map(hardness => 63 + Int(hardness)) }
+// A zone with no dents, whose corners go counterclockwise.
+pub data Area { corners: List<(Int, Int)>, ground: Int }
+
+fn cell_corners(x: Int, y: Int) -> List<(Int, Int)> {
+  [(x, y), (x + 1, y), (x + 1, y + 1), (x, y + 1)].map(
+    ((east, north)) => (east * cell_size, north * cell_size)
+  )
+}
+
+fn Patch.corners(self) -> List<(Int, Int)> {
+  offsets = match @shape {
+    :rectangle(east, north) => [(-1, -1), (east, -1), (east, north), (-1, north)]
+    :diamond(reach) => [(0, -1 - reach), (1 + reach, 0), (0, 1 + reach), (-1 - reach, 0)]
+  }
+
+  offsets.map(((east, north)) => ((@x + east) * quarter, (@y + north) * quarter))
+}
+
+// Some ground is easier than ordinary.
+fn ground_of(hardness: u8) -> Int { 63 + Int(hardness) }
+
+pub fn Sketch.areas(self) -> List<Area> {
+  var areas =
+    @patches.map(patch => Area { corners: patch.corners(), ground: ground_of(patch.hardness) })
+  for x in 0..3 {
+    for y in 0..3 {
+      hardness = @cells[x][y].hardness else continue
+      areas.push(Area { corners: cell_corners(x, y), ground: ground_of(hardness) })
+    }
+  }
+
+  areas
+}
 
 pub fn Sketch.walls(self) -> List<Wall> {
   var walls = List<Wall>()
@@ -81,8 +118,7 @@ pub fn Sketch.walls(self) -> List<Wall> {
           is_east,
           owner: cell.owner,
           neighbor: next.owner,
-          ground: [cell.ground(), next.ground()].filter_map(ground => ground).max() else 100,
-          fence: if is_east { cell.east } else { cell.north },
+          fencing: if is_east { cell.east } else { cell.north },
         })
       }
     }
@@ -95,8 +131,14 @@ pub fn Wall.place(self, along: Int) -> (Int, Int) {
   if @is_east { (@x, @y + along) } else { (@x + along, @y) }
 }
 
-pub fn Wall.payer(self) -> Int? {
-  match try @fence?.paid_by {
+// The fence on the centimeter that starts this far along.
+pub fn Wall.fence_at(self, along: Int) -> Built? {
+  is_second = try @fencing.quarters[along / quarter]
+  @fencing.kinds[if is_second { 1 } else { 0 }]
+}
+
+pub fn Wall.payer_of(self, built: Built) -> Int? {
+  match try built.paid_by {
     :owner => @owner
     :neighbor => @neighbor
   }
@@ -104,27 +146,35 @@ pub fn Wall.payer(self) -> Int? {
 
 // Draws the sketch, with `place` to say where on the map each of its points is.
 pub fn Sketch.village(self, place: fn(Int, Int) -> Point) -> Village {
-  var plots = List<Plot>(), zones = List<Zone>(), fences = List<Fence>()
+  var plots = List<Plot>(), fences = List<Fence>()
   for x in 0..3 {
     for y in 0..3 {
-      outline = [(x, y), (x + 1, y), (x + 1, y + 1), (x, y + 1)].map(
-        ((east, north)) => place(east * cell_size, north * cell_size)
-      )
-      cell = @cells[x][y]
-      plots.push(Plot { owner: names[cell.owner], outline })
-      if cell.ground() is some(ground) { zones.push(Zone { outline, cost_percent: ground }) }
+      outline = cell_corners(x, y).map(((east, north)) => place(east, north))
+      plots.push(Plot { owner: names[@cells[x][y].owner], outline })
     }
   }
 
+  zones = @areas().map(area => Zone {
+    outline: area.corners.map(((x, y)) => place(x, y)),
+    cost_percent: area.ground,
+  })
+
   for wall in @walls() {
-    built = wall.fence else continue
-    fences.push(Fence {
-      line: [wall.place(0), wall.place(cell_size)].map(((x, y)) => place(x, y)),
-      standard: "{built.standard}",
-      damage_percent: built.damage,
-      urgency: built.urgency,
-      paid_by: wall.payer().map(payer => names[payer]),
-    })
+    var from = 0
+    for run in wall.fencing.quarters.chunks_by(choice => choice) {
+      to = from + run.size * quarter
+      if wall.fence_at(from) is some(built) {
+        fences.push(Fence {
+          line: [wall.place(from), wall.place(to)].map(((x, y)) => place(x, y)),
+          standard: "{built.standard}",
+          damage_percent: built.damage,
+          urgency: built.urgency,
+          paid_by: wall.payer_of(built).map(payer => names[payer]),
+        })
+      }
+
+      from = to
+    }
   }
 
   var owners = List<Owner>()
