@@ -16,7 +16,10 @@ pub fn place_fences(survey: Survey, lines: [List<Point>]) -> Map<Segment, List<R
   // The plots' corners come first, so that a fence moves to them and they stay where they are.
   points = survey.corners.points + lines.flat_map(line => line).sorted()
   merged = corners.merge_close_points(points, tolerance)
-  edges = survey.edges.keys().sorted()
+
+  // Each edge is measured from one end only. From the other, half a centimeter would round the
+  // other way, and two fences that meet there would overlap.
+  edges = Set.of(survey.edges.keys().map(edge => min(edge, edge.reversed()))).keys().sorted()
   tree = BoxTree(edges.map(edge => Bounds.of_segment(edge)))
 
   var placed = Map<Segment, List<Run>>()

@@ -49,3 +49,13 @@ test "a fence needs two ends" {
   points = each(path([]), path([(10, 1)]), path([(10, 1), (10, 1.02)]))
   expect placed([points]) fails :fence_has_no_length(1)
 }
+
+test "fences may meet in the middle of an edge whose length is odd" {
+  plots = [
+    plot("Ann", path([(0, 0), (30, 30), (0, 30)])),
+    plot("Bob", path([(0, 0), (30, 0), (30, 30)])),
+  ]
+  runs = place_fences(Survey(plots, 0.05), [path([(0, 0), (15, 15)]), path([(15, 15), (30, 30)])])
+  expect runs.get(line(0, 0, 30, 30))
+    == [Run { from: 0, to: 2122, fence: 0 }, Run { from: 2122, to: 4243, fence: 1 }]
+}
