@@ -20,6 +20,8 @@ The map
 - Where two owners' plots meet at a point, like the squares of a checkerboard, a boundary may go on
   either way. One that goes around in a ring starts at its westernmost corner.
 - Fences on the village's outer edge, or between one owner's plots, are left out.
+- Plots' corners that are within the tolerance of each other are all taken to be at the westernmost.
+  A fence's point that's within the tolerance of a plot's corner is taken to be at that corner.
 - Each straight piece's length is rounded to the centimeter.
 - Plots that overlap, and outlines that cross themselves or enclose nothing, are refused.
 - An outline may meet itself at a corner, so long as it goes around its ground once and one way. A

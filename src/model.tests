@@ -1,6 +1,7 @@
 // Compares whole settlements with a slow model, which goes along a grid a centimeter at a time and
 // shares no code with the library.
 import arrays
+import random
 import ./deals { Job, Task }
 import ./drawing { slanted, upright }
 import ./geometry { Point }
@@ -331,8 +332,8 @@ fn Sketch.grants(self, repairs: [Tiers]) -> [Int; 3] {
   grants
 }
 
-fn Sketch.compare(self, place: fn(Int, Int) -> Point) {
-  settled = settle(@village(place))
+fn Sketch.compare(self, village: Village, place: fn(Int, Int) -> Point) {
+  settled = settle(village)
   statements = settled.statements()
   stated = statements.map(statement => @read(statement))
   turns = @turns_taken(stated, place)
@@ -359,7 +360,122 @@ test "each owner keeps and owes what the model says, however the map is turned" 
   sketch: Sketch,
   is_slanted: Bool,
 ) {
-  if is_slanted { sketch.compare(slanted) } else { sketch.compare(upright) }
+  if is_slanted {
+    sketch.compare(sketch.village(slanted), slanted)
+  } else {
+    sketch.compare(sketch.village(upright), upright)
+  }
+}
+
+// The points that are at most this many centimeters from a point.
+fn points_near(point: Point, reach: Int) -> List<Point> {
+  var near = List<Point>()
+  for east in -reach..=reach {
+    for north in -reach..=reach {
+      if east * east + north * north <= reach * reach {
+        near.push(upright(point.x.units + east, point.y.units + north))
+      }
+    }
+  }
+
+  near
+}
+
+fn one_of(points: [Point], edit rng: random.Rng) -> Point { points[rng.below(points.size)] }
+
+const tolerance = 5  // the default, in centimeters
+
+test "corners that disagree are settled as if they were all at the westernmost" (
+  sketch: Sketch,
+  is_slanted: Bool,
+  seed: u64,
+) {
+  var village = if is_slanted { sketch.village(slanted) } else { sketch.village(upright) }
+  var rng = random.new(seed), corners = Set<Point>()
+  rng.shuffle(edit village.plots)
+  for edit plot in village.plots {
+    for edit corner in plot.outline {
+      if corners.add(corner) { continue }
+      corner = one_of(points_near(corner, tolerance).filter(other => other >= corner), edit rng)
+    }
+  }
+
+  // A fence's end moves to a plot's corner from any side.
+  rng.shuffle(edit village.plots)
+  for edit fence in village.fences {
+    for edit end in fence.line {
+      if corners.has(end) { end = one_of(points_near(end, tolerance), edit rng) }
+    }
+  }
+
+  if is_slanted { sketch.compare(village, slanted) } else { sketch.compare(village, upright) }
+}
+
+// A centimeter of the sketch is a meter on this map, so that a lost quarter is far more than any
+// error.
+fn enlarged(x: Int, y: Int) -> Point { slanted(100 * x, 100 * y) }
+
+// Every point is up to 2 cm out, and some of the plots' sides have a point that the neighbor's
+// lacks.
+fn remeasured(take village: Village, edit rng: random.Rng) -> Village {
+  for edit plot in village.plots {
+    var outline = List<Point>()
+    for i, from in plot.outline {
+      (to, quarters) = (plot.outline[(i + 1) % 4], rng.below(4))
+      outline.push(from)
+      if quarters > 0 {
+        outline.push(
+          upright(
+            from.x.units + (to.x - from.x).units * quarters / 4,
+            from.y.units + (to.y - from.y).units * quarters / 4,
+          )
+        )
+      }
+    }
+
+    plot.outline = outline.map(point => one_of(points_near(point, 2), edit rng))
+  }
+
+  for edit zone in village.terrain {
+    zone.outline = zone.outline.map(point => one_of(points_near(point, 2), edit rng))
+  }
+
+  for edit fence in village.fences {
+    fence.line = fence.line.map(point => one_of(points_near(point, 2), edit rng))
+  }
+
+  village
+}
+
+test "however every point is off within the tolerance, the same work is found" (
+  sketch: Sketch,
+  seed: u64,
+) {
+  // The centimeters that the model has and the settlement lacks, for each pair and kind of work.
+  var missing = Map<((Text, Text), Int, Task), Int>()
+  for wall in sketch.walls() {
+    (left, right) = wall.pair()
+    built = max(sketch.price_asked(left, right), sketch.price_asked(right, left))
+    for piece in pieces_of(sketch.spots_on(wall)) {
+      kind = ((names[left], names[right]), piece.spot.ground, sketch.job(piece, built).task)
+      missing.get_or_insert(kind, 0) += 100 * piece.length
+    }
+  }
+
+  var rng = random.new(seed)
+  settled = settle(remeasured(sketch.village(enlarged), edit rng))
+  expect settled.gaps.is_empty()
+  for statement in settled.statements() {
+    for stretch in statement.stretches {
+      pair = (min(statement.owner, stretch.neighbor), max(statement.owner, stretch.neighbor))
+      for job in stretch.jobs {
+        missing.get_or_insert((pair, job.ground_percent, job.task), 0) -= job.length.units
+      }
+    }
+  }
+
+  // The ground or the fence may change at each quarter, and be out by the tolerance there.
+  for _, length in missing { expect length.abs() <= 4 * sketch.walls().size * tolerance }
 }
 
 // Names each centimeter of a path by its west or south end, and whether it goes north from there.
