@@ -46,3 +46,13 @@ test "a path has its two ends and the corners between them" {
   expect boundary.path(0, 1000) == path([(0, 0), (10, 0)])
   expect boundary.path(1000, 2000) == path([(10, 0), (10, 10)])
 }
+
+test "two boundaries that start at one point are each in one piece" {
+  plots = [
+    plot("Ann", path([(0, 0), (-10, 0), (-20, 0), (-20, -10)])),
+    plot("Bob", path([(0, 0), (-20, 0), (-20, 10)])),
+    plot("Ann", path([(0, 0), (-10, 10), (-20, 20), (-20, 15)])),
+    plot("Bob", path([(0, 0), (-20, 20), (-10, 20)])),
+  ]
+  expect lengths(plots).sorted() == ["Ann-Bob 2000", "Ann-Bob 2828"]
+}

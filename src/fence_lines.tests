@@ -59,3 +59,15 @@ test "fences may meet in the middle of an edge whose length is odd" {
   expect runs.get(line(0, 0, 30, 30))
     == [Run { from: 0, to: 2122, fence: 0 }, Run { from: 2122, to: 4243, fence: 1 }]
 }
+
+test "a short fence at a corner is on the edge that it covers more of" {
+  runs = placed([path([(10, 0), (10.04, 0.05)])])
+  expect runs.get(line(10, 0, 10, 4)) == [Run { from: 0, to: 5, fence: 0 }]
+  expect runs.size == 2
+}
+
+test "a fence that steps across an edge is on it before and after the step" {
+  runs = placed([path([(9.96, 1), (9.96, 2), (10.04, 2), (10.04, 3)])])
+  expect runs.get(line(10, 0, 10, 4))
+    == [Run { from: 100, to: 200, fence: 0 }, Run { from: 200, to: 300, fence: 0 }]
+}

@@ -61,6 +61,13 @@ fn Segment.north(self) -> i128 { (@to.y - @from.y).units }
 
 // The length, to the nearest centimeter.
 pub fn Segment.length(self) -> Int {
+  spec east = (@to.x - @from.x).units
+  spec north = (@to.y - @from.y).units
+  claim result >= 1
+  claim (2 * result - 1) * (2 * result - 1)
+    < 4 * (east * east + north * north)
+    < (2 * result + 1) * (2 * result + 1)
+
   squared = squared_distance(@from, @to)
   root = squared.isqrt()
   if squared - root * root > root { root + 1 } else { root }

@@ -41,6 +41,10 @@ pub fn inspect(village: Village) -> Findings fails Problem {
     every fence in result.fences { are_terms_in(village, fence.boundary, fence.terms) }
   }
 
+  claim if succeeds {
+    result.gaps == gaps.find_gaps(Survey(village.plots, village.rules.tolerance))
+  }
+
   names = Register(village)
   map = Survey(village.plots, village.rules.tolerance)
   ground = Layout(village, map)

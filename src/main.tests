@@ -93,6 +93,26 @@ test "plots that nearly meet get a warning" with scenarios {
   })
 }
 
+test "every gap gets a warning, whatever is being printed" with scenarios {
+  village = """
+    \{"standards": [\{"name": "wire", "price": 10}],
+     "owners": [\{"name": "Ann", "requires": "wire"}, \{"name": "Bob", "requires": "wire"},
+                \{"name": "Cy", "requires": "wire"}],
+     "plots": [\{"owner": "Ann", "outline": [[0, 0], [9.5, 0], [9.5, 8], [0, 8]]},
+               \{"owner": "Bob", "outline": [[10, 0], [20, 0], [20, 8], [10, 8]]},
+               \{"owner": "Cy", "outline": [[21, 0], [30, 0], [30, 6], [21, 6]]}]}
+    """
+  options = each("", "--json", "--owner Ann", "--owner Cy --json")
+  with_tool(() => {
+    outcome = run_command(options, input: village)
+    expect outcome.exit_code == 0
+    expect outcome.stderr.lines().map(line => line.cut_text(" near ").0) == [
+      "fence-shares: warning: Ann and Bob share no fence along 8.00 m",
+      "fence-shares: warning: Bob and Cy share no fence along 6.00 m",
+    ]
+  })
+}
+
 test "a file that can't be read, and help" with scenarios {
   with_tool(() => {
     expect run_command("x")

@@ -15,6 +15,7 @@ import ./promises {
   whole_difference, work_of,
 }
 import ./register { are_terms_in }
+import ./survey { Survey }
 import ./units { Amount }
 import ./village { Village }
 
@@ -97,6 +98,10 @@ pub fn settle(village: Village) -> Settlement fails Problem {
       grant.total,
       result.households.sum(household => most_for(household, grant.household_cap)),
     )
+  }
+
+  claim if succeeds {
+    result.gaps == gaps.find_gaps(Survey(village.plots, village.rules.tolerance))
   }
 
   found = inspect(village)

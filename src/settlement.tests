@@ -5,7 +5,7 @@ import ./samples { row_of_three }
 import ./sections { Standard }
 import ./terrain { Zone }
 import ./units { Meters, Money }
-import ./village { Fence, Grant }
+import ./village { Agreement, Fence, Grant }
 
 fn statements(village: Village) -> List<Statement> { settle(village).statements() }
 
@@ -67,6 +67,21 @@ test "amounts that wouldn't fit are refused" {
 
   cliff = Zone { outline: rectangle(0, 0, 200, 200), cost_percent: Int.max_value() }
   expect settle(Village { ..row_of_three(), terrain: [cliff] }) fails :too_large
+}
+
+test "boundaries that each fit are refused if their total wouldn't" {
+  var village = row_of_three()
+  village.standards[0].price = 150_000_000_000_000
+  expect settle(village) fails :too_large
+
+  _ = village.plots.pop()
+  expect settle(village).cost == 15_000_000_000_000_000
+}
+
+test "an agreement between owners who don't meet is refused" {
+  var village = row_of_three()
+  village.rules.agreements = [Agreement { owner: "Ann", neighbor: "Cy", percent: 70 }]
+  expect settle(village) fails :not_neighbors("Ann", "Cy")
 }
 
 test "no price, ground or grant makes it panic" (
@@ -151,6 +166,16 @@ test "terrain whose corners are listed row by row is refused" {
 
 test "terrain with all its corners on one line is refused" {
   expect refusal(with_bog(path([(50, 0), (50, 50), (50, 100)]))) == "terrain 1 has no area"
+}
+
+test "the village's own tolerance holds for plots, terrain and fences" {
+  var village = beside_ann(rectangle(50.2, 0, 100, 100))
+  village.terrain = [Zone { outline: rectangle(50.2, 0, 70, 50), cost_percent: 300 }]
+  expect cost_and_gaps(village) == (0, [100])
+
+  village.rules.tolerance = 0.2
+  village.fences = [Fence { line: path([(49.8, 60), (49.8, 90)]), standard: "wire" }]
+  expect cost_and_gaps(village) == (1500 + 200, [])
 }
 
 test "terrain may have a hole" {
