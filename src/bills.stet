@@ -270,6 +270,7 @@ pub proof fn boundary_costs_rise(division: Division, lesser: Standard, better: S
     boundary_cost(division, lesser) <= boundary_cost(division, better)
   }
 
+  // It holds of each stretch.
   costs_rise(division.first, lesser, better)
   costs_rise(division.second, lesser, better)
 }

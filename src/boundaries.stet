@@ -48,14 +48,6 @@ pub fn find_boundaries(survey: Survey) -> List<Boundary> {
       times_in(boundaries, edge) == runs[..at].sum(done => listings_of(edge, done))
     }
 
-    invariant every boundary in boundaries {
-      is_unbroken(boundary.edges) and is_between_its_owners(boundary, survey)
-    }
-
-    prove every item in run {
-      item.0 == run[0].0 and item.1 == run[0].1 and is_listed_rightly(item, survey)
-    }
-
     boundaries.append(join_run(run, proof_only(survey)))
   }
 

@@ -114,7 +114,6 @@ fn describe(fence: SharedFence, side: Side) -> Stretch? {
 
   SharedFence { boundary, division, terms } = fence
   row = if side == :left { division.first[..] } else { division.second[..] }
-  prove identical(row, duty.row())
   if row.is_empty() { return none }
 
   start = if side == :left { 0 } else { division.first.sum(section => section.length) }

@@ -54,7 +54,6 @@ pub fn inspect(village: Village) -> Findings fails Problem {
   var fences = List<SharedFence>(), new_price = i128(0)
   for at, boundary in shared {
     invariant fences.map(fence => fence.boundary) == shared[..at]
-    invariant every fence in fences { are_terms_in(village, fence.boundary, fence.terms) }
     invariant every fence in fences {
       is_fairly_divided(fence)
         and is_division_of(fence.division, ground.sections(fence.boundary, names))

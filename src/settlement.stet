@@ -109,7 +109,6 @@ pub fn settle(village: Village) -> Settlement fails Problem {
   for at, fence in found.fences {
     invariant identical(accounts.duties, duties_on(found.fences[..at]))
     invariant length_due(accounts.duties) == found.fences[..at].sum(done => shared_length(done))
-    invariant identical(accounts.owners, village.owners)
 
     accounts.post(deals.make_deal(fence))
   }

@@ -24,10 +24,6 @@ proof fn upgrades_follow_wishes(statement: Statement, fences: [SharedFence], vil
 
   claim pays_for_own_wishes(statement, own, village)
 
-  prove every duty in duties_on(fences) {
-    are_terms_in(village, duty.fence.boundary, duty.fence.terms)
-  }
-
   prove every duty in own { is_own_wish(duty, village) } by { upgrade_follows_wish(duty, village) }
   prove statement.upgrade == own.sum(duty => duty.upgrade())
   if own.all(duty => duty.upgrade() == 0) { sum_bounds(own, duty => duty.upgrade().units, 0, 0) }
@@ -52,8 +48,4 @@ proof fn upgrade_follows_wish(duty: Duty, village: Village) {
   (division, terms) = (duty.fence.division, duty.fence.terms)
   bills.boundary_costs_rise(division, terms.required, terms.left_wants)
   bills.boundary_costs_rise(division, terms.required, terms.right_wants)
-  bills.boundary_costs_rise(division, terms.left_wants, terms.required)
-  bills.boundary_costs_rise(division, terms.right_wants, terms.required)
-  bills.boundary_costs_rise(division, terms.built(), terms.required)
-  bills.boundary_costs_rise(division, terms.required, terms.built())
 }
