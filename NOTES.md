@@ -65,6 +65,8 @@ The grant
 - If an upgrade replaces a damaged fence, there's still a grant for what mending it would have cost.
 - A repair is the damage to a fence, priced at its own standard or the required one, whichever is
   lower. Both neighbors may get a grant for their shares of it, whoever has the stretch.
+- A boundary's repairs are split between its neighbors as running totals, from the most urgent, so
+  that odd cents don't pile up on one of them.
 - A household asks for its most urgent repairs, up to the cap. If the grant runs out within one
   urgency, each household gets the same fraction of what it asked for, and so does each member.
 - An odd cent goes to the largest remainder, and in a tie to the name that sorts first.

@@ -81,33 +81,44 @@ fn main() {
 
 ## What's proved, and what's only tested
 
-Proved of every settlement that `settle` returns:
+The proofs start from the map once its outlines have been fitted together, and from the ground and
+the old fences that were found along each boundary. Given those, this is proved of every settlement
+that `settle` returns:
+- Every edge that two owners' plots have in common is in exactly one unbroken boundary between those
+  two. Each boundary is cut into two stretches, end to end, with its ground and fences in order. The
+  cut is at the centimeter that brings their upkeep closest to the agreed shares.
+- Each owner has exactly one statement. It has their stretch of each of their boundaries, unless
+  none of it fell to them, and no other. So the stretches add up to the shared length.
+- Each job's cost, and each owner's share, upgrade, credit, repairs and payment to each neighbor,
+  are as [NOTES.md](NOTES.md) says, to the cent. The prices, wishes and agreements behind them are
+  the village's own.
+- An owner who asks for nothing better than is required pays for no upgrade. One whose neighbors ask
+  for nothing better pays the whole difference. Two who want the same pay half each, to the cent.
 - The owners' contributions and grants add up to the cost of their stretches, to the cent. Each
   owner's contribution is their work plus their payments, less their grant.
 - On each statement, the grant is at most the repairs, and those are at most the share at the
   required standard, which leaves none of the grant for upgrades.
-- The grants total no more than the village has, and no household in it gets more than the cap.
-  Putting owners in the right households is only tested.
-
-Proved of each boundary, given its sections and its two owners' standards:
-- The lengths of the two stretches add up to the boundary's. Their upkeep is as agreed, to within
-  half a centimeter of the hardest ground.
-- The two shares add up to the cost at the required standard, whatever anybody wants, and each is
-  the agreed part of it to the nearest cent.
-- The upgrades add up to the whole difference in cost. Nobody pays more than the difference for the
-  standard that they asked for, so one who wants nothing better pays none.
-- What one neighbor pays to balance it, the other gets.
+- The grants total no more than the village has. Each owner is in the household that they named,
+  however they spelled it, and no household gets more than the cap.
+- While an owner is short for a repair, a less urgent one only gets money if it's in another
+  household, and that owner's own is at the cap. Some of the grant is only left over if every
+  household is at the cap or has all of its repairs paid.
+- The settlement lists every gap that was found.
 
 Only tested:
-- All of the geometry: finding the boundaries, refusing overlaps, placing terrain and fences, and
-  drawing each stretch's path. A slow model checks on generated villages that every shared
-  centimeter is in exactly one stretch, and that each owner owes the right amount.
+- The rest of the geometry: fitting outlines together, refusing overlaps, placing terrain and
+  fences, carrying a boundary on as far as it goes, and drawing the points of each stretch's path.
+- That a grant that runs out within one urgency is shared in proportion, and who gets an odd cent.
+- That a sound village is accepted, and a mistaken one refused. The proofs don't say which are.
 - Finding gaps, and refusing outlines that cross themselves or enclose nothing. Each is compared
   with a slow model on generated outlines.
-- That the grant goes by urgency across households, and the amounts of repairs and credit.
-- Looking up each boundary's terms, and carrying its amounts to the right lines of the right
-  owners' statements.
-- That no input makes it panic, reading the JSON, and writing the statements. Arithmetic is checked
-  as it runs, so it can't wrap around.
+- That no input makes it panic, reading the JSON, and writing the statements and the warnings.
+
+A slow model settles generated villages of nine plots a centimeter at a time, and has to agree on
+every job, payment and grant. They have shared households, amounts that need rounding, fences and
+terrain along parts of an edge, and corners that disagree. When every point is a little off, only
+the lengths of each kind of work are compared.
+
+Checked as it runs: arithmetic, so it can't wrap around.
 
 A district of 10,000 plots is settled in under a second, and one of 160,000 in about 8 seconds.
