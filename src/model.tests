@@ -1,6 +1,5 @@
 // Compares whole settlements with a slow model, which goes along a grid a centimeter at a time and
 // shares no code with the library.
-import arrays
 import random
 import ./deals { Job, Task }
 import ./drawing { slanted, upright }
@@ -192,7 +191,7 @@ data Owed {
   upgrade: Int = 0,
   credit: Int = 0,
   repairs: Int = 0,
-  paid_to: [Int; 3] = [0; 3],
+  paid_to: List<Int> = [0, 0, 0],
 }
 
 // An owner's repairs, from the most urgent to the least, in cents.
@@ -274,7 +273,7 @@ fn Sketch.read(self, statement: Statement) -> Owed {
     upgrade: statement.upgrade.units,
     credit: statement.credit.units,
     repairs: statement.repairs.units,
-    paid_to: arrays.map([0, 1, 2], other => statement.balancing.get(names[other])?.units else 0),
+    paid_to: names.map(name => statement.balancing.get(name)?.units else 0),
   }
 }
 
