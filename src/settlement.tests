@@ -187,3 +187,15 @@ test "a plot is refused if it goes out through its own side and back" {
   outline = path([(50, 0), (100, 0), (100, 100), (60, -100), (100, 100), (50, 100)])
   expect refusal(beside_ann(outline)) == "plot 2 (Bob) crosses itself near (80.00, 0.00)"
 }
+
+// Cy is north of Bob, and has the corner of all three plots 4 cm further west than they do.
+fn with_stray_corner(bobs: [Point]) -> Village {
+  var village = beside_ann(bobs)
+  village.plots.push(plot("Cy", rectangle(49.96, 100, 100, 130)))
+  village
+}
+
+test "a third owner's corner doesn't part two plots that agree within the tolerance" {
+  village = with_stray_corner(rectangle(50, 0, 100, 100) + path([(50.04, 50)]))
+  expect cost_and_gaps(village) == (1500.40, [])
+}

@@ -96,3 +96,10 @@ test "rectangles are refused just when two of them cover the same square" (
 
   expect refusal(plots).contains(if is_overlap { "overlap" } else { "accepted" })
 }
+
+test "plots that fit exactly are accepted, though they have corners just short of a sharp tip" {
+  south = plot("Ann", rectangle(-50, -50, 100, 0))
+  wedge = plot("Bob", path([(0, 0), (0.11, 0), (100, 0), (100, 50)]))
+  north = plot("Cy", path([(0, 0), (0.10, 0.05), (100, 50), (-50, 50), (-50, 0)]))
+  expect refusal([south, wedge, north]) == "accepted"
+}
