@@ -1,5 +1,10 @@
 # Notes
 
+## Open questions
+1. Is it enough that a sound map is nearly always fitted? Where a junction has several other corners
+   within a few times the tolerance of it, its plots can still be refused as overlapping or crossing,
+   or be warned of as a gap. The message gives the place, and leaving out those corners cures it.
+
 ## Rules that must always hold
 1. Every length of fence that two neighbors share has exactly one responsible owner.
 2. If I want more than the required standard, I pay the whole difference, and my neighbor pays none.
@@ -22,6 +27,8 @@ The map
 - Fences on the village's outer edge, or between one owner's plots, are left out.
 - Plots' corners that are within the tolerance of each other are all taken to be at the westernmost.
   A fence's point that's within the tolerance of a plot's corner is taken to be at that corner.
+- A plot's side bends to each corner that's within the tolerance of it, as they were drawn or once
+  they've been moved. Every side that passes the same two corners takes the same way between them.
 - Each straight piece's length is rounded to the centimeter.
 - Plots that overlap, and outlines that cross themselves or enclose nothing, are refused.
 - An outline may meet itself at a corner, so long as it goes around its ground once and one way. A

@@ -2,12 +2,15 @@
 // exactly the same segments along it.
 import ./box_tree { Bounds, BoxTree }
 import ./geometry { Point, Segment, Tolerance }
+import ./units { Meters }
 
-// Points that are all further apart than the tolerance.
+// The corners of some outlines, merged until they're all further apart than the tolerance.
 pub type Corners {
   pub readonly points: List<Point>,
   pub readonly tolerance: Tolerance,
   tree: BoxTree,
+  merged: Map<Point, Point>,
+  passing: Map<Point, List<Segment>>,  // the sides that pass each corner, as they were drawn
 }
 
 // Maps each point to one that stands for all those around it. The earlier points are preferred.
@@ -26,21 +29,97 @@ pub fn merge_close_points(points: [Point], tolerance: Tolerance) -> Map<Point, P
   merged
 }
 
-// Takes what `merge_close_points` returned.
-pub fn Corners.new(merged: Map<Point, Point>, tolerance: Tolerance) -> Corners {
+pub fn Corners.new(outlines: [List<Point>], tolerance: Tolerance) -> Corners {
+  // They're sorted so that the order of the outlines makes no difference.
+  merged = merge_close_points(outlines.flat_map(outline => outline).sorted(), tolerance)
   points = Set.of(merged.values()).keys()
-  Corners { points, tolerance, tree: tree_of(points) }
+  passing = sides_passing(outlines, merged, tolerance)
+  Corners { points, tolerance, tree: tree_of(points), merged, passing }
 }
 
-// Moves a line's points to their merged places, and then has it stop at each corner that it passes.
+// A side passes a corner if they're within the tolerance, either as they were drawn or once they've
+// been moved. So it's at most twice the tolerance from the corner.
+fn sides_passing(
+  outlines: [List<Point>],
+  merged: Map<Point, Point>,
+  tolerance: Tolerance,
+) -> Map<Point, List<Segment>> {
+  drawn = merged.keys()
+  tree = tree_of(drawn)
+  var passing = Map<Point, List<Segment>>()
+  for outline in outlines {
+    for side in geometry.segments_around(outline) {
+      moved = moved_along([side.from, side.to], merged)
+      for i in tree.touching(Bounds.of_segment(side).grown(tolerance * 2)) {
+        corner = merged.get(drawn[i]) else panic("it's one of the keys")
+        if side.is_near(drawn[i], tolerance) or moved.any(line => line.is_near(corner, tolerance)) {
+          passing.get_or_insert(corner, []).push_unique(side)
+        }
+      }
+    }
+  }
+
+  passing
+}
+
+// The edges around one of the outlines that these corners came from.
+pub fn Corners.around(self, outline: [Point]) -> List<Segment> {
+  var edges = List<Segment>()
+  for side in moved_along(outline + outline.first_items(1), @merged) {
+    @add_edges(side, edit edges)
+  }
+
+  edges
+}
+
+// Moves any other line's points to their merged places, and has it stop at each corner on its way.
 pub fn Corners.route(self, line: [Point], merged: Map<Point, Point>) -> List<Segment> {
-  moved = line.map(point => merged.get(point) else panic("the line's points were merged"))
-  geometry.segments_along(moved).flat_map(segment => @split_at_corners(segment))
+  var pieces = List<Segment>()
+  for piece in moved_along(line, merged).flat_map(segment => @split_at_corners(segment)) {
+    @add_edges(piece, edit pieces)
+  }
+
+  pieces
+}
+
+// The way from one corner to another depends on nothing but those two. If each side chose its own,
+// a corner that's just near enough to one neighbor's side, and not to the other's, would part them.
+fn Corners.add_edges(self, line: Segment, edit edges: List<Segment>) {
+  stop = @stop_on(line) else {
+    edges.push(line)
+    return
+  }
+
+  @add_edges(Segment { from: line.from, to: stop }, edit edges)
+  @add_edges(Segment { from: stop, to: line.to }, edit edges)
+}
+
+// Of the corners that some side passes between the line's ends, the one that's nearest the middle.
+fn Corners.stop_on(self, line: Segment) -> Point? {
+  sides = @sides_along(line)
+  @between(line, @tolerance * 4)
+    .filter(corner => @sides_at(corner).any(side => sides.has(side)))
+    .min_by(corner => line.squared_to_far_end(corner))
+}
+
+// Corners that would cut the line into two shorter ones, including all those within this distance.
+fn Corners.between(self, line: Segment, distance: Meters) -> List<Point> {
+  @tree.touching(Bounds.of_segment(line).grown(distance))
+    .map(i => @points[i])
+    .filter(corner => line.squared_to_far_end(corner) < line.squared_to_far_end(line.from))
+}
+
+// The sides that pass both ends of a line, as they were drawn.
+fn Corners.sides_along(self, line: Segment) -> List<Segment> {
+  @sides_at(line.from).filter(side => @sides_at(line.to).has(side))
+}
+
+fn Corners.sides_at(self, point: Point) -> [Segment] {
+  if @passing.get(point) is some(sides) { sides } else { [] }
 }
 
 fn Corners.split_at_corners(self, segment: Segment) -> List<Segment> {
-  passed = @tree.touching(Bounds.of_segment(segment).grown(@tolerance))
-    .map(i => @points[i])
+  passed = @between(segment, @tolerance)
     .filter(point => segment.is_near(point, @tolerance))
     .sorted_by(point => segment.forward(point))
 
@@ -48,6 +127,10 @@ fn Corners.split_at_corners(self, segment: Segment) -> List<Segment> {
   stops.extend(passed)
   stops.push(segment.to)
   geometry.segments_along(stops)
+}
+
+fn moved_along(line: [Point], merged: Map<Point, Point>) -> List<Segment> {
+  geometry.segments_along(line.map(point => merged.get(point) else panic("its points were merged")))
 }
 
 fn tree_of(points: [Point]) -> BoxTree { BoxTree(points.map(point => Bounds.of_point(point))) }

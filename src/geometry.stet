@@ -90,6 +90,11 @@ pub fn Segment.is_near(self, point: Point, tolerance: Tolerance) -> Bool {
   @leftward(point) * @leftward(point) <= squared_length * tolerance.units * tolerance.units
 }
 
+// The square of the distance from a point to whichever end is further from it.
+pub fn Segment.squared_to_far_end(self, point: Point) -> Int {
+  max(squared_distance(@from, point), squared_distance(@to, point))
+}
+
 // How many centimeters along the segment its closest place to this point is.
 pub fn Segment.position_of(self, point: Point) -> Int {
   squared_length = i128(squared_distance(@from, @to))

@@ -8,8 +8,7 @@ pub type Flaw = no_area | crosses_itself(Point)
 
 // Judges an outline by itself, once places within the tolerance have been made the same.
 pub fn flaw_in(outline: [Point], tolerance: Tolerance) -> Flaw? {
-  merged = corners.merge_close_points(outline.sorted(), tolerance)
-  around = Corners(merged, tolerance).route(outline + outline.first_items(1), merged)
+  around = Corners([copy outline], tolerance).around(outline)
   region = region_inside(around) else return :no_area
   place = first_crossing(around) else crossing_at_corner(around, region)
   :crosses_itself(try place)

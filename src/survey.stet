@@ -21,14 +21,12 @@ pub type Survey {
 type Land { name: PlotName, region: Region }
 
 pub fn Survey.new(plots: [Plot], tolerance: Tolerance) -> Survey {
-  // They're sorted so that the order of the plots makes no difference.
-  merged = corners.merge_close_points(plots.flat_map(plot => plot.outline).sorted(), tolerance)
-  fitted = Corners(merged, tolerance)
+  fitted = Corners(plots.map(plot => plot.outline), tolerance)
 
   var lands = List<Land>()
   for i, plot in plots {
     name = PlotName { number: i + 1, owner: plot.owner }
-    around = fitted.route(plot.outline + plot.outline.first_items(1), merged)
+    around = fitted.around(plot.outline)
     region = outlines.region_inside(around) else fail Problem.plot_has_no_area(name)
 
     // The checks below don't see a line that was drawn out and back.
