@@ -199,3 +199,9 @@ test "a third owner's corner doesn't part two plots that agree within the tolera
   village = with_stray_corner(rectangle(50, 0, 100, 100) + path([(50.04, 50)]))
   expect cost_and_gaps(village) == (1500.40, [])
 }
+
+test "a third owner's corner doesn't take a boundary off a zone's rim" {
+  var village = with_stray_corner(rectangle(50, 0, 100, 100))
+  village.terrain = [Zone { outline: rectangle(50.03, 0, 70, 100), cost_percent: 300 }]
+  expect statements(village)[0].share == 1500
+}
