@@ -6,6 +6,7 @@ import ./drawing { plot, upright }
 import ./geometry { Point }
 import ./samples { row_of_three }
 import ./settlement { settle }
+import ./terrain { Zone }
 import ./village { Owner, Village }
 
 const tolerance = 5  // the default
@@ -51,6 +52,28 @@ const beside_cy = ((pair("Bob", "Cy"), Task.build, 100), 5000)
 test "a boundary is shared wherever a third owner measured its end" (bobs: Offset, cys: Offset) {
   beside_ann = ((pair("Ann", "Bob"), Task.build, 100), 10_000)
   expect_work(three_fields(bobs, cys), Map.of_pairs([beside_ann, beside_cy]), tolerance)
+}
+
+// A line from `south` to `north`, as it might be measured along Ann's east side.
+fn along_ann(south: Int, north: Int, offsets: (Offset, Offset)) -> List<Point> {
+  [upright(offsets.0, south), upright(offsets.1, north)]
+}
+
+test "a boundary is on a rim that follows it, however its corners were moved" (
+  bobs: Offset,
+  cys: Offset,
+  rim: (Offset, Offset),
+  is_to_west: Bool,
+) {
+  var village = three_fields(bobs, cys)
+  outline = along_ann(0, 8000, rim) + [upright(if is_to_west { -900 } else { 900 }, 4000)]
+  village.terrain = [Zone { outline, cost_percent: 300 }]
+  work = [
+    ((pair("Ann", "Bob"), Task.build, 300), 8000),
+    ((pair("Ann", "Bob"), Task.build, 100), 2000),
+    beside_cy,
+  ]
+  expect_work(village, Map.of_pairs(work), 10 * tolerance)
 }
 
 // The rest is about three to five boundaries that meet at the origin. Each goes out for 100 m or so
@@ -139,4 +162,14 @@ fn junctions() -> List<Junction> {
 
 test "each boundary at a junction is shared, whatever corners there are close to it" {
   for junction in junctions() { junction.expect_work(:build, _ => 100) }
+}
+
+test "a zone that's measured around a plot has both of that plot's boundaries" {
+  var rng = random.new(2)
+  var all = junctions()
+  for edit junction in all {
+    outline = sector(junction.bounds[0], junction.bounds[1], edit rng)
+    junction.village.terrain = [Zone { outline, cost_percent: 300 }]
+    junction.expect_work(:build, boundary => if boundary <= 1 { 300 } else { 100 })
+  }
 }

@@ -1,4 +1,4 @@
-import ./drawing { line, path, rectangle }
+import ./drawing { line, path, rectangle, upright }
 
 fn patches_in(outline: [Point]) -> List<(Int, Int)> {
   terrain = Terrain([Zone { outline: copy outline, cost_percent: 200 }], 0.05)
@@ -71,4 +71,18 @@ test "the lines to a hole and back may cross within the tolerance" {
   hole = path([(0, 0), (4, 4), (4, 6), (6, 6), (6, 4), (3.97, 4.03)])
   expect refusal(hole + rectangle(0, 0, 10, 10)) == "accepted"
   expect refusal(hole + rectangle(0, 0, 10, 10), tolerance: 0.02).contains("crosses itself")
+}
+
+test "a rim that starts anywhere within the tolerance of a slanted edge is followed" (
+  rise: u8,
+  start: u8,
+) {
+  edge = Segment { from: upright(0, 0), to: upright(10_000, 37 * Int(rise)) }
+  middle = edge.point_at(4000 + Int(start))
+  for north in 0..8 {
+    corner = upright(middle.x.units, middle.y.units + north)
+    if not edge.is_near(corner, 0.05) { continue }
+    zone = Zone { outline: [corner, edge.to, upright(10_000, 20_000)], cost_percent: 200 }
+    expect ground_at(Terrain([zone], 0.05).patches_along(edge), 8000) == 200
+  }
 }
