@@ -43,7 +43,8 @@ The map
 - Two owners have one gap, with their total, and its place is on the longest narrow part. If it's
   more than 2 m, the settlement lists it and the command warns of it, even if it's only made of
   several corners. It changes no amount, and the run still succeeds.
-- A boundary along the rim of a terrain zone is in it. Where zones overlap, the dearest counts.
+- A boundary along the rim of a terrain zone is in it, if they're within the tolerance as the plots
+  were drawn or once they're fitted. Where zones overlap, the dearest counts.
 - A fence that follows no plot's edge, or overlaps another fence, is refused.
 
 Stretches and costs

@@ -13,6 +13,24 @@ pub type Corners {
   passing: Map<Point, List<Segment>>,  // the sides that pass each corner, as they were drawn
 }
 
+// An edge, and the sides that it was drawn as. A zone or a fence that's within the tolerance of
+// those may be further than that from the edge.
+pub data Course { edge: Segment, drawn: List<Segment> = [] }
+
+// How far one of the edge's ends is from where it was drawn.
+pub fn Course.drift_at(self, end: Point) -> Meters {
+  @drawn.map(side => side.distance_to(end)).max() else 0
+}
+
+pub fn Course.drift(self) -> Meters { max(@drift_at(@edge.from), @drift_at(@edge.to)) }
+
+// Whether a point is within the tolerance of the edge, either where it is or where it was drawn.
+pub fn Course.is_near(self, point: Point, tolerance: Tolerance) -> Bool {
+  @edge.is_near(point, tolerance)
+    or (@drawn.any(side => side.is_near(point, tolerance))
+      and @edge.distance_to(point) <= tolerance + @drift())
+}
+
 // Maps each point to one that stands for all those around it. The earlier points are preferred.
 pub fn merge_close_points(points: [Point], tolerance: Tolerance) -> Map<Point, Point> {
   distinct = Set.of(points).keys()
@@ -70,6 +88,10 @@ pub fn Corners.around(self, outline: [Point]) -> List<Segment> {
   }
 
   edges
+}
+
+pub fn Corners.course_of(self, edge: Segment) -> Course {
+  Course { edge, drawn: @sides_along(edge) }
 }
 
 // Moves any other line's points to their merged places, and has it stop at each corner on its way.

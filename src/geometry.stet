@@ -90,6 +90,18 @@ pub fn Segment.is_near(self, point: Point, tolerance: Tolerance) -> Bool {
   @leftward(point) * @leftward(point) <= squared_length * tolerance.units * tolerance.units
 }
 
+// Rounded up to the centimeter, so it's the least tolerance at which the point is near.
+pub fn Segment.distance_to(self, point: Point) -> Meters {
+  squared_length = i128(squared_distance(@from, @to))
+  squared = if 0 < @forward(point) < squared_length {
+    Int((@leftward(point) * @leftward(point) + squared_length - 1) / squared_length)
+  } else {
+    min(squared_distance(@from, point), squared_distance(@to, point))
+  }
+
+  Meters.units(if squared == 0 { 0 } else { (squared - 1).isqrt() + 1 })
+}
+
 // The square of the distance from a point to whichever end is further from it.
 pub fn Segment.squared_to_far_end(self, point: Point) -> Int {
   max(squared_distance(@from, point), squared_distance(@to, point))

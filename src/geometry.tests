@@ -11,6 +11,8 @@ test "a point is near a segment beside it or at its ends, but not along its line
   segment = line(0, 0, 30, 40)
   expect segment.is_near(point(15.04, 19.97), 0.05)
   expect not segment.is_near(point(15.04, 19.97), 0.04)
+  expect segment.distance_to(point(15.04, 19.97)) == 0.05
+  expect segment.distance_to(point(15.01, 20)) == 0.01
   expect segment.is_near(point(30.03, 40.04), 0.05)
   expect not segment.is_near(point(33, 44), 0.05)
   expect not segment.is_near(point(-3, -4), 0.05)
@@ -38,7 +40,7 @@ test "an outline may repeat its first corner" {
 }
 
 test "nothing overflows, anywhere on the map" (a: Segment, b: Segment, tolerance: Tolerance) {
-  _ = a.is_near(b.from, tolerance)
+  expect a.is_near(b.from, tolerance) == (a.distance_to(b.from) <= tolerance)
   expect a.is_near(a.point_at(a.position_of(b.from)), 0.01)
   expect (a.crossing(b) is none) == (b.crossing(a) is none)
 }

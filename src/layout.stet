@@ -1,5 +1,6 @@
 // Breaks a boundary into sections, wherever the ground or the existing fence changes.
 import ./boundaries { Boundary }
+import ./corners { Corners }
 import ./fence_lines { Run }
 import ./geometry { Segment }
 import ./problems { Problem }
@@ -11,6 +12,7 @@ import ./village { Fence, Village }
 
 // What's on the ground along every edge.
 pub type Layout {
+  corners: read Corners,
   terrain: Terrain,
   fences: List<Fence>,
   runs: Map<Segment, List<Run>>,
@@ -19,6 +21,7 @@ pub type Layout {
 
 pub fn Layout.new(village: Village, survey: Survey) -> Layout {
   Layout {
+    corners: survey.corners,
     terrain: Terrain(village.terrain, village.rules.tolerance),
     fences: village.fences,
     runs: fence_lines.place_fences(survey, village.fences.map(fence => fence.line)),
@@ -46,7 +49,7 @@ fn Layout.append_edge(
 ) {
   claim if succeeds { length_of(row) == length_of(old row) + edge.length() }
 
-  patches = @terrain.patches_along(edge)
+  patches = @terrain.patches_along(@corners.course_of(edge))
   runs = @runs.get(edge) else []
   changes =
     patches.flat_map(patch => [patch.from, patch.to]) + runs.flat_map(run => [run.from, run.to])

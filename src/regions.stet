@@ -16,12 +16,6 @@ pub fn Region.sides_around(self, area: Bounds) -> List<Segment> {
   @tree.touching(area).map(i => @sides[i])
 }
 
-// Whether the line between two points follows one of the sides.
-pub fn Region.has_side_along(self, a: Point, b: Point, tolerance: Tolerance) -> Bool {
-  @sides_around(Bounds.of_point(a).grown(tolerance))
-    .any(side => side.is_near(a, tolerance) and side.is_near(b, tolerance))
-}
-
 // How many times the sides go counterclockwise around the place halfway between two points. It's 0
 // outside the region. A place that's on a side counts as being just east of it, or just north of a
 // side that runs east or west.

@@ -24,9 +24,3 @@ test "the middle of a side counts as being on the hand that is_wound_on_left say
     expect land.winding_between(side.from, side.to) == if is_wound_on_left(side) { 1 } else { 0 }
   }
 }
-
-test "a line follows a side if both ends are near it, even from outside the region's bounds" {
-  expect region(notched).has_side_along(point(10.05, 3), point(10, 8), 0.05)
-  expect not region(notched).has_side_along(point(10.06, 3), point(10, 8), 0.05)
-  expect not region(notched).has_side_along(point(10, 3), point(10.06, 8), 0.05)
-}

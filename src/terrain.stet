@@ -1,5 +1,6 @@
 // Finds what kind of ground each part of an edge is on.
 import ./box_tree { Bounds, BoxTree }
+import ./corners { Course }
 import ./geometry { Point, Segment, Tolerance }
 import ./outlines
 import ./problems { Problem }
@@ -38,15 +39,22 @@ fn check_outline(outline: [Point], number: Int, tolerance: Tolerance) {
 }
 
 // Returns the parts of an edge that are in a zone or follow its rim. They overlap where zones do.
-pub fn Terrain.patches_along(self, edge: Segment) -> List<Patch> {
+pub fn Terrain.patches_along(self, course: Course) -> List<Patch> {
+  edge = course.edge
+  area = Bounds.of_segment(edge).grown(@tolerance + course.drift())
   var patches = List<Patch>()
-  for i in @tree.touching(Bounds.of_segment(edge).grown(@tolerance)) {
+  for i in @tree.touching(area) {
     (region, ground) = @zones[i]
-    marks = rim_marks(region, edge, @tolerance)
+    contacts = region.sides_around(area).filter_map(side => contact(side, course, @tolerance))
+
+    // The edge can only go into or out of the zone at these.
+    var marks = contacts.flat_map(((first, last)) => [first, last]) + [0, edge.length()]
+    marks.sort()
+    marks.dedup()
     for at in 1..marks.size {
       (from, to) = (marks[at - 1], marks[at])
-      (a, b) = (edge.point_at(from), edge.point_at(to))
-      if region.winding_between(a, b) != 0 or region.has_side_along(a, b, @tolerance) {
+      is_on_rim = contacts.any(((first, last)) => first <= from and to <= last)
+      if is_on_rim or region.winding_between(edge.point_at(from), edge.point_at(to)) != 0 {
         patches.push(Patch { from, to, ground })
       }
     }
@@ -55,17 +63,15 @@ pub fn Terrain.patches_along(self, edge: Segment) -> List<Patch> {
   patches
 }
 
-// The edge's ends, and each position at which it may go into or out of the region, in order.
-fn rim_marks(region: Region, edge: Segment, tolerance: Tolerance) -> List<Int> {
-  var marks: List<Int> = [0, edge.length()]
-  for side in region.sides_around(Bounds.of_segment(edge).grown(tolerance)) {
-    if edge.crossing(side) is some(position) { marks.push(position) }
-    if edge.is_near(side.from, tolerance) { marks.push(edge.position_of(side.from)) }
-  }
-
-  marks.sort()
-  marks.dedup()
-  marks
+// The first and the last position at which a zone's side meets an edge. They meet where they cross,
+// and where an end of either is near the other. Both are straight, so they're close in between too.
+fn contact(side: Segment, course: Course, tolerance: Tolerance) -> (Int, Int)? {
+  edge = course.edge
+  ends = [side.from, side.to].filter(end => course.is_near(end, tolerance))
+    + [edge.from, edge.to].filter(end => side.distance_to(end) <= tolerance + course.drift_at(end))
+  var positions = ends.map(end => edge.position_of(end))
+  if edge.crossing(side) is some(position) { positions.push(position) }
+  (try positions.min(), try positions.max())
 }
 
 // The ground of the centimeter that starts at this position. Of several zones, the hardest counts.

@@ -2,7 +2,7 @@ import ./drawing { line, path, rectangle, upright }
 
 fn patches_in(outline: [Point]) -> List<(Int, Int)> {
   terrain = Terrain([Zone { outline: copy outline, cost_percent: 200 }], 0.05)
-  terrain.patches_along(line(0, 0, 100, 0)).map(patch => (patch.from, patch.to))
+  terrain.patches_along(Course { edge: line(0, 0, 100, 0) }).map(patch => (patch.from, patch.to))
 }
 
 test "an edge is in a zone from where it crosses in to where it crosses out" {
@@ -20,6 +20,11 @@ test "an edge may go through a zone twice" {
 test "an edge along a zone's rim is in it, on either side" {
   outline = each(rectangle(20, 0, 30, 5), rectangle(20, -5, 30, 0), rectangle(20, 0.05, 30, 5))
   expect patches_in(outline) == [(2000, 3000)]
+}
+
+test "an edge doesn't follow a rim if either end is beyond the tolerance" {
+  ends = each(path([(20, 0.06), (30, 0)]), path([(20, 0), (30, 0.06)]))
+  expect patches_in(ends + path([(25, 5)])).is_empty()
 }
 
 test "a zone that touches with one corner covers nothing" {
@@ -83,6 +88,6 @@ test "a rim that starts anywhere within the tolerance of a slanted edge is follo
     corner = upright(middle.x.units, middle.y.units + north)
     if not edge.is_near(corner, 0.05) { continue }
     zone = Zone { outline: [corner, edge.to, upright(10_000, 20_000)], cost_percent: 200 }
-    expect ground_at(Terrain([zone], 0.05).patches_along(edge), 8000) == 200
+    expect ground_at(Terrain([zone], 0.05).patches_along(Course { edge }), 8000) == 200
   }
 }
