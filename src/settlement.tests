@@ -205,3 +205,33 @@ test "a third owner's corner doesn't take a boundary off a zone's rim" {
   village.terrain = [Zone { outline: rectangle(50.03, 0, 70, 100), cost_percent: 300 }]
   expect statements(village)[0].share == 1500
 }
+
+test "a third owner's corner doesn't take a boundary out from under its fence" {
+  var village = with_stray_corner(rectangle(50, 0, 100, 100))
+  village.fences = [Fence { line: path([(50.03, 0), (50.03, 90)]), standard: "wire" }]
+  expect statements(village)[0].share == 50
+}
+
+// Bob's field comes to a point between Ann's and Cy's, and Cy has a corner 11 cm short of it.
+fn with_sharp_tip(fences: [Fence]) -> Village {
+  plots = [
+    plot("Ann", rectangle(0, -50, 100, 0)),
+    plot("Bob", path([(0, 0), (100, 0), (100, 50)])),
+    plot("Cy", path([(0, 0), (0.10, 0.05), (100, 50), (0, 50)])),
+  ]
+  Village { ..row_of_three(), plots, fences: copy fences }
+}
+
+test "a field with a sharp tip may be fenced on both sides" {
+  south = Fence { line: path([(100, 0), (0, 0)]), standard: "wire" }
+  north = Fence { line: path([(0, 0), (100, 50)]), standard: "wire" }
+  around = Fence { ..south, line: south.line + north.line }
+  expect settle(with_sharp_tip([south, north])).cost == 0
+  expect settle(with_sharp_tip([around])).cost == 0
+}
+
+test "an owner may have paid for a fence that goes to the tip of their field" {
+  fence = Fence { line: path([(0, 0), (100, 0)]), standard: "wire", paid_by: "Bob" }
+  expect statements(with_sharp_tip([fence])).map(statement => statement.credit)
+    == [-499.50, 499.50, 0]
+}
