@@ -7,7 +7,7 @@ import ./geometry { Point }
 import ./samples { row_of_three }
 import ./settlement { settle }
 import ./terrain { Zone }
-import ./village { Owner, Village }
+import ./village { Fence, Owner, Village }
 
 const tolerance = 5  // the default
 
@@ -74,6 +74,21 @@ test "a boundary is on a rim that follows it, however its corners were moved" (
     beside_cy,
   ]
   expect_work(village, Map.of_pairs(work), 10 * tolerance)
+}
+
+test "a fence is on the boundary that it follows, however its corners were moved" (
+  bobs: Offset,
+  cys: Offset,
+  offsets: (Offset, Offset),
+) {
+  var village = three_fields(bobs, cys)
+  village.fences = [Fence { line: along_ann(1000, 9000, offsets), standard: "wire" }]
+  work = [
+    ((pair("Ann", "Bob"), Task.keep, 100), 8000),
+    ((pair("Ann", "Bob"), Task.build, 100), 2000),
+    beside_cy,
+  ]
+  expect_work(village, Map.of_pairs(work), tolerance)
 }
 
 // The rest is about three to five boundaries that meet at the origin. Each goes out for 100 m or so
@@ -171,5 +186,17 @@ test "a zone that's measured around a plot has both of that plot's boundaries" {
     outline = sector(junction.bounds[0], junction.bounds[1], edit rng)
     junction.village.terrain = [Zone { outline, cost_percent: 300 }]
     junction.expect_work(:build, boundary => if boundary <= 1 { 300 } else { 100 })
+  }
+}
+
+test "fences that are measured up to a junction are each on their own boundary" {
+  var rng = random.new(3), all = junctions()
+  for edit junction in all {
+    for i, one in copy junction.village.plots {
+      line = [measured(0, 0, edit rng)] + line_out(junction.bounds[i], edit rng)
+      junction.village.fences.push(Fence { line, standard: "wire", paid_by: one.owner })
+    }
+
+    junction.expect_work(:keep, _ => 100)
   }
 }
