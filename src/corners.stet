@@ -18,9 +18,7 @@ pub type Corners {
 pub data Course { edge: Segment, drawn: List<Segment> = [] }
 
 // How far one of the edge's ends is from where it was drawn.
-pub fn Course.drift_at(self, end: Point) -> Meters {
-  @drawn.map(side => side.distance_to(end)).max() else 0
-}
+pub fn Course.drift_at(self, end: Point) -> Meters { drift(end, @drawn) }
 
 pub fn Course.drift(self) -> Meters { max(@drift_at(@edge.from), @drift_at(@edge.to)) }
 
@@ -94,6 +92,15 @@ pub fn Corners.course_of(self, edge: Segment) -> Course {
   Course { edge, drawn: @sides_along(edge) }
 }
 
+pub fn Corners.has(self, point: Point) -> Bool { @passing.has(point) }
+
+// The closest corner to a line, of those that it may have passed as the plots were drawn.
+pub fn Corners.detour_from(self, line: Segment) -> Point? {
+  @between(line, @tolerance * 3)
+    .filter(corner => line.distance_to(corner) <= @tolerance + drift(corner, @sides_at(corner)))
+    .min_by(corner => line.distance_to(corner))
+}
+
 // Moves any other line's points to their merged places, and has it stop at each corner on its way.
 pub fn Corners.route(self, line: [Point], merged: Map<Point, Point>) -> List<Segment> {
   var pieces = List<Segment>()
@@ -149,6 +156,10 @@ fn Corners.split_at_corners(self, segment: Segment) -> List<Segment> {
   stops.extend(passed)
   stops.push(segment.to)
   geometry.segments_along(stops)
+}
+
+fn drift(corner: Point, sides: [Segment]) -> Meters {
+  sides.map(side => side.distance_to(corner)).max() else 0
 }
 
 fn moved_along(line: [Point], merged: Map<Point, Point>) -> List<Segment> {

@@ -1,6 +1,6 @@
 // Finds which parts of which edges the existing fences stand on.
 import ./box_tree { Bounds, BoxTree }
-import ./corners
+import ./corners { Corners }
 import ./geometry { Point, Segment, Tolerance }
 import ./problems { Problem }
 import ./survey { Survey }
@@ -24,12 +24,18 @@ pub fn place_fences(survey: Survey, lines: [List<Point>]) -> Map<Segment, List<R
 
   var placed = Map<Segment, List<Run>>()
   for fence, line in lines {
-    pieces = survey.corners.route(line, merged)
-    if pieces.is_empty() { fail Problem.fence_has_no_length(fence + 1) }
-    for piece in pieces {
-      nearby = tree.touching(Bounds.of_point(piece.from).grown(tolerance)).map(i => edges[i])
-      edge =
-        edge_under(piece, nearby, tolerance) else fail Problem.fence_leaves_edges(fence + 1, piece)
+    var to_place = survey.corners.route(line, merged).reversed()
+    if to_place.is_empty() { fail Problem.fence_has_no_length(fence + 1) }
+    while to_place.pop() is some(piece) {
+      nearby = tree.touching(Bounds.of_point(piece.from).grown(tolerance * 4)).map(i => edges[i])
+      edge = edge_under(piece, nearby, survey.corners) else {
+        stop =
+          survey.corners.detour_from(piece) else fail Problem.fence_leaves_edges(fence + 1, piece)
+        to_place.push(Segment { from: stop, to: piece.to })
+        to_place.push(Segment { from: piece.from, to: stop })
+        continue
+      }
+
       (from, to) = extent(piece, edge)
       if from == to { continue }  // It steps across the edge.
 
@@ -47,14 +53,21 @@ pub fn place_fences(survey: Survey, lines: [List<Point>]) -> Map<Segment, List<R
   placed
 }
 
-// A short piece at a corner is near two edges, so this picks the one that it covers more of.
-fn edge_under(piece: Segment, edges: [Segment], tolerance: Tolerance) -> Segment? {
+// A short piece at a corner is near two edges, so this picks the closer, and in a tie the one that
+// it covers more of.
+fn edge_under(piece: Segment, edges: [Segment], fitted: Corners) -> Segment? {
   edges
-    .filter(edge => edge.is_near(piece.from, tolerance) and edge.is_near(piece.to, tolerance))
-    .max_by(edge => {
+    .filter(edge => is_on(edge, piece.from, fitted) and is_on(edge, piece.to, fitted))
+    .min_by(edge => {
       (from, to) = extent(piece, edge)
-      to - from
+      (edge.distance_to(piece.from) + edge.distance_to(piece.to), from - to)
     })
+}
+
+// The edge may have been moved from where it was drawn, and so may a fence that stops at a corner.
+fn is_on(edge: Segment, point: Point, fitted: Corners) -> Bool {
+  moved = fitted.course_of(edge).drift() + if fitted.has(point) { fitted.tolerance } else { 0 }
+  edge.distance_to(point) <= fitted.tolerance + moved
 }
 
 fn extent(piece: Segment, edge: Segment) -> (Int, Int) {
