@@ -2,8 +2,8 @@
 
 ## Open questions
 1. Is it enough that a sound map is nearly always fitted? Where a junction has several other corners
-   within a few times the tolerance of it, its plots can still be refused as overlapping or crossing,
-   or be warned of as a gap. The message gives the place, and leaving out those corners cures it.
+   within a few times the tolerance of it, its plots or fences can still be refused, or a boundary
+   be warned of as a gap. The message gives the place. Those corners can be left out.
 
 ## Rules that must always hold
 1. Every length of fence that two neighbors share has exactly one responsible owner.
@@ -29,6 +29,8 @@ The map
   A fence's point that's within the tolerance of a plot's corner is taken to be at that corner.
 - A plot's side bends to each corner that's within the tolerance of it, as they were drawn or once
   they've been moved. Every side that passes the same two corners takes the same way between them.
+- A plot's tip that's narrower than the tolerance, or in places up to three times that, is taken for
+  one line. The owners on either side of it share the fence there.
 - Each straight piece's length is rounded to the centimeter.
 - Plots that overlap, and outlines that cross themselves or enclose nothing, are refused.
 - An outline may meet itself at a corner, so long as it goes around its ground once and one way. A
@@ -45,7 +47,9 @@ The map
   several corners. It changes no amount, and the run still succeeds.
 - A boundary along the rim of a terrain zone is in it, if they're within the tolerance as the plots
   were drawn or once they're fitted. Where zones overlap, the dearest counts.
-- A fence that follows no plot's edge, or overlaps another fence, is refused.
+- A fence that follows no plot's edge is refused. So are two that overlap by more than three times
+  the tolerance in all, not counting a tip that's taken for one line. Where two are on the same
+  centimeters, the one that's listed first counts. A fence may go back over itself.
 
 Stretches and costs
 - A village's sharing rules are those that README.md lists.
@@ -65,7 +69,7 @@ Stretches and costs
 - Credit for earlier work is the neighbor's share of the required work that the fence saves today.
   Remove `paid_by` once it's been paid, or the next settlement will credit it again.
 - While earlier work is credited, a fence is refused if it's `paid_by` one owner and runs between
-  two others.
+  two others, with the same allowance as for an overlap. Within that, nobody is credited.
 
 The grant
 - It never pays for a new fence, only toward the damage to one that's on record. A fence that has

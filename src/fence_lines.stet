@@ -45,11 +45,9 @@ pub fn place_fences(survey: Survey, lines: [List<Point>]) -> Map<Segment, List<R
     }
   }
 
-  for edge, edit runs in placed {
-    runs.sort_by(run => run.from)
-    check_apart(runs, edge)
-  }
+  for _, edit runs in placed { runs.sort_by(run => run.from) }
 
+  check_apart(placed, survey)
   placed
 }
 
@@ -75,11 +73,27 @@ fn extent(piece: Segment, edge: Segment) -> (Int, Int) {
   (min(a, b), max(a, b))
 }
 
-fn check_apart(runs: [Run], edge: Segment) {
-  for i in 1..runs.size {
-    (before, after) = (runs[i - 1], runs[i])
-    if after.from < before.to {
-      fail Problem.fences_overlap(before.fence + 1, after.fence + 1, edge.point_at(after.from))
+// How many centimeters a fence may seem to go past the place where it ends. That place and the
+// fence's end may be the tolerance apart, and each may have been moved by as much again.
+pub fn leeway(survey: Survey) -> Int { 3 * survey.corners.tolerance.units }
+
+// Two fences' overlaps are added up, so that a line of many short pieces is judged like any other.
+fn check_apart(placed: Map<Segment, List<Run>>, survey: Survey) {
+  var overlaps = Map<(Size, Size), Int>()
+  for edge, runs in placed {
+    if edge.reversed() < edge or survey.folds.has(edge) { continue }
+    var furthest = copy runs[0]
+    for run in runs[1..] {
+      (one, other) = (furthest.fence, run.fence)
+      if one != other and run.from < furthest.to {
+        edit overlap = overlaps.get_or_insert((min(one, other), max(one, other)), 0)
+        overlap += min(furthest.to, run.to) - run.from
+        if overlap > leeway(survey) {
+          fail Problem.fences_overlap(one + 1, other + 1, edge.point_at(run.from))
+        }
+      }
+
+      if run.to > furthest.to { furthest = run }
     }
   }
 }

@@ -1,4 +1,4 @@
-import ./drawing { line, path, plot, point, rectangle }
+import ./drawing { line, path, plot, point, rectangle, upright }
 
 // Ann's east edge is shared with Bob up to y = 4, and with Cy from there on.
 fn placed(lines: [List<Point>]) -> Map<Segment, List<Run>> {
@@ -43,6 +43,23 @@ test "a length can't have two fences on record" {
     2,
     point(10, 2),
   )
+}
+
+test "fences may overlap by three times the tolerance, and no more" {
+  first = path([(10, 0), (10, 3)])
+  expect placed([first, path([(10, 2.85), (10, 4)])]) succeeds
+  expect placed([first, path([(10, 2.84), (10, 4)])]) fails :fences_overlap(1, 2, point(10, 2.84))
+}
+
+test "a fence that's on record twice is refused, however short its pieces are" {
+  dotted = List.filled_by(20, i => upright(1000, 100 + 6 * i))
+  expect placed([dotted, dotted]) fails :fences_overlap(1, 2, point(10, 1.12))
+}
+
+test "a fence that goes back over itself doesn't hide another" {
+  winding = path([(10, 0), (10, 3), (10, 1), (10, 1.5)])
+  expect placed([winding]) succeeds
+  expect placed([winding, path([(10, 2), (10, 4)])]) fails :fences_overlap(1, 2, point(10, 2))
 }
 
 test "a fence needs two ends" {

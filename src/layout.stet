@@ -20,12 +20,35 @@ pub type Layout {
 }
 
 pub fn Layout.new(village: Village, survey: Survey) -> Layout {
-  Layout {
+  layout = Layout {
     corners: survey.corners,
     terrain: Terrain(village.terrain, village.rules.tolerance),
     fences: village.fences,
     runs: fence_lines.place_fences(survey, village.fences.map(fence => fence.line)),
     credits_earlier_work: village.rules.credit_earlier_work,
+  }
+
+  if layout.credits_earlier_work { layout.check_payers(survey) }
+  layout
+}
+
+// Whoever paid for a fence has to be one of the neighbors beside it, except where it may only seem
+// to go on past their land.
+fn Layout.check_payers(self, survey: Survey) {
+  var strayed = Map<Size, Int>()
+  for edge, runs in @runs {
+    left = survey.edges.get(edge) else continue
+    right = survey.edges.get(edge.reversed()) else continue
+    if left >= right or survey.folds.has(edge) { continue }
+    for run in runs {
+      payer = @fences[run.fence].paid_by else continue
+      if payer == left or payer == right { continue }
+      edit length = strayed.get_or_insert(run.fence, 0)
+      length += run.to - run.from
+      if length > fence_lines.leeway(survey) {
+        fail Problem.fence_paid_by_stranger(run.fence + 1, left, right)
+      }
+    }
   }
 }
 
@@ -58,8 +81,9 @@ fn Layout.append_edge(
   while from < length {
     to = changes.filter(change => from < change < length).min() else length
     fence = runs
-      .first_where(run => run.from <= from < run.to)
-      .map(run => @old_fence(run.fence, boundary, register))
+      .filter_map(run => if run.from <= from < run.to { run.fence } else { none })
+      .min()
+      .map(index => @old_fence(index, boundary, register))
     append(edit row, Section { length: to - from, ground: terrain.ground_at(patches, from), fence })
     from = to
   }
@@ -80,7 +104,7 @@ fn Layout.side_to_credit(self, index: Size, boundary: Boundary) -> Side? {
   payer = try @fences[index].paid_by
   if payer == boundary.left { return :left }
   if payer == boundary.right { return :right }
-  fail Problem.fence_paid_by_stranger(index + 1, boundary.left, boundary.right)
+  none
 }
 
 // Adds a section, or lengthens the last one if they're alike.

@@ -43,3 +43,18 @@ test "who paid for a fence only counts if the rules credit earlier work" {
   village.rules.credit_earlier_work = false
   expect first_sections(village)[1].fence == OldFence { standard: rail, damage: 25, urgency: :soon }
 }
+
+test "a stranger's fence may reach three times the tolerance into a boundary, with no credit" {
+  var village = Village { ..row_of_three(), fences: [Fence { ..rails, paid_by: "Cy" }] }
+  village.fences[0].line = path([(100, 0), (50, 0), (50, 0.15)])
+  expect first_sections(village)[0].fence == OldFence { standard: rail, damage: 25, urgency: :soon }
+
+  village.fences[0].line = path([(100, 0), (50, 0), (50, 0.08), (50, 0.16)])
+  expect first_sections(village) fails :fence_paid_by_stranger(1, "Ann", "Bob")
+}
+
+test "where two fences are on the same centimeters, the one that's listed first counts" {
+  sound = Fence { line: path([(50, 0), (50, 30.10)]), standard: "rail" }
+  expect first_sections(Village { ..row_of_three(), fences: [sound, rails] })[0].length == 3010
+  expect first_sections(Village { ..row_of_three(), fences: [rails, sound] })[0].length == 3000
+}

@@ -15,6 +15,9 @@ pub type Survey {
   // Every edge of a plot, with the owner of the land on its left. Where two plots meet, each has
   // the reverse of the other's edge.
   pub readonly edges: Map<Segment, Text>,
+
+  // Where a plot has no width, as at a sharp tip, so that one edge stands for both of its sides.
+  pub readonly folds: Set<Segment>,
 }
 
 // A plot whose edges have been fitted to the others', and go counterclockwise.
@@ -23,15 +26,19 @@ type Land { name: PlotName, region: Region }
 pub fn Survey.new(plots: [Plot], tolerance: Tolerance) -> Survey {
   fitted = Corners(plots.map(plot => plot.outline), tolerance)
 
-  var lands = List<Land>()
+  var lands = List<Land>(), folds = Set<Segment>()
   for i, plot in plots {
     name = PlotName { number: i + 1, owner: plot.owner }
     around = fitted.around(plot.outline)
     region = outlines.region_inside(around) else fail Problem.plot_has_no_area(name)
 
     // The checks below don't see a line that was drawn out and back.
-    if region.sides.size < around.size and outlines.first_crossing(around) is some(place) {
-      fail Problem.plot_crosses_itself(name, place)
+    if region.sides.size < around.size {
+      if outlines.first_crossing(around) is some(place) {
+        fail Problem.plot_crosses_itself(name, place)
+      }
+
+      folds.add_all(Set.of(around).intersection(Set.of(around.map(edge => edge.reversed()))))
     }
 
     lands.push(Land { name, region })
@@ -41,7 +48,7 @@ pub fn Survey.new(plots: [Plot], tolerance: Tolerance) -> Survey {
   check_no_crossings(lands, land_on_left)
   check_no_covering(lands, land_on_left)
   edges = Map.of_pairs(land_on_left.map((edge, land) => (edge, lands[land].name.owner)))
-  Survey { corners: fitted, edges }
+  Survey { corners: fitted, edges, folds }
 }
 
 fn lands_by_edge(lands: [Land]) -> Map<Segment, Size> {
