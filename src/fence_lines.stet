@@ -12,6 +12,7 @@ pub data Run { from: Int, to: Int, fence: Size }
 // it was probably drawn wrong, and its owners would be charged for building it again.
 pub fn place_fences(survey: Survey, lines: [List<Point>]) -> Map<Segment, List<Run>> {
   tolerance = survey.corners.tolerance
+  reach = tolerance * 4  // the most that `is_on` can allow
 
   // The plots' corners come first, so that a fence moves to them and they stay where they are.
   points = survey.corners.points + lines.flat_map(line => line).sorted()
@@ -27,7 +28,9 @@ pub fn place_fences(survey: Survey, lines: [List<Point>]) -> Map<Segment, List<R
     var to_place = survey.corners.route(line, merged).reversed()
     if to_place.is_empty() { fail Problem.fence_has_no_length(fence + 1) }
     while to_place.pop() is some(piece) {
-      nearby = tree.touching(Bounds.of_point(piece.from).grown(tolerance * 4)).map(i => edges[i])
+      nearby = tree.touching(Bounds.of_point(piece.from).grown(reach))
+        .map(i => edges[i])
+        .filter(edge => edge.distance_to(piece.to) <= reach)
       edge = edge_under(piece, nearby, survey.corners) else {
         stop =
           survey.corners.detour_from(piece) else fail Problem.fence_leaves_edges(fence + 1, piece)
