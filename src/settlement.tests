@@ -235,3 +235,8 @@ test "an owner may have paid for a fence that goes to the tip of their field" {
   expect statements(with_sharp_tip([fence])).map(statement => statement.credit)
     == [-499.50, 499.50, 0]
 }
+
+test "a line that a zone goes out and back along has no difficult ground" {
+  outline = path([(40, -10), (50, -10), (50, 0), (50, 100), (50, 0), (40, 0)])
+  expect settle(with_bog(outline)).cost == 1000
+}
