@@ -1,7 +1,7 @@
 // Draws any outline on a small grid, as a plot and as terrain, and compares what's refused with a
 // slow model that shares no code with the library.
 import math { tau }
-import ./drawing { plot, slanted, upright }
+import ./drawing { plot, rectangle, slanted, upright }
 import ./samples { row_of_three }
 import ./settlement { settle }
 import ./terrain { Zone }
@@ -94,4 +94,28 @@ test "an outline is refused just when it crosses itself or encloses nothing" (
   expected = flaws(pegs)
   expect as_terrain == as_plot
   expect if as_plot == :sound { expected.is_empty() } else { expected.has(as_plot) }
+}
+
+test "a boundary is on a zone's ground just where the zone has land beside it" (
+  pegs: [Peg; 4],
+  spur: [Peg; 2],
+) {
+  // It starts with a loop, which is a line out and back if the three pegs are in a row.
+  drawn = [pegs[0], spur[0], spur[1]][..] + pegs[..]
+  if not flaws(drawn).is_empty() { return }
+
+  // The boundary goes north through the pegs whose x is 1.
+  outline = drawn.map(((x, y)) => upright(4000 * x, 4000 * y))
+  plots = [plot("Ann", rectangle(0, 0, 40, 120)), plot("Bob", rectangle(40, 0, 120, 120))]
+  settled =
+    settle(Village { ..row_of_three(), plots, terrain: [Zone { outline, cost_percent: 200 }] })
+
+  // A side can only cross it at a half or a third of the way from one peg to the next.
+  var sixths = 0
+  for sixth in 0..18 {
+    y = (F64(sixth) + 0.5) / 6.0
+    if [0.999, 1.001].any(x => turns_around(x, y, drawn) != 0) { sixths += 1 }
+  }
+
+  expect (settled.cost.units - 120_000 - 40_000 * sixths / 6).abs() <= 40
 }
