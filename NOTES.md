@@ -34,7 +34,8 @@ The map
 - Each straight piece's length is rounded to the centimeter.
 - Plots that overlap, and outlines that cross themselves or enclose nothing, are refused.
 - An outline may meet itself at a corner, so long as it goes around its ground once and one way. A
-  line that's drawn out and back, as to a hole, may not cross another side between corners.
+  line that's drawn out and back, as to a hole, may not cross another side between corners. It's
+  no edge of a plot, and no rim of a zone.
 - A zone may be narrower than the tolerance, though a plot may not. One whose corners are on one
   line, to the centimeter, has no area. Either may cross itself by less than the tolerance.
 - Plots that are further apart than the tolerance share no fence. Where two owners' unshared edges

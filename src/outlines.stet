@@ -6,9 +6,13 @@ import ./regions { Region }
 
 pub type Flaw = no_area | crosses_itself(Point)
 
-// Judges an outline by itself, once places within the tolerance have been made the same.
+// The edges of an outline by itself, once places within the tolerance have been made the same.
+pub fn edges_around(outline: [Point], tolerance: Tolerance) -> List<Segment> {
+  Corners([copy outline], tolerance).around(outline)
+}
+
 pub fn flaw_in(outline: [Point], tolerance: Tolerance) -> Flaw? {
-  around = Corners([copy outline], tolerance).around(outline)
+  around = edges_around(outline, tolerance)
   region = region_inside(around) else return :no_area
   place = first_crossing(around) else crossing_at_corner(around, region)
   :crosses_itself(try place)

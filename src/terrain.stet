@@ -19,7 +19,8 @@ pub fn Terrain.new(zones: [Zone], tolerance: Tolerance) -> Terrain {
   var areas = List<(Region, GroundPercent)>()
   for i, zone in zones {
     check_outline(zone.outline, i + 1, tolerance)
-    region = Region.of(geometry.segments_around(zone.outline)) else panic("it has an area")
+    around = outlines.edges_around(zone.outline, geometry.least_tolerance)
+    region = outlines.region_inside(around) else fail Problem.terrain_has_no_area(i + 1)
     areas.push((region, zone.cost_percent))
   }
 
