@@ -50,7 +50,8 @@ The map
   were drawn or once they're fitted. Where zones overlap, the dearest counts.
 - A fence that follows no plot's edge is refused. So are two that overlap by more than three times
   the tolerance in all, not counting a tip that's taken for one line. Where two are on the same
-  centimeters, the one that's listed first counts. A fence may go back over itself.
+  centimeters, the one that's listed first counts. A fence may step back over itself by that
+  much each time.
 
 Stretches and costs
 - A village's sharing rules are those that README.md lists.

@@ -81,6 +81,7 @@ fn extent(piece: Segment, edge: Segment) -> (Int, Int) {
 pub fn leeway(survey: Survey) -> Int { 3 * survey.corners.tolerance.units }
 
 // Two fences' overlaps are added up, so that a line of many short pieces is judged like any other.
+// A fence's own steps back aren't, since it may seem to take one at each of its points.
 fn check_apart(placed: Map<Segment, List<Run>>, survey: Survey) {
   var overlaps = Map<(Size, Size), Int>()
   for edge, runs in placed {
@@ -88,8 +89,9 @@ fn check_apart(placed: Map<Segment, List<Run>>, survey: Survey) {
     var furthest = copy runs[0]
     for run in runs[1..] {
       (one, other) = (furthest.fence, run.fence)
-      if one != other and run.from < furthest.to {
+      if run.from < furthest.to {
         edit overlap = overlaps.get_or_insert((min(one, other), max(one, other)), 0)
+        if one == other { overlap = 0 }
         overlap += min(furthest.to, run.to) - run.from
         if overlap > leeway(survey) {
           fail Problem.fences_overlap(one + 1, other + 1, edge.point_at(run.from))

@@ -56,10 +56,11 @@ test "a fence that's on record twice is refused, however short its pieces are" {
   expect placed([dotted, dotted]) fails :fences_overlap(1, 2, point(10, 1.12))
 }
 
-test "a fence that goes back over itself doesn't hide another" {
-  winding = path([(10, 0), (10, 3), (10, 1), (10, 1.5)])
-  expect placed([winding]) succeeds
-  expect placed([winding, path([(10, 2), (10, 4)])]) fails :fences_overlap(1, 2, point(10, 2))
+test "a fence may step back a little at each point, but not as far as a mistyped one takes it" {
+  stumbling = path([(10, 0), (10, 1.1), (10, 1), (10, 2.1), (10, 2), (10, 4)])
+  expect placed([stumbling]) succeeds
+  expect placed([stumbling, path([(10, 3), (10, 4)])]) fails :fences_overlap(1, 2, point(10, 3))
+  expect placed([path([(10, 0), (10, 3), (10, 1)])]) fails :fences_overlap(1, 1, point(10, 1))
 }
 
 test "a fence needs two ends" {
