@@ -1,9 +1,24 @@
 # Notes
 
 ## Open questions
-1. Is it enough that a sound map is nearly always fitted? Where a junction has several other corners
-   within a few times the tolerance of it, its plots or fences can still be refused, or a boundary
-   be warned of as a gap. The message gives the place. Those corners can be left out.
+The amounts are for Ann and Bob's 100 m, where wire is required at 10.00 a meter and stone is 80.00.
+
+1. **Is it enough that a sound map is nearly always accepted?** Where several corners crowd within a
+   few times the tolerance, at a junction or along a thin tip, the plots or fences can still be
+   refused, or a boundary be lost with a warning of a gap. The message gives the place, so the clerk
+   can leave some of those corners out.
+2. **Should a rim that just misses a boundary be warned of, as a gap is?** A bog at 300% whose rim
+   is on the boundary at one end and 5 cm off at the other makes it cost 3,000. At 6 cm it's 1,000,
+   without a word. A warning would change no amount. Pricing the part that's within 5 cm would.
+3. **Should an owner who ends up with no boundary be warned of?** With 150 typed for 50 in one of
+   Bob's corners, the plots part too sharply for a gap, and both are told that they owe nothing.
+4. **Is a better fence that nobody asks for mended at the required standard's price?** A stone wall
+   that's 50% damaged is billed at 500 and is called wire on the statements. In stone it's 4,000.
+5. **Does an owner who wants a better fence owe more for one that's already there?** If Ann paid for
+   a sound stone wall and Bob wants stone, he owes her 500, for half of a wire fence, and nothing
+   for the difference.
+6. **Should households whose names are nearly the same be refused?** "Mill Farm", and the same with
+   two spaces in it or a letter wrong, are two households, with a cap each.
 
 ## Rules that must always hold
 1. Every length of fence that two neighbors share has exactly one responsible owner.
@@ -46,8 +61,9 @@ The map
 - Two owners have one gap, with their total, and its place is on the longest narrow part. If it's
   more than 2 m, the settlement lists it and the command warns of it, even if it's only made of
   several corners. It changes no amount, and the run still succeeds.
-- A boundary along the rim of a terrain zone is in it, if they're within the tolerance as the plots
-  were drawn or once they're fitted. Where zones overlap, the dearest counts.
+- A boundary along the rim of a terrain zone is in it. Where zones overlap, the dearest counts.
+- A rim or a fence follows an edge if it's within the tolerance, plus as much as fitting the plots
+  together moved that edge.
 - A fence that follows no plot's edge is refused. So are two that overlap by more than three times
   the tolerance in all, not counting a tip that's taken for one line. Where two are on the same
   centimeters, the one that's listed first counts. A fence may step back over itself by that

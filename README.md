@@ -108,8 +108,11 @@ that `settle` returns:
 Only tested:
 - The rest of the geometry: fitting outlines together, refusing overlaps, placing terrain and
   fences, carrying a boundary on as far as it goes, and drawing the points of each stretch's path.
+- That an old fence's standard, damage, urgency and payer are those on record, and that nobody is
+  credited if `credit_earlier_work` is off.
 - That a grant that runs out within one urgency is shared in proportion, and who gets an odd cent.
-- That a sound village is accepted, and a mistaken one refused. The proofs don't say which are.
+- That a sound village is accepted, and a mistaken one refused. The proofs don't say which are, and
+  a sound map with crowded corners can still be refused ([NOTES.md](NOTES.md), question 1).
 - Finding gaps, and refusing outlines that cross themselves or enclose nothing. Each is compared
   with a slow model on generated outlines.
 - That no input makes it panic, reading the JSON, and writing the statements and the warnings.
@@ -117,8 +120,9 @@ Only tested:
 A slow model settles generated villages of nine plots a centimeter at a time, and has to agree on
 every job, payment and grant. They have shared households, amounts that need rounding, fences and
 terrain along parts of an edge, and corners that disagree. When every point is a little off, only
-the lengths of each kind of work are compared.
+the lengths of each kind of work are compared. The same is done for edges that another plot's corner
+has moved, and for 1,000 junctions of up to five plots, with their terrain and fences.
 
 Checked as it runs: arithmetic, so it can't wrap around.
 
-A district of 10,000 plots is settled in under a second, and one of 160,000 in about 8 seconds.
+A district of 10,000 plots is settled in under a second, and one of 160,000 in about 12 seconds.

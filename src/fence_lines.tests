@@ -78,7 +78,7 @@ test "fences may meet in the middle of an edge whose length is odd" {
     == [Run { from: 0, to: 2122, fence: 0 }, Run { from: 2122, to: 4243, fence: 1 }]
 }
 
-test "a short fence at a corner is on the edge that it covers more of" {
+test "a short fence at a corner is on the edge that it's closer to" {
   runs = placed([path([(10, 0), (10.04, 0.05)])])
   expect runs.get(line(10, 0, 10, 4)) == [Run { from: 0, to: 5, fence: 0 }]
   expect runs.size == 2
