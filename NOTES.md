@@ -1,25 +1,5 @@
 # Notes
 
-## Open questions
-The amounts are for Ann and Bob's 100 m, where wire is required at 10.00 a meter and stone is 80.00.
-
-1. **Is it enough that a sound map is nearly always accepted?** Where several corners crowd within a
-   few times the tolerance, at a junction or along a thin tip, the plots or fences can still be
-   refused, or a boundary be lost with a warning of a gap. The message gives the place, so the clerk
-   can leave some of those corners out.
-2. **Should a rim that just misses a boundary be warned of, as a gap is?** A bog at 300% whose rim
-   is on the boundary at one end and 5 cm off at the other makes it cost 3,000. At 6 cm it's 1,000,
-   without a word. A warning would change no amount. Pricing the part that's within 5 cm would.
-3. **Should an owner who ends up with no boundary be warned of?** With 150 typed for 50 in one of
-   Bob's corners, the plots part too sharply for a gap, and both are told that they owe nothing.
-4. **Is a better fence that nobody asks for mended at the required standard's price?** A stone wall
-   that's 50% damaged is billed at 500 and is called wire on the statements. In stone it's 4,000.
-5. **Does an owner who wants a better fence owe more for one that's already there?** If Ann paid for
-   a sound stone wall and Bob wants stone, he owes her 500, for half of a wire fence, and nothing
-   for the difference.
-6. **Should households whose names are nearly the same be refused?** "Mill Farm", and the same with
-   two spaces in it or a letter wrong, are two households, with a cap each.
-
 ## Rules that must always hold
 1. Every length of fence that two neighbors share has exactly one responsible owner.
 2. If I want more than the required standard, I pay the whole difference, and my neighbor pays none.
@@ -32,6 +12,10 @@ The amounts are for Ann and Bob's 100 m, where wire is required at 10.00 a meter
    clerk is warned.
 9. No bill is worked out from an outline, of a plot or of terrain, that crosses itself or encloses
    nothing.
+10. However my household's name is spaced, we get one cap.
+11. If a zone narrowly misses more than 10 m of my fence with a neighbor, or I have no boundary at
+    all, the clerk is warned.
+12. A warning changes no amount.
 
 ## Other rules
 The map
@@ -46,6 +30,7 @@ The map
   they've been moved. Every side that passes the same two corners takes the same way between them.
 - A plot's tip that's narrower than the tolerance, or in places up to three times that, is taken for
   one line. The owners on either side of it share the fence there.
+- A sound map is nearly always accepted, and that's enough. README.md gives the limit.
 - Each straight piece's length is rounded to the centimeter.
 - Plots that overlap, and outlines that cross themselves or enclose nothing, are refused.
 - An outline may meet itself at a corner, so long as it goes around its ground once and one way. A
@@ -60,7 +45,7 @@ The map
   at less than a right angle. Edges that are back to back don't face each other.
 - Two owners have one gap, with their total, and its place is on the longest narrow part. If it's
   more than 2 m, the settlement lists it and the command warns of it, even if it's only made of
-  several corners. It changes no amount, and the run still succeeds.
+  several corners.
 - A boundary along the rim of a terrain zone is in it. Where zones overlap, the dearest counts.
 - A rim or a fence follows an edge if it's within the tolerance, plus as much as fitting the plots
   together moved that edge.
@@ -68,6 +53,18 @@ The map
   the tolerance in all, not counting a tip that's taken for one line. Where two are on the same
   centimeters, the one that's listed first counts. A fence may step back over itself by that
   much each time.
+
+Warnings
+- A zone narrowly misses a place on a boundary if it doesn't cover it, by its inside or by its rim,
+  and the rim is straight out from it within 1 m, on either side. A side at a right angle to the
+  boundary doesn't count, nor does a line that's drawn out and back. Other zones make no difference.
+- Those places are added up for each zone and pair of owners, with no part counted twice. If they
+  come to more than 10 m, the settlement lists the zone's number, the owners, the total, and a place
+  on the longest part. A part goes on around a boundary's corners for as long as it's unbroken.
+- An owner who shares no boundary with anybody is listed, even one with no plot. Someone who has a
+  boundary, but no stretch of it by agreement, isn't.
+- The command warns of gaps first, then of zones by number and owners' names, and then of owners by
+  name. The run still succeeds, and the statements don't mention any of them.
 
 Stretches and costs
 - A village's sharing rules are those that README.md lists.
@@ -78,6 +75,9 @@ Stretches and costs
 - If two cuts are equally fair, the owner whose name sorts first gets the odd centimeter.
 - A fence that meets the standard costs its damage percentage of that standard's price to mend, even
   if it's a better kind. Any other is replaced at the full price.
+- So a better fence that nobody asks for is patched to the required standard, at that price. Whoever
+  wants it mended in kind says so, and pays the difference.
+- Wanting a better fence that's already there and sound costs nothing extra.
 - Standards with the same price are equally good. Wanting less than is required changes nothing.
 - Neighbors pay half each for as much of an upgrade as they both want, whatever their agreement.
 - "The whole difference" is in today's work, and not in the later upkeep of a better fence. A later
@@ -101,7 +101,8 @@ The grant
   urgency, each household gets the same fraction of what it asked for, and so does each member.
 - An odd cent goes to the largest remainder, and in a tie to the name that sorts first.
 - An owner with no household is in the one with their own name. Households' names are compared
-  without regard to case or surrounding spaces, and no two owners' names may differ only in that way.
+  without regard to case or surrounding spaces, and any run of white space inside one counts as one
+  space. No two owners' names may differ only in those ways.
 
 The file
 - An unknown field or name, something listed twice, and a wish or an agreement between owners who

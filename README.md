@@ -44,6 +44,10 @@ Each owner pays for the work on their own stretches. Balancing payments then bri
 share of the cost at the required standard, plus their upgrades, less any credit. The grant goes
 straight to the owner. [NOTES.md](NOTES.md) has the finer rules.
 
+Where several corners crowd within a few times the tolerance, at a junction or along a thin tip, a
+sound map's plots or fences can still be refused, or a boundary be lost with a warning of a gap. The
+message gives the place, so leave some of those corners out.
+
 ## Using the library
 
 `settle`, in src/settlement.stet, takes a `Village` and returns a `Settlement`, or fails with a
@@ -111,8 +115,7 @@ Only tested:
 - That an old fence's standard, damage, urgency and payer are those on record, and that nobody is
   credited if `credit_earlier_work` is off.
 - That a grant that runs out within one urgency is shared in proportion, and who gets an odd cent.
-- That a sound village is accepted, and a mistaken one refused. The proofs don't say which are, and
-  a sound map with crowded corners can still be refused ([NOTES.md](NOTES.md), question 1).
+- That a sound village is accepted, and a mistaken one refused. The proofs don't say which are.
 - Finding gaps, and refusing outlines that cross themselves or enclose nothing. Each is compared
   with a slow model on generated outlines.
 - That no input makes it panic, reading the JSON, and writing the statements and the warnings.

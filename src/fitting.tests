@@ -169,7 +169,7 @@ fn Junction.expect_work(self, task: Task, ground: fn(Int) -> Int) {
   expect_work(@village, work, 10 * tolerance)
 }
 
-// These are always the same ones, since about one in 15,000 is still refused (NOTES.md).
+// These are always the same ones, since about one in 15,000 is still refused (README.md).
 fn junctions() -> List<Junction> {
   var rng = random.new(1)
   List.filled_by(1000, _ => Junction(edit rng))
