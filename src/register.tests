@@ -68,6 +68,13 @@ test "nothing may be listed twice" {
   }) fails :repeated_agreement("Bob", "Ann")
 }
 
+test "two owners' names may not differ only in their spacing" {
+  expect register_after(village => {
+    village.owners.push(Owner { name: "Cy Lee", requires: "wire" })
+    village.owners.push(Owner { name: "Cy  Lee", requires: "wire" })
+  }) fails :repeated_owner("Cy  Lee")
+}
+
 test "a wish or an agreement has to be between neighbors" {
   found = [ann_and_bob, bob_and_cy]
   agreement = Agreement { owner: "Cy", neighbor: "Ann", percent: 70 }

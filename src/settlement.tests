@@ -112,6 +112,26 @@ fn beside_ann(outline: [Point]) -> Village {
   Village { ..row_of_three(), plots: [plot("Ann", rectangle(0, 0, 50, 100)), plot("Bob", outline)] }
 }
 
+// Ann is in "Mill Farm". Mending their fence costs her and Bob 250.00 each.
+fn grants_with_bob_in(household: Str) -> List<Money> {
+  var village = beside_ann(rectangle(50, 0, 100, 100))
+  village.owners[0].household = "Mill Farm"
+  village.owners[1].household = Text(household)
+  village.fences = [
+    Fence { line: path([(50, 0), (50, 100)]), standard: "wire", damage_percent: 50 },
+  ]
+  village.rules.grant = Grant { total: 1000, household_cap: 180 }
+  statements(village)[..2].map(statement => statement.grant)
+}
+
+test "a doubled space or a tab doesn't get a household a second cap" {
+  expect grants_with_bob_in(each("Mill  Farm", "mill\tfarm", "Mill\u{a0}Farm")) == [90, 90]
+}
+
+test "a wrong letter or a missing space makes another household" {
+  expect grants_with_bob_in(each("Mill Form", "MillFarm")) == [180, 180]
+}
+
 fn cost_and_gaps(village: Village) -> (Money, List<Meters>) {
   settled = settle(village)
   (settled.cost, settled.gaps.map(gap => gap.length))
