@@ -19,9 +19,9 @@ const odd_prices: List<Int> = [975, 2499, 8153, 16_000, 49, 0]
 
 // Ways to write a household's name, each with the household that it means.
 const spellings: List<(Text, Text)> = [
-  ("Mill", "mill"),
+  ("Mill Farm", "mill farm"),
   (" ANN", "ann"),
-  ("mill ", "mill"),
+  ("mill \tfarm ", "mill farm"),
   ("Abbey", "abbey"),
   ("cy", "cy"),
   ("Bob", "bob"),

@@ -1,0 +1,72 @@
+// Writes names of known words, with any case and any white space, and expects the words alone to
+// say whether two names are the same.
+import ./drawing { path }
+import ./samples { row_of_three }
+import ./settlement { settle }
+import ./village { Fence, Grant, Owner }
+
+// All of Unicode's white space.
+const blanks = (
+  "\t\n\u{b}\u{c}\r \u{85}\u{a0}\u{1680}\u{2000}\u{2001}\u{2002}\u{2003}\u{2004}"
+    + "\u{2005}\u{2006}\u{2007}\u{2008}\u{2009}\u{200a}\u{2028}\u{2029}\u{202f}\u{205f}\u{3000}"
+).char_list()
+
+type Blank = Int where 0 <= it < 25
+type Blanks = List<Blank> where it.size <= 3
+
+// Some have the same letters, in other words.
+table Name     | words: Str {
+  farm         | "mill farm"
+  form         | "mill form"
+  run_together | "millfarm"
+  cut_later    | "millf arm"
+  old_farm     | "old mill farm"
+}
+
+// What comes before the first word, and after each.
+data Hand { margin: Blanks, spaces: [(Blank, Blanks); 3], has_last_space: Bool, is_upper: Bool }
+
+fn Hand.write(self, name: Name) -> Text {
+  words = name.words.words().list()
+  var text = spaced(@margin)
+  for i, word in words {
+    text += if @is_upper { word.upper_ascii() } else { Text(word) }
+    if i + 1 < words.size or @has_last_space { text += spaced([@spaces[i].0] + @spaces[i].1) }
+  }
+
+  text
+}
+
+fn spaced(run: [Blank]) -> Text { run.map(blank => "{blanks[blank]}").join("") }
+
+test "households have one cap if their names have the same words, and otherwise two" (
+  name: Name,
+  hands: [Hand; 2],
+) {
+  for other in Name.all {
+    var village = row_of_three()
+    village.owners[0].household = hands[0].write(name)
+    village.owners[1].household = hands[1].write(other)
+    village.fences = [
+      Fence { line: path([(50, 0), (50, 100)]), standard: "wire", damage_percent: 50 },
+    ]
+    village.rules.grant = Grant { total: 1000, household_cap: 180 }
+    expect settle(village).granted == if name == other { 180 } else { 360 }
+  }
+}
+
+test "owners are refused if their names have the same words, and otherwise accepted" (
+  name: Name,
+  hands: [Hand; 2],
+) {
+  for other in Name.all {
+    var village = row_of_three()
+    village.owners.push(Owner { name: hands[0].write(name), requires: "wire" })
+    village.owners.push(Owner { name: hands[1].write(other), requires: "wire" })
+    if name == other {
+      expect settle(village) fails :repeated_owner(_)
+    } else {
+      expect settle(village).statements().size == 5
+    }
+  }
+}
