@@ -100,9 +100,8 @@ The grant
 - A household asks for its most urgent repairs, up to the cap. If the grant runs out within one
   urgency, each household gets the same fraction of what it asked for, and so does each member.
 - An odd cent goes to the largest remainder, and in a tie to the name that sorts first.
-- An owner with no household is in the one with their own name. Households' names are compared
-  without regard to case or surrounding spaces, and any run of white space inside one counts as one
-  space. No two owners' names may differ only in those ways.
+- An owner with no household is in the one with their own name. No two owners' names may differ
+  only in case or spacing, in the ways that README.md gives for households.
 
 The file
 - An unknown field or name, something listed twice, and a wish or an agreement between owners who

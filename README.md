@@ -44,6 +44,11 @@ Each owner pays for the work on their own stretches. Balancing payments then bri
 share of the cost at the required standard, plus their upgrades, less any credit. The grant goes
 straight to the owner. [NOTES.md](NOTES.md) has the finer rules.
 
+Households' names are compared without regard to case or surrounding spaces, and any run of white
+space inside one, including tabs and no-break spaces, counts as one space. Any other difference, as
+in "Mill Form" or "MillFarm" for "Mill Farm", makes two households, with a cap each. So check the
+households that are listed under the grants, at the end of the statements.
+
 Where several corners crowd within a few times the tolerance, at a junction or along a thin tip, a
 sound map's plots or fences can still be refused, or a boundary be lost with a warning of a gap. The
 message gives the place, so leave some of those corners out.
@@ -103,7 +108,7 @@ that `settle` returns:
 - On each statement, the grant is at most the repairs, and those are at most the share at the
   required standard, which leaves none of the grant for upgrades.
 - The grants total no more than the village has. Each owner is in the household that they named,
-  however they spelled it, and no household gets more than the cap.
+  and no household gets more than the cap. Which spellings are the same name is only tested.
 - While an owner is short for a repair, a less urgent one only gets money if it's in another
   household, and that owner's own is at the cap. Some of the grant is only left over if every
   household is at the cap or has all of its repairs paid.

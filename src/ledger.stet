@@ -2,7 +2,6 @@
 part proofs/ledger
 
 import json { Json }
-import unicode
 import ./bills { Part }
 import ./deals { Deal, Entry, Stretch, is_balanced, is_faithful, is_sound }
 import ./duties { Duty, are_payments_for, are_stretches_for, duties_of, length_due, repairs_on }
@@ -12,6 +11,7 @@ import ./promises {
   is_granted_only_repairs, is_in_order, is_member, is_short, is_statement_of, length_kept_by,
   most_for, paid_in, statements_for, surplus, total_length, work_of,
 }
+import ./spelling
 import ./units { Amount, Money }
 import ./village { Grant, Owner }
 
@@ -44,7 +44,7 @@ type Account {
   balancing: Map<Text, Money> = Map(),
   duties: ProofOnly<List<Duty>> = proof_only([]),
 }
-  claim @household_key == unicode.name_key(@household)
+  claim @household_key == spelling.name_key(@household)
   claim are_stretches_for(@stretches, @duties)
   claim are_payments_for(@balancing, @duties)
   claim @part.share == @duties.sum(duty => duty.share())
@@ -91,7 +91,7 @@ pub fn Ledger.new(owners: [Owner]) -> Ledger {
     accounts[owner.name] = Account {
       owner: owner.name,
       household,
-      household_key: unicode.name_key(household),
+      household_key: spelling.name_key(household),
     }
   }
 

@@ -1,5 +1,4 @@
 // Terms for claims: what's promised of a settlement's statements and households.
-import unicode
 import ./bills { boundary_cost }
 import ./deals { SharedFence, Stretch }
 import ./duties { Duty, are_payments_for, are_stretches_for, duties_of, repairs_on }
@@ -7,6 +6,7 @@ import ./grants { Urgency }
 import ./ledger { Household, Statement }
 import ./register { owner_in, price_asked }
 import ./sections { Standard }
+import ./spelling
 import ./units { Money }
 import ./village { Owner, Village }
 
@@ -117,16 +117,16 @@ pub spec fn most_for(household: Household, cap: Money) -> Money {
 // spellings of one name, which would give it a second cap.
 pub spec fn are_households_of(households: [Household], owners: [Owner]) -> Bool {
   every h, household in households {
-    key = unicode.name_key(household.name)
+    key = spelling.name_key(household.name)
     every statement in household.statements { is_member(statement.owner, key, owners) }
-      and every other in households[..h] { unicode.name_key(other.name) != key }
+      and every other in households[..h] { spelling.name_key(other.name) != key }
   }
 }
 
 pub spec fn is_member(name: Text, household_key: Text, owners: [Owner]) -> Bool {
   opaque
   any owner in owners {
-    owner.name == name and unicode.name_key(owner.household else owner.name) == household_key
+    owner.name == name and spelling.name_key(owner.household else owner.name) == household_key
   }
 }
 

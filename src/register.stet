@@ -1,9 +1,9 @@
 // Checks the names in a village, and says what terms hold between two neighbors.
-import unicode
 import ./bills { Terms }
 import ./boundaries { Boundary }
 import ./problems { Problem }
 import ./sections { Standard }
+import ./spelling
 import ./units { Money, Percent }
 import ./village { Agreement, Owner, SharedStandard, Village }
 
@@ -93,7 +93,7 @@ pub fn Register.new(village: Village) -> Register {
       identical(register.owners.get(name), owner_in(village.owners[..at], name))
     }
 
-    if not spellings.add(unicode.name_key(owner.name)) { fail Problem.repeated_owner(owner.name) }
+    if not spellings.add(spelling.name_key(owner.name)) { fail Problem.repeated_owner(owner.name) }
     register.owners[owner.name] = owner
   }
 
