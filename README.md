@@ -19,8 +19,7 @@ option or a file that can't be read, and 3 if output was lost. Warnings go to st
 
 [examples/village.json](examples/village.json) is a small one. A point is `[east, north]` in meters,
 within 10,000 km of the origin. Meters and money have up to two decimal places. An outline may go
-either way around, and is refused if it crosses itself or encloses nothing. If two owners' plots face
-each other within 1 m for more than 2 m without meeting, the gap is listed and warned of.
+either way around, and is refused if it crosses itself or encloses nothing.
 
 | Field | What it holds |
 |-|-|
@@ -43,6 +42,13 @@ All of the `rules` are optional:
 Each owner pays for the work on their own stretches. Balancing payments then bring each to their
 share of the cost at the required standard, plus their upgrades, less any credit. The grant goes
 straight to the owner. [NOTES.md](NOTES.md) has the finer rules.
+
+## What to check
+
+The settlement lists these, and the command warns of them. They change no amount.
+- `gaps`: two owners' plots face each other within 1 m for more than 2 m without meeting.
+- `owners_without_boundary`: an owner shares no boundary with anybody, or has no plot. But a slip
+  that loses only some of an owner's boundaries, and leaves no gap, isn't noticed.
 
 Households' names are compared without regard to case or surrounding spaces, and any run of white
 space inside one, including tabs and no-break spaces, counts as one space. Any other difference, as

@@ -181,6 +181,12 @@ fn follow(start: Point, edit unused: Map<Point, List<Segment>>) -> List<Segment>
   }
 }
 
+// Those of these owners who are on neither side of any boundary, in order of their names.
+pub fn owners_without(boundaries: [Boundary], owners: [Text]) -> List<Text> {
+  neighbors = Set.of(boundaries.flat_map(boundary => [boundary.left, boundary.right]))
+  owners.filter(owner => not neighbors.has(owner)).sorted()
+}
+
 pub fn Boundary.length(self) -> Int { @edges.sum(edge => edge.length()) }
 
 // The points along the part of the boundary between two distances from its start, in centimeters.

@@ -11,7 +11,11 @@ import ./survey { Survey }
 import ./village { Village }
 import ./units
 
-pub data Findings { fences: List<SharedFence>, gaps: List<Gap> }
+pub data Findings {
+  fences: List<SharedFence>,
+  gaps: List<Gap>,
+  owners_without_boundary: List<Text>,
+}
 
 pub spec fn shared_length(fence: SharedFence) -> Int {
   fence.boundary.edges.sum(edge => edge.length())
@@ -66,7 +70,14 @@ pub fn inspect(village: Village) -> Findings fails Problem {
     fences.push(SharedFence { boundary, division: sections.divide(row, terms.left_percent), terms })
   }
 
-  Findings { fences, gaps: gaps.find_gaps(map) }
+  Findings {
+    fences,
+    gaps: gaps.find_gaps(map),
+    owners_without_boundary: boundaries.owners_without(
+      shared,
+      village.owners.map(owner => owner.name),
+    ),
+  }
 }
 
 // No cost, share, upgrade or credit is more than the price of building everything new. These limits

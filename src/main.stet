@@ -49,8 +49,8 @@ fn run(options: Options) {
   records = json.decode_strict<Village>(input) catch e { fail Failure.refused("{e}") }
   settled = settlement.settle(records) catch problem { fail Failure.refused("{problem}") }
   output = render(settled, options)
-  for gap in settled.gaps {
-    Log.line("fence-shares: warning: {system.unquoted_line(report.gap_warning(gap))}")
+  for warning in report.warnings(settled) {
+    Log.line("fence-shares: warning: {system.unquoted_line(warning)}")
   }
 
   io.with_stdout(printer => printer(output)) catch e {

@@ -60,7 +60,8 @@ test "the settlement is written as JSON" with scenarios {
     + `"share":50.00,"repairs":0.00,"upgrade":0.00,"credit":0.00}]},`
     + `{"name":"Bob","grant":0.00,"statements":[{"owner":"Bob","stretches":[],`
     + `"work":0.00,"balancing":{"Ann":0.00},"grant":0.00,"contribution":0.00,`
-    + `"share":0.00,"repairs":0.00,"upgrade":0.00,"credit":0.00}]}],"gaps":[]}`
+    + `"share":0.00,"repairs":0.00,"upgrade":0.00,"credit":0.00}]}],"gaps":[],`
+    + `"owners_without_boundary":[]}`
   with_tool(() => {
     expect run_command("--json", input: village) == CommandResult { stdout: expected + "\n" }
   })
@@ -90,6 +91,7 @@ test "plots that nearly meet get a warning" with scenarios {
     expect outcome.stderr
       == "fence-shares: warning: Ann and Bob share no fence along 100.00 m near "
         + "(49.70, 50.00), where their plots come within 1.00 m but don't meet\n"
+        + "fence-shares: warning: Ann has no boundary with any other owner\n"
   })
 }
 
@@ -109,6 +111,9 @@ test "every gap gets a warning, whatever is being printed" with scenarios {
     expect outcome.stderr.lines().map(line => line.cut_text(" near ").0) == [
       "fence-shares: warning: Ann and Bob share no fence along 8.00 m",
       "fence-shares: warning: Bob and Cy share no fence along 6.00 m",
+      "fence-shares: warning: Ann has no boundary with any other owner",
+      "fence-shares: warning: Bob has no boundary with any other owner",
+      "fence-shares: warning: Cy has no boundary with any other owner",
     ]
   })
 }

@@ -353,6 +353,10 @@ fn Sketch.compare(self, village: Village, place: fn(Int, Int) -> Point) {
 
   expect settled.households.map(household => household.statements.map(statement => statement.owner))
     == @families().map(members => members.map(owner => names[owner]))
+
+  alone =
+    [0, 1, 2].filter(owner => @walls().all(wall => wall.owner != owner and wall.neighbor != owner))
+  expect settled.owners_without_boundary == alone.map(owner => names[owner])
 }
 
 test "each owner keeps and owes what the model says, however the map is turned" (

@@ -49,7 +49,13 @@ pub fn owner_report(statement: Statement) -> Text {
   report + money_table(rows)
 }
 
-pub fn gap_warning(gap: Gap) -> Text {
+// What the clerk should check before sending out the statements.
+pub fn warnings(settled: Settlement) -> List<Text> {
+  settled.gaps.map(gap_warning)
+    + settled.owners_without_boundary.map(owner => "{owner} has no boundary with any other owner")
+}
+
+fn gap_warning(gap: Gap) -> Text {
   "{gap.owner} and {gap.neighbor} share no fence along {gap.length} m near {gap.place.label()}, "
     + "where their plots come within {gaps.max_width} m but don't meet"
 }

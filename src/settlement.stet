@@ -23,7 +23,10 @@ pub data Settlement is Json {
   cost: Amount,  // of all the work on all the shared boundaries
   granted: Amount,
   households: List<Household>,
-  gaps: List<Gap>,  // where plots nearly meet, for the clerk to check
+
+  // For the clerk to check. They change no amount.
+  gaps: List<Gap>,  // where plots nearly meet
+  owners_without_boundary: List<Text>,
 }
 
 // Every owner's statement, in order of their names.
@@ -120,5 +123,6 @@ pub fn settle(village: Village) -> Settlement fails Problem {
     granted: households.sum(household => household.grant),
     households,
     gaps: found.gaps,
+    owners_without_boundary: found.owners_without_boundary,
   }
 }

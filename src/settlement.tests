@@ -52,7 +52,7 @@ test "difficult ground, existing work, an upgrade and a grant together" {
 
 test "a village with no neighbors costs nothing" {
   expect settle(Village { standards: [], owners: [], plots: [] })
-    == Settlement { cost: 0, granted: 0, households: [], gaps: [] }
+    == Settlement { cost: 0, granted: 0, households: [], gaps: [], owners_without_boundary: [] }
 
   alone = Village { ..row_of_three(), plots: [plot("Ann", rectangle(0, 0, 9, 9))] }
   expect statements(alone).map(statement => statement.contribution) == [0, 0, 0]
@@ -166,6 +166,37 @@ test "plots that never touch have a gap as far as they're within a meter" {
 test "a lane and a wide corner aren't gaps" {
   outline = each(rectangle(51.5, 0, 100, 100), path([(50, 0), (150, 0), (150, 100)]))
   expect cost_and_gaps(beside_ann(outline)) == (0, [])
+}
+
+fn cost_and_lone_owners(village: Village) -> (Money, List<Text>) {
+  settled = settle(village)
+  (settled.cost, settled.owners_without_boundary)
+}
+
+test "owners whose plots part too sharply for a gap are listed, in order of their names" {
+  var village = beside_ann(path([(50, 0), (200, 0), (200, 100), (150, 100)]))
+  village.owners = [village.owners[1], village.owners[0]]
+  expect cost_and_lone_owners(village) == (0, ["Ann", "Bob"])
+}
+
+test "an owner with no plot, or one that only touches, is listed, and one with no stretch isn't" {
+  var village = beside_ann(rectangle(50, 0, 100, 100))
+  if each(false, true) {
+    village.plots.push(plot("Cy", rectangle(100, 100, 140, 130)))
+  }
+
+  if each(false, true) {
+    village.rules.agreements = [Agreement { owner: "Ann", neighbor: "Bob", percent: 100 }]
+    expect statements(village)[1].stretches.is_empty()
+  }
+
+  expect cost_and_lone_owners(village) == (1000, ["Cy"])
+}
+
+test "an owner whose plots only meet each other is listed" {
+  var village = beside_ann(rectangle(50, 0, 100, 100))
+  village.plots += [plot("Cy", rectangle(200, 0, 210, 9)), plot("Cy", rectangle(210, 0, 220, 9))]
+  expect cost_and_lone_owners(village) == (1000, ["Cy"])
 }
 
 fn with_bog(outline: [Point]) -> Village {

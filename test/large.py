@@ -84,7 +84,7 @@ stretches = [stretch for statement in statements for stretch in statement["stret
 # Each side was measured to within a few centimeters, and the errors mostly cancel. Missing just one
 # would lose 40 m.
 assert abs(float(sum(stretch["length"] for stretch in stretches)) - sum(shared)) < 10 + len(shared) / 5000
-assert settlement["gaps"] == []
+assert settlement["gaps"] == [] and settlement["owners_without_boundary"] == []
 assert len(statements) == len(village["owners"])
 assert sum(job["cost"] for stretch in stretches for job in stretch["jobs"]) == settlement["cost"]
 assert sum(one["contribution"] + one["grant"] for one in statements) == settlement["cost"]
