@@ -1,4 +1,4 @@
-// Finds the parts of an edge that are near another edge, or face it.
+// Finds the parts of an edge that are near another edge, face it, or are beside it.
 //
 // This measures with floats, and not from the points of `point_at`. Where two edges part slowly,
 // moving a point to the nearest centimeter would move the end of the near part by meters.
@@ -30,6 +30,31 @@ pub fn joined(spans: [Span]) -> List<Span> {
   }
 
   apart
+}
+
+// What's left of a span without the others, which have to be in order and not overlap.
+pub fn Span.without(self, others: [Span]) -> List<Span> {
+  var left = List<Span>(), from = @from
+  for other in others {
+    removed = @overlap(other) else continue
+    if between(from, removed.from) is some(part) { left.push(part) }
+    from = removed.to
+  }
+
+  if between(from, @to) is some(part) { left.push(part) }
+  left
+}
+
+// The part of an edge that has the other straight out from it within this distance, on either side.
+// There's none if they're at a right angle.
+pub fn flanked_part(edge: Segment, other: Segment, distance: Meters) -> Span? {
+  (a, b) = (edge.position_of(other.from), edge.position_of(other.to))
+  across = try between(min(a, b), max(a, b))
+
+  // Each centimeter straight out from the edge changes `other.leftward` by this much.
+  rate = F64((edge.forward(other.to) - edge.forward(other.from)).abs()) / exact_length(edge)
+  reach = rate * F64(distance.units)
+  across.overlap(try part_where(edge, -reach, reach, point => other.leftward(point)))
 }
 
 // The part of an edge that has the other straight across on its right, going the opposite way.

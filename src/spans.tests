@@ -5,6 +5,19 @@ test "spans that overlap or touch are joined" {
   expect joined(parts) == [Span { from: 0, to: 6 }, Span { from: 7, to: 9 }]
 }
 
+test "a span without others keeps what's before, between and after them" {
+  others = [(0, 1), (3, 4), (4, 5), (7, 8), (11, 12)].map(((from, to)) => Span { from, to })
+  expect Span { from: 2, to: 10 }.without(others).map(part => (part.from, part.to))
+    == [(2, 3), (5, 7), (8, 10)]
+  expect Span { from: 3, to: 5 }.without(others).is_empty()
+}
+
+test "the flanked part is measured straight out, on either side and in either direction" {
+  (edge, other) = (line(0, 0, 10, 0), line(2, -3, 8, 3))
+  expect flanked_part(edge, each(other, other.reversed()), 1) == Span { from: 400, to: 600 }
+  expect flanked_part(edge, line(5, -3, 5, 3), 1) is none
+}
+
 test "the near part reaches past the other edge's ends, and the facing part doesn't" {
   (edge, other) = (line(0, 0, 10, 0), line(6, -0.6, 3, -0.6))
   expect near_part(edge, other, 1) == Span { from: 220, to: 680 }
@@ -18,7 +31,7 @@ test "slanted edges that part slowly are measured to the centimeter" {
 }
 
 test "a part is on its edge, anywhere on the map" (edge: Segment, other: Segment) {
-  for part in [near_part(edge, other, 1), facing_part(edge, other)] {
+  for part in [near_part(edge, other, 1), facing_part(edge, other), flanked_part(edge, other, 1)] {
     if part is some(span) { expect 0 <= span.from and span.to <= edge.length() }
   }
 

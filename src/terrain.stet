@@ -1,11 +1,15 @@
-// Finds what kind of ground each part of an edge is on.
+// Finds what kind of ground each part of an edge is on, and which zones narrowly miss it.
 import ./box_tree { Bounds, BoxTree }
 import ./corners { Course }
 import ./geometry { Point, Segment, Tolerance }
 import ./outlines
 import ./problems { Problem }
 import ./regions { Region }
-import ./units { GroundPercent }
+import ./spans { Span }
+import ./units { GroundPercent, Meters }
+
+// A rim that's further than this from a boundary is taken to be meant to miss it.
+pub const max_miss: Meters = 1
 
 // An area where fencing costs more, or less, than on ordinary ground.
 pub data Zone { outline: List<Point>, cost_percent: GroundPercent }
@@ -41,27 +45,61 @@ fn check_outline(outline: [Point], number: Int, tolerance: Tolerance) {
 
 // Returns the parts of an edge that are in a zone or follow its rim. They overlap where zones do.
 pub fn Terrain.patches_along(self, course: Course) -> List<Patch> {
-  edge = course.edge
-  area = Bounds.of_segment(edge).grown(@tolerance + course.drift())
   var patches = List<Patch>()
-  for i in @tree.touching(area) {
+  for i in @tree.touching(@area_around(course)) {
     (region, ground) = @zones[i]
-    contacts = region.sides_around(area).filter_map(side => contact(side, course, @tolerance))
-
-    // The edge can only go into or out of the zone at these.
-    var marks = contacts.flat_map(((first, last)) => [first, last]) + [0, edge.length()]
-    marks.sort()
-    marks.dedup()
-    for at in 1..marks.size {
-      (from, to) = (marks[at - 1], marks[at])
-      is_on_rim = contacts.any(((first, last)) => first <= from and to <= last)
-      if is_on_rim or region.winding_between(edge.point_at(from), edge.point_at(to)) != 0 {
-        patches.push(Patch { from, to, ground })
-      }
+    for part in @covered_parts(region, course) {
+      patches.push(Patch { from: part.from, to: part.to, ground })
     }
   }
 
   patches
+}
+
+// Returns the parts of an edge that a zone doesn't cover, though its rim is close beside them. Each
+// comes after the zone's number. One zone's parts are in order, and don't overlap or touch.
+pub fn Terrain.misses_along(self, course: Course) -> List<(Int, Span)> {
+  edge = course.edge
+  area = Bounds.of_segment(edge).grown(max_miss)
+  var misses = List<(Int, Span)>()
+  for i in @tree.touching(area) {
+    (region, _) = @zones[i]
+    flanked = region.sides_around(area).filter_map(side => spans.flanked_part(edge, side, max_miss))
+    if flanked.is_empty() { continue }
+    covered = @covered_parts(region, course)
+    for span in spans.joined(flanked) {
+      for part in span.without(covered) { misses.push((i + 1, part)) }
+    }
+  }
+
+  misses
+}
+
+// Every rim that an edge follows touches this.
+fn Terrain.area_around(self, course: Course) -> Bounds {
+  Bounds.of_segment(course.edge).grown(@tolerance + course.drift())
+}
+
+// The parts of an edge that are in one zone or follow its rim, in order.
+fn Terrain.covered_parts(self, region: Region, course: Course) -> List<Span> {
+  edge = course.edge
+  contacts =
+    region.sides_around(@area_around(course)).filter_map(side => contact(side, course, @tolerance))
+
+  // The edge can only go into or out of the zone at these.
+  var marks = contacts.flat_map(((first, last)) => [first, last]) + [0, edge.length()]
+  marks.sort()
+  marks.dedup()
+  var covered = List<Span>()
+  for at in 1..marks.size {
+    (from, to) = (marks[at - 1], marks[at])
+    is_on_rim = contacts.any(((first, last)) => first <= from and to <= last)
+    if is_on_rim or region.winding_between(edge.point_at(from), edge.point_at(to)) != 0 {
+      covered.push(Span { from, to })
+    }
+  }
+
+  covered
 }
 
 // The first and the last position at which a zone's side meets an edge. They meet where they cross,

@@ -31,6 +31,46 @@ test "a zone that touches with one corner covers nothing" {
   expect patches_in(path([(50, 0), (60, 9), (40, 9)])).is_empty()
 }
 
+// The zone's number, and where each part starts and ends.
+fn misses_of(outlines: [List<Point>]) -> List<(Int, Int, Int)> {
+  Terrain(outlines.map(outline => Zone { outline, cost_percent: 200 }), 0.05)
+    .misses_along(Course { edge: line(0, 0, 100, 0) })
+    .map(((zone, part)) => (zone, part.from, part.to))
+}
+
+test "a rim narrowly misses an edge from beyond the tolerance up to a meter, on either side" {
+  side = each(1, -1)
+  cases: List<(Meters, Bool)> = [(0.05, false), (0.06, true), (1, true), (1.01, false)]
+  for (distance, is_missed) in cases {
+    expect misses_of([rectangle(20, distance * side, 30, (distance + 9) * side)])
+      == if is_missed { [(1, 2000, 3000)] } else { [] }
+  }
+}
+
+test "a rim that crosses an edge only misses the part that's outside the zone" {
+  expect misses_of([path([(10, -2), (50, 2), (10, 9)])]) == [(1, 3000, 4000)]
+  expect misses_of([rectangle(20, -0.5, 30, 0.5)]).is_empty()
+}
+
+test "a part that has two sides of one zone beside it is missed once" {
+  expect misses_of([rectangle(20, 0.2, 30, 0.8)]) == [(1, 2000, 3000)]
+}
+
+test "an edge in a hole is missed by the hole's rim" {
+  hole = path([(0, -9), (20, -0.5), (20, 0.5), (30, 0.5), (30, -0.5), (20, -0.5)])
+  expect misses_of([rectangle(0, -9, 100, 9) + hole]) == [(1, 2000, 3000)]
+}
+
+test "a line that's drawn out and back misses nothing" {
+  expect misses_of([path([(10, 0.5), (90, 0.5), (10, 0.5), (10, 9), (0, 9), (0, 0.5)])])
+    == [(1, 0, 1000)]
+}
+
+test "a zone misses an edge whatever other zones cover it or miss it" {
+  outlines = [rectangle(0, -9, 100, 9), rectangle(20, 0.5, 30, 9), rectangle(25, -9, 40, -0.5)]
+  expect misses_of(outlines) == [(2, 2000, 3000), (3, 2500, 4000)]
+}
+
 test "the hardest zone counts, even if it's easier than ordinary ground" {
   patches = [Patch { from: 0, to: 9, ground: 80 }, Patch { from: 5, to: 7, ground: 300 }]
   expect [4, 5, 7, 9].map(position => ground_at(patches, position)) == [80, 300, 80, 100]
