@@ -4,6 +4,7 @@ import ./boundaries
 import ./deals { SharedFence }
 import ./gaps { Gap }
 import ./layout { Layout }
+import ./near_misses { NearMiss }
 import ./problems { Problem }
 import ./register { Register, are_terms_in }
 import ./sections { Section, is_division_of, is_fairest_cut, length_of }
@@ -14,6 +15,7 @@ import ./units
 pub data Findings {
   fences: List<SharedFence>,
   gaps: List<Gap>,
+  near_misses: List<NearMiss>,
   owners_without_boundary: List<Text>,
 }
 
@@ -73,6 +75,7 @@ pub fn inspect(village: Village) -> Findings fails Problem {
   Findings {
     fences,
     gaps: gaps.find_gaps(map),
+    near_misses: near_misses.find_near_misses(shared, ground),
     owners_without_boundary: boundaries.owners_without(
       shared,
       village.owners.map(owner => owner.name),

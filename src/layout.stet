@@ -6,6 +6,7 @@ import ./geometry { Segment }
 import ./problems { Problem }
 import ./register { Register }
 import ./sections { OldFence, Section, Side, length_of }
+import ./spans { Span }
 import ./survey { Survey }
 import ./terrain { Terrain }
 import ./village { Fence, Village }
@@ -61,6 +62,11 @@ pub fn Layout.sections(self, boundary: Boundary, register: Register) -> List<Sec
   for edge in boundary.edges { @append_edge(edit row, edge, boundary, register) }
 
   row
+}
+
+// The parts of an edge that zones narrowly miss, each after its zone's number.
+pub fn Layout.misses_along(self, edge: Segment) -> List<(Int, Span)> {
+  @terrain.misses_along(@corners.course_of(edge))
 }
 
 fn Layout.append_edge(

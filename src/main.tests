@@ -61,7 +61,7 @@ test "the settlement is written as JSON" with scenarios {
     + `{"name":"Bob","grant":0.00,"statements":[{"owner":"Bob","stretches":[],`
     + `"work":0.00,"balancing":{"Ann":0.00},"grant":0.00,"contribution":0.00,`
     + `"share":0.00,"repairs":0.00,"upgrade":0.00,"credit":0.00}]}],"gaps":[],`
-    + `"owners_without_boundary":[]}`
+    + `"near_misses":[],"owners_without_boundary":[]}`
   with_tool(() => {
     expect run_command("--json", input: village) == CommandResult { stdout: expected + "\n" }
   })
@@ -115,6 +115,36 @@ test "every gap gets a warning, whatever is being printed" with scenarios {
       "fence-shares: warning: Bob has no boundary with any other owner",
       "fence-shares: warning: Cy has no boundary with any other owner",
     ]
+  })
+}
+
+test "zones that narrowly miss are warned of after gaps, and before owners with no boundary"
+    with scenarios {
+  village = """
+    \{"standards": [\{"name": "wire", "price": 10}],
+     "owners": [\{"name": "Ann", "requires": "wire"}, \{"name": "Bob", "requires": "wire"},
+                \{"name": "Cy", "requires": "wire"}],
+     "plots": [\{"owner": "Ann", "outline": [[0, 0], [50, 0], [50, 100], [0, 100]]},
+               \{"owner": "Bob", "outline": [[50, 0], [100, 0], [100, 100], [50, 100]]},
+               \{"owner": "Cy", "outline": [[101, 0], [110, 0], [110, 6], [101, 6]]}],
+     "terrain": [\{"outline": [[50, 0], [80, 0], [80, 100], [50.06, 100]], "cost_percent": 300}]}
+    """
+  warnings = "fence-shares: warning: Bob and Cy share no fence along 6.00 m near (100.00, 3.00), "
+    + "where their plots come within 1.00 m but don't meet\n"
+    + "fence-shares: warning: terrain 1 misses 100.00 m of the boundary between Ann and Bob "
+    + "near (50.00, 50.00), where its rim comes within 1.00 m\n"
+    + "fence-shares: warning: Cy has no boundary with any other owner\n"
+  listed = `"near_misses":[{"zone":1,"owner":"Ann","neighbor":"Bob","length":100.00,`
+    + `"place":[50.00,50.00]}],"owners_without_boundary":["Cy"]}`
+  options = each("", "--owner Ann", "--owner Cy --json")
+  with_tool(() => {
+    expect run_command("--json", input: village).stdout.ends_with(listed + "\n")
+
+    // The statements are those of a village whose zone is nowhere near.
+    clear = run_command(options, input: village.replace("[50.06, 100]", "[70, 100]"))
+    expect not clear.stderr.contains("terrain")
+    expect run_command(options, input: village)
+      == CommandResult { stdout: clear.stdout, stderr: warnings }
   })
 }
 

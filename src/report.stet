@@ -4,7 +4,9 @@ import unicode
 import ./deals { Job, Stretch }
 import ./gaps { Gap }
 import ./ledger { Statement }
+import ./near_misses { NearMiss }
 import ./settlement { Settlement }
+import ./terrain
 import ./units { Money }
 
 // Every owner's statement, and then the village's totals.
@@ -52,12 +54,18 @@ pub fn owner_report(statement: Statement) -> Text {
 // What the clerk should check before sending out the statements.
 pub fn warnings(settled: Settlement) -> List<Text> {
   settled.gaps.map(gap_warning)
+    + settled.near_misses.map(near_miss_warning)
     + settled.owners_without_boundary.map(owner => "{owner} has no boundary with any other owner")
 }
 
 fn gap_warning(gap: Gap) -> Text {
   "{gap.owner} and {gap.neighbor} share no fence along {gap.length} m near {gap.place.label()}, "
     + "where their plots come within {gaps.max_width} m but don't meet"
+}
+
+fn near_miss_warning(miss: NearMiss) -> Text {
+  "terrain {miss.zone} misses {miss.length} m of the boundary between {miss.owner} and "
+    + "{miss.neighbor} near {miss.place.label()}, where its rim comes within {terrain.max_miss} m"
 }
 
 fn stretch_report(stretch: Stretch) -> Text {

@@ -8,6 +8,7 @@ import ./duties { Duty, duties_of, duties_on, length_due }
 import ./gaps { Gap }
 import ./inspection { inspect, shared_length }
 import ./ledger { Household, Ledger, Statement }
+import ./near_misses { NearMiss }
 import ./problems { Problem }
 import ./promises {
   are_households_of, asks_for_better, has_statements_of, is_granted_by_urgency, is_in_order,
@@ -25,7 +26,8 @@ pub data Settlement is Json {
   households: List<Household>,
 
   // For the clerk to check. They change no amount.
-  gaps: List<Gap>,  // where plots nearly meet
+  gaps: List<Gap>,              // where plots nearly meet
+  near_misses: List<NearMiss>,  // where a zone nearly covers a boundary
   owners_without_boundary: List<Text>,
 }
 
@@ -123,6 +125,7 @@ pub fn settle(village: Village) -> Settlement fails Problem {
     granted: households.sum(household => household.grant),
     households,
     gaps: found.gaps,
+    near_misses: found.near_misses,
     owners_without_boundary: found.owners_without_boundary,
   }
 }

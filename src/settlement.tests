@@ -51,8 +51,14 @@ test "difficult ground, existing work, an upgrade and a grant together" {
 }
 
 test "a village with no neighbors costs nothing" {
-  expect settle(Village { standards: [], owners: [], plots: [] })
-    == Settlement { cost: 0, granted: 0, households: [], gaps: [], owners_without_boundary: [] }
+  expect settle(Village { standards: [], owners: [], plots: [] }) == Settlement {
+    cost: 0,
+    granted: 0,
+    households: [],
+    gaps: [],
+    near_misses: [],
+    owners_without_boundary: [],
+  }
 
   alone = Village { ..row_of_three(), plots: [plot("Ann", rectangle(0, 0, 9, 9))] }
   expect statements(alone).map(statement => statement.contribution) == [0, 0, 0]

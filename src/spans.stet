@@ -32,6 +32,17 @@ pub fn joined(spans: [Span]) -> List<Span> {
   apart
 }
 
+// The same, on a ring of this length. A span that ends there goes on with one that starts at 0.
+pub fn joined_around(spans: [Span], length: Int) -> List<Span> {
+  var apart = joined(spans)
+  if apart.size > 1 and apart[0].from == 0 and apart[apart.size - 1].to == length {
+    first = apart.remove(0)
+    apart[apart.size - 1].to += first.length()
+  }
+
+  apart
+}
+
 // What's left of a span without the others, which have to be in order and not overlap.
 pub fn Span.without(self, others: [Span]) -> List<Span> {
   var left = List<Span>(), from = @from
