@@ -4,6 +4,7 @@ import random
 import ./deals { Task }
 import ./drawing { plot, upright }
 import ./geometry { Point }
+import ./report
 import ./samples { row_of_three }
 import ./settlement { settle }
 import ./terrain { Zone }
@@ -19,7 +20,7 @@ fn pair(one: Text, other: Text) -> (Text, Text) { (min(one, other), max(one, oth
 // The village has to be accepted with no warning, and no kind of work may be out by more than this.
 fn expect_work(village: Village, take missing: Work, slack: Int) {
   settled = settle(village)
-  expect settled.gaps.is_empty()
+  expect report.warnings(settled).is_empty()
   for statement in settled.statements() {
     for stretch in statement.stretches {
       for job in stretch.jobs {
