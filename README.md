@@ -120,7 +120,8 @@ that `settle` returns:
 - While an owner is short for a repair, a less urgent one only gets money if it's in another
   household, and that owner's own is at the cap. Some of the grant is only left over if every
   household is at the cap or has all of its repairs paid.
-- The settlement lists every gap that was found.
+- The settlement lists every gap and near miss that was found. It lists each owner who has none of
+  the boundaries, and nobody else.
 
 Only tested:
 - The rest of the geometry: fitting outlines together, refusing overlaps, placing terrain and
@@ -129,9 +130,10 @@ Only tested:
   credited if `credit_earlier_work` is off.
 - That a grant that runs out within one urgency is shared in proportion, and who gets an odd cent.
 - That a sound village is accepted, and a mistaken one refused. The proofs don't say which are.
-- Finding gaps, and refusing outlines that cross themselves or enclose nothing. Each is compared
-  with a slow model on generated outlines.
-- That no input makes it panic, reading the JSON, and writing the statements and the warnings.
+- Finding gaps, finding and adding up near misses, and refusing outlines that cross themselves or
+  enclose nothing. Each is compared with a slow model on generated outlines.
+- That no input makes it panic, reading the JSON, writing the statements and the warnings, and the
+  order of the warnings.
 
 A slow model settles generated villages of nine plots a centimeter at a time, and has to agree on
 every job, payment and grant. They have shared households, amounts that need rounding, fences and

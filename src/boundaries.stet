@@ -21,6 +21,8 @@ pub spec fn is_between_its_owners(boundary: Boundary, survey: Survey) -> Bool {
   }
 }
 
+pub spec fn Boundary.is_beside(self, owner: Text) -> Bool { @left == owner or @right == owner }
+
 pub spec fn is_unbroken(line: [Segment]) -> Bool {
   every i in 1..line.size { line[i - 1].to == line[i].from }
 }
@@ -183,6 +185,11 @@ fn follow(start: Point, edit unused: Map<Point, List<Segment>>) -> List<Segment>
 
 // Those of these owners who are on neither side of any boundary, in order of their names.
 pub fn owners_without(boundaries: [Boundary], owners: [Text]) -> List<Text> {
+  claim every name: Text {
+    result.has(name)
+      == (owners.has(name) and not boundaries.any(boundary => boundary.is_beside(name)))
+  }
+
   neighbors = Set.of(boundaries.flat_map(boundary => [boundary.left, boundary.right]))
   owners.filter(owner => not neighbors.has(owner)).sorted()
 }

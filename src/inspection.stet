@@ -29,6 +29,11 @@ pub spec fn is_fairly_divided(fence: SharedFence) -> Bool {
     and is_fairest_cut(fence.division, fence.terms.left_percent)
 }
 
+pub spec fn has_no_boundary(name: Text, village: Village, fences: [SharedFence]) -> Bool {
+  village.owners.any(owner => owner.name == name)
+    and not fences.any(fence => fence.boundary.is_beside(name))
+}
+
 pub fn inspect(village: Village) -> Findings fails Problem {
   // There's one fence for each boundary, divided with the ground and the old fences that are on it.
   claim if succeeds {
@@ -49,6 +54,20 @@ pub fn inspect(village: Village) -> Findings fails Problem {
 
   claim if succeeds {
     result.gaps == gaps.find_gaps(Survey(village.plots, village.rules.tolerance))
+  }
+
+  claim if succeeds {
+    surveyed = Survey(village.plots, village.rules.tolerance)
+    result.near_misses == near_misses.find_near_misses(
+      boundaries.find_boundaries(surveyed),
+      Layout(village, surveyed),
+    )
+  }
+
+  claim if succeeds {
+    every name: Text {
+      result.owners_without_boundary.has(name) == has_no_boundary(name, village, result.fences)
+    }
   }
 
   names = Register(village)

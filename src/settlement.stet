@@ -6,7 +6,7 @@ import ./bills { boundary_cost }
 import ./deals { SharedFence }
 import ./duties { Duty, duties_of, duties_on, length_due }
 import ./gaps { Gap }
-import ./inspection { inspect, shared_length }
+import ./inspection { has_no_boundary, inspect, shared_length }
 import ./ledger { Household, Ledger, Statement }
 import ./near_misses { NearMiss }
 import ./problems { Problem }
@@ -109,6 +109,24 @@ pub fn settle(village: Village) -> Settlement fails Problem {
     result.gaps == gaps.find_gaps(Survey(village.plots, village.rules.tolerance))
   }
 
+  claim if succeeds { result.near_misses == inspect(village).near_misses }
+
+  // Every owner who shares no fence is listed, and nobody else is.
+  claim if succeeds {
+    every name: Text {
+      result.owners_without_boundary.has(name)
+        == has_no_boundary(name, village, inspect(village).fences)
+    }
+  }
+
+  // Nobody gets a statement that's made from no fence at all, unless the clerk is told.
+  claim if succeeds {
+    every owner in village.owners {
+      result.owners_without_boundary.has(owner.name)
+        or duties_on(inspect(village).fences).any(duty => duty.owner() == owner.name)
+    }
+  }
+
   found = inspect(village)
   var accounts = Ledger(village.owners)
   for at, fence in found.fences {
@@ -120,6 +138,7 @@ pub fn settle(village: Village) -> Settlement fails Problem {
 
   households = accounts.close(village.rules.grant)
   proof wishes_are_paid_for(households, found.fences, village)
+  proof neighbors_have_duties(found.fences)
   Settlement {
     cost: accounts.cost,
     granted: households.sum(household => household.grant),

@@ -49,3 +49,12 @@ proof fn upgrade_follows_wish(duty: Duty, village: Village) {
   bills.boundary_costs_rise(division, terms.required, terms.left_wants)
   bills.boundary_costs_rise(division, terms.required, terms.right_wants)
 }
+
+proof fn neighbors_have_duties(fences: [SharedFence]) {
+  claim every name: Text {
+    fences.any(fence => fence.boundary.is_beside(name))
+      == duties_on(fences).any(duty => duty.owner() == name)
+  }
+
+  if not fences.is_empty() { neighbors_have_duties(fences[..fences.size - 1]) }
+}
