@@ -13,52 +13,53 @@ const max_crossing_length: Meters = 10
 // numbered from 1.
 pub data NearMiss { zone: Int, owner: Text, neighbor: Text, length: Meters, place: Point }
 
-// An unbroken part of a boundary, in centimeters from its start. On a ring, it may go on past the
-// boundary's end.
-data Part { zone: Int, boundary: read Boundary, span: Span }
-
 // Returns them in order of the zones' numbers, and then of the owners' names.
 pub fn find_near_misses(boundaries: [Boundary], ground: Layout) -> List<NearMiss> {
-  misses_longer_than(max_crossing_length, boundaries, ground)
+  totals(boundaries, ground).filter(miss => miss.length > max_crossing_length)
 }
 
-fn misses_longer_than(limit: Meters, boundaries: [Boundary], ground: Layout) -> List<NearMiss> {
-  var parts = List<Part>()
-  for boundary in boundaries { parts.append(missed_parts(boundary, ground)) }
-
-  parts.sort_by(part => part.key())
-  parts.chunks_by(part => part.key()).filter_map(alike => {
-    length = Meters.units(alike.sum(part => part.span.length()))
-    if length <= limit { return none }
-    longest = alike.max_by(part => part.span.length()) else panic("a chunk isn't empty")
-    (zone, owner, neighbor) = longest.key()
-    NearMiss { zone, owner, neighbor, length, place: longest.middle() }
-  })
+fn totals(boundaries: [Boundary], ground: Layout) -> List<NearMiss> {
+  boundaries
+    .flat_map(boundary => missed_parts(boundary, ground))
+    .group_by(part => (part.zone, part.owner, part.neighbor))
+    .map((_, parts) => total(parts))
+    .sorted_by(miss => (miss.zone, miss.owner[..], miss.neighbor[..]))
 }
 
-fn missed_parts(boundary: Boundary, ground: Layout) -> List<Part> {
-  var by_zone = Map<Int, List<Span>>(), start = 0
+fn total(parts: [NearMiss]) -> NearMiss {
+  longest = parts.max_by(part => part.length) else panic("a group isn't empty")
+  NearMiss { ..longest, length: parts.sum(part => part.length) }
+}
+
+// Each is unbroken, and goes on around the boundary's corners. Its place is its middle.
+fn missed_parts(boundary: Boundary, ground: Layout) -> List<NearMiss> {
+  // These are all in centimeters from the boundary's start.
+  var by_zone = Map<Int, List<Span>>(), starts = List<Int>(), end = 0
   for edge in boundary.edges {
     for (zone, span) in ground.misses_along(edge) {
-      by_zone.get_or_insert(zone, []).push(Span { from: start + span.from, to: start + span.to })
+      by_zone.get_or_insert(zone, []).push(Span { from: end + span.from, to: end + span.to })
     }
 
-    start += edge.length()
+    starts.push(end)
+    end += edge.length()
   }
 
   is_ring = boundary.edges.first()?.from == boundary.edges.last()?.to
-  var parts = List<Part>()
+  var parts = List<NearMiss>()
   for zone, missed in by_zone {
-    unbroken = if is_ring { spans.joined_around(missed, start) } else { spans.joined(missed) }
-    for span in unbroken { parts.push(Part { zone, boundary, span }) }
+    unbroken = if is_ring { spans.joined_around(missed, end) } else { spans.joined(missed) }
+    for span in unbroken {
+      middle = (span.from + span.to) / 2 % end
+      at = starts.partition_point(start => start <= middle) - 1
+      parts.push(NearMiss {
+        zone,
+        owner: boundary.left,
+        neighbor: boundary.right,
+        length: Meters.units(span.length()),
+        place: boundary.edges[at].point_at(middle - starts[at]),
+      })
+    }
   }
 
   parts
-}
-
-fn Part.key(self) -> (Int, Str, Str) { (@zone, @boundary.left, @boundary.right) }
-
-fn Part.middle(self) -> Point {
-  position = (@span.from + @span.to) / 2 % @boundary.length()
-  @boundary.path(position, position + 1)[0]
 }

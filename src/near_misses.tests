@@ -160,7 +160,7 @@ fn expect_modeled_misses(village: Village, slack: Int) {
     }
   }
 
-  found = misses_longer_than(0, shared, Layout(village, map))
+  found = totals(shared, Layout(village, map))
   expect settle(village).near_misses == found.filter(miss => miss.length > 10)
   expect found.map(miss => (miss.zone, miss.owner, miss.neighbor)).is_sorted()
   for miss in found {
