@@ -270,8 +270,10 @@ pub proof fn boundary_costs_rise(division: Division, lesser: Standard, better: S
     boundary_cost(division, lesser) <= boundary_cost(division, better)
   }
 
-  // It holds of each stretch.
+  // It holds of the first stretch.
   costs_rise(division.first, lesser, better)
+
+  // It holds of the second in the same way.
   costs_rise(division.second, lesser, better)
 }
 

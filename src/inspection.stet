@@ -79,6 +79,8 @@ pub fn inspect(village: Village) -> Findings fails Problem {
   var fences = List<SharedFence>(), new_price = i128(0)
   for at, boundary in shared {
     invariant fences.map(fence => fence.boundary) == shared[..at]
+
+    // Each fence so far was divided with its own boundary's sections.
     invariant every fence in fences {
       is_fairly_divided(fence)
         and is_division_of(fence.division, ground.sections(fence.boundary, names))
