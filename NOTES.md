@@ -102,6 +102,7 @@ The grant
 - An odd cent goes to the largest remainder, and in a tie to the name that sorts first.
 - An owner with no household is in the one with their own name. No two owners' names may differ
   only in case or spacing, in the ways that README.md gives for households.
+- In such names, an accented letter is the same whether it was typed as one character or two.
 
 The file
 - An unknown field or name, something listed twice, and a wish or an agreement between owners who

@@ -47,8 +47,8 @@ straight to the owner. [NOTES.md](NOTES.md) has the finer rules.
 
 The settlement lists these, and the command warns of them. They change no amount.
 - `gaps`: two owners' plots face each other within 1 m for more than 2 m without meeting.
-- `near_misses`: a zone's rim is within 1 m of more than 10 m of two owners' boundaries that the zone
-  doesn't cover, so that length isn't priced as its ground. Zones are numbered from 1.
+- `near_misses`: along more than 10 m between two owners, a zone's rim is within 1 m of the boundary
+  but the zone doesn't cover it. That length isn't priced as its ground. Zones are numbered from 1.
 - `owners_without_boundary`: an owner shares no boundary with anybody, or has no plot. But a slip
   that loses only some of an owner's boundaries, and leaves no gap, isn't noticed.
 
