@@ -7,7 +7,8 @@
 4. A grant never pays for an upgrade, or for more than my own share of the repairs.
 5. The village never gives out more than its grant, and no household gets more than the cap.
 6. A less urgent repair gets nothing while a more urgent one could still be given more.
-7. My stretch of a boundary is in one piece, and is my share of the upkeep, to the centimeter.
+7. On a boundary with nothing assigned, my stretch is in one piece, and is my share of the upkeep,
+   to the centimeter.
 8. If my plot and a neighbor's face each other within 1 m for more than 2 m without meeting, the
    clerk is warned.
 9. No bill is worked out from an outline, of a plot or of terrain, that crosses itself or encloses
@@ -16,6 +17,10 @@
 11. If a zone narrowly misses more than 10 m of my fence with a neighbor, or I have no boundary at
     all, the clerk is warned.
 12. A warning changes no amount.
+13. What's assigned to me stays mine, whatever happens to the ground, prices or agreements.
+14. My neighbor pays nothing toward the required work on a length that's at my own cost.
+15. A village that's given its own printed assignments is accepted, and no stretch's end moves by
+    more than twice the tolerance.
 
 ## Other rules
 The map
@@ -69,9 +74,11 @@ Warnings
 Stretches and costs
 - A village's sharing rules are those that README.md lists.
 - Stretches of "similar upkeep" are similar to each other: each neighbor gets one unbroken stretch
-  of a boundary, and the two take the same effort to keep up, unless they've agreed otherwise.
+  of a boundary, and the two take the same effort to keep up, unless they've agreed otherwise or
+  some of it is assigned.
 - Upkeep is length times the ground's cost. Today's damage affects the payments, and not the cut.
-- Each owner gets the stretch on their right, as they stand on their own land and face the fence.
+- With nothing assigned, each owner gets the stretch on their right, as they stand on their own land
+  and face the fence. So a boundary begins at the right-hand end of the name that sorts first.
 - If two cuts are equally fair, the owner whose name sorts first gets the odd centimeter.
 - A fence that meets the standard costs its damage percentage of that standard's price to mend, even
   if it's a better kind. Any other is replaced at the full price.
@@ -89,12 +96,33 @@ Stretches and costs
 - While earlier work is credited, a fence is refused if it's `paid_by` one owner and runs between
   two others, with the same allowance as for an overlap. Within that, nobody is credited.
 
+Assignments
+- An assignment's line is placed, left out and refused as a fence's is, with the same allowances.
+  But its points don't move to other lines' points, so where two overlap, the one that's listed
+  first has all that it was drawn with.
+- One that runs between two other owners is refused, whether or not earlier work is credited. Within
+  the allowance for an overlap, that part is free, unless another assignment has it.
+- A free part between two assignments on a boundary, no longer than the tolerance, joins the one
+  that's listed first, and is at own cost if that one is.
+- What's free is divided from a starting point, which is the boundary's beginning or an assignment's
+  far end. One neighbor takes free ground onward, going back to the beginning on reaching the end,
+  and stops at the centimeter that's closest to their share, counting their assignments.
+- Of those ways, the one that makes the fewest stretches is used. In a tie it's the earliest
+  starting point, and then the name that sorts first goes first.
+- An owner's parts of a boundary that touch are one stretch, even across a ring's start. Stretches
+  are listed in order of where they begin, so that one comes last.
+- A length at own cost counts toward neither share. Its owner bears its required cost, has the only
+  claim to a grant for it, and owes the whole credit if the neighbor paid for its fence.
+- A job ends where a length at own cost begins or ends, but not at an ordinary assignment or a
+  ring's start. An owner's lengths at own cost that touch are one length.
+
 The grant
 - It never pays for a new fence, only toward the damage to one that's on record. A fence that has
   fallen down can be recorded as 100% damaged.
 - If an upgrade replaces a damaged fence, there's still a grant for what mending it would have cost.
 - A repair is the damage to a fence, priced at its own standard or the required one, whichever is
-  lower. Both neighbors may get a grant for their shares of it, whoever has the stretch.
+  lower. Both neighbors may get a grant for their shares of it, whoever has the stretch, unless it's
+  at one's own cost.
 - A boundary's repairs are split between its neighbors as running totals, from the most urgent, so
   that odd cents don't pile up on one of them.
 - A household asks for its most urgent repairs, up to the cap. If the grant runs out within one
