@@ -1,7 +1,7 @@
 // Works out what each of two neighbors owes for one boundary.
 import ./grants { Repairs, Urgency, down_to, worth }
 import ./prices { cost_of, damage_of, saving_of }
-import ./sections { Division, Section, Side, Standard }
+import ./sections { Section, Side, Standard }
 import ./units { Amount, Money, Percent }
 
 // What holds between two neighbors. One who wants nothing better wants the required standard.
@@ -47,10 +47,6 @@ pub spec fn stretch_cost(stretch: [Section], standard: Standard) -> Money {
   stretch.sum(section => cost_of(section, standard))
 }
 
-pub spec fn boundary_cost(division: Division, standard: Standard) -> Money {
-  stretch_cost(division.first, standard) + stretch_cost(division.second, standard)
-}
-
 // One neighbor's share of an amount, to the nearest cent. Half a cent falls to the left one.
 spec fn share_of(side: Side, amount: Money, left_percent: Int) -> Money {
   left = Money.units((amount.units * left_percent + 50) / 100)
@@ -61,20 +57,20 @@ spec fn opposite(side: Side) -> Side {
   if side == :left { :right } else { :left }
 }
 
-pub spec fn share_owed(side: Side, division: Division, terms: Terms) -> Money {
-  share_of(side, boundary_cost(division, terms.required), terms.left_percent)
+pub spec fn share_owed(side: Side, row: [Section], terms: Terms) -> Money {
+  share_of(side, stretch_cost(row, terms.required), terms.left_percent)
 }
 
 // What the standard that this neighbor wants would cost, over the required one.
-pub spec fn extra_wanted(side: Side, division: Division, terms: Terms) -> Money {
+pub spec fn extra_wanted(side: Side, row: [Section], terms: Terms) -> Money {
   wanted = if side == :left { terms.left_wants } else { terms.right_wants }
-  boundary_cost(division, wanted) - boundary_cost(division, terms.required)
+  stretch_cost(row, wanted) - stretch_cost(row, terms.required)
 }
 
 // They owe all of the extra that they want, less their neighbor's half of what they both want.
-pub spec fn upgrade_owed(side: Side, division: Division, terms: Terms) -> Money {
-  both_want = min(extra_wanted(:left, division, terms), extra_wanted(:right, division, terms))
-  extra_wanted(side, division, terms) - share_of(opposite(side), both_want, 50)
+pub spec fn upgrade_owed(side: Side, row: [Section], terms: Terms) -> Money {
+  both_want = min(extra_wanted(:left, row, terms), extra_wanted(:right, row, terms))
+  extra_wanted(side, row, terms) - share_of(opposite(side), both_want, 50)
 }
 
 // The required work that's saved by the fences that this neighbor paid for alone.
@@ -87,15 +83,15 @@ spec fn is_paid_by(side: Side, section: Section) -> Bool {
 }
 
 // Their neighbor's share of what their fences save, less their own share of what the neighbor's do.
-pub spec fn credit_due(side: Side, division: Division, terms: Terms) -> Money {
-  (whole, other) = (division.first + division.second, opposite(side))
-  share_of(other, saved_by(side, whole, terms.required), terms.left_percent)
-    - share_of(side, saved_by(other, whole, terms.required), terms.left_percent)
+pub spec fn credit_due(side: Side, row: [Section], terms: Terms) -> Money {
+  other = opposite(side)
+  share_of(other, saved_by(side, row, terms.required), terms.left_percent)
+    - share_of(side, saved_by(other, row, terms.required), terms.left_percent)
 }
 
 // Their share of the repairs that are at least this urgent.
-pub spec fn repairs_owed(side: Side, division: Division, terms: Terms, urgency: Urgency) -> Money {
-  damage = stretch_damage(division.first + division.second, terms.required, urgency)
+pub spec fn repairs_owed(side: Side, row: [Section], terms: Terms, urgency: Urgency) -> Money {
+  damage = stretch_damage(row, terms.required, urgency)
   share_of(side, damage, terms.left_percent)
 }
 
@@ -103,25 +99,26 @@ spec fn stretch_damage(stretch: [Section], required: Standard, urgency: Urgency)
   stretch.sum(section => damage_of(section, required, urgency))
 }
 
-pub spec fn is_part_of(side: Side, part: Part, division: Division, terms: Terms) -> Bool {
-  part.share == share_owed(side, division, terms)
-    and part.upgrade == upgrade_owed(side, division, terms)
-    and part.credit == credit_due(side, division, terms)
+pub spec fn is_part_of(side: Side, part: Part, row: [Section], terms: Terms) -> Bool {
+  part.share == share_owed(side, row, terms)
+    and part.upgrade == upgrade_owed(side, row, terms)
+    and part.credit == credit_due(side, row, terms)
     and every urgency: Urgency {
-      down_to(urgency, part.repairs) == repairs_owed(side, division, terms, urgency)
+      down_to(urgency, part.repairs) == repairs_owed(side, row, terms, urgency)
     }
 }
 
-// The left neighbor has the first stretch.
-pub fn bill(division: Division, terms: Terms) -> Bill {
-  spec required_cost = boundary_cost(division, terms.required)
-  spec built_cost = boundary_cost(division, terms.built())
+// Takes the sections that each neighbor keeps.
+pub fn bill(by_left: [Section], by_right: [Section], terms: Terms) -> Bill {
+  spec row = by_left + by_right
+  spec required_cost = stretch_cost(row, terms.required)
+  spec built_cost = stretch_cost(row, terms.built())
 
-  claim is_part_of(:left, result.left, division, terms)
-  claim is_part_of(:right, result.right, division, terms)
+  claim is_part_of(:left, result.left, row, terms)
+  claim is_part_of(:right, result.right, row, terms)
 
-  claim result.left.work == stretch_cost(division.first, terms.built())
-  claim result.right.work == stretch_cost(division.second, terms.built())
+  claim result.left.work == stretch_cost(by_left, terms.built())
+  claim result.right.work == stretch_cost(by_right, terms.built())
 
   // The shares cover the required standard, to the nearest cent, whatever anybody wants.
   claim result.left.share + result.right.share == required_cost
@@ -129,8 +126,8 @@ pub fn bill(division: Division, terms: Terms) -> Bill {
 
   // The whole difference is paid, and nobody pays for more than they wanted.
   claim result.left.upgrade + result.right.upgrade == built_cost - required_cost
-  claim result.left.upgrade <= boundary_cost(division, terms.left_wants) - required_cost
-  claim result.right.upgrade <= boundary_cost(division, terms.right_wants) - required_cost
+  claim result.left.upgrade <= stretch_cost(row, terms.left_wants) - required_cost
+  claim result.right.upgrade <= stretch_cost(row, terms.right_wants) - required_cost
   claim if terms.left_wants.price == terms.required.price { result.left.upgrade == 0 }
   claim if terms.right_wants.price == terms.required.price { result.right.upgrade == 0 }
 
@@ -140,7 +137,6 @@ pub fn bill(division: Division, terms: Terms) -> Bill {
   }
 
   // Nobody is credited unless they paid for a fence, or with more than their fences save.
-  spec row = division.first + division.second
   claim if not row.any(section => is_paid_by(:left, section)) { result.left.credit <= 0 }
   claim if not row.any(section => is_paid_by(:right, section)) { result.right.credit <= 0 }
   claim result.left.credit <= saved_by(:left, row, terms.required)
@@ -154,7 +150,7 @@ pub fn bill(division: Division, terms: Terms) -> Bill {
   claim worth(result.left.repairs) <= result.left.share
   claim worth(result.right.repairs) <= result.right.share
 
-  whole = division.first + division.second
+  whole = by_left + by_right
   proof costs_rise(whole, terms.left_wants, terms.right_wants)
   proof costs_rise(whole, terms.right_wants, terms.left_wants)
 
@@ -173,14 +169,14 @@ pub fn bill(division: Division, terms: Terms) -> Bill {
 
   Bill {
     left: Part {
-      work: total_cost(division.first, terms.built()),
+      work: total_cost(by_left, terms.built()),
       share: left_share,
       upgrade: left_upgrade,
       credit: owed_to_left - owed_to_right,
       repairs: left_repairs,
     },
     right: Part {
-      work: total_cost(division.second, terms.built()),
+      work: total_cost(by_right, terms.built()),
       share: right_share,
       upgrade: right_upgrade,
       credit: owed_to_right - owed_to_left,
@@ -265,19 +261,7 @@ proof fn shares_rise(less: Money, more: Money, left_percent: Percent) {
   claim share_of(:right, less, left_percent) <= share_of(:right, more, left_percent)
 }
 
-pub proof fn boundary_costs_rise(division: Division, lesser: Standard, better: Standard) {
-  claim if lesser.price <= better.price {
-    boundary_cost(division, lesser) <= boundary_cost(division, better)
-  }
-
-  // It holds of the first stretch.
-  costs_rise(division.first, lesser, better)
-
-  // It holds of the second in the same way.
-  costs_rise(division.second, lesser, better)
-}
-
-proof fn costs_rise(stretch: [Section], lesser: Standard, better: Standard) {
+pub proof fn costs_rise(stretch: [Section], lesser: Standard, better: Standard) {
   claim if lesser.price <= better.price {
     stretch_cost(stretch, lesser) <= stretch_cost(stretch, better)
   }

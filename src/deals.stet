@@ -1,17 +1,18 @@
 // Settles one boundary: who keeps up which stretch, and what each of them owes.
-import ./bills { Part, Terms, stretch_cost }
+import ./bills { Bill, Part, Terms, stretch_cost }
 import ./boundaries { Boundary }
-import ./duties { Duty, is_job_on }
+import ./duties { Duty, Holding, are_stretches_for, is_job_on }
 import ./geometry { Point }
 import ./grants
+import ./portions { Portion, kept_by }
 import ./prices
-import ./sections { Division, Section, Side, Standard, length_of }
+import ./sections { Section, Side, Standard, length_of }
 import ./units { Amount, GroundPercent, Meters, Money }
 
-// A boundary that has been cut in two, and the terms between its neighbors.
-pub data SharedFence { boundary: Boundary, division: Division, terms: Terms }
+// A boundary that has been divided, and the terms between its neighbors.
+pub data SharedFence { boundary: Boundary, portions: List<Portion>, terms: Terms }
 
-// The unbroken part of a boundary that one owner is responsible for.
+// An unbroken part of a boundary that one owner is responsible for.
 pub data Stretch {
   neighbor: Text,
   path: List<Point>,
@@ -28,33 +29,35 @@ pub data Job { task: Task, length: Meters, ground_percent: GroundPercent, cost: 
 pub type Task = keep | repair | replace | build
 
 // What a boundary means for one of its owners. They have no stretch if it all fell to the other.
-pub data Entry { owner: Text, neighbor: Text, part: Part, stretch: Stretch?, duty: ProofOnly<Duty> }
+pub data Entry {
+  owner: Text,
+  neighbor: Text,
+  part: Part,
+  stretches: List<Stretch>,
+  duty: ProofOnly<Duty>,
+}
 
 pub data Deal { left: Entry, right: Entry }
 
 pub spec fn length_kept(entry: Entry) -> Int {
-  if entry.stretch is some(stretch) { stretch.length.units } else { 0 }
+  entry.stretches.sum(stretch => stretch.length.units)
 }
 
-pub spec fn cost_kept(entry: Entry) -> Money {
-  if entry.stretch is some(stretch) { stretch.cost } else { 0 }
-}
+pub spec fn cost_kept(entry: Entry) -> Money { entry.stretches.sum(stretch => stretch.cost) }
 
-// An entry that charges its owner for their own stretch, and asks no grant for an upgrade.
+// An entry that charges its owner for their own stretches, and asks no grant for an upgrade.
 pub spec fn is_sound(entry: Entry) -> Bool {
   entry.part.work == cost_kept(entry) and grants.worth(entry.part.repairs) <= entry.part.share
 }
 
-// An entry that gives its duty's owner the right amounts, and a stretch unless they have no
-// section.
+// An entry that gives its duty's owner the right amounts, and a stretch for each portion.
 pub spec fn is_faithful(entry: Entry) -> Bool {
   duty = entry.duty
   entry.owner == duty.owner()
     and entry.neighbor == duty.neighbor()
-    and bills.is_part_of(duty.side, entry.part, duty.fence.division, duty.fence.terms)
+    and bills.is_part_of(duty.side, entry.part, duties.whole_row(duty.fence), duty.fence.terms)
     and entry.part.work == stretch_cost(duty.row(), duty.fence.terms.built())
-    and (entry.stretch is none) == duty.row().is_empty()
-    and if entry.stretch is some(stretch) { duty.is_described_by(stretch) }
+    and are_stretches_for(entry.stretches, [duty])
 }
 
 pub spec fn is_balanced(deal: Deal) -> Bool {
@@ -63,14 +66,12 @@ pub spec fn is_balanced(deal: Deal) -> Bool {
     and left.credit + right.credit == 0
 }
 
-// The left neighbor gets the start of the boundary. So each of them, standing on their own land and
-// facing the fence, has the stretch on their right.
 pub fn make_deal(fence: SharedFence) -> Deal {
   claim identical(result.left.duty, Duty { fence, side: :left }) and is_faithful(result.left)
   claim identical(result.right.duty, Duty { fence, side: :right }) and is_faithful(result.right)
 
-  claim length_kept(result.left) == length_of(fence.division.first)
-  claim length_kept(result.right) == length_of(fence.division.second)
+  claim length_kept(result.left) == length_of(kept_by(:left, fence.portions))
+  claim length_kept(result.right) == length_of(kept_by(:right, fence.portions))
   claim is_sound(result.left) and is_sound(result.right) and is_balanced(result)
   claim if fence.terms.left_wants.price == fence.terms.required.price {
     result.left.part.upgrade == 0
@@ -81,42 +82,57 @@ pub fn make_deal(fence: SharedFence) -> Deal {
   }
 
   // What's claimed of `bill` holds of the deal too.
-  claim result.left.part == bills.bill(fence.division, fence.terms).left
-  claim result.right.part == bills.bill(fence.division, fence.terms).right
+  claim result.left.part == fence.bill().left
+  claim result.right.part == fence.bill().right
 
-  bill = bills.bill(fence.division, fence.terms)
+  bill = fence.bill()
   Deal {
     left: Entry {
       owner: fence.boundary.left,
       neighbor: fence.boundary.right,
       part: bill.left,
-      stretch: describe(fence, :left),
+      stretches: stretches_of(fence, :left),
       duty: proof_only(Duty { fence, side: :left }),
     },
     right: Entry {
       owner: fence.boundary.right,
       neighbor: fence.boundary.left,
       part: bill.right,
-      stretch: describe(fence, :right),
+      stretches: stretches_of(fence, :right),
       duty: proof_only(Duty { fence, side: :right }),
     },
   }
 }
 
-fn describe(fence: SharedFence, side: Side) -> Stretch? {
+fn SharedFence.bill(self) -> Bill {
+  bills.bill(
+    portions.sections_of(:left, @portions),
+    portions.sections_of(:right, @portions),
+    @terms,
+  )
+}
+
+fn stretches_of(fence: SharedFence, side: Side) -> List<Stretch> {
   spec duty = Duty { fence, side }
-  claim (result is none) == duty.row().is_empty()
-  claim if result is some(stretch) { duty.is_described_by(stretch) }
-  claim if result is some(stretch) {
-    stretch.length.units == length_of(duty.row())
-      and stretch.cost == stretch_cost(duty.row(), fence.terms.built())
+  claim are_stretches_for(result, [duty])
+  claim result.sum(stretch => stretch.length.units) == length_of(duty.row())
+  claim result.sum(stretch => stretch.cost) == stretch_cost(duty.row(), fence.terms.built())
+
+  var stretches = List<Stretch>()
+  for portion in fence.portions {
+    if portion.side == side { stretches.push(describe(fence, portion)) }
   }
 
-  SharedFence { boundary, division, terms } = fence
-  row = if side == :left { division.first[..] } else { division.second[..] }
-  if row.is_empty() { return none }
+  stretches
+}
 
-  start = if side == :left { 0 } else { division.first.sum(section => section.length) }
+fn describe(fence: SharedFence, portion: Portion) -> Stretch {
+  claim Holding { duty: Duty { fence, side: portion.side }, portion }.is_described_by(result)
+  claim result.length.units == length_of(portion.sections)
+  claim result.cost == stretch_cost(portion.sections, fence.terms.built())
+
+  (boundary, terms) = (fence.boundary, fence.terms)
+  (side, start, row) = (portion.side, portion.start, portion.sections[..])
   length = row.sum(section => section.length)
   built = terms.built()
   Stretch {

@@ -24,45 +24,49 @@ const mixed: List<Section> = [
 fn mixed_deal(terms: Terms) -> Deal {
   make_deal(SharedFence {
     boundary: corner,
-    division: sections.divide(mixed, terms.left_percent),
+    portions: portions.end_to_end(sections.divide(mixed, terms.left_percent)),
     terms,
   })
 }
 
 test "each neighbor gets a path, and the jobs along it" {
   deal = mixed_deal(rails)
-  expect deal.left.stretch == Stretch {
-    neighbor: "Bob",
-    path: path([(0, 0), (30, 0), (30, 7.5)]),
-    length: 37.5,
-    upkeep: 45,
-    required: "rail",
-    standard: "rail",
-    cost: 725,
-    jobs: [
-      Job { task: :keep, length: 10, ground_percent: 100, cost: 0 },
-      Job { task: :repair, length: 10, ground_percent: 100, cost: 100 },
-      Job { task: :replace, length: 10, ground_percent: 100, cost: 250 },
-      Job { task: :build, length: 7.5, ground_percent: 200, cost: 375 },
-    ],
-  }
+  expect deal.left.stretches == [
+    Stretch {
+      neighbor: "Bob",
+      path: path([(0, 0), (30, 0), (30, 7.5)]),
+      length: 37.5,
+      upkeep: 45,
+      required: "rail",
+      standard: "rail",
+      cost: 725,
+      jobs: [
+        Job { task: :keep, length: 10, ground_percent: 100, cost: 0 },
+        Job { task: :repair, length: 10, ground_percent: 100, cost: 100 },
+        Job { task: :replace, length: 10, ground_percent: 100, cost: 250 },
+        Job { task: :build, length: 7.5, ground_percent: 200, cost: 375 },
+      ],
+    },
+  ]
 
-  expect deal.right.stretch == Stretch {
-    neighbor: "Ann",
-    path: path([(30, 7.5), (30, 30)]),
-    length: 22.5,
-    upkeep: 45,
-    required: "rail",
-    standard: "rail",
-    cost: 1125,
-    jobs: [Job { task: :build, length: 22.5, ground_percent: 200, cost: 1125 }],
-  }
+  expect deal.right.stretches == [
+    Stretch {
+      neighbor: "Ann",
+      path: path([(30, 7.5), (30, 30)]),
+      length: 22.5,
+      upkeep: 45,
+      required: "rail",
+      standard: "rail",
+      cost: 1125,
+      jobs: [Job { task: :build, length: 22.5, ground_percent: 200, cost: 1125 }],
+    },
+  ]
 
   expect deal.left.part.balancing() == 200
 }
 
 test "a neighbor who bears nothing has no stretch" {
   deal = mixed_deal(Terms { ..rails, left_percent: 0 })
-  expect deal.left.stretch is none and deal.left.part == Part {}
-  expect deal.right.stretch?.path == path([(0, 0), (30, 0), (30, 30)])
+  expect deal.left.stretches.is_empty() and deal.left.part == Part {}
+  expect deal.right.stretches.map(stretch => stretch.path) == [path([(0, 0), (30, 0), (30, 30)])]
 }

@@ -4,6 +4,7 @@ import ./boundaries { Boundary }
 import ./deals { Job, SharedFence, Stretch }
 import ./geometry { Point }
 import ./grants { Urgency }
+import ./portions { Portion, kept_by }
 import ./prices { cost_of }
 import ./sections { Section, Side, Standard, length_of, upkeep_of }
 import ./units { Money }
@@ -20,19 +21,26 @@ pub spec fn Duty.neighbor(self) -> Text {
 }
 
 // The sections that they keep up.
-pub spec fn Duty.row(self) -> [Section] {
-  if @side == :left { @fence.division.first } else { @fence.division.second }
+pub spec fn Duty.row(self) -> [Section] { kept_by(@side, @fence.portions) }
+
+// The sections that either neighbor keeps up.
+pub spec fn whole_row(fence: SharedFence) -> [Section] {
+  kept_by(:left, fence.portions) + kept_by(:right, fence.portions)
 }
 
-pub spec fn Duty.share(self) -> Money { bills.share_owed(@side, @fence.division, @fence.terms) }
-pub spec fn Duty.upgrade(self) -> Money { bills.upgrade_owed(@side, @fence.division, @fence.terms) }
-pub spec fn Duty.credit(self) -> Money { bills.credit_due(@side, @fence.division, @fence.terms) }
+pub spec fn Duty.share(self) -> Money { bills.share_owed(@side, whole_row(@fence), @fence.terms) }
+
+pub spec fn Duty.upgrade(self) -> Money {
+  bills.upgrade_owed(@side, whole_row(@fence), @fence.terms)
+}
+
+pub spec fn Duty.credit(self) -> Money { bills.credit_due(@side, whole_row(@fence), @fence.terms) }
 
 pub spec fn Duty.repairs(self, urgency: Urgency) -> Money {
-  bills.repairs_owed(@side, @fence.division, @fence.terms, urgency)
+  bills.repairs_owed(@side, whole_row(@fence), @fence.terms, urgency)
 }
 
-// What they pay their neighbor, for what they owe beyond the work on their own stretch.
+// What they pay their neighbor, for what they owe beyond the work on their own stretches.
 pub spec fn Duty.balancing(self) -> Money {
   @share() + @upgrade() - @credit() - bills.stretch_cost(@row(), @fence.terms.built())
 }
@@ -59,19 +67,27 @@ pub spec fn are_payments_for(balancing: Map<Text, Money>, own: [Duty]) -> Bool {
   }
 }
 
-// Whether there's one stretch for each duty that has any length, and no other.
+// One of the portions that a duty's owner keeps.
+pub spec data Holding { duty: Duty, portion: Portion }
+
+pub spec fn Duty.holdings(self) -> [Holding] {
+  @fence.portions
+    .filter(portion => portion.side == @side)
+    .map(portion => Holding { duty: self, portion })
+}
+
+// Whether there's one stretch for each portion that these duties' owner keeps, and no other.
 pub spec fn are_stretches_for(stretches: [Stretch], own: [Duty]) -> Bool {
-  kept = own.filter(duty => not duty.row().is_empty())
+  kept = own.flat_map(duty => duty.holdings())
   stretches.size == kept.size and every i, stretch in stretches { kept[i].is_described_by(stretch) }
 }
 
-// Whether this is their stretch: its part of the boundary, and a job for each of its sections.
-pub spec fn Duty.is_described_by(self, stretch: Stretch) -> Bool {
+// Whether this is its stretch: its part of the boundary, and a job for each of its sections.
+pub spec fn Holding.is_described_by(self, stretch: Stretch) -> Bool {
   opaque
-  (row, terms) = (@row(), @fence.terms)
-  start = if @side == :left { 0 } else { length_of(@fence.division.first) }
-  stretch.neighbor == @neighbor()
-    and is_path_along(stretch.path, @fence.boundary, start, start + length_of(row))
+  (row, start, terms) = (@portion.sections, @portion.start, @duty.fence.terms)
+  stretch.neighbor == @duty.neighbor()
+    and is_path_along(stretch.path, @duty.fence.boundary, start, start + length_of(row))
     and stretch.length.units == length_of(row)
     and (100 * stretch.upkeep.units - upkeep_of(row)).abs() <= 50
     and stretch.required == terms.required.name

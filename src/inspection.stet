@@ -2,12 +2,14 @@
 import ./bills { Terms }
 import ./boundaries
 import ./deals { SharedFence }
+import ./duties { whole_row }
 import ./gaps { Gap }
 import ./layout { Layout }
 import ./near_misses { NearMiss }
+import ./portions { is_cut_in_two }
 import ./problems { Problem }
 import ./register { Register, are_terms_in }
-import ./sections { Section, is_division_of, is_fairest_cut, length_of }
+import ./sections { Section, length_of }
 import ./survey { Survey }
 import ./village { Village }
 import ./units
@@ -23,10 +25,10 @@ pub spec fn shared_length(fence: SharedFence) -> Int {
   fence.boundary.edges.sum(edge => edge.length())
 }
 
-// Whether the two stretches are as long as the boundary, and each has its share of the upkeep.
-pub spec fn is_fairly_divided(fence: SharedFence) -> Bool {
-  length_of(fence.division.first) + length_of(fence.division.second) == shared_length(fence)
-    and is_fairest_cut(fence.division, fence.terms.left_percent)
+// Whether the portions are as long as the boundary, and are a fair division of these sections.
+pub spec fn is_fairly_divided(fence: SharedFence, row: [Section]) -> Bool {
+  length_of(whole_row(fence)) == shared_length(fence)
+    and is_cut_in_two(fence.portions, row, fence.terms.left_percent)
 }
 
 pub spec fn has_no_boundary(name: Text, village: Village, fences: [SharedFence]) -> Bool {
@@ -40,11 +42,10 @@ pub fn inspect(village: Village) -> Findings fails Problem {
     surveyed = Survey(village.plots, village.rules.tolerance)
     result.fences.map(fence => fence.boundary) == boundaries.find_boundaries(surveyed)
       and every fence in result.fences {
-        is_fairly_divided(fence)
-          and is_division_of(
-            fence.division,
-            Layout(village, surveyed).sections(fence.boundary, Register(village)),
-          )
+        is_fairly_divided(
+          fence,
+          Layout(village, surveyed).sections(fence.boundary, Register(village)),
+        )
       }
   }
 
@@ -82,15 +83,15 @@ pub fn inspect(village: Village) -> Findings fails Problem {
 
     // Each fence so far was divided with its own boundary's sections.
     invariant every fence in fences {
-      is_fairly_divided(fence)
-        and is_division_of(fence.division, ground.sections(fence.boundary, names))
+      is_fairly_divided(fence, ground.sections(fence.boundary, names))
     }
 
     row = ground.sections(boundary, names)
     terms = names.terms(boundary)
     new_price += price_if_all_new(row, terms)
     if new_price > max_cents { fail Problem.too_large }
-    fences.push(SharedFence { boundary, division: sections.divide(row, terms.left_percent), terms })
+    division = sections.divide(row, terms.left_percent)
+    fences.push(SharedFence { boundary, portions: portions.end_to_end(division), terms })
   }
 
   Findings {

@@ -137,7 +137,7 @@ fn Account.add(edit self, entry: Entry) {
   @duties = proof_only(@duties + [entry.duty])
   @part = @part.plus(entry.part)
   @balancing.get_or_insert(entry.neighbor, 0) += entry.part.balancing()
-  if entry.stretch is some(stretch) { @stretches.push(stretch) }
+  @stretches.extend(entry.stretches)
 }
 
 // Returns the households in order of their names.

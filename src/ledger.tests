@@ -1,6 +1,7 @@
 import ./bills { Terms }
 import ./boundaries { Boundary }
 import ./drawing { line }
+import ./portions
 import ./samples { wire }
 import ./sections { Division, OldFence, Section }
 
@@ -18,7 +19,7 @@ fn half_down(left: Str, right: Str, urgency: grants.Urgency) -> Deal {
   boundary = Boundary { left, right, edges: [line(0, 0, 20, 0)] }
   deals.make_deal(deals.SharedFence {
     boundary,
-    division: Division { first: [down], second: [sound] },
+    portions: portions.end_to_end(Division { first: [down], second: [sound] }),
     terms,
   })
 }

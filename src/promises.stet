@@ -1,7 +1,7 @@
 // Terms for claims: what's promised of a settlement's statements and households.
-import ./bills { boundary_cost }
+import ./bills { stretch_cost }
 import ./deals { SharedFence, Stretch }
-import ./duties { Duty, are_payments_for, are_stretches_for, duties_of, repairs_on }
+import ./duties { Duty, are_payments_for, are_stretches_for, duties_of, repairs_on, whole_row }
 import ./grants { Urgency }
 import ./ledger { Household, Statement }
 import ./register { owner_in, price_asked }
@@ -75,8 +75,8 @@ pub spec fn pays_for_own_wishes(statement: Statement, own: [Duty], village: Vill
 }
 
 pub spec fn whole_difference(fence: SharedFence) -> Money {
-  boundary_cost(fence.division, fence.terms.built())
-    - boundary_cost(fence.division, fence.terms.required)
+  stretch_cost(whole_row(fence), fence.terms.built())
+    - stretch_cost(whole_row(fence), fence.terms.required)
 }
 
 // While an owner is short for a repair, a less urgent one only gets money if it's in another

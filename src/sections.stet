@@ -31,8 +31,7 @@ pub data Division { first: List<Section>, second: List<Section> }
 
 // Whether the stretches, end to end, are this row of sections, with its ground and its fences. One
 // section may have been cut, to end the first stretch and start the second.
-pub spec fn is_division_of(division: Division, row: [Section]) -> Bool {
-  (first, second) = (division.first, division.second)
+pub spec fn is_division_of(first: [Section], second: [Section], row: [Section]) -> Bool {
   if first + second == row { return true }
   at = first.size - 1
   0 <= at < row.size
@@ -50,8 +49,7 @@ spec fn are_pieces_of(one: Section, other: Section, whole: Section) -> Bool {
 
 // Whether the cut is at the centimeter that brings the first stretch closest to its share of the
 // upkeep. Moving it one centimeter toward that share would bring it no closer.
-pub spec fn is_fairest_cut(division: Division, first_percent: Int) -> Bool {
-  (first, second) = (division.first, division.second)
+pub spec fn is_fairest_cut(first: [Section], second: [Section], first_percent: Int) -> Bool {
   excess = 100 * upkeep_of(first) - first_percent * (upkeep_of(first) + upkeep_of(second))
   (excess <= 0 or (first.last() is some(last) and excess <= 50 * last.ground))
     and (excess >= 0 or (second.first() is some(next) and -excess <= 50 * next.ground))
@@ -60,8 +58,8 @@ pub spec fn is_fairest_cut(division: Division, first_percent: Int) -> Bool {
 // Cuts a boundary in two, at the centimeter that brings the first stretch closest to
 // `first_percent` of the upkeep.
 pub fn divide(sections: [Section], first_percent: Percent) -> Division {
-  claim is_division_of(result, sections)
-  claim is_fairest_cut(result, first_percent)
+  claim is_division_of(result.first, result.second, sections)
+  claim is_fairest_cut(result.first, result.second, first_percent)
 
   // No length is lost or given out twice.
   claim length_of(result.first) + length_of(result.second) == length_of(sections)
@@ -91,7 +89,7 @@ pub fn divide(sections: [Section], first_percent: Percent) -> Division {
 fn cut(sections: [Section], at: Size, offset: Size) -> Division {
   require at < sections.size and offset <= sections[at].length
 
-  claim is_division_of(result, sections)
+  claim is_division_of(result.first, result.second, sections)
   claim if offset > 0 {
     result.first.last() is some(last) and last.ground == sections[at].ground
   }

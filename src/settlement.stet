@@ -2,7 +2,7 @@
 part proofs/settlement
 
 import json { Json }
-import ./bills { boundary_cost }
+import ./bills
 import ./deals { SharedFence }
 import ./duties { Duty, duties_of, duties_on, length_due }
 import ./gaps { Gap }
@@ -41,7 +41,7 @@ pub fn Settlement.statements(self) -> List<Statement> {
 pub fn settle(village: Village) -> Settlement fails Problem {
   spec grant = village.rules.grant
 
-  // Each statement has its owner's stretch of each of their fences, and what they owe for those.
+  // Each statement has its owner's stretches of each of their fences, and what they owe for those.
   claim if succeeds {
     all = duties_on(inspect(village).fences)
     every household in result.households { has_statements_of(household, all) }

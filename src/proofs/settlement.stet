@@ -45,9 +45,9 @@ proof fn upgrade_follows_wish(duty: Duty, village: Village) {
 
   claim is_own_wish(duty, village)
 
-  (division, terms) = (duty.fence.division, duty.fence.terms)
-  bills.boundary_costs_rise(division, terms.required, terms.left_wants)
-  bills.boundary_costs_rise(division, terms.required, terms.right_wants)
+  (row, terms) = (duties.whole_row(duty.fence), duty.fence.terms)
+  bills.costs_rise(row, terms.required, terms.left_wants)
+  bills.costs_rise(row, terms.required, terms.right_wants)
 }
 
 proof fn neighbors_have_duties(fences: [SharedFence]) {
