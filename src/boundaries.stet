@@ -196,14 +196,32 @@ pub fn owners_without(boundaries: [Boundary], owners: [Text]) -> List<Text> {
 
 pub fn Boundary.length(self) -> Int { @edges.sum(edge => edge.length()) }
 
-// The points along the part of the boundary between two distances from its start, in centimeters.
-pub fn Boundary.path(self, from: Int, to: Int) -> List<Point> {
-  var points = List<Point>(), start = 0
-  for edge in @edges {
+pub fn Boundary.is_ring(self) -> Bool { @edges.first()?.from == @edges.last()?.to }
+
+// Finds places by their distance from a boundary's start, without walking it again for each one.
+pub type Tape { edges: List<Segment>, starts: List<Int> }
+
+pub fn Tape.new(boundary: Boundary) -> Tape {
+  var starts = List<Int>(), end = 0
+  for edge in boundary.edges {
+    starts.push(end)
+    end += edge.length()
+  }
+
+  Tape { edges: boundary.edges, starts }
+}
+
+// The points between two distances, in centimeters. On a ring, `to` may be past the start again.
+pub fn Tape.path(self, from: Int, to: Int) -> List<Point> {
+  var at = @starts.partition_point(start => start <= from) - 1
+  var start = @starts[at]
+  var points: List<Point> = [@edges[at].point_at(from - start)]
+  while start < to {
+    edge = @edges[at]
     end = start + edge.length()
-    if start <= from < end { points.push(edge.point_at(from - start)) }
-    if from < end and start < to { points.push(edge.point_at(min(to, end) - start)) }
+    points.push(edge.point_at(min(to, end) - start))
     start = end
+    at = (at + 1) % @edges.size
   }
 
   points

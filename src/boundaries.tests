@@ -42,9 +42,15 @@ test "where two boundaries meet at a point, each edge is in one of them" {
 
 test "a path has its two ends and the corners between them" {
   boundary = Boundary { left: "Ann", right: "Bob", edges: [line(0, 0, 10, 0), line(10, 0, 10, 10)] }
-  expect boundary.path(250, 1400) == path([(2.5, 0), (10, 0), (10, 4)])
-  expect boundary.path(0, 1000) == path([(0, 0), (10, 0)])
-  expect boundary.path(1000, 2000) == path([(10, 0), (10, 10)])
+  expect Tape(boundary).path(250, 1400) == path([(2.5, 0), (10, 0), (10, 4)])
+  expect Tape(boundary).path(0, 1000) == path([(0, 0), (10, 0)])
+  expect Tape(boundary).path(1000, 2000) == path([(10, 0), (10, 10)])
+}
+
+test "a path may go on past a ring's start" {
+  ring = Boundary { left: "Ann", right: "Bob", edges: geometry.segments_around(ann.outline) }
+  expect ring.is_ring()
+  expect Tape(ring).path(2500, 4300) == path([(5, 10), (0, 10), (0, 0), (3, 0)])
 }
 
 test "two boundaries that start at one point are each in one piece" {

@@ -1,6 +1,6 @@
 // Settles one boundary: who keeps up which stretch, and what each of them owes.
 import ./bills { Bill, Part, Terms, stretch_cost }
-import ./boundaries { Boundary }
+import ./boundaries { Boundary, Tape }
 import ./duties { Duty, Holding, are_stretches_for, is_job_on }
 import ./geometry { Point }
 import ./grants
@@ -118,15 +118,18 @@ fn stretches_of(fence: SharedFence, side: Side) -> List<Stretch> {
   claim result.sum(stretch => stretch.length.units) == length_of(duty.row())
   claim result.sum(stretch => stretch.cost) == stretch_cost(duty.row(), fence.terms.built())
 
+  tape = Tape(fence.boundary)
   var stretches = List<Stretch>()
   for portion in fence.portions {
-    if portion.side == side { stretches.push(describe(fence, portion)) }
+    if portion.side == side { stretches.push(describe(fence, portion, tape)) }
   }
 
   stretches
 }
 
-fn describe(fence: SharedFence, portion: Portion) -> Stretch {
+fn describe(fence: SharedFence, portion: Portion, tape: Tape) -> Stretch {
+  proved require identical(tape, Tape(fence.boundary))
+
   claim Holding { duty: Duty { fence, side: portion.side }, portion }.is_described_by(result)
   claim result.length.units == length_of(portion.sections)
   claim result.cost == stretch_cost(portion.sections, fence.terms.built())
@@ -137,7 +140,7 @@ fn describe(fence: SharedFence, portion: Portion) -> Stretch {
   built = terms.built()
   Stretch {
     neighbor: if side == :left { boundary.right } else { boundary.left },
-    path: boundary.path(start, start + length),
+    path: tape.path(start, start + length),
     length: Meters.units(length),
     upkeep: Meters.units(row.sum(section => section.upkeep())).div(units.ordinary_ground, :half_up),
     required: terms.required.name,

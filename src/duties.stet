@@ -1,6 +1,6 @@
 // Terms for claims: what each owner should be given and charged, on the fences that they share.
 import ./bills
-import ./boundaries { Boundary }
+import ./boundaries { Boundary, Tape }
 import ./deals { Job, SharedFence, Stretch }
 import ./geometry { Point }
 import ./grants { Urgency }
@@ -99,8 +99,8 @@ pub spec fn Holding.is_described_by(self, stretch: Stretch) -> Bool {
 
 pub spec fn is_path_along(path: [Point], boundary: Boundary, from: Int, to: Int) -> Bool {
   Int.min_value() <= from <= to <= Int.max_value()
-    and boundary.path(from, to) returns _
-    and path == boundary.path(from, to)
+    and Tape(boundary).path(from, to) returns _
+    and path == Tape(boundary).path(from, to)
 }
 
 pub spec fn is_job_on(job: Job, section: Section, standard: Standard) -> Bool {

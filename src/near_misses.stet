@@ -44,7 +44,7 @@ fn missed_parts(boundary: Boundary, ground: Layout) -> List<NearMiss> {
     end += edge.length()
   }
 
-  is_ring = boundary.edges.first()?.from == boundary.edges.last()?.to
+  is_ring = boundary.is_ring()
   var parts = List<NearMiss>()
   for zone, missed in by_zone {
     unbroken = if is_ring { spans.joined_around(missed, end) } else { spans.joined(missed) }
