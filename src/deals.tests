@@ -24,7 +24,7 @@ const mixed: List<Section> = [
 fn mixed_deal(terms: Terms) -> Deal {
   make_deal(SharedFence {
     boundary: corner,
-    portions: portions.end_to_end(sections.divide(mixed, terms.left_percent)),
+    portions: portions.divide(mixed, terms.left_percent, is_ring: false),
     terms,
   })
 }

@@ -90,8 +90,8 @@ pub fn inspect(village: Village) -> Findings fails Problem {
     terms = names.terms(boundary)
     new_price += price_if_all_new(row, terms)
     if new_price > max_cents { fail Problem.too_large }
-    division = sections.divide(row, terms.left_percent)
-    fences.push(SharedFence { boundary, portions: portions.end_to_end(division), terms })
+    divided = portions.divide(row, terms.left_percent, boundary.is_ring())
+    fences.push(SharedFence { boundary, portions: divided, terms })
   }
 
   Findings {

@@ -5,7 +5,7 @@ import ./fence_lines { Run }
 import ./geometry { Segment }
 import ./problems { Problem }
 import ./register { Register }
-import ./sections { OldFence, Section, Side, length_of }
+import ./sections { OldFence, Section, Side, append, length_of }
 import ./spans { Span }
 import ./survey { Survey }
 import ./terrain { Terrain }
@@ -111,15 +111,4 @@ fn Layout.side_to_credit(self, index: Size, boundary: Boundary) -> Side? {
   if payer == boundary.left { return :left }
   if payer == boundary.right { return :right }
   none
-}
-
-// Adds a section, or lengthens the last one if they're alike.
-fn append(edit row: List<Section>, take section: Section) {
-  claim length_of(row) == length_of(old row) + (old section).length
-
-  if row.last() is some(last) and last.ground == section.ground and last.fence == section.fence {
-    row[row.size - 1].length += section.length
-  } else {
-    row.push(section)
-  }
 }

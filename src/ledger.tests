@@ -3,7 +3,7 @@ import ./boundaries { Boundary }
 import ./drawing { line }
 import ./portions
 import ./samples { wire }
-import ./sections { Division, OldFence, Section }
+import ./sections { OldFence, Section }
 
 // Twenty meters of wire. The left neighbor's half is down, at a cost of 100.00, and the rest is
 // sound.
@@ -19,7 +19,7 @@ fn half_down(left: Str, right: Str, urgency: grants.Urgency) -> Deal {
   boundary = Boundary { left, right, edges: [line(0, 0, 20, 0)] }
   deals.make_deal(deals.SharedFence {
     boundary,
-    portions: portions.end_to_end(Division { first: [down], second: [sound] }),
+    portions: portions.divide([down, sound], 50, is_ring: false),
     terms,
   })
 }

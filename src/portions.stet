@@ -1,8 +1,25 @@
 // Gives out a boundary's sections, as unbroken portions for its two neighbors to keep.
 import ./sections { Division, Section, Side, is_division_of, is_fairest_cut, length_of }
+import ./units { Percent }
+import ./ways { Way }
 
-// It starts this many centimeters along its boundary.
-pub data Portion { side: Side, start: Int, sections: List<Section> }
+pub type Portion {
+  pub readonly side: Side,
+  pub readonly start: Int,               // in centimeters along the boundary
+  pub readonly sections: List<Section>,  // one for each job
+  pub readonly assigned: Int,            // how many of its centimeters were assigned
+}
+
+fn Portion.new(side: Side, start: Int, parts: [Section]) -> Portion {
+  // An assignment only decides who does the work, so a job goes on past its ends.
+  var jobs = List<Section>()
+  for part in parts {
+    sections.append(edit jobs, Section { ..part, keeping: :free })
+  }
+
+  assigned = parts.sum(part => if part.is_free() { 0 } else { part.length })
+  Portion { side, start, sections: jobs, assigned }
+}
 
 pub spec fn kept_by(side: Side, portions: [Portion]) -> [Section] {
   portions.filter(portion => portion.side == side).flat_map(portion => portion.sections)
@@ -27,18 +44,76 @@ pub fn sections_of(side: Side, portions: [Portion]) -> List<Section> {
   portions.filter(portion => portion.side == side).flat_map(portion => portion.sections)
 }
 
-// The left neighbor gets the start of the boundary. So each of them, standing on their own land and
-// facing the fence, has the stretch on their right.
-pub fn end_to_end(take division: Division) -> List<Portion> {
-  Division { first, second } = take division
-  cut = first.sum(section => section.length)
-  var portions = List<Portion>()
-  if not first.is_empty() {
-    portions.push(Portion { side: :left, start: 0, sections: first })
+// Returns the portions in order of where they start. On a ring, the last may go on past the start.
+pub fn divide(row: [Section], left_percent: Percent, is_ring: Bool) -> List<Portion> {
+  if row.all(section => section.is_free()) { return end_to_end(sections.divide(row, left_percent)) }
+
+  pieces = give_out(row, ways.with_fewest_stretches(row, left_percent, is_ring), left_percent)
+  carried = if is_ring {
+    pieces.find_where(piece => piece.side != pieces.last()?.side)
+  } else {
+    0
   }
 
-  if not second.is_empty() {
-    portions.push(Portion { side: :right, start: cut, sections: second })
+  join_from(carried else 0, pieces)
+}
+
+// The left neighbor gets the start of the boundary. So each of them, standing on their own land and
+// facing the fence, has the stretch on their right.
+fn end_to_end(division: Division) -> List<Portion> {
+  Division { first, second } = division
+  cut = first.sum(section => section.length)
+  var portions = List<Portion>()
+  if not first.is_empty() { portions.push(Portion(:left, 0, first)) }
+
+  if not second.is_empty() { portions.push(Portion(:right, cut, second)) }
+
+  portions
+}
+
+// A section, or a part of one, and the neighbor who's to keep it.
+data Piece { side: Side, section: Section }
+
+// Returns the pieces in order along the boundary.
+fn give_out(row: [Section], way: Way, left_percent: Percent) -> List<Piece> {
+  var wanted = ways.upkeep_wanted(row, way.first, left_percent)
+  onward = take_along(row[way.start..], way.first, edit wanted)
+  take_along(row[..way.start], way.first, edit wanted) + onward
+}
+
+// One neighbor takes free ground for as long as that brings them closer to what they want.
+fn take_along(row: [Section], first: Side, edit wanted: Int) -> List<Piece> {
+  var pieces = List<Piece>()
+  for section in row {
+    if section.keeper() is some(side) {
+      pieces.push(Piece { side, section })
+      continue
+    }
+
+    taken = min(section.length, ways.centimeters_for(wanted, section.ground, first))
+    if taken > 0 {
+      pieces.push(Piece { side: first, section: Section { ..section, length: taken } })
+    }
+
+    if taken == section.length {
+      wanted -= 100 * section.upkeep()
+    } else {
+      rest = Section { ..section, length: section.length - taken }
+      pieces.push(Piece { side: first.opposite(), section: rest })
+      wanted = 0  // They've stopped, and don't start again on easier ground.
+    }
+  }
+
+  pieces
+}
+
+// Joins each neighbor's pieces that touch. Those before the index `first` come last.
+fn join_from(first: Size, pieces: [Piece]) -> List<Portion> {
+  in_order = pieces[first..] + pieces[..first]
+  var portions = List<Portion>(), start = pieces[..first].sum(piece => piece.section.length)
+  for run in in_order.chunks_by(piece => piece.side) {
+    portions.push(Portion(run[0].side, start, run.map(piece => piece.section)))
+    start += run.sum(piece => piece.section.length)
   }
 
   portions

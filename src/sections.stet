@@ -7,6 +7,10 @@ pub type Centimeters = Int where it >= 1
 // The two neighbors of a boundary, as seen by someone who walks along it.
 pub type Side = left | right
 
+pub fn Side.opposite(self) -> Side {
+  if self == :left { :right } else { :left }
+}
+
 // A kind of fence, with its price for a meter on ordinary ground. A dearer standard is a better
 // one.
 pub data Standard { name: Text, price: Amount }
@@ -14,8 +18,26 @@ pub data Standard { name: Text, price: Amount }
 // A fence that's already there. `paid_by` is the neighbor who paid for it alone, if one did.
 pub data OldFence { standard: Standard, damage: Percent, urgency: Urgency, paid_by: Side? = none }
 
+// Whether it's already on record who keeps a length.
+pub type Keeping = free | assigned(Side)
+
 // A length of boundary that's alike all the way along.
-pub data Section { length: Centimeters, ground: GroundPercent, fence: OldFence? = none }
+pub data Section {
+  length: Centimeters,
+  ground: GroundPercent,
+  fence: OldFence? = none,
+  keeping: Keeping = :free,
+}
+
+pub fn Section.is_free(self) -> Bool { @keeping is :free }
+
+// The neighbor that it's assigned to.
+pub fn Section.keeper(self) -> Side? {
+  match @keeping {
+    :free => none
+    :assigned(side) => side
+  }
+}
 
 // The effort of keeping a section up. A centimeter on ordinary ground counts for 100.
 pub fn Section.upkeep(self) -> Int { @length * @ground }
@@ -24,6 +46,21 @@ pub spec fn length_of(sections: [Section]) -> Int { sections.sum(section => sect
 
 pub spec fn upkeep_of(sections: [Section]) -> Int {
   sections.sum(section => section.length * section.ground)
+}
+
+pub fn Section.is_like(self, other: Section) -> Bool {
+  @ground == other.ground and @fence == other.fence and @keeping == other.keeping
+}
+
+// Adds a section, or lengthens the last one if they're alike.
+pub fn append(edit row: List<Section>, take section: Section) {
+  claim length_of(row) == length_of(old row) + (old section).length
+
+  if row.last() is some(last) and last.is_like(section) {
+    row[row.size - 1].length += section.length
+  } else {
+    row.push(section)
+  }
 }
 
 // The two stretches of a boundary, in order along it. Either may be empty.
@@ -45,6 +82,7 @@ spec fn are_pieces_of(one: Section, other: Section, whole: Section) -> Bool {
   one.length + other.length == whole.length
     and one.ground == whole.ground == other.ground
     and one.fence == whole.fence == other.fence
+    and one.keeping == whole.keeping == other.keeping
 }
 
 // Whether the cut is at the centimeter that brings the first stretch closest to its share of the
