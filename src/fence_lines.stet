@@ -1,56 +1,90 @@
-// Finds which parts of which edges the existing fences stand on.
+// Finds which parts of which edges the existing fences stand on, or other lines follow.
 import ./box_tree { Bounds, BoxTree }
 import ./corners { Corners }
 import ./geometry { Point, Segment, Tolerance }
 import ./problems { Problem }
 import ./survey { Survey }
 
-// A part of an edge, in centimeters from the edge's start, and the index of the fence that's on it.
-pub data Run { from: Int, to: Int, fence: Size }
+// A part of an edge, in centimeters from the edge's start, and the index of the line that's on it.
+pub data Run { from: Int, to: Int, line: Size }
+
+// Why some lines can't be placed. They're numbered from 1.
+pub type Fault =
+  | no_length(number: Int)
+  | leaves_edges(number: Int, Segment)
+  | overlap(one: Int, other: Int, Point)
 
 // Returns the runs on each edge that has any, in order. A fence that's on no edge is refused, since
 // it was probably drawn wrong, and its owners would be charged for building it again.
 pub fn place_fences(survey: Survey, lines: [List<Point>]) -> Map<Segment, List<Run>> {
-  tolerance = survey.corners.tolerance
-  reach = tolerance * 4  // the most that `is_on` can allow
-
   // The plots' corners come first, so that a fence moves to them and they stay where they are.
   points = survey.corners.points + lines.flat_map(line => line).sorted()
-  merged = corners.merge_close_points(points, tolerance)
+  merged = corners.merge_close_points(points, survey.corners.tolerance)
 
+  var placement = Placement(survey)
+  {
+    for index, line in lines { placement.add_line(index, line, merged) }
+    placement.finish()
+  } catch fault {
+    fail match fault {
+      :no_length(number) => Problem.fence_has_no_length(number)
+      :leaves_edges(number, piece) => Problem.fence_leaves_edges(number, piece)
+      :overlap(one, other, place) => Problem.fences_overlap(one, other, place)
+    }
+  }
+}
+
+// The lines that have been placed so far.
+pub type Placement {
+  survey: read Survey,
+  edges: List<Segment>,
+  tree: BoxTree,
+  placed: Map<Segment, List<Run>> = Map(),
+}
+
+pub fn Placement.new(survey: Survey) -> Placement {
   // Each edge is measured from one end only. From the other, half a centimeter would round the
   // other way, and two fences that meet there would overlap.
   edges = Set.of(survey.edges.keys().map(edge => min(edge, edge.reversed()))).keys().sorted()
   tree = BoxTree(edges.map(edge => Bounds.of_segment(edge)))
+  Placement { survey, edges, tree }
+}
 
-  var placed = Map<Segment, List<Run>>()
-  for fence, line in lines {
-    var to_place = survey.corners.route(line, merged).reversed()
-    if to_place.is_empty() { fail Problem.fence_has_no_length(fence + 1) }
-    while to_place.pop() is some(piece) {
-      nearby = tree.touching(Bounds.of_point(piece.from).grown(reach))
-        .map(i => edges[i])
-        .filter(edge => edge.distance_to(piece.to) <= reach)
-      edge = edge_under(piece, nearby, survey.corners) else {
-        stop =
-          survey.corners.detour_from(piece) else fail Problem.fence_leaves_edges(fence + 1, piece)
-        to_place.push(Segment { from: stop, to: piece.to })
-        to_place.push(Segment { from: piece.from, to: stop })
-        continue
-      }
-
-      (from, to) = extent(piece, edge)
-      if from == to { continue }  // It steps across the edge.
-
-      placed.get_or_insert(edge, []).push(Run { from, to, fence })
-      placed.get_or_insert(edge.reversed(), [])
-        .push(Run { from: edge.length() - to, to: edge.length() - from, fence })
+// `merged` says where each of the line's points is taken to be.
+pub fn Placement.add_line(edit self, index: Size, line: [Point], merged: Map<Point, Point>) {
+  reach = @survey.corners.tolerance * 4  // the most that `is_on` can allow
+  var to_place = @survey.corners.route(line, merged).reversed()
+  if to_place.is_empty() { fail Fault.no_length(index + 1) }
+  while to_place.pop() is some(piece) {
+    nearby = @tree.touching(Bounds.of_point(piece.from).grown(reach))
+      .map(i => @edges[i])
+      .filter(edge => edge.distance_to(piece.to) <= reach)
+    edge = edge_under(piece, nearby, @survey.corners) else {
+      stop = @survey.corners.detour_from(piece) else fail Fault.leaves_edges(index + 1, piece)
+      to_place.push(Segment { from: stop, to: piece.to })
+      to_place.push(Segment { from: piece.from, to: stop })
+      continue
     }
-  }
 
+    @add_piece(index, piece, edge)
+  }
+}
+
+fn Placement.add_piece(edit self, line: Size, piece: Segment, edge: Segment) {
+  (from, to) = extent(piece, edge)
+  if from == to { return }  // It steps across the edge.
+
+  @placed.get_or_insert(edge, []).push(Run { from, to, line })
+  @placed.get_or_insert(edge.reversed(), [])
+    .push(Run { from: edge.length() - to, to: edge.length() - from, line })
+}
+
+// Returns the runs on each edge that has any, in order.
+pub fn Placement.finish(take self) -> Map<Segment, List<Run>> {
+  var placed = take @placed
   for _, edit runs in placed { runs.sort_by(run => run.from) }
 
-  check_apart(placed, survey)
+  check_apart(placed, @survey)
   placed
 }
 
@@ -78,7 +112,7 @@ fn extent(piece: Segment, edge: Segment) -> (Int, Int) {
 
 // How many centimeters a fence may seem to go past the place where it ends. That place and the
 // fence's end may be the tolerance apart, and each may have been moved by as much again.
-pub fn leeway(survey: Survey) -> Int { 3 * survey.corners.tolerance.units }
+fn leeway(survey: Survey) -> Int { 3 * survey.corners.tolerance.units }
 
 // Two fences' overlaps are added up, so that a line of many short pieces is judged like any other.
 // A fence's own steps back aren't, since it may seem to take one at each of its points.
@@ -88,17 +122,40 @@ fn check_apart(placed: Map<Segment, List<Run>>, survey: Survey) {
     if edge.reversed() < edge or survey.folds.has(edge) { continue }
     var furthest = copy runs[0]
     for run in runs[1..] {
-      (one, other) = (furthest.fence, run.fence)
+      (one, other) = (furthest.line, run.line)
       if run.from < furthest.to {
         edit overlap = overlaps.get_or_insert((min(one, other), max(one, other)), 0)
         if one == other { overlap = 0 }
         overlap += min(furthest.to, run.to) - run.from
         if overlap > leeway(survey) {
-          fail Problem.fences_overlap(one + 1, other + 1, edge.point_at(run.from))
+          fail Fault.overlap(one + 1, other + 1, edge.point_at(run.from))
         }
       }
 
       if run.to > furthest.to { furthest = run }
     }
   }
+}
+
+// A line, by its number, and the owners that it runs between.
+pub data Stray { number: Int, left: Text, right: Text }
+
+// A line that's in one owner's name has to be beside their land, except where it may only seem to
+// go on past it. Returns one that isn't.
+pub fn find_stray(placed: Map<Segment, List<Run>>, survey: Survey, owners: [Text?]) -> Stray? {
+  var strayed = Map<Size, Int>()
+  for edge, runs in placed {
+    left = survey.edges.get(edge) else continue
+    right = survey.edges.get(edge.reversed()) else continue
+    if left >= right or survey.folds.has(edge) { continue }
+    for run in runs {
+      owner = owners[run.line] else continue
+      if owner == left or owner == right { continue }
+      edit length = strayed.get_or_insert(run.line, 0)
+      length += run.to - run.from
+      if length > leeway(survey) { return Stray { number: run.line + 1, left, right } }
+    }
+  }
+
+  none
 }

@@ -13,15 +13,15 @@ fn placed(lines: [List<Point>]) -> Map<Segment, List<Run>> {
 test "a fence is cut where it passes from one neighbor to the next" {
   runs = placed([path([(10, 7), (10, 1)])])
   expect runs.size == 4
-  expect runs.get(line(10, 0, 10, 4)) == [Run { from: 100, to: 400, fence: 0 }]
-  expect runs.get(line(10, 4, 10, 0)) == [Run { from: 0, to: 300, fence: 0 }]
-  expect runs.get(line(10, 4, 10, 10)) == [Run { from: 0, to: 300, fence: 0 }]
+  expect runs.get(line(10, 0, 10, 4)) == [Run { from: 100, to: 400, line: 0 }]
+  expect runs.get(line(10, 4, 10, 0)) == [Run { from: 0, to: 300, line: 0 }]
+  expect runs.get(line(10, 4, 10, 10)) == [Run { from: 0, to: 300, line: 0 }]
 }
 
 test "fences that were measured a little off still meet each other and the corners" {
   runs = placed([path([(10.02, 2.02), (10.03, 3.97)]), path([(10, -0.04), (9.99, 2.04)])])
   expect runs.get(line(10, 0, 10, 4))
-    == [Run { from: 0, to: 204, fence: 1 }, Run { from: 204, to: 400, fence: 0 }]
+    == [Run { from: 0, to: 204, line: 1 }, Run { from: 204, to: 400, line: 0 }]
 }
 
 test "a fence may go all the way around a plot" {
@@ -75,17 +75,17 @@ test "fences may meet in the middle of an edge whose length is odd" {
   ]
   runs = place_fences(Survey(plots, 0.05), [path([(0, 0), (15, 15)]), path([(15, 15), (30, 30)])])
   expect runs.get(line(0, 0, 30, 30))
-    == [Run { from: 0, to: 2122, fence: 0 }, Run { from: 2122, to: 4243, fence: 1 }]
+    == [Run { from: 0, to: 2122, line: 0 }, Run { from: 2122, to: 4243, line: 1 }]
 }
 
 test "a short fence at a corner is on the edge that it's closer to" {
   runs = placed([path([(10, 0), (10.04, 0.05)])])
-  expect runs.get(line(10, 0, 10, 4)) == [Run { from: 0, to: 5, fence: 0 }]
+  expect runs.get(line(10, 0, 10, 4)) == [Run { from: 0, to: 5, line: 0 }]
   expect runs.size == 2
 }
 
 test "a fence that steps across an edge is on it before and after the step" {
   runs = placed([path([(9.96, 1), (9.96, 2), (10.04, 2), (10.04, 3)])])
   expect runs.get(line(10, 0, 10, 4))
-    == [Run { from: 100, to: 200, fence: 0 }, Run { from: 200, to: 300, fence: 0 }]
+    == [Run { from: 100, to: 200, line: 0 }, Run { from: 200, to: 300, line: 0 }]
 }

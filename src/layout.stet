@@ -33,24 +33,9 @@ pub fn Layout.new(village: Village, survey: Survey) -> Layout {
   layout
 }
 
-// Whoever paid for a fence has to be one of the neighbors beside it, except where it may only seem
-// to go on past their land.
 fn Layout.check_payers(self, survey: Survey) {
-  var strayed = Map<Size, Int>()
-  for edge, runs in @runs {
-    left = survey.edges.get(edge) else continue
-    right = survey.edges.get(edge.reversed()) else continue
-    if left >= right or survey.folds.has(edge) { continue }
-    for run in runs {
-      payer = @fences[run.fence].paid_by else continue
-      if payer == left or payer == right { continue }
-      edit length = strayed.get_or_insert(run.fence, 0)
-      length += run.to - run.from
-      if length > fence_lines.leeway(survey) {
-        fail Problem.fence_paid_by_stranger(run.fence + 1, left, right)
-      }
-    }
-  }
+  stray = fence_lines.find_stray(@runs, survey, @fences.map(fence => fence.paid_by)) else return
+  fail Problem.fence_paid_by_stranger(stray.number, stray.left, stray.right)
 }
 
 pub fn Layout.sections(self, boundary: Boundary, register: Register) -> List<Section> {
@@ -87,7 +72,7 @@ fn Layout.append_edge(
   while from < length {
     to = changes.filter(change => from < change < length).min() else length
     fence = runs
-      .filter_map(run => if run.from <= from < run.to { run.fence } else { none })
+      .filter_map(run => if run.from <= from < run.to { run.line } else { none })
       .min()
       .map(index => @old_fence(index, boundary, register))
     append(edit row, Section { length: to - from, ground: terrain.ground_at(patches, from), fence })
