@@ -94,6 +94,14 @@ pub fn Corners.course_of(self, edge: Segment) -> Course {
 
 pub fn Corners.has(self, point: Point) -> Bool { @passing.has(point) }
 
+// The corner that another line's point is taken to be at, or the point itself if none is near.
+pub fn Corners.snapped(self, point: Point) -> Point {
+  @tree.touching(Bounds.of_point(point).grown(@tolerance))
+      .map(i => @points[i])
+      .first_where(corner => corner.is_near(point, @tolerance))
+    else point
+}
+
 // The closest corner to a line, of those that it may have passed as the plots were drawn.
 pub fn Corners.detour_from(self, line: Segment) -> Point? {
   @between(line, @tolerance * 3)

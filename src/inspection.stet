@@ -1,4 +1,5 @@
 // Reads a village's map and rules, and finds every fence that two neighbors share.
+import ./assignments { Assignments }
 import ./bills { Terms }
 import ./boundaries
 import ./deals { SharedFence }
@@ -74,6 +75,7 @@ pub fn inspect(village: Village) -> Findings fails Problem {
   names = Register(village)
   map = Survey(village.plots, village.rules.tolerance)
   ground = Layout(village, map)
+  assigned = Assignments(village.assignments, map)
   shared = boundaries.find_boundaries(map)
   names.check_neighbors(shared)
 
@@ -86,7 +88,7 @@ pub fn inspect(village: Village) -> Findings fails Problem {
       is_fairly_divided(fence, ground.sections(fence.boundary, names))
     }
 
-    row = ground.sections(boundary, names)
+    row = assigned.mark(ground.sections(boundary, names), boundary)
     terms = names.terms(boundary)
     new_price += price_if_all_new(row, terms)
     if new_price > max_cents { fail Problem.too_large }

@@ -13,6 +13,11 @@ pub type Problem =
   | fence_has_no_length(number: Int)
   | fence_leaves_edges(number: Int, Segment)
   | fences_overlap(one: Int, other: Int, Point)
+  | assignment_has_no_length(number: Int)
+  | assignment_leaves_edges(number: Int, Segment)
+  | assignments_overlap(one: Int, other: Int, Point)
+  | assigned_to_stranger(number: Int, left: Text, right: Text)
+  | assigned_to_unknown_owner(number: Int, Text)
   | repeated_standard(Text)
   | unknown_standard(Text)
   | repeated_owner(Text)
@@ -38,6 +43,15 @@ pub Problem is Shown {
       :fence_leaves_edges(number, piece) =>
         "fence {number} follows no plot's edge from {piece.from.label()} to {piece.to.label()}"
       :fences_overlap(one, other, place) => "fences {one} and {other} overlap near {place.label()}"
+      :assignment_has_no_length(number) => "assignment {number} has no length"
+      :assignment_leaves_edges(number, piece) =>
+        "assignment {number} follows no plot's edge from {piece.from.label()} to {piece.to.label()}"
+      :assignments_overlap(one, other, place) =>
+        "assignments {one} and {other} overlap near {place.label()}"
+      :assigned_to_stranger(number, left, right) =>
+        "assignment {number} runs between {left} and {right}, but is for someone else"
+      :assigned_to_unknown_owner(number, name) =>
+        "assignment {number} is for \"{name}\", who isn't one of the owners"
       :repeated_standard(name) => "the standard \"{name}\" is listed twice"
       :unknown_standard(name) => "\"{name}\" isn't one of the standards"
       :repeated_owner(name) => "the owner \"{name}\" is listed twice"

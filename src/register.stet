@@ -132,6 +132,12 @@ fn Register.check_names(self, village: Village) {
     @check_standard(fence.standard)
     if fence.paid_by is some(owner) { @check_owner(owner) }
   }
+
+  for i, assignment in village.assignments {
+    if not @owners.has(assignment.owner) {
+      fail Problem.assigned_to_unknown_owner(i + 1, assignment.owner)
+    }
+  }
 }
 
 fn Register.check_standard(self, name: Str) {

@@ -1,7 +1,8 @@
 // A small village for tests to start from.
-import ./drawing { plot, rectangle }
+import ./drawing { path, plot, rectangle }
+import ./geometry { Coordinate }
 import ./sections { Standard }
-import ./village { Owner, Village }
+import ./village { Assignment, Owner, Village }
 
 pub const wire = Standard { name: "wire", price: 10 }
 pub const rail = Standard { name: "rail", price: 25 }
@@ -22,4 +23,24 @@ pub fn row_of_three() -> Village {
       plot("Cy", rectangle(100, 0, 150, 100)),
     ],
   }
+}
+
+// Only Ann and Bob are left, with these assignments.
+pub fn two_fields(assignments: [Assignment]) -> Village {
+  var village = Village { ..row_of_three(), assignments: copy assignments }
+  village.owners.truncate(2)
+  village.plots.truncate(2)
+  village
+}
+
+// A part of the boundary between Ann and Bob.
+pub fn assigned(owner: Str, south: Coordinate, north: Coordinate) -> Assignment {
+  Assignment { owner, line: path([(50, south), (50, north)]) }
+}
+
+// Ann has only a hole in Bob's plot, so their boundary is a ring of 40 m from (50, 20).
+pub fn enclave(assignments: [Assignment]) -> Village {
+  hole = path([(0, 0), (50, 20), (50, 30), (60, 30), (60, 20), (50, 20)])
+  plots = [plot("Ann", rectangle(50, 20, 60, 30)), plot("Bob", hole + rectangle(0, 0, 100, 100))]
+  Village { ..two_fields(assignments), plots }
 }

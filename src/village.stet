@@ -13,6 +13,7 @@ pub data Village is Json {
   plots: List<Plot>,
   terrain: List<Zone> = [],
   fences: List<Fence> = [],
+  assignments: List<Assignment> = [],
   rules: Rules = Rules {},
 }
 
@@ -33,6 +34,9 @@ pub data Fence {
   urgency: Urgency = :routine,
   paid_by: Text? = none,  // the owner who paid for it alone, if one did
 }
+
+// A length that's already one owner's to keep, as by a deed or an earlier settlement.
+pub data Assignment { owner: Text, line: List<Point> }
 
 pub data Rules {
   shared_standard: SharedStandard = :higher,

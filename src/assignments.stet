@@ -1,0 +1,143 @@
+// Finds which parts of each boundary are already on record as one neighbor's to keep.
+import ./boundaries { Boundary }
+import ./corners { Corners }
+import ./fence_lines { Placement, Run }
+import ./geometry { Point, Segment, Tolerance }
+import ./problems { Problem }
+import ./sections { Keeping, Section, Side, append, length_of }
+import ./survey { Survey }
+import ./village { Assignment }
+
+pub type Assignments {
+  listed: List<Assignment>,
+  runs: Map<Segment, List<Run>>,
+  tolerance: Tolerance,
+}
+
+pub fn Assignments.new(listed: [Assignment], survey: Survey) -> Assignments {
+  runs = place(listed, survey) catch fault {
+    fail match fault {
+      :no_length(number) => Problem.assignment_has_no_length(number)
+      :leaves_edges(number, piece) => Problem.assignment_leaves_edges(number, piece)
+      :overlap(one, other, point) => Problem.assignments_overlap(one, other, point)
+    }
+  }
+
+  if fence_lines.find_stray(runs, survey, listed.map(one => some(one.owner))) is some(stray) {
+    fail Problem.assigned_to_stranger(stray.number, stray.left, stray.right)
+  }
+
+  Assignments { listed: copy listed, runs, tolerance: survey.corners.tolerance }
+}
+
+// Unlike a fence's, these points only move to the plots' corners and not to each other. So where
+// two assignments overlap, the first has all that it was drawn with.
+fn place(listed: [Assignment], survey: Survey) -> Map<Segment, List<Run>> {
+  if listed.is_empty() { return Map() }
+
+  points = listed.flat_map(assignment => assignment.line)
+  moved = Map.of(points, point => (point, survey.corners.snapped(point)))
+  var placement = Placement(survey)
+  for index, assignment in listed {
+    if is_short(assignment.line, survey.corners) { fail fence_lines.Fault.no_length(index + 1) }
+    placement.add_line(index, assignment.line, moved)
+  }
+
+  placement.finish()
+}
+
+// Whether all of a line's points would be taken for one place, if it were a fence.
+fn is_short(line: [Point], fitted: Corners) -> Bool {
+  points = line.map(point => fitted.snapped(point))
+  westernmost = points.min() else return true
+  points.all(point => point.is_near(westernmost, fitted.tolerance))
+}
+
+// Breaks a boundary's sections wherever an assignment begins or ends, and says whose each one is.
+pub fn Assignments.mark(self, take row: List<Section>, boundary: Boundary) -> List<Section> {
+  claim length_of(result) == length_of(old row)
+
+  found = @runs_along(boundary)
+  if found.is_empty() { return row }
+
+  runs = with_slivers(first_listed(found), boundary, @tolerance)
+  var marked = List<Section>(), from = 0
+  for section in row {
+    end = from + section.length
+    while from < end {
+      next = runs.get(runs.partition_point(run => run.to <= from))
+      (change, keeping) = match next {
+        some(run) if run.from <= from => (run.to, @keeping(run, boundary))
+        some(run) => (run.from, Keeping.free)
+        none => (end, Keeping.free)
+      }
+
+      to = min(change, end)
+      append(edit marked, Section { ..section, length: to - from, keeping })
+      from = to
+    }
+  }
+
+  marked
+}
+
+fn Assignments.keeping(self, run: Run, boundary: Boundary) -> Keeping {
+  assignment = @listed[run.line]
+  side: Side = if assignment.owner == boundary.left { :left } else { :right }
+  :assigned(side)
+}
+
+// The runs of the two neighbors' assignments, in order, and measured from the boundary's start.
+fn Assignments.runs_along(self, boundary: Boundary) -> List<Run> {
+  var found = List<Run>(), start = 0
+  for edge in boundary.edges {
+    for run in @runs.get(edge) else [] {
+      owner = @listed[run.line].owner
+      if owner != boundary.left and owner != boundary.right { continue }
+      found.push(Run { from: start + run.from, to: start + run.to, line: run.line })
+    }
+
+    start += edge.length()
+  }
+
+  found
+}
+
+// Where runs overlap, this leaves only the one that's listed first.
+fn first_listed(runs: [Run]) -> List<Run> {
+  var marks = runs.flat_map(run => [run.from, run.to]).sorted()
+  marks.dedup()
+
+  var apart = List<Run>(), open = List<Run>(), next = 0
+  for at in 1..marks.size {
+    (from, to) = (marks[at - 1], marks[at])
+    while runs.get(next) is some(run) and run.from == from {
+      open.push(run)
+      next += 1
+    }
+
+    open.retain(run => run.to > from)
+    if open.map(run => run.line).min() is some(line) { apart.push(Run { from, to, line }) }
+  }
+
+  apart
+}
+
+// A free part between two runs, no longer than the tolerance, joins the one that's listed first.
+fn with_slivers(runs: [Run], boundary: Boundary, tolerance: Tolerance) -> List<Run> {
+  var slivers = List<Run>()
+  for at in 1..runs.size {
+    (before, after) = (runs[at - 1], runs[at])
+    if after.from - before.to <= tolerance.units {
+      slivers.push(Run { from: before.to, to: after.from, line: min(before.line, after.line) })
+    }
+  }
+
+  (first, last, length) = (runs[0], runs[runs.size - 1], boundary.length())
+  if boundary.is_ring() and length - last.to + first.from <= tolerance.units {
+    line = min(first.line, last.line)
+    slivers += [Run { from: 0, to: first.from, line }, Run { from: last.to, to: length, line }]
+  }
+
+  (runs + slivers.filter(run => run.from < run.to)).sorted_by(run => run.from)
+}

@@ -1,0 +1,148 @@
+import ./drawing { path, plot, rectangle }
+import ./ledger { Statement }
+import ./samples { assigned, enclave, row_of_three, two_fields }
+import ./settlement { settle }
+import ./terrain { Zone }
+import ./units { Money }
+import ./village { Fence, Grant, Village }
+
+const bog = Zone { outline: rectangle(40, 80, 60, 120), cost_percent: 200 }
+
+fn statements(village: Village) -> List<Statement> { settle(village).statements() }
+
+// Says how far north each stretch begins and ends.
+fn stretches(village: Village) -> List<Text> {
+  statements(village).flat_map(statement => statement.stretches.map(stretch => {
+    ends = [stretch.path[0], stretch.path[stretch.path.size - 1]]
+    "{statement.owner} " + ends.map(end => end.y.text().without_trailing_zeros()).join("-")
+  }))
+}
+
+fn contributions(village: Village) -> List<Money> {
+  statements(village).map(statement => statement.contribution)
+}
+
+fn bob_pays_ann(village: Village) -> Money? { statements(village)[1].balancing.get("Ann") }
+
+fn refusal(village: Village) -> Text {
+  _ = settle(village) catch problem { return "{problem}" }
+  "accepted"
+}
+
+test "an owner who's assigned the far end gets one stretch that includes it" {
+  var village = two_fields([assigned("Ann", 70, 100)])
+  expect stretches(village) == ["Ann 50-100", "Bob 0-50"] and contributions(village) == [500, 500]
+
+  village.terrain = [bog]
+  expect stretches(village) == ["Ann 60-100", "Bob 0-60"] and contributions(village) == [600, 600]
+}
+
+test "assignments in the middle make as few stretches as they can" {
+  expect stretches(two_fields([assigned("Ann", 40, 60)])) == ["Ann 40-90", "Bob 0-40", "Bob 90-100"]
+
+  village = two_fields([assigned("Bob", 0, 10), assigned("Bob", 20, 30), assigned("Ann", 10, 20)])
+  expect stretches(village) == ["Ann 10-20", "Ann 60-100", "Bob 0-10", "Bob 20-60"]
+}
+
+test "an owner who's assigned more than their share is paid for it" {
+  village = two_fields([assigned("Ann", 0, 40), assigned("Ann", 40.03, 80)])
+  expect stretches(village) == ["Ann 0-80", "Bob 80-100"]
+  expect bob_pays_ann(village) == 300 and contributions(village) == [500, 500]
+}
+
+test "a free part no longer than the tolerance joins the assignment that's listed first" {
+  ann = assigned("Ann", 0, 70)
+  expect stretches(two_fields([ann, assigned("Bob", 70.05, 100)]))[0] == "Ann 0-70.05"
+  expect stretches(two_fields([assigned("Bob", 70.05, 100), ann]))[0] == "Ann 0-70"
+  expect stretches(two_fields([ann, assigned("Bob", 70.06, 100)]))[0] == "Ann 0-70"
+}
+
+test "where assignments overlap a little, the one that's listed first counts" {
+  (ann, bob) = (assigned("Ann", 0, 50.02), assigned("Bob", 50, 100))
+  expect stretches(two_fields([ann, bob])) == ["Ann 0-50.02", "Bob 50.02-100"]
+  expect stretches(two_fields([bob, ann])) == ["Ann 0-50", "Bob 50-100"]
+  expect stretches(two_fields([assigned("Ann", 0, 50.15), bob]))[0] == "Ann 0-50.15"
+}
+
+test "a line may be a little off, may go either way, and ends at a corner that it's near" {
+  bob = Assignment { owner: "Bob", line: path([(50.04, 70), (49.97, 0.03)]) }
+  expect stretches(two_fields([bob])) == ["Ann 70-100", "Bob 0-70"]
+}
+
+// Ann's half has fallen down, and Bob's is sound.
+fn half_fallen(assignments: [Assignment]) -> Village {
+  var village = two_fields(assignments)
+  village.fences = [
+    Fence { line: path([(50, 0), (50, 50)]), standard: "wire", damage_percent: 100 },
+    Fence { line: path([(50, 50), (50, 100)]), standard: "wire" },
+  ]
+  village.rules.grant = Grant { total: 1000, household_cap: 400 }
+  village
+}
+
+test "an ordinary assignment leaves the cost and the grant shared" {
+  village = half_fallen([assigned("Ann", 0, 50), assigned("Bob", 50, 100)])
+  expect bob_pays_ann(village) == 250
+  expect statements(village).map(statement => statement.grant) == [250, 250]
+}
+
+test "a stretch goes on across a ring's start" {
+  village = enclave([Assignment { owner: "Bob", line: path([(50, 30), (50, 20), (55, 20)]) }])
+  found = statements(village).flat_map(statement => statement.stretches)
+  expect found.map(stretch => stretch.path) == [
+    path([(55, 20), (60, 20), (60, 30), (55, 30)]),
+    path([(55, 30), (50, 30), (50, 20), (55, 20)]),
+  ]
+  expect found.all(stretch => stretch.length == 20 and stretch.jobs.size == 1)
+}
+
+test "a sliver across a ring's start joins the assignment that's listed first" {
+  ring = Boundary { left: "Ann", right: "Bob", edges: geometry.segments_around(bog.outline) }
+  runs = [Run { from: 2, to: 50, line: 1 }, Run { from: 90, to: 11_997, line: 0 }]
+  expect with_slivers(runs, ring, 0.05) == [
+    Run { from: 0, to: 2, line: 0 },
+    runs[0],
+    runs[1],
+    Run { from: 11_997, to: 12_000, line: 0 },
+  ]
+  expect with_slivers(runs, ring, 0.04) == runs
+}
+
+test "a line may cross several boundaries, and is left out where there's none" {
+  around = Assignment { owner: "Bob", line: path([(50, 60), (50, 0), (100, 0), (100, 70)]) }
+  expect stretches(Village { ..row_of_three(), assignments: [around] })
+    == ["Ann 60-100", "Bob 0-60", "Bob 0-70", "Cy 70-100"]
+
+  outer = Assignment { owner: each("Ann", "Bob"), line: path([(0, 0), (0, 100)]) }
+  expect settle(two_fields([outer])) == settle(two_fields([]))
+}
+
+test "a mistaken assignment is refused by its number" {
+  ann = assigned("Ann", 0, 60)
+  expect refusal(two_fields([ann, assigned("Bob", 50, 100)]))
+    == "assignments 1 and 2 overlap near (50.00, 50.00)"
+  expect refusal(two_fields([ann, assigned("Bob", 59.84, 100)]))
+    == "assignments 1 and 2 overlap near (50.00, 59.84)"
+  expect refusal(two_fields([Assignment { owner: "Ann", line: path([(40, 0), (40, 100)]) }]))
+    == "assignment 1 follows no plot's edge from (40.00, 0.00) to (40.00, 100.00)"
+  expect refusal(two_fields([assigned("Di", 0, 50)]))
+    == `assignment 1 is for "Di", who isn't one of the owners`
+
+  line = each(path([]), path([(50, 60)]), path([(50, 60), (50, 60)]), assigned("", 70, 70.05).line)
+  expect refusal(two_fields([ann, Assignment { owner: "Bob", line }]))
+    == "assignment 2 has no length"
+}
+
+test "a line between two other owners is refused, but within the allowance that part is free" {
+  var village = Village { ..row_of_three(), assignments: [assigned("Cy", 0, 50)] }
+  village.plots[2] = plot("Cy", rectangle(100, 0, 140, 30))
+  village.rules.credit_earlier_work = each(true, false)
+  expect refusal(village) == "assignment 1 runs between Ann and Bob, but is for someone else"
+
+  village.assignments = [assigned("Cy", 0, 0.15)]
+  expect settle(village) == settle(Village { ..village, assignments: [] })
+
+  // It takes nothing from a neighbor's assignment that's listed after it.
+  village.assignments.push(assigned("Bob", 0, 70))
+  expect stretches(village)[..2] == ["Ann 70-100", "Bob 0-70"]
+}
