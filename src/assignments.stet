@@ -84,7 +84,7 @@ pub fn Assignments.mark(self, take row: List<Section>, boundary: Boundary) -> Li
 fn Assignments.keeping(self, run: Run, boundary: Boundary) -> Keeping {
   assignment = @listed[run.line]
   side: Side = if assignment.owner == boundary.left { :left } else { :right }
-  :assigned(side)
+  if assignment.at_own_cost { :at_own_cost(side) } else { :assigned(side) }
 }
 
 // The runs of the two neighbors' assignments, in order, and measured from the boundary's start.

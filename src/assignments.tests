@@ -1,10 +1,10 @@
 import ./drawing { path, plot, rectangle }
 import ./ledger { Statement }
-import ./samples { assigned, enclave, row_of_three, two_fields }
+import ./samples { assigned, at_own_cost, enclave, row_of_three, two_fields }
 import ./settlement { settle }
 import ./terrain { Zone }
 import ./units { Money }
-import ./village { Fence, Grant, Village }
+import ./village { Agreement, Fence, Grant, Village }
 
 const bog = Zone { outline: rectangle(40, 80, 60, 120), cost_percent: 200 }
 
@@ -84,6 +84,42 @@ test "an ordinary assignment leaves the cost and the grant shared" {
   village = half_fallen([assigned("Ann", 0, 50), assigned("Bob", 50, 100)])
   expect bob_pays_ann(village) == 250
   expect statements(village).map(statement => statement.grant) == [250, 250]
+}
+
+test "each owner bears the repairs at their own cost, and has the only grant for them" {
+  village = half_fallen([at_own_cost("Ann", 0, 50), at_own_cost("Bob", 50, 100)])
+  expect bob_pays_ann(village) == 0 and contributions(village) == [100, 0]
+  expect statements(village).map(statement => statement.grant) == [400, 0]
+}
+
+test "a length at own cost counts toward neither share, whatever they've agreed" {
+  var village = two_fields([at_own_cost("Ann", 0, 30)])
+  expect stretches(village) == ["Ann 0-65", "Bob 65-100"] and contributions(village) == [650, 350]
+
+  village.rules.agreements = [Agreement { owner: "Ann", neighbor: "Bob", percent: 20 }]
+  expect stretches(village) == ["Ann 0-44", "Bob 44-100"] and contributions(village) == [440, 560]
+}
+
+test "a job ends at a length at own cost, which takes in the sliver that joins it" {
+  village =
+    two_fields([at_own_cost("Ann", 10, 20), assigned("Ann", 20.03, 30), at_own_cost("Ann", 5, 10)])
+  expect statements(village)[0].stretches[0].jobs.map(job => job.length) == [5, 15.03, 37.49]
+}
+
+test "a neighbor who wants better pays the difference on a length at own cost" {
+  var village = two_fields([at_own_cost("Ann", 0, 100)])
+  village.owners[1].wants = "rail"
+  expect stretches(village) == ["Ann 0-100"]
+  expect statements(village)[0].work == 2500 and bob_pays_ann(village) == 1500
+}
+
+test "at their own cost, an owner owes the whole credit, and gets none for their own fence" {
+  var village = two_fields([at_own_cost("Ann", 0, 100)])
+  village.fences = [Fence { line: path([(50, 0), (50, 40)]), standard: "wire", paid_by: "Bob" }]
+  expect statements(village)[0].work == 600 and bob_pays_ann(village) == -400
+
+  village.fences[0].paid_by = "Ann"
+  expect statements(village)[0].work == 600 and bob_pays_ann(village) == 0
 }
 
 test "a stretch goes on across a ring's start" {

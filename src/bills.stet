@@ -43,6 +43,10 @@ pub fn Part.plus(self, other: Part) -> Part {
 
 pub data Bill { left: Part, right: Part }
 
+fn Bill.plus(self, other: Bill) -> Bill {
+  Bill { left: @left.plus(other.left), right: @right.plus(other.right) }
+}
+
 pub spec fn stretch_cost(stretch: [Section], standard: Standard) -> Money {
   stretch.sum(section => cost_of(section, standard))
 }
@@ -53,12 +57,19 @@ spec fn share_of(side: Side, amount: Money, left_percent: Int) -> Money {
   if side == :left { left } else { amount - left }
 }
 
-spec fn opposite(side: Side) -> Side {
-  if side == :left { :right } else { :left }
+// The sections whose cost the neighbors share.
+pub spec fn shared_in(row: [Section]) -> [Section] {
+  row.filter(section => section.keeping is not :at_own_cost(_))
+}
+
+// The sections that are at this neighbor's own cost.
+pub spec fn own_in(side: Side, row: [Section]) -> [Section] {
+  row.filter(section => section.keeping == :at_own_cost(side))
 }
 
 pub spec fn share_owed(side: Side, row: [Section], terms: Terms) -> Money {
-  share_of(side, stretch_cost(row, terms.required), terms.left_percent)
+  share_of(side, stretch_cost(shared_in(row), terms.required), terms.left_percent)
+    + stretch_cost(own_in(side, row), terms.required)
 }
 
 // What the standard that this neighbor wants would cost, over the required one.
@@ -70,7 +81,7 @@ pub spec fn extra_wanted(side: Side, row: [Section], terms: Terms) -> Money {
 // They owe all of the extra that they want, less their neighbor's half of what they both want.
 pub spec fn upgrade_owed(side: Side, row: [Section], terms: Terms) -> Money {
   both_want = min(extra_wanted(:left, row, terms), extra_wanted(:right, row, terms))
-  extra_wanted(side, row, terms) - share_of(opposite(side), both_want, 50)
+  extra_wanted(side, row, terms) - share_of(side.opposite(), both_want, 50)
 }
 
 // The required work that's saved by the fences that this neighbor paid for alone.
@@ -83,16 +94,24 @@ spec fn is_paid_by(side: Side, section: Section) -> Bool {
 }
 
 // Their neighbor's share of what their fences save, less their own share of what the neighbor's do.
+// On a length at own cost, its owner's share is all of it.
 pub spec fn credit_due(side: Side, row: [Section], terms: Terms) -> Money {
-  other = opposite(side)
-  share_of(other, saved_by(side, row, terms.required), terms.left_percent)
-    - share_of(side, saved_by(other, row, terms.required), terms.left_percent)
+  other = side.opposite()
+  shared_credit(side, shared_in(row), terms.required, terms.left_percent)
+    + saved_by(side, own_in(other, row), terms.required)
+    - saved_by(other, own_in(side, row), terms.required)
+}
+
+spec fn shared_credit(side: Side, row: [Section], required: Standard, left_percent: Int) -> Money {
+  other = side.opposite()
+  share_of(other, saved_by(side, row, required), left_percent)
+    - share_of(side, saved_by(other, row, required), left_percent)
 }
 
 // Their share of the repairs that are at least this urgent.
 pub spec fn repairs_owed(side: Side, row: [Section], terms: Terms, urgency: Urgency) -> Money {
-  damage = stretch_damage(row, terms.required, urgency)
-  share_of(side, damage, terms.left_percent)
+  share_of(side, stretch_damage(shared_in(row), terms.required, urgency), terms.left_percent)
+    + stretch_damage(own_in(side, row), terms.required, urgency)
 }
 
 spec fn stretch_damage(stretch: [Section], required: Standard, urgency: Urgency) -> Money {
@@ -122,7 +141,11 @@ pub fn bill(by_left: [Section], by_right: [Section], terms: Terms) -> Bill {
 
   // The shares cover the required standard, to the nearest cent, whatever anybody wants.
   claim result.left.share + result.right.share == required_cost
-  claim (100 * result.left.share.units - terms.left_percent * required_cost.units).abs() <= 50
+  spec shared_cost = stretch_cost(shared_in(row), terms.required)
+  spec left_alone = stretch_cost(own_in(:left, row), terms.required)
+  claim (
+    100 * (result.left.share - left_alone).units - terms.left_percent * shared_cost.units
+  ).abs() <= 50
 
   // The whole difference is paid, and nobody pays for more than they wanted.
   claim result.left.upgrade + result.right.upgrade == built_cost - required_cost
@@ -155,30 +178,39 @@ pub fn bill(by_left: [Section], by_right: [Section], terms: Terms) -> Bill {
   proof costs_rise(whole, terms.right_wants, terms.left_wants)
 
   required = total_cost(whole, terms.required)
-  (left_share, right_share) = split(required, terms.left_percent)
   (left_upgrade, right_upgrade) = split_upgrade(
     total_cost(whole, terms.left_wants) - required,
     total_cost(whole, terms.right_wants) - required,
   )
-  (left_repairs, right_repairs) =
-    split_repairs(total_repairs(whole, terms.required), terms.left_percent)
-  proof shares_rise(worth(left_repairs) + worth(right_repairs), required, terms.left_percent)
+  own = Bill {
+    left: Part { work: total_cost(by_left, terms.built()), upgrade: left_upgrade },
+    right: Part { work: total_cost(by_right, terms.built()), upgrade: right_upgrade },
+  }
 
-  (_, owed_to_left) = split(saving_by(:left, whole, terms.required), terms.left_percent)
-  (owed_to_right, _) = split(saving_by(:right, whole, terms.required), terms.left_percent)
+  own
+    .plus(split_required(borne_by(none, whole), terms.required, terms.left_percent))
+    .plus(split_required(borne_by(:left, whole), terms.required, 100))
+    .plus(split_required(borne_by(:right, whole), terms.required, 0))
+}
+
+fn borne_by(bearer: Side?, row: [Section]) -> List<Section> {
+  row.filter(section => section.bearer() == bearer)
+}
+
+// Each neighbor's share of the required cost of some sections, of their repairs and of the credit.
+fn split_required(row: [Section], required: Standard, left_percent: Percent) -> Bill {
+  cost = total_cost(row, required)
+  (left_share, right_share) = split(cost, left_percent)
+  (left_repairs, right_repairs) = split_repairs(total_repairs(row, required), left_percent)
+  proof shares_rise(worth(left_repairs) + worth(right_repairs), cost, left_percent)
+
+  (_, owed_to_left) = split(saving_by(:left, row, required), left_percent)
+  (owed_to_right, _) = split(saving_by(:right, row, required), left_percent)
 
   Bill {
-    left: Part {
-      work: total_cost(by_left, terms.built()),
-      share: left_share,
-      upgrade: left_upgrade,
-      credit: owed_to_left - owed_to_right,
-      repairs: left_repairs,
-    },
+    left: Part { share: left_share, credit: owed_to_left - owed_to_right, repairs: left_repairs },
     right: Part {
-      work: total_cost(by_right, terms.built()),
       share: right_share,
-      upgrade: right_upgrade,
       credit: owed_to_right - owed_to_left,
       repairs: right_repairs,
     },

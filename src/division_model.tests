@@ -1,7 +1,8 @@
 // A slow model of how a boundary is divided. It tries every way and every stop, a centimeter at a
 // time, and shares no code with the library.
 
-// One centimeter. Of its neighbors, 0 is the name that sorts first, and 1 is the other.
+// One centimeter. Of its neighbors, 0 is the name that sorts first, and 1 is the other. One
+// that's at own cost has no upkeep to share.
 pub data Step { upkeep: Int, assigned_to: Int? }
 
 // A stretch, as the indexes of its centimeters.

@@ -11,14 +11,16 @@ pub type Portion {
 }
 
 fn Portion.new(side: Side, start: Int, parts: [Section]) -> Portion {
-  // An assignment only decides who does the work, so a job goes on past its ends.
   var jobs = List<Section>()
-  for part in parts {
-    sections.append(edit jobs, Section { ..part, keeping: :free })
-  }
+  for part in parts { sections.append(edit jobs, as_job(part)) }
 
   assigned = parts.sum(part => if part.is_free() { 0 } else { part.length })
   Portion { side, start, sections: jobs, assigned }
+}
+
+// An ordinary assignment only decides who does the work, so a job goes on past its ends.
+fn as_job(part: Section) -> Section {
+  Section { ..part, keeping: if part.keeping is :assigned(_) { :free } else { part.keeping } }
 }
 
 pub spec fn kept_by(side: Side, portions: [Portion]) -> [Section] {

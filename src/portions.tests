@@ -39,7 +39,7 @@ test "one who has stopped takes no easier ground further on" {
 
 fn compare_with_model(row: [Section], percent: Percent, is_ring: Bool) {
   steps = row.flat_map(section => List.filled(section.length, Step {
-    upkeep: section.ground,
+    upkeep: if section.keeping is :at_own_cost(_) { 0 } else { section.ground },
     assigned_to: section.keeper().map(side => Int(side)),
   }))
 
@@ -66,7 +66,15 @@ test "the portions are those that trying every way gives" (
 
 test "so they are on short boundaries, where ties are common" {
   var rng = random.new(1)
-  keepings: List<Keeping> = [:free, :free, :assigned(:left), :assigned(:right)]
+  keepings: List<Keeping> = [
+    :free,
+    :free,
+    :free,
+    :assigned(:left),
+    :assigned(:right),
+    :at_own_cost(:left),
+    :at_own_cost(:right),
+  ]
   for _ in 0..20_000 {
     row = List.filled_by(1 + rng.below(7), _ => {
       plain(1 + rng.below(4), keepings[rng.below(keepings.size)], 1 + rng.below(3))

@@ -38,6 +38,10 @@ pub fn assigned(owner: Str, south: Coordinate, north: Coordinate) -> Assignment 
   Assignment { owner, line: path([(50, south), (50, north)]) }
 }
 
+pub fn at_own_cost(owner: Str, south: Coordinate, north: Coordinate) -> Assignment {
+  Assignment { ..assigned(owner, south, north), at_own_cost: true }
+}
+
 // Ann has only a hole in Bob's plot, so their boundary is a ring of 40 m from (50, 20).
 pub fn enclave(assignments: [Assignment]) -> Village {
   hole = path([(0, 0), (50, 20), (50, 30), (60, 30), (60, 20), (50, 20)])

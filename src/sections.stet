@@ -18,8 +18,8 @@ pub data Standard { name: Text, price: Amount }
 // A fence that's already there. `paid_by` is the neighbor who paid for it alone, if one did.
 pub data OldFence { standard: Standard, damage: Percent, urgency: Urgency, paid_by: Side? = none }
 
-// Whether it's already on record who keeps a length.
-pub type Keeping = free | assigned(Side)
+// Whether it's already on record who keeps a length, and whether they also bear its cost alone.
+pub type Keeping = free | assigned(Side) | at_own_cost(Side)
 
 // A length of boundary that's alike all the way along.
 pub data Section {
@@ -35,8 +35,13 @@ pub fn Section.is_free(self) -> Bool { @keeping is :free }
 pub fn Section.keeper(self) -> Side? {
   match @keeping {
     :free => none
-    :assigned(side) => side
+    :assigned(side) | :at_own_cost(side) => side
   }
+}
+
+// The neighbor who bears its required cost alone, or none if they share it.
+pub fn Section.bearer(self) -> Side? {
+  if @keeping is :at_own_cost(side) { side } else { none }
 }
 
 // The effort of keeping a section up. A centimeter on ordinary ground counts for 100.

@@ -36,7 +36,11 @@ pub data Fence {
 }
 
 // A length that's already one owner's to keep, as by a deed or an earlier settlement.
-pub data Assignment { owner: Text, line: List<Point> }
+pub data Assignment {
+  owner: Text,
+  line: List<Point>,
+  at_own_cost: Bool = false,  // whether they bear its required cost too, whatever's been agreed
+}
 
 pub data Rules {
   shared_standard: SharedStandard = :higher,

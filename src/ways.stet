@@ -5,12 +5,13 @@ import ./units { GroundPercent, Percent }
 // One neighbor takes free ground onward from the section at this index, and the other has the rest.
 pub data Way { start: Size, first: Side }
 
-// The upkeep that a neighbor needs beyond their assignments, to have their share. It's in
-// hundredths, so that a percentage needs no rounding.
+// The upkeep that a neighbor needs beyond their assignments, to have their share. A length at own
+// cost counts for neither. It's in hundredths, so that a percentage needs no rounding.
 pub fn upkeep_wanted(row: [Section], side: Side, left_percent: Percent) -> Int {
   percent = if side == :left { left_percent } else { 100 - left_percent }
-  percent * row.sum(section => section.upkeep())
-    - 100 * row.filter(section => section.keeper() == side).sum(section => section.upkeep())
+  shared = row.sum(section => if section.bearer() is none { section.upkeep() } else { 0 })
+  own = row.sum(section => if section.keeping == :assigned(side) { section.upkeep() } else { 0 })
+  percent * shared - 100 * own
 }
 
 // How much of some ground comes closest to the upkeep that's wanted. The odd centimeter goes to the
