@@ -47,6 +47,7 @@ test "assignments in the middle make as few stretches as they can" {
 test "an owner who's assigned more than their share is paid for it" {
   village = two_fields([assigned("Ann", 0, 40), assigned("Ann", 40.03, 80)])
   expect stretches(village) == ["Ann 0-80", "Bob 80-100"]
+  expect statements(village)[0].stretches[0].assigned == 80
   expect bob_pays_ann(village) == 300 and contributions(village) == [500, 500]
 }
 

@@ -17,9 +17,11 @@ pub data Stretch {
   neighbor: Text,
   path: List<Point>,
   length: Meters,
-  upkeep: Meters,  // the length on ordinary ground that would be as much work to keep up
-  required: Text,  // the standard that the neighbors share the cost of
-  standard: Text,  // the standard that the fence is brought to
+  upkeep: Meters,       // the length on ordinary ground that would be as much work to keep up
+  assigned: Meters,     // how much of its length was already theirs to keep
+  at_own_cost: Meters,  // the part of that whose required cost they bear alone
+  required: Text,       // the standard that the neighbors share the cost of
+  standard: Text,       // the standard that the fence is brought to
   cost: Amount,
   jobs: List<Job>,  // in order along the path
 }
@@ -143,6 +145,12 @@ fn describe(fence: SharedFence, portion: Portion, tape: Tape) -> Stretch {
     path: tape.path(start, start + length),
     length: Meters.units(length),
     upkeep: Meters.units(row.sum(section => section.upkeep())).div(units.ordinary_ground, :half_up),
+    assigned: Meters.units(portion.assigned),
+    at_own_cost: Meters.units(row.sum(section => if section.bearer() is none {
+      0
+    } else {
+      section.length
+    })),
     required: terms.required.name,
     standard: built.name,
     cost: bills.total_cost(row, built),

@@ -37,6 +37,8 @@ test "each neighbor gets a path, and the jobs along it" {
       path: path([(0, 0), (30, 0), (30, 7.5)]),
       length: 37.5,
       upkeep: 45,
+      assigned: 0,
+      at_own_cost: 0,
       required: "rail",
       standard: "rail",
       cost: 725,
@@ -55,6 +57,8 @@ test "each neighbor gets a path, and the jobs along it" {
       path: path([(30, 7.5), (30, 30)]),
       length: 22.5,
       upkeep: 45,
+      assigned: 0,
+      at_own_cost: 0,
       required: "rail",
       standard: "rail",
       cost: 1125,

@@ -90,6 +90,8 @@ pub spec fn Holding.is_described_by(self, stretch: Stretch) -> Bool {
     and is_path_along(stretch.path, @duty.fence.boundary, start, start + length_of(row))
     and stretch.length.units == length_of(row)
     and (100 * stretch.upkeep.units - upkeep_of(row)).abs() <= 50
+    and stretch.assigned.units == @portion.assigned
+    and stretch.at_own_cost.units == length_of(row) - length_of(bills.shared_in(row))
     and stretch.required == terms.required.name
     and stretch.standard == terms.built().name
     and stretch.cost == bills.stretch_cost(row, terms.built())

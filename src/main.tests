@@ -53,8 +53,8 @@ test "the settlement is written as JSON" with scenarios {
     """
   expected = `{"cost":50.00,"granted":0.00,"households":[`
     + `{"name":"Ann","grant":0.00,"statements":[{"owner":"Ann","stretches":[{"neighbor":"Bob",`
-    + `"path":[[0.00,0.00],[3.00,4.00]],"length":5.00,"upkeep":5.00,"required":"wire",`
-    + `"standard":"wire","cost":50.00,`
+    + `"path":[[0.00,0.00],[3.00,4.00]],"length":5.00,"upkeep":5.00,"assigned":0.00,`
+    + `"at_own_cost":0.00,"required":"wire","standard":"wire","cost":50.00,`
     + `"jobs":[{"task":"build","length":5.00,"ground_percent":100,"cost":50.00}]}],`
     + `"work":50.00,"balancing":{"Bob":0.00},"grant":0.00,"contribution":50.00,`
     + `"share":50.00,"repairs":0.00,"upgrade":0.00,"credit":0.00}]},`
@@ -64,6 +64,28 @@ test "the settlement is written as JSON" with scenarios {
     + `"near_misses":[],"owners_without_boundary":[]}`
   with_tool(() => {
     expect run_command("--json", input: village) == CommandResult { stdout: expected + "\n" }
+  })
+}
+
+// Ann and Bob's fields, with this list of assignments.
+fn two_fields(assignments: Str) -> Text {
+  `{"standards": [{"name": "wire", "price": 10}],`
+    + `"owners": [{"name": "Ann", "requires": "wire"}, {"name": "Bob", "requires": "wire"}],`
+    + `"plots": [{"owner": "Ann", "outline": [[0, 0], [50, 0], [50, 100], [0, 100]]},`
+    + `{"owner": "Bob", "outline": [[50, 0], [100, 0], [100, 100], [50, 100]]}],`
+    + "\"assignments\": {assignments}}"
+}
+
+test "assignments are read, and are in the JSON of a statement" with scenarios {
+  village = two_fields(
+    `[{"owner": "Ann", "line": [[50, 0], [50, 30]], "at_own_cost": true},`
+      + `{"owner": "Ann", "line": [[50, 30], [50, 40]]}]`
+  )
+  with_tool(() => {
+    printed = run_command("--json --owner Ann", input: village).stdout
+    expect printed.contains(`"length":65.00,"upkeep":65.00,"assigned":40.00,"at_own_cost":30.00,`)
+    expect run_command("", input: village.replace("[50, 30], [50, 40]", "[50, 20], [50, 40]"))
+      == refusal("assignments 1 and 2 overlap near (50.00, 20.00)")
   })
 }
 

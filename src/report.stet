@@ -72,7 +72,19 @@ fn stretch_report(stretch: Stretch) -> Text {
   note = if stretch.standard == stretch.required { "" } else { " ({stretch.required} is required)" }
   line("  Beside {stretch.neighbor}: {stretch.length} m of {stretch.standard}{note}")
     + line("    from {stretch.path.map(point => point.label()).join(" to ")}")
+    + assigned_note(stretch)
     + unicode.format_table(stretch.jobs.map(job_row), [:left, :right, :right])
+}
+
+fn assigned_note(stretch: Stretch) -> Text {
+  if stretch.assigned == 0 { return "" }
+  own = if stretch.at_own_cost == 0 {
+    ""
+  } else {
+    ", {stretch.at_own_cost} m of it at your own cost"
+  }
+
+  line("    assigned {stretch.assigned} m{own}")
 }
 
 fn job_row(job: Job) -> List<Text> {

@@ -1,5 +1,5 @@
 import ./drawing { upright }
-import ./samples { row_of_three }
+import ./samples { assigned, at_own_cost, row_of_three, two_fields }
 import ./sketches { Sketch }
 import ./village { Agreement }
 import ./terrain
@@ -53,4 +53,18 @@ test "an owner with no stretch is told so, and easy ground is noted as hard grou
   reports = settlement.settle(village).statements().map(owner_report)
   expect reports[0].starts_with("Ann\n  No stretch to keep up.\n")
   expect reports[2].contains("build  50.00 m  400.00  on ground at 80%\n")
+}
+
+test "what's assigned is noted under a stretch's path" {
+  reports = settlement.settle(two_fields([assigned("Ann", 70, 100)])).statements().map(owner_report)
+  expect reports[0].contains("(50.00, 100.00)\n    assigned 30.00 m\n    build  50.00 m  500.00\n")
+  expect not reports[1].contains("assigned")
+
+  own = settlement.settle(two_fields([at_own_cost("Ann", 0, 30)])).statements()[0]
+  expect owner_report(own).lines()[2..6] == [
+    "    from (50.00, 0.00) to (50.00, 65.00)",
+    "    assigned 30.00 m, 30.00 m of it at your own cost",
+    "    build  30.00 m  300.00",
+    "    build  35.00 m  350.00",
+  ]
 }
