@@ -2,12 +2,15 @@
 // shares no code with the library.
 import random
 import ./deals { Job, Task }
+import ./division_model { Step, stretches_along }
 import ./drawing { slanted, upright }
 import ./geometry { Point }
 import ./grants { Urgency }
 import ./ledger { Statement }
 import ./settlement { settle }
-import ./sketches { Area, Needs, Sketch, Three, Wall, cell_size, names, quarter }
+import ./sketches {
+  Area, Deed, Needs, Sketch, Three, Title, Titles, Wall, assignments_for, cell_size, names, quarter,
+}
 import ./units { Meters, Money }
 import ./village { Village }
 
@@ -59,8 +62,13 @@ fn boundaries_along(walls: [Wall], turns: Int, place: fn(Int, Int) -> Point) -> 
 }
 
 // What's on one centimeter. The payer is the owner who's to be credited for the fence.
-data Spot { ground: Int, fence: Standing? }
+data Spot { ground: Int, fence: Standing?, title: Title? }
 data Standing { standard: Int, damage: Int, urgency: Urgency, payer: Int? }
+
+// The owner who bears it alone.
+fn Spot.bearer(self) -> Int? {
+  if @title?.at_own_cost == true { @title?.owner } else { none }
+}
 
 // Its rim counts too.
 fn Area.has(self, place: (Int, Int)) -> Bool {
@@ -73,7 +81,7 @@ fn Area.has(self, place: (Int, Int)) -> Bool {
 }
 
 // From the wall's west or south end.
-fn Sketch.spots_on(self, wall: Wall) -> List<Spot> {
+fn Sketch.spots_on(self, wall: Wall, titles: Titles = Map()) -> List<Spot> {
   var spots = List<Spot>()
   areas = @areas()
   for from in 0..cell_size by quarter {
@@ -86,21 +94,28 @@ fn Sketch.spots_on(self, wall: Wall) -> List<Spot> {
       payer: if @ignores_earlier_work { none } else { wall.payer_of(built) },
     })
 
-    spots.grow_by(quarter, Spot { ground: under.map(area => area.ground).max() else 100, fence })
+    ground = under.map(area => area.ground).max() else 100
+    spots.grow_by(quarter, Spot { ground, fence, title: titles.get((wall, from)) })
   }
 
   spots
 }
 
-fn Sketch.spots_along(self, wall: Wall) -> List<Spot> {
-  if wall.is_walked_forward() { @spots_on(wall) } else { @spots_on(wall).reversed() }
+fn Sketch.spots_along(self, wall: Wall, titles: Titles) -> List<Spot> {
+  if wall.is_walked_forward() {
+    @spots_on(wall, titles)
+  } else {
+    @spots_on(wall, titles).reversed()
+  }
 }
 
 // Centimeters that are alike, in one stretch. Their cost is rounded as one.
 data Piece { spot: Spot, length: Int }
 
 fn pieces_of(spots: [Spot]) -> List<Piece> {
-  spots.chunks_by(spot => spot).map(alike => Piece { spot: alike[0], length: alike.size })
+  spots
+    .chunks_by(spot => (spot.ground, spot.fence, spot.bearer()))
+    .map(alike => Piece { spot: alike[0], length: alike.size })
 }
 
 fn Piece.priced(self, price: Int, percent: Int) -> Int {
@@ -167,22 +182,26 @@ fn portion(amount: Int, percent: Int, owner: Int, neighbor: Int) -> Int {
   }
 }
 
-// Tries every cut, and in a tie takes the later one.
-fn fairest_cut(spots: [Spot], percent: Int) -> Int {
-  var excess = -percent * spots.sum(spot => spot.ground), best = 0, least = excess.abs()
-  for at, spot in spots {
-    excess += 100 * spot.ground
-    if excess.abs() <= least {
-      best = at + 1
-      least = excess.abs()
-    }
-  }
-
-  best
+// The place that's this far along a wall as it's walked, to the nearest centimeter.
+fn Wall.point_at(self, along: Int, place: fn(Int, Int) -> Point) -> Point {
+  (from, to) = (place(@start().0, @start().1), place(@end().0, @end().1))
+  upright(
+    from.x.units + (2 * (to.x - from.x).units * along + cell_size).floor_div(2 * cell_size),
+    from.y.units + (2 * (to.y - from.y).units * along + cell_size).floor_div(2 * cell_size),
+  )
 }
 
-// A stretch, with the prices of its standards. Its anchor is its end that's away from the cut.
-data Kept { neighbor: Text, anchor: Point, required: Int, built: Int, cost: Int, jobs: List<Job> }
+// A stretch, with the prices of its standards.
+data Kept {
+  neighbor: Text,
+  ends: (Point, Point),
+  assigned: Int,
+  at_own_cost: Int,
+  required: Int,
+  built: Int,
+  cost: Int,
+  jobs: List<Job>,
+}
 
 // In cents. `paid_to` is for each owner in turn.
 data Owed {
@@ -197,16 +216,30 @@ data Owed {
 // An owner's repairs, from the most urgent to the least, in cents.
 type Tiers = [Int; 3]
 
-fn Sketch.owed_by(self, owner: Int, turns: Int, place: fn(Int, Int) -> Point) -> (Owed, Tiers) {
+fn Sketch.owed_by(
+  self,
+  owner: Int,
+  titles: Titles,
+  turns: Int,
+  place: fn(Int, Int) -> Point,
+) -> (Owed, Tiers) {
   var owed = Owed {}, tiers: Tiers = [0; 3]
   for line in boundaries_along(@walls(), turns, place) {
     (left, right) = line[0].pair()
     if owner != left and owner != right { continue }
     other = left + right - owner
-    spots = line.flat_map(wall => @spots_along(wall))
-    cut = fairest_cut(spots, @percent(left, right))
-    (first, second) = (pieces_of(spots[..cut]), pieces_of(spots[cut..]))
-    (pieces, own) = (first + second, if owner == left { first } else { second })
+    spots = line.flat_map(wall => @spots_along(wall, titles))
+    steps = spots.map(spot => Step {
+      upkeep: if spot.bearer() is none { spot.ground } else { 0 },
+      assigned_to: spot.title.map(title => if title.owner == left { 0 } else { 1 }),
+    })
+
+    is_ring = line[0].start() == line[line.size - 1].end()
+    stretches = stretches_along(steps, @percent(left, right), is_ring)
+    pieces = stretches.flat_map(held => pieces_of(held.steps.map(i => spots[i])))
+    shared = pieces.filter(piece => piece.spot.bearer() is none)
+    my_own = pieces.filter(piece => piece.spot.bearer() == owner)
+    their_own = pieces.filter(piece => piece.spot.bearer() == other)
 
     requires = [left, right].map(one => @price(@needs[one].requires))
     required = match @shared_standard {
@@ -219,37 +252,48 @@ fn Sketch.owed_by(self, owner: Int, turns: Int, place: fn(Int, Int) -> Point) ->
     (common, built) = (min(mine, theirs), max(mine, theirs))
     percent = @percent(owner, other)
 
-    share = portion(@cost(pieces, required), percent, owner, other)
+    share = portion(@cost(shared, required), percent, owner, other) + @cost(my_own, required)
     upgrade = portion(@cost(pieces, common) - @cost(pieces, required), 50, owner, other)
       + (@cost(pieces, mine) - @cost(pieces, common))
-    credit = portion(@saved_by(owner, pieces, required), 100 - percent, other, owner)
-      - portion(@saved_by(other, pieces, required), percent, owner, other)
+    credit = portion(@saved_by(owner, shared, required), 100 - percent, other, owner)
+      - portion(@saved_by(other, shared, required), percent, owner, other)
+      + @saved_by(owner, their_own, required)
+      - @saved_by(other, my_own, required)
     owed.share += share
     owed.upgrade += upgrade
     owed.credit += credit
-    owed.paid_to[other] += share + upgrade - credit - @cost(own, built)
+    owed.paid_to[other] += share + upgrade - credit
 
     var more_urgent = 0
     for tier, urgency in Urgency.all {
-      so_far = portion(@mending(urgency, pieces, required), percent, owner, other)
+      so_far = portion(@mending(urgency, shared, required), percent, owner, other)
+        + @mending(urgency, my_own, required)
       tiers[tier] += so_far - more_urgent
       more_urgent = so_far
     }
 
-    if own.is_empty() { continue }
-    (x, y) = if owner == left { line[0].start() } else { line[line.size - 1].end() }
-    jobs = own.map(piece => @job(piece, built))
-    owed.kept.push(Kept {
-      neighbor: names[other],
-      anchor: place(x, y),
-      required,
-      built,
-      cost: @cost(own, built),
-      jobs,
-    })
+    for held in stretches {
+      if [left, right][held.keeper] != owner { continue }
+      (first, last) = (held.steps[0], held.steps[held.steps.size - 1])
+      own = pieces_of(held.steps.map(i => spots[i]))
+      owed.paid_to[other] -= @cost(own, built)
+      owed.kept.push(Kept {
+        neighbor: names[other],
+        ends: (
+          line[first / cell_size].point_at(first % cell_size, place),
+          line[last / cell_size].point_at(last % cell_size + 1, place),
+        ),
+        assigned: held.steps.count(i => spots[i].title is not none),
+        at_own_cost: held.steps.count(i => spots[i].bearer() is not none),
+        required,
+        built,
+        cost: @cost(own, built),
+        jobs: own.map(piece => @job(piece, built)),
+      })
+    }
   }
 
-  owed.kept.sort_by(kept => (kept.neighbor[..], kept.anchor))
+  owed.kept.sort_by(kept => (kept.neighbor[..], kept.ends))
   owed.repairs = tiers.sum()
   (owed, tiers)
 }
@@ -258,9 +302,9 @@ fn Sketch.owed_by(self, owner: Int, turns: Int, place: fn(Int, Int) -> Point) ->
 fn Sketch.read(self, statement: Statement) -> Owed {
   kept = statement.stretches.map(stretch => Kept {
     neighbor: stretch.neighbor,
-    anchor: stretch.path[
-      if statement.owner < stretch.neighbor { 0 } else { stretch.path.size - 1 }
-    ],
+    ends: (stretch.path[0], stretch.path[stretch.path.size - 1]),
+    assigned: stretch.assigned.units,
+    at_own_cost: stretch.at_own_cost.units,
     required: @price(stretch.required.to_int() else panic("it's named by its number")),
     built: @price(stretch.standard.to_int() else panic("it's named by its number")),
     cost: stretch.cost.units,
@@ -268,7 +312,7 @@ fn Sketch.read(self, statement: Statement) -> Owed {
   })
 
   Owed {
-    kept: kept.sorted_by(one => (one.neighbor[..], one.anchor)),
+    kept: kept.sorted_by(one => (one.neighbor[..], one.ends)),
     share: statement.share.units,
     upgrade: statement.upgrade.units,
     credit: statement.credit.units,
@@ -278,9 +322,11 @@ fn Sketch.read(self, statement: Statement) -> Owed {
 }
 
 // Finds which way the settlement went at each checkerboard corner.
-fn Sketch.turns_taken(self, stated: [Owed], place: fn(Int, Int) -> Point) -> Int {
+fn Sketch.turns_taken(self, stated: [Owed], titles: Titles, place: fn(Int, Int) -> Point) -> Int {
   for turns in 0..16 {
-    if [0, 1, 2].all(owner => @owed_by(owner, turns, place).0 == stated[owner]) { return turns }
+    if [0, 1, 2].all(owner => @owed_by(owner, titles, turns, place).0 == stated[owner]) {
+      return turns
+    }
   }
 
   0
@@ -331,12 +377,12 @@ fn Sketch.grants(self, repairs: [Tiers]) -> [Int; 3] {
   grants
 }
 
-fn Sketch.compare(self, village: Village, place: fn(Int, Int) -> Point) {
+fn Sketch.compare(self, village: Village, place: fn(Int, Int) -> Point, titles: Titles = Map()) {
   settled = settle(village)
   statements = settled.statements()
   stated = statements.map(statement => @read(statement))
-  turns = @turns_taken(stated, place)
-  modeled = [0, 1, 2].map(owner => @owed_by(owner, turns, place))
+  turns = @turns_taken(stated, titles, place)
+  modeled = [0, 1, 2].map(owner => @owed_by(owner, titles, turns, place))
   expect stated == modeled.map(((owed, _)) => owed)
 
   grants = @grants(modeled.map(((_, tiers)) => tiers))
@@ -368,6 +414,13 @@ test "each owner keeps and owes what the model says, however the map is turned" 
   } else {
     sketch.compare(sketch.village(upright), upright)
   }
+}
+
+test "so they do with assignments" (sketch: Sketch, deeds: List<Deed>, is_slanted: Bool) {
+  titles = sketch.titles(deeds)
+  place = if is_slanted { slanted } else { upright }
+  village = Village { ..sketch.village(place), assignments: assignments_for(titles, place) }
+  sketch.compare(village, place, titles)
 }
 
 // The points that are at most this many centimeters from a point.
@@ -494,15 +547,17 @@ fn centimeters_of(path: [Point]) -> List<((Int, Int), Bool)> {
   found
 }
 
-test "every shared centimeter is in one stretch, of an owner beside it" (sketch: Sketch) {
+// Follows the stretches' paths, and not the model's rules.
+fn Sketch.expect_one_keeper_each(self, titles: Titles) {
   var unclaimed = Map<((Int, Int), Bool), (Wall, Spot)>()
-  for wall in sketch.walls() {
-    for along, spot in sketch.spots_on(wall) {
+  for wall in @walls() {
+    for along, spot in @spots_on(wall, titles) {
       unclaimed[(wall.place(along), wall.is_east)] = (wall, spot)
     }
   }
 
-  for owner, statement in statements_of(sketch.village(upright)) {
+  village = Village { ..@village(upright), assignments: assignments_for(titles, upright) }
+  for owner, statement in statements_of(village) {
     for stretch in statement.stretches {
       var length = 0, upkeep = 0
       for centimeter in centimeters_of(stretch.path) {
@@ -510,6 +565,7 @@ test "every shared centimeter is in one stretch, of an owner beside it" (sketch:
           unclaimed.swap_remove(centimeter) else panic("it isn't shared, or was given twice")
         other = wall.owner + wall.neighbor - owner
         expect (wall.owner == owner or wall.neighbor == owner) and names[other] == stretch.neighbor
+        expect spot.title is none or spot.title?.owner == owner
         length += 1
         upkeep += spot.ground
       }
@@ -519,6 +575,17 @@ test "every shared centimeter is in one stretch, of an owner beside it" (sketch:
   }
 
   expect unclaimed.is_empty()
+}
+
+test "every shared centimeter is in one stretch, of an owner beside it" (sketch: Sketch) {
+  sketch.expect_one_keeper_each(Map())
+}
+
+test "so it is with assignments, and each stays with its owner" (
+  sketch: Sketch,
+  deeds: List<Deed>,
+) {
+  sketch.expect_one_keeper_each(sketch.titles(deeds))
 }
 
 test "the order of the lists, and of the points in them, changes nothing" (sketch: Sketch) {

@@ -6,7 +6,7 @@ import ./sections { Standard }
 import ./survey { Plot }
 import ./terrain { Zone }
 import ./units { Money, Percent }
-import ./village { Agreement, Fence, Grant, Owner, Rules, SharedStandard, Village }
+import ./village { Agreement, Assignment, Fence, Grant, Owner, Rules, SharedStandard, Village }
 
 // In centimeters. Fences and terrain may start and stop at each quarter of a cell's side.
 pub const quarter = 15
@@ -211,4 +211,31 @@ pub fn Sketch.village(self, place: fn(Int, Int) -> Point) -> Village {
     fences,
     rules,
   }
+}
+
+// Assigns one quarter of a wall, counting around the sketch's walls for as long as it takes.
+pub data Deed { quarter: u8, holder: Payer, at_own_cost: Bool }
+
+// Whose a quarter is, by the owner's number.
+pub data Title { owner: Int, at_own_cost: Bool }
+
+// The titles of some walls' quarters, by how far along the wall each begins.
+pub type Titles = Map<(Wall, Int), Title>
+
+pub fn Sketch.titles(self, deeds: [Deed]) -> Titles {
+  walls = @walls()
+  if walls.is_empty() { return Map() }
+  Map.of(deeds, deed => {
+    wall = walls[Int(deed.quarter) / 4 % walls.size]
+    owner = if deed.holder == :owner { wall.owner } else { wall.neighbor }
+    ((wall, Int(deed.quarter) % 4 * quarter), Title { owner, at_own_cost: deed.at_own_cost })
+  })
+}
+
+pub fn assignments_for(titles: Titles, place: fn(Int, Int) -> Point) -> List<Assignment> {
+  titles.map(((wall, from), title) => Assignment {
+    owner: names[title.owner],
+    line: [wall.place(from), wall.place(from + quarter)].map(((x, y)) => place(x, y)),
+    at_own_cost: title.at_own_cost,
+  })
 }
