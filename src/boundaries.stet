@@ -199,7 +199,7 @@ pub fn Boundary.length(self) -> Int { @edges.sum(edge => edge.length()) }
 pub fn Boundary.is_ring(self) -> Bool { @edges.first()?.from == @edges.last()?.to }
 
 // Finds places by their distance from a boundary's start, without walking it again for each one.
-pub type Tape { edges: List<Segment>, starts: List<Int> }
+pub type Tape { edges: List<Segment>, starts: List<Int>, length: Int }
 
 pub fn Tape.new(boundary: Boundary) -> Tape {
   var starts = List<Int>(), end = 0
@@ -208,13 +208,13 @@ pub fn Tape.new(boundary: Boundary) -> Tape {
     end += edge.length()
   }
 
-  Tape { edges: boundary.edges, starts }
+  Tape { edges: boundary.edges, starts, length: end }
 }
 
-// The points between two distances, in centimeters. On a ring, `to` may be past the start again.
+// The points between two distances, in centimeters. On a ring, they may be past the start again.
 pub fn Tape.path(self, from: Int, to: Int) -> List<Point> {
-  var at = @starts.partition_point(start => start <= from) - 1
-  var start = @starts[at]
+  var at = @starts.partition_point(start => start <= from % @length) - 1
+  var start = from - from % @length + @starts[at]
   var points: List<Point> = [@edges[at].point_at(from - start)]
   while start < to {
     edge = @edges[at]

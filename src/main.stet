@@ -1,10 +1,11 @@
-// fence-shares [FILE] [--owner NAME] [--json]
+// fence-shares [FILE] [--owner NAME] [--json] [--assignments]
 //
 // Reads a village as JSON, settles it, and prints the settlement.
 import cli
 import io
 import json
 import system
+import ./next_year
 import ./problems { Problem }
 import ./report
 import ./settlement { Settlement }
@@ -12,9 +13,10 @@ import ./village { Village }
 
 // Divides a village's shared fences and its repair grant among the owners.
 data Options {
-  file: cli.File?,  // the village, as JSON (standard input if it's left out)
-  owner: Text?,     // print only this owner's statement
-  as_json: Bool,    // print JSON
+  file: cli.File?,    // the village, as JSON (standard input if it's left out)
+  owner: Text?,       // print only this owner's statement
+  as_json: Bool,      // print JSON
+  assignments: Bool,  // print the stretches as assignments, for next year's village
 }
 
 Options is cli.Cli { file as "FILE", owner as "--owner NAME", as_json as "--json" }
@@ -42,13 +44,31 @@ fn render(settled: Settlement, options: Options) -> Text {
   if options.as_json { json.encode(statement) + "\n" } else { report.owner_report(statement) }
 }
 
+fn render_assignments(records: Village, owner: Text?) -> Text {
+  var list = next_year.assignments(records) catch problem { fail Failure.refused("{problem}") }
+  if owner is some(name) {
+    if not records.owners.any(known => known.name == name) {
+      fail Failure.refused("{Problem.unknown_owner(name)}")
+    }
+
+    list.retain(assignment => assignment.owner == name)
+  }
+
+  json.encode(list) + "\n"
+}
+
 fn run(options: Options) {
   input = read_input(options.file) catch e { fail Failure.read_failed("{e}") }
 
   // It's strict, so that a misspelled rule isn't left at its default.
   records = json.decode_strict<Village>(input) catch e { fail Failure.refused("{e}") }
   settled = settlement.settle(records) catch problem { fail Failure.refused("{problem}") }
-  output = render(settled, options)
+  output = if options.assignments {
+    render_assignments(records, options.owner)
+  } else {
+    render(settled, options)
+  }
+
   for warning in report.warnings(settled) {
     Log.line("fence-shares: warning: {system.unquoted_line(warning)}")
   }

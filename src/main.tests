@@ -89,6 +89,25 @@ test "assignments are read, and are in the JSON of a statement" with scenarios {
   })
 }
 
+test "the stretches are printed as assignments, which the village can be given" with scenarios {
+  village = two_fields(`[{"owner": "Ann", "line": [[50, 0], [50, 30]], "at_own_cost": true}]`)
+  anns = `{"owner":"Ann","line":[[50.00,0.00],[50.00,30.00]],"at_own_cost":true},`
+    + `{"owner":"Ann","line":[[50.00,30.00],[50.00,65.00]],"at_own_cost":false}`
+  bobs = `{"owner":"Bob","line":[[50.00,65.00],[50.00,100.00]],"at_own_cost":false}`
+  options = each("--assignments", "--assignments --json")
+  with_tool(() => {
+    printed = run_command(options, input: village)
+    expect printed == CommandResult { stdout: "[{anns},{bobs}]\n" }
+    expect run_command(options, input: two_fields(printed.stdout)) == printed
+    expect run_command("{options} --owner Bob", input: village).stdout == "[{bobs}]\n"
+    expect run_command("{options} --owner Di", input: village)
+      == refusal(`"Di" isn't one of the owners`)
+
+    all_anns = village.replace("[50, 30]", "[50, 100]")
+    expect run_command("{options} --owner Bob", input: all_anns) == CommandResult { stdout: "[]\n" }
+  })
+}
+
 test "a mistake in the village is refused, and says where it is" with scenarios {
   with_tool(() => {
     expect run_changed("[140, 30], [100, 30]", "[140, 30], [90, 30]")
@@ -126,7 +145,7 @@ test "every gap gets a warning, whatever is being printed" with scenarios {
                \{"owner": "Bob", "outline": [[10, 0], [20, 0], [20, 8], [10, 8]]},
                \{"owner": "Cy", "outline": [[21, 0], [30, 0], [30, 6], [21, 6]]}]}
     """
-  options = each("", "--json", "--owner Ann", "--owner Cy --json")
+  options = each("", "--json", "--owner Ann", "--owner Cy --json", "--assignments")
   with_tool(() => {
     outcome = run_command(options, input: village)
     expect outcome.exit_code == 0

@@ -36,7 +36,7 @@ pub data Fence {
 }
 
 // A length that's already one owner's to keep, as by a deed or an earlier settlement.
-pub data Assignment {
+pub data Assignment is Json {
   owner: Text,
   line: List<Point>,
   at_own_cost: Bool = false,  // whether they bear its required cost too, whatever's been agreed

@@ -1,0 +1,29 @@
+// Writes a settlement's stretches down as assignments, so that a later one leaves them as they are.
+import ./boundaries { Tape }
+import ./deals { SharedFence }
+import ./inspection { inspect }
+import ./problems { Problem }
+import ./village { Assignment, Village }
+
+// Assigns every stretch to its owner, in the statements' order. Each length at own cost has an
+// entry to itself. It fails where `settle` does.
+pub fn assignments(village: Village) -> List<Assignment> fails Problem {
+  inspect(village).fences.flat_map(assignments_on).sorted_by(assignment => assignment.owner[..])
+}
+
+fn assignments_on(fence: SharedFence) -> List<Assignment> {
+  tape = Tape(fence.boundary)
+  var found = List<Assignment>()
+  for portion in fence.portions {
+    owner = if portion.side == :left { fence.boundary.left } else { fence.boundary.right }
+    var from = Int(portion.start)
+    for run in portion.sections.chunks_by(section => section.bearer()) {
+      to = from + run.sum(section => section.length)
+      at_own_cost = run[0].bearer() is not none
+      found.push(Assignment { owner, line: tape.path(from, to), at_own_cost })
+      from = to
+    }
+  }
+
+  found
+}
