@@ -1,5 +1,12 @@
 # Notes
 
+## Open questions
+- Should a very short assignment be refused? The ticket refuses lines as fences' are, and a fence
+  that's within the tolerance of one place has no length. But a stretch can be that short, and a
+  village has to accept its own printed assignments. For now, such a line is accepted only if it
+  ends at exactly the point where another assignment ends. So a list that was printed with `--owner`
+  can be refused if it's given without the others.
+
 ## Rules that must always hold
 1. Every length of fence that two neighbors share has exactly one responsible owner.
 2. If I want more than the required standard, I pay the whole difference, and my neighbor pays none.
@@ -100,6 +107,8 @@ Assignments
 - An assignment's line is placed, left out and refused as a fence's is, with the same allowances.
   But its points don't move to other lines' points, so where two overlap, the one that's listed
   first has all that it was drawn with.
+- A line that's too short to be a fence is accepted if it ends exactly where another assignment
+  does. Its points then don't move to a corner, in any assignment.
 - One that runs between two other owners is refused, whether or not earlier work is credited. Within
   the allowance for an overlap, that part is free, unless another assignment has it.
 - A free part between two assignments on a boundary, no longer than the tolerance, joins the one
@@ -113,8 +122,10 @@ Assignments
   are listed in order of where they begin, so that one comes last.
 - A length at own cost counts toward neither share. Its owner bears its required cost, has the only
   claim to a grant for it, and owes the whole credit if the neighbor paid for its fence.
-- A job ends where a length at own cost begins or ends, but not at an ordinary assignment or a
-  ring's start. An owner's lengths at own cost that touch are one length.
+- A job ends where a length at own cost begins or ends, but not at an ordinary assignment or where
+  its stretch crosses a ring's start. An owner's lengths at own cost that touch are one length.
+- The printed assignments leave out a single centimeter on a slant whose two ends round to the same
+  point. It goes to an assignment beside it.
 
 The grant
 - It never pays for a new fence, only toward the damage to one that's on record. A fence that has

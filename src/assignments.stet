@@ -35,16 +35,37 @@ pub fn Assignments.new(listed: [Assignment], survey: Survey) -> Assignments {
 fn place(listed: [Assignment], survey: Survey) -> Map<Segment, List<Run>> {
   if listed.is_empty() { return Map() }
 
-  points = listed.flat_map(assignment => assignment.line)
-  moved = Map.of(points, point => (point, survey.corners.snapped(point)))
+  moved = moved_points(listed, survey.corners)
   var placement = Placement(survey)
-  for index, assignment in listed {
-    if is_short(assignment.line, survey.corners) { fail fence_lines.Fault.no_length(index + 1) }
-    placement.add_line(index, assignment.line, moved)
-  }
+  for index, assignment in listed { placement.add_line(index, assignment.line, moved) }
 
   placement.finish()
 }
+
+// Says where each point is taken to be. A short line is refused, as a fence would be, unless it
+// ends just where another line does. Then it stays as it's drawn, since it may be a short stretch
+// from an earlier settlement.
+fn moved_points(listed: [Assignment], fitted: Corners) -> Map<Point, Point> {
+  var moved = Map<Point, Point>(), lines_ending = Map<Point, Int>()
+  for assignment in listed {
+    for point in assignment.line { moved[point] = fitted.snapped(point) }
+    for end in Set.of(ends_of(assignment.line)) { lines_ending.increment(end) }
+  }
+
+  for index, assignment in listed {
+    line = assignment.line
+    if not is_short(line, fitted) { continue }
+    if not ends_of(line).any(end => lines_ending.get(end) != 1) {
+      fail fence_lines.Fault.no_length(index + 1)
+    }
+
+    for point in line { moved[point] = point }
+  }
+
+  moved
+}
+
+fn ends_of(line: [Point]) -> List<Point> { line.first_items(1) + line.last_items(1) }
 
 // Whether all of a line's points would be taken for one place, if it were a fence.
 fn is_short(line: [Point], fitted: Corners) -> Bool {

@@ -170,6 +170,13 @@ test "a mistaken assignment is refused by its number" {
     == "assignment 2 has no length"
 }
 
+test "a short line is accepted if it ends just where another does" {
+  ann = assigned("Ann", 0, 99.98)
+  expect stretches(two_fields([ann, assigned("Bob", 99.98, 100)]))
+    == ["Ann 0-99.98", "Bob 99.98-100"]
+  expect refusal(two_fields([ann, assigned("Bob", 99.99, 100)])) == "assignment 2 has no length"
+}
+
 test "a line between two other owners is refused, but within the allowance that part is free" {
   var village = Village { ..row_of_three(), assignments: [assigned("Cy", 0, 50)] }
   village.plots[2] = plot("Cy", rectangle(100, 0, 140, 30))

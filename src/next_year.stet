@@ -20,8 +20,12 @@ fn assignments_on(fence: SharedFence) -> List<Assignment> {
     for run in portion.sections.chunks_by(section => section.bearer()) {
       to = from + run.sum(section => section.length)
       at_own_cost = run[0].bearer() is not none
-      found.push(Assignment { owner, line: tape.path(from, to), at_own_cost })
+      line = tape.path(from, to)
       from = to
+
+      // On a slant, a centimeter's two ends may round to one point, which no line can be drawn for.
+      if line.all(point => point == line[0]) { continue }
+      found.push(Assignment { owner, line, at_own_cost })
     }
   }
 

@@ -1,8 +1,10 @@
-import ./drawing { path, rectangle, slanted, upright }
-import ./samples { assigned, at_own_cost, enclave, row_of_three, two_fields }
+import ./drawing { path, plot, rectangle, slanted, upright }
+import ./samples { assigned, at_own_cost, enclave, two_fields }
 import ./settlement { settle }
 import ./sketches { Deed, Sketch, assignments_for }
 import ./terrain { Zone }
+import ./units { Meters }
+import ./village { Agreement }
 
 fn a_year_on(village: Village) -> Village {
   Village { ..village, assignments: assignments(village) }
@@ -32,6 +34,39 @@ test "a length at own cost may be past a ring's start" {
     own,
     Assignment { owner: "Bob", line: path([(54, 20), (60, 20), (60, 21)]) },
   ]
+}
+
+test "a stretch that's shorter than the tolerance is kept, even at a corner" {
+  var village = two_fields([])
+  village.plots[0].outline.insert(2, drawing.point(50, 50))
+
+  // Only 6 cm are free, so Bob gets from 1 to 5 cm.
+  south = Meters.units(each(0, 3000, 4994, 5000, 9994))
+  if south > 0 { village.assignments.push(at_own_cost("Ann", 0, south)) }
+  if south < 99.94 {
+    village.assignments.push(at_own_cost("Ann", south + 0.06, 100))
+  }
+
+  village.rules.agreements = [Agreement { owner: "Bob", neighbor: "Ann", percent: each(20, 80) }]
+
+  later = a_year_on(village)
+  expect 0 < settle(later).statements()[1].stretches[0].length <= 0.05
+  expect assignments(later) == later.assignments
+}
+
+test "a centimeter that has no line is left to the assignments beside it" {
+  var village = two_fields([])
+  village.plots = [
+    plot("Ann", path([(0, 0), (0.71, 0.71), (0, 1)])),
+    plot("Bob", path([(0, 0), (0.71, 0.71), (1, 0)])),
+  ]
+  village.assignments = [
+    Assignment { owner: "Ann", line: path([(0, 0), (0.18, 0.18)]), at_own_cost: true },
+  ]
+  village.rules.agreements = [Agreement { owner: "Ann", neighbor: "Bob", percent: 1 }]
+  expect settle(village).statements()[0].stretches[0].jobs.map(job => job.length) == [0.25, 0.01]
+  expect assignments(a_year_on(village)).map(one => one.line)
+    == [path([(0, 0), (0.18, 0.18)]), path([(0.18, 0.18), (0.71, 0.71)])]
 }
 
 test "with nothing at own cost, the list is the statements' stretches" (sketch: Sketch) {
