@@ -109,6 +109,9 @@ Assignments
   first has all that it was drawn with.
 - A line that's too short to be a fence is accepted if it ends exactly where another assignment
   does. Its points then don't move to a corner, in any assignment.
+- A line whose every piece is within a centimeter of an edge of its owner's boundaries is on those
+  edges, whatever else is near. At a thin tip, where a piece is on both sides, it's on the one that
+  has the owner's land on its left. A line that needs it is printed that way around.
 - One that runs between two other owners is refused, whether or not earlier work is credited. Within
   the allowance for an overlap, that part is free, unless another assignment has it.
 - A free part between two assignments on a boundary, no longer than the tolerance, joins the one

@@ -6,6 +6,7 @@ import ./geometry { Point, Segment, Tolerance }
 import ./problems { Problem }
 import ./sections { Keeping, Section, Side, append, length_of }
 import ./survey { Survey }
+import ./tracing { Tracer }
 import ./village { Assignment }
 
 pub type Assignments {
@@ -14,8 +15,8 @@ pub type Assignments {
   tolerance: Tolerance,
 }
 
-pub fn Assignments.new(listed: [Assignment], survey: Survey) -> Assignments {
-  runs = place(listed, survey) catch fault {
+pub fn Assignments.new(listed: [Assignment], survey: Survey, shared: [Boundary]) -> Assignments {
+  runs = place(listed, survey, shared) catch fault {
     fail match fault {
       :no_length(number) => Problem.assignment_has_no_length(number)
       :leaves_edges(number, piece) => Problem.assignment_leaves_edges(number, piece)
@@ -32,12 +33,24 @@ pub fn Assignments.new(listed: [Assignment], survey: Survey) -> Assignments {
 
 // Unlike a fence's, these points only move to the plots' corners and not to each other. So where
 // two assignments overlap, the first has all that it was drawn with.
-fn place(listed: [Assignment], survey: Survey) -> Map<Segment, List<Run>> {
+fn place(listed: [Assignment], survey: Survey, shared: [Boundary]) -> Map<Segment, List<Run>> {
   if listed.is_empty() { return Map() }
 
   moved = moved_points(listed, survey.corners)
+  tracer = Tracer(shared)
   var placement = Placement(survey)
-  for index, assignment in listed { placement.add_line(index, assignment.line, moved) }
+  for index, assignment in listed {
+    edges = tracer.edges_under(assignment.line, assignment.owner) else {
+      placement.add_line(index, assignment.line, moved)
+      continue
+    }
+
+    for i, piece in geometry.segments_along(assignment.line) {
+      for fitted in corners.moved_along([piece.from, piece.to], moved) {
+        placement.add_piece(index, fitted, edges[i])
+      }
+    }
+  }
 
   placement.finish()
 }

@@ -170,7 +170,7 @@ fn drift(corner: Point, sides: [Segment]) -> Meters {
   sides.map(side => side.distance_to(corner)).max() else 0
 }
 
-fn moved_along(line: [Point], merged: Map<Point, Point>) -> List<Segment> {
+pub fn moved_along(line: [Point], merged: Map<Point, Point>) -> List<Segment> {
   geometry.segments_along(line.map(point => merged.get(point) else panic("its points were merged")))
 }
 

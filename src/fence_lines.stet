@@ -70,7 +70,9 @@ pub fn Placement.add_line(edit self, index: Size, line: [Point], merged: Map<Poi
   }
 }
 
-fn Placement.add_piece(edit self, line: Size, piece: Segment, edge: Segment) {
+// Puts a piece of a line on this edge, which may be given in either direction.
+pub fn Placement.add_piece(edit self, line: Size, piece: Segment, under: Segment) {
+  edge = min(under, under.reversed())
   (from, to) = extent(piece, edge)
   if from == to { return }  // It steps across the edge.
 

@@ -144,7 +144,7 @@ fn sector(from: Int, to: Int, edit rng: random.Rng) -> List<Point> {
 
 // Owner "0" has the land between the first two bearings, and so on. The last bearing is the first
 // again.
-data Junction { bounds: List<Int>, village: Village }
+pub data Junction { bounds: List<Int>, village: Village }
 
 fn Junction.new(edit rng: random.Rng) -> Junction {
   var all = List.filled_by(bearings.size, i => i)
@@ -171,7 +171,7 @@ fn Junction.expect_work(self, task: Task, ground: fn(Int) -> Int) {
 }
 
 // These are always the same ones, since about one in 15,000 is still refused (README.md).
-fn junctions() -> List<Junction> {
+pub fn junctions() -> List<Junction> {
   var rng = random.new(1)
   List.filled_by(1000, _ => Junction(edit rng))
 }

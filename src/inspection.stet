@@ -75,8 +75,8 @@ pub fn inspect(village: Village) -> Findings fails Problem {
   names = Register(village)
   map = Survey(village.plots, village.rules.tolerance)
   ground = Layout(village, map)
-  assigned = Assignments(village.assignments, map)
   shared = boundaries.find_boundaries(map)
+  assigned = Assignments(village.assignments, map, shared)
   names.check_neighbors(shared)
 
   var fences = List<SharedFence>(), new_price = i128(0)

@@ -3,15 +3,20 @@ import ./boundaries { Tape }
 import ./deals { SharedFence }
 import ./inspection { inspect }
 import ./problems { Problem }
+import ./tracing { Tracer }
 import ./village { Assignment, Village }
 
 // Assigns every stretch to its owner, in the statements' order. Each length at own cost has an
 // entry to itself. It fails where `settle` does.
 pub fn assignments(village: Village) -> List<Assignment> fails Problem {
-  inspect(village).fences.flat_map(assignments_on).sorted_by(assignment => assignment.owner[..])
+  fences = inspect(village).fences
+  tracer = Tracer(fences.map(fence => fence.boundary))
+  fences
+    .flat_map(fence => assignments_on(fence, tracer))
+    .sorted_by(assignment => assignment.owner[..])
 }
 
-fn assignments_on(fence: SharedFence) -> List<Assignment> {
+fn assignments_on(fence: SharedFence, tracer: Tracer) -> List<Assignment> {
   tape = Tape(fence.boundary)
   var found = List<Assignment>()
   for portion in fence.portions {
@@ -20,11 +25,14 @@ fn assignments_on(fence: SharedFence) -> List<Assignment> {
     for run in portion.sections.chunks_by(section => section.bearer()) {
       to = from + run.sum(section => section.length)
       at_own_cost = run[0].bearer() is not none
-      line = tape.path(from, to)
+      var line = tape.path(from, to)
       from = to
 
       // On a slant, a centimeter's two ends may round to one point, which no line can be drawn for.
       if line.all(point => point == line[0]) { continue }
+
+      // It's only sure to be read back on this boundary if it has its owner's land on its left.
+      if portion.side == :right and tracer.depends_on_direction(line, owner) { line.reverse() }
       found.push(Assignment { owner, line, at_own_cost })
     }
   }

@@ -1,10 +1,12 @@
+import random
 import ./drawing { path, plot, rectangle, slanted, upright }
-import ./samples { assigned, at_own_cost, enclave, two_fields }
+import ./fitting
+import ./samples { assigned, at_own_cost, enclave, row_of_three, two_fields }
 import ./settlement { settle }
 import ./sketches { Deed, Sketch, assignments_for }
 import ./terrain { Zone }
 import ./units { Meters }
-import ./village { Agreement }
+import ./village { Agreement, Owner }
 
 fn a_year_on(village: Village) -> Village {
   Village { ..village, assignments: assignments(village) }
@@ -74,4 +76,71 @@ test "with nothing at own cost, the list is the statements' stretches" (sketch: 
   expect assignments(village) == settle(village).statements().flat_map(statement => {
     statement.stretches.map(stretch => Assignment { owner: statement.owner, line: stretch.path })
   })
+}
+
+// Every stretch, after its owner.
+fn stretches(village: Village) -> List<(Text, deals.Stretch)> {
+  settle(village).statements().flat_map(statement => {
+    statement.stretches.map(stretch => (statement.owner, stretch))
+  })
+}
+
+// Gives a village its own list, and then changes everything that could move a cut.
+fn expect_stretches_stay(village: Village) {
+  var later = a_year_on(village)
+  later.terrain = []
+  for edit agreement in later.rules.agreements { agreement.percent = 100 - agreement.percent }
+
+  (before, after) = (stretches(village), stretches(later))
+  expect after.size == before.size
+  slack = village.rules.tolerance * 2
+  for i, (owner, was) in before {
+    now = after[i].1
+    expect after[i].0 == owner and now.neighbor == was.neighbor and now.assigned == now.length
+    expect now.path[0].is_near(was.path[0], slack)
+    expect now.path[now.path.size - 1].is_near(was.path[was.path.size - 1], slack)
+    expect (now.at_own_cost - was.at_own_cost).abs() <= slack * was.jobs.size
+  }
+}
+
+test "a village accepts its own list, and its stretches stay" (
+  sketch: Sketch,
+  deeds: List<Deed>,
+  is_slanted: Bool,
+) {
+  place = if is_slanted { slanted } else { upright }
+  listed = assignments_for(sketch.titles(deeds), place)
+  expect_stretches_stay(Village { ..sketch.village(place), assignments: listed })
+}
+
+test "so they do at crowded junctions, with cuts close to them" {
+  var rng = random.new(4)
+  for junction in fitting.junctions() {
+    var village = copy junction.village
+    count = village.owners.size
+    village.rules.agreements = List.filled_by(count, i => Agreement {
+      owner: "{i}",
+      neighbor: "{(i + 1) % count}",
+      percent: units.Percent([1, 50, 99][rng.below(3)]),
+    })
+
+    expect_stretches_stay(village)
+  }
+}
+
+test "so they do where a cut is on both sides of a thin tip" {
+  // The middle field is 100 m long, and only 7 cm wide at its base.
+  names =
+    each(["Ann", "Bob", "Cy"], ["Cy", "Bob", "Ann"], ["Bob", "Ann", "Cy"], ["Ann", "Cy", "Bob"])
+  var village = row_of_three()
+  village.plots = [
+    plot(names[0], path([(0, 0), (80, 60), (0, 60)])),
+    plot(names[1], path([(0, 0), (80, 60), (80.05, 59.95)])),
+    plot(names[2], path([(0, 0), (80.05, 59.95), (80, 0)])),
+  ]
+  village.rules.agreements = [
+    Agreement { owner: names[1], neighbor: names[0], percent: each(2, 3, 97) },
+    Agreement { owner: names[1], neighbor: names[2], percent: each(2, 5, 98) },
+  ]
+  expect_stretches_stay(village)
 }
