@@ -93,3 +93,15 @@ assert all(household["grant"] <= CAP for household in settlement["households"])
 
 payments = {(one["owner"], to): amount for one in statements for to, amount in one["balancing"].items()}
 assert all(payments[to, owner] == -amount for (owner, to), amount in payments.items())
+
+# Given its own assignments, the district keeps its stretches, though the difficult ground is gone.
+printed = subprocess.check_output([os.environ["PROGRAM"], "village.json", "--assignments"])
+with open("later.json", "w") as file:
+    json.dump({**village, "terrain": [], "assignments": json.loads(printed)}, file)
+
+later = json.loads(subprocess.check_output([os.environ["PROGRAM"], "later.json", "--json"]))
+kept = [stretch for household in later["households"] for one in household["statements"] for stretch in one["stretches"]]
+assert len(kept) == len(stretches)
+for was, now in zip(stretches, kept):
+    assert now["neighbor"] == was["neighbor"] and now["assigned"] == now["length"]
+    assert all(math.dist(was["path"][end], now["path"][end]) <= 0.1 for end in (0, -1))
