@@ -4,7 +4,7 @@ import ./corners { Corners }
 import ./fence_lines { Placement, Run }
 import ./geometry { Point, Segment, Tolerance }
 import ./problems { Problem }
-import ./sections { Keeping, Section, Side, append, length_of }
+import ./sections { Keeping, Section, Side, append, centimeters_of, length_of }
 import ./survey { Survey }
 import ./tracing { Tracer }
 import ./village { Assignment }
@@ -15,7 +15,11 @@ pub type Assignments {
   tolerance: Tolerance,
 }
 
+pub spec fn Assignments.is_empty(self) -> Bool { @runs.is_empty() }
+
 pub fn Assignments.new(listed: [Assignment], survey: Survey, shared: [Boundary]) -> Assignments {
+  claim if succeeds and listed.is_empty() { result.is_empty() }
+
   runs = place(listed, survey, shared) catch fault {
     fail match fault {
       :no_length(number) => Problem.assignment_has_no_length(number)
@@ -87,18 +91,33 @@ fn is_short(line: [Point], fitted: Corners) -> Bool {
   points.all(point => point.is_near(westernmost, fitted.tolerance))
 }
 
+// The ground and the fence on each centimeter.
+pub spec fn unmarked(row: [Section]) -> [Section] {
+  centimeters_of(row).map(centimeter => Section { ..centimeter, keeping: :free })
+}
+
 // Breaks a boundary's sections wherever an assignment begins or ends, and says whose each one is.
 pub fn Assignments.mark(self, take row: List<Section>, boundary: Boundary) -> List<Section> {
   claim length_of(result) == length_of(old row)
+  claim unmarked(result) == unmarked(old row)
+  claim if @is_empty() { result == old row }
 
   found = @runs_along(boundary)
   if found.is_empty() { return row }
 
   runs = with_slivers(first_listed(found), boundary, @tolerance)
   var marked = List<Section>(), from = 0
-  for section in row {
+  for at, section in row {
+    invariant length_of(marked) == from == length_of(row[..at])
+    invariant unmarked(marked) == unmarked(row[..at])
+
     end = from + section.length
     while from < end {
+      invariant length_of(marked) == from <= end
+      invariant from >= end - section.length
+      invariant unmarked(marked)
+        == unmarked(row[..at]) + unmarked([section])[..from - (end - section.length)]
+
       next = runs.get(runs.partition_point(run => run.to <= from))
       (change, keeping) = match next {
         some(run) if run.from <= from => (run.to, @keeping(run, boundary))
@@ -123,8 +142,12 @@ fn Assignments.keeping(self, run: Run, boundary: Boundary) -> Keeping {
 
 // The runs of the two neighbors' assignments, in order, and measured from the boundary's start.
 fn Assignments.runs_along(self, boundary: Boundary) -> List<Run> {
+  claim if @is_empty() { result.is_empty() }
+
   var found = List<Run>(), start = 0
   for edge in boundary.edges {
+    invariant if @is_empty() { found.is_empty() }
+
     for run in @runs.get(edge) else [] {
       owner = @listed[run.line].owner
       if owner != boundary.left and owner != boundary.right { continue }

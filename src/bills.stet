@@ -118,6 +118,22 @@ spec fn stretch_damage(stretch: [Section], required: Standard, urgency: Urgency)
   stretch.sum(section => damage_of(section, required, urgency))
 }
 
+// A neighbor owes no more for the required work, and can claim no more for repairs, than if the
+// lengths at this owner's own cost weren't there at all.
+pub proof fn own_cost_spares_neighbor(owner: Side, row: [Section], terms: Terms) {
+  spec neighbor = owner.opposite()
+  spec rest = row.filter(section => section.keeping != :at_own_cost(owner))
+
+  claim share_owed(neighbor, row, terms) == share_owed(neighbor, rest, terms)
+  claim credit_due(neighbor, row, terms) >= credit_due(neighbor, rest, terms)
+  claim every urgency: Urgency {
+    repairs_owed(neighbor, row, terms, urgency) == repairs_owed(neighbor, rest, terms, urgency)
+  }
+
+  prove shared_in(rest) == shared_in(row) and own_in(neighbor, rest) == own_in(neighbor, row)
+  prove own_in(owner, rest).is_empty()
+}
+
 pub spec fn is_part_of(side: Side, part: Part, row: [Section], terms: Terms) -> Bool {
   part.share == share_owed(side, row, terms)
     and part.upgrade == upgrade_owed(side, row, terms)
@@ -182,6 +198,7 @@ pub fn bill(by_left: [Section], by_right: [Section], terms: Terms) -> Bill {
     total_cost(whole, terms.left_wants) - required,
     total_cost(whole, terms.right_wants) - required,
   )
+  proof parts_add_up(whole, terms.required)
   own = Bill {
     left: Part { work: total_cost(by_left, terms.built()), upgrade: left_upgrade },
     right: Part { work: total_cost(by_right, terms.built()), upgrade: right_upgrade },
@@ -194,11 +211,34 @@ pub fn bill(by_left: [Section], by_right: [Section], terms: Terms) -> Bill {
 }
 
 fn borne_by(bearer: Side?, row: [Section]) -> List<Section> {
+  claim identical(result, if bearer is some(side) { own_in(side, row) } else { shared_in(row) })
+
   row.filter(section => section.bearer() == bearer)
+}
+
+spec fn is_required_part(
+  side: Side,
+  part: Part,
+  row: [Section],
+  required: Standard,
+  left_percent: Int,
+) -> Bool {
+  part.work == 0
+    and part.upgrade == 0
+    and part.share == share_of(side, stretch_cost(row, required), left_percent)
+    and part.credit == shared_credit(side, row, required, left_percent)
+    and worth(part.repairs) <= part.share
+    and every urgency: Urgency {
+      down_to(urgency, part.repairs)
+        == share_of(side, stretch_damage(row, required, urgency), left_percent)
+    }
 }
 
 // Each neighbor's share of the required cost of some sections, of their repairs and of the credit.
 fn split_required(row: [Section], required: Standard, left_percent: Percent) -> Bill {
+  claim is_required_part(:left, result.left, row, required, left_percent)
+  claim is_required_part(:right, result.right, row, required, left_percent)
+
   cost = total_cost(row, required)
   (left_share, right_share) = split(cost, left_percent)
   (left_repairs, right_repairs) = split_repairs(total_repairs(row, required), left_percent)
@@ -291,6 +331,27 @@ proof fn shares_rise(less: Money, more: Money, left_percent: Percent) {
 
   claim share_of(:left, less, left_percent) <= share_of(:left, more, left_percent)
   claim share_of(:right, less, left_percent) <= share_of(:right, more, left_percent)
+}
+
+proof fn parts_add_up(row: [Section], required: Standard) {
+  spec shared = shared_in(row)
+  spec left = own_in(:left, row)
+  spec right = own_in(:right, row)
+
+  claim stretch_cost(row, required)
+    == stretch_cost(shared, required) + stretch_cost(left, required) + stretch_cost(right, required)
+  claim every side: Side {
+    saved_by(side, row, required)
+      == saved_by(side, shared, required)
+        + saved_by(side, left, required)
+        + saved_by(side, right, required)
+  }
+}
+
+proof fn savings_are_bounded(side: Side, row: [Section], required: Standard) {
+  about saved_by
+  claim saved_by(side, row, required) >= 0
+  claim if not row.any(section => is_paid_by(side, section)) { saved_by(side, row, required) == 0 }
 }
 
 pub proof fn costs_rise(stretch: [Section], lesser: Standard, better: Standard) {

@@ -1,7 +1,7 @@
 // Settles one boundary: who keeps up which stretch, and what each of them owes.
 import ./bills { Bill, Part, Terms, stretch_cost }
 import ./boundaries { Boundary, Tape }
-import ./duties { Duty, Holding, are_stretches_for, is_job_on }
+import ./duties { Duty, Holding, are_stretches_for, holdings_in, is_job_on }
 import ./geometry { Point }
 import ./grants
 import ./portions { Portion, kept_by }
@@ -60,6 +60,7 @@ pub spec fn is_faithful(entry: Entry) -> Bool {
     and bills.is_part_of(duty.side, entry.part, duties.whole_row(duty.fence), duty.fence.terms)
     and entry.part.work == stretch_cost(duty.row(), duty.fence.terms.built())
     and are_stretches_for(entry.stretches, [duty])
+    and length_kept(entry) == length_of(duty.row())
 }
 
 pub spec fn is_balanced(deal: Deal) -> Bool {
@@ -122,7 +123,17 @@ fn stretches_of(fence: SharedFence, side: Side) -> List<Stretch> {
 
   tape = Tape(fence.boundary)
   var stretches = List<Stretch>()
-  for portion in fence.portions {
+  for at, portion in fence.portions {
+    invariant stretches.size == holdings_in(duty, fence.portions[..at]).size
+    invariant every i, stretch in stretches {
+      holdings_in(duty, fence.portions[..at])[i].is_described_by(stretch)
+    }
+
+    invariant stretches.sum(stretch => stretch.length.units)
+      == length_of(kept_by(side, fence.portions[..at]))
+    invariant stretches.sum(stretch => stretch.cost)
+      == stretch_cost(kept_by(side, fence.portions[..at]), fence.terms.built())
+
     if portion.side == side { stretches.push(describe(fence, portion, tape)) }
   }
 

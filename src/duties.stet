@@ -70,15 +70,13 @@ pub spec fn are_payments_for(balancing: Map<Text, Money>, own: [Duty]) -> Bool {
 // One of the portions that a duty's owner keeps.
 pub spec data Holding { duty: Duty, portion: Portion }
 
-pub spec fn Duty.holdings(self) -> [Holding] {
-  @fence.portions
-    .filter(portion => portion.side == @side)
-    .map(portion => Holding { duty: self, portion })
+pub spec fn holdings_in(duty: Duty, portions: [Portion]) -> [Holding] {
+  portions.filter(portion => portion.side == duty.side).map(portion => Holding { duty, portion })
 }
 
 // Whether there's one stretch for each portion that these duties' owner keeps, and no other.
 pub spec fn are_stretches_for(stretches: [Stretch], own: [Duty]) -> Bool {
-  kept = own.flat_map(duty => duty.holdings())
+  kept = own.flat_map(duty => holdings_in(duty, duty.fence.portions))
   stretches.size == kept.size and every i, stretch in stretches { kept[i].is_described_by(stretch) }
 }
 

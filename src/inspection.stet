@@ -7,7 +7,7 @@ import ./duties { whole_row }
 import ./gaps { Gap }
 import ./layout { Layout }
 import ./near_misses { NearMiss }
-import ./portions { is_cut_in_two }
+import ./portions { is_cut_in_two, is_divided_into }
 import ./problems { Problem }
 import ./register { Register, are_terms_in }
 import ./sections { Section, length_of }
@@ -29,7 +29,7 @@ pub spec fn shared_length(fence: SharedFence) -> Int {
 // Whether the portions are as long as the boundary, and are a fair division of these sections.
 pub spec fn is_fairly_divided(fence: SharedFence, row: [Section]) -> Bool {
   length_of(whole_row(fence)) == shared_length(fence)
-    and is_cut_in_two(fence.portions, row, fence.terms.left_percent)
+    and is_divided_into(fence.portions, row, fence.terms.left_percent, fence.boundary.is_ring())
 }
 
 pub spec fn has_no_boundary(name: Text, village: Village, fences: [SharedFence]) -> Bool {
@@ -38,16 +38,25 @@ pub spec fn has_no_boundary(name: Text, village: Village, fences: [SharedFence])
 }
 
 pub fn inspect(village: Village) -> Findings fails Problem {
-  // There's one fence for each boundary, divided with the ground and the old fences that are on it.
+  // There's one fence for each boundary, divided with the ground, the old fences and the
+  // assignments that are on it.
   claim if succeeds {
     surveyed = Survey(village.plots, village.rules.tolerance)
-    result.fences.map(fence => fence.boundary) == boundaries.find_boundaries(surveyed)
-      and every fence in result.fences {
-        is_fairly_divided(
-          fence,
-          Layout(village, surveyed).sections(fence.boundary, Register(village)),
-        )
-      }
+    found = boundaries.find_boundaries(surveyed)
+    result.fences.map(fence => fence.boundary) == found and every fence in result.fences {
+      laid_out = Layout(village, surveyed).sections(fence.boundary, Register(village))
+      recorded = Assignments(village.assignments, surveyed, found)
+      is_fairly_divided(fence, recorded.mark(laid_out, fence.boundary))
+    }
+  }
+
+  // A village that assigns nothing has each of its boundaries cut once.
+  claim if succeeds and village.assignments.is_empty() {
+    surveyed = Survey(village.plots, village.rules.tolerance)
+    every fence in result.fences {
+      laid_out = Layout(village, surveyed).sections(fence.boundary, Register(village))
+      is_cut_in_two(fence.portions, laid_out, fence.terms.left_percent)
+    }
   }
 
   claim if succeeds {
@@ -85,7 +94,20 @@ pub fn inspect(village: Village) -> Findings fails Problem {
 
     // Each fence so far was divided with its own boundary's sections.
     invariant every fence in fences {
-      is_fairly_divided(fence, ground.sections(fence.boundary, names))
+      is_fairly_divided(
+        fence,
+        assigned.mark(ground.sections(fence.boundary, names), fence.boundary),
+      )
+    }
+
+    invariant if village.assignments.is_empty() {
+      every fence in fences {
+        is_cut_in_two(
+          fence.portions,
+          ground.sections(fence.boundary, names),
+          fence.terms.left_percent,
+        )
+      }
     }
 
     row = assigned.mark(ground.sections(boundary, names), boundary)

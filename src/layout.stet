@@ -43,6 +43,8 @@ pub fn Layout.sections(self, boundary: Boundary, register: Register) -> List<Sec
     length_of(result) == boundary.edges.sum(edge => edge.length())
   }
 
+  claim if succeeds { result.all(section => section.is_free()) }
+
   var row = List<Section>()
   for edge in boundary.edges { @append_edge(edit row, edge, boundary, register) }
 
@@ -62,6 +64,7 @@ fn Layout.append_edge(
   register: Register,
 ) {
   claim if succeeds { length_of(row) == length_of(old row) + edge.length() }
+  claim if (old row).all(section => section.is_free()) { row.all(section => section.is_free()) }
 
   patches = @terrain.patches_along(@corners.course_of(edge))
   runs = @runs.get(edge) else []

@@ -53,16 +53,37 @@ pub spec fn upkeep_of(sections: [Section]) -> Int {
   sections.sum(section => section.length * section.ground)
 }
 
+// A row as sections of one centimeter, so that it doesn't matter where it was broken.
+pub spec fn centimeters_of(row: [Section]) -> [Section] {
+  row.flat_map(section => range_list(0, section.length).map(_ => Section { ..section, length: 1 }))
+}
+
 pub fn Section.is_like(self, other: Section) -> Bool {
   @ground == other.ground and @fence == other.fence and @keeping == other.keeping
+}
+
+// Whether each section differs from the next.
+pub spec fn is_joined_up(row: [Section]) -> Bool {
+  every i in 1..row.size {
+    Section { ..row[i - 1], length: 1 } != Section { ..row[i], length: 1 }
+  }
 }
 
 // Adds a section, or lengthens the last one if they're alike.
 pub fn append(edit row: List<Section>, take section: Section) {
   claim length_of(row) == length_of(old row) + (old section).length
+  claim centimeters_of(row) == centimeters_of(old row) + centimeters_of([old section])
+  claim if is_joined_up(old row) { is_joined_up(row) }
+  claim if (old section).is_free() and (old row).all(one => one.is_free()) {
+    row.all(one => one.is_free())
+  }
 
   if row.last() is some(last) and last.is_like(section) {
+    spec before = row
     row[row.size - 1].length += section.length
+    proof pieces_add_up(before[before.size - 1], section, row[row.size - 1])
+    prove row == before[..before.size - 1] + [row[row.size - 1]]
+    prove before == before[..before.size - 1] + [before[before.size - 1]]
   } else {
     row.push(section)
   }
@@ -155,3 +176,11 @@ fn cut(sections: [Section], at: Size, offset: Size) -> Division {
   second.extend(sections[at + 1..])
   Division { first, second }
 }
+
+pub proof fn pieces_add_up(one: Section, other: Section, whole: Section) {
+  require one.length + other.length == whole.length and one.is_like(whole) and other.is_like(whole)
+
+  claim centimeters_of([one]) + centimeters_of([other]) == centimeters_of([whole])
+}
+
+pub proof fn counts_centimeters(row: [Section]) { claim centimeters_of(row).size == length_of(row) }

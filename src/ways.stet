@@ -1,16 +1,34 @@
 // Chooses where to start giving out a boundary's free ground, and which neighbor goes first.
-import ./sections { Section, Side }
+import ./sections { Keeping, Section, Side }
 import ./units { GroundPercent, Percent }
 
 // One neighbor takes free ground onward from the section at this index, and the other has the rest.
 pub data Way { start: Size, first: Side }
 
+pub spec fn upkeep_where(keeping: Keeping, row: [Section]) -> Int {
+  row.sum(section => if section.keeping == keeping { section.length * section.ground } else { 0 })
+}
+
+pub spec fn shortfall(row: [Section], side: Side, left_percent: Int) -> Int {
+  percent = if side == :left { left_percent } else { 100 - left_percent }
+  shared = upkeep_where(:free, row)
+    + upkeep_where(:assigned(:left), row)
+    + upkeep_where(:assigned(:right), row)
+  percent * shared - 100 * upkeep_where(:assigned(side), row)
+}
+
 // The upkeep that a neighbor needs beyond their assignments, to have their share. A length at own
 // cost counts for neither. It's in hundredths, so that a percentage needs no rounding.
 pub fn upkeep_wanted(row: [Section], side: Side, left_percent: Percent) -> Int {
+  claim result == shortfall(row, side, left_percent)
+
   percent = if side == :left { left_percent } else { 100 - left_percent }
   shared = row.sum(section => if section.bearer() is none { section.upkeep() } else { 0 })
   own = row.sum(section => if section.keeping == :assigned(side) { section.upkeep() } else { 0 })
+  prove shared
+    == upkeep_where(:free, row)
+      + upkeep_where(:assigned(:left), row)
+      + upkeep_where(:assigned(:right), row)
   percent * shared - 100 * own
 }
 
