@@ -113,8 +113,6 @@ pub fn Assignments.mark(self, take row: List<Section>, boundary: Boundary) -> Li
 
     end = from + section.length
     while from < end {
-      invariant length_of(marked) == from <= end
-      invariant from >= end - section.length
       invariant unmarked(marked)
         == unmarked(row[..at]) + unmarked([section])[..from - (end - section.length)]
 
@@ -146,8 +144,6 @@ fn Assignments.runs_along(self, boundary: Boundary) -> List<Run> {
 
   var found = List<Run>(), start = 0
   for edge in boundary.edges {
-    invariant if @is_empty() { found.is_empty() }
-
     for run in @runs.get(edge) else [] {
       owner = @listed[run.line].owner
       if owner != boundary.left and owner != boundary.right { continue }

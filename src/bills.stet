@@ -272,6 +272,8 @@ fn total_repairs(stretch: [Section], required: Standard) -> Repairs {
   var total = Repairs {}
   for at, section in stretch {
     invariant worth(total) <= stretch_cost(stretch[..at], required)
+
+    // Each urgency has the damage so far that's at least that urgent.
     invariant every urgency: Urgency {
       down_to(urgency, total) == stretch_damage(stretch[..at], required, urgency)
     }

@@ -100,16 +100,6 @@ pub fn inspect(village: Village) -> Findings fails Problem {
       )
     }
 
-    invariant if village.assignments.is_empty() {
-      every fence in fences {
-        is_cut_in_two(
-          fence.portions,
-          ground.sections(fence.boundary, names),
-          fence.terms.left_percent,
-        )
-      }
-    }
-
     row = assigned.mark(ground.sections(boundary, names), boundary)
     terms = names.terms(boundary)
     new_price += price_if_all_new(row, terms)

@@ -25,6 +25,8 @@ fn Portion.new(side: Side, start: Int, parts: [Section]) -> Portion {
   var jobs = List<Section>()
   for at, part in parts {
     invariant length_of(jobs) == length_of(parts[..at]) and is_joined_up(jobs)
+
+    // Joining parts into jobs changes no centimeter.
     invariant centimeters_of(jobs) == centimeters_of(parts[..at].map(done => job_for(done)))
 
     sections.append(edit jobs, as_job(part))

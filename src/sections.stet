@@ -81,6 +81,8 @@ pub fn append(edit row: List<Section>, take section: Section) {
   if row.last() is some(last) and last.is_like(section) {
     spec before = row
     row[row.size - 1].length += section.length
+
+    // The longer section has the centimeters of both.
     proof pieces_add_up(before[before.size - 1], section, row[row.size - 1])
     prove row == before[..before.size - 1] + [row[row.size - 1]]
     prove before == before[..before.size - 1] + [before[before.size - 1]]

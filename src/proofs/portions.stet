@@ -20,8 +20,6 @@ proof fn turning_keeps_row(pieces: [Piece], at: Int, row: [Section]) {
   claim length_of(row_of(pieces[at..] + pieces[..at])) == length_of(row)
 
   sections.counts_centimeters(row_of(pieces[..at]))
-  sections.counts_centimeters(row_of(pieces))
-  sections.counts_centimeters(row)
   prove centimeters_of(row)
     == centimeters_of(row_of(pieces[..at])) + centimeters_of(row_of(pieces[at..]))
 }
