@@ -6,6 +6,8 @@
   village has to accept its own printed assignments. For now, such a line is accepted only if it
   ends at exactly the point where another assignment ends. So a list that was printed with `--owner`
   can be refused if it's given without the others.
+- Are rule 15's two limits acceptable? Both need a map with details of about a centimeter, and the
+  list's lines are drawn to the centimeter.
 
 ## Rules that must always hold
 1. Every length of fence that two neighbors share has exactly one responsible owner.
@@ -27,7 +29,7 @@
 13. What's assigned to me stays mine, whatever happens to the ground, prices or agreements.
 14. My neighbor pays nothing toward the required work on a length that's at my own cost.
 15. A village that's given its own printed assignments is accepted, and no stretch's end moves by
-    more than twice the tolerance.
+    more than twice the tolerance. README.md gives two limits, where a centimeter is too coarse.
 
 ## Other rules
 The map

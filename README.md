@@ -2,8 +2,9 @@
 
 A library, with a small command, that helps a village clerk settle who pays for which stretch of
 boundary fence. From plot outlines, terrain, existing fences and the village's rules, it finds the
-common boundaries, cuts each into two stretches of equal upkeep, and shares out a repair grant.
-Each owner gets a statement of their stretches, their grant and any balancing payments.
+common boundaries, divides each into stretches of equal upkeep around what's already assigned, and
+shares out a repair grant. Each owner gets a statement of their stretches, their grant and any
+balancing payments.
 
 ## Running it
 
@@ -11,6 +12,7 @@ Each owner gets a statement of their stretches, their grant and any balancing pa
     tmp/main examples/village.json               # every statement, as in examples/village.txt
     tmp/main examples/village.json --owner Cy    # just one
     tmp/main examples/village.json --json
+    tmp/main examples/village.json --assignments # the stretches, to record for next year
 
 With no file, it reads standard input. It exits with 1 if the village is refused, 2 for a wrong
 option or a file that can't be read, and 3 if output was lost. Warnings go to standard error.
@@ -28,6 +30,7 @@ either way around, and is refused if it crosses itself or encloses nothing.
 | `plots` | An `owner` and an `outline`. An owner may have several. For a plot inside another, take the outer outline in, around the hole the opposite way, and back out along the same line. |
 | `terrain` | Optional. An `outline`, and a `cost_percent`, where ordinary ground is 100. Zones may overlap, and may have a hole that's drawn as a plot's is. |
 | `fences` | Optional. A `line` and a `standard`. Optionally `damage_percent` (0), `urgency` (`urgent`, `soon` or by default `routine`), and `paid_by`, if one neighbor paid for it alone. |
+| `assignments` | Optional. An `owner`, and a `line` that's already theirs to keep. Optionally `at_own_cost` (false). |
 
 All of the `rules` are optional:
 
@@ -42,6 +45,58 @@ All of the `rules` are optional:
 Each owner pays for the work on their own stretches. Balancing payments then bring each to their
 share of the cost at the required standard, plus their upgrades, less any credit. The grant goes
 straight to the owner. [NOTES.md](NOTES.md) has the finer rules.
+
+## Who already keeps what
+
+A boundary with nothing assigned is cut once, into a stretch for each neighbor. If a deed or an
+earlier settlement has already given a length to one of them, list it in `assignments`. It then
+stays theirs, whatever happens to the ground, prices or agreements. Say that Ann and Bob share 100 m
+from (50, 0) to (50, 100), with wire at 10.00, and that Ann has to keep up and pay for the first 30:
+
+    "assignments": [{"owner": "Ann", "line": [[50, 0], [50, 30]], "at_own_cost": true}]
+
+They share the other 70 m. Bob gets 35 m for 350.00, and Ann's statement begins:
+
+    Ann
+      Beside Bob: 65.00 m of wire
+        from (50.00, 0.00) to (50.00, 65.00)
+        assigned 30.00 m, 30.00 m of it at your own cost
+        build  30.00 m  300.00
+        build  35.00 m  350.00
+
+In JSON, each stretch has those two lengths as `assigned` and `at_own_cost`. A boundary's stretches
+are listed in order along it.
+
+**Recording.** A line is drawn as a fence's is, and may cross several boundaries. What's on the
+outer edge, or between one owner's plots, is left out. An assignment is refused, by its number from
+1, if its owner is unknown, or its line has no length or follows no plot's edge. So is one that
+overlaps another, or runs between two other owners, for more than three times the tolerance. In a
+smaller overlap, the one that's listed first counts. A free part between two assignments that's no
+longer than the tolerance also joins the one that's listed first.
+
+**Dividing what's free.** One neighbor takes free ground onward from a starting point, skipping
+what's assigned, and going back to the boundary's beginning on reaching its end. They stop as close
+as they can to their share of the upkeep, counting their assignments, and the other takes the rest.
+The start is the beginning or an assignment's far end, and either neighbor may go first. The way
+that makes the fewest stretches is used. In a tie it's the earliest start, and then the name that
+sorts first goes first. So an owner may have several stretches, and more or less than their share.
+
+**Paying.** An ordinary assignment decides only who does the work, and balancing payments still even
+out the cost. A length that's `at_own_cost` is its owner's alone, whatever the neighbors' agreement:
+- They bear all of its cost at the required standard, and only they can get a grant for its repairs.
+- They owe the whole credit if the neighbor paid for its fence, and get none for their own fence.
+- Whoever wants a better standard there pays the difference, as they do anywhere.
+- It counts toward neither neighbor's share of the rest of the boundary, in upkeep or cost.
+
+**Next year.** `--assignments` prints a JSON list, in place of the statements, that assigns every
+stretch to its owner, in the statements' order. Lengths at own cost stay so, as separate entries.
+With `--owner` it lists only theirs, and `--json` makes no difference. Put the whole list in place
+of the village's `assignments`, and no stretch's end moves by more than twice the tolerance. For Ann
+and Bob, it's this, on one line:
+
+    [{"owner":"Ann","line":[[50.00,0.00],[50.00,30.00]],"at_own_cost":true},
+     {"owner":"Ann","line":[[50.00,30.00],[50.00,65.00]],"at_own_cost":false},
+     {"owner":"Bob","line":[[50.00,65.00],[50.00,100.00]],"at_own_cost":false}]
 
 ## What to check
 
@@ -60,6 +115,11 @@ households that are listed under the grants, at the end of the statements.
 Where several corners crowd within a few times the tolerance, at a junction or along a thin tip, a
 sound map's plots or fences can still be refused, or a boundary be lost with a warning of a gap. The
 message gives the place, so leave some of those corners out.
+
+Lines are drawn to the centimeter, which limits the printed assignments in two ways. A stretch of a
+single centimeter, on a slant or among crowded corners, may go to the assignment beside it. And if
+one owner has two thin tips so close that a stretch ends within a centimeter of both, it may be read
+back on the wrong one, or be refused as an overlap.
 
 ## Using the library
 
@@ -96,19 +156,29 @@ fn main() {
 }
 ```
 
+`assignments`, in src/next_year.stet, takes a `Village` too, and returns the list that
+`--assignments` prints.
+
 ## What's proved, and what's only tested
 
-The proofs start from the map once its outlines have been fitted together, and from the ground and
-the old fences that were found along each boundary. Given those, this is proved of every settlement
-that `settle` returns:
+The proofs start from the map once its outlines have been fitted together, and from the ground, the
+old fences and the assignments that were found along each boundary. Given those, this is proved of
+every settlement that `settle` returns:
 - Every edge that two owners' plots have in common is in exactly one unbroken boundary between those
-  two. Each boundary is cut into two stretches, end to end, with its ground and fences in order. The
-  cut is at the centimeter that brings their upkeep closest to the agreed shares.
-- Each owner has exactly one statement. It has their stretch of each of their boundaries, unless
-  none of it fell to them, and no other. So the stretches add up to the shared length.
+  two. A boundary with nothing assigned is cut into two stretches, end to end, with its ground and
+  fences in order. The cut is at the centimeter that brings their upkeep closest to the agreed
+  shares.
+- On any other boundary, the stretches are end to end, and have each centimeter once, with its
+  ground and its fence. What's assigned is in its owner's stretch, and two stretches that touch are
+  never one owner's, even across a ring's start. A neighbor who's given any free ground is over
+  their share of the upkeep by no more than half a centimeter of the hardest that they were given.
+- Each owner has exactly one statement. It has their stretches of each of their boundaries, in
+  order, and no others. So the stretches add up to the shared length.
 - Each job's cost, and each owner's share, upgrade, credit, repairs and payment to each neighbor,
   are as [NOTES.md](NOTES.md) says, to the cent. The prices, wishes and agreements behind them are
   the village's own.
+- A length at one owner's own cost adds nothing to their neighbor's share or repairs, or to what the
+  neighbor owes for earlier work.
 - An owner who asks for nothing better than is required pays for no upgrade. One whose neighbors ask
   for nothing better pays the whole difference. Two who want the same pay half each, to the cent.
 - The owners' contributions and grants add up to the cost of their stretches, to the cent. Each
@@ -124,8 +194,12 @@ that `settle` returns:
   the boundaries, and nobody else.
 
 Only tested:
-- The rest of the geometry: fitting outlines together, refusing overlaps, placing terrain and
-  fences, carrying a boundary on as far as it goes, and drawing the points of each stretch's path.
+- The rest of the geometry: fitting outlines together, refusing overlaps, placing terrain,
+  fences and assignments, carrying a boundary on as far as it goes, and drawing the points of each
+  stretch's path.
+- That free ground is taken in the way that makes the fewest stretches, how ties are broken, and who
+  gets the odd centimeter. These are compared with a slow model that tries every way.
+- The printed assignments, and that a village accepts its own and keeps its stretches.
 - That an old fence's standard, damage, urgency and payer are those on record, and that nobody is
   credited if `credit_earlier_work` is off.
 - That a grant that runs out within one urgency is shared in proportion, and who gets an odd cent.
@@ -136,11 +210,13 @@ Only tested:
   order of the warnings.
 
 A slow model settles generated villages of nine plots a centimeter at a time, and has to agree on
-every job, payment and grant. They have shared households, amounts that need rounding, fences and
-terrain along parts of an edge, and corners that disagree. When every point is a little off, only
-the lengths of each kind of work are compared. The same is done for edges that another plot's corner
-has moved, and for 1,000 junctions of up to five plots, with their terrain and fences.
+every job, payment and grant. They have shared households, amounts that need rounding, fences,
+terrain and assignments along parts of an edge, and corners that disagree. When every point is a
+little off, only the lengths of each kind of work are compared. The same is done for edges that
+another plot's corner has moved, and for 1,000 junctions of up to five plots, with their terrain and
+fences.
 
 Checked as it runs: arithmetic, so it can't wrap around.
 
 A district of 10,000 plots is settled in under a second, and one of 160,000 in about 12 seconds.
+`--assignments` takes about twice as long.
