@@ -1,4 +1,4 @@
-// A boundary as a row of sections, and its division into a stretch for each neighbor.
+// A boundary as a row of sections, and how one with nothing assigned is cut in two.
 import ./grants { Urgency }
 import ./units { Amount, GroundPercent, Percent }
 
@@ -8,6 +8,8 @@ pub type Centimeters = Int where it >= 1
 pub type Side = left | right
 
 pub fn Side.opposite(self) -> Side {
+  claim result != self
+
   if self == :left { :right } else { :left }
 }
 
