@@ -1,13 +1,14 @@
 # Notes
 
 ## Open questions
-- Should a very short assignment be refused? The ticket refuses lines as fences' are, and a fence
-  that's within the tolerance of one place has no length. But a stretch can be that short, and a
-  village has to accept its own printed assignments. For now, such a line is accepted only if it
-  ends at exactly the point where another assignment ends. So a list that was printed with `--owner`
-  can be refused if it's given without the others.
-- Are rule 15's two limits acceptable? Both need a map with details of about a centimeter, and the
-  list's lines are drawn to the centimeter.
+- Who should go without when the nearest vouchers don't fit? The ticket rounds every grant to the
+  nearest, but rounding up can pass an owner's repairs, the cap or the village's total. Two grants of
+  25.00 from a total of 50.00 would be 60.00 in vouchers of 10.00. Rules 4 and 5 come first, so just
+  enough grants are rounded down instead, and those two get 30.00 and 20.00. "Vouchers", below, says
+  whose.
+- Is rule 6 read rightly for vouchers? The ticket doesn't share out what's left, so an owner who has
+  their nearest number of vouchers is taken to have all that they could be given. Rounding down can
+  then leave an urgent repair short, by less than a voucher, while a less urgent one has money.
 
 ## Rules that must always hold
 1. Every length of fence that two neighbors share has exactly one responsible owner.
@@ -30,6 +31,9 @@
 14. My neighbor pays nothing toward the required work on a length that's at my own cost.
 15. A village that's given its own printed assignments is accepted, and no stretch's end moves by
     more than twice the tolerance. README.md gives two limits, where a centimeter is too coarse.
+16. If the grant is paid in vouchers, mine is a whole number of them, and is less than one voucher
+    away from what I'd get without them.
+17. Vouchers change no stretch, no cost and no payment between neighbors.
 
 ## Other rules
 The map
@@ -110,7 +114,8 @@ Assignments
   But its points don't move to other lines' points, so where two overlap, the one that's listed
   first has all that it was drawn with.
 - A line that's too short to be a fence is accepted if it ends exactly where another assignment
-  does. Its points then don't move to a corner, in any assignment.
+  does. Its points then don't move to a corner, in any assignment. So a list that was printed with
+  `--owner` can be refused if it's given without the others.
 - A line whose every piece is within a centimeter of an edge of its owner's boundaries is on those
   edges, whatever else is near. At a thin tip, where a piece is on both sides, it's on the one that
   has the owner's land on its left. A line that needs it is printed that way around.
@@ -147,6 +152,19 @@ The grant
 - An owner with no household is in the one with their own name. No two owners' names may differ
   only in case or spacing, in the ways that README.md gives for households.
 - In such names, an accented letter is the same whether it was typed as one character or two.
+
+Vouchers
+- Each owner's grant is worked out to the cent, and then rounded to the nearest whole number of
+  vouchers. Halfway goes up. Their contribution makes up the difference, and what's left of the
+  village's grant isn't shared out again.
+- A grant is rounded down instead if going up would take it past the owner's repairs, their
+  household past the cap, or the village past its total. Room that others leave by rounding down
+  counts.
+- If there's room for only some to go up, the first is the one whose extra voucher pays most toward
+  urgent repairs, and then toward those that are needed soon. An owner's vouchers are taken to pay
+  for their most urgent repairs first. In a tie it's the largest remainder, then the household whose
+  name sorts first, and then the owner whose name does.
+- A voucher of zero or less, or with more than two decimal places, is refused.
 
 The file
 - An unknown field or name, something listed twice, and a wish or an agreement between owners who
