@@ -14,6 +14,7 @@ import ./promises {
 import ./spelling
 import ./units { Amount, Money }
 import ./village { Grant, Owner }
+import ./vouchers
 
 // All that one owner is told.
 pub data Statement is Json {
@@ -142,9 +143,12 @@ fn Account.add(edit self, entry: Entry) {
 
 // Returns the households in order of their names.
 pub fn Ledger.close(self, grant: Grant) -> List<Household> {
-  claim is_granted_by_urgency(result, @duties, grant.household_cap)
-  claim result.sum(household => household.grant)
-    == min(grant.total, result.sum(household => most_for(household, grant.household_cap)))
+  claim if grant.voucher is none { is_granted_by_urgency(result, @duties, grant.household_cap) }
+  claim if grant.voucher is none {
+    result.sum(household => household.grant)
+      == min(grant.total, result.sum(household => most_for(household, grant.household_cap)))
+  }
+
   claim are_households_of(result, @owners)
   claim every name: Text {
     result.sum(household => statements_for(name, household))
@@ -161,12 +165,18 @@ pub fn Ledger.close(self, grant: Grant) -> List<Household> {
   families = @families()
   needs = families.map(members => members.map(account => account.part.repairs))
   awards = grants.share_grant(grant.total, grant.household_cap, needs)
+  exact = awards.map(members => members.map(award => award.total()))
+  payouts = if grant.voucher is some(voucher) {
+    vouchers.round_grants(voucher, grant.total, grant.household_cap, exact, needs)
+  } else {
+    exact
+  }
 
   var households = List<Household>()
   for h, members in families {
     invariant households.size == h
     invariant every g, household in households {
-      is_awarded(household, awards[g], needs[g], @duties)
+      is_awarded(household, payouts[g], needs[g], @duties)
     }
 
     invariant households.sum(household => most_for(household, grant.household_cap))
@@ -181,14 +191,13 @@ pub fn Ledger.close(self, grant: Grant) -> List<Household> {
       == families[..h].sum(done => length_in(done))
     invariant every household in households { has_statements_of(household, @duties) }
     invariant every household in households { is_in_order(household, grant.household_cap) }
-    invariant households.sum(household => household.grant)
-      == awards[..h].sum(paid => total_of(paid))
+    invariant households.sum(household => household.grant) == payouts[..h].sum(paid => paid.sum())
     invariant households.sum(household => paid_in(household))
       == families[..h].sum(done => due_from(done))
     invariant households.sum(household => work_of(household))
       == families[..h].sum(done => work_by(done))
 
-    households.push(close_household(members, awards[h], @duties))
+    households.push(close_household(members, payouts[h], @duties))
   }
 
   households
@@ -229,18 +238,18 @@ fn Ledger.families(self) -> List<List<Account>> {
 
 fn close_household(
   members: [Account],
-  awards: [Repairs],
+  awards: [Amount],
   posted: ProofOnly<List<Duty>>,
 ) -> Household {
   proved require awards.size == members.size and are_posted(members, posted)
-  proved require every m, award in awards { grants.is_within(award, members[m].part.repairs) }
+  proved require every m, award in awards { award <= worth(members[m].part.repairs) }
 
   spec needs = members.map(account => account.part.repairs)
   claim is_household_of(result, members) and is_awarded(result, awards, needs, posted)
   claim result.statements.sum(statement => statement.repairs) == total_of(needs)
   claim has_statements_of(result, posted) and length_kept_by(result) == length_in(members)
   claim every name: Text { statements_for(name, result) == accounts_for(name, members) }
-  claim is_in_order(result, result.grant) and result.grant == total_of(awards)
+  claim is_in_order(result, result.grant) and result.grant == awards.sum()
   claim paid_in(result) == due_from(members) and work_of(result) == work_by(members)
 
   var statements = List<Statement>()
@@ -257,7 +266,7 @@ fn close_household(
     invariant statements.sum(statement => statement.repairs) == total_of(needs[..m])
     invariant every i, statement in statements {
       every urgency: Urgency {
-        surplus(statement, posted, urgency) == worth(awards[i]) - down_to(urgency, needs[i])
+        surplus(statement, posted, urgency) == awards[i] - down_to(urgency, needs[i])
       }
     }
 
@@ -269,11 +278,11 @@ fn close_household(
       adds_up(statement) and is_granted_only_repairs(statement)
     }
 
-    invariant statements.sum(statement => statement.grant) == total_of(awards[..m])
+    invariant statements.sum(statement => statement.grant) == awards[..m].sum()
     invariant statements.sum(statement => statement.contribution + statement.grant)
       == due_from(members[..m])
 
-    statements.push(account.statement(awards[m].total()))
+    statements.push(account.statement(awards[m]))
   }
 
   Household {

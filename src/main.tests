@@ -125,6 +125,45 @@ test "a mistake in the village is refused, and says where it is" with scenarios 
   })
 }
 
+// Ann and Bob each have repairs of 120.00, which the grant is enough for.
+fn with_voucher(voucher: Str) -> Text {
+  two_fields(
+    `[], "fences": [{"line": [[50, 0], [50, 100]], "standard": "wire", "damage_percent": 24}],`
+      + `"rules": {"grant": {"total": 1000, "household_cap": 1000, "voucher": `
+      + "{voucher}}}"
+  )
+}
+
+test "grants in vouchers are printed as any others are" with scenarios {
+  options = each("", "--json", "--owner Bob", "--owner Bob --json", "--assignments")
+  capped = with_voucher("null").replace(`"household_cap": 1000`, `"household_cap": 100`)
+  with_tool(() => {
+    expect run_command(options, input: with_voucher("50.00"))
+      == CommandResult { stdout: run_command(options, input: capped).stdout }
+
+    printed = run_command("", input: with_voucher("50.00")).stdout
+    expect printed.lines().last_items(5).map(line => line.words().list().join(" ")) == [
+      "Cost of all the work 240.00",
+      "Owners' contributions 40.00",
+      "Grants 200.00",
+      "to Ann 100.00",
+      "to Bob 100.00",
+    ]
+  })
+}
+
+test "a voucher that's worth nothing, or has part of a cent, is refused" with scenarios {
+  with_tool(() => {
+    for voucher in ["0", "-5"] {
+      expect run_command("", input: with_voucher(voucher))
+        == refusal(`"rules.grant.voucher": must be more than zero`)
+    }
+
+    expect run_command("", input: with_voucher("0.005"))
+      == refusal(`"rules.grant.voucher": must have at most 2 digits after the point`)
+  })
+}
+
 test "plots that nearly meet get a warning" with scenarios {
   with_tool(() => {
     outcome = run_changed("[[0, 0], [50, 0], [50, 100]", "[[0, 0], [49.7, 0], [49.7, 100]")

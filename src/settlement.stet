@@ -90,7 +90,8 @@ pub fn settle(village: Village) -> Settlement fails Problem {
   claim if succeeds { are_households_of(result.households, village.owners) }
 
   // The grant goes to the most urgent repairs, and is only left over if nobody can be given more.
-  claim if succeeds {
+  // Vouchers round the grants that this is true of.
+  claim if succeeds and grant.voucher is none {
     is_granted_by_urgency(
       result.households,
       duties_on(inspect(village).fences),
@@ -98,7 +99,7 @@ pub fn settle(village: Village) -> Settlement fails Problem {
     )
   }
 
-  claim if succeeds {
+  claim if succeeds and grant.voucher is none {
     result.granted == min(
       grant.total,
       result.households.sum(household => most_for(household, grant.household_cap)),

@@ -6,6 +6,7 @@ import ./sections { Standard }
 import ./survey { Plot }
 import ./terrain { Zone }
 import ./units { Amount, Percent }
+import ./vouchers { Voucher }
 
 pub data Village is Json {
   standards: List<Standard>,
@@ -57,4 +58,8 @@ pub type SharedStandard = higher | lower
 // An owner bears this much of their boundaries with a neighbor, in place of half.
 pub data Agreement { owner: Text, neighbor: Text, percent: Percent }
 
-pub data Grant { total: Amount, household_cap: Amount }
+pub data Grant {
+  total: Amount,
+  household_cap: Amount,
+  voucher: Voucher? = none,  // the value of one, if the grant is paid in vouchers
+}

@@ -1,3 +1,9 @@
+import ./drawing { path }
+import ./samples { row_of_three, two_fields }
+import ./settlement { settle }
+import ./village { Agreement, Fence, Grant, Village }
+import ./geometry
+
 const plenty: Amount = 1000
 const large = Repairs { routine: 500 }
 
@@ -58,4 +64,86 @@ test "the size of an urgent repair doesn't count, beyond the voucher" {
 
 test "the largest voucher rounds a grant to nothing" {
   expect apart(Money.units(Int.max_value()), plenty, [(500, large)]) == [0]
+}
+
+fn damaged_wire(x: geometry.Coordinate, damage_percent: units.Percent) -> Fence {
+  Fence { line: path([(x, 0), (x, 100)]), standard: "wire", damage_percent }
+}
+
+// Ann and Bob's 100 m of wire is down, and Ann bears this much of it.
+fn fence_down(percent: units.Percent, grant: Grant) -> Village {
+  var village = Village { ..two_fields([]), fences: [damaged_wire(50, 100)] }
+  village.rules.agreements = [Agreement { owner: "Ann", neighbor: "Bob", percent }]
+  village.rules.grant = grant
+  village
+}
+
+fn grants_and_contributions(village: Village) -> List<(Amount, Money)> {
+  settle(village).statements().map(statement => (statement.grant, statement.contribution))
+}
+
+test "the owners make up the difference, and the village keeps what's left" {
+  var village = fence_down(50, Grant { total: 1000, household_cap: 1000, voucher: 50 })
+  village.fences[0].damage_percent = 24
+  expect grants_and_contributions(village) == [(100, 20), (100, 20)]
+  expect settle(village).granted == 200
+
+  // Bob's upgrade, and his payment for it, are as they'd be without vouchers.
+  village.owners[1].wants = "rail"
+  expect grants_and_contributions(village) == [(100, 20), (100, 2280)]
+  expect settle(village).statements()[1].balancing.get("Ann") == 1130
+  village.rules.grant.voucher = none
+  expect settle(village).statements()[1].balancing.get("Ann") == 1130
+}
+
+test "one grant goes down and the other up, unless a voucher is a cent" {
+  var village = fence_down(37, Grant { total: 200, household_cap: 1000, voucher: 10 })
+  expect grants_and_contributions(village) == [(70, 300), (130, 500)]
+
+  village.rules.grant.voucher = each(0.01, none)
+  expect grants_and_contributions(village) == [(74, 296), (126, 504)]
+}
+
+test "a household is listed with its members' rounded grants, and stays within the cap" {
+  var village = fence_down(37, Grant { total: 1000, household_cap: 200, voucher: 25 })
+  for edit owner in village.owners { owner.household = "Mill Farm" }
+  expect grants_and_contributions(village) == [(75, 295), (125, 505)]
+  expect settle(village).households.map(household => (household.name, household.grant))
+    == [("Mill Farm", 200)]
+
+  // Both are now halfway, at 112.50, and the cap has room for only one to go up.
+  village.rules.agreements.clear()
+  village.rules.grant.household_cap = 225
+  expect grants_and_contributions(village) == [(125, 375), (100, 400)]
+}
+
+test "a small grant may round to nothing" {
+  village = fence_down(10, Grant { total: 100, household_cap: 1000, voucher: 25 })
+  expect grants_and_contributions(village) == [(0, 100), (100, 800)]
+}
+
+test "a grant is rounded once, for all of an owner's boundaries" {
+  var village = Village {
+    ..row_of_three(),
+    fences: [damaged_wire(50, 100), damaged_wire(100, 100)],
+  }
+
+  village.rules.agreements = [Agreement { owner: "Cy", neighbor: "Bob", percent: 64 }]
+  village.rules.grant = Grant { total: 100, household_cap: 1000 }
+  expect settle(village).statements().map(statement => statement.grant) == [25, 43, 32]
+
+  village.rules.grant.voucher = 10
+  expect grants_and_contributions(village) == [(30, 470), (40, 820), (30, 610)]
+}
+
+test "the village doesn't give out vouchers that it hasn't got" {
+  village = fence_down(50, Grant { total: 50, household_cap: 1000, voucher: 10 })
+  expect grants_and_contributions(village) == [(30, 470), (20, 480)]
+}
+
+test "a voucher never pays for an upgrade" {
+  var village = fence_down(50, Grant { total: 1000, household_cap: 1000, voucher: 50 })
+  village.fences[0].damage_percent = 26
+  village.owners[1].wants = "rail"
+  expect grants_and_contributions(village) == [(100, 30), (100, 2270)]
 }

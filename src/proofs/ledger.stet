@@ -20,10 +20,12 @@ spec fn is_household_of(household: Household, members: [Account]) -> Bool {
     and every m, statement in household.statements { statement.owner == members[m].owner }
 }
 
-spec fn is_awarded(household: Household, awards: [Repairs], needs: [Repairs], all: [Duty]) -> Bool {
-  household.grant == total_of(awards) and every urgency: Urgency {
-    is_short(household, all, urgency) == grants.falls_short(urgency, awards, needs)
-      and has_more(household, all, urgency) == grants.goes_beyond(urgency, awards, needs)
+spec fn is_awarded(household: Household, awards: [Amount], needs: [Repairs], all: [Duty]) -> Bool {
+  household.grant == awards.sum() and every urgency: Urgency {
+    is_short(household, all, urgency)
+        == (any i, paid in awards { i < needs.size and paid < down_to(urgency, needs[i]) })
+      and has_more(household, all, urgency)
+        == (any i, paid in awards { i < needs.size and paid > down_to(urgency, needs[i]) })
   }
 }
 
