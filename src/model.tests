@@ -1,5 +1,6 @@
 // Compares whole settlements with a slow model, which goes along a grid a centimeter at a time and
 // shares no code with the library.
+import arrays
 import random
 import ./deals { Job, Task }
 import ./division_model { Step, stretches_along }
@@ -377,6 +378,39 @@ fn Sketch.grants(self, repairs: [Tiers]) -> [Int; 3] {
   grants
 }
 
+// How much of a grant pays for repairs down to this tier, if the most urgent are paid first.
+fn spent_on(repairs: Tiers, tier: Int, grant: Int) -> Int { min(grant, repairs[..tier + 1].sum()) }
+
+// Tries each way to round the grants, and takes the one within the limits that's best for the owner
+// with the first turn, then for the second, and then for the third.
+fn Sketch.in_vouchers(self, exact: [Int; 3], repairs: [Tiers], voucher: Int) -> [Int; 3] {
+  down = arrays.map(exact, grant => grant / voucher * voucher)
+  nearest = arrays.map(exact, grant => rounded(grant, voucher) * voucher)
+  in_turn = @families().flat_map(members => members).sorted_by(owner => {
+    lost = [0, 1].map(tier => {
+      spent_on(repairs[owner], tier, down[owner])
+        - spent_on(repairs[owner], tier, down[owner] + voucher)
+    })
+
+    (lost[0], lost[1], -(exact[owner] % voucher))
+  })
+
+  for way in reverse 0..8 {
+    var grants = down
+    for turn, owner in in_turn {
+      if (way >> (2 - turn)) % 2 == 1 { grants[owner] = nearest[owner] }
+    }
+
+    if grants.sum() <= @grant
+        and @families().all(members => members.sum(owner => grants[owner]) <= @cap)
+        and [0, 1, 2].all(owner => grants[owner] <= repairs[owner].sum()) {
+      return grants
+    }
+  }
+
+  panic("rounding them all down is within the limits")
+}
+
 fn Sketch.compare(self, village: Village, place: fn(Int, Int) -> Point, titles: Titles = Map()) {
   settled = settle(village)
   statements = settled.statements()
@@ -385,7 +419,12 @@ fn Sketch.compare(self, village: Village, place: fn(Int, Int) -> Point, titles: 
   modeled = [0, 1, 2].map(owner => @owed_by(owner, titles, turns, place))
   expect stated == modeled.map(((owed, _)) => owed)
 
-  grants = @grants(modeled.map(((_, tiers)) => tiers))
+  repairs = modeled.map(((_, tiers)) => tiers)
+  var grants = @grants(repairs)
+  if village.rules.grant.voucher is some(voucher) {
+    grants = @in_vouchers(grants, repairs, voucher.units)
+  }
+
   for owner, statement in statements {
     owed = modeled[owner].0
     expect statement.grant.units == grants[owner]
@@ -421,6 +460,55 @@ test "so they do with assignments" (sketch: Sketch, deeds: List<Deed>, is_slante
   place = if is_slanted { slanted } else { upright }
   village = Village { ..sketch.village(place), assignments: assignments_for(titles, place) }
   sketch.compare(village, place, titles)
+}
+
+// The total and the cap are cut to some tenths of the repairs, so that they're often reached.
+data Shortage { total_tenths: Tenths, cap_tenths: Tenths }
+type Tenths = Int where 1 <= it <= 12
+
+fn Sketch.short_by(self, shortage: Shortage) -> Sketch {
+  repairs = statements_of(@village(upright)).sum(statement => statement.repairs.units)
+  Sketch {
+    ..self,
+    grant: u16(min(repairs * shortage.total_tenths / 10, u16.max_value())),
+    cap: u16(min(repairs * shortage.cap_tenths / 10, u16.max_value())),
+  }
+}
+
+test "so they do with vouchers" (drawn: Sketch, shortage: Shortage) {
+  sketch = drawn.short_by(shortage)
+  var village = sketch.village(upright)
+  for count in [2, 3, 5, 8, 13] {
+    village.rules.grant.voucher = Money.units(1 + sketch.grant / count)
+    sketch.compare(village, upright)
+  }
+}
+
+test "vouchers move each grant by less than one of them, and change nothing else" (
+  sketch: Sketch,
+  deeds: List<Deed>,
+  cents: u8,
+) {
+  voucher = Money.units(1 + Int(cents))
+  var village = sketch.village(upright)
+  village.assignments = assignments_for(sketch.titles(deeds), upright)
+  var expected = settle(village)
+  village.rules.grant.voucher = voucher
+  settled = settle(village)
+
+  for h, edit household in expected.households {
+    for m, edit statement in household.statements {
+      grant = settled.households[h].statements[m].grant
+      expect grant.units % voucher.units == 0 and -voucher < grant - statement.grant < voucher
+      statement.contribution += statement.grant - grant
+      statement.grant = grant
+    }
+
+    household.grant = household.statements.sum(statement => statement.grant)
+  }
+
+  expected.granted = expected.households.sum(household => household.grant)
+  expect settled == expected
 }
 
 // The points that are at most this many centimeters from a point.

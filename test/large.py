@@ -13,7 +13,7 @@ from decimal import Decimal
 
 SIZE = int(sys.argv[1]) if len(sys.argv) > 1 else 100
 STANDARDS = {"wire": 9.75, "rail": 24.99, "stone": 81.5}
-GRANT, CAP = 5 * SIZE * SIZE, 40
+GRANT, CAP, VOUCHER = 5 * SIZE * SIZE, 40, 15
 rng = random.Random(1)
 
 corners = {
@@ -93,6 +93,20 @@ assert all(household["grant"] <= CAP for household in settlement["households"])
 
 payments = {(one["owner"], to): amount for one in statements for to, amount in one["balancing"].items()}
 assert all(payments[to, owner] == -amount for (owner, to), amount in payments.items())
+
+# The nearest vouchers would take many households past the cap. Nothing but the grants may move.
+with open("vouchers.json", "w") as file:
+    json.dump({**village, "rules": {"grant": {**village["rules"]["grant"], "voucher": VOUCHER}}}, file)
+
+output = subprocess.check_output([os.environ["PROGRAM"], "vouchers.json", "--json"])
+rounded = json.loads(output, parse_float=Decimal)
+in_vouchers = [one for household in rounded["households"] for one in household["statements"]]
+assert rounded["granted"] == sum(one["grant"] for one in in_vouchers) <= GRANT
+assert all(household["grant"] <= CAP for household in rounded["households"])
+for was, now in zip(statements, in_vouchers, strict=True):
+    change = now["grant"] - was["grant"]
+    assert now["grant"] % VOUCHER == 0 and abs(change) < VOUCHER and now["grant"] <= now["repairs"]
+    assert now == {**was, "grant": now["grant"], "contribution": was["contribution"] - change}
 
 # Given its own assignments, the district keeps its stretches, though the difficult ground is gone.
 printed = subprocess.check_output([os.environ["PROGRAM"], "village.json", "--assignments"])
