@@ -14,7 +14,7 @@ import ./promises {
 import ./spelling
 import ./units { Amount, Money }
 import ./village { Grant, Owner }
-import ./vouchers
+import ./vouchers { given_out, is_rounded_from, is_within_repairs }
 
 // All that one owner is told.
 pub data Statement is Json {
@@ -164,19 +164,13 @@ pub fn Ledger.close(self, grant: Grant) -> List<Household> {
 
   families = @families()
   needs = families.map(members => members.map(account => account.part.repairs))
-  awards = grants.share_grant(grant.total, grant.household_cap, needs)
-  exact = awards.map(members => members.map(award => award.total()))
-  payouts = if grant.voucher is some(voucher) {
-    vouchers.round_grants(voucher, grant.total, grant.household_cap, exact, needs)
-  } else {
-    exact
-  }
+  awards = pay_out(grant, needs)
 
   var households = List<Household>()
   for h, members in families {
     invariant households.size == h
     invariant every g, household in households {
-      is_awarded(household, payouts[g], needs[g], @duties)
+      is_awarded(household, awards[g], needs[g], @duties)
     }
 
     invariant households.sum(household => most_for(household, grant.household_cap))
@@ -191,16 +185,52 @@ pub fn Ledger.close(self, grant: Grant) -> List<Household> {
       == families[..h].sum(done => length_in(done))
     invariant every household in households { has_statements_of(household, @duties) }
     invariant every household in households { is_in_order(household, grant.household_cap) }
-    invariant households.sum(household => household.grant) == payouts[..h].sum(paid => paid.sum())
+    invariant households.sum(household => household.grant) == given_out(awards[..h])
     invariant households.sum(household => paid_in(household))
       == families[..h].sum(done => due_from(done))
     invariant households.sum(household => work_of(household))
       == families[..h].sum(done => work_by(done))
 
-    households.push(close_household(members, payouts[h], @duties))
+    households.push(close_household(members, awards[h], @duties))
   }
 
   households
+}
+
+// Takes the repairs of each household's members, and returns each one's grant.
+fn pay_out(grant: Grant, needs: [List<Repairs>]) -> List<List<Amount>> {
+  claim is_within_repairs(result, needs) and given_out(result) <= grant.total
+  claim every paid in result { paid.sum() <= grant.household_cap }
+  claim if grant.voucher is none {
+    given_out(result)
+      == min(grant.total, needs.sum(members => min(grant.household_cap, total_of(members))))
+  }
+
+  claim if grant.voucher is none {
+    every urgency: Urgency {
+      every h, paid in result {
+        every other, other_paid in result {
+          if pays_less(urgency, paid, needs[h]) and pays_more(urgency, other_paid, needs[other]) {
+            other != h and paid.sum() == grant.household_cap
+          }
+        }
+      }
+    }
+  }
+
+  awards = grants.share_grant(grant.total, grant.household_cap, needs)
+  exact = awards.map(members => members.map(award => award.total()))
+  prove every h, paid in exact { paid.sum() == total_of(awards[h]) }
+  prove given_out(exact) == awards.sum(paid => total_of(paid))
+  prove every urgency: Urgency {
+    every h, paid in exact {
+      pays_less(urgency, paid, needs[h]) == grants.falls_short(urgency, awards[h], needs[h])
+        and pays_more(urgency, paid, needs[h]) == grants.goes_beyond(urgency, awards[h], needs[h])
+    }
+  }
+
+  voucher = grant.voucher else return exact
+  vouchers.round_grants(voucher, grant.total, grant.household_cap, exact, needs)
 }
 
 // Groups the accounts by household. Spelling its name another way doesn't get it a second cap.

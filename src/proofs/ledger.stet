@@ -22,11 +22,18 @@ spec fn is_household_of(household: Household, members: [Account]) -> Bool {
 
 spec fn is_awarded(household: Household, awards: [Amount], needs: [Repairs], all: [Duty]) -> Bool {
   household.grant == awards.sum() and every urgency: Urgency {
-    is_short(household, all, urgency)
-        == (any i, paid in awards { i < needs.size and paid < down_to(urgency, needs[i]) })
-      and has_more(household, all, urgency)
-        == (any i, paid in awards { i < needs.size and paid > down_to(urgency, needs[i]) })
+    is_short(household, all, urgency) == pays_less(urgency, awards, needs)
+      and has_more(household, all, urgency) == pays_more(urgency, awards, needs)
   }
+}
+
+// Whether someone's grant is less than their repairs that are at least this urgent.
+spec fn pays_less(urgency: Urgency, awards: [Amount], needs: [Repairs]) -> Bool {
+  any i, paid in awards { i < needs.size and paid < down_to(urgency, needs[i]) }
+}
+
+spec fn pays_more(urgency: Urgency, awards: [Amount], needs: [Repairs]) -> Bool {
+  any i, paid in awards { i < needs.size and paid > down_to(urgency, needs[i]) }
 }
 
 spec fn are_families_of(families: [List<Account>], owners: [Owner]) -> Bool {
