@@ -8,13 +8,14 @@ import ./duties { Duty, are_payments_for, are_stretches_for, duties_of, length_d
 import ./grants { Repairs, Urgency, down_to, total_of, worth }
 import ./promises {
   adds_up, are_households_of, has_more, has_statements_of, is_granted_by_urgency,
-  is_granted_only_repairs, is_in_order, is_member, is_short, is_statement_of, length_kept_by,
-  most_for, paid_in, statements_for, surplus, total_length, work_of,
+  is_granted_only_repairs, is_in_order, is_member, is_paid_in_vouchers, is_rounded_statement,
+  is_short, is_statement_of, length_kept_by, most_for, paid_in, statements_for, surplus,
+  total_length, work_of,
 }
 import ./spelling
 import ./units { Amount, Money }
 import ./village { Grant, Owner }
-import ./vouchers { given_out, is_rounded_from, is_within_repairs }
+import ./vouchers { Voucher, given_out, is_rounded_from, is_within_repairs }
 
 // All that one owner is told.
 pub data Statement is Json {
@@ -162,8 +163,17 @@ pub fn Ledger.close(self, grant: Grant) -> List<Household> {
   claim result.sum(household => paid_in(household)) == @cost
   claim result.sum(household => work_of(household)) == @cost
 
+  claim if grant.voucher is some(voucher) {
+    every household in result { is_paid_in_vouchers(household, voucher) }
+  }
+
+  // The grant has no part in a statement, other than through `pay_out`.
+  claim result.size == @families().size and every h, household in result {
+    is_drawn_from(household, @families()[h], pay_out(grant, needs_of(@families()))[h])
+  }
+
   families = @families()
-  needs = families.map(members => members.map(account => account.part.repairs))
+  needs = needs_of(families)
   awards = pay_out(grant, needs)
 
   var households = List<Household>()
@@ -176,6 +186,7 @@ pub fn Ledger.close(self, grant: Grant) -> List<Household> {
     invariant households.sum(household => most_for(household, grant.household_cap))
       == needs[..h].sum(done => min(grant.household_cap, total_of(done)))
     invariant every g, household in households { is_household_of(household, families[g]) }
+    invariant every g, household in households { is_drawn_from(household, families[g], awards[g]) }
     invariant every name: Text {
       households.sum(household => statements_for(name, household))
         == families[..h].sum(done => accounts_for(name, done))
@@ -197,6 +208,34 @@ pub fn Ledger.close(self, grant: Grant) -> List<Household> {
   households
 }
 
+// Vouchers move each owner's grant by less than one of them, and the contribution makes up the
+// difference. No stretch, cost or payment between neighbors changes.
+pub proof fn vouchers_only_round_grants(accounts: Ledger, grant: Grant, voucher: Voucher) {
+  spec to_the_cent = Grant { ..grant, voucher: none }
+  spec in_vouchers = Grant { ..grant, voucher }
+
+  // The calls before `close` are ones that it makes itself, so naming them leaves no case out.
+  claim if accounts.families() returns families
+      and needs_of(families) returns needs
+      and pay_out(to_the_cent, needs) returns _
+      and pay_out(in_vouchers, needs) returns _
+      and grants.share_grant(grant.total, grant.household_cap, needs) returns _
+      and accounts.close(to_the_cent) returns exact
+      and accounts.close(in_vouchers) returns rounded {
+    rounded.size == exact.size and every h, household in rounded {
+      household.name == exact[h].name
+        and household.statements.size == exact[h].statements.size
+        and every m, statement in household.statements {
+          is_rounded_statement(statement, exact[h].statements[m], voucher)
+        }
+    }
+  }
+}
+
+fn needs_of(families: [List<Account>]) -> List<List<Repairs>> {
+  families.map(members => members.map(account => account.part.repairs))
+}
+
 // Takes the repairs of each household's members, and returns each one's grant.
 fn pay_out(grant: Grant, needs: [List<Repairs>]) -> List<List<Amount>> {
   claim is_within_repairs(result, needs) and given_out(result) <= grant.total
@@ -214,6 +253,18 @@ fn pay_out(grant: Grant, needs: [List<Repairs>]) -> List<List<Amount>> {
             other != h and paid.sum() == grant.household_cap
           }
         }
+      }
+    }
+  }
+
+  // Each is the grant to the cent, or is rounded from it.
+  claim every h, members in result {
+    every m, paid in members {
+      to_the_cent = worth(grants.share_grant(grant.total, grant.household_cap, needs)[h][m])
+      if grant.voucher is some(value) {
+        is_rounded_from(paid, to_the_cent, value)
+      } else {
+        paid == to_the_cent
       }
     }
   }
@@ -276,6 +327,7 @@ fn close_household(
 
   spec needs = members.map(account => account.part.repairs)
   claim is_household_of(result, members) and is_awarded(result, awards, needs, posted)
+  claim is_drawn_from(result, members, awards)
   claim result.statements.sum(statement => statement.repairs) == total_of(needs)
   claim has_statements_of(result, posted) and length_kept_by(result) == length_in(members)
   claim every name: Text { statements_for(name, result) == accounts_for(name, members) }
@@ -285,6 +337,7 @@ fn close_household(
   var statements = List<Statement>()
   for m, account in members {
     invariant statements.size == m
+    invariant every i, statement in statements { is_copied_from(statement, members[i], awards[i]) }
     invariant every i, statement in statements { statement.owner == members[i].owner }
     invariant every name: Text {
       statements.count(statement => statement.owner == name) == accounts_for(name, members[..m])

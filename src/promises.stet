@@ -9,6 +9,7 @@ import ./sections { Standard }
 import ./spelling
 import ./units { Money }
 import ./village { Owner, Village }
+import ./vouchers { is_rounded_from }
 
 pub spec fn adds_up(statement: Statement) -> Bool {
   statement.work == statement.stretches.sum(stretch => stretch.cost)
@@ -106,6 +107,23 @@ pub spec fn has_more(household: Household, all: [Duty], urgency: Urgency) -> Boo
 // An owner's grant, less their repairs that are at least this urgent.
 pub spec fn surplus(statement: Statement, all: [Duty], urgency: Urgency) -> Money {
   statement.grant - repairs_on(duties_of(statement.owner, all), urgency)
+}
+
+pub spec fn is_paid_in_vouchers(household: Household, voucher: Money) -> Bool {
+  voucher > 0
+    and every statement in household.statements { statement.grant.units % voucher.units == 0 }
+}
+
+// Whether a statement is the exact one with its grant rounded, and the owner makes up the
+// difference.
+pub spec fn is_rounded_statement(statement: Statement, exact: Statement, voucher: Money) -> Bool {
+  is_rounded_from(statement.grant, exact.grant, voucher)
+    and statement.contribution + statement.grant == exact.contribution + exact.grant
+    and identical(exact, Statement {
+      ..statement,
+      grant: exact.grant,
+      contribution: exact.contribution,
+    })
 }
 
 // The most that a household could be granted.

@@ -12,8 +12,8 @@ import ./near_misses { NearMiss }
 import ./problems { Problem }
 import ./promises {
   are_households_of, asks_for_better, has_statements_of, is_granted_by_urgency, is_in_order,
-  is_statement_of, length_kept_by, most_for, paid_in, pays_for_own_wishes, statements_for,
-  whole_difference, work_of,
+  is_paid_in_vouchers, is_statement_of, length_kept_by, most_for, paid_in, pays_for_own_wishes,
+  statements_for, whole_difference, work_of,
 }
 import ./register { are_terms_in }
 import ./survey { Survey }
@@ -104,6 +104,10 @@ pub fn settle(village: Village) -> Settlement fails Problem {
       grant.total,
       result.households.sum(household => most_for(household, grant.household_cap)),
     )
+  }
+
+  claim if succeeds and grant.voucher is some(voucher) {
+    every household in result.households { is_paid_in_vouchers(household, voucher) }
   }
 
   claim if succeeds {

@@ -20,6 +20,26 @@ spec fn is_household_of(household: Household, members: [Account]) -> Bool {
     and every m, statement in household.statements { statement.owner == members[m].owner }
 }
 
+spec fn is_drawn_from(household: Household, members: [Account], awards: [Amount]) -> Bool {
+  is_household_of(household, members)
+    and awards.size == members.size
+    and every m, statement in household.statements {
+      is_copied_from(statement, members[m], awards[m])
+    }
+}
+
+spec fn is_copied_from(statement: Statement, account: Account, grant: Money) -> Bool {
+  statement.grant == grant
+    and statement.contribution + grant == due(account.part)
+    and identical(statement.stretches, account.stretches)
+    and identical(statement.balancing, account.balancing)
+    and statement.work == account.part.work
+    and statement.share == account.part.share
+    and statement.repairs == worth(account.part.repairs)
+    and statement.upgrade == account.part.upgrade
+    and statement.credit == account.part.credit
+}
+
 spec fn is_awarded(household: Household, awards: [Amount], needs: [Repairs], all: [Duty]) -> Bool {
   household.grant == awards.sum() and every urgency: Urgency {
     is_short(household, all, urgency) == pays_less(urgency, awards, needs)
