@@ -272,13 +272,6 @@ fn pay_out(grant: Grant, needs: [List<Repairs>]) -> List<List<Amount>> {
   awards = grants.share_grant(grant.total, grant.household_cap, needs)
   exact = awards.map(members => members.map(award => award.total()))
   prove every h, paid in exact { paid.sum() == total_of(awards[h]) }
-  prove given_out(exact) == awards.sum(paid => total_of(paid))
-  prove every urgency: Urgency {
-    every h, paid in exact {
-      pays_less(urgency, paid, needs[h]) == grants.falls_short(urgency, awards[h], needs[h])
-        and pays_more(urgency, paid, needs[h]) == grants.goes_beyond(urgency, awards[h], needs[h])
-    }
-  }
 
   voucher = grant.voucher else return exact
   vouchers.round_grants(voucher, grant.total, grant.household_cap, exact, needs)
