@@ -2,10 +2,10 @@
 
 ## Open questions
 - Who should go without when the nearest vouchers don't fit? The ticket rounds every grant to the
-  nearest, but rounding up can pass an owner's repairs, the cap or the village's total. Two grants of
-  25.00 from a total of 50.00 would be 60.00 in vouchers of 10.00. Rules 4 and 5 come first, so just
-  enough grants are rounded down instead, and those two get 30.00 and 20.00. "Vouchers", below, says
-  whose.
+  nearest, but rounding up can pass an owner's repairs, the cap or the village's total. Two grants
+  of 25.00 from a total of 50.00 would be 60.00 in vouchers of 10.00. Rules 4 and 5 come first, so
+  just enough grants are rounded down instead, and those two get 30.00 and 20.00. "Vouchers", below,
+  says whose.
 - Is rule 6 read rightly for vouchers? The ticket doesn't share out what's left, so an owner who has
   their nearest number of vouchers is taken to have all that they could be given. Rounding down can
   then leave an urgent repair short, by less than a voucher, while a less urgent one has money.

@@ -39,12 +39,31 @@ All of the `rules` are optional:
 | `shared_standard` | `"higher"` | Which of two neighbors' required standards they share the cost of. With `"lower"`, the one who requires more pays the difference as an upgrade. |
 | `agreements` | none | Each has an `owner`, a `neighbor`, and the `percent` of the cost and upkeep that the owner bears in place of half. |
 | `credit_earlier_work` | `true` | Whether a neighbor owes their share of a fence that the other paid for. |
-| `grant` | none | Its `total`, and the `household_cap`. |
+| `grant` | none | Its `total`, and the `household_cap`. Optionally a `voucher`, which is the value of one. |
 | `tolerance` | `0.05` | How many meters apart two measurements of the same place may be. |
 
 Each owner pays for the work on their own stretches. Balancing payments then bring each to their
 share of the cost at the required standard, plus their upgrades, less any credit. The grant goes
 straight to the owner. [NOTES.md](NOTES.md) has the finer rules.
+
+## Paying the grant in vouchers
+
+If the village hands out its grant as vouchers, all of one value, give that value as the `voucher`.
+It has to be more than zero, with up to two decimal places.
+
+    "rules": {"grant": {"total": 200.00, "household_cap": 1000.00, "voucher": 10.00}}
+
+Each owner's grant is worked out as usual, and then rounded to the nearest whole number of vouchers.
+So 74.00 becomes 70.00, and 126.00 becomes 130.00. Exactly halfway goes up, and a small grant may
+round to nothing. The owner's contribution makes up the difference, and no stretch, cost or payment
+between neighbors changes. What's left of the grant stays with the village, even if an urgent repair
+was rounded down. The statements, the households and the totals all show the rounded amounts.
+
+**A grant is rounded down instead** if going up would take it past the owner's share of the repairs,
+their household past the cap, or the village past its total. If there's room for only some to go up,
+the more urgent repairs come first, then the largest remainder, and then the household and the owner
+whose names sort first. So if Ann and Bob would each get 25.00 of a total of 50.00, in vouchers of
+10.00 she gets 30.00 and he gets 20.00.
 
 ## Who already keeps what
 
@@ -187,9 +206,16 @@ every settlement that `settle` returns:
   required standard, which leaves none of the grant for upgrades.
 - The grants total no more than the village has. Each owner is in the household that they named,
   and no household gets more than the cap. Which spellings are the same name is only tested.
-- While an owner is short for a repair, a less urgent one only gets money if it's in another
-  household, and that owner's own is at the cap. Some of the grant is only left over if every
-  household is at the cap or has all of its repairs paid.
+- Without vouchers, while an owner is short for a repair, a less urgent one only gets money if it's
+  in another household, and that owner's own is at the cap. Some of the grant is only left over if
+  every household is at the cap or has all of its repairs paid.
+- With vouchers, each grant is a whole number of them, and is less than one away from what the same
+  accounts give without them. The contribution makes up the difference, and the rest of the
+  statement is the same.
+- The step that rounds gives each owner the nearest number, or one fewer if their repairs, the cap
+  or the total has no room for it. While the cap or the total holds back an owner who's short for a
+  repair, a voucher that's all for less urgent ones is only added in another household, and only if
+  that owner's own has no room under the cap.
 - The settlement lists every gap and near miss that was found. It lists each owner who has none of
   the boundaries, and nobody else.
 
@@ -203,6 +229,8 @@ Only tested:
 - That an old fence's standard, damage, urgency and payer are those on record, and that nobody is
   credited if `credit_earlier_work` is off.
 - That a grant that runs out within one urgency is shared in proportion, and who gets an odd cent.
+- That the `voucher` has no effect on the map or the accounts, that the step that rounds is given
+  the village's own limits and no lower ones, and the rest of the order in which grants go up.
 - That a sound village is accepted, and a mistaken one refused. The proofs don't say which are.
 - Finding gaps, finding and adding up near misses, and refusing outlines that cross themselves or
   enclose nothing. Each is compared with a slow model on generated outlines.
@@ -210,9 +238,9 @@ Only tested:
   order of the warnings.
 
 A slow model settles generated villages of nine plots a centimeter at a time, and has to agree on
-every job, payment and grant. They have shared households, amounts that need rounding, fences,
-terrain and assignments along parts of an edge, and corners that disagree. When every point is a
-little off, only the lengths of each kind of work are compared. The same is done for edges that
+every job, payment and grant. They have shared households, amounts that need rounding, vouchers,
+fences, terrain and assignments along parts of an edge, and corners that disagree. When every point
+is a little off, only the lengths of each kind of work are compared. The same is done for edges that
 another plot's corner has moved, and for 1,000 junctions of up to five plots, with their terrain and
 fences.
 
