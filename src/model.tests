@@ -1,6 +1,5 @@
 // Compares whole settlements with a slow model, which goes along a grid a centimeter at a time and
 // shares no code with the library.
-import arrays
 import random
 import ./deals { Job, Task }
 import ./division_model { Step, stretches_along }
@@ -358,9 +357,9 @@ fn Sketch.families(self) -> List<List<Int>> {
 }
 
 // Goes through the urgencies, and at each one keeps track of the room that's left under each cap.
-fn Sketch.grants(self, repairs: [Tiers]) -> [Int; 3] {
+fn Sketch.grants(self, repairs: [Tiers]) -> List<Int> {
   families = @families()
-  var grants = [0; 3], pot = Int(@grant)
+  var grants = List.filled(3, 0), pot = Int(@grant)
   for tier in 0..3 {
     asked = families.map(members => {
       min(@cap - members.sum(owner => grants[owner]), members.sum(owner => repairs[owner][tier]))
@@ -383,9 +382,9 @@ fn spent_on(repairs: Tiers, tier: Int, grant: Int) -> Int { min(grant, repairs[.
 
 // Tries each way to round the grants, and takes the one within the limits that's best for the owner
 // with the first turn, then for the second, and then for the third.
-fn Sketch.in_vouchers(self, exact: [Int; 3], repairs: [Tiers], voucher: Int) -> [Int; 3] {
-  down = arrays.map(exact, grant => grant / voucher * voucher)
-  nearest = arrays.map(exact, grant => rounded(grant, voucher) * voucher)
+fn Sketch.in_vouchers(self, exact: [Int], repairs: [Tiers], voucher: Int) -> List<Int> {
+  down = exact.map(grant => grant / voucher * voucher)
+  nearest = exact.map(grant => rounded(grant, voucher) * voucher)
   in_turn = @families().flat_map(members => members).sorted_by(owner => {
     lost = [0, 1].map(tier => {
       spent_on(repairs[owner], tier, down[owner])
