@@ -180,57 +180,73 @@ fn main() {
 
 ## What's proved, and what's only tested
 
-The proofs start from the map once its outlines have been fitted together, and from the ground, the
-old fences and the assignments that were found along each boundary. Given those, this is proved of
-every settlement that `settle` returns:
-- Every edge that two owners' plots have in common is in exactly one unbroken boundary between those
-  two. A boundary with nothing assigned is cut into two stretches, end to end, with its ground and
-  fences in order. The cut is at the centimeter that brings their upkeep closest to the agreed
-  shares.
-- On any other boundary, the stretches are end to end, and have each centimeter once, with its
-  ground and its fence. What's assigned is in its owner's stretch, and two stretches that touch are
-  never one owner's, even across a ring's start. A neighbor who's given any free ground is over
-  their share of the upkeep by no more than half a centimeter of the hardest that they were given.
-- Each owner has exactly one statement. It has their stretches of each of their boundaries, in
-  order, and no others. So the stretches add up to the shared length.
+The proofs begin once the map has been read: its outlines fitted together, and the ground, old
+fences and assignments found along each boundary. That reading is only tested, and a mistake in it
+would reach the bills. From there on, this is proved of every settlement that `settle` returns.
+
+Stretches
+- Every edge that two owners' plots have in common is in exactly one unbroken boundary between them.
+- A boundary's stretches are end to end, and have each centimeter once, with its ground and its
+  fence. Two that follow each other are never one owner's, even across a ring's start.
+- A boundary with nothing assigned has at most one stretch for each neighbor. It's cut at the
+  centimeter that brings their upkeep closest to the agreed shares.
+- What's assigned is in its owner's stretch. Free ground takes nobody past their share of the upkeep
+  by more than half a centimeter of the hardest ground that they're given.
+- Each owner has exactly one statement, with all of their stretches, in order, and no others. So the
+  stretches add up to the shared length.
+
+Costs
 - Each job's cost, and each owner's share, upgrade, credit, repairs and payment to each neighbor,
   are as [NOTES.md](NOTES.md) says, to the cent. The prices, wishes and agreements behind them are
   the village's own.
 - A length at one owner's own cost adds nothing to their neighbor's share or repairs, or to what the
   neighbor owes for earlier work.
-- An owner who asks for nothing better than is required pays for no upgrade. One whose neighbors ask
-  for nothing better pays the whole difference. Two who want the same pay half each, to the cent.
+- An owner who neither wants nor requires more than the shared standard pays for no upgrade. If only
+  one neighbor does, they pay the whole difference. Two who want the same pay half each, to the
+  cent.
 - The owners' contributions and grants add up to the cost of their stretches, to the cent. Each
   owner's contribution is their work plus their payments, less their grant.
-- On each statement, the grant is at most the repairs, and those are at most the share at the
-  required standard, which leaves none of the grant for upgrades.
+
+The grant
+- An owner's grant is at most their repairs, and those are at most their share at the required
+  standard. That leaves none of it for upgrades.
 - The grants total no more than the village has. Each owner is in the household that they named,
-  and no household gets more than the cap. Which spellings are the same name is only tested.
-- Without vouchers, while an owner is short for a repair, a less urgent one only gets money if it's
-  in another household, and that owner's own is at the cap. Some of the grant is only left over if
-  every household is at the cap or has all of its repairs paid.
-- With vouchers, each grant is a whole number of them, and is less than one away from what the same
-  accounts give without them. The contribution makes up the difference, and the rest of the
-  statement is the same.
-- The step that rounds gives each owner the nearest number, or one fewer if their repairs, the cap
-  or the total has no room for it. While the cap or the total holds back an owner who's short for a
-  repair, a voucher that's all for less urgent ones is only added in another household, and only if
-  that owner's own has no room under the cap.
-- The settlement lists every gap and near miss that was found. It lists each owner who has none of
-  the boundaries, and nobody else.
+  and no household gets more than the cap.
+- Without vouchers, urgent repairs come first. While an owner is short for a repair, no less urgent
+  one gets money, except that other households can once that owner's is at the cap.
+- Without vouchers, some of the grant is only left over if every household is at the cap or has all
+  of its repairs paid.
+- With vouchers, each grant is a whole number of them.
+
+Warnings
+- The settlement lists every gap and near miss that was found. It lists each owner who has no
+  boundary, and nobody else.
+
+The other rules for vouchers are proved only of the steps that work out and round the grants. It's
+only tested that `settle` gives those steps the village's own total, cap and repairs, the same as
+without vouchers, and uses their answers.
+- Each grant is less than one voucher away from what it would be without them. The contribution
+  makes up the difference, and the rest of the statement is the same.
+- Each owner gets the nearest number of vouchers, or one fewer if their repairs, the cap or the
+  total has no room for it.
+- If the cap or the total keeps an owner from rounding up for a repair, nobody is rounded up just
+  for less urgent ones. Other households can be, though, if the cap has no room for that owner.
+  This is only about rounding up: a routine repair keeps the whole vouchers that it already had,
+  even if an urgent one is left with none.
 
 Only tested:
-- The rest of the geometry: fitting outlines together, refusing overlaps, placing terrain,
-  fences and assignments, carrying a boundary on as far as it goes, and drawing the points of each
-  stretch's path.
+- Reading the map: fitting outlines together, refusing overlaps, placing terrain, fences and
+  assignments, carrying a boundary on as far as it goes, and telling whether it's a ring.
+- That what's found there is what's on record: a zone's cost, an old fence's standard, damage,
+  urgency and payer, and whose an assignment is and whether it's at their own cost. Also that nobody
+  is credited if `credit_earlier_work` is off.
+- The points of each stretch's path, and the names of its standards.
 - That free ground is taken in the way that makes the fewest stretches, how ties are broken, and who
   gets the odd centimeter. These are compared with a slow model that tries every way.
 - The printed assignments, and that a village accepts its own and keeps its stretches.
-- That an old fence's standard, damage, urgency and payer are those on record, and that nobody is
-  credited if `credit_earlier_work` is off.
+- Which spellings of a household's name are the same, and so share a cap.
 - That a grant that runs out within one urgency is shared in proportion, and who gets an odd cent.
-- That the `voucher` has no effect on the map or the accounts, that the step that rounds is given
-  the village's own limits and no lower ones, and the rest of the order in which grants go up.
+  With vouchers, the rest of the order in which grants are rounded up.
 - That a sound village is accepted, and a mistaken one refused. The proofs don't say which are.
 - Finding gaps, finding and adding up near misses, and refusing outlines that cross themselves or
   enclose nothing. Each is compared with a slow model on generated outlines.
