@@ -86,3 +86,86 @@ These look deliberate, or are gaps that README.md or NOTES.md names, but could h
 7. **"Groß" and "Gross" are taken for one name.** Two such families share one cap, and two such
    owners are refused. That's a usual way to disregard case, but README.md says that any other
    difference makes two households.
+
+## 2027-01-09, a second look at the same code (fdb6757)
+
+One new bug, and a sound map on which the last review's bug 1 happens. That review's two bugs are
+still open. Ann, Bob and the lengths are as above, and every result is from the built program.
+
+### What I tried
+- 60,000 villages cut at random slants, with no sharp tips, some near the limit of the coordinates.
+  I worked out each length, share, upgrade, credit and repair from the true shapes, and allowed for
+  the tolerance. Two differed, where a zone's rim ran close along a boundary, as in case 5 above.
+  Shuffling the plots and owners, and reversing every line, changed nothing. Of 12,000 with sharp
+  tips, about 100 differed and two were refused. I put those down to the tips, and didn't trace each.
+- 15,000 of those villages a year later, given last year's list in another order, with more points
+  on the outlines, twice the tolerance, or every corner measured again. Each owner kept their length.
+- 12,000 maps with rings, checkerboard corners, and holes in plots and zones. The lengths, upkeep
+  and assignments were right. 72 were warned of a gap where plots meet at corners, as NOTES.md allows.
+- Odd JSON numbers and types, control characters in names, other kinds of space, and wrong options.
+- A boundary of 50,000 points, a common with 10,000 holes, a checkerboard of 22,500 plots, and 250
+  nested zones each took under two seconds. The 160,000-plot district took 12, as README.md says.
+
+### Bugs
+**1. A straight boundary that both neighbors measured, at different points, is billed as a zigzag.**
+The tolerance is 1. Ann's east side is on x = 50, with a point at y = 0, 2, 4 and so on to 100.
+Bob's west side is on x = 50.9, with a point at y = 0, at 1, 3, 5 and so on to 99, and at 100.
+
+    python3 -c 'import json; print(json.dumps({
+      "standards": [{"name": "wire", "price": 10}], "rules": {"tolerance": 1},
+      "owners": [{"name": "Ann", "requires": "wire"}, {"name": "Bob", "requires": "wire"}],
+      "plots": [
+        {"owner": "Ann", "outline": [[0,0], *([50,y] for y in range(0,101,2)), [0,100]]},
+        {"owner": "Bob", "outline": [[100,0], *([50.9,y] for y in [0,*range(1,100,2),100]), [100,100]]}
+      ]}))' | tmp/main
+
+- Right: about 100 m, for 1,000.00. Both outlines say that it's straight and 100 m long, and they
+  agree within the tolerance. It is 1,000.00 if Bob's points are level with Ann's, or if both list
+  only their corners. NOTES.md says that a side bends to nearby corners, but no owner would accept
+  paying for a third more fence than either of them measured.
+- Seen: 132.30 m, for 1,323.00, with exit 0 and no warning. Each is told to build 66.15 m, "from
+  (50.90, 1.00) to (50.00, 2.00) to (50.90, 3.00)" and so on.
+- It reaches the grant. With a straight fence from 0 to 100 on record, 100% damaged, and an ample
+  grant and cap, the village pays out 1,323.00 for repairs that cost 1,000.00.
+- It needs points that are only a few tolerances apart, as on a walked GPS track. With one every 5 m
+  it's 1,064.00, and every 10 m, 1,016.00. At a tolerance of 0.5, with sides 0.4 m apart and a point
+  every meter, it's 1,267.20. At the default, with sides 4 cm apart, it's 1,000.00 with a point
+  every meter, and 1,198.80 with one every 10 cm.
+
+**2. The last review's bug 1 needs no mistake in an outline.** It also happens where the line to a
+plot's second hole runs along the side of its first, which is a natural way to draw a row of them.
+
+    {"standards": [{"name": "wire", "price": 10}],
+     "owners": [{"name": "Ann", "requires": "wire"}, {"name": "Bob", "requires": "wire"},
+                {"name": "Cy", "requires": "wire"}],
+     "plots": [{"owner": "Ann", "outline": [[0,0], [140,0], [140,80], [0,80], [0,20],
+                  [20,20], [20,60], [60,60], [60,20], [20,20],
+                  [80,20], [80,60], [120,60], [120,20], [80,20], [0,20]]},
+               {"owner": "Bob", "outline": [[20,20], [60,20], [60,60], [20,60]]},
+               {"owner": "Cy", "outline": [[80,20], [120,20], [120,60], [80,60]]}],
+     "assignments": [{"owner": "Ann", "line": [[20,20], [60,20]], "at_own_cost": true},
+                     {"owner": "Bob", "line": [[20,20], [60,20]], "at_own_cost": true}]}
+
+- Right: "assignments 1 and 2 overlap", as it says if Cy's hole is reached from (80,0) instead. The
+  outline is drawn as README.md says, so refusing such outlines wouldn't be right here.
+- Seen: exit 0, and no warning. Bob contributes 600.00, or 1,000.00 if his is listed first. On that
+  side, an assignment to Cy is accepted too. So are a sound fence and a 100% damaged one together,
+  and the work then costs 2,800.00 or 3,200.00, by which is listed first.
+
+### For the owner to decide
+1. **No other project can use the library.** `stet add` refuses the project's folder, and refuses
+   src/ because "nothing in it could be imported". It has no exports for other languages either.
+   README.md's example works, but only from inside this project. SPEC.md asks for a library.
+2. **At a wide tolerance, damaged panels that are recorded over a sound fence are lost.** The
+   tolerance is 1, a sound fence runs from 0 to 100, and twenty urgent panels of 2.5 m, each 100%
+   damaged, are listed after it. Each overlap is within the allowance, so the work costs 0.00, with
+   no warning. With the panels listed first, it's 500.00.
+3. **A marsh that's drawn in small pieces gets no warning of a near miss.** One zone from (50.5,0)
+   to (70,100) is warned of. The same ground as ten zones of 10 m isn't, and is just as unpriced.
+4. **"The name that sorts first" isn't alphabetical, and can decide a whole voucher.** With equal
+   repairs and one voucher, "Zoe" gets it ahead of "Émile". "de Vries" gets it ahead of "Evans",
+   unless they share a household, and then Evans does. The statements list both pairs backward.
+5. **Naming an owner as your household doesn't join theirs.** If Ann's household is "Bob", and his
+   is "Farm", they get a cap each. If he gives none, they share one.
+6. **A tolerance that's far too large is slow to be refused.** For 10,000 plots of 10 m, a tolerance
+   of 100 is refused in 8 seconds. With 500, I stopped it after 400 seconds.
