@@ -1,6 +1,8 @@
 import ./drawing { path, plot, rectangle }
 import ./ledger { Statement }
-import ./samples { assigned, at_own_cost, enclave, row_of_three, two_fields }
+import ./samples {
+  assigned, at_own_cost, contributions, enclave, refusal, row_of_three, two_fields,
+}
 import ./settlement { settle }
 import ./terrain { Zone }
 import ./units { Money }
@@ -18,16 +20,7 @@ fn stretches(village: Village) -> List<Text> {
   }))
 }
 
-fn contributions(village: Village) -> List<Money> {
-  statements(village).map(statement => statement.contribution)
-}
-
 fn bob_pays_ann(village: Village) -> Money? { statements(village)[1].balancing.get("Ann") }
-
-fn refusal(village: Village) -> Text {
-  _ = settle(village) catch problem { return "{problem}" }
-  "accepted"
-}
 
 test "an owner who's assigned the far end gets one stretch that includes it" {
   var village = two_fields([assigned("Ann", 70, 100)])

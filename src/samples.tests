@@ -2,7 +2,9 @@
 import ./drawing { path, plot, rectangle }
 import ./geometry { Coordinate }
 import ./sections { Standard }
-import ./village { Assignment, Owner, Village }
+import ./settlement { settle }
+import ./units { Money, Percent }
+import ./village { Assignment, Fence, Owner, Village }
 
 pub const wire = Standard { name: "wire", price: 10 }
 pub const rail = Standard { name: "rail", price: 25 }
@@ -42,9 +44,22 @@ pub fn at_own_cost(owner: Str, south: Coordinate, north: Coordinate) -> Assignme
   Assignment { ..assigned(owner, south, north), at_own_cost: true }
 }
 
+pub fn wire_fence(south: Coordinate, north: Coordinate, damage_percent: Percent = 0) -> Fence {
+  Fence { line: path([(50, south), (50, north)]), standard: "wire", damage_percent }
+}
+
 // Ann has only a hole in Bob's plot, so their boundary is a ring of 40 m from (50, 20).
 pub fn enclave(assignments: [Assignment]) -> Village {
   hole = path([(0, 0), (50, 20), (50, 30), (60, 30), (60, 20), (50, 20)])
   plots = [plot("Ann", rectangle(50, 20, 60, 30)), plot("Bob", hole + rectangle(0, 0, 100, 100))]
   Village { ..two_fields(assignments), plots }
+}
+
+pub fn contributions(village: Village) -> List<Money> {
+  settle(village).statements().map(statement => statement.contribution)
+}
+
+pub fn refusal(village: Village) -> Text {
+  _ = settle(village) catch problem { return "{problem}" }
+  "accepted"
 }
