@@ -1,8 +1,9 @@
 // An outline may go out and back along a boundary. Records that contradict each other are refused
 // there too, unless it's a plot's thin tip.
-import ./drawing { path, plot, rectangle }
+import ./drawing { path, plot, rectangle, slanted, upright }
 import ./geometry { Point }
 import ./samples { contributions, refusal, row_of_three }
+import ./survey { Plot }
 import ./village { Assignment, Fence, Village }
 
 fn own(owner: Str, line: [Point]) -> Assignment {
@@ -50,4 +51,110 @@ test "mistakes are refused where the line to one hole runs along another" {
   line = path([(20, 20), (60, 20)])
   expect contributions(Village { ..village, assignments: [own("Ann", line)] }) == [1800, 600, 800]
   expect refusals(village, line) == refused_at(line[0])
+}
+
+// The rest is about one boundary, with a peg every 10 m. Ann is west of it, and Bob east.
+type Peg = Int where 0 <= it <= 5
+type Pegs = List<Peg> where it.size <= 4
+type Holder = Int where 0 <= it <= 2
+data Record { from: Peg, to: Peg, holder: Holder, is_fence: Bool }
+type Records = List<Record> where it.size <= 3
+
+// What Cy's outline goes around, at the far end of a line down the boundary.
+type Beyond = hole | field
+
+// Each neighbor's side visits these pegs on its way. Cy's land is north of both.
+data Drawing {
+  anns: Pegs,
+  bobs: Pegs,
+  cys: Beyond?,
+  cys_start: u8,
+  is_reversed: Bool,
+  is_slanted: Bool,
+}
+
+// It takes meters.
+fn Drawing.at(self, corners: [(Int, Int)]) -> List<Point> {
+  corners.map(((x, y)) => if @is_slanted {
+    slanted(100 * x, 100 * y)
+  } else {
+    upright(100 * x, 100 * y)
+  })
+}
+
+fn Drawing.side(self, visited: [Peg], x: Int) -> List<Point> {
+  @at([(0, 0)] + visited.map(peg => (0, 10 * peg)) + [(0, 50), (x, 50), (x, 0)])
+}
+
+fn Drawing.third_plot(self) -> Plot {
+  beyond = @cys else return plot("Cy", @at([(0, 50), (30, 60), (-30, 60)]))
+  outline = match beyond {
+    :field => @at([(0, 50), (30, 60), (-30, 60), (0, 50), (0, 0), (-9, -9), (9, -9), (0, 0)])
+
+    // Cy is all around the others, and has a hole south of them.
+    :hole => @at([(-90, 90), (-90, -90), (90, -90), (90, 90), (-90, 90)])
+      + @at([(-30, 50), (0, 50), (0, 0), (9, -9), (-9, -9), (0, 0), (0, 50)])
+      + @at([(30, 50), (30, 0), (-30, 0), (-30, 50)])
+  }
+
+  start = Int(@cys_start) % outline.size
+  plot("Cy", outline[start..] + outline[..start])
+}
+
+fn Drawing.village(self, records: [Record]) -> Village {
+  var village = row_of_three()
+  village.plots = [plot("Ann", @side(@anns, -30)), plot("Bob", @side(@bobs, 30)), @third_plot()]
+  if @is_reversed {
+    for edit one in village.plots { one.outline.reverse() }
+  }
+
+  for record in records {
+    line = @at([(0, 10 * record.from), (0, 10 * record.to)])
+    owner = village.owners[record.holder].name
+    if record.is_fence {
+      village.fences.push(Fence { line, standard: "wire", paid_by: owner })
+    } else {
+      village.assignments.push(own(owner, line))
+    }
+  }
+
+  village
+}
+
+fn are_mistaken(records: [Record]) -> Bool {
+  var taken = Set<(Bool, Int)>()
+  for record in records {
+    if record.holder == 2 { return true }
+    for peg in min(record.from, record.to)..max(record.from, record.to) {
+      if not taken.add((record.is_fence, peg)) { return true }
+    }
+  }
+
+  false
+}
+
+test "records are refused just when they're mistaken, however outlines go back along the boundary" (
+  drawing: Drawing,
+  drawn: Records,
+) {
+  records = drawn.filter(record => record.from != record.to)
+  expect (refusal(drawing.village(records)) != "accepted") == are_mistaken(records)
+}
+
+// Cy's tip runs south between Ann and Bob, from y = 100 to 40. It has these widths every 20 m.
+fn thin_tip(widths: [Int; 3]) -> Village {
+  east = List.filled_by(3, i => upright(5000 + widths[i], 6000 + 2000 * i))
+  west = path([(50, 100), (50, 80), (50, 60), (50, 40)])
+  plots = [
+    plot("Ann", rectangle(0, 0, 50, 100)),
+    plot("Bob", path([(50, 0), (50, 40)]) + east + path([(100, 100), (100, 0)])),
+    plot("Cy", west + east + path([(100, 100), (100, 150), (0, 150), (0, 100)])),
+  ]
+  Village { ..row_of_three(), plots }
+}
+
+test "they're allowed along a thin tip between other plots, even one that opens out again" {
+  village = thin_tip(each([1, 3, 4], [12, 3, 4]))
+  expect refusals(village, path([(50, 80), (50, 100)])).all(said => said == "accepted")
+  expect refusals(village, path([(50, 0), (50, 40)])) == refused_at(upright(5000, 0))
 }
