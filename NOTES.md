@@ -48,6 +48,8 @@ The map
   they've been moved. Every side that passes the same two corners takes the same way between them.
 - A plot's tip that's narrower than the tolerance, or in places up to three times that, is taken for
   one line. The owners on either side of it share the fence there.
+- It's still a tip if it opens out again further on, to no more than three times the tolerance on
+  average. A line or a neck that leads to a hole, or to wider ground, isn't one.
 - A sound map is nearly always accepted, and that's enough. README.md gives the limit.
 - Each straight piece's length is rounded to the centimeter.
 - Plots that overlap, and outlines that cross themselves or enclose nothing, are refused.
@@ -68,7 +70,7 @@ The map
 - A rim or a fence follows an edge if it's within the tolerance, plus as much as fitting the plots
   together moved that edge.
 - A fence that follows no plot's edge is refused. So are two that overlap by more than three times
-  the tolerance in all, not counting a tip that's taken for one line. Where two are on the same
+  the tolerance in all, not counting a thin tip between other plots. Where two are on the same
   centimeters, the one that's listed first counts. A fence may step back over itself by that
   much each time.
 

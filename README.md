@@ -135,6 +135,12 @@ Where several corners crowd within a few times the tolerance, at a junction or a
 sound map's plots or fences can still be refused, or a boundary be lost with a warning of a gap. The
 message gives the place, so leave some of those corners out.
 
+Records that contradict each other aren't noticed along a plot's thin tip between two other plots,
+since both of its sides are taken for one line. There, fences or assignments may overlap by any
+length, and the one that's listed first counts. A third owner's assignment or `paid_by` is left out.
+They're refused wherever else an outline goes back along a boundary, as on the way to a hole, or
+where two points are out of order. The outline itself is accepted.
+
 Lines are drawn to the centimeter, which limits the printed assignments in two ways. A stretch of a
 single centimeter, on a slant or among crowded corners, may go to the assignment beside it. And if
 one owner has two thin tips so close that a stretch ends within a centimeter of both, it may be read

@@ -121,7 +121,7 @@ fn leeway(survey: Survey) -> Int { 3 * survey.corners.tolerance.units }
 fn check_apart(placed: Map<Segment, List<Run>>, survey: Survey) {
   var overlaps = Map<(Size, Size), Int>()
   for edge, runs in placed {
-    if edge.reversed() < edge or survey.folds.has(edge) { continue }
+    if edge.reversed() < edge or survey.thin_tips.has(edge) { continue }
     var furthest = copy runs[0]
     for run in runs[1..] {
       (one, other) = (furthest.line, run.line)
@@ -149,7 +149,7 @@ pub fn find_stray(placed: Map<Segment, List<Run>>, survey: Survey, owners: [Text
   for edge, runs in placed {
     left = survey.edges.get(edge) else continue
     right = survey.edges.get(edge.reversed()) else continue
-    if left >= right or survey.folds.has(edge) { continue }
+    if left >= right or survey.thin_tips.has(edge) { continue }
     for run in runs {
       owner = owners[run.line] else continue
       if owner == left or owner == right { continue }

@@ -5,6 +5,7 @@ import ./geometry { Point, Segment, Tolerance }
 import ./outlines
 import ./problems { PlotName, Problem }
 import ./regions { Region }
+import ./tips
 
 // The outline may go either way around.
 pub data Plot { owner: Text, outline: List<Point> }
@@ -16,8 +17,9 @@ pub type Survey {
   // the reverse of the other's edge.
   pub readonly edges: Map<Segment, Text>,
 
-  // Where a plot has no width, as at a sharp tip, so that one edge stands for both of its sides.
-  pub readonly folds: Set<Segment>,
+  // Where a plot's thin tip is between two other plots, so that their edge stands for both of its
+  // sides.
+  pub readonly thin_tips: Set<Segment>,
 }
 
 // A plot whose edges have been fitted to the others', and go counterclockwise.
@@ -26,7 +28,7 @@ type Land { name: PlotName, region: Region }
 pub fn Survey.new(plots: [Plot], tolerance: Tolerance) -> Survey {
   fitted = Corners(plots.map(plot => plot.outline), tolerance)
 
-  var lands = List<Land>(), folds = Set<Segment>()
+  var lands = List<Land>(), thin_ends = List<(Segment, Size)>()
   for i, plot in plots {
     name = PlotName { number: i + 1, owner: plot.owner }
     around = fitted.around(plot.outline)
@@ -38,7 +40,7 @@ pub fn Survey.new(plots: [Plot], tolerance: Tolerance) -> Survey {
         fail Problem.plot_crosses_itself(name, place)
       }
 
-      folds.add_all(Set.of(around).intersection(Set.of(around.map(edge => edge.reversed()))))
+      thin_ends += tips.thin_ends(around, tolerance).map(edge => (edge, i))
     }
 
     lands.push(Land { name, region })
@@ -47,8 +49,9 @@ pub fn Survey.new(plots: [Plot], tolerance: Tolerance) -> Survey {
   land_on_left = lands_by_edge(lands)
   check_no_crossings(lands, land_on_left)
   check_no_covering(lands, land_on_left)
+  thin_tips = between_others(thin_ends, land_on_left)
   edges = Map.of_pairs(land_on_left.map((edge, land) => (edge, lands[land].name.owner)))
-  Survey { corners: fitted, edges, folds }
+  Survey { corners: fitted, edges, thin_tips }
 }
 
 fn lands_by_edge(lands: [Land]) -> Map<Segment, Size> {
@@ -61,6 +64,18 @@ fn lands_by_edge(lands: [Land]) -> Map<Segment, Size> {
   }
 
   land_on_left
+}
+
+// Those of these edges, each with its plot's index, that have some other plot on both sides.
+fn between_others(edges: [(Segment, Size)], land_on_left: Map<Segment, Size>) -> Set<Segment> {
+  var found = Set<Segment>()
+  for (edge, own) in edges {
+    left = land_on_left.get(edge) else continue
+    right = land_on_left.get(edge.reversed()) else continue
+    if left != own and right != own { found.add(edge) }
+  }
+
+  found
 }
 
 fn check_no_crossings(lands: [Land], land_on_left: Map<Segment, Size>) {
