@@ -1,11 +1,15 @@
 // Two neighbors each measure their boundary, at different points, and agree within the tolerance.
-import ./drawing { path, plot, rectangle, upright }
+import random
+import ./deals
+import ./drawing { path, plot, slanted, upright }
 import ./geometry { Coordinate, Point }
+import ./next_year
 import ./report
 import ./samples { two_fields }
 import ./settlement { settle }
+import ./terrain { Zone }
 import ./units { Meters }
-import ./village { Fence, Grant, Village }
+import ./village { Assignment, Fence, Grant, Village }
 
 // Points on a line from y = 0 to 100, with the second at `first`. It takes centimeters.
 fn walked(x: Int, first: Int, step: Int) -> List<Point> {
@@ -65,4 +69,149 @@ test "a real bend stays" {
 test "so does a zigzag that both outlines have" {
   zigzag = List.filled_by(26, i => upright(5000 + 300 * (i % 2), 400 * i))
   expect settle(fields(zigzag, zigzag, 100)).cost == 1250
+}
+
+// The rest is about generated boundaries, which are straight, bent or a ring. The tolerance is 1 m,
+// and places are in centimeters.
+type Place = (Int, Int)
+
+// A walk along a line with these bends. Every point is within 45 cm of the line, so that any two
+// walks agree. None crowds an end, where a junction's limits apply (README.md).
+fn walk(bends: [Place], edit rng: random.Rng) -> List<Place> {
+  step = [40, 120, 200, 300, 900][rng.below(5)]
+  noise = [0, 0, 5, 15][rng.below(4)]
+  (east, north) = ((31 - noise) * rng.between(-1, 1), (31 - noise) * rng.between(-1, 1))
+  var places = List<Place>()
+  for at in 1..bends.size {
+    (from, to) = (bends[at - 1], bends[at])
+    length = (to.0 - from.0).abs() + (to.1 - from.1).abs()
+    places.push(from)
+    var along = rng.between(1, step) + if at == 1 { 300 } else { 0 }
+    while along < length - if at == bends.size - 1 { 300 } else { 0 } {
+      places.push(
+        (from.0 + (to.0 - from.0) * along / length, from.1 + (to.1 - from.1) * along / length)
+      )
+      along += rng.between(step * 3 / 4, step * 5 / 4)
+    }
+  }
+
+  (places + bends.last_items(1)).map(((x, y)) => {
+    (x + east + rng.between(-noise, noise), y + north + rng.between(-noise, noise))
+  })
+}
+
+// A line and the ground to one side of it.
+data Walked { line: List<Point>, land: List<Point> }
+
+// `ends` counts the boundary's ends and its junctions with another plot.
+data Measured { village: Village, walks: List<Walked>, bends: List<Point>, ends: Int }
+
+fn Measured.new(edit rng: random.Rng) -> Measured {
+  shapes: List<List<Place>> = [
+    [(0, 0), (0, 6000)],
+    [(0, 0), (0, 2000), (1500, 2000), (1500, 4000), (0, 6000)],
+    [(0, 0), (0, 2000), (-2000, 2000), (-2000, -1000), (0, -1000), (0, 0)],
+  ]
+  (bends, is_slanted) = (shapes[rng.below(3)], rng.chance(0.5))
+  var anns = on_map(walk(bends, edit rng), is_slanted)
+  var bobs = on_map(walk(bends, edit rng), is_slanted)
+  var walks = List<Walked>(), bobs_plots = List<List<Point>>(), ends = 0
+  if bends.first() == bends.last() {
+    (anns[anns.size - 1], bobs[bobs.size - 1]) = (anns[0], bobs[0])
+    around = on_map(
+      [(5000, 0), (5000, 5000), (-5000, 5000), (-5000, -5000), (5000, -5000), (5000, 0)],
+      is_slanted,
+    )
+    walks = [
+      Walked { line: anns, land: anns },
+      Walked { line: bobs, land: bobs.reversed() + around },
+    ]
+    bobs_plots = [walks[1].land]
+  } else {
+    west = on_map([(-5000, 6000), (-5000, 0)], is_slanted)
+    east = on_map([(5000, 6000), (5000, 1000), (5000, 0)], is_slanted)
+    walks = [Walked { line: anns, land: anns + west }, Walked { line: bobs, land: bobs + east }]
+    (bobs_plots, ends) = ([walks[1].land], 2)
+    if rng.chance(0.5) {
+      cut = max(1, bobs.size / 8)
+      (bobs_plots, ends) = ([bobs[..=cut] + east[1..], bobs[cut..] + east[..2]], 3)
+    }
+  }
+
+  var village = two_fields([])
+  village.plots = [plot("Ann", walks[0].land)] + bobs_plots.map(outline => plot("Bob", outline))
+  village.rules.tolerance = 1
+  Measured { village, walks, bends: on_map(bends, is_slanted), ends }
+}
+
+fn on_map(places: [Place], is_slanted: Bool) -> List<Point> {
+  places.map(((x, y)) => if is_slanted { slanted(x, y) } else { upright(x, y) })
+}
+
+fn measured() -> List<Measured> {
+  var rng = random.new(1)
+  List.filled_by(300, _ => Measured(edit rng))
+}
+
+fn exact_length(line: [Point]) -> F64 {
+  var length = 0.0
+  for i in 1..line.size {
+    length += F64((line[i].x - line[i - 1].x).units).hypot(F64((line[i].y - line[i - 1].y).units))
+  }
+
+  length
+}
+
+fn stretches(village: Village) -> List<deals.Stretch> {
+  settled = settle(village)
+  expect report.warnings(settled).is_empty()
+  settled.statements().flat_map(statement => statement.stretches)
+}
+
+test "no boundary is much longer than its longer line, or loses a bend" {
+  for one in measured() {
+    billed = F64(stretches(one.village).sum(stretch => stretch.length).units)
+    longer = max(exact_length(one.walks[0].line), exact_length(one.walks[1].line))
+    expect billed <= 1.01 * longer + 100.0 * F64(one.ends)
+
+    // Corners are merged within the tolerance, which can take that much off each end and bend.
+    expect billed >= exact_length(one.bends) - 100.0 * F64(one.bends.size)
+  }
+}
+
+test "the order of the plots, and of their points, makes no difference" {
+  for one in measured() {
+    plots = one.village.plots.reversed().map(drawn => plot(drawn.owner, drawn.outline.reversed()))
+    expect settle(Village { ..one.village, plots }) == settle(one.village)
+  }
+}
+
+test "a fence, a rim and an assignment along either line are on all of the boundary" {
+  for one in measured() {
+    length = stretches(one.village).sum(stretch => stretch.length)
+    for walked in one.walks {
+      village = Village {
+        ..one.village,
+        fences: [Fence { line: walked.line, standard: "wire", damage_percent: 50 }],
+        terrain: [Zone { outline: walked.land, cost_percent: 300 }],
+        assignments: [Assignment { owner: "Bob", line: walked.line }],
+      }
+
+      [stretch] = stretches(village) else panic("it's all Bob's")
+      expect stretch.assigned == length
+      expect stretch.jobs.map(job => (job.task, job.ground_percent, job.length))
+        == [(:repair, 300, length)]
+    }
+  }
+}
+
+test "the printed assignments are accepted, and keep the stretches" {
+  for one in measured() {
+    before = stretches(one.village)
+    after = stretches(Village { ..one.village, assignments: next_year.assignments(one.village) })
+    expect after.size == before.size
+    for i, now in after {
+      expect now.assigned == now.length and now.path[0].is_near(before[i].path[0], 2)
+    }
+  }
 }
