@@ -34,6 +34,8 @@
 16. If the grant is paid in vouchers, mine is a whole number of them, and is less than one voucher
     away from what I'd get without them.
 17. Vouchers change no stretch, no cost and no payment between neighbors.
+18. Measuring our boundary at different points from my neighbor doesn't add fence to our bill,
+    beyond the allowance that README.md gives.
 
 ## Other rules
 The map
@@ -46,6 +48,11 @@ The map
   A fence's point that's within the tolerance of a plot's corner is taken to be at that corner.
 - A plot's side bends to each corner that's within the tolerance of it, as they were drawn or once
   they've been moved. Every side that passes the same two corners takes the same way between them.
+- Where that makes a zigzag, the boundary follows one neighbor's own line, as README.md says. It has
+  one of their points for each corner, and leaves out one that would step back. Where no other
+  boundary meets its end, it goes on to their last point there that's beside the neighbor.
+- Fences, rims and assignments are found along the zigzag, and are at the same places on that line.
+  An assignment that's right on the line doesn't move to the zigzag's corners.
 - A plot's tip that's narrower than the tolerance, or in places up to three times that, is taken for
   one line. The owners on either side of it share the fence there.
 - It's still a tip if it opens out again further on, to no more than three times the tolerance on

@@ -46,6 +46,22 @@ Each owner pays for the work on their own stretches. Balancing payments then bri
 share of the cost at the required standard, plus their upgrades, less any credit. The grant goes
 straight to the owner. [NOTES.md](NOTES.md) has the finer rules.
 
+## When both neighbors measured a boundary
+
+Two outlines that agree within the tolerance are fitted to one line, which goes by way of the points
+of both. If that's more than half a percent longer than the shorter of the neighbors' own lines, as
+it is when it zigzags between them, **the boundary follows that shorter line instead,** with its
+bends. This is decided from each end or junction with another plot to the next, and junctions stay
+where they are. The plots' order makes no difference, and outlines that agree exactly aren't
+changed. A fence, a rim or an assignment along either line counts.
+
+So a boundary is no longer than the longer line plus 1%, plus the tolerance for each end and each
+junction. There are two limits:
+- Each straight piece is rounded to the centimeter, whoever measured it. On a slant, with points
+  less than half a meter apart, that can add more than 1% by itself.
+- If the lines are nearly the tolerance apart, and their points are about as close together, they
+  may not be fitted to each other at all. That's warned of as a gap, so raise the tolerance.
+
 ## Paying the grant in vouchers
 
 If the village hands out its grant as vouchers, all of one value, give that value as the `voucher`.
@@ -241,8 +257,9 @@ without vouchers, and uses their answers.
   even if an urgent one is left with none.
 
 Only tested:
-- Reading the map: fitting outlines together, refusing overlaps, placing terrain, fences and
-  assignments, carrying a boundary on as far as it goes, and telling whether it's a ring.
+- Reading the map: fitting outlines together, straightening zigzags, refusing overlaps, placing
+  terrain, fences and assignments, carrying a boundary on as far as it goes, and telling whether
+  it's a ring.
 - That what's found there is what's on record: a zone's cost, an old fence's standard, damage,
   urgency and payer, and whose an assignment is and whether it's at their own cost. Also that nobody
   is credited if `credit_earlier_work` is off.
@@ -264,7 +281,7 @@ every job, payment and grant. They have shared households, amounts that need rou
 fences, terrain and assignments along parts of an edge, and corners that disagree. When every point
 is a little off, only the lengths of each kind of work are compared. The same is done for edges that
 another plot's corner has moved, and for 1,000 junctions of up to five plots, with their terrain and
-fences.
+fences. 300 boundaries that both neighbors measured are compared with the lengths of their lines.
 
 Checked as it runs: arithmetic, so it can't wrap around.
 

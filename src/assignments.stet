@@ -41,6 +41,7 @@ fn place(listed: [Assignment], survey: Survey, shared: [Boundary]) -> Map<Segmen
   if listed.is_empty() { return Map() }
 
   moved = moved_points(listed, survey.corners)
+  traced = without_zigzags(moved, survey)
   tracer = Tracer(shared)
   var placement = Placement(survey)
   for index, assignment in listed {
@@ -50,7 +51,7 @@ fn place(listed: [Assignment], survey: Survey, shared: [Boundary]) -> Map<Segmen
     }
 
     for i, piece in geometry.segments_along(assignment.line) {
-      for fitted in corners.moved_along([piece.from, piece.to], moved) {
+      for fitted in corners.moved_along([piece.from, piece.to], traced) {
         placement.add_piece(index, fitted, edges[i])
       }
     }
@@ -80,6 +81,20 @@ fn moved_points(listed: [Assignment], fitted: Corners) -> Map<Point, Point> {
   }
 
   moved
+}
+
+// A line that's right on a straightened boundary stays at that boundary's own corners, and doesn't
+// move to those of the zigzag that it replaced.
+fn without_zigzags(moved: Map<Point, Point>, survey: Survey) -> Map<Point, Point> {
+  var kept = Set<Point>(), gone = Set<Point>()
+  for edge, legs in survey.straightened {
+    kept.add(edge.from)
+    gone.extend(legs.map(leg => leg.course.edge.from).filter(corner => corner != edge.from))
+  }
+
+  Map.of_pairs(moved.map((point, place) => {
+    (point, if kept.has(point) or gone.has(place) { point } else { place })
+  }))
 }
 
 fn ends_of(line: [Point]) -> List<Point> { line.first_items(1) + line.last_items(1) }

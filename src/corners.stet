@@ -1,7 +1,7 @@
 // Makes outlines that were measured separately agree, so that two plots with a common boundary have
 // exactly the same segments along it.
 import ./box_tree { Bounds, BoxTree }
-import ./geometry { Point, Segment, Tolerance }
+import ./geometry { Point, Segment, Tolerance, squared_distance }
 import ./units { Meters }
 
 // The corners of some outlines, merged until they're all further apart than the tolerance.
@@ -88,6 +88,22 @@ pub fn Corners.around(self, outline: [Point]) -> List<Segment> {
   edges
 }
 
+// Those of an outline's sides that pass a corner, as they were drawn.
+pub fn Corners.sides_of(self, outline: Set<Segment>, corner: Point) -> List<Segment> {
+  @sides_at(corner).filter(side => outline.has(side))
+}
+
+// Those of an outline's points that were moved to a corner, or are at it.
+pub fn Corners.points_of(self, outline: Set<Segment>, corner: Point) -> List<Point> {
+  @sides_of(outline, corner).map(side => side.from).filter(point => @merged.get(point) == corner)
+}
+
+pub fn Corners.near(self, point: Point, distance: Meters) -> List<Point> {
+  @tree.touching(Bounds.of_point(point).grown(distance))
+    .map(i => @points[i])
+    .filter(corner => squared_distance(corner, point) <= i128(distance.units) * distance.units)
+}
+
 pub fn Corners.course_of(self, edge: Segment) -> Course {
   Course { edge, drawn: @sides_along(edge) }
 }
@@ -95,12 +111,7 @@ pub fn Corners.course_of(self, edge: Segment) -> Course {
 pub fn Corners.has(self, point: Point) -> Bool { @passing.has(point) }
 
 // The corner that another line's point is taken to be at, or the point itself if none is near.
-pub fn Corners.snapped(self, point: Point) -> Point {
-  @tree.touching(Bounds.of_point(point).grown(@tolerance))
-      .map(i => @points[i])
-      .first_where(corner => corner.is_near(point, @tolerance))
-    else point
-}
+pub fn Corners.snapped(self, point: Point) -> Point { @near(point, @tolerance).first() else point }
 
 // The closest corner to a line, of those that it may have passed as the plots were drawn.
 pub fn Corners.detour_from(self, line: Segment) -> Point? {

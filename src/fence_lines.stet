@@ -4,6 +4,7 @@ import ./corners { Corners }
 import ./geometry { Point, Segment, Tolerance }
 import ./problems { Problem }
 import ./survey { Survey }
+import ./zigzags { Leg }
 
 // A part of an edge, in centimeters from the edge's start, and the index of the line that's on it.
 pub data Run { from: Int, to: Int, line: Size }
@@ -37,17 +38,25 @@ pub fn place_fences(survey: Survey, lines: [List<Point>]) -> Map<Segment, List<R
 // The lines that have been placed so far.
 pub type Placement {
   survey: read Survey,
-  edges: List<Segment>,
+  edges: List<Segment>,  // as they were fitted
   tree: BoxTree,
+  replaced: Map<Segment, (Segment, Leg)>,  // what each edge of a zigzag is now a leg of
   placed: Map<Segment, List<Run>> = Map(),
 }
 
 pub fn Placement.new(survey: Survey) -> Placement {
+  var replaced = Map<Segment, (Segment, Leg)>()
+  for edge, legs in survey.straightened {
+    for leg in legs { replaced[leg.course.edge] = (edge, leg) }
+  }
+
+  fitted = survey.edges.keys().filter(edge => not survey.straightened.has(edge)) + replaced.keys()
+
   // Each edge is measured from one end only. From the other, half a centimeter would round the
   // other way, and two fences that meet there would overlap.
-  edges = Set.of(survey.edges.keys().map(edge => min(edge, edge.reversed()))).keys().sorted()
+  edges = Set.of(fitted.map(edge => min(edge, edge.reversed()))).keys().sorted()
   tree = BoxTree(edges.map(edge => Bounds.of_segment(edge)))
-  Placement { survey, edges, tree }
+  Placement { survey, edges, tree, replaced }
 }
 
 // `merged` says where each of the line's points is taken to be.
@@ -74,6 +83,14 @@ pub fn Placement.add_line(edit self, index: Size, line: [Point], merged: Map<Poi
 pub fn Placement.add_piece(edit self, line: Size, piece: Segment, under: Segment) {
   edge = min(under, under.reversed())
   (from, to) = extent(piece, edge)
+  if @replaced.get(edge) is some((straight, leg)) {
+    @add_run(line, straight, leg.place(from), leg.place(to))
+  } else {
+    @add_run(line, edge, from, to)
+  }
+}
+
+fn Placement.add_run(edit self, line: Size, edge: Segment, from: Int, to: Int) {
   if from == to { return }  // It steps across the edge.
 
   @placed.get_or_insert(edge, []).push(Run { from, to, line })
@@ -87,7 +104,23 @@ pub fn Placement.finish(take self) -> Map<Segment, List<Run>> {
   for _, edit runs in placed { runs.sort_by(run => run.from) }
 
   check_apart(placed, @survey)
+  for _, edit runs in placed { runs = joined(runs) }
+
   placed
+}
+
+// A line has a run on each of an edge's legs, and there may be very many of those.
+fn joined(runs: [Run]) -> List<Run> {
+  var fewer = List<Run>()
+  for run in runs {
+    if edit fewer.last() is some(last) and last.line == run.line and run.from <= last.to {
+      last.to = max(last.to, run.to)
+    } else {
+      fewer.push(run)
+    }
+  }
+
+  fewer
 }
 
 // A short piece at a corner is near two edges, so this picks the closer, and in a tie the one that

@@ -86,6 +86,5 @@ test "a short fence at a corner is on the edge that it's closer to" {
 
 test "a fence that steps across an edge is on it before and after the step" {
   runs = placed([path([(9.96, 1), (9.96, 2), (10.04, 2), (10.04, 3)])])
-  expect runs.get(line(10, 0, 10, 4))
-    == [Run { from: 100, to: 200, line: 0 }, Run { from: 200, to: 300, line: 0 }]
+  expect runs.get(line(10, 0, 10, 4)) == [Run { from: 100, to: 300, line: 0 }]
 }

@@ -28,7 +28,7 @@ pub fn Point.is_near(self, other: Point, tolerance: Tolerance) -> Bool {
   squared_distance(self, other) <= tolerance.units * tolerance.units
 }
 
-fn squared_distance(a: Point, b: Point) -> Int {
+pub fn squared_distance(a: Point, b: Point) -> Int {
   (east, north) = ((b.x - a.x).units, (b.y - a.y).units)
   east * east + north * north
 }
@@ -131,6 +131,7 @@ pub fn Segment.crossing(self, other: Segment) -> Int? {
   scaled(@length(), before.abs(), before.abs() + after.abs())
 }
 
-fn scaled(value: Int, numerator: i128, denominator: i128) -> Int {
+// To the nearest whole number.
+pub fn scaled(value: Int, numerator: i128, denominator: i128) -> Int {
   Int((value * numerator).div_round(denominator, :half_up) else panic("a segment has a length"))
 }

@@ -1,6 +1,5 @@
 // Breaks a boundary into sections, wherever the ground or the existing fence changes.
 import ./boundaries { Boundary }
-import ./corners { Corners }
 import ./fence_lines { Run }
 import ./geometry { Segment }
 import ./problems { Problem }
@@ -13,7 +12,7 @@ import ./village { Fence, Village }
 
 // What's on the ground along every edge.
 pub type Layout {
-  corners: read Corners,
+  survey: read Survey,
   terrain: Terrain,
   fences: List<Fence>,
   runs: Map<Segment, List<Run>>,
@@ -22,7 +21,7 @@ pub type Layout {
 
 pub fn Layout.new(village: Village, survey: Survey) -> Layout {
   layout = Layout {
-    corners: survey.corners,
+    survey,
     terrain: Terrain(village.terrain, village.rules.tolerance),
     fences: village.fences,
     runs: fence_lines.place_fences(survey, village.fences.map(fence => fence.line)),
@@ -53,7 +52,7 @@ pub fn Layout.sections(self, boundary: Boundary, register: Register) -> List<Sec
 
 // The parts of an edge that zones narrowly miss, each after its zone's number.
 pub fn Layout.misses_along(self, edge: Segment) -> List<(Int, Span)> {
-  @terrain.misses_along(@corners.course_of(edge))
+  @terrain.misses_along(edge, @survey.legs_of(edge))
 }
 
 fn Layout.append_edge(
@@ -66,7 +65,7 @@ fn Layout.append_edge(
   claim if succeeds { length_of(row) == length_of(old row) + edge.length() }
   claim if (old row).all(section => section.is_free()) { row.all(section => section.is_free()) }
 
-  patches = @terrain.patches_along(@corners.course_of(edge))
+  patches = @terrain.patches_along(@survey.legs_of(edge))
   runs = @runs.get(edge) else []
   changes =
     patches.flat_map(patch => [patch.from, patch.to]) + runs.flat_map(run => [run.from, run.to])

@@ -8,7 +8,7 @@ import ./units { Meters }
 // A part of an edge, in centimeters from the edge's start.
 pub data Span { from: Int, to: Int } where from < to
 
-fn between(from: Int, to: Int) -> Span? {
+pub fn between(from: Int, to: Int) -> Span? {
   if from < to { Span { from, to } } else { none }
 }
 

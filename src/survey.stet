@@ -6,6 +6,7 @@ import ./outlines
 import ./problems { PlotName, Problem }
 import ./regions { Region }
 import ./tips
+import ./zigzags { Leg }
 
 // The outline may go either way around.
 pub data Plot { owner: Text, outline: List<Point> }
@@ -20,13 +21,22 @@ pub type Survey {
   // Where a plot's thin tip is between two other plots, so that their edge stands for both of its
   // sides.
   pub readonly thin_tips: Set<Segment>,
+
+  // For each edge that took the place of a zigzag, the fitted edges that it stands for. Fences and
+  // rims are found along those, since they go by way of both neighbors' points.
+  pub readonly straightened: Map<Segment, List<Leg>>,
+}
+
+pub fn Survey.legs_of(self, edge: Segment) -> List<Leg> {
+  @straightened.get(edge) else [Leg.whole(@corners.course_of(edge))]
 }
 
 // A plot whose edges have been fitted to the others', and go counterclockwise.
 type Land { name: PlotName, region: Region }
 
 pub fn Survey.new(plots: [Plot], tolerance: Tolerance) -> Survey {
-  fitted = Corners(plots.map(plot => plot.outline), tolerance)
+  drawn = plots.map(plot => plot.outline)
+  fitted = Corners(drawn, tolerance)
 
   var lands = List<Land>(), thin_ends = List<(Segment, Size)>()
   for i, plot in plots {
@@ -46,12 +56,18 @@ pub fn Survey.new(plots: [Plot], tolerance: Tolerance) -> Survey {
     lands.push(Land { name, region })
   }
 
-  land_on_left = lands_by_edge(lands)
+  var land_on_left = lands_by_edge(lands)
   check_no_crossings(lands, land_on_left)
   check_no_covering(lands, land_on_left)
-  thin_tips = between_others(thin_ends, land_on_left)
+
+  var thin_tips = between_others(thin_ends, land_on_left)
+  straightened = zigzags.straighten(edit land_on_left, drawn, fitted, thin_tips)
+  for edge, legs in straightened {
+    if thin_tips.has(legs[0].course.edge) { thin_tips.add(edge) }
+  }
+
   edges = Map.of_pairs(land_on_left.map((edge, land) => (edge, lands[land].name.owner)))
-  Survey { corners: fitted, edges, thin_tips }
+  Survey { corners: fitted, edges, thin_tips, straightened }
 }
 
 fn lands_by_edge(lands: [Land]) -> Map<Segment, Size> {

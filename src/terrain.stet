@@ -7,6 +7,7 @@ import ./problems { Problem }
 import ./regions { Region }
 import ./spans { Span }
 import ./units { GroundPercent, Meters }
+import ./zigzags { Leg }
 
 // A rim that's further than this from a boundary is taken to be meant to miss it.
 pub const max_miss: Meters = 1
@@ -44,12 +45,11 @@ fn check_outline(outline: [Point], number: Int, tolerance: Tolerance) {
 }
 
 // Returns the parts of an edge that are in a zone or follow its rim. They overlap where zones do.
-pub fn Terrain.patches_along(self, course: Course) -> List<Patch> {
+pub fn Terrain.patches_along(self, legs: [Leg]) -> List<Patch> {
   var patches = List<Patch>()
-  for i in @tree.touching(@area_around(course)) {
-    (region, ground) = @zones[i]
-    for part in @covered_parts(region, course) {
-      patches.push(Patch { from: part.from, to: part.to, ground })
+  for i, parts in @covered_by_zone(legs) {
+    for part in parts {
+      patches.push(Patch { from: part.from, to: part.to, ground: @zones[i].1 })
     }
   }
 
@@ -58,21 +58,44 @@ pub fn Terrain.patches_along(self, course: Course) -> List<Patch> {
 
 // Returns the parts of an edge that a zone doesn't cover, though its rim is close beside them. Each
 // comes after the zone's number. One zone's parts are in order, and don't overlap or touch.
-pub fn Terrain.misses_along(self, course: Course) -> List<(Int, Span)> {
-  edge = course.edge
+pub fn Terrain.misses_along(self, edge: Segment, legs: [Leg]) -> List<(Int, Span)> {
   area = Bounds.of_segment(edge).grown(max_miss)
+  beside = @tree.touching(area)
+    .map(
+      i => (
+        i,
+        @zones[i].0.sides_around(area).filter_map(side => spans.flanked_part(edge, side, max_miss)),
+      )
+    )
+    .filter(((_, flanked)) => not flanked.is_empty())
+  if beside.is_empty() { return [] }
+
+  covered = @covered_by_zone(legs)
   var misses = List<(Int, Span)>()
-  for i in @tree.touching(area) {
-    (region, _) = @zones[i]
-    flanked = region.sides_around(area).filter_map(side => spans.flanked_part(edge, side, max_miss))
-    if flanked.is_empty() { continue }
-    covered = @covered_parts(region, course)
+  for (i, flanked) in beside {
     for span in spans.joined(flanked) {
-      for part in span.without(covered) { misses.push((i + 1, part)) }
+      for part in span.without(covered.get(i) else []) { misses.push((i + 1, part)) }
     }
   }
 
   misses
+}
+
+// The parts of an edge that each zone covers, in order, by the zone's index.
+fn Terrain.covered_by_zone(self, legs: [Leg]) -> Map<Size, List<Span>> {
+  var covered = Map<Size, List<Span>>()
+  for leg in legs {
+    for i in @tree.touching(@area_around(leg.course)) {
+      for part in @covered_parts(@zones[i].0, leg.course) {
+        placed = spans.between(leg.place(part.from), leg.place(part.to)) else continue
+        covered.get_or_insert(i, []).push(placed)
+      }
+    }
+  }
+
+  for _, edit parts in covered { parts = spans.joined(parts) }
+
+  covered
 }
 
 // Every rim that an edge follows touches this.

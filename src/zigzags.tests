@@ -215,3 +215,23 @@ test "the printed assignments are accepted, and keep the stretches" {
     }
   }
 }
+
+test "outlines that agree exactly keep both neighbors' points" {
+  // Each of these 100 pieces rounds up to 57 cm, and two together would be 113.
+  slope = List.filled_by(101, i => upright(40 * i, 40 * i))
+  anns = slope.filter(point => point.x.units % 80 == 0) + path([(0, 40)])
+  plots = [plot("Ann", anns), plot("Bob", slope + path([(40, 0)]))]
+  expect settle(Village { ..two_fields([]), plots }).cost == 570
+}
+
+test "a rim narrowly misses a boundary as it's straightened, and not its zigzag" {
+  var village = staggered(5, 4, 10)
+  village.terrain = [Zone { outline: drawing.rectangle(51, -9, 60, 109), cost_percent: 300 }]
+  expect settle(village).near_misses.map(miss => miss.length) == [100]
+}
+
+test "overlaps are measured along the straightened boundary" {
+  var village = staggered(100, 90, 200)
+  village.assignments = [samples.at_own_cost("Ann", 0, 52), samples.at_own_cost("Bob", 49.5, 100)]
+  expect samples.contributions(village) == [520, 480]
+}
