@@ -1,4 +1,6 @@
 // A fence or an assignment that lies wholly on others would be lost, or would hide part of them.
+import ./drawing { upright }
+import ./geometry { Point }
 import ./samples { assigned, refusal, two_fields, wire_fence }
 import ./settlement { settle }
 import ./village { Assignment, Fence, Village }
@@ -31,4 +33,50 @@ test "so is an assignment that lies wholly on another" {
 test "a panel between sound fences is paid for, and a small overlap is allowed" {
   expect settle(surveyed_roughly([wire_fence(0, 41), wire_fence(43.5, 100), panel])).cost == 25
   expect settle(surveyed_roughly([wire_fence(0, 52), wire_fence(50, 100, 100)])).cost == 480
+}
+
+// The rest is about short lines between pegs, which are just over the tolerance apart. Two steps
+// are within the allowance for an overlap. The outlines have a corner at one peg.
+const step = 110
+
+type Peg = Int where 0 <= it <= 6
+data Line { start: Peg, is_double: Bool, is_southward: Bool }
+type Lines = List<Line> where it.size <= 5
+
+fn Line.end(self) -> Int {
+  @start + if @is_double { 2 } else { 1 }
+}
+
+fn Line.covers(self, peg: Int) -> Bool { @start <= peg < @end() }
+
+fn Line.points(self) -> List<Point> {
+  ends = [@start, @end()].map(peg => upright(5000, 4000 + step * peg))
+  if @is_southward { ends.reversed() } else { ends }
+}
+
+fn has_own_length(lines: [Line], index: Int) -> Bool {
+  any peg in lines[index].start..lines[index].end() { lines.count(line => line.covers(peg)) == 1 }
+}
+
+test "every line has a length to itself, or one that hasn't is refused with one that it's on" (
+  lines: Lines,
+  corner: Peg,
+  are_fences: Bool,
+) {
+  var village = if are_fences {
+    surveyed_roughly(lines.map(line => Fence { line: line.points(), standard: "wire" }))
+  } else {
+    surveyed_roughly([], lines.map(line => Assignment { owner: "Ann", line: line.points() }))
+  }
+
+  village.plots[0].outline.insert(2, upright(5000, 4000 + step * corner))
+
+  said = refusal(village)
+  are_sound = every index in 0..lines.size { has_own_length(lines, index) }
+  expect (said == "accepted") == are_sound
+  if said == "accepted" { return }
+
+  [lost, other] = said.words().filter_map(word => word.to_int()) else panic("two numbers")
+  expect lost != other and not has_own_length(lines, lost - 1)
+  expect any peg in 0..8 { lines[lost - 1].covers(peg) and lines[other - 1].covers(peg) }
 }
