@@ -36,6 +36,8 @@
 17. Vouchers change no stretch, no cost and no payment between neighbors.
 18. Measuring our boundary at different points from my neighbor doesn't add fence to our bill,
     beyond the allowance that README.md gives.
+19. Except along a thin tip, a fence, or an assignment longer than the tolerance, is never wholly
+    lost under others without a refusal.
 
 ## Other rules
 The map
@@ -80,6 +82,10 @@ The map
   the tolerance in all, not counting a thin tip between other plots. Where two are on the same
   centimeters, the one that's listed first counts. A fence may step back over itself by that
   much each time.
+- Whether a line lies wholly on others is judged once its points have moved, and counts the outer
+  edge too. It still does if it was drawn on others, and only seems to turn off the boundary, within
+  the allowance for an overlap. A thin tip only excuses a line that's all on the tip.
+- Whether an assignment is longer than the tolerance is judged as it was drawn.
 
 Warnings
 - A zone narrowly misses a place on a boundary if it doesn't cover it, by its inside or by its rim,

@@ -46,6 +46,9 @@ Each owner pays for the work on their own stretches. Balancing payments then bri
 share of the cost at the required standard, plus their upgrades, less any credit. The grant goes
 straight to the owner. [NOTES.md](NOTES.md) has the finer rules.
 
+Record each length of fence once. A fence that lies wholly on others is refused, so for a damaged
+panel, end the sound fence on each side of it.
+
 ## When both neighbors measured a boundary
 
 Two outlines that agree within the tolerance are fitted to one line, which goes by way of the points
@@ -106,8 +109,10 @@ are listed in order along it.
 outer edge, or between one owner's plots, is left out. An assignment is refused, by its number from
 1, if its owner is unknown, or its line has no length or follows no plot's edge. So is one that
 overlaps another, or runs between two other owners, for more than three times the tolerance. In a
-smaller overlap, the one that's listed first counts. A free part between two assignments that's no
-longer than the tolerance also joins the one that's listed first.
+smaller overlap, the one that's listed first counts. But an assignment that's longer than the
+tolerance is refused if it lies wholly on others, in any order, as a fence of any length is. The
+message gives its number, and then one that it overlaps. A free part between two assignments that's
+no longer than the tolerance also joins the one that's listed first.
 
 **Dividing what's free.** One neighbor takes free ground onward from a starting point, skipping
 what's assigned, and going back to the boundary's beginning on reaching its end. They stop as close
@@ -153,9 +158,9 @@ message gives the place, so leave some of those corners out.
 
 Records that contradict each other aren't noticed along a plot's thin tip between two other plots,
 since both of its sides are taken for one line. There, fences or assignments may overlap by any
-length, and the one that's listed first counts. A third owner's assignment or `paid_by` is left out.
-They're refused wherever else an outline goes back along a boundary, as on the way to a hole, or
-where two points are out of order. The outline itself is accepted.
+length, or lie wholly on others, and the one that's listed first counts. A third owner's assignment
+or `paid_by` is left out. They're refused wherever else an outline goes back along a boundary, as on
+the way to a hole, or where two points are out of order. The outline itself is accepted.
 
 Lines are drawn to the centimeter, which limits the printed assignments in two ways. A stretch of a
 single centimeter, on a slant or among crowded corners, may go to the assignment beside it. And if

@@ -57,7 +57,7 @@ fn place(listed: [Assignment], survey: Survey, shared: [Boundary]) -> Map<Segmen
     }
   }
 
-  placement.finish()
+  placement.finish(listed.map(one => one.line), slight: survey.corners.tolerance)
 }
 
 // Says where each point is taken to be. A short line is refused, as a fence would be, unless it
@@ -173,20 +173,10 @@ fn Assignments.runs_along(self, boundary: Boundary) -> List<Run> {
 
 // Where runs overlap, this leaves only the one that's listed first.
 fn first_listed(runs: [Run]) -> List<Run> {
-  var marks = runs.flat_map(run => [run.from, run.to]).sorted()
-  marks.dedup()
-
-  var apart = List<Run>(), open = List<Run>(), next = 0
-  for at in 1..marks.size {
-    (from, to) = (marks[at - 1], marks[at])
-    while runs.get(next) is some(run) and run.from == from {
-      open.push(run)
-      next += 1
-    }
-
-    open.retain(run => run.to > from)
+  var apart = List<Run>()
+  fence_lines.each_part(runs, (from, to, open) => {
     if open.map(run => run.line).min() is some(line) { apart.push(Run { from, to, line }) }
-  }
+  })
 
   apart
 }

@@ -179,7 +179,10 @@ test "a line between two other owners is refused, but within the allowance that 
   village.assignments = [assigned("Cy", 0, 0.15)]
   expect settle(village) == settle(Village { ..village, assignments: [] })
 
-  // It takes nothing from a neighbor's assignment that's listed after it.
   village.assignments.push(assigned("Bob", 0, 70))
+  expect refusal(village) == "assignments 1 and 2 overlap near (50.00, 0.00)"
+
+  // If only its end is there, it takes nothing from a neighbor's assignment that's listed after it.
+  village.assignments[0].line.insert(0, drawing.point(100, 0))
   expect stretches(village)[..2] == ["Ann 70-100", "Bob 0-70"]
 }

@@ -1,5 +1,5 @@
 // A fence or an assignment that lies wholly on others would be lost, or would hide part of them.
-import ./drawing { upright }
+import ./drawing { path, point, upright }
 import ./geometry { Point }
 import ./samples { assigned, refusal, two_fields, wire_fence }
 import ./settlement { settle }
@@ -79,4 +79,22 @@ test "every line has a length to itself, or one that hasn't is refused with one 
   [lost, other] = said.words().filter_map(word => word.to_int()) else panic("two numbers")
   expect lost != other and not has_own_length(lines, lost - 1)
   expect any peg in 0..8 { lines[lost - 1].covers(peg) and lines[other - 1].covers(peg) }
+}
+
+test "an assignment that's no longer than the tolerance may lie on another" {
+  (ann, bob) = (assigned("Ann", 0, 50), assigned("Bob", 50, 100))
+  expect refusal(surveyed_roughly([], [ann, bob, assigned("Bob", 49, 50)])) == "accepted"
+  expect refusal(surveyed_roughly([], [ann, bob, assigned("Bob", 48.99, 50)]))
+    == "assignments 3 and 1 overlap near (50.00, 48.99)"
+}
+
+test "a line isn't buried if it turns off the boundary, unless it only seems to" {
+  var village = surveyed_roughly([wire_fence(0, 100), panel])
+  village.plots[1].outline.insert(1, point(51.1, 0))
+  village.fences[1].line = path([(48, 0), (50, 0), (50, 2.5)])
+  expect refusal(village) == "accepted"
+
+  // Its first point is on the sound fence, but is taken to be at Bob's corner on the outer edge.
+  village.fences[1].line = path([(50.9, 0.6), (50.4, 0.6), (50.4, 2.5)])
+  expect refusal(village) == "fences 2 and 1 overlap near (50.00, 0.00)"
 }

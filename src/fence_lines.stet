@@ -1,9 +1,11 @@
 // Finds which parts of which edges the existing fences stand on, or other lines follow.
 import ./box_tree { Bounds, BoxTree }
+import ./buried
 import ./corners { Corners }
 import ./geometry { Point, Segment, Tolerance }
 import ./problems { Problem }
 import ./survey { Survey }
+import ./units { Meters }
 import ./zigzags { Leg }
 
 // A part of an edge, in centimeters from the edge's start, and the index of the line that's on it.
@@ -25,7 +27,7 @@ pub fn place_fences(survey: Survey, lines: [List<Point>]) -> Map<Segment, List<R
   var placement = Placement(survey)
   {
     for index, line in lines { placement.add_line(index, line, merged) }
-    placement.finish()
+    placement.finish(lines)
   } catch fault {
     fail match fault {
       :no_length(number) => Problem.fence_has_no_length(number)
@@ -98,14 +100,20 @@ fn Placement.add_run(edit self, line: Size, edge: Segment, from: Int, to: Int) {
     .push(Run { from: edge.length() - to, to: edge.length() - from, line })
 }
 
-// Returns the runs on each edge that has any, in order.
-pub fn Placement.finish(take self) -> Map<Segment, List<Run>> {
+// Returns the runs on each edge that has any, in order. Of the lines that were placed, only those
+// that are no longer than `slight` may lie wholly on others.
+pub fn Placement.finish(
+  take self,
+  lines: [List<Point>],
+  slight: Meters = 0,
+) -> Map<Segment, List<Run>> {
   var placed = take @placed
   for _, edit runs in placed { runs.sort_by(run => run.from) }
 
   check_apart(placed, @survey)
   for _, edit runs in placed { runs = joined(runs) }
 
+  buried.check_none(placed, lines, slight, @survey)
   placed
 }
 
@@ -147,7 +155,7 @@ fn extent(piece: Segment, edge: Segment) -> (Int, Int) {
 
 // How many centimeters a fence may seem to go past the place where it ends. That place and the
 // fence's end may be the tolerance apart, and each may have been moved by as much again.
-fn leeway(survey: Survey) -> Int { 3 * survey.corners.tolerance.units }
+pub fn leeway(survey: Survey) -> Int { 3 * survey.corners.tolerance.units }
 
 // Two fences' overlaps are added up, so that a line of many short pieces is judged like any other.
 // A fence's own steps back aren't, since it may seem to take one at each of its points.
@@ -172,6 +180,25 @@ fn check_apart(placed: Map<Segment, List<Run>>, survey: Survey) {
   }
 }
 
+// Cuts some runs, which are in order, wherever one begins or ends. Visits each part that any of
+// them is on, with its two ends and those runs.
+pub fn each_part(runs: [Run], visit: fn(Int, Int, [Run])) {
+  var marks = runs.flat_map(run => [run.from, run.to]).sorted()
+  marks.dedup()
+
+  var open = List<Run>(), next = 0
+  for at in 1..marks.size {
+    (from, to) = (marks[at - 1], marks[at])
+    while runs.get(next) is some(run) and run.from == from {
+      open.push(run)
+      next += 1
+    }
+
+    open.retain(run => run.to > from)
+    if not open.is_empty() { visit(from, to, open) }
+  }
+}
+
 // A line, by its number, and the owners that it runs between.
 pub data Stray { number: Int, left: Text, right: Text }
 
@@ -180,9 +207,8 @@ pub data Stray { number: Int, left: Text, right: Text }
 pub fn find_stray(placed: Map<Segment, List<Run>>, survey: Survey, owners: [Text?]) -> Stray? {
   var strayed = Map<Size, Int>()
   for edge, runs in placed {
-    left = survey.edges.get(edge) else continue
-    right = survey.edges.get(edge.reversed()) else continue
-    if left >= right or survey.thin_tips.has(edge) { continue }
+    (left, right) = survey.owners_beside(edge) else continue
+    if left > right or survey.thin_tips.has(edge) { continue }
     for run in runs {
       owner = owners[run.line] else continue
       if owner == left or owner == right { continue }

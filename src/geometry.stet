@@ -54,6 +54,9 @@ pub fn segments_around(points: [Point]) -> List<Segment> {
   segments_along(points + points.first_items(1))
 }
 
+// In centimeters, with each piece rounded.
+pub fn length_along(points: [Point]) -> Int { segments_along(points).sum(piece => piece.length()) }
+
 pub fn Segment.reversed(self) -> Segment { Segment { from: @to, to: @from } }
 
 fn Segment.east(self) -> i128 { (@to.x - @from.x).units }

@@ -27,6 +27,13 @@ pub type Survey {
   pub readonly straightened: Map<Segment, List<Leg>>,
 }
 
+// The owners on an edge's left and right, if it's between two different ones.
+pub fn Survey.owners_beside(self, edge: Segment) -> (Str, Str)? {
+  left = try @edges.get(edge)
+  right = try @edges.get(edge.reversed())
+  if left == right { none } else { (left, right) }
+}
+
 pub fn Survey.legs_of(self, edge: Segment) -> List<Leg> {
   @straightened.get(edge) else [Leg.whole(@corners.course_of(edge))]
 }

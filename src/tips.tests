@@ -2,7 +2,7 @@
 // there too, unless it's a plot's thin tip.
 import ./drawing { path, plot, rectangle, slanted, upright }
 import ./geometry { Point }
-import ./samples { contributions, refusal, row_of_three }
+import ./samples { contributions, refusal, row_of_three, wire_fence }
 import ./survey { Plot }
 import ./village { Assignment, Fence, Village }
 
@@ -157,4 +157,16 @@ test "they're allowed along a thin tip between other plots, even one that opens 
   village = thin_tip(each([1, 3, 4], [12, 3, 4]))
   expect refusals(village, path([(50, 80), (50, 100)])).all(said => said == "accepted")
   expect refusals(village, path([(50, 0), (50, 40)])) == refused_at(upright(5000, 0))
+}
+
+test "a short fence may lie wholly on another along a thin tip, but not beyond it" {
+  var village = thin_tip([1, 3, 4])
+  village.fences = [wire_fence(0, 100), wire_fence(70, 70.1)]
+  expect refusal(village) == "accepted"
+
+  village.fences[1] = wire_fence(20, 20.1)
+  expect refusal(village) == "fences 2 and 1 overlap near (50.00, 20.00)"
+
+  village.fences[1] = wire_fence(39.94, 70)
+  expect refusal(village) == "fences 2 and 1 overlap near (50.00, 39.94)"
 }

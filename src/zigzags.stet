@@ -3,7 +3,7 @@
 // This puts one of their own lines in its place.
 import ./chains { Joints }
 import ./corners { Corners, Course }
-import ./geometry { Point, Segment, Tolerance, squared_distance }
+import ./geometry { Point, Segment, Tolerance, length_along, squared_distance }
 
 // An edge as it was fitted, and the centimeters that it stands for on the edge that replaces it.
 pub data Leg { course: Course, from: Int, to: Int }
@@ -104,7 +104,7 @@ fn find_zigzags(
       Drawing { own: sides[own], other: sides[other], fitted, joints }.line_of(chain)
     })
 
-    stops = lines.min_by(line => (length_of(points_of(line)), points_of(line))) else panic("two")
+    stops = lines.min_by(line => (length_along(points_of(line)), points_of(line))) else panic("two")
     if is_detour(chain, points_of(stops)) { found.push(Zigzag { chain, plots, stops }) }
   }
 
@@ -117,10 +117,8 @@ fn plot_beside(edge: Segment, edges: Map<Segment, Size>) -> Size {
 
 // Up to half a percent is let be, so that an ordinary survey's boundary keeps all of its corners.
 fn is_detour(chain: [Point], line: [Point]) -> Bool {
-  200 * length_of(chain) > 201 * length_of(line)
+  200 * length_along(chain) > 201 * length_along(line)
 }
-
-fn length_of(line: [Point]) -> Int { geometry.segments_along(line).sum(edge => edge.length()) }
 
 fn points_of(line: [Stop]) -> List<Point> { line.map(stop => stop.point) }
 
