@@ -3,6 +3,7 @@
 import ./drawing { path }
 import ./samples { row_of_three }
 import ./settlement { settle }
+import ./units { Money }
 import ./village { Fence, Grant, Owner }
 
 // All of Unicode's white space.
@@ -69,4 +70,39 @@ test "owners are refused if their names have the same words, and otherwise accep
       expect settle(village).statements().size == 5
     }
   }
+}
+
+// What Ann and Bob get, under a cap of 200.00, if their households have these names.
+fn grants(anns: Str, bobs: Str) -> List<Money> {
+  var village = samples.two_fields([])
+  village.owners[0].household = Text(anns)
+  village.owners[1].household = Text(bobs)
+  village.fences = [samples.wire_fence(0, 100, 100)]
+  village.rules.grant = Grant { total: 1000, household_cap: 200 }
+  settle(village).statements().map(statement => statement.grant)
+}
+
+test "a household has one cap whichever I, apostrophe or invisible character is typed" {
+  (anns, bobs) = each(
+    ("Yılmaz", "YILMAZ"),
+    ("Işık", "IŞIK"),
+    ("İnce", "ince"),
+    ("O'Neil", "O’Neil"),
+    ("Groß", "Gross"),
+    ("Mill Farm", "Mill Farm\u{200b}"),
+  )
+  expect grants(anns, bobs) == [100, 100]
+}
+
+test "another accent, or a missing apostrophe, makes two households" {
+  expect grants("Müller", "Muller") == [200, 200] and grants("O'Neil", "ONeil") == [200, 200]
+}
+
+test "two owners can't differ only in their apostrophes" {
+  var village = row_of_three()
+  village.owners += [
+    Owner { name: "O'Neil", requires: "wire" },
+    Owner { name: "O’Neil", requires: "wire" },
+  ]
+  expect settle(village) fails :repeated_owner("O’Neil")
 }
