@@ -1,5 +1,6 @@
 // Writes names of known words, with any case and any white space, and expects the words alone to
 // say whether two names are the same.
+import random
 import ./drawing { path }
 import ./samples { row_of_three }
 import ./settlement { settle }
@@ -105,4 +106,58 @@ test "two owners can't differ only in their apostrophes" {
     Owner { name: "O’Neil", requires: "wire" },
   ]
   expect settle(village) fails :repeated_owner("O’Neil")
+}
+
+test "no letter's capital, or small form, makes another name" {
+  for code in 0..0x20000 {
+    letter = Char.of(u32(code)) else continue
+    if not unicode.is_upper(letter) and not unicode.is_lower(letter) { continue }
+    name = "a{letter}b"
+    forms = [
+      unicode.upper(name),
+      unicode.lower(name),
+      unicode.nfd(name),
+      unicode.upper(unicode.nfd(name)),
+    ]
+    for form in forms { expect name_key(form) == name_key(name) }
+  }
+}
+
+// Each has all the ways to type it.
+const letters: List<List<Text>> = [
+  ["i", "I", "ı", "İ", "I\u{307}", "i\u{307}", "I\u{ad}\u{307}"],
+  ["í", "Í", "ı\u{301}", "İ\u{301}"],
+  ["ị", "Ị", "İ\u{323}", "Ị\u{307}"],
+  ["z", "Z"],
+  ["ż", "Ż", "z\u{307}"],
+  ["ss", "SS", "ß", "ẞ"],
+  ["'", "‘", "’"],
+  ["a a", "a \u{200b} a", "a\u{feff}\u{a0}A"],
+]
+
+const invisibles: List<Text> = ["", "\u{200b}", "\u{2060}", "\u{feff}", "\u{ad}"]
+
+type Letter = Int where 0 <= it < 8
+
+fn typed(name: [Letter], edit rng: random.Rng) -> Text {
+  var text = one_of(invisibles, edit rng) + one_of(["", " "], edit rng)
+  for letter in name {
+    text += one_of(letters[letter], edit rng) + one_of(invisibles, edit rng)
+  }
+
+  text
+}
+
+fn one_of(texts: [Text], edit rng: random.Rng) -> Text { texts[rng.below(texts.size)] }
+
+test "households have one cap if their names have the same letters, however they're typed" (
+  name: [Letter; 3],
+  seed: u64,
+) {
+  var rng = random.new(seed)
+  for last in 0..letters.size {
+    other = [name[0], name[1], Letter(last)]
+    grant: Money = if other == name { 100 } else { 200 }
+    expect grants(typed(name, edit rng), typed(other, edit rng)) == [grant, grant]
+  }
 }
