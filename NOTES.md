@@ -38,6 +38,7 @@
     beyond the allowance that README.md gives.
 19. Except along a thin tip, a fence, or an assignment longer than the tolerance, is never wholly
     lost under others without a refusal.
+20. However my household's name is capitalized, we get one cap.
 
 ## Other rules
 The map
@@ -164,9 +165,9 @@ The grant
 - A household asks for its most urgent repairs, up to the cap. If the grant runs out within one
   urgency, each household gets the same fraction of what it asked for, and so does each member.
 - An odd cent goes to the largest remainder, and in a tie to the name that sorts first.
-- An owner with no household is in the one with their own name. No two owners' names may differ
-  only in case or spacing, in the ways that README.md gives for households.
-- In such names, an accented letter is the same whether it was typed as one character or two.
+- An owner with no household is in the one with their own name.
+- In a household's or an owner's name, an accented letter is the same whether it was typed as one
+  character or two.
 
 Vouchers
 - Each owner's grant is worked out to the cent, and then rounded to the nearest whole number of

@@ -148,9 +148,15 @@ The settlement lists these, and the command warns of them. They change no amount
   that loses only some of an owner's boundaries, and leaves no gap, isn't noticed.
 
 Households' names are compared without regard to case or surrounding spaces, and any run of white
-space inside one, including tabs and no-break spaces, counts as one space. Any other difference, as
-in "Mill Form" or "MillFarm" for "Mill Farm", makes two households, with a cap each. So check the
-households that are listed under the grants, at the end of the statements.
+space inside one, including tabs and no-break spaces, counts as one space. Also:
+- I, i, ı and İ are one letter, and "Groß" and "Gross" are one name.
+- The apostrophes ', ‘ and ’ are the same.
+- The invisible U+200B, U+2060, U+FEFF and U+00AD are ignored.
+
+Two owners whose names differ only in those ways are refused. Any other difference makes two
+households, with a cap each. That includes another accent, as in "Muller" for "Müller", and a slip
+such as "Mill Form" or "MillFarm" for "Mill Farm". So check the households that are listed under the
+grants, at the end of the statements.
 
 Where several corners crowd within a few times the tolerance, at a junction or along a thin tip, a
 sound map's plots or fences can still be refused, or a boundary be lost with a warning of a gap. The
