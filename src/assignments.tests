@@ -1,12 +1,13 @@
-import ./drawing { path, plot, rectangle }
+import ./drawing { path, plot, rectangle, upright }
 import ./ledger { Statement }
+import ./report
 import ./samples {
   assigned, at_own_cost, contributions, enclave, refusal, row_of_three, two_fields,
 }
 import ./settlement { settle }
 import ./terrain { Zone }
 import ./units { Money }
-import ./village { Agreement, Fence, Grant, Village }
+import ./village { Agreement, Fence, Grant, Owner, Village }
 
 const bog = Zone { outline: rectangle(40, 80, 60, 120), cost_percent: 200 }
 
@@ -185,4 +186,30 @@ test "a line between two other owners is refused, but within the allowance that 
   // If only its end is there, it takes nothing from a neighbor's assignment that's listed after it.
   village.assignments[0].line.insert(0, drawing.point(100, 0))
   expect stretches(village)[..2] == ["Ann 70-100", "Bob 0-70"]
+}
+
+// Each line is 10 m of one of the four sides that run north, in a row of three fields.
+type Upright = Int where 0 <= it <= 3
+type Uprights = List<Upright> where it.size <= 10
+
+test "every assignment is either in a statement or warned of, in order and after other warnings" (
+  sides: Uprights,
+  is_third_bobs: Bool,
+) {
+  var village = row_of_three()
+  village.owners.push(Owner { name: "Di", requires: "wire" })
+  if is_third_bobs { village.plots[2].owner = "Bob" }
+  before = report.warnings(settle(village))
+
+  var expected = copy before
+  for i, side in sides {
+    line = [upright(5000 * side, 1000 * i), upright(5000 * side, 1000 * (i + 1))]
+    village.assignments.push(Assignment { owner: "Bob", line })
+    kept = statements(village)[1].stretches.sum(stretch => stretch.assigned)
+    if kept.units < 1000 * (i + 1 - (expected.size - before.size)) {
+      expected.push("assignment {i + 1} is on no shared boundary, so it's left out")
+    }
+  }
+
+  expect report.warnings(settle(village)) == expected
 }
