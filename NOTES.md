@@ -97,8 +97,9 @@ Warnings
   on the longest part. A part goes on around a boundary's corners for as long as it's unbroken.
 - An owner who shares no boundary with anybody is listed, even one with no plot. Someone who has a
   boundary, but no stretch of it by agreement, isn't.
-- The command warns of gaps first, then of zones by number and owners' names, and then of owners by
-  name. The run still succeeds, and the statements don't mention any of them.
+- The command warns of gaps first, then of zones by number and owners' names, then of owners by
+  name, and then of assignments by number. The run still succeeds, and the statements don't mention
+  any of them.
 
 Stretches and costs
 - A village's sharing rules are those that README.md lists.

@@ -146,6 +146,8 @@ The settlement lists these, and the command warns of them. They change no amount
   but the zone doesn't cover it. That length isn't priced as its ground. Zones are numbered from 1.
 - `owners_without_boundary`: an owner shares no boundary with anybody, or has no plot. But a slip
   that loses only some of an owner's boundaries, and leaves no gap, isn't noticed.
+- `assignments_without_boundary`: an assignment has no length along any shared boundary, so all of
+  it is left out. They're numbered from 1. A fence on no shared boundary isn't warned of.
 
 Households' names are compared without regard to case or surrounding spaces, and any run of white
 space inside one, including tabs and no-break spaces, counts as one space. Also:
@@ -252,8 +254,8 @@ The grant
 - With vouchers, each grant is a whole number of them.
 
 Warnings
-- The settlement lists every gap and near miss that was found. It lists each owner who has no
-  boundary, and nobody else.
+- The settlement lists every gap, near miss and assignment on no boundary that was found. It lists
+  each owner who has no boundary, and nobody else.
 
 The other rules for vouchers are proved only of the steps that work out and round the grants. It's
 only tested that `settle` gives those steps the village's own total, cap and repairs, the same as
@@ -284,6 +286,7 @@ Only tested:
 - That a sound village is accepted, and a mistaken one refused. The proofs don't say which are.
 - Finding gaps, finding and adding up near misses, and refusing outlines that cross themselves or
   enclose nothing. Each is compared with a slow model on generated outlines.
+- Finding the assignments that are on no shared boundary.
 - That no input makes it panic, reading the JSON, writing the statements and the warnings, and the
   order of the warnings.
 

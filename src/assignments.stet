@@ -106,6 +106,18 @@ fn is_short(line: [Point], fitted: Corners) -> Bool {
   points.all(point => point.is_near(westernmost, fitted.tolerance))
 }
 
+// The numbers, from 1, of those that have no length along any of these boundaries.
+pub fn Assignments.without_boundary(self, shared: [Boundary]) -> List<Int> {
+  var found = Set<Size>()
+  for boundary in shared {
+    for edge in boundary.edges {
+      for run in @runs.get(edge) else [] { found.add(run.line) }
+    }
+  }
+
+  List.filled_by(@listed.size, index => index + 1).filter(number => not found.has(number - 1))
+}
+
 // The ground and the fence on each centimeter.
 pub spec fn unmarked(row: [Section]) -> [Section] {
   centimeters_of(row).map(centimeter => Section { ..centimeter, keeping: :free })

@@ -145,7 +145,8 @@ test "a line may cross several boundaries, and is left out where there's none" {
     == ["Ann 60-100", "Bob 0-60", "Bob 0-70", "Cy 70-100"]
 
   outer = Assignment { owner: each("Ann", "Bob"), line: path([(0, 0), (0, 100)]) }
-  expect settle(two_fields([outer])) == settle(two_fields([]))
+  expect settle(two_fields([outer]))
+    == settlement.Settlement { ..settle(two_fields([])), assignments_without_boundary: [1] }
 }
 
 test "a mistaken assignment is refused by its number" {

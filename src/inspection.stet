@@ -20,6 +20,7 @@ pub data Findings {
   gaps: List<Gap>,
   near_misses: List<NearMiss>,
   owners_without_boundary: List<Text>,
+  assignments_without_boundary: List<Int>,
 }
 
 pub spec fn shared_length(fence: SharedFence) -> Int {
@@ -81,6 +82,13 @@ pub fn inspect(village: Village) -> Findings fails Problem {
     }
   }
 
+  claim if succeeds {
+    surveyed = Survey(village.plots, village.rules.tolerance)
+    found = boundaries.find_boundaries(surveyed)
+    result.assignments_without_boundary
+      == Assignments(village.assignments, surveyed, found).without_boundary(found)
+  }
+
   names = Register(village)
   map = Survey(village.plots, village.rules.tolerance)
   ground = Layout(village, map)
@@ -116,6 +124,7 @@ pub fn inspect(village: Village) -> Findings fails Problem {
       shared,
       village.owners.map(owner => owner.name),
     ),
+    assignments_without_boundary: assigned.without_boundary(shared),
   }
 }
 

@@ -61,7 +61,7 @@ test "the settlement is written as JSON" with scenarios {
     + `{"name":"Bob","grant":0.00,"statements":[{"owner":"Bob","stretches":[],`
     + `"work":0.00,"balancing":{"Ann":0.00},"grant":0.00,"contribution":0.00,`
     + `"share":0.00,"repairs":0.00,"upgrade":0.00,"credit":0.00}]}],"gaps":[],`
-    + `"near_misses":[],"owners_without_boundary":[]}`
+    + `"near_misses":[],"owners_without_boundary":[],"assignments_without_boundary":[]}`
   with_tool(() => {
     expect run_command("--json", input: village) == CommandResult { stdout: expected + "\n" }
   })
@@ -215,7 +215,8 @@ test "zones that narrowly miss are warned of after gaps, and before owners with 
     + "near (50.00, 50.00), where its rim comes within 1.00 m\n"
     + "fence-shares: warning: Cy has no boundary with any other owner\n"
   listed = `"near_misses":[{"zone":1,"owner":"Ann","neighbor":"Bob","length":100.00,`
-    + `"place":[50.00,50.00]}],"owners_without_boundary":["Cy"]}`
+    + `"place":[50.00,50.00]}],"owners_without_boundary":["Cy"],`
+    + `"assignments_without_boundary":[]}`
   options = each("", "--owner Ann", "--owner Cy --json")
   with_tool(() => {
     expect run_command("--json", input: village).stdout.ends_with(listed + "\n")
@@ -265,6 +266,9 @@ test "an assignment on no shared boundary is warned of, and changes no amount" w
       stdout: run_command(options, input: two_fields("[]")).stdout,
       stderr: "fence-shares: warning: assignment 1 is on no shared boundary, so it's left out\n",
     }
+
+    listed = run_command("--json", input: village).stdout
+    expect listed.ends_with(`"assignments_without_boundary":[1]}` + "\n")
   })
 }
 

@@ -56,6 +56,11 @@ pub fn warnings(settled: Settlement) -> List<Text> {
   settled.gaps.map(gap_warning)
     + settled.near_misses.map(near_miss_warning)
     + settled.owners_without_boundary.map(owner => "{owner} has no boundary with any other owner")
+    + settled.assignments_without_boundary.map(assignment_warning)
+}
+
+fn assignment_warning(number: Int) -> Text {
+  "assignment {number} is on no shared boundary, so it's left out"
 }
 
 fn gap_warning(gap: Gap) -> Text {

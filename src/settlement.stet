@@ -29,6 +29,7 @@ pub data Settlement is Json {
   gaps: List<Gap>,              // where plots nearly meet
   near_misses: List<NearMiss>,  // where a zone nearly covers a boundary
   owners_without_boundary: List<Text>,
+  assignments_without_boundary: List<Int>,  // by their numbers, from 1
 }
 
 // Every owner's statement, in order of their names.
@@ -116,6 +117,10 @@ pub fn settle(village: Village) -> Settlement fails Problem {
 
   claim if succeeds { result.near_misses == inspect(village).near_misses }
 
+  claim if succeeds {
+    result.assignments_without_boundary == inspect(village).assignments_without_boundary
+  }
+
   // Every owner who shares no fence is listed, and nobody else is.
   claim if succeeds {
     every name: Text {
@@ -151,5 +156,6 @@ pub fn settle(village: Village) -> Settlement fails Problem {
     gaps: found.gaps,
     near_misses: found.near_misses,
     owners_without_boundary: found.owners_without_boundary,
+    assignments_without_boundary: found.assignments_without_boundary,
   }
 }

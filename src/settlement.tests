@@ -58,6 +58,7 @@ test "a village with no neighbors costs nothing" {
     gaps: [],
     near_misses: [],
     owners_without_boundary: [],
+    assignments_without_boundary: [],
   }
 
   alone = Village { ..row_of_three(), plots: [plot("Ann", rectangle(0, 0, 9, 9))] }

@@ -115,6 +115,7 @@ with open("later.json", "w") as file:
 
 later = json.loads(subprocess.check_output([os.environ["PROGRAM"], "later.json", "--json"]))
 kept = [stretch for household in later["households"] for one in household["statements"] for stretch in one["stretches"]]
+assert later["assignments_without_boundary"] == []
 assert len(kept) == len(stretches)
 for was, now in zip(stretches, kept):
     assert now["neighbor"] == was["neighbor"] and now["assigned"] == now["length"]
