@@ -1,14 +1,9 @@
 # Notes
 
 ## Open questions
-- Who should go without when the nearest vouchers don't fit? The ticket rounds every grant to the
-  nearest, but rounding up can pass an owner's repairs, the cap or the village's total. Two grants
-  of 25.00 from a total of 50.00 would be 60.00 in vouchers of 10.00. Rules 4 and 5 come first, so
-  just enough grants are rounded down instead, and those two get 30.00 and 20.00. "Vouchers", below,
-  says whose.
-- Is rule 6 read rightly for vouchers? The ticket doesn't share out what's left, so an owner who has
-  their nearest number of vouchers is taken to have all that they could be given. Rounding down can
-  then leave an urgent repair short, by less than a voucher, while a less urgent one has money.
+- Should an assignment be warned of if it's on a shared boundary only between two other owners?
+  That's accepted along a thin tip, or within the allowance for an overlap, and it's left out. The
+  ticket lists those with no length along any shared boundary, so this one isn't listed.
 
 ## Rules that must always hold
 1. Every length of fence that two neighbors share has exactly one responsible owner.
@@ -16,7 +11,8 @@
 3. What the owners contribute and the grants add up to the cost, to the cent.
 4. A grant never pays for an upgrade, or for more than my own share of the repairs.
 5. The village never gives out more than its grant, and no household gets more than the cap.
-6. A less urgent repair gets nothing while a more urgent one could still be given more.
+6. A less urgent repair gets nothing while a more urgent one could still be given more. But rounding
+   to vouchers can leave an urgent repair short, or with nothing.
 7. On a boundary with nothing assigned, my stretch is in one piece, and is my share of the upkeep,
    to the centimeter.
 8. If my plot and a neighbor's face each other within 1 m for more than 2 m without meeting, the
@@ -175,8 +171,10 @@ Vouchers
   vouchers. Halfway goes up. Their contribution makes up the difference, and what's left of the
   village's grant isn't shared out again.
 - A grant is rounded down instead if going up would take it past the owner's repairs, their
-  household past the cap, or the village past its total. Room that others leave by rounding down
-  counts.
+  household past the cap, or the village past its total. Rules 4 and 5 come first, so just enough
+  grants are rounded down. Room that others leave by rounding down counts.
+- An owner who has their nearest number of vouchers has all that they could be given. So an urgent
+  repair can be short, by less than a voucher, while a less urgent one has money.
 - If there's room for only some to go up, the first is the one whose extra voucher pays most toward
   urgent repairs, and then toward those that are needed soon. An owner's vouchers are taken to pay
   for their most urgent repairs first. In a tie it's the largest remainder, then the household whose
