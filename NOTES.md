@@ -81,7 +81,8 @@ The map
   much each time.
 - Whether a line lies wholly on others is judged once its points have moved, and counts the outer
   edge too. It still does if it was drawn on others, and only seems to turn off the boundary, within
-  the allowance for an overlap. A thin tip only excuses a line that's all on the tip.
+  the allowance for an overlap. A thin tip excuses a line that's all on it, or that's on it for more
+  than that allowance, and off it for no more.
 - Whether an assignment is longer than the tolerance is judged as it was drawn.
 
 Warnings

@@ -12,15 +12,16 @@ pub fn check_none(
   slight: Meters,
   survey: Survey,
 ) {
-  tolerance = survey.corners.tolerance
+  (tolerance, leeway) = (survey.corners.tolerance, fence_lines.leeway(survey))
   for index, line in exposures(placed, survey) {
     if line.alone_and_shared > 0 or geometry.length_along(lines[index]) <= slight.units { continue }
 
-    // The lines on a thin tip's two sides only seem to be on each other.
-    if line.off_tips == 0 { continue }
+    // The lines on a thin tip's two sides only seem to be on each other, and long ones may seem to
+    // go a little past it.
+    if line.off_tips <= (if line.on_tips > leeway { leeway } else { 0 }) { continue }
 
     // Among a junction's corners, part of a line may only seem to turn off the boundary.
-    may_be_astray = line.shared > 0 and line.alone <= fence_lines.leeway(survey)
+    may_be_astray = line.shared > 0 and line.alone <= leeway
     if line.alone == 0 or (may_be_astray and is_drawn_on_others(index, lines, tolerance)) {
       fail overlap_of(index, placed)
     }
@@ -30,6 +31,7 @@ pub fn check_none(
 // How many centimeters of a line are of each kind. It's alone where no other line is.
 data Exposure {
   shared: Int = 0,  // between two owners
+  on_tips: Int = 0,
   off_tips: Int = 0,
   alone: Int = 0,
   alone_and_shared: Int = 0,
@@ -45,7 +47,7 @@ fn exposures(placed: Map<Segment, List<Run>>, survey: Survey) -> Map<Size, Expos
       for run in open {
         edit line = lines.get_or_insert(run.line, Exposure {})
         if is_shared { line.shared += to - from }
-        if not is_tip { line.off_tips += to - from }
+        if is_tip { line.on_tips += to - from } else { line.off_tips += to - from }
         if is_alone { line.alone += to - from }
         if is_alone and is_shared { line.alone_and_shared += to - from }
       }

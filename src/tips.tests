@@ -3,6 +3,7 @@
 import ./drawing { path, plot, rectangle, slanted, upright }
 import ./geometry { Point }
 import ./samples { contributions, refusal, row_of_three, wire_fence }
+import ./settlement { settle }
 import ./survey { Plot }
 import ./village { Assignment, Fence, Village }
 
@@ -167,6 +168,26 @@ test "a short fence may lie wholly on another along a thin tip, but not beyond i
   village.fences[1] = wire_fence(20, 20.1)
   expect refusal(village) == "fences 2 and 1 overlap near (50.00, 20.00)"
 
-  village.fences[1] = wire_fence(39.94, 70)
+  village.fences[1] = wire_fence(39.94, 40.1)
   expect refusal(village) == "fences 2 and 1 overlap near (50.00, 39.94)"
+}
+
+test "the fences on a thin tip's two sides may both go a little past it" {
+  fence = wire_fence(39.9, 100)
+  expect refusal(Village { ..thin_tip([1, 3, 4]), fences: [fence, fence] }) == "accepted"
+}
+
+test "a zigzag along a thin tip is straightened, and is still a tip" {
+  // Cy's tip is 2 cm wide, and his points are halfway between Ann's.
+  anns = List.filled_by(101, i => upright(5000, 10 * i))
+  cys = List.filled_by(100, i => upright(5004, 5 + 10 * i))
+  plots = [
+    plot("Ann", anns + path([(0, 10), (0, 0)])),
+    plot("Bob", path([(50.04, 10), (50.04, 0), (99, 0), (99, 10)])),
+    plot("Cy", cys + path([(50.04, 10), (99, 10), (0, 20), (0, 10), (50.02, 10), (50.02, 0)])),
+  ]
+  village = Village { ..row_of_three(), plots }
+  beside_bob = settle(village).statements()[0].stretches.filter(one => one.neighbor == "Bob")
+  expect 4.95 <= beside_bob.sum(stretch => stretch.length) <= 5.05
+  expect refusals(village, path([(50, 2), (50, 8)])).all(said => said == "accepted")
 }
