@@ -59,11 +59,13 @@ where they are. The plots' order makes no difference, and outlines that agree ex
 changed. A fence, a rim or an assignment along either line counts.
 
 So a boundary is no longer than the longer line plus 1%, plus the tolerance for each end and each
-junction. There are two limits:
+junction. There are three limits:
 - Each straight piece is rounded to the centimeter, whoever measured it. On a slant, with points
   less than half a meter apart, that can add more than 1% by itself.
 - If the lines are nearly the tolerance apart, and their points are about as close together, they
   may not be fitted to each other at all. That's warned of as a gap, so raise the tolerance.
+- Where points crowd within a few times the tolerance of an end or a junction, a boundary may stop a
+  little short there, and a fence or an assignment may miss about the tolerance of it.
 
 ## Paying the grant in vouchers
 
