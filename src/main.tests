@@ -229,6 +229,38 @@ test "zones that narrowly miss are warned of after gaps, and before owners with 
   })
 }
 
+test "all four kinds of warning are given in order, unless the owner is unknown" with scenarios {
+  village = """
+    \{"standards": [\{"name": "wire", "price": 10}],
+     "owners": [\{"name": "Ann", "requires": "wire"}, \{"name": "Bob", "requires": "wire"},
+                \{"name": "Cy", "requires": "wire"}],
+     "plots": [\{"owner": "Ann", "outline": [[0, 0], [50, 0], [50, 100], [0, 100]]},
+               \{"owner": "Bob", "outline": [[50, 0], [100, 0], [100, 100], [50, 100]]},
+               \{"owner": "Cy", "outline": [[101, 0], [110, 0], [110, 6], [101, 6]]}],
+     "terrain": [\{"outline": [[50.5, 0], [80, 0], [80, 100], [50.5, 100]], "cost_percent": 300}],
+     "assignments": [\{"owner": "Ann", "line": [[0, 0], [0, 30]], "at_own_cost": true}]}
+    """
+  options = each("", "--assignments")
+  with_tool(() => {
+    expect run_command("--json", input: village).stdout.starts_with(`{"cost":1000.00,`)
+
+    outcome = run_command(options, input: village)
+    expect outcome.exit_code == 0
+    expect outcome.stderr.lines().map(line => line.cut_text(" near ").0) == [
+      "fence-shares: warning: Bob and Cy share no fence along 6.00 m",
+      "fence-shares: warning: terrain 1 misses 100.00 m of the boundary between Ann and Bob",
+      "fence-shares: warning: Cy has no boundary with any other owner",
+      "fence-shares: warning: assignment 1 is on no shared boundary, so it's left out",
+    ]
+    expect run_command("{options} --owner bob", input: village)
+      == refusal(`"bob" isn't one of the owners`)
+
+    // A mistake in the village comes first.
+    expect run_command("{options} --owner bob", input: village.replace("[0, 30]", "[0, 0]"))
+      == refusal("assignment 1 has no length")
+  })
+}
+
 test "a file that can't be read, and help" with scenarios {
   with_tool(() => {
     expect run_command("x")

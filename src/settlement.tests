@@ -1,11 +1,11 @@
 import ./drawing { path, plot, rectangle }
 import ./geometry { Point }
 import ./ledger { Statement }
-import ./samples { row_of_three }
+import ./samples { refusal, row_of_three, two_fields }
 import ./sections { Standard }
 import ./terrain { Zone }
 import ./units { Meters, Money }
-import ./village { Agreement, Fence, Grant }
+import ./village { Agreement, Assignment, Fence, Grant }
 
 fn statements(village: Village) -> List<Statement> { settle(village).statements() }
 
@@ -89,6 +89,22 @@ test "an agreement between owners who don't meet is refused" {
   var village = row_of_three()
   village.rules.agreements = [Agreement { owner: "Ann", neighbor: "Cy", percent: 70 }]
   expect settle(village) fails :not_neighbors("Ann", "Cy")
+}
+
+test "mistakes are reported in the order of names, plots, terrain, fences and assignments" {
+  astray = Assignment { owner: "Ann", line: path([(30, 0), (30, 100)]), at_own_cost: true }
+  var village = two_fields([astray])
+  village.fences = [Fence { line: path([(40, 0), (40, 100)]), standard: "wire" }]
+  expect refusal(village) == "fence 1 follows no plot's edge from (40.00, 0.00) to (40.00, 100.00)"
+
+  village.terrain = [Zone { outline: path([(0, 0), (1, 1), (2, 2)]), cost_percent: 300 }]
+  expect refusal(village) == "terrain 1 has no area"
+
+  village.plots[1].outline = rectangle(40, 0, 100, 100)
+  expect refusal(village) == "plot 1 (Ann) and plot 2 (Bob) overlap near (40.00, 0.00)"
+
+  village.assignments[0].owner = "Di"
+  expect refusal(village) == `assignment 1 is for "Di", who isn't one of the owners`
 }
 
 test "no price, ground or grant makes it panic" (
@@ -209,11 +225,6 @@ test "an owner whose plots only meet each other is listed" {
 fn with_bog(outline: [Point]) -> Village {
   bog = Zone { outline: copy outline, cost_percent: 300 }
   Village { ..beside_ann(rectangle(50, 0, 100, 100)), terrain: [bog] }
-}
-
-fn refusal(village: Village) -> Text {
-  settled = settle(village) catch problem { return "{problem}" }
-  "accepted, at {settled.cost}"
 }
 
 test "terrain whose corners are listed row by row is refused" {

@@ -5,7 +5,7 @@ import ./drawing { path }
 import ./samples { row_of_three }
 import ./settlement { settle }
 import ./units { Money }
-import ./village { Fence, Grant, Owner }
+import ./village { Fence, Grant, Owner, Village }
 
 // All of Unicode's white space.
 const blanks = (
@@ -73,14 +73,30 @@ test "owners are refused if their names have the same words, and otherwise accep
   }
 }
 
-// What Ann and Bob get, under a cap of 200.00, if their households have these names.
-fn grants(anns: Str, bobs: Str) -> List<Money> {
+// Ann and Bob are in these households. Each has repairs of 500.00, and the cap is 200.00.
+fn with_households(take anns: Text?, take bobs: Text?) -> Village {
   var village = samples.two_fields([])
-  village.owners[0].household = Text(anns)
-  village.owners[1].household = Text(bobs)
+  village.owners[0].household = anns
+  village.owners[1].household = bobs
   village.fences = [samples.wire_fence(0, 100, 100)]
   village.rules.grant = Grant { total: 1000, household_cap: 200 }
-  settle(village).statements().map(statement => statement.grant)
+  village
+}
+
+fn grants(take anns: Text?, take bobs: Text?) -> List<Money> {
+  settle(with_households(anns, bobs)).statements().map(statement => statement.grant)
+}
+
+test "a household is listed as its first member by name spells it, whoever is listed first" {
+  var village = with_households("MILL FARM", "Mill Farm")
+  if each(false, true) { village.owners.reverse() }
+  expect settle(village).households.map(household => (household.name, household.grant))
+    == [("MILL FARM", 200)]
+}
+
+test "naming an owner as a household doesn't join the one that they named" {
+  expect grants("Bob", "Farm") == [200, 200]
+  expect grants("Bob", none) == [100, 100]
 }
 
 test "a household has one cap whichever I, apostrophe or invisible character is typed" {

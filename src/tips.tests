@@ -2,7 +2,8 @@
 // there too, unless it's a plot's thin tip.
 import ./drawing { path, plot, rectangle, slanted, upright }
 import ./geometry { Point }
-import ./samples { contributions, refusal, row_of_three, wire_fence }
+import ./report
+import ./samples { at_own_cost, contributions, refusal, row_of_three, wire_fence }
 import ./settlement { settle }
 import ./survey { Plot }
 import ./village { Assignment, Fence, Village }
@@ -175,6 +176,19 @@ test "a short fence may lie wholly on another along a thin tip, but not beyond i
 test "the fences on a thin tip's two sides may both go a little past it" {
   fence = wire_fence(39.9, 100)
   expect refusal(Village { ..thin_tip([1, 3, 4]), fences: [fence, fence] }) == "accepted"
+}
+
+test "an assignment to a thin tip's owner, along that tip, is left out with no warning" {
+  cys = path([(50, 40), (50.02, 100), (100, 100), (100, 120), (0, 120), (0, 100), (49.98, 100)])
+  plots = [
+    plot("Ann", path([(0, 0), (50, 0), (50, 40), (49.98, 100), (0, 100)])),
+    plot("Bob", path([(50, 0), (100, 0), (100, 100), (50.02, 100), (50, 40)])),
+    plot("Cy", cys),
+  ]
+  var village = Village { ..row_of_three(), plots }
+  if each(false, true) { village.assignments = [at_own_cost("Cy", 40, 100)] }
+  expect contributions(village) == [749.90, 750.10, 500]
+  expect report.warnings(settle(village)).is_empty()
 }
 
 test "a zigzag along a thin tip is straightened, and is still a tip" {

@@ -1,4 +1,5 @@
 import ./drawing { path }
+import ./report
 import ./samples { row_of_three, two_fields }
 import ./settlement { settle }
 import ./village { Agreement, Fence, Grant, Village }
@@ -146,4 +147,19 @@ test "a voucher never pays for an upgrade" {
   village.fences[0].damage_percent = 26
   village.owners[1].wants = "rail"
   expect grants_and_contributions(village) == [(100, 30), (100, 2270)]
+}
+
+test "a voucher that's worth more than the cap gives nobody anything, with no warning" {
+  village = fence_down(50, Grant { total: 1000, household_cap: 200, voucher: 250 })
+  expect grants_and_contributions(village) == [(0, 500), (0, 500)]
+  expect report.warnings(settle(village)).is_empty()
+}
+
+test "Zoe sorts before Émile, and so gets the only voucher" {
+  var village = Village { ..two_fields([]), fences: [damaged_wire(50, 100)] }
+  village.rules.grant = Grant { total: 50, household_cap: 1000, voucher: 50 }
+  (village.owners[0].name, village.owners[1].name) = ("Émile", "Zoe")
+  (village.plots[0].owner, village.plots[1].owner) = ("Émile", "Zoe")
+  expect settle(village).statements().map(statement => (statement.owner, statement.grant))
+    == [("Zoe", 50), ("Émile", 0)]
 }

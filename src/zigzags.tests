@@ -52,6 +52,15 @@ test "a fence on either line counts, and the grant is for its real length" {
   expect settle(village).cost == 1000 and settle(village).granted == 1000
 }
 
+test "a fence on one neighbor's line and an assignment on the other's are where they're drawn" {
+  var village = staggered(100, 90, 200)
+  village.fences = [Fence { ..samples.wire_fence(0, 40, 50), paid_by: "Ann" }]
+  line = path([(50.9, 70), (50.9, 100)])
+  village.assignments = [Assignment { owner: "Bob", line, at_own_cost: true }]
+  expect settle(village).cost == 800 and samples.contributions(village) == [150, 650]
+  expect stretches(village).map(stretch => stretch.length) == [35, 65]
+}
+
 test "a real bend stays" {
   anns = path([(0, 0)])
     + List.filled_by(25, i => upright(5000, 200 * i))
