@@ -1,63 +1,51 @@
 // Finds which parts of each boundary are already on record as one neighbor's to keep.
 import ./boundaries { Boundary }
 import ./corners { Corners }
-import ./fence_lines { Placement, Run }
-import ./geometry { Point, Segment, Tolerance }
+import ./geometry { Point, Tolerance }
+import ./placement { Placement }
 import ./problems { Problem }
+import ./runs { Placed, Run, each_part }
 import ./sections { Keeping, Section, Side, append, centimeters_of, length_of }
+import ./strangers
 import ./survey { Survey }
 import ./tracing { Tracer }
 import ./village { Assignment }
 
-pub type Assignments {
-  listed: List<Assignment>,
-  runs: Map<Segment, List<Run>>,
-  tolerance: Tolerance,
-}
+pub type Assignments { listed: List<Assignment>, runs: Placed, tolerance: Tolerance }
 
 pub spec fn Assignments.is_empty(self) -> Bool { @runs.is_empty() }
 
 pub fn Assignments.new(listed: [Assignment], survey: Survey, shared: [Boundary]) -> Assignments {
   claim if succeeds and listed.is_empty() { result.is_empty() }
 
-  runs = place(listed, survey, shared) catch fault {
-    fail match fault {
-      :no_length(number) => Problem.assignment_has_no_length(number)
-      :leaves_edges(number, piece) => Problem.assignment_leaves_edges(number, piece)
-      :overlap(one, other, point) => Problem.assignments_overlap(one, other, point)
-    }
-  }
-
-  if fence_lines.find_stray(runs, survey, listed.map(one => some(one.owner))) is some(stray) {
-    fail Problem.assigned_to_stranger(stray.number, stray.left, stray.right)
-  }
-
+  runs = place(listed, survey, shared)
+  strangers.check_none(:assignment, runs, listed.map(one => some(one.owner)), survey)
   Assignments { listed: copy listed, runs, tolerance: survey.corners.tolerance }
 }
 
 // Unlike a fence's, these points only move to the plots' corners and not to each other. So where
 // two assignments overlap, the first has all that it was drawn with.
-fn place(listed: [Assignment], survey: Survey, shared: [Boundary]) -> Map<Segment, List<Run>> {
+fn place(listed: [Assignment], survey: Survey, shared: [Boundary]) -> Placed {
   if listed.is_empty() { return Map() }
 
   moved = moved_points(listed, survey.corners)
   traced = without_zigzags(moved, survey)
   tracer = Tracer(shared)
-  var placement = Placement(survey)
+  var placing = Placement(:assignment, survey)
   for index, assignment in listed {
     edges = tracer.edges_under(assignment.line, assignment.owner) else {
-      placement.add_line(index, assignment.line, moved)
+      placing.add_line(index, assignment.line, moved)
       continue
     }
 
     for i, piece in geometry.segments_along(assignment.line) {
       for fitted in corners.moved_along([piece.from, piece.to], traced) {
-        placement.add_piece(index, fitted, edges[i])
+        placing.add_piece(index, fitted, edges[i])
       }
     }
   }
 
-  placement.finish(listed.map(one => one.line), slight: survey.corners.tolerance)
+  placing.finish(listed.map(one => one.line))
 }
 
 // Says where each point is taken to be. A short line is refused, as a fence would be, unless it
@@ -74,7 +62,7 @@ fn moved_points(listed: [Assignment], fitted: Corners) -> Map<Point, Point> {
     line = assignment.line
     if not is_short(line, fitted) { continue }
     if not ends_of(line).any(end => lines_ending.get(end) != 1) {
-      fail fence_lines.Fault.no_length(index + 1)
+      fail Problem.assignment_has_no_length(index + 1)
     }
 
     for point in line { moved[point] = point }
@@ -186,7 +174,7 @@ fn Assignments.runs_along(self, boundary: Boundary) -> List<Run> {
 // Where runs overlap, this leaves only the one that's listed first.
 fn first_listed(runs: [Run]) -> List<Run> {
   var apart = List<Run>()
-  fence_lines.each_part(runs, (from, to, open) => {
+  each_part(runs, (from, to, open) => {
     if open.map(run => run.line).min() is some(line) { apart.push(Run { from, to, line }) }
   })
 

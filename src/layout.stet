@@ -1,11 +1,12 @@
 // Breaks a boundary into sections, wherever the ground or the existing fence changes.
 import ./boundaries { Boundary }
-import ./fence_lines { Run }
+import ./fences { place_fences }
 import ./geometry { Segment }
-import ./problems { Problem }
 import ./register { Register }
+import ./runs { Placed }
 import ./sections { OldFence, Section, Side, append, length_of }
 import ./spans { Span }
+import ./strangers
 import ./survey { Survey }
 import ./terrain { Terrain }
 import ./village { Fence, Village }
@@ -15,7 +16,7 @@ pub type Layout {
   survey: read Survey,
   terrain: Terrain,
   fences: List<Fence>,
-  runs: Map<Segment, List<Run>>,
+  runs: Placed,
   credits_earlier_work: Bool,
 }
 
@@ -24,17 +25,15 @@ pub fn Layout.new(village: Village, survey: Survey) -> Layout {
     survey,
     terrain: Terrain(village.terrain, village.rules.tolerance),
     fences: village.fences,
-    runs: fence_lines.place_fences(survey, village.fences.map(fence => fence.line)),
+    runs: place_fences(survey, village.fences.map(fence => fence.line)),
     credits_earlier_work: village.rules.credit_earlier_work,
   }
 
-  if layout.credits_earlier_work { layout.check_payers(survey) }
-  layout
-}
+  if layout.credits_earlier_work {
+    strangers.check_none(:fence, layout.runs, village.fences.map(fence => fence.paid_by), survey)
+  }
 
-fn Layout.check_payers(self, survey: Survey) {
-  stray = fence_lines.find_stray(@runs, survey, @fences.map(fence => fence.paid_by)) else return
-  fail Problem.fence_paid_by_stranger(stray.number, stray.left, stray.right)
+  layout
 }
 
 pub fn Layout.sections(self, boundary: Boundary, register: Register) -> List<Section> {

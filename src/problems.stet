@@ -27,6 +27,38 @@ pub type Problem =
   | fence_paid_by_stranger(number: Int, left: Text, right: Text)
   | too_large
 
+// Both kinds of line are drawn along the plots' edges, and can have the same mistakes. Each kind is
+// numbered from 1.
+pub type LineKind = fence | assignment
+
+pub fn LineKind.no_length(self, number: Int) -> Problem {
+  match self {
+    :fence => :fence_has_no_length(number)
+    :assignment => :assignment_has_no_length(number)
+  }
+}
+
+pub fn LineKind.leaves_edges(self, number: Int, piece: Segment) -> Problem {
+  match self {
+    :fence => :fence_leaves_edges(number, piece)
+    :assignment => :assignment_leaves_edges(number, piece)
+  }
+}
+
+pub fn LineKind.overlap(self, one: Int, other: Int, place: Point) -> Problem {
+  match self {
+    :fence => :fences_overlap(one, other, place)
+    :assignment => :assignments_overlap(one, other, place)
+  }
+}
+
+pub fn LineKind.stranger(self, number: Int, left: Str, right: Str) -> Problem {
+  match self {
+    :fence => :fence_paid_by_stranger(number, left, right)
+    :assignment => :assigned_to_stranger(number, left, right)
+  }
+}
+
 fn PlotName.label(self) -> Text { "plot {@number} ({@owner})" }
 
 pub Problem is Shown {

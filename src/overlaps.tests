@@ -1,4 +1,3 @@
-// A fence or an assignment that lies wholly on others would be lost, or would hide part of them.
 import ./drawing { path, point, upright }
 import ./geometry { Point }
 import ./samples { assigned, refusal, two_fields, wire_fence }

@@ -1,7 +1,8 @@
 import ./drawing { line, path, plot, point, rectangle, upright }
+import ./runs { Run }
 
 // Ann's east edge is shared with Bob up to y = 4, and with Cy from there on.
-fn placed(lines: [List<Point>]) -> Map<Segment, List<Run>> {
+fn placed(lines: [List<Point>]) -> Placed {
   plots = [
     plot("Ann", rectangle(0, 0, 10, 10)),
     plot("Bob", rectangle(10, 0, 20, 4)),

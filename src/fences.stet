@@ -1,0 +1,17 @@
+// Finds which parts of which edges the existing fences stand on.
+import ./corners
+import ./geometry { Point }
+import ./placement { Placement }
+import ./runs { Placed }
+import ./survey { Survey }
+
+pub fn place_fences(survey: Survey, lines: [List<Point>]) -> Placed {
+  // The plots' corners come first, so that a fence moves to them and they stay where they are.
+  points = survey.corners.points + lines.flat_map(line => line).sorted()
+  merged = corners.merge_close_points(points, survey.corners.tolerance)
+
+  var placing = Placement(:fence, survey)
+  for index, line in lines { placing.add_line(index, line, merged) }
+
+  placing.finish(lines)
+}

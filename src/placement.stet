@@ -1,0 +1,109 @@
+// Finds which parts of which edges a fence or an assignment is on.
+import ./box_tree { Bounds, BoxTree }
+import ./corners { Corners }
+import ./geometry { Point, Segment }
+import ./overlaps
+import ./problems { LineKind }
+import ./runs { Placed, Run, joined }
+import ./survey { Survey }
+import ./zigzags { Leg }
+
+// The lines that have been placed so far, which are all of one kind.
+pub type Placement {
+  kind: LineKind,
+  survey: read Survey,
+  edges: List<Segment>,  // as they were fitted
+  tree: BoxTree,
+  replaced: Map<Segment, (Segment, Leg)>,  // what each edge of a zigzag is now a leg of
+  placed: Placed = Map(),
+}
+
+pub fn Placement.new(kind: LineKind, survey: Survey) -> Placement {
+  var replaced = Map<Segment, (Segment, Leg)>()
+  for edge, legs in survey.straightened {
+    for leg in legs { replaced[leg.course.edge] = (edge, leg) }
+  }
+
+  fitted = survey.edges.keys().filter(edge => not survey.straightened.has(edge)) + replaced.keys()
+
+  // Each edge is measured from one end only. From the other, half a centimeter would round the
+  // other way, and two fences that meet there would overlap.
+  edges = Set.of(fitted.map(edge => min(edge, edge.reversed()))).keys().sorted()
+  tree = BoxTree(edges.map(edge => Bounds.of_segment(edge)))
+  Placement { kind, survey, edges, tree, replaced }
+}
+
+// `merged` says where each of the line's points is taken to be. A line that's on no edge is
+// refused, since it was probably drawn wrong, and the bills would take no account of it.
+pub fn Placement.add_line(edit self, index: Size, line: [Point], merged: Map<Point, Point>) {
+  reach = @survey.corners.tolerance * 4  // the most that `is_on` can allow
+  var to_place = @survey.corners.route(line, merged).reversed()
+  if to_place.is_empty() { fail @kind.no_length(index + 1) }
+  while to_place.pop() is some(piece) {
+    nearby = @tree.touching(Bounds.of_point(piece.from).grown(reach))
+      .map(i => @edges[i])
+      .filter(edge => edge.distance_to(piece.to) <= reach)
+    edge = edge_under(piece, nearby, @survey.corners) else {
+      stop = @survey.corners.detour_from(piece) else fail @kind.leaves_edges(index + 1, piece)
+      to_place.push(Segment { from: stop, to: piece.to })
+      to_place.push(Segment { from: piece.from, to: stop })
+      continue
+    }
+
+    @add_piece(index, piece, edge)
+  }
+}
+
+// Puts a piece of a line on this edge, which may be given in either direction.
+pub fn Placement.add_piece(edit self, line: Size, piece: Segment, under: Segment) {
+  edge = min(under, under.reversed())
+  (from, to) = extent(piece, edge)
+  if @replaced.get(edge) is some((straight, leg)) {
+    @add_run(line, straight, leg.place(from), leg.place(to))
+  } else {
+    @add_run(line, edge, from, to)
+  }
+}
+
+fn Placement.add_run(edit self, line: Size, edge: Segment, from: Int, to: Int) {
+  if from == to { return }  // It steps across the edge.
+
+  @placed.get_or_insert(edge, []).push(Run { from, to, line })
+  @placed.get_or_insert(edge.reversed(), [])
+    .push(Run { from: edge.length() - to, to: edge.length() - from, line })
+}
+
+// Refuses lines that overlap. It takes them as they were drawn.
+pub fn Placement.finish(take self, lines: [List<Point>]) -> Placed {
+  var placed = take @placed
+  for _, edit on_edge in placed { on_edge.sort_by(run => run.from) }
+
+  // Joining a line's runs would hide where it steps back over itself.
+  overlaps.check_apart(@kind, placed, @survey)
+  for _, edit on_edge in placed { on_edge = joined(on_edge) }
+
+  overlaps.check_none_buried(@kind, placed, lines, @survey)
+  placed
+}
+
+// A short piece at a corner is near two edges, so this picks the closer, and in a tie the one that
+// it covers more of.
+fn edge_under(piece: Segment, edges: [Segment], fitted: Corners) -> Segment? {
+  edges
+    .filter(edge => is_on(edge, piece.from, fitted) and is_on(edge, piece.to, fitted))
+    .min_by(edge => {
+      (from, to) = extent(piece, edge)
+      (edge.distance_to(piece.from) + edge.distance_to(piece.to), from - to)
+    })
+}
+
+// The edge may have been moved from where it was drawn, and so may a fence that stops at a corner.
+fn is_on(edge: Segment, point: Point, fitted: Corners) -> Bool {
+  moved = fitted.course_of(edge).drift() + if fitted.has(point) { fitted.tolerance } else { 0 }
+  edge.distance_to(point) <= fitted.tolerance + moved
+}
+
+fn extent(piece: Segment, edge: Segment) -> (Int, Int) {
+  (a, b) = (edge.position_of(piece.from), edge.position_of(piece.to))
+  (min(a, b), max(a, b))
+}

@@ -1,0 +1,41 @@
+// Says which of the village's lines are on which parts of an edge.
+import ./geometry { Segment }
+
+// A part of an edge, in centimeters from the edge's start, and the index of the line that's on it.
+pub data Run { from: Int, to: Int, line: Size }
+
+// The runs on each edge that has any, in order, for both of its directions.
+pub type Placed = Map<Segment, List<Run>>
+
+// A line has a run on each of an edge's legs, and there may be very many of those.
+pub fn joined(runs: [Run]) -> List<Run> {
+  var fewer = List<Run>()
+  for run in runs {
+    if edit fewer.last() is some(last) and last.line == run.line and run.from <= last.to {
+      last.to = max(last.to, run.to)
+    } else {
+      fewer.push(run)
+    }
+  }
+
+  fewer
+}
+
+// Cuts some runs, which are in order, wherever one begins or ends. Visits each part that any of
+// them is on, with its two ends and those runs.
+pub fn each_part(runs: [Run], visit: fn(Int, Int, [Run])) {
+  var marks = runs.flat_map(run => [run.from, run.to]).sorted()
+  marks.dedup()
+
+  var open = List<Run>(), next = 0
+  for at in 1..marks.size {
+    (from, to) = (marks[at - 1], marks[at])
+    while runs.get(next) is some(run) and run.from == from {
+      open.push(run)
+      next += 1
+    }
+
+    open.retain(run => run.to > from)
+    if not open.is_empty() { visit(from, to, open) }
+  }
+}

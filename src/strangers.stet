@@ -1,0 +1,22 @@
+// Refuses a line that's in one owner's name, but runs between two others.
+import ./overlaps
+import ./problems { LineKind }
+import ./runs { Placed }
+import ./survey { Survey }
+
+// `owners` has the name that each line is in, if any. A line has to be beside that owner's land,
+// except where it may only seem to go on past it.
+pub fn check_none(kind: LineKind, placed: Placed, owners: [Text?], survey: Survey) {
+  var strayed = Map<Size, Int>()
+  for edge, runs in placed {
+    (left, right) = survey.owners_beside(edge) else continue
+    if left > right or survey.thin_tips.has(edge) { continue }
+    for run in runs {
+      owner = owners[run.line] else continue
+      if owner == left or owner == right { continue }
+      edit length = strayed.get_or_insert(run.line, 0)
+      length += run.to - run.from
+      if length > overlaps.leeway(survey) { fail kind.stranger(run.line + 1, left, right) }
+    }
+  }
+}
