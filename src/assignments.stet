@@ -4,7 +4,7 @@ import ./corners { Corners }
 import ./geometry { Point, Tolerance }
 import ./placement { Placement }
 import ./problems { Problem }
-import ./runs { Placed, Run, each_part }
+import ./runs { Placed, Run, first_listed }
 import ./sections { Keeping, Section, Side, append, centimeters_of, length_of }
 import ./strangers
 import ./survey { Survey }
@@ -169,16 +169,6 @@ fn Assignments.runs_along(self, boundary: Boundary) -> List<Run> {
   }
 
   found
-}
-
-// Where runs overlap, this leaves only the one that's listed first.
-fn first_listed(runs: [Run]) -> List<Run> {
-  var apart = List<Run>()
-  each_part(runs, (from, to, open) => {
-    if open.map(run => run.line).min() is some(line) { apart.push(Run { from, to, line }) }
-  })
-
-  apart
 }
 
 // A free part between two runs, no longer than the tolerance, joins the one that's listed first.

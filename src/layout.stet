@@ -3,7 +3,7 @@ import ./boundaries { Boundary }
 import ./fences { place_fences }
 import ./geometry { Segment }
 import ./register { Register }
-import ./runs { Placed }
+import ./runs { Placed, first_listed, line_at }
 import ./sections { OldFence, Section, Side, append, length_of }
 import ./spans { Span }
 import ./strangers
@@ -65,17 +65,14 @@ fn Layout.append_edge(
   claim if (old row).all(section => section.is_free()) { row.all(section => section.is_free()) }
 
   patches = @terrain.patches_along(@survey.legs_of(edge))
-  runs = @runs.get(edge) else []
+  runs = first_listed(@runs.get(edge) else [])
   changes =
     patches.flat_map(patch => [patch.from, patch.to]) + runs.flat_map(run => [run.from, run.to])
   length = edge.length()
   var from = 0
   while from < length {
     to = changes.filter(change => from < change < length).min() else length
-    fence = runs
-      .filter_map(run => if run.from <= from < run.to { run.line } else { none })
-      .min()
-      .map(index => @old_fence(index, boundary, register))
+    fence = line_at(runs, from).map(index => @old_fence(index, boundary, register))
     append(edit row, Section { length: to - from, ground: terrain.ground_at(patches, from), fence })
     from = to
   }

@@ -39,3 +39,19 @@ pub fn each_part(runs: [Run], visit: fn(Int, Int, [Run])) {
     if not open.is_empty() { visit(from, to, open) }
   }
 }
+
+// Where runs overlap, the line that's listed first counts. This leaves only that one.
+pub fn first_listed(runs: [Run]) -> List<Run> {
+  var apart = List<Run>()
+  each_part(runs, (from, to, open) => {
+    if open.map(run => run.line).min() is some(line) { apart.push(Run { from, to, line }) }
+  })
+
+  apart
+}
+
+// Of runs that are in order and don't overlap, the line on the centimeter that starts here.
+pub fn line_at(apart: [Run], position: Int) -> Size? {
+  run = try apart.get(apart.partition_point(run => run.to <= position))
+  if run.from <= position { run.line } else { none }
+}
