@@ -20,7 +20,7 @@ pub fn Assignments.new(listed: [Assignment], survey: Survey, shared: [Boundary])
 
   runs = place(listed, survey, shared)
   strangers.check_none(:assignment, runs, listed.map(one => some(one.owner)), survey)
-  Assignments { listed: copy listed, runs, tolerance: survey.corners.tolerance }
+  Assignments { listed: copy listed, runs, tolerance: survey.tolerance() }
 }
 
 // Unlike a fence's, these points only move to the plots' corners and not to each other. So where
@@ -28,7 +28,7 @@ pub fn Assignments.new(listed: [Assignment], survey: Survey, shared: [Boundary])
 fn place(listed: [Assignment], survey: Survey, shared: [Boundary]) -> Placed {
   if listed.is_empty() { return Map() }
 
-  moved = moved_points(listed, survey.corners)
+  moved = moved_points(listed, survey.fitted.corners)
   traced = without_zigzags(moved, survey)
   tracer = Tracer(shared)
   var placing = Placement(:assignment, survey)
@@ -75,9 +75,9 @@ fn moved_points(listed: [Assignment], fitted: Corners) -> Map<Point, Point> {
 // move to those of the zigzag that it replaced.
 fn without_zigzags(moved: Map<Point, Point>, survey: Survey) -> Map<Point, Point> {
   var kept = Set<Point>(), gone = Set<Point>()
-  for edge, legs in survey.straightened {
+  for edge, billed in survey.straightened.edges {
     kept.add(edge.from)
-    gone.extend(legs.map(leg => leg.course.edge.from).filter(corner => corner != edge.from))
+    gone.extend(billed.legs.map(leg => leg.fitted.edge.from).filter(corner => corner != edge.from))
   }
 
   Map.of_pairs(moved.map((point, place) => {

@@ -10,14 +10,15 @@ pub data Boundary { left: Text, right: Text, edges: List<Segment> }
 // Whether two owners' land meets at this edge. Of its two directions, this is the one that has the
 // first name on its left.
 pub spec fn is_shared(survey: Survey, edge: Segment) -> Bool {
-  survey.edges.get(edge) is some(left)
-    and survey.edges.get(edge.reversed()) is some(right)
+  survey.billed_edges.get(edge) is some(left)
+    and survey.billed_edges.get(edge.reversed()) is some(right)
     and left < right
 }
 
 pub spec fn is_between_its_owners(boundary: Boundary, survey: Survey) -> Bool {
   every edge in boundary.edges {
-    survey.edges.get(edge) == boundary.left and survey.edges.get(edge.reversed()) == boundary.right
+    survey.billed_edges.get(edge) == boundary.left
+      and survey.billed_edges.get(edge.reversed()) == boundary.right
   }
 }
 
@@ -73,14 +74,14 @@ fn shared_edges(survey: Survey) -> List<SharedEdge> {
   claim every item in result { is_listed_rightly(item, survey) }
 
   var shared = List<SharedEdge>()
-  for edge, left in survey.edges {
+  for edge, left in survey.billed_edges {
     invariant every item in shared { is_listed_rightly(item, survey) }
     invariant every done: Segment {
       listings_of(done, shared)
         == if is_shared(survey, done) and not _rest.has(done) { 1 } else { 0 }
     }
 
-    right = survey.edges.get(edge.reversed()) else continue
+    right = survey.billed_edges.get(edge.reversed()) else continue
     if left < right { shared.push((left, right, edge)) }
   }
 

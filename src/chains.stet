@@ -1,33 +1,33 @@
 // Finds the lines along which just two plots meet, from one junction to the next.
-import ./corners { Corners }
+import ./fitting { Fitting }
 import ./geometry { Point, Segment }
 
-// How the plots' edges meet at each corner.
-pub type Joints { edges: read Map<Segment, Size>, leaving: Map<Point, List<Segment>> }
+// How the fitted edges meet at each corner.
+pub type Joints { fitted: read Fitting, leaving: Map<Point, List<Segment>> }
 
-pub fn Joints.new(edges: Map<Segment, Size>) -> Joints {
-  Joints { edges, leaving: edges.keys().group_by(edge => edge.from) }
+pub fn Joints.new(fitted: Fitting) -> Joints {
+  Joints { fitted, leaving: fitted.edges.keys().group_by(edge => edge.from) }
 }
 
 // How many of the edges at a corner have a plot on both sides.
 pub fn Joints.shared_at(self, corner: Point) -> Int {
-  (@leaving.get(corner) else []).count(edge => @edges.has(edge.reversed()))
+  (@leaving.get(corner) else []).count(edge => @fitted.edges.has(edge.reversed()))
 }
 
 // The corners along each line that has more than one edge. A ring starts and ends at its
 // westernmost, and the end of a thin tip is a junction. The plots' order makes no difference.
-pub fn Joints.chains(self, fitted: Corners, thin_tips: Set<Segment>) -> List<List<Point>> {
+pub fn Joints.chains(self) -> List<List<Point>> {
   // Each corner that's in the middle of a chain, with those on either side of it.
   var between = Map<Point, (Point, Point)>()
   for corner, leaving in @leaving {
     [one, other] = leaving else continue
-    if @shared_at(corner) == 2 and thin_tips.has(one) == thin_tips.has(other) {
+    if @shared_at(corner) == 2 and @fitted.thin_tips.has(one) == @fitted.thin_tips.has(other) {
       between[corner] = (min(one.to, other.to), max(one.to, other.to))
     }
   }
 
   var found = List<List<Point>>()
-  for corner in fitted.points {
+  for corner in @fitted.corners.points {
     (before, after) = between.swap_remove(corner) else continue
     var chain = follow(corner, after, edit between)
     if chain.last() != corner {

@@ -7,8 +7,8 @@ import ./survey { Survey }
 
 pub fn place_fences(survey: Survey, lines: [List<Point>]) -> Placed {
   // The plots' corners come first, so that a fence moves to them and they stay where they are.
-  points = survey.corners.points + lines.flat_map(line => line).sorted()
-  merged = corners.merge_close_points(points, survey.corners.tolerance)
+  points = survey.fitted.corners.points + lines.flat_map(line => line).sorted()
+  merged = corners.merge_close_points(points, survey.tolerance())
 
   var placing = Placement(:fence, survey)
   for index, line in lines { placing.add_line(index, line, merged) }

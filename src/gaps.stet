@@ -36,8 +36,8 @@ fn total(parts: [Gap]) -> Gap {
 
 // Each is on one edge of the owner whose name sorts first. No two with one neighbor overlap.
 fn narrow_parts(survey: Survey) -> List<Gap> {
-  unshared = survey.edges
-    .filter((edge, _) => not survey.edges.has(edge.reversed()))
+  unshared = survey.billed_edges
+    .filter((edge, _) => not survey.billed_edges.has(edge.reversed()))
     .map((edge, owner) => Unshared { edge, owner })
     .sorted_by(side => side.edge)
   tree = BoxTree(unshared.map(side => Bounds.of_segment(side.edge)))

@@ -51,7 +51,7 @@ pub fn Layout.sections(self, boundary: Boundary, register: Register) -> List<Sec
 
 // The parts of an edge that zones narrowly miss, each after its zone's number.
 pub fn Layout.misses_along(self, edge: Segment) -> List<(Int, Span)> {
-  @terrain.misses_along(edge, @survey.legs_of(edge))
+  @terrain.misses_along(@survey.with_legs(edge))
 }
 
 fn Layout.append_edge(
@@ -64,7 +64,7 @@ fn Layout.append_edge(
   claim if succeeds { length_of(row) == length_of(old row) + edge.length() }
   claim if (old row).all(section => section.is_free()) { row.all(section => section.is_free()) }
 
-  patches = @terrain.patches_along(@survey.legs_of(edge))
+  patches = @terrain.patches_along(@survey.with_legs(edge))
   runs = first_listed(@runs.get(edge) else [])
   changes =
     patches.flat_map(patch => [patch.from, patch.to]) + runs.flat_map(run => [run.from, run.to])

@@ -8,14 +8,14 @@ import ./survey { Survey }
 
 // How many centimeters a line may seem to go past the place where it ends. That place and the
 // line's end may be the tolerance apart, and each may have been moved by as much again.
-pub fn leeway(survey: Survey) -> Int { 3 * survey.corners.tolerance.units }
+pub fn leeway(survey: Survey) -> Int { 3 * survey.tolerance().units }
 
 // Two lines' overlaps are added up, so that one of many short pieces is judged like any other.
 // A line's own steps back aren't, since it may seem to take one at each of its points.
 pub fn check_apart(kind: LineKind, placed: Placed, survey: Survey) {
   var overlaps = Map<(Size, Size), Int>()
   for edge, runs in placed {
-    if edge.reversed() < edge or survey.thin_tips.has(edge) { continue }
+    if edge.reversed() < edge or survey.is_thin_tip(edge) { continue }
     var furthest = copy runs[0]
     for run in runs[1..] {
       (one, other) = (furthest.line, run.line)
@@ -36,7 +36,7 @@ pub fn check_apart(kind: LineKind, placed: Placed, survey: Survey) {
 // A line is buried if it lies wholly on others. However short it is, it would be lost under them,
 // or would hide part of them, by which is listed first.
 pub fn check_none_buried(kind: LineKind, placed: Placed, lines: [List<Point>], survey: Survey) {
-  (tolerance, allowed) = (survey.corners.tolerance, leeway(survey))
+  (tolerance, allowed) = (survey.tolerance(), leeway(survey))
 
   // An assignment that's this short may be a stretch from an earlier settlement.
   slight = if kind == :assignment { tolerance.units } else { 0 }
@@ -68,7 +68,7 @@ fn exposures(placed: Placed, survey: Survey) -> Map<Size, Exposure> {
   var lines = Map<Size, Exposure>()
   for edge, runs in placed {
     if edge.reversed() < edge { continue }
-    (is_shared, is_tip) = (survey.owners_beside(edge) is not none, survey.thin_tips.has(edge))
+    (is_shared, is_tip) = (survey.owners_beside(edge) is not none, survey.is_thin_tip(edge))
     each_part(runs, (from, to, open) => {
       is_alone = open.all(run => run.line == open[0].line)
       for run in open {

@@ -6,7 +6,6 @@ import ./overlaps
 import ./problems { LineKind }
 import ./runs { Placed, Run, joined }
 import ./survey { Survey }
-import ./zigzags { Leg }
 
 // The lines that have been placed so far, which are all of one kind.
 pub type Placement {
@@ -14,37 +13,30 @@ pub type Placement {
   survey: read Survey,
   edges: List<Segment>,  // as they were fitted
   tree: BoxTree,
-  replaced: Map<Segment, (Segment, Leg)>,  // what each edge of a zigzag is now a leg of
   placed: Placed = Map(),
 }
 
 pub fn Placement.new(kind: LineKind, survey: Survey) -> Placement {
-  var replaced = Map<Segment, (Segment, Leg)>()
-  for edge, legs in survey.straightened {
-    for leg in legs { replaced[leg.course.edge] = (edge, leg) }
-  }
-
-  fitted = survey.edges.keys().filter(edge => not survey.straightened.has(edge)) + replaced.keys()
-
   // Each edge is measured from one end only. From the other, half a centimeter would round the
   // other way, and two fences that meet there would overlap.
-  edges = Set.of(fitted.map(edge => min(edge, edge.reversed()))).keys().sorted()
+  edges = Set.of(survey.fitted.edges.keys().map(edge => min(edge, edge.reversed()))).keys().sorted()
   tree = BoxTree(edges.map(edge => Bounds.of_segment(edge)))
-  Placement { kind, survey, edges, tree, replaced }
+  Placement { kind, survey, edges, tree }
 }
 
 // `merged` says where each of the line's points is taken to be. A line that's on no edge is
 // refused, since it was probably drawn wrong, and the bills would take no account of it.
 pub fn Placement.add_line(edit self, index: Size, line: [Point], merged: Map<Point, Point>) {
-  reach = @survey.corners.tolerance * 4  // the most that `is_on` can allow
-  var to_place = @survey.corners.route(line, merged).reversed()
+  reach = @survey.tolerance() * 4  // the most that `is_on` can allow
+  var to_place = @survey.fitted.corners.route(line, merged).reversed()
   if to_place.is_empty() { fail @kind.no_length(index + 1) }
   while to_place.pop() is some(piece) {
     nearby = @tree.touching(Bounds.of_point(piece.from).grown(reach))
       .map(i => @edges[i])
       .filter(edge => edge.distance_to(piece.to) <= reach)
-    edge = edge_under(piece, nearby, @survey.corners) else {
-      stop = @survey.corners.detour_from(piece) else fail @kind.leaves_edges(index + 1, piece)
+    edge = edge_under(piece, nearby, @survey.fitted.corners) else {
+      stop =
+        @survey.fitted.corners.detour_from(piece) else fail @kind.leaves_edges(index + 1, piece)
       to_place.push(Segment { from: stop, to: piece.to })
       to_place.push(Segment { from: piece.from, to: stop })
       continue
@@ -58,11 +50,8 @@ pub fn Placement.add_line(edit self, index: Size, line: [Point], merged: Map<Poi
 pub fn Placement.add_piece(edit self, line: Size, piece: Segment, under: Segment) {
   edge = min(under, under.reversed())
   (from, to) = extent(piece, edge)
-  if @replaced.get(edge) is some((straight, leg)) {
-    @add_run(line, straight, leg.place(from), leg.place(to))
-  } else {
-    @add_run(line, edge, from, to)
-  }
+  (billed, start, end) = @survey.straightened.billed_part(edge, from, to)
+  @add_run(line, billed, start, end)
 }
 
 fn Placement.add_run(edit self, line: Size, edge: Segment, from: Int, to: Int) {

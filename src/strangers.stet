@@ -10,7 +10,7 @@ pub fn check_none(kind: LineKind, placed: Placed, owners: [Text?], survey: Surve
   var strayed = Map<Size, Int>()
   for edge, runs in placed {
     (left, right) = survey.owners_beside(edge) else continue
-    if left > right or survey.thin_tips.has(edge) { continue }
+    if left > right or survey.is_thin_tip(edge) { continue }
     for run in runs {
       owner = owners[run.line] else continue
       if owner == left or owner == right { continue }

@@ -3,7 +3,7 @@ import ./units { Meters }
 
 // The edges of one owner that another plot has too.
 fn common_edges(plots: [Plot], owner: Str) -> List<Segment> {
-  edges = Survey(plots, 0.05).edges
+  edges = Survey(plots, 0.05).billed_edges
   edges.filter((edge, left) => left == owner and edges.has(edge.reversed())).keys().sorted()
 }
 

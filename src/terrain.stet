@@ -6,8 +6,8 @@ import ./outlines
 import ./problems { Problem }
 import ./regions { Region }
 import ./spans { Span }
+import ./straightening { BilledEdge }
 import ./units { GroundPercent, Meters }
-import ./zigzags { Leg }
 
 // A rim that's further than this from a boundary is taken to be meant to miss it.
 pub const max_miss: Meters = 1
@@ -45,9 +45,9 @@ fn check_outline(outline: [Point], number: Int, tolerance: Tolerance) {
 }
 
 // Returns the parts of an edge that are in a zone or follow its rim. They overlap where zones do.
-pub fn Terrain.patches_along(self, legs: [Leg]) -> List<Patch> {
+pub fn Terrain.patches_along(self, billed: BilledEdge) -> List<Patch> {
   var patches = List<Patch>()
-  for i, parts in @covered_by_zone(legs) {
+  for i, parts in @covered_by_zone(billed) {
     for part in parts {
       patches.push(Patch { from: part.from, to: part.to, ground: @zones[i].1 })
     }
@@ -58,7 +58,8 @@ pub fn Terrain.patches_along(self, legs: [Leg]) -> List<Patch> {
 
 // Returns the parts of an edge that a zone doesn't cover, though its rim is close beside them. Each
 // comes after the zone's number. One zone's parts are in order, and don't overlap or touch.
-pub fn Terrain.misses_along(self, edge: Segment, legs: [Leg]) -> List<(Int, Span)> {
+pub fn Terrain.misses_along(self, billed: BilledEdge) -> List<(Int, Span)> {
+  edge = billed.edge
   area = Bounds.of_segment(edge).grown(max_miss)
   beside = @tree.touching(area)
     .map(
@@ -70,7 +71,7 @@ pub fn Terrain.misses_along(self, edge: Segment, legs: [Leg]) -> List<(Int, Span
     .filter(((_, flanked)) => not flanked.is_empty())
   if beside.is_empty() { return [] }
 
-  covered = @covered_by_zone(legs)
+  covered = @covered_by_zone(billed)
   var misses = List<(Int, Span)>()
   for (i, flanked) in beside {
     for span in spans.joined(flanked) {
@@ -82,11 +83,11 @@ pub fn Terrain.misses_along(self, edge: Segment, legs: [Leg]) -> List<(Int, Span
 }
 
 // The parts of an edge that each zone covers, in order, by the zone's index.
-fn Terrain.covered_by_zone(self, legs: [Leg]) -> Map<Size, List<Span>> {
+fn Terrain.covered_by_zone(self, billed: BilledEdge) -> Map<Size, List<Span>> {
   var covered = Map<Size, List<Span>>()
-  for leg in legs {
-    for i in @tree.touching(@area_around(leg.course)) {
-      for part in @covered_parts(@zones[i].0, leg.course) {
+  for leg in billed.legs {
+    for i in @tree.touching(@area_around(leg.fitted)) {
+      for part in @covered_parts(@zones[i].0, leg.fitted) {
         placed = spans.between(leg.place(part.from), leg.place(part.to)) else continue
         covered.get_or_insert(i, []).push(placed)
       }

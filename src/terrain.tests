@@ -1,10 +1,10 @@
 import ./drawing { line, path, rectangle, upright }
 
-const legs: List<Leg> = [Leg.whole(Course { edge: line(0, 0, 100, 0) })]
+const eastward = BilledEdge.as_fitted(Course { edge: line(0, 0, 100, 0) })
 
 fn patches_in(outline: [Point]) -> List<(Int, Int)> {
   terrain = Terrain([Zone { outline: copy outline, cost_percent: 200 }], 0.05)
-  terrain.patches_along(legs).map(patch => (patch.from, patch.to))
+  terrain.patches_along(eastward).map(patch => (patch.from, patch.to))
 }
 
 test "an edge is in a zone from where it crosses in to where it crosses out" {
@@ -36,7 +36,7 @@ test "a zone that touches with one corner covers nothing" {
 // The zone's number, and where each part starts and ends.
 fn misses_of(outlines: [List<Point>]) -> List<(Int, Int, Int)> {
   Terrain(outlines.map(outline => Zone { outline, cost_percent: 200 }), 0.05)
-    .misses_along(line(0, 0, 100, 0), legs)
+    .misses_along(eastward)
     .map(((zone, part)) => (zone, part.from, part.to))
 }
 
@@ -130,6 +130,7 @@ test "a rim that starts anywhere within the tolerance of a slanted edge is follo
     corner = upright(middle.x.units, middle.y.units + north)
     if not edge.is_near(corner, 0.05) { continue }
     zone = Zone { outline: [corner, edge.to, upright(10_000, 20_000)], cost_percent: 200 }
-    expect ground_at(Terrain([zone], 0.05).patches_along([Leg.whole(Course { edge })]), 8000) == 200
+    patches = Terrain([zone], 0.05).patches_along(BilledEdge.as_fitted(Course { edge }))
+    expect ground_at(patches, 8000) == 200
   }
 }

@@ -2,97 +2,67 @@
 // lines that are a little apart, that makes a zigzag, which is longer than either of them measured.
 // This puts one of their own lines in its place.
 import ./chains { Joints }
-import ./corners { Corners, Course }
+import ./corners { Corners }
+import ./fitting { Fitting }
 import ./geometry { Point, Segment, Tolerance, length_along, squared_distance }
+import ./straightening { BilledEdge, Leg, Straightening }
 
-// An edge as it was fitted, and the centimeters that it stands for on the edge that replaces it.
-pub data Leg { course: Course, from: Int, to: Int }
-
-// An edge that wasn't replaced stands for itself.
-pub fn Leg.whole(take course: Course) -> Leg { Leg { from: 0, to: course.edge.length(), course } }
-
-// Where a position on the fitted edge is on the one that replaces it.
-pub fn Leg.place(self, position: Int) -> Int {
-  @from + geometry.scaled(@to - @from, position, @course.edge.length())
-}
-
-fn Leg.reversed(self, length: Int) -> Leg {
-  course = Course { ..@course, edge: @course.edge.reversed() }
-  Leg { course, from: length - @to, to: length - @from }
-}
-
-// Replaces each zigzag in `edges`, which have the index of the outline on their left. Returns the
-// legs of each new edge, in order, for both of its directions.
-pub fn straighten(
-  edit edges: Map<Segment, Size>,
-  outlines: [List<Point>],
-  fitted: Corners,
-  thin_tips: Set<Segment>,
-) -> Map<Segment, List<Leg>> {
-  var legs = Map<Segment, List<Leg>>()
-  for zigzag in find_zigzags(edges, outlines, fitted, thin_tips) {
+// It takes the outlines that were fitted, as they were drawn.
+pub fn straighten(fitted: Fitting, outlines: [List<Point>]) -> Straightening {
+  var straightened = Straightening()
+  for zigzag in find_zigzags(fitted, outlines) {
     (chain, stops) = (zigzag.chain, zigzag.stops)
-    if closes_up_land(stops, edges) { continue }
-    for edge in geometry.segments_along(chain) {
-      _ = edges.swap_remove(edge)
-      _ = edges.swap_remove(edge.reversed())
-    }
-
+    if closes_up_land(stops, fitted, straightened) { continue }
     for at in 1..stops.size {
       (from, to) = (stops[at - 1], stops[at])
       edge = Segment { from: from.point, to: to.point }
-      edges[edge] = zigzag.plots[0]
-      edges[edge.reversed()] = zigzag.plots[1]
-      along = legs_along(edge, chain[from.corner..=to.corner], fitted)
-      legs[edge.reversed()] = along.reversed().map(leg => leg.reversed(edge.length()))
-      legs[edge] = along
+      legs = legs_along(edge, chain[from.corner..=to.corner], fitted.corners)
+      straightened.add(BilledEdge { edge, legs })
     }
   }
 
-  legs
+  straightened
 }
 
 // Whether a line would be both sides of a sliver.
-fn closes_up_land(line: [Stop], edges: Map<Segment, Size>) -> Bool {
+fn closes_up_land(line: [Stop], fitted: Fitting, so_far: Straightening) -> Bool {
   (from, to) = (line[0].point, line[line.size - 1].point)
   if from == to { return line.size <= 3 }
   direct = Segment { from, to }
-  line.size == 2 and (edges.has(direct) or edges.has(direct.reversed()))
+  line.size == 2
+    and (fitted.edges.has(direct)
+      or fitted.edges.has(direct.reversed())
+      or so_far.edges.has(direct))
 }
 
 // Shares an edge among the fitted ones between these corners, which it replaces.
-fn legs_along(edge: Segment, replaced: [Point], fitted: Corners) -> List<Leg> {
+fn legs_along(edge: Segment, replaced: [Point], corners: Corners) -> List<Leg> {
   var legs = List<Leg>(), from = 0
   for at, piece in geometry.segments_along(replaced) {
     is_last = at == replaced.size - 2
     to = if is_last { edge.length() } else { max(from, edge.position_of(piece.to)) }
-    legs.push(Leg { course: fitted.course_of(piece), from, to })
+    legs.push(Leg { fitted: corners.course_of(piece), from, to })
     from = to
   }
 
   legs
 }
 
-// A chain of corners, the plots on its left and right, and the line to put in its place.
-data Zigzag { chain: List<Point>, plots: [Size; 2], stops: List<Stop> }
+// A chain of fitted corners, and the line to put in its place.
+data Zigzag { chain: List<Point>, stops: List<Stop> }
 
 // A point of one plot's own line, and the index in the chain of the corner that it stands for.
 data Stop { corner: Size, point: Point }
 
-fn find_zigzags(
-  edges: Map<Segment, Size>,
-  outlines: [List<Point>],
-  fitted: Corners,
-  thin_tips: Set<Segment>,
-) -> List<Zigzag> {
-  joints = Joints(edges)
+fn find_zigzags(fitted: Fitting, outlines: [List<Point>]) -> List<Zigzag> {
+  joints = Joints(fitted)
   var found = List<Zigzag>(), sides = Map<Size, Set<Segment>>()
-  for chain in joints.chains(fitted, thin_tips) {
+  for chain in joints.chains() {
     // Most are so nearly straight that no line could be much shorter.
     if not is_detour(chain, [chain[0], chain[chain.size - 1]]) { continue }
 
     first = Segment { from: chain[0], to: chain[1] }
-    plots = [plot_beside(first, edges), plot_beside(first.reversed(), edges)]
+    plots = [plot_beside(first, fitted), plot_beside(first.reversed(), fitted)]
     for plot in plots {
       if not sides.has(plot) {
         sides[plot] = Set.of(geometry.segments_around(outlines[plot]))
@@ -101,18 +71,20 @@ fn find_zigzags(
 
     // The shorter one is taken, or else a boundary of several chains could be longer than both.
     lines = [(plots[0], plots[1]), (plots[1], plots[0])].map(((own, other)) => {
-      Drawing { own: sides[own], other: sides[other], fitted, joints }.line_of(chain)
+      Drawing { own: sides[own], other: sides[other], corners: fitted.corners, joints }.line_of(
+        chain
+      )
     })
 
     stops = lines.min_by(line => (length_along(points_of(line)), points_of(line))) else panic("two")
-    if is_detour(chain, points_of(stops)) { found.push(Zigzag { chain, plots, stops }) }
+    if is_detour(chain, points_of(stops)) { found.push(Zigzag { chain, stops }) }
   }
 
   found
 }
 
-fn plot_beside(edge: Segment, edges: Map<Segment, Size>) -> Size {
-  edges.get(edge) else panic("a chain has a plot on each side")
+fn plot_beside(edge: Segment, fitted: Fitting) -> Size {
+  fitted.edges.get(edge) else panic("a chain has a plot on each side")
 }
 
 // Up to half a percent is let be, so that an ordinary survey's boundary keeps all of its corners.
@@ -126,7 +98,7 @@ fn points_of(line: [Stop]) -> List<Point> { line.map(stop => stop.point) }
 type Drawing {
   own: read Set<Segment>,
   other: read Set<Segment>,
-  fitted: read Corners,
+  corners: read Corners,
   joints: read Joints,
 }
 
@@ -137,7 +109,7 @@ fn Drawing.line_of(self, chain: [Point]) -> List<Stop> {
     is_end = corner == 0 or corner == chain.size - 1
     point = if is_end { place } else { @point_for(place) else continue }
     if stops.last_items(2) is [before, last] {
-      if is_overshoot(before.point, last.point, point, @fitted.tolerance) { _ = stops.pop() }
+      if is_overshoot(before.point, last.point, point, @corners.tolerance) { _ = stops.pop() }
     }
 
     stops.push(Stop { corner, point })
@@ -151,24 +123,24 @@ fn Drawing.line_of(self, chain: [Point]) -> List<Stop> {
 
 // A corner that's right on the plot's side stays, so outlines that agree exactly make no zigzag.
 fn Drawing.point_for(self, corner: Point) -> Point? {
-  if @fitted.sides_of(@own, corner).any(side => side.distance_to(corner) == 0) { return corner }
-  @fitted.points_of(@own, corner).min_by(point => (squared_distance(point, corner), point))
+  if @corners.sides_of(@own, corner).any(side => side.distance_to(corner) == 0) { return corner }
+  @corners.points_of(@own, corner).min_by(point => (squared_distance(point, corner), point))
 }
 
 // Fitting can cut a zigzag's end short, by bending the plot's next side to one of its corners. So
 // the line goes on to the furthest of its points there that's still beside the neighbor. But an end
 // stays where another chain meets it, or ends so close that the two might then overlap.
 fn Drawing.end_for(self, end: Point, before: Point) -> Point {
-  reach = @fitted.tolerance * 2
-  loose_ends = @fitted.near(end, reach * 2).filter(corner => @joints.shared_at(corner) == 1)
+  reach = @corners.tolerance * 2
+  loose_ends = @corners.near(end, reach * 2).filter(corner => @joints.shared_at(corner) == 1)
   if loose_ends != [end] { return end }
 
   var points: List<Point> = [end]
-  for corner in @fitted.near(end, reach) {
+  for corner in @corners.near(end, reach) {
     if corner != end and @joints.shared_at(corner) > 0 { continue }
-    beside = @fitted.sides_of(@other, corner)
-    for point in @fitted.points_of(@own, corner) {
-      if beside.any(side => side.is_near(point, @fitted.tolerance)) { points.push(point) }
+    beside = @corners.sides_of(@other, corner)
+    for point in @corners.points_of(@own, corner) {
+      if beside.any(side => side.is_near(point, @corners.tolerance)) { points.push(point) }
     }
   }
 

@@ -6,7 +6,7 @@ spec fn listings_of(edge: Segment, shared: [SharedEdge]) -> Int {
 }
 
 spec fn is_listed_rightly(item: SharedEdge, survey: Survey) -> Bool {
-  survey.edges.get(item.2) == item.0 and survey.edges.get(item.2.reversed()) == item.1
+  survey.billed_edges.get(item.2) == item.0 and survey.billed_edges.get(item.2.reversed()) == item.1
 }
 
 proof fn runs_add_up(shared: [SharedEdge], edge: Segment) {
