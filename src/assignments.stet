@@ -28,33 +28,36 @@ pub fn Assignments.new(listed: [Assignment], survey: Survey, shared: [Boundary])
 fn place(listed: [Assignment], survey: Survey, shared: [Boundary]) -> Placed {
   if listed.is_empty() { return Map() }
 
-  moved = moved_points(listed, survey.fitted.corners)
-  traced = without_zigzags(moved, survey)
+  corners = survey.fitted.corners
+  unmoved = points_of_short_lines(listed, corners)
   tracer = Tracer(shared)
   var placing = Placement(:assignment, survey)
   for index, assignment in listed {
-    edges = tracer.edges_under(assignment.line, assignment.owner) else {
-      placing.add_line(index, assignment.line, moved)
-      continue
+    var line = copy assignment.line
+    line.dedup()
+    traced = tracer.edges_under(line, assignment.owner)
+    for edit point in line {
+      if unmoved.has(point) { continue }
+      point = match traced {
+        some(_) => survey.straightened.snapped(point, corners)
+        none => corners.snapped(point)
+      }
     }
 
-    for i, piece in geometry.segments_along(assignment.line) {
-      for fitted in corners.moved_along([piece.from, piece.to], traced) {
-        placing.add_piece(index, fitted, edges[i])
-      }
+    match traced {
+      some(edges) => placing.add_traced(index, line, edges)
+      none => placing.add_line(index, line)
     }
   }
 
   placing.finish(listed.map(one => one.line))
 }
 
-// Says where each point is taken to be. A short line is refused, as a fence would be, unless it
-// ends just where another line does. Then it stays as it's drawn, since it may be a short stretch
-// from an earlier settlement.
-fn moved_points(listed: [Assignment], fitted: Corners) -> Map<Point, Point> {
-  var moved = Map<Point, Point>(), lines_ending = Map<Point, Int>()
+// A short line is refused, as a fence would be, unless it ends just where another line does. Then
+// its points stay as they're drawn, since it may be a short stretch from an earlier settlement.
+fn points_of_short_lines(listed: [Assignment], fitted: Corners) -> Set<Point> {
+  var lines_ending = Map<Point, Int>(), points = Set<Point>()
   for assignment in listed {
-    for point in assignment.line { moved[point] = fitted.snapped(point) }
     for end in Set.of(ends_of(assignment.line)) { lines_ending.increment(end) }
   }
 
@@ -65,24 +68,10 @@ fn moved_points(listed: [Assignment], fitted: Corners) -> Map<Point, Point> {
       fail Problem.assignment_has_no_length(index + 1)
     }
 
-    for point in line { moved[point] = point }
+    points.extend(line)
   }
 
-  moved
-}
-
-// A line that's right on a straightened boundary stays at that boundary's own corners, and doesn't
-// move to those of the zigzag that it replaced.
-fn without_zigzags(moved: Map<Point, Point>, survey: Survey) -> Map<Point, Point> {
-  var kept = Set<Point>(), gone = Set<Point>()
-  for edge, billed in survey.straightened.edges {
-    kept.add(edge.from)
-    gone.extend(billed.legs.map(leg => leg.fitted.edge.from).filter(corner => corner != edge.from))
-  }
-
-  Map.of_pairs(moved.map((point, place) => {
-    (point, if kept.has(point) or gone.has(place) { point } else { place })
-  }))
+  points
 }
 
 fn ends_of(line: [Point]) -> List<Point> { line.first_items(1) + line.last_items(1) }

@@ -120,10 +120,10 @@ pub fn Corners.detour_from(self, line: Segment) -> Point? {
     .min_by(corner => line.distance_to(corner))
 }
 
-// Moves any other line's points to their merged places, and has it stop at each corner on its way.
-pub fn Corners.route(self, line: [Point], merged: Map<Point, Point>) -> List<Segment> {
+// Has any other line stop at each corner on its way.
+pub fn Corners.route(self, line: [Point]) -> List<Segment> {
   var pieces = List<Segment>()
-  for piece in moved_along(line, merged).flat_map(segment => @split_at_corners(segment)) {
+  for piece in geometry.segments_along(line).flat_map(segment => @split_at_corners(segment)) {
     @add_edges(piece, edit pieces)
   }
 
@@ -181,8 +181,12 @@ fn drift(corner: Point, sides: [Segment]) -> Meters {
   sides.map(side => side.distance_to(corner)).max() else 0
 }
 
-pub fn moved_along(line: [Point], merged: Map<Point, Point>) -> List<Segment> {
-  geometry.segments_along(line.map(point => merged.get(point) else panic("its points were merged")))
+pub fn moved_points(line: [Point], merged: Map<Point, Point>) -> List<Point> {
+  line.map(point => merged.get(point) else panic("its points were merged"))
+}
+
+fn moved_along(line: [Point], merged: Map<Point, Point>) -> List<Segment> {
+  geometry.segments_along(moved_points(line, merged))
 }
 
 fn tree_of(points: [Point]) -> BoxTree { BoxTree(points.map(point => Bounds.of_point(point))) }

@@ -11,7 +11,7 @@ pub fn place_fences(survey: Survey, lines: [List<Point>]) -> Placed {
   merged = corners.merge_close_points(points, survey.tolerance())
 
   var placing = Placement(:fence, survey)
-  for index, line in lines { placing.add_line(index, line, merged) }
+  for index, line in lines { placing.add_line(index, corners.moved_points(line, merged)) }
 
   placing.finish(lines)
 }

@@ -11,7 +11,7 @@ import ./survey { Survey }
 pub type Placement {
   kind: LineKind,
   survey: read Survey,
-  edges: List<Segment>,  // as they were fitted
+  fitted_edges: List<Segment>,
   tree: BoxTree,
   placed: Placed = Map(),
 }
@@ -21,45 +21,50 @@ pub fn Placement.new(kind: LineKind, survey: Survey) -> Placement {
   // other way, and two fences that meet there would overlap.
   edges = Set.of(survey.fitted.edges.keys().map(edge => min(edge, edge.reversed()))).keys().sorted()
   tree = BoxTree(edges.map(edge => Bounds.of_segment(edge)))
-  Placement { kind, survey, edges, tree }
+  Placement { kind, survey, fitted_edges: edges, tree }
 }
 
-// `merged` says where each of the line's points is taken to be. A line that's on no edge is
-// refused, since it was probably drawn wrong, and the bills would take no account of it.
-pub fn Placement.add_line(edit self, index: Size, line: [Point], merged: Map<Point, Point>) {
+// Finds the fitted edges that a line follows, once its points have been moved. One that's on no
+// edge is refused, since it was probably drawn wrong, and the bills would take no account of it.
+pub fn Placement.add_line(edit self, index: Size, line: [Point]) {
+  fitted = @survey.fitted.corners
   reach = @survey.tolerance() * 4  // the most that `is_on` can allow
-  var to_place = @survey.fitted.corners.route(line, merged).reversed()
+  var to_place = fitted.route(line).reversed()
   if to_place.is_empty() { fail @kind.no_length(index + 1) }
   while to_place.pop() is some(piece) {
     nearby = @tree.touching(Bounds.of_point(piece.from).grown(reach))
-      .map(i => @edges[i])
+      .map(i => @fitted_edges[i])
       .filter(edge => edge.distance_to(piece.to) <= reach)
-    edge = edge_under(piece, nearby, @survey.fitted.corners) else {
-      stop =
-        @survey.fitted.corners.detour_from(piece) else fail @kind.leaves_edges(index + 1, piece)
+    edge = edge_under(piece, nearby, fitted) else {
+      stop = fitted.detour_from(piece) else fail @kind.leaves_edges(index + 1, piece)
       to_place.push(Segment { from: stop, to: piece.to })
       to_place.push(Segment { from: piece.from, to: stop })
       continue
     }
 
-    @add_piece(index, piece, edge)
+    (from, to) = extent(piece, edge)
+    (billed, start, end) = @survey.straightened.billed_part(edge, from, to)
+    @add_run(index, billed, start, end)
   }
 }
 
-// Puts a piece of a line on this edge, which may be given in either direction.
-pub fn Placement.add_piece(edit self, line: Size, piece: Segment, under: Segment) {
-  edge = min(under, under.reversed())
-  (from, to) = extent(piece, edge)
-  (billed, start, end) = @survey.straightened.billed_part(edge, from, to)
-  @add_run(line, billed, start, end)
+// Adds a line whose billed edges are known. There's one from each of its points to the next, and it
+// may be given in either direction.
+pub fn Placement.add_traced(edit self, index: Size, line: [Point], edges: [Segment]) {
+  for i, under in edges {
+    if line[i] == line[i + 1] { continue }
+    billed = min(under, under.reversed())
+    (from, to) = extent(Segment { from: line[i], to: line[i + 1] }, billed)
+    @add_run(index, billed, from, to)
+  }
 }
 
-fn Placement.add_run(edit self, line: Size, edge: Segment, from: Int, to: Int) {
+fn Placement.add_run(edit self, line: Size, billed: Segment, from: Int, to: Int) {
   if from == to { return }  // It steps across the edge.
 
-  @placed.get_or_insert(edge, []).push(Run { from, to, line })
-  @placed.get_or_insert(edge.reversed(), [])
-    .push(Run { from: edge.length() - to, to: edge.length() - from, line })
+  @placed.get_or_insert(billed, []).push(Run { from, to, line })
+  @placed.get_or_insert(billed.reversed(), [])
+    .push(Run { from: billed.length() - to, to: billed.length() - from, line })
 }
 
 // Refuses lines that overlap. It takes them as they were drawn.

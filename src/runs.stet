@@ -4,7 +4,7 @@ import ./geometry { Segment }
 // A part of an edge, in centimeters from the edge's start, and the index of the line that's on it.
 pub data Run { from: Int, to: Int, line: Size }
 
-// The runs on each edge that has any, in order, for both of its directions.
+// The runs on each billed edge that has any, in order, for both of its directions.
 pub type Placed = Map<Segment, List<Run>>
 
 // A line has a run on each of an edge's legs, and there may be very many of those.

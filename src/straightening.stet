@@ -1,5 +1,5 @@
 // Says how the billed edges stand for the fitted ones. survey.stet explains the two kinds.
-import ./corners { Course }
+import ./corners { Corners, Course }
 import ./geometry { Point, Segment }
 
 // A billed edge, and the fitted ones that it stands for, in order.
@@ -34,15 +34,21 @@ pub fn Leg.place(self, position: Int) -> Int {
 pub type Straightening {
   pub readonly edges: Map<Segment, BilledEdge> = Map(),
   replaced: Map<Segment, (Segment, Leg)> = Map(),  // each edge of a zigzag, and what it's a leg of
+  corners: Set<Point> = Set(),                     // those of the billed edges
+  dropped_corners: Set<Point> = Set(),             // those that only the zigzags had
 }
 
 pub fn Straightening.new() -> Straightening { Straightening {} }
 
 pub fn Straightening.add(edit self, take one_way: BilledEdge) {
   for billed in take [one_way.reversed(), one_way] {
-    for leg in billed.legs { @replaced[leg.fitted.edge] = (billed.edge, leg) }
-
     edge = billed.edge
+    @corners.add(edge.from)
+    for leg in billed.legs {
+      @replaced[leg.fitted.edge] = (edge, leg)
+      if leg.fitted.edge.from != edge.from { @dropped_corners.add(leg.fitted.edge.from) }
+    }
+
     @edges[edge] = billed
   }
 }
@@ -55,4 +61,12 @@ pub fn Straightening.billed_for(self, fitted: Segment) -> Segment {
 pub fn Straightening.billed_part(self, fitted: Segment, from: Int, to: Int) -> (Segment, Int, Int) {
   (billed, leg) = @replaced.get(fitted) else return (fitted, from, to)
   (billed, leg.place(from), leg.place(to))
+}
+
+// Like `Corners.snapped`, for a point that's right on a billed edge. It stays at that edge's own
+// corners, and doesn't move to those of the zigzag that it replaced.
+pub fn Straightening.snapped(self, point: Point, fitted: Corners) -> Point {
+  if @corners.has(point) { return point }
+  corner = fitted.snapped(point)
+  if @dropped_corners.has(corner) { point } else { corner }
 }
