@@ -17,6 +17,10 @@ pub type Corners {
 // those may be further than that from the edge.
 pub data Course { edge: Segment, drawn: List<Segment> = [] }
 
+// The furthest that a corner can be from a side that passes it. The side may be the tolerance from
+// one of the points that were merged, and that point the tolerance from the corner.
+pub fn max_drift(tolerance: Tolerance) -> Meters { tolerance * 2 }
+
 // How far one of the edge's ends is from where it was drawn.
 pub fn Course.drift_at(self, end: Point) -> Meters { drift(end, @drawn) }
 
@@ -54,7 +58,7 @@ pub fn Corners.new(outlines: [List<Point>], tolerance: Tolerance) -> Corners {
 }
 
 // A side passes a corner if they're within the tolerance, either as they were drawn or once they've
-// been moved. So it's at most twice the tolerance from the corner.
+// been moved.
 fn sides_passing(
   outlines: [List<Point>],
   merged: Map<Point, Point>,
@@ -66,7 +70,7 @@ fn sides_passing(
   for outline in outlines {
     for side in geometry.segments_around(outline) {
       moved = moved_along([side.from, side.to], merged)
-      for i in tree.touching(Bounds.of_segment(side).grown(tolerance * 2)) {
+      for i in tree.touching(Bounds.of_segment(side).grown(max_drift(tolerance))) {
         corner = merged.get(drawn[i]) else panic("it's one of the keys")
         if side.is_near(drawn[i], tolerance) or moved.any(line => line.is_near(corner, tolerance)) {
           passing.get_or_insert(corner, []).push_unique(side)
@@ -115,7 +119,8 @@ pub fn Corners.snapped(self, point: Point) -> Point { @near(point, @tolerance).f
 
 // The closest corner to a line, of those that it may have passed as the plots were drawn.
 pub fn Corners.detour_from(self, line: Segment) -> Point? {
-  @between(line, @tolerance * 3)
+  reach = @tolerance + max_drift(@tolerance)  // the most that the filter can allow
+  @between(line, reach)
     .filter(corner => line.distance_to(corner) <= @tolerance + drift(corner, @sides_at(corner)))
     .min_by(corner => line.distance_to(corner))
 }
@@ -144,8 +149,10 @@ fn Corners.add_edges(self, line: Segment, edit edges: List<Segment>) {
 
 // Of the corners that some side passes between the line's ends, the one that's nearest the middle.
 fn Corners.stop_on(self, line: Segment) -> Point? {
+  // The line may have drifted to one hand of such a side, and the corner to the other.
+  reach = max_drift(@tolerance) * 2
   sides = @sides_along(line)
-  @between(line, @tolerance * 4)
+  @between(line, reach)
     .filter(corner => @sides_at(corner).any(side => sides.has(side)))
     .min_by(corner => line.squared_to_far_end(corner))
 }

@@ -19,7 +19,7 @@ pub data Gap { owner: Text, neighbor: Text, length: Meters, place: Point }
 data Unshared { edge: Segment, owner: Text }
 
 // The unshared edges that start and end at each corner.
-type Joints { leaving: Map<Point, List<Unshared>>, arriving: Map<Point, List<Unshared>> }
+type UnsharedByCorner { leaving: Map<Point, List<Unshared>>, arriving: Map<Point, List<Unshared>> }
 
 pub fn find_gaps(survey: Survey) -> List<Gap> {
   narrow_parts(survey)
@@ -41,7 +41,7 @@ fn narrow_parts(survey: Survey) -> List<Gap> {
     .map((edge, owner) => Unshared { edge, owner })
     .sorted_by(side => side.edge)
   tree = BoxTree(unshared.map(side => Bounds.of_segment(side.edge)))
-  joints = Joints {
+  by_corner = UnsharedByCorner {
     leaving: unshared.group_by(side => side.edge.from),
     arriving: unshared.group_by(side => side.edge.to),
   }
@@ -53,7 +53,7 @@ fn narrow_parts(survey: Survey) -> List<Gap> {
     for i in tree.touching(Bounds.of_segment(edge).grown(max_width)) {
       other = unshared[i]
       if other.owner <= owner or not are_opposed(edge, other.edge) { continue }
-      by_neighbor.get_or_insert(other.owner, []).append(joints.narrow_spans(edge, other))
+      by_neighbor.get_or_insert(other.owner, []).append(by_corner.narrow_spans(edge, other))
     }
 
     for neighbor, narrow in by_neighbor {
@@ -70,7 +70,7 @@ fn narrow_parts(survey: Survey) -> List<Gap> {
 // The parts of an edge that are close to a neighbor's edge, and face it. A place may be close to
 // one edge and straight across from the next, so this follows the neighbor's outline both ways for
 // as long as it's opposed. Otherwise a line with more corners on it would give a shorter gap.
-fn Joints.narrow_spans(self, edge: Segment, other: Unshared) -> List<Span> {
+fn UnsharedByCorner.narrow_spans(self, edge: Segment, other: Unshared) -> List<Span> {
   near = spans.near_part(edge, other.edge, max_width) else return []
   var line: List<Segment> = [other.edge], first = other.edge, last = other.edge
   while edge.position_of(first.from) < near.to {

@@ -1,6 +1,6 @@
 // Finds which parts of which edges a fence or an assignment is on.
 import ./box_tree { Bounds, BoxTree }
-import ./corners { Corners }
+import ./corners { Corners, max_drift }
 import ./geometry { Point, Segment }
 import ./overlaps
 import ./problems { LineKind }
@@ -28,7 +28,7 @@ pub fn Placement.new(kind: LineKind, survey: Survey) -> Placement {
 // edge is refused, since it was probably drawn wrong, and the bills would take no account of it.
 pub fn Placement.add_line(edit self, index: Size, line: [Point]) {
   fitted = @survey.fitted.corners
-  reach = @survey.tolerance() * 4  // the most that `is_on` can allow
+  reach = fitted.tolerance * 2 + max_drift(fitted.tolerance)  // the most that `is_on` can allow
   var to_place = fitted.route(line).reversed()
   if to_place.is_empty() { fail @kind.no_length(index + 1) }
   while to_place.pop() is some(piece) {

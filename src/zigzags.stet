@@ -2,7 +2,7 @@
 // lines that are a little apart, that makes a zigzag, which is longer than either of them measured.
 // This puts one of their own lines in its place.
 import ./chains { Joints }
-import ./corners { Corners }
+import ./corners { Corners, max_drift }
 import ./fitting { Fitting }
 import ./geometry { Point, Segment, Tolerance, length_along, squared_distance }
 import ./straightening { BilledEdge, Leg, Straightening }
@@ -131,7 +131,10 @@ fn Drawing.point_for(self, corner: Point) -> Point? {
 // the line goes on to the furthest of its points there that's still beside the neighbor. But an end
 // stays where another chain meets it, or ends so close that the two might then overlap.
 fn Drawing.end_for(self, end: Point, before: Point) -> Point {
-  reach = @corners.tolerance * 2
+  // The next side only bends to corners that it passes, so no more than this was cut off.
+  reach = max_drift(@corners.tolerance)
+
+  // Another chain's end may go on as far toward this one.
   loose_ends = @corners.near(end, reach * 2).filter(corner => @joints.shared_at(corner) == 1)
   if loose_ends != [end] { return end }
 
