@@ -4,8 +4,9 @@ import ./corners { Corners }
 import ./geometry { Point, Tolerance }
 import ./placement { Placement }
 import ./problems { Problem }
-import ./runs { Placed, Run, first_listed }
+import ./runs { Placed, Run, first_listed, first_past }
 import ./sections { Keeping, Section, Side, append, centimeters_of, length_of }
+import ./spans { Span }
 import ./strangers
 import ./survey { Survey }
 import ./tracing { Tracer }
@@ -88,7 +89,7 @@ pub fn Assignments.without_boundary(self, shared: [Boundary]) -> List<Int> {
   var found = Set<Size>()
   for boundary in shared {
     for edge in boundary.edges {
-      for run in @runs.get(edge) else [] { found.add(run.line) }
+      for run in @runs.get(edge) else [] { found.add(run.index) }
     }
   }
 
@@ -120,10 +121,9 @@ pub fn Assignments.mark(self, take row: List<Section>, boundary: Boundary) -> Li
       invariant unmarked(marked)
         == unmarked(row[..at]) + unmarked([section])[..from - (end - section.length)]
 
-      next = runs.get(runs.partition_point(run => run.to <= from))
-      (change, keeping) = match next {
-        some(run) if run.from <= from => (run.to, @keeping(run, boundary))
-        some(run) => (run.from, Keeping.free)
+      (change, keeping) = match first_past(runs, from) {
+        some(run) if run.span.from <= from => (run.span.to, @keeping(run, boundary))
+        some(run) => (run.span.from, Keeping.free)
         none => (end, Keeping.free)
       }
 
@@ -137,7 +137,7 @@ pub fn Assignments.mark(self, take row: List<Section>, boundary: Boundary) -> Li
 }
 
 fn Assignments.keeping(self, run: Run, boundary: Boundary) -> Keeping {
-  assignment = @listed[run.line]
+  assignment = @listed[run.index]
   side: Side = if assignment.owner == boundary.left { :left } else { :right }
   if assignment.at_own_cost { :at_own_cost(side) } else { :assigned(side) }
 }
@@ -149,9 +149,9 @@ fn Assignments.runs_along(self, boundary: Boundary) -> List<Run> {
   var found = List<Run>(), start = 0
   for edge in boundary.edges {
     for run in @runs.get(edge) else [] {
-      owner = @listed[run.line].owner
+      owner = @listed[run.index].owner
       if owner != boundary.left and owner != boundary.right { continue }
-      found.push(Run { from: start + run.from, to: start + run.to, line: run.line })
+      found.push(Run { ..run, span: Span { from: start + run.span.from, to: start + run.span.to } })
     }
 
     start += edge.length()
@@ -165,16 +165,19 @@ fn with_slivers(runs: [Run], boundary: Boundary, tolerance: Tolerance) -> List<R
   var slivers = List<Run>()
   for at in 1..runs.size {
     (before, after) = (runs[at - 1], runs[at])
-    if after.from - before.to <= tolerance.units {
-      slivers.push(Run { from: before.to, to: after.from, line: min(before.line, after.line) })
+    span = Span { from: before.span.to, to: after.span.from }
+    if span.length() <= tolerance.units {
+      slivers.push(Run { span, index: min(before.index, after.index) })
     }
   }
 
-  (first, last, length) = (runs[0], runs[runs.size - 1], boundary.length())
-  if boundary.is_ring() and length - last.to + first.from <= tolerance.units {
-    line = min(first.line, last.line)
-    slivers += [Run { from: 0, to: first.from, line }, Run { from: last.to, to: length, line }]
+  (first, last) = (runs[0], runs[runs.size - 1])
+  ends = [Span { from: 0, to: first.span.from }, Span { from: last.span.to, to: boundary.length() }]
+  if boundary.is_ring() and ends.sum(span => span.length()) <= tolerance.units {
+    for span in ends {
+      slivers.push(Run { span, index: min(first.index, last.index) })
+    }
   }
 
-  (runs + slivers.filter(run => run.from < run.to)).sorted_by(run => run.from)
+  (runs + slivers.filter(run => run.span.length() > 0)).sorted_by(run => run.span.from)
 }

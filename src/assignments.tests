@@ -1,4 +1,4 @@
-import ./drawing { path, plot, rectangle, upright }
+import ./drawing { path, plot, rectangle, run, upright }
 import ./ledger { Statement }
 import ./report
 import ./samples {
@@ -129,13 +129,8 @@ test "a stretch goes on across a ring's start" {
 
 test "a sliver across a ring's start joins the assignment that's listed first" {
   ring = Boundary { left: "Ann", right: "Bob", edges: geometry.segments_around(bog.outline) }
-  runs = [Run { from: 2, to: 50, line: 1 }, Run { from: 90, to: 11_997, line: 0 }]
-  expect with_slivers(runs, ring, 0.05) == [
-    Run { from: 0, to: 2, line: 0 },
-    runs[0],
-    runs[1],
-    Run { from: 11_997, to: 12_000, line: 0 },
-  ]
+  runs = [run(2, 50, 1), run(90, 11_997, 0)]
+  expect with_slivers(runs, ring, 0.05) == [run(0, 2, 0), runs[0], runs[1], run(11_997, 12_000, 0)]
   expect with_slivers(runs, ring, 0.04) == runs
 }
 

@@ -1,5 +1,7 @@
 // Short ways for tests to draw on the map, in meters.
 import ./geometry { Coordinate, Point, Segment }
+import ./runs { Run }
+import ./spans { Span }
 import ./survey { Plot }
 import ./units { Meters }
 
@@ -23,6 +25,9 @@ pub fn rectangle(
 }
 
 pub fn plot(owner: Str, outline: [Point]) -> Plot { Plot { owner, outline: copy outline } }
+
+// It takes centimeters along an edge.
+pub fn run(from: Int, to: Int, index: Size) -> Run { Run { span: Span { from, to }, index } }
 
 // This and `slanted` take centimeters.
 pub fn upright(x: Int, y: Int) -> Point { Point { x: Meters.units(x), y: Meters.units(y) } }

@@ -1,5 +1,4 @@
-import ./drawing { line, path, plot, point, rectangle, upright }
-import ./runs { Run }
+import ./drawing { line, path, plot, point, rectangle, run, upright }
 
 // Ann's east edge is shared with Bob up to y = 4, and with Cy from there on.
 fn placed(lines: [List<Point>]) -> Placed {
@@ -14,15 +13,14 @@ fn placed(lines: [List<Point>]) -> Placed {
 test "a fence is cut where it passes from one neighbor to the next" {
   runs = placed([path([(10, 7), (10, 1)])])
   expect runs.size == 4
-  expect runs.get(line(10, 0, 10, 4)) == [Run { from: 100, to: 400, line: 0 }]
-  expect runs.get(line(10, 4, 10, 0)) == [Run { from: 0, to: 300, line: 0 }]
-  expect runs.get(line(10, 4, 10, 10)) == [Run { from: 0, to: 300, line: 0 }]
+  expect runs.get(line(10, 0, 10, 4)) == [run(100, 400, 0)]
+  expect runs.get(line(10, 4, 10, 0)) == [run(0, 300, 0)]
+  expect runs.get(line(10, 4, 10, 10)) == [run(0, 300, 0)]
 }
 
 test "fences that were measured a little off still meet each other and the corners" {
   runs = placed([path([(10.02, 2.02), (10.03, 3.97)]), path([(10, -0.04), (9.99, 2.04)])])
-  expect runs.get(line(10, 0, 10, 4))
-    == [Run { from: 0, to: 204, line: 1 }, Run { from: 204, to: 400, line: 0 }]
+  expect runs.get(line(10, 0, 10, 4)) == [run(0, 204, 1), run(204, 400, 0)]
 }
 
 test "a fence may go all the way around a plot" {
@@ -75,17 +73,16 @@ test "fences may meet in the middle of an edge whose length is odd" {
     plot("Bob", path([(0, 0), (30, 0), (30, 30)])),
   ]
   runs = place_fences(Survey(plots, 0.05), [path([(0, 0), (15, 15)]), path([(15, 15), (30, 30)])])
-  expect runs.get(line(0, 0, 30, 30))
-    == [Run { from: 0, to: 2122, line: 0 }, Run { from: 2122, to: 4243, line: 1 }]
+  expect runs.get(line(0, 0, 30, 30)) == [run(0, 2122, 0), run(2122, 4243, 1)]
 }
 
 test "a short fence at a corner is on the edge that it's closer to" {
   runs = placed([path([(10, 0), (10.04, 0.05)])])
-  expect runs.get(line(10, 0, 10, 4)) == [Run { from: 0, to: 5, line: 0 }]
+  expect runs.get(line(10, 0, 10, 4)) == [run(0, 5, 0)]
   expect runs.size == 2
 }
 
 test "a fence that steps across an edge is on it before and after the step" {
   runs = placed([path([(9.96, 1), (9.96, 2), (10.04, 2), (10.04, 3)])])
-  expect runs.get(line(10, 0, 10, 4)) == [Run { from: 100, to: 300, line: 0 }]
+  expect runs.get(line(10, 0, 10, 4)) == [run(100, 300, 0)]
 }

@@ -3,9 +3,8 @@ import ./boundaries { Boundary }
 import ./fences { place_fences }
 import ./geometry { Segment }
 import ./register { Register }
-import ./runs { Placed, first_listed, line_at }
+import ./runs { Placed, Run, first_listed, index_at }
 import ./sections { OldFence, Section, Side, append, length_of }
-import ./spans { Span }
 import ./strangers
 import ./survey { Survey }
 import ./terrain { Terrain }
@@ -49,8 +48,8 @@ pub fn Layout.sections(self, boundary: Boundary, register: Register) -> List<Sec
   row
 }
 
-// The parts of an edge that zones narrowly miss, each after its zone's number.
-pub fn Layout.misses_along(self, edge: Segment) -> List<(Int, Span)> {
+// The parts of an edge that zones narrowly miss.
+pub fn Layout.misses_along(self, edge: Segment) -> List<Run> {
   @terrain.misses_along(@survey.with_legs(edge))
 }
 
@@ -64,16 +63,15 @@ fn Layout.append_edge(
   claim if succeeds { length_of(row) == length_of(old row) + edge.length() }
   claim if (old row).all(section => section.is_free()) { row.all(section => section.is_free()) }
 
-  patches = @terrain.patches_along(@survey.with_legs(edge))
+  zones = @terrain.zones_along(@survey.with_legs(edge))
   runs = first_listed(@runs.get(edge) else [])
-  changes =
-    patches.flat_map(patch => [patch.from, patch.to]) + runs.flat_map(run => [run.from, run.to])
+  changes = (zones + runs).flat_map(run => [run.span.from, run.span.to])
   length = edge.length()
   var from = 0
   while from < length {
     to = changes.filter(change => from < change < length).min() else length
-    fence = line_at(runs, from).map(index => @old_fence(index, boundary, register))
-    append(edit row, Section { length: to - from, ground: terrain.ground_at(patches, from), fence })
+    fence = index_at(runs, from).map(index => @old_fence(index, boundary, register))
+    append(edit row, Section { length: to - from, ground: @terrain.ground_at(zones, from), fence })
     from = to
   }
 }

@@ -36,7 +36,8 @@ fn missed_parts(boundary: Boundary, ground: Layout) -> List<NearMiss> {
   // These are all in centimeters from the boundary's start.
   var by_zone = Map<Int, List<Span>>(), starts = List<Int>(), end = 0
   for edge in boundary.edges {
-    for (zone, span) in ground.misses_along(edge) {
+    for run in ground.misses_along(edge) {
+      (zone, span) = (run.index + 1, run.span)
       by_zone.get_or_insert(zone, []).push(Span { from: end + span.from, to: end + span.to })
     }
 

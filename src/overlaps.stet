@@ -18,17 +18,17 @@ pub fn check_apart(kind: LineKind, placed: Placed, survey: Survey) {
     if edge.reversed() < edge or survey.is_thin_tip(edge) { continue }
     var furthest = copy runs[0]
     for run in runs[1..] {
-      (one, other) = (furthest.line, run.line)
-      if run.from < furthest.to {
+      (one, other) = (furthest.index, run.index)
+      if run.span.overlap(furthest.span) is some(both) {
         edit overlap = overlaps.get_or_insert((min(one, other), max(one, other)), 0)
         if one == other { overlap = 0 }
-        overlap += min(furthest.to, run.to) - run.from
+        overlap += both.length()
         if overlap > leeway(survey) {
-          fail kind.overlap(one + 1, other + 1, edge.point_at(run.from))
+          fail kind.overlap(one + 1, other + 1, edge.point_at(both.from))
         }
       }
 
-      if run.to > furthest.to { furthest = run }
+      if run.span.to > furthest.span.to { furthest = run }
     }
   }
 }
@@ -69,14 +69,14 @@ fn exposures(placed: Placed, survey: Survey) -> Map<Size, Exposure> {
   for edge, runs in placed {
     if edge.reversed() < edge { continue }
     (is_shared, is_tip) = (survey.owners_beside(edge) is not none, survey.is_thin_tip(edge))
-    each_part(runs, (from, to, open) => {
-      is_alone = open.all(run => run.line == open[0].line)
+    each_part(runs, (part, open) => {
+      is_alone = open.all(run => run.index == open[0].index)
       for run in open {
-        edit line = lines.get_or_insert(run.line, Exposure {})
-        if is_shared { line.shared += to - from }
-        if is_tip { line.on_tips += to - from } else { line.off_tips += to - from }
-        if is_alone { line.alone += to - from }
-        if is_alone and is_shared { line.alone_and_shared += to - from }
+        edit line = lines.get_or_insert(run.index, Exposure {})
+        if is_shared { line.shared += part.length() }
+        if is_tip { line.on_tips += part.length() } else { line.off_tips += part.length() }
+        if is_alone { line.alone += part.length() }
+        if is_alone and is_shared { line.alone_and_shared += part.length() }
       }
     })
   }
@@ -93,10 +93,11 @@ fn is_drawn_on_others(index: Size, lines: [List<Point>], tolerance: Tolerance) -
 fn overlap_of(kind: LineKind, index: Size, placed: Placed) -> Problem {
   for edge, runs in placed {
     if edge.reversed() < edge { continue }
-    for own in runs.filter(run => run.line == index) {
-      other = runs.first_where(run => run.line != index and run.from < own.to and own.from < run.to)
-        else continue
-      return kind.overlap(index + 1, other.line + 1, edge.point_at(max(own.from, other.from)))
+    for own in runs.filter(run => run.index == index) {
+      for other in runs.filter(run => run.index != index) {
+        both = own.span.overlap(other.span) else continue
+        return kind.overlap(index + 1, other.index + 1, edge.point_at(both.from))
+      }
     }
   }
 

@@ -4,7 +4,8 @@ import ./corners { Corners, max_drift }
 import ./geometry { Point, Segment }
 import ./overlaps
 import ./problems { LineKind }
-import ./runs { Placed, Run, joined }
+import ./runs { Placed, Run, unbroken }
+import ./spans { Span, extent }
 import ./survey { Survey }
 
 // The lines that have been placed so far, which are all of one kind.
@@ -42,9 +43,8 @@ pub fn Placement.add_line(edit self, index: Size, line: [Point]) {
       continue
     }
 
-    (from, to) = extent(piece, edge)
-    (billed, start, end) = @survey.straightened.billed_part(edge, from, to)
-    @add_run(index, billed, start, end)
+    (billed, span) = @survey.straightened.billed_part(edge, extent(piece, edge))
+    @add_run(index, billed, span)
   }
 }
 
@@ -54,27 +54,26 @@ pub fn Placement.add_traced(edit self, index: Size, line: [Point], edges: [Segme
   for i, under in edges {
     if line[i] == line[i + 1] { continue }
     billed = min(under, under.reversed())
-    (from, to) = extent(Segment { from: line[i], to: line[i + 1] }, billed)
-    @add_run(index, billed, from, to)
+    @add_run(index, billed, extent(Segment { from: line[i], to: line[i + 1] }, billed))
   }
 }
 
-fn Placement.add_run(edit self, line: Size, billed: Segment, from: Int, to: Int) {
-  if from == to { return }  // It steps across the edge.
+fn Placement.add_run(edit self, index: Size, billed: Segment, span: Span) {
+  if span.length() == 0 { return }  // It steps across the edge.
 
-  @placed.get_or_insert(billed, []).push(Run { from, to, line })
+  @placed.get_or_insert(billed, []).push(Run { span, index })
   @placed.get_or_insert(billed.reversed(), [])
-    .push(Run { from: billed.length() - to, to: billed.length() - from, line })
+    .push(Run { span: span.reversed(billed.length()), index })
 }
 
 // Refuses lines that overlap. It takes them as they were drawn.
 pub fn Placement.finish(take self, lines: [List<Point>]) -> Placed {
   var placed = take @placed
-  for _, edit on_edge in placed { on_edge.sort_by(run => run.from) }
+  for _, edit on_edge in placed { on_edge.sort_by(run => run.span.from) }
 
   // Joining a line's runs would hide where it steps back over itself.
   overlaps.check_apart(@kind, placed, @survey)
-  for _, edit on_edge in placed { on_edge = joined(on_edge) }
+  for _, edit on_edge in placed { on_edge = unbroken(on_edge) }
 
   overlaps.check_none_buried(@kind, placed, lines, @survey)
   placed
@@ -86,8 +85,7 @@ fn edge_under(piece: Segment, edges: [Segment], fitted: Corners) -> Segment? {
   edges
     .filter(edge => is_on(edge, piece.from, fitted) and is_on(edge, piece.to, fitted))
     .min_by(edge => {
-      (from, to) = extent(piece, edge)
-      (edge.distance_to(piece.from) + edge.distance_to(piece.to), from - to)
+      (edge.distance_to(piece.from) + edge.distance_to(piece.to), -extent(piece, edge).length())
     })
 }
 
@@ -95,9 +93,4 @@ fn edge_under(piece: Segment, edges: [Segment], fitted: Corners) -> Segment? {
 fn is_on(edge: Segment, point: Point, fitted: Corners) -> Bool {
   moved = fitted.course_of(edge).drift() + if fitted.has(point) { fitted.tolerance } else { 0 }
   edge.distance_to(point) <= fitted.tolerance + moved
-}
-
-fn extent(piece: Segment, edge: Segment) -> (Int, Int) {
-  (a, b) = (edge.position_of(piece.from), edge.position_of(piece.to))
-  (min(a, b), max(a, b))
 }

@@ -1,57 +1,57 @@
-// Says which of the village's lines are on which parts of an edge.
+// Says which of the village's fences, assignments or zones are on which parts of an edge.
 import ./geometry { Segment }
+import ./spans { Span }
 
-// A part of an edge, in centimeters from the edge's start, and the index of the line that's on it.
-pub data Run { from: Int, to: Int, line: Size }
+// A span, and the index in the village's list of the fence, assignment or zone that's on it.
+pub data Run { span: Span, index: Size }
 
 // The runs on each billed edge that has any, in order, for both of its directions.
 pub type Placed = Map<Segment, List<Run>>
 
-// A line has a run on each of an edge's legs, and there may be very many of those.
-pub fn joined(runs: [Run]) -> List<Run> {
-  var fewer = List<Run>()
-  for run in runs {
-    if edit fewer.last() is some(last) and last.line == run.line and run.from <= last.to {
-      last.to = max(last.to, run.to)
-    } else {
-      fewer.push(run)
-    }
-  }
-
-  fewer
+// Makes one of a line's runs that touch, and have no other line's between them in the list. A line
+// has a run on each of an edge's legs, and there may be very many of those.
+pub fn unbroken(runs: [Run]) -> List<Run> {
+  runs.chunks_by(run => run.index).flat_map(own => {
+    spans.joined(own.map(run => run.span)).map(span => Run { span, index: own[0].index })
+  })
 }
 
 // Cuts some runs, which are in order, wherever one begins or ends. Visits each part that any of
-// them is on, with its two ends and those runs.
-pub fn each_part(runs: [Run], visit: fn(Int, Int, [Run])) {
-  var marks = runs.flat_map(run => [run.from, run.to]).sorted()
+// them is on, with those runs.
+pub fn each_part(runs: [Run], visit: fn(Span, [Run])) {
+  var marks = runs.flat_map(run => [run.span.from, run.span.to]).sorted()
   marks.dedup()
 
   var open = List<Run>(), next = 0
   for at in 1..marks.size {
-    (from, to) = (marks[at - 1], marks[at])
-    while runs.get(next) is some(run) and run.from == from {
+    part = Span { from: marks[at - 1], to: marks[at] }
+    while runs.get(next) is some(run) and run.span.from == part.from {
       open.push(run)
       next += 1
     }
 
-    open.retain(run => run.to > from)
-    if not open.is_empty() { visit(from, to, open) }
+    open.retain(run => run.span.has(part.from))
+    if not open.is_empty() { visit(part, open) }
   }
 }
 
 // Where runs overlap, the line that's listed first counts. This leaves only that one.
 pub fn first_listed(runs: [Run]) -> List<Run> {
   var apart = List<Run>()
-  each_part(runs, (from, to, open) => {
-    if open.map(run => run.line).min() is some(line) { apart.push(Run { from, to, line }) }
+  each_part(runs, (span, open) => {
+    if open.min_by(run => run.index) is some(first) { apart.push(Run { span, index: first.index }) }
   })
 
   apart
 }
 
-// Of runs that are in order and don't overlap, the line on the centimeter that starts here.
-pub fn line_at(apart: [Run], position: Int) -> Size? {
-  run = try apart.get(apart.partition_point(run => run.to <= position))
-  if run.from <= position { run.line } else { none }
+// Of runs that are in order and don't overlap, the first that goes on past this position.
+pub fn first_past(apart: [Run], position: Int) -> Run? {
+  apart.get(apart.partition_point(run => run.span.to <= position))
+}
+
+// Of such runs, the index of the one on the centimeter that starts at this position.
+pub fn index_at(apart: [Run], position: Int) -> Size? {
+  run = try first_past(apart, position)
+  if run.span.has(position) { run.index } else { none }
 }

@@ -1,18 +1,32 @@
-// Finds the parts of an edge that are near another edge, face it, or are beside it.
-//
-// This measures with floats, and not from the points of `point_at`. Where two edges part slowly,
-// moving a point to the nearest centimeter would move the end of the near part by meters.
+// Parts of an edge: how they're joined and cut, and which are near another edge, face it, or are
+// beside it.
 import ./geometry { Point, Segment }
 import ./units { Meters }
 
-// A part of an edge, in centimeters from the edge's start.
-pub data Span { from: Int, to: Int } where from < to
+// A part of an edge, or of a boundary, in centimeters from its start. It may be a single place, as
+// where another line crosses.
+pub data Span { from: Int, to: Int } where from <= to
 
+pub fn whole(edge: Segment) -> Span { Span { from: 0, to: edge.length() } }
+
+// The part of an edge that a piece of another line is beside.
+pub fn extent(piece: Segment, edge: Segment) -> Span {
+  (a, b) = (edge.position_of(piece.from), edge.position_of(piece.to))
+  Span { from: min(a, b), to: max(a, b) }
+}
+
+// Returns none unless it has some length.
 pub fn between(from: Int, to: Int) -> Span? {
   if from < to { Span { from, to } } else { none }
 }
 
 pub fn Span.length(self) -> Int { @to - @from }
+
+// The same part, measured from the other end of an edge of this length.
+pub fn Span.reversed(self, length: Int) -> Span { Span { from: length - @to, to: length - @from } }
+
+// Whether it has the centimeter that starts at this position.
+pub fn Span.has(self, position: Int) -> Bool { @from <= position < @to }
 
 pub fn Span.overlap(self, other: Span) -> Span? {
   between(max(@from, other.from), min(@to, other.to))
@@ -56,11 +70,14 @@ pub fn Span.without(self, others: [Span]) -> List<Span> {
   left
 }
 
+// The rest measures with floats, and not from the points of `point_at`. Where two edges part
+// slowly, moving a point to the nearest centimeter would move the end of the near part by meters.
+
 // The part of an edge that has the other straight out from it within this distance, on either side.
 // There's none if they're at a right angle.
 pub fn flanked_part(edge: Segment, other: Segment, distance: Meters) -> Span? {
-  (a, b) = (edge.position_of(other.from), edge.position_of(other.to))
-  across = try between(min(a, b), max(a, b))
+  across = extent(other, edge)
+  if across.length() == 0 { return none }
 
   // Each centimeter straight out from the edge changes `other.leftward` by this much.
   rate = F64((edge.forward(other.to) - edge.forward(other.from)).abs()) / exact_length(edge)
@@ -105,7 +122,7 @@ fn part_where(edge: Segment, low: F64, high: F64, measure: fn(Point) -> i128) ->
   start = F64(measure(edge.from))
   change = F64(measure(edge.to) - measure(edge.from))
   if change == 0.0 {
-    return if low <= start <= high { between(0, edge.length()) } else { none }
+    return if low <= start <= high { whole(edge) } else { none }
   }
 
   (a, b) = ((low - start) / change, (high - start) / change)

@@ -1,33 +1,37 @@
 // Says how the billed edges stand for the fitted ones. survey.stet explains the two kinds.
 import ./corners { Corners, Course }
 import ./geometry { Point, Segment }
+import ./spans { Span }
 
 // A billed edge, and the fitted ones that it stands for, in order.
 pub data BilledEdge { edge: Segment, legs: List<Leg> }
 
-// A fitted edge, and the centimeters of a billed one that stand for it.
-pub data Leg { fitted: Course, from: Int, to: Int }
+// A fitted edge, and the part of a billed one that stands for it.
+pub data Leg { fitted: Course, span: Span }
 
 // An edge that wasn't replaced stands for itself.
 pub fn BilledEdge.as_fitted(take fitted: Course) -> BilledEdge {
   edge = fitted.edge
-  BilledEdge { edge, legs: [Leg { fitted, from: 0, to: edge.length() }] }
+  BilledEdge { edge, legs: [Leg { fitted, span: spans.whole(edge) }] }
 }
 
 fn BilledEdge.reversed(self) -> BilledEdge {
   length = @edge.length()
   legs = @legs.reversed().map(leg => Leg {
     fitted: Course { ..leg.fitted, edge: leg.fitted.edge.reversed() },
-    from: length - leg.to,
-    to: length - leg.from,
+    span: leg.span.reversed(length),
   })
 
   BilledEdge { edge: @edge.reversed(), legs }
 }
 
-// Where a position on the fitted edge is on the billed one.
-pub fn Leg.place(self, position: Int) -> Int {
-  @from + geometry.scaled(@to - @from, position, @fitted.edge.length())
+// Where a part of the fitted edge is on the billed one.
+pub fn Leg.place(self, part: Span) -> Span {
+  (start, billed, fitted) = (@span.from, @span.length(), @fitted.edge.length())
+  Span {
+    from: start + geometry.scaled(billed, part.from, fitted),
+    to: start + geometry.scaled(billed, part.to, fitted),
+  }
 }
 
 // The billed edges that took the place of zigzags. Each is here in both directions.
@@ -57,10 +61,10 @@ pub fn Straightening.billed_for(self, fitted: Segment) -> Segment {
   if @replaced.get(fitted) is some((billed, _)) { billed } else { fitted }
 }
 
-// The billed edge, and the two positions on it, that stand for two positions on a fitted one.
-pub fn Straightening.billed_part(self, fitted: Segment, from: Int, to: Int) -> (Segment, Int, Int) {
-  (billed, leg) = @replaced.get(fitted) else return (fitted, from, to)
-  (billed, leg.place(from), leg.place(to))
+// The billed edge, and the part of it, that stand for a part of a fitted one.
+pub fn Straightening.billed_part(self, fitted: Segment, part: Span) -> (Segment, Span) {
+  (billed, leg) = @replaced.get(fitted) else return (fitted, part)
+  (billed, leg.place(part))
 }
 
 // Like `Corners.snapped`, for a point that's right on a billed edge. It stays at that edge's own

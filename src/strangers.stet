@@ -12,11 +12,11 @@ pub fn check_none(kind: LineKind, placed: Placed, owners: [Text?], survey: Surve
     (left, right) = survey.owners_beside(edge) else continue
     if left > right or survey.is_thin_tip(edge) { continue }
     for run in runs {
-      owner = owners[run.line] else continue
+      owner = owners[run.index] else continue
       if owner == left or owner == right { continue }
-      edit length = strayed.get_or_insert(run.line, 0)
-      length += run.to - run.from
-      if length > overlaps.leeway(survey) { fail kind.stranger(run.line + 1, left, right) }
+      edit length = strayed.get_or_insert(run.index, 0)
+      length += run.span.length()
+      if length > overlaps.leeway(survey) { fail kind.stranger(run.index + 1, left, right) }
     }
   }
 }

@@ -5,6 +5,7 @@ import ./geometry { Point, Segment, Tolerance }
 import ./outlines
 import ./problems { Problem }
 import ./regions { Region }
+import ./runs { Run }
 import ./spans { Span }
 import ./straightening { BilledEdge }
 import ./units { GroundPercent, Meters }
@@ -16,9 +17,6 @@ pub const max_miss: Meters = 1
 pub data Zone { outline: List<Point>, cost_percent: GroundPercent }
 
 pub type Terrain { zones: List<(Region, GroundPercent)>, tree: BoxTree, tolerance: Tolerance }
-
-// A part of an edge, in centimeters from the edge's start.
-pub data Patch { from: Int, to: Int, ground: GroundPercent }
 
 pub fn Terrain.new(zones: [Zone], tolerance: Tolerance) -> Terrain {
   var areas = List<(Region, GroundPercent)>()
@@ -45,20 +43,24 @@ fn check_outline(outline: [Point], number: Int, tolerance: Tolerance) {
 }
 
 // Returns the parts of an edge that are in a zone or follow its rim. They overlap where zones do.
-pub fn Terrain.patches_along(self, billed: BilledEdge) -> List<Patch> {
-  var patches = List<Patch>()
-  for i, parts in @covered_by_zone(billed) {
-    for part in parts {
-      patches.push(Patch { from: part.from, to: part.to, ground: @zones[i].1 })
-    }
+pub fn Terrain.zones_along(self, billed: BilledEdge) -> List<Run> {
+  var found = List<Run>()
+  for index, parts in @covered_by_zone(billed) {
+    for span in parts { found.push(Run { span, index }) }
   }
 
-  patches
+  found
 }
 
-// Returns the parts of an edge that a zone doesn't cover, though its rim is close beside them. Each
-// comes after the zone's number. One zone's parts are in order, and don't overlap or touch.
-pub fn Terrain.misses_along(self, billed: BilledEdge) -> List<(Int, Span)> {
+// The ground of the centimeter that starts at this position. Of several zones, the hardest counts.
+pub fn Terrain.ground_at(self, zones: [Run], position: Int) -> GroundPercent {
+  zones.filter(run => run.span.has(position)).map(run => @zones[run.index].1).max()
+    else units.ordinary_ground
+}
+
+// Returns the parts of an edge that a zone doesn't cover, though its rim is close beside them. One
+// zone's parts are in order, and don't overlap or touch.
+pub fn Terrain.misses_along(self, billed: BilledEdge) -> List<Run> {
   edge = billed.edge
   area = Bounds.of_segment(edge).grown(max_miss)
   beside = @tree.touching(area)
@@ -72,10 +74,10 @@ pub fn Terrain.misses_along(self, billed: BilledEdge) -> List<(Int, Span)> {
   if beside.is_empty() { return [] }
 
   covered = @covered_by_zone(billed)
-  var misses = List<(Int, Span)>()
+  var misses = List<Run>()
   for (i, flanked) in beside {
     for span in spans.joined(flanked) {
-      for part in span.without(covered.get(i) else []) { misses.push((i + 1, part)) }
+      for part in span.without(covered.get(i) else []) { misses.push(Run { span: part, index: i }) }
     }
   }
 
@@ -88,8 +90,8 @@ fn Terrain.covered_by_zone(self, billed: BilledEdge) -> Map<Size, List<Span>> {
   for leg in billed.legs {
     for i in @tree.touching(@area_around(leg.fitted)) {
       for part in @covered_parts(@zones[i].0, leg.fitted) {
-        placed = spans.between(leg.place(part.from), leg.place(part.to)) else continue
-        covered.get_or_insert(i, []).push(placed)
+        placed = leg.place(part)
+        if placed.length() > 0 { covered.get_or_insert(i, []).push(placed) }
       }
     }
   }
@@ -111,13 +113,13 @@ fn Terrain.covered_parts(self, region: Region, course: Course) -> List<Span> {
     region.sides_around(@area_around(course)).filter_map(side => contact(side, course, @tolerance))
 
   // The edge can only go into or out of the zone at these.
-  var marks = contacts.flat_map(((first, last)) => [first, last]) + [0, edge.length()]
+  var marks = contacts.flat_map(met => [met.from, met.to]) + [0, edge.length()]
   marks.sort()
   marks.dedup()
   var covered = List<Span>()
   for at in 1..marks.size {
     (from, to) = (marks[at - 1], marks[at])
-    is_on_rim = contacts.any(((first, last)) => first <= from and to <= last)
+    is_on_rim = contacts.any(met => met.has(from))
     if is_on_rim or region.winding_between(edge.point_at(from), edge.point_at(to)) != 0 {
       covered.push(Span { from, to })
     }
@@ -126,19 +128,13 @@ fn Terrain.covered_parts(self, region: Region, course: Course) -> List<Span> {
   covered
 }
 
-// The first and the last position at which a zone's side meets an edge. They meet where they cross,
+// From the first place where a zone's side meets an edge to the last. They meet where they cross,
 // and where an end of either is near the other. Both are straight, so they're close in between too.
-fn contact(side: Segment, course: Course, tolerance: Tolerance) -> (Int, Int)? {
+fn contact(side: Segment, course: Course, tolerance: Tolerance) -> Span? {
   edge = course.edge
   ends = [side.from, side.to].filter(end => course.is_near(end, tolerance))
     + [edge.from, edge.to].filter(end => side.distance_to(end) <= tolerance + course.drift_at(end))
   var positions = ends.map(end => edge.position_of(end))
   if edge.crossing(side) is some(position) { positions.push(position) }
-  (try positions.min(), try positions.max())
-}
-
-// The ground of the centimeter that starts at this position. Of several zones, the hardest counts.
-pub fn ground_at(patches: [Patch], position: Int) -> GroundPercent {
-  patches.filter(patch => patch.from <= position < patch.to).map(patch => patch.ground).max()
-    else units.ordinary_ground
+  Span { from: try positions.min(), to: try positions.max() }
 }

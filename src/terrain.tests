@@ -1,43 +1,43 @@
-import ./drawing { line, path, rectangle, upright }
+import ./drawing { line, path, rectangle, run, upright }
 
 const eastward = BilledEdge.as_fitted(Course { edge: line(0, 0, 100, 0) })
 
-fn patches_in(outline: [Point]) -> List<(Int, Int)> {
+fn parts_in(outline: [Point]) -> List<(Int, Int)> {
   terrain = Terrain([Zone { outline: copy outline, cost_percent: 200 }], 0.05)
-  terrain.patches_along(eastward).map(patch => (patch.from, patch.to))
+  terrain.zones_along(eastward).map(part => (part.span.from, part.span.to))
 }
 
 test "an edge is in a zone from where it crosses in to where it crosses out" {
-  expect patches_in(rectangle(20, -5, 30, 5)) == [(2000, 3000)]
-  expect patches_in(path([(10, -5), (30, 15), (50, -5)])) == [(1500, 4500)]
-  expect patches_in(rectangle(-9, -9, 200, 9).reversed()) == [(0, 10_000)]
-  expect patches_in(rectangle(20, 1, 30, 5)).is_empty()
+  expect parts_in(rectangle(20, -5, 30, 5)) == [(2000, 3000)]
+  expect parts_in(path([(10, -5), (30, 15), (50, -5)])) == [(1500, 4500)]
+  expect parts_in(rectangle(-9, -9, 200, 9).reversed()) == [(0, 10_000)]
+  expect parts_in(rectangle(20, 1, 30, 5)).is_empty()
 }
 
 test "an edge may go through a zone twice" {
   arch = path([(10, -5), (20, -5), (20, 5), (30, 5), (30, -5), (40, -5), (40, 9), (10, 9)])
-  expect patches_in(arch) == [(1000, 2000), (3000, 4000)]
+  expect parts_in(arch) == [(1000, 2000), (3000, 4000)]
 }
 
 test "an edge along a zone's rim is in it, on either side" {
   outline = each(rectangle(20, 0, 30, 5), rectangle(20, -5, 30, 0), rectangle(20, 0.05, 30, 5))
-  expect patches_in(outline) == [(2000, 3000)]
+  expect parts_in(outline) == [(2000, 3000)]
 }
 
 test "an edge doesn't follow a rim if either end is beyond the tolerance" {
   ends = each(path([(20, 0.06), (30, 0)]), path([(20, 0), (30, 0.06)]))
-  expect patches_in(ends + path([(25, 5)])).is_empty()
+  expect parts_in(ends + path([(25, 5)])).is_empty()
 }
 
 test "a zone that touches with one corner covers nothing" {
-  expect patches_in(path([(50, 0), (60, 9), (40, 9)])).is_empty()
+  expect parts_in(path([(50, 0), (60, 9), (40, 9)])).is_empty()
 }
 
 // The zone's number, and where each part starts and ends.
 fn misses_of(outlines: [List<Point>]) -> List<(Int, Int, Int)> {
   Terrain(outlines.map(outline => Zone { outline, cost_percent: 200 }), 0.05)
     .misses_along(eastward)
-    .map(((zone, part)) => (zone, part.from, part.to))
+    .map(part => (part.index + 1, part.span.from, part.span.to))
 }
 
 test "a rim narrowly misses an edge from beyond the tolerance up to a meter, on either side" {
@@ -74,8 +74,9 @@ test "a zone misses an edge whatever other zones cover it or miss it" {
 }
 
 test "the hardest zone counts, even if it's easier than ordinary ground" {
-  patches = [Patch { from: 0, to: 9, ground: 80 }, Patch { from: 5, to: 7, ground: 300 }]
-  expect [4, 5, 7, 9].map(position => ground_at(patches, position)) == [80, 300, 80, 100]
+  zones = [80, 300].map(cost_percent => Zone { outline: rectangle(0, 0, 9, 9), cost_percent })
+  (terrain, found) = (Terrain(zones, 0.05), [run(0, 9, 0), run(5, 7, 1)])
+  expect [4, 5, 7, 9].map(position => terrain.ground_at(found, position)) == [80, 300, 80, 100]
 }
 
 test "a zone needs three corners" {
@@ -109,7 +110,7 @@ test "corners on a slanted line enclose nothing, though they were rounded" {
 }
 
 test "a zone may be narrower than the tolerance, but may not then cross itself" {
-  expect patches_in(rectangle(20, -5, 20.04, 5)) == [(2000, 2004)]
+  expect parts_in(rectangle(20, -5, 20.04, 5)) == [(2000, 2004)]
   expect refusal(path([(0, 0), (1, 0), (0, 9), (1, 9)]), tolerance: 2)
     == "terrain 2 crosses itself near (0.50, 4.50)"
 }
@@ -130,7 +131,8 @@ test "a rim that starts anywhere within the tolerance of a slanted edge is follo
     corner = upright(middle.x.units, middle.y.units + north)
     if not edge.is_near(corner, 0.05) { continue }
     zone = Zone { outline: [corner, edge.to, upright(10_000, 20_000)], cost_percent: 200 }
-    patches = Terrain([zone], 0.05).patches_along(BilledEdge.as_fitted(Course { edge }))
-    expect ground_at(patches, 8000) == 200
+    terrain = Terrain([zone], 0.05)
+    found = terrain.zones_along(BilledEdge.as_fitted(Course { edge }))
+    expect terrain.ground_at(found, 8000) == 200
   }
 }

@@ -5,6 +5,7 @@ import ./chains { Joints }
 import ./corners { Corners, max_drift }
 import ./fitting { Fitting }
 import ./geometry { Point, Segment, Tolerance, length_along, squared_distance }
+import ./spans { Span }
 import ./straightening { BilledEdge, Leg, Straightening }
 
 // It takes the outlines that were fitted, as they were drawn.
@@ -41,7 +42,7 @@ fn legs_along(edge: Segment, replaced: [Point], corners: Corners) -> List<Leg> {
   for at, piece in geometry.segments_along(replaced) {
     is_last = at == replaced.size - 2
     to = if is_last { edge.length() } else { max(from, edge.position_of(piece.to)) }
-    legs.push(Leg { fitted: corners.course_of(piece), from, to })
+    legs.push(Leg { fitted: corners.course_of(piece), span: Span { from, to } })
     from = to
   }
 
