@@ -5,6 +5,7 @@ import ./geometry { Segment }
 import ./register { Register }
 import ./runs { Placed, Run, first_listed, index_at }
 import ./sections { OldFence, Section, Side, append, length_of }
+import ./spans
 import ./strangers
 import ./survey { Survey }
 import ./terrain { Terrain }
@@ -64,15 +65,11 @@ fn Layout.append_edge(
   claim if (old row).all(section => section.is_free()) { row.all(section => section.is_free()) }
 
   zones = @terrain.zones_along(@survey.with_legs(edge))
-  runs = first_listed(@runs.get(edge) else [])
-  changes = (zones + runs).flat_map(run => [run.span.from, run.span.to])
-  length = edge.length()
-  var from = 0
-  while from < length {
-    to = changes.filter(change => from < change < length).min() else length
-    fence = index_at(runs, from).map(index => @old_fence(index, boundary, register))
-    append(edit row, Section { length: to - from, ground: @terrain.ground_at(zones, from), fence })
-    from = to
+  standing = first_listed(@runs.get(edge) else [])
+  for part in spans.whole(edge).cut_by((zones + standing).map(run => run.span)) {
+    ground = @terrain.ground_at(zones, part.from)
+    fence = index_at(standing, part.from).map(index => @old_fence(index, boundary, register))
+    append(edit row, Section { length: part.length(), ground, fence })
   }
 }
 

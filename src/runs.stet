@@ -19,12 +19,10 @@ pub fn unbroken(runs: [Run]) -> List<Run> {
 // Cuts some runs, which are in order, wherever one begins or ends. Visits each part that any of
 // them is on, with those runs.
 pub fn each_part(runs: [Run], visit: fn(Span, [Run])) {
-  var marks = runs.flat_map(run => [run.span.from, run.span.to]).sorted()
-  marks.dedup()
-
+  all = runs.map(run => run.span)
+  end = all.map(span => span.to).max() else return
   var open = List<Run>(), next = 0
-  for at in 1..marks.size {
-    part = Span { from: marks[at - 1], to: marks[at] }
+  for part in Span { from: 0, to: end }.cut_by(all) {
     while runs.get(next) is some(run) and run.span.from == part.from {
       open.push(run)
       next += 1

@@ -32,6 +32,26 @@ pub fn Span.overlap(self, other: Span) -> Span? {
   between(max(@from, other.from), min(@to, other.to))
 }
 
+// Cuts a span wherever one of the others begins or ends, and returns its parts in order.
+pub fn Span.cut_by(self, others: [Span]) -> List<Span> {
+  claim result.sum(part => part.length()) == @length()
+
+  var marks = List<Int>()
+  for other in others { marks.extend([other.from, other.to]) }
+  marks.sort()
+
+  var parts = List<Span>(), from = @from
+  for mark in marks {
+    if from < mark < @to {
+      parts.push(Span { from, to: mark })
+      from = mark
+    }
+  }
+
+  if from < @to { parts.push(Span { from, to: @to }) }
+  parts
+}
+
 // Joins the spans that overlap or touch, and returns them in order.
 pub fn joined(spans: [Span]) -> List<Span> {
   var apart = List<Span>()

@@ -12,6 +12,13 @@ test "a span without others keeps what's before, between and after them" {
   expect Span { from: 3, to: 5 }.without(others).is_empty()
 }
 
+test "a span is cut once at each end of the others that's inside it, even at a single place" {
+  others = [(7, 12), (0, 4), (4, 4), (5, 5), (2, 7)].map(((from, to)) => Span { from, to })
+  expect Span { from: 2, to: 10 }.cut_by(others).map(part => (part.from, part.to))
+    == [(2, 4), (4, 5), (5, 7), (7, 10)]
+  expect Span { from: 3, to: 3 }.cut_by(others).is_empty()
+}
+
 test "the flanked part is measured straight out, on either side and in either direction" {
   (edge, other) = (line(0, 0, 10, 0), line(2, -3, 8, 3))
   expect flanked_part(edge, each(other, other.reversed()), 1) == Span { from: 400, to: 600 }

@@ -112,20 +112,11 @@ fn Terrain.covered_parts(self, region: Region, course: Course) -> List<Span> {
   contacts =
     region.sides_around(@area_around(course)).filter_map(side => contact(side, course, @tolerance))
 
-  // The edge can only go into or out of the zone at these.
-  var marks = contacts.flat_map(met => [met.from, met.to]) + [0, edge.length()]
-  marks.sort()
-  marks.dedup()
-  var covered = List<Span>()
-  for at in 1..marks.size {
-    (from, to) = (marks[at - 1], marks[at])
-    is_on_rim = contacts.any(met => met.has(from))
-    if is_on_rim or region.winding_between(edge.point_at(from), edge.point_at(to)) != 0 {
-      covered.push(Span { from, to })
-    }
-  }
-
-  covered
+  // The edge can only go into or out of the zone where a side meets it.
+  spans.whole(edge).cut_by(contacts).filter(part => {
+    is_on_rim = contacts.any(met => met.has(part.from))
+    is_on_rim or region.winding_between(edge.point_at(part.from), edge.point_at(part.to)) != 0
+  })
 }
 
 // From the first place where a zone's side meets an edge to the last. They meet where they cross,
