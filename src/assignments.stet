@@ -1,5 +1,5 @@
 // Finds which parts of each boundary are already on record as one neighbor's to keep.
-import ./boundaries { Boundary }
+import ./boundaries { Boundary, Tape }
 import ./corners { Corners }
 import ./geometry { Point, Tolerance }
 import ./placement { Placement }
@@ -146,18 +146,12 @@ fn Assignments.keeping(self, run: Run, boundary: Boundary) -> Keeping {
 fn Assignments.runs_along(self, boundary: Boundary) -> List<Run> {
   claim if @is_empty() { result.is_empty() }
 
-  var found = List<Run>(), start = 0
-  for edge in boundary.edges {
-    for run in @runs.get(edge) else [] {
-      owner = @listed[run.index].owner
-      if owner != boundary.left and owner != boundary.right { continue }
-      found.push(Run { ..run, span: Span { from: start + run.span.from, to: start + run.span.to } })
-    }
+  if @runs.is_empty() { return [] }
 
-    start += edge.length()
-  }
-
-  found
+  Tape(boundary).runs_along(edge => (@runs.get(edge) else []).filter(run => {
+    owner = @listed[run.index].owner
+    owner == boundary.left or owner == boundary.right
+  }))
 }
 
 // A free part between two runs, no longer than the tolerance, joins the one that's listed first.

@@ -2,6 +2,8 @@
 part proofs/boundaries
 
 import ./geometry { Point, Segment }
+import ./runs { Run }
+import ./spans { Span }
 import ./survey { Survey }
 
 // An unbroken line between two owners' land. The one whose name sorts first is on its left.
@@ -200,7 +202,7 @@ pub fn Boundary.length(self) -> Int { @edges.sum(edge => edge.length()) }
 pub fn Boundary.is_ring(self) -> Bool { @edges.first()?.from == @edges.last()?.to }
 
 // Finds places by their distance from a boundary's start, without walking it again for each one.
-pub type Tape { edges: List<Segment>, starts: List<Int>, length: Int }
+pub type Tape { edges: List<Segment>, starts: List<Int>, pub readonly length: Int }
 
 pub fn Tape.new(boundary: Boundary) -> Tape {
   var starts = List<Int>(), end = 0
@@ -212,9 +214,32 @@ pub fn Tape.new(boundary: Boundary) -> Tape {
   Tape { edges: boundary.edges, starts, length: end }
 }
 
+// Gathers the runs on each edge, and measures them from the boundary's start.
+pub fn Tape.runs_along(self, on_edge: fn(Segment) -> List<Run>) -> List<Run> {
+  var found = List<Run>()
+  for at, edge in @edges {
+    start = @starts[at]
+    for run in on_edge(edge) {
+      found.push(Run { ..run, span: Span { from: start + run.span.from, to: start + run.span.to } })
+    }
+  }
+
+  found
+}
+
+// The point at a distance, in centimeters. On a ring, it may be past the start again.
+pub fn Tape.point_at(self, distance: Int) -> Point {
+  at = @edge_at(distance)
+  @edges[at].point_at(distance % @length - @starts[at])
+}
+
+fn Tape.edge_at(self, distance: Int) -> Int {
+  @starts.partition_point(start => start <= distance % @length) - 1
+}
+
 // The points between two distances, in centimeters. On a ring, they may be past the start again.
 pub fn Tape.path(self, from: Int, to: Int) -> List<Point> {
-  var at = @starts.partition_point(start => start <= from % @length) - 1
+  var at = @edge_at(from)
   var start = from - from % @length + @starts[at]
   var points: List<Point> = [@edges[at].point_at(from - start)]
   while start < to {

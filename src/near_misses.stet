@@ -1,9 +1,9 @@
 // Finds where a zone runs beside a boundary without covering it. The fence there isn't priced as
 // that zone's ground, which may be right, or may mean that a corner was written down wrong.
-import ./boundaries { Boundary }
+import ./boundaries { Boundary, Tape }
 import ./geometry { Point }
 import ./layout { Layout }
-import ./spans { Span }
+import ./spans
 import ./units { Meters }
 
 // A zone that crosses a boundary at a slant can be close beside it for this far.
@@ -33,31 +33,24 @@ fn total(parts: [NearMiss]) -> NearMiss {
 
 // Each is unbroken, and goes on around the boundary's corners. Its place is its middle.
 fn missed_parts(boundary: Boundary, ground: Layout) -> List<NearMiss> {
-  // These are all in centimeters from the boundary's start.
-  var by_zone = Map<Int, List<Span>>(), starts = List<Int>(), end = 0
-  for edge in boundary.edges {
-    for run in ground.misses_along(edge) {
-      (zone, span) = (run.index + 1, run.span)
-      by_zone.get_or_insert(zone, []).push(Span { from: end + span.from, to: end + span.to })
+  tape = Tape(boundary)
+  missed = tape.runs_along(edge => ground.misses_along(edge))
+  var parts = List<NearMiss>()
+  for index, runs in missed.group_by(run => run.index) {
+    found = runs.map(run => run.span)
+    unbroken = if boundary.is_ring() {
+      spans.joined_around(found, tape.length)
+    } else {
+      spans.joined(found)
     }
 
-    starts.push(end)
-    end += edge.length()
-  }
-
-  is_ring = boundary.is_ring()
-  var parts = List<NearMiss>()
-  for zone, missed in by_zone {
-    unbroken = if is_ring { spans.joined_around(missed, end) } else { spans.joined(missed) }
     for span in unbroken {
-      middle = (span.from + span.to) / 2 % end
-      at = starts.partition_point(start => start <= middle) - 1
       parts.push(NearMiss {
-        zone,
+        zone: index + 1,
         owner: boundary.left,
         neighbor: boundary.right,
         length: Meters.units(span.length()),
-        place: boundary.edges[at].point_at(middle - starts[at]),
+        place: tape.point_at((span.from + span.to) / 2),
       })
     }
   }
