@@ -1,8 +1,7 @@
 import ./drawing { path, plot, rectangle, run, upright }
-import ./ledger { Statement }
 import ./report
 import ./samples {
-  assigned, at_own_cost, contributions, enclave, refusal, row_of_three, two_fields,
+  assigned, at_own_cost, contributions, enclave, refusal, row_of_three, statements, two_fields,
 }
 import ./settlement { settle }
 import ./terrain { Zone }
@@ -11,10 +10,8 @@ import ./village { Agreement, Fence, Grant, Owner, Village }
 
 const bog = Zone { outline: rectangle(40, 80, 60, 120), cost_percent: 200 }
 
-fn statements(village: Village) -> List<Statement> { settle(village).statements() }
-
 // Says how far north each stretch begins and ends.
-fn stretches(village: Village) -> List<Text> {
+fn reaches(village: Village) -> List<Text> {
   statements(village).flat_map(statement => statement.stretches.map(stretch => {
     ends = [stretch.path[0], stretch.path[stretch.path.size - 1]]
     "{statement.owner} " + ends.map(end => end.y.text().without_trailing_zeros()).join("-")
@@ -25,43 +22,43 @@ fn bob_pays_ann(village: Village) -> Money? { statements(village)[1].balancing.g
 
 test "an owner who's assigned the far end gets one stretch that includes it" {
   var village = two_fields([assigned("Ann", 70, 100)])
-  expect stretches(village) == ["Ann 50-100", "Bob 0-50"] and contributions(village) == [500, 500]
+  expect reaches(village) == ["Ann 50-100", "Bob 0-50"] and contributions(village) == [500, 500]
 
   village.terrain = [bog]
-  expect stretches(village) == ["Ann 60-100", "Bob 0-60"] and contributions(village) == [600, 600]
+  expect reaches(village) == ["Ann 60-100", "Bob 0-60"] and contributions(village) == [600, 600]
 }
 
 test "assignments in the middle make as few stretches as they can" {
-  expect stretches(two_fields([assigned("Ann", 40, 60)])) == ["Ann 40-90", "Bob 0-40", "Bob 90-100"]
+  expect reaches(two_fields([assigned("Ann", 40, 60)])) == ["Ann 40-90", "Bob 0-40", "Bob 90-100"]
 
   village = two_fields([assigned("Bob", 0, 10), assigned("Bob", 20, 30), assigned("Ann", 10, 20)])
-  expect stretches(village) == ["Ann 10-20", "Ann 60-100", "Bob 0-10", "Bob 20-60"]
+  expect reaches(village) == ["Ann 10-20", "Ann 60-100", "Bob 0-10", "Bob 20-60"]
 }
 
 test "an owner who's assigned more than their share is paid for it" {
   village = two_fields([assigned("Ann", 0, 40), assigned("Ann", 40.03, 80)])
-  expect stretches(village) == ["Ann 0-80", "Bob 80-100"]
+  expect reaches(village) == ["Ann 0-80", "Bob 80-100"]
   expect statements(village)[0].stretches[0].assigned == 80
   expect bob_pays_ann(village) == 300 and contributions(village) == [500, 500]
 }
 
 test "a free part no longer than the tolerance joins the assignment that's listed first" {
   ann = assigned("Ann", 0, 70)
-  expect stretches(two_fields([ann, assigned("Bob", 70.05, 100)]))[0] == "Ann 0-70.05"
-  expect stretches(two_fields([assigned("Bob", 70.05, 100), ann]))[0] == "Ann 0-70"
-  expect stretches(two_fields([ann, assigned("Bob", 70.06, 100)]))[0] == "Ann 0-70"
+  expect reaches(two_fields([ann, assigned("Bob", 70.05, 100)]))[0] == "Ann 0-70.05"
+  expect reaches(two_fields([assigned("Bob", 70.05, 100), ann]))[0] == "Ann 0-70"
+  expect reaches(two_fields([ann, assigned("Bob", 70.06, 100)]))[0] == "Ann 0-70"
 }
 
 test "where assignments overlap a little, the one that's listed first counts" {
   (ann, bob) = (assigned("Ann", 0, 50.02), assigned("Bob", 50, 100))
-  expect stretches(two_fields([ann, bob])) == ["Ann 0-50.02", "Bob 50.02-100"]
-  expect stretches(two_fields([bob, ann])) == ["Ann 0-50", "Bob 50-100"]
-  expect stretches(two_fields([assigned("Ann", 0, 50.15), bob]))[0] == "Ann 0-50.15"
+  expect reaches(two_fields([ann, bob])) == ["Ann 0-50.02", "Bob 50.02-100"]
+  expect reaches(two_fields([bob, ann])) == ["Ann 0-50", "Bob 50-100"]
+  expect reaches(two_fields([assigned("Ann", 0, 50.15), bob]))[0] == "Ann 0-50.15"
 }
 
 test "a line may be a little off, may go either way, and ends at a corner that it's near" {
   bob = Assignment { owner: "Bob", line: path([(50.04, 70), (49.97, 0.03)]) }
-  expect stretches(two_fields([bob])) == ["Ann 70-100", "Bob 0-70"]
+  expect reaches(two_fields([bob])) == ["Ann 70-100", "Bob 0-70"]
 }
 
 // Ann's half has fallen down, and Bob's is sound.
@@ -89,10 +86,10 @@ test "each owner bears the repairs at their own cost, and has the only grant for
 
 test "a length at own cost counts toward neither share, whatever they've agreed" {
   var village = two_fields([at_own_cost("Ann", 0, 30)])
-  expect stretches(village) == ["Ann 0-65", "Bob 65-100"] and contributions(village) == [650, 350]
+  expect reaches(village) == ["Ann 0-65", "Bob 65-100"] and contributions(village) == [650, 350]
 
   village.rules.agreements = [Agreement { owner: "Ann", neighbor: "Bob", percent: 20 }]
-  expect stretches(village) == ["Ann 0-44", "Bob 44-100"] and contributions(village) == [440, 560]
+  expect reaches(village) == ["Ann 0-44", "Bob 44-100"] and contributions(village) == [440, 560]
 }
 
 test "a job ends at a length at own cost, which takes in the sliver that joins it" {
@@ -104,7 +101,7 @@ test "a job ends at a length at own cost, which takes in the sliver that joins i
 test "a neighbor who wants better pays the difference on a length at own cost" {
   var village = two_fields([at_own_cost("Ann", 0, 100)])
   village.owners[1].wants = "rail"
-  expect stretches(village) == ["Ann 0-100"]
+  expect reaches(village) == ["Ann 0-100"]
   expect statements(village)[0].work == 2500 and bob_pays_ann(village) == 1500
 }
 
@@ -136,7 +133,7 @@ test "a sliver across a ring's start joins the assignment that's listed first" {
 
 test "a line may cross several boundaries, and is left out where there's none" {
   around = Assignment { owner: "Bob", line: path([(50, 60), (50, 0), (100, 0), (100, 70)]) }
-  expect stretches(Village { ..row_of_three(), assignments: [around] })
+  expect reaches(Village { ..row_of_three(), assignments: [around] })
     == ["Ann 60-100", "Bob 0-60", "Bob 0-70", "Cy 70-100"]
 
   outer = Assignment { owner: each("Ann", "Bob"), line: path([(0, 0), (0, 100)]) }
@@ -162,8 +159,7 @@ test "a mistaken assignment is refused by its number" {
 
 test "a short line is accepted if it ends just where another does" {
   ann = assigned("Ann", 0, 99.98)
-  expect stretches(two_fields([ann, assigned("Bob", 99.98, 100)]))
-    == ["Ann 0-99.98", "Bob 99.98-100"]
+  expect reaches(two_fields([ann, assigned("Bob", 99.98, 100)])) == ["Ann 0-99.98", "Bob 99.98-100"]
   expect refusal(two_fields([ann, assigned("Bob", 99.99, 100)])) == "assignment 2 has no length"
 }
 
@@ -181,7 +177,7 @@ test "a line between two other owners is refused, but within the allowance that 
 
   // If only its end is there, it takes nothing from a neighbor's assignment that's listed after it.
   village.assignments[0].line.insert(0, drawing.point(100, 0))
-  expect stretches(village)[..2] == ["Ann 70-100", "Bob 0-70"]
+  expect reaches(village)[..2] == ["Ann 70-100", "Bob 0-70"]
 }
 
 // Each line is 10 m of one of the four sides that run north, in a row of three fields.

@@ -1,8 +1,6 @@
+import ./samples { rail, stone, wire }
 import ./sections { OldFence }
 
-const wire = Standard { name: "wire", price: 10 }
-const rail = Standard { name: "rail", price: 25 }
-const stone = Standard { name: "stone", price: 80 }
 const plain_terms = Terms { required: wire, left_wants: wire, right_wants: wire, left_percent: 50 }
 const gap = Section { length: 1000, ground: 100 }
 

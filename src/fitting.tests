@@ -5,12 +5,10 @@ import ./deals { Task }
 import ./drawing { plot, upright }
 import ./geometry { Point }
 import ./report
-import ./samples { row_of_three }
+import ./samples { row_of_three, tolerance, with_plots }
 import ./settlement { settle }
 import ./terrain { Zone }
 import ./village { Fence, Owner, Village }
-
-const tolerance = 5  // the default
 
 // The length of each task on each kind of ground, between two owners.
 type Work = Map<((Text, Text), Task, Int), Int>
@@ -45,7 +43,7 @@ fn three_fields(bobs: Offset, cys: Offset) -> Village {
     ("Cy", [(cys, 10_000), (5000, 10_000), (5000, 15_000)]),
   ]
   plots = outlines.map(((owner, corners)) => plot(owner, corners.map(((x, y)) => upright(x, y))))
-  Village { ..row_of_three(), plots }
+  with_plots(plots)
 }
 
 const beside_cy = ((pair("Bob", "Cy"), Task.build, 100), 5000)

@@ -17,7 +17,7 @@ fn run_changed(from: Str, to: Str) -> CommandResult {
   run_command("", input: example_text().replace(from, to))
 }
 
-fn refusal(message: Str) -> CommandResult {
+fn refused_with(message: Str) -> CommandResult {
   CommandResult { exit_code: 1, stderr: "fence-shares: {message}\n" }
 }
 
@@ -32,7 +32,7 @@ test "an owner can be given just their own statement" with scenarios {
     bobs = example_report.split_text("\n\n").get(1) else panic("Bob is second")
     expect run_command("village.json --owner Bob") == CommandResult { stdout: "{bobs}\n" }
     expect run_command("village.json --owner Bob --json").stdout.starts_with(`{"owner":"Bob",`)
-    expect run_command("village.json --owner Di") == refusal(`"Di" isn't one of the owners`)
+    expect run_command("village.json --owner Di") == refused_with(`"Di" isn't one of the owners`)
   })
 }
 
@@ -68,7 +68,7 @@ test "the settlement is written as JSON" with scenarios {
 }
 
 // Ann and Bob's fields, with this list of assignments.
-fn two_fields(assignments: Str) -> Text {
+fn two_fields_json(assignments: Str) -> Text {
   `{"standards": [{"name": "wire", "price": 10}],`
     + `"owners": [{"name": "Ann", "requires": "wire"}, {"name": "Bob", "requires": "wire"}],`
     + `"plots": [{"owner": "Ann", "outline": [[0, 0], [50, 0], [50, 100], [0, 100]]},`
@@ -77,7 +77,7 @@ fn two_fields(assignments: Str) -> Text {
 }
 
 test "assignments are read, and are in the JSON of a statement" with scenarios {
-  village = two_fields(
+  village = two_fields_json(
     `[{"owner": "Ann", "line": [[50, 0], [50, 30]], "at_own_cost": true},`
       + `{"owner": "Ann", "line": [[50, 30], [50, 40]]}]`
   )
@@ -85,12 +85,12 @@ test "assignments are read, and are in the JSON of a statement" with scenarios {
     printed = run_command("--json --owner Ann", input: village).stdout
     expect printed.contains(`"length":65.00,"upkeep":65.00,"assigned":40.00,"at_own_cost":30.00,`)
     expect run_command("", input: village.replace("[50, 30], [50, 40]", "[50, 20], [50, 40]"))
-      == refusal("assignments 1 and 2 overlap near (50.00, 20.00)")
+      == refused_with("assignments 1 and 2 overlap near (50.00, 20.00)")
   })
 }
 
 test "the stretches are printed as assignments, which the village can be given" with scenarios {
-  village = two_fields(`[{"owner": "Ann", "line": [[50, 0], [50, 30]], "at_own_cost": true}]`)
+  village = two_fields_json(`[{"owner": "Ann", "line": [[50, 0], [50, 30]], "at_own_cost": true}]`)
   anns = `{"owner":"Ann","line":[[50.00,0.00],[50.00,30.00]],"at_own_cost":true},`
     + `{"owner":"Ann","line":[[50.00,30.00],[50.00,65.00]],"at_own_cost":false}`
   bobs = `{"owner":"Bob","line":[[50.00,65.00],[50.00,100.00]],"at_own_cost":false}`
@@ -98,10 +98,10 @@ test "the stretches are printed as assignments, which the village can be given" 
   with_tool(() => {
     printed = run_command(options, input: village)
     expect printed == CommandResult { stdout: "[{anns},{bobs}]\n" }
-    expect run_command(options, input: two_fields(printed.stdout)) == printed
+    expect run_command(options, input: two_fields_json(printed.stdout)) == printed
     expect run_command("{options} --owner Bob", input: village).stdout == "[{bobs}]\n"
     expect run_command("{options} --owner Di", input: village)
-      == refusal(`"Di" isn't one of the owners`)
+      == refused_with(`"Di" isn't one of the owners`)
 
     all_anns = village.replace("[50, 30]", "[50, 100]")
     expect run_command("{options} --owner Bob", input: all_anns) == CommandResult { stdout: "[]\n" }
@@ -111,15 +111,15 @@ test "the stretches are printed as assignments, which the village can be given" 
 test "a mistake in the village is refused, and says where it is" with scenarios {
   with_tool(() => {
     expect run_changed("[140, 30], [100, 30]", "[140, 30], [90, 30]")
-      == refusal(`plot 2 (Bob) and plot 3 (Cy) overlap near (100.00, 30.00)`)
+      == refused_with(`plot 2 (Bob) and plot 3 (Cy) overlap near (100.00, 30.00)`)
     expect run_changed(`"wire", "price": 10.00`, `"wyre", "price": 10.00`)
-      == refusal(`"wire" isn't one of the standards`)
-    expect run_changed("25.00", "-25") == refusal(`"standards[1].price": can't be negative`)
+      == refused_with(`"wire" isn't one of the standards`)
+    expect run_changed("25.00", "-25") == refused_with(`"standards[1].price": can't be negative`)
     expect run_changed("25.00", "25.001")
-      == refusal(`"standards[1].price": must have at most 2 digits after the point`)
+      == refused_with(`"standards[1].price": must have at most 2 digits after the point`)
     expect run_changed("[140, 0]", "[14000000, 0]")
-      == refusal(`"plots[2].outline[1][0]": must be -10000000 to 10000000`)
-    expect run_changed("household_cap", "cap") == refusal(
+      == refused_with(`"plots[2].outline[1][0]": must be -10000000 to 10000000`)
+    expect run_changed("household_cap", "cap") == refused_with(
       `"rules.grant": line 25: the name at column 32 isn't allowed here. Did you mean household_cap?`
     )
   })
@@ -127,7 +127,7 @@ test "a mistake in the village is refused, and says where it is" with scenarios 
 
 // Ann and Bob each have repairs of 120.00, which the grant is enough for.
 fn with_voucher(voucher: Str) -> Text {
-  two_fields(
+  two_fields_json(
     `[], "fences": [{"line": [[50, 0], [50, 100]], "standard": "wire", "damage_percent": 24}],`
       + `"rules": {"grant": {"total": 1000, "household_cap": 1000, "voucher": `
       + "{voucher}}}"
@@ -156,11 +156,11 @@ test "a voucher that's worth nothing, or has part of a cent, is refused" with sc
   with_tool(() => {
     for voucher in ["0", "-5"] {
       expect run_command("", input: with_voucher(voucher))
-        == refusal(`"rules.grant.voucher": must be more than zero`)
+        == refused_with(`"rules.grant.voucher": must be more than zero`)
     }
 
     expect run_command("", input: with_voucher("0.005"))
-      == refusal(`"rules.grant.voucher": must have at most 2 digits after the point`)
+      == refused_with(`"rules.grant.voucher": must have at most 2 digits after the point`)
   })
 }
 
@@ -253,11 +253,11 @@ test "all four kinds of warning are given in order, unless the owner is unknown"
       "fence-shares: warning: assignment 1 is on no shared boundary, so it's left out",
     ]
     expect run_command("{options} --owner bob", input: village)
-      == refusal(`"bob" isn't one of the owners`)
+      == refused_with(`"bob" isn't one of the owners`)
 
     // A mistake in the village comes first.
     expect run_command("{options} --owner bob", input: village.replace("[0, 30]", "[0, 0]"))
-      == refusal("assignment 1 has no length")
+      == refused_with("assignment 1 has no length")
   })
 }
 
@@ -291,11 +291,12 @@ test "a reader that goes away ends the tool with 141" with scenarios {
 }
 
 test "an assignment on no shared boundary is warned of, and changes no amount" with scenarios {
-  village = two_fields(`[{"owner": "Ann", "line": [[100, 0], [100, 30]], "at_own_cost": true}]`)
+  village =
+    two_fields_json(`[{"owner": "Ann", "line": [[100, 0], [100, 30]], "at_own_cost": true}]`)
   options = each("", "--owner Bob", "--assignments")
   with_tool(() => {
     expect run_command(options, input: village) == CommandResult {
-      stdout: run_command(options, input: two_fields("[]")).stdout,
+      stdout: run_command(options, input: two_fields_json("[]")).stdout,
       stderr: "fence-shares: warning: assignment 1 is on no shared boundary, so it's left out\n",
     }
 
@@ -305,7 +306,7 @@ test "an assignment on no shared boundary is warned of, and changes no amount" w
 }
 
 test "one that's partly on a boundary isn't, and nor is a fence" with scenarios {
-  village = two_fields(
+  village = two_fields_json(
     `[{"owner": "Ann", "line": [[0, 0], [50, 0], [50, 30]], "at_own_cost": true}],`
       + `"fences": [{"line": [[100, 0], [100, 100]], "standard": "wire"}]`
   )

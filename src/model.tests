@@ -7,14 +7,13 @@ import ./drawing { slanted, upright }
 import ./geometry { Point }
 import ./grants { Urgency }
 import ./ledger { Statement }
+import ./samples { one_of, statements, tolerance }
 import ./settlement { settle }
 import ./sketches {
   Area, Deed, Needs, Sketch, Three, Title, Titles, Wall, assignments_for, cell_size, names, quarter,
 }
 import ./units { Meters, Money }
 import ./village { Village }
-
-fn statements_of(village: Village) -> List<Statement> { settle(village).statements() }
 
 fn rounded(amount: Int, divisor: Int) -> Int { (2 * amount + divisor) / (2 * divisor) }
 
@@ -412,8 +411,8 @@ fn Sketch.in_vouchers(self, exact: [Int], repairs: [Tiers], voucher: Int) -> Lis
 
 fn Sketch.compare(self, village: Village, place: fn(Int, Int) -> Point, titles: Titles = Map()) {
   settled = settle(village)
-  statements = settled.statements()
-  stated = statements.map(statement => @read(statement))
+  given = settled.statements()
+  stated = given.map(statement => @read(statement))
   turns = @turns_taken(stated, titles, place)
   modeled = [0, 1, 2].map(owner => @owed_by(owner, titles, turns, place))
   expect stated == modeled.map(((owed, _)) => owed)
@@ -424,13 +423,13 @@ fn Sketch.compare(self, village: Village, place: fn(Int, Int) -> Point, titles: 
     grants = @in_vouchers(grants, repairs, voucher.units)
   }
 
-  for owner, statement in statements {
+  for owner, statement in given {
     owed = modeled[owner].0
     expect statement.grant.units == grants[owner]
     expect statement.contribution.units == owed.share + owed.upgrade - owed.credit - grants[owner]
 
     for neighbor, payment in statement.balancing {
-      theirs = statements.first_where(other => other.owner == neighbor) else panic("it's an owner")
+      theirs = given.first_where(other => other.owner == neighbor) else panic("it's an owner")
       expect theirs.balancing.get(statement.owner) == -payment
     }
   }
@@ -466,7 +465,7 @@ data Shortage { total_tenths: Tenths, cap_tenths: Tenths }
 type Tenths = Int where 1 <= it <= 12
 
 fn Sketch.short_by(self, shortage: Shortage) -> Sketch {
-  repairs = statements_of(@village(upright)).sum(statement => statement.repairs.units)
+  repairs = statements(@village(upright)).sum(statement => statement.repairs.units)
   Sketch {
     ..self,
     grant: u16(min(repairs * shortage.total_tenths / 10, u16.max_value())),
@@ -523,10 +522,6 @@ fn points_near(point: Point, reach: Int) -> List<Point> {
 
   near
 }
-
-fn one_of(points: [Point], edit rng: random.Rng) -> Point { points[rng.below(points.size)] }
-
-const tolerance = 5  // the default, in centimeters
 
 test "corners that disagree are settled as if they were all at the westernmost" (
   sketch: Sketch,
@@ -644,7 +639,7 @@ fn Sketch.expect_one_keeper_each(self, titles: Titles) {
   }
 
   village = Village { ..@village(upright), assignments: assignments_for(titles, upright) }
-  for owner, statement in statements_of(village) {
+  for owner, statement in statements(village) {
     for stretch in statement.stretches {
       var length = 0, upkeep = 0
       for centimeter in centimeters_of(stretch.path) {
@@ -693,7 +688,7 @@ test "wanting better changes nobody's grant, and costs no other owner more" (ske
   var keener = copy sketch
   dearest = [0, 1, 2].find_max_by(standard => sketch.price(standard)) else panic("there are three")
   keener.needs[1] = Needs { ..sketch.needs[1], wants: Three(dearest), beside_next: none }
-  (before, after) = (statements_of(sketch.village(upright)), statements_of(keener.village(upright)))
+  (before, after) = (statements(sketch.village(upright)), statements(keener.village(upright)))
   expect after.map(statement => statement.grant) == before.map(statement => statement.grant)
   expect after[0].contribution <= before[0].contribution
   expect after[2].contribution <= before[2].contribution

@@ -1,8 +1,7 @@
 import random
 import ./drawing { path, plot, rectangle, slanted, upright }
 import ./fitting
-import ./samples { assigned, at_own_cost, enclave, row_of_three, two_fields }
-import ./settlement { settle }
+import ./samples { assigned, at_own_cost, enclave, row_of_three, statements, two_fields }
 import ./sketches { Deed, Sketch, assignments_for }
 import ./terrain { Zone }
 import ./units { Meters }
@@ -18,10 +17,10 @@ test "the list keeps the stretches where they are when the ground changes" {
   expect later.assignments
     == [at_own_cost("Ann", 0, 30), assigned("Ann", 30, 65), assigned("Bob", 65, 100)]
   expect assignments(later) == later.assignments
-  expect settle(later).statements().map(statement => statement.contribution) == [650, 350]
+  expect statements(later).map(statement => statement.contribution) == [650, 350]
 
   later.terrain = [Zone { outline: rectangle(40, 80, 60, 120), cost_percent: 200 }]
-  [ann, bob] = settle(later).statements() else panic("two owners")
+  [ann, bob] = statements(later) else panic("two owners")
   expect assignments(later) == later.assignments
   expect ann.balancing.get("Bob") == 100 and [ann.contribution, bob.contribution] == [750, 450]
 }
@@ -52,7 +51,7 @@ test "a stretch that's shorter than the tolerance is kept, even at a corner" {
   village.rules.agreements = [Agreement { owner: "Bob", neighbor: "Ann", percent: each(20, 80) }]
 
   later = a_year_on(village)
-  expect 0 < settle(later).statements()[1].stretches[0].length <= 0.05
+  expect 0 < statements(later)[1].stretches[0].length <= 0.05
   expect assignments(later) == later.assignments
 }
 
@@ -66,21 +65,21 @@ test "a centimeter that has no line is left to the assignments beside it" {
     Assignment { owner: "Ann", line: path([(0, 0), (0.18, 0.18)]), at_own_cost: true },
   ]
   village.rules.agreements = [Agreement { owner: "Ann", neighbor: "Bob", percent: 1 }]
-  expect settle(village).statements()[0].stretches[0].jobs.map(job => job.length) == [0.25, 0.01]
+  expect statements(village)[0].stretches[0].jobs.map(job => job.length) == [0.25, 0.01]
   expect assignments(a_year_on(village)).map(one => one.line)
     == [path([(0, 0), (0.18, 0.18)]), path([(0.18, 0.18), (0.71, 0.71)])]
 }
 
 test "with nothing at own cost, the list is the statements' stretches" (sketch: Sketch) {
   village = sketch.village(slanted)
-  expect assignments(village) == settle(village).statements().flat_map(statement => {
+  expect assignments(village) == statements(village).flat_map(statement => {
     statement.stretches.map(stretch => Assignment { owner: statement.owner, line: stretch.path })
   })
 }
 
 // Every stretch, after its owner.
-fn stretches(village: Village) -> List<(Text, deals.Stretch)> {
-  settle(village).statements().flat_map(statement => {
+fn owners_stretches(village: Village) -> List<(Text, deals.Stretch)> {
+  statements(village).flat_map(statement => {
     statement.stretches.map(stretch => (statement.owner, stretch))
   })
 }
@@ -91,7 +90,7 @@ fn expect_stretches_stay(village: Village) {
   later.terrain = []
   for edit agreement in later.rules.agreements { agreement.percent = 100 - agreement.percent }
 
-  (before, after) = (stretches(village), stretches(later))
+  (before, after) = (owners_stretches(village), owners_stretches(later))
   expect after.size == before.size
   slack = village.rules.tolerance * 2
   for i, (owner, was) in before {

@@ -2,7 +2,7 @@
 // slow model that shares no code with the library.
 import math { tau }
 import ./drawing { plot, rectangle, slanted, upright }
-import ./samples { row_of_three }
+import ./samples { refusal, row_of_three }
 import ./settlement { settle }
 import ./terrain { Zone }
 import ./village { Village }
@@ -72,13 +72,11 @@ fn flaws(pegs: [Peg]) -> List<Verdict> {
 }
 
 fn verdict(village: Village) -> Verdict {
-  _ = settle(village) catch problem {
-    if "{problem}".ends_with("has no area") { return :no_area }
-    expect "{problem}".contains("crosses itself near")
-    return :crosses_itself
-  }
-
-  :sound
+  said = refusal(village)
+  if said == "accepted" { return :sound }
+  if said.ends_with("has no area") { return :no_area }
+  expect said.contains("crosses itself near")
+  :crosses_itself
 }
 
 test "an outline is refused just when it crosses itself or encloses nothing" (

@@ -1,8 +1,5 @@
+import ./samples { rail, stone, wire }
 import ./sections { OldFence }
-
-const wire = Standard { name: "wire", price: 10 }
-const rail = Standard { name: "rail", price: 25 }
-const stone = Standard { name: "stone", price: 80 }
 
 // Ten meters of ground that costs half as much again.
 const bare = Section { length: 1000, ground: 150 }

@@ -1,5 +1,5 @@
 import ./drawing { upright }
-import ./samples { assigned, at_own_cost, row_of_three, two_fields }
+import ./samples { assigned, at_own_cost, row_of_three, statements, two_fields }
 import ./sketches { Sketch }
 import ./village { Agreement }
 import ./terrain
@@ -23,7 +23,7 @@ fn position_of(label: Str, rows: [Row]) -> Size {
 fn sum_of(rows: [Row]) -> Int { rows.sum(row => row.cents) }
 
 test "the lines of a printed statement add up to its totals" (sketch: Sketch) {
-  for statement in settlement.settle(sketch.village(upright)).statements() {
+  for statement in statements(sketch.village(upright)) {
     rows = rows_of(owner_report(statement))
     work = position_of("  Work on your stretches", rows)
     total = position_of("  Your contribution, made up of", rows)
@@ -50,17 +50,17 @@ test "an owner with no stretch is told so, and easy ground is noted as hard grou
   var village = row_of_three()
   village.rules.agreements = [Agreement { owner: "Ann", neighbor: "Bob", percent: 0 }]
   village.terrain = [terrain.Zone { outline: drawing.rectangle(90, 0, 110, 100), cost_percent: 80 }]
-  reports = settlement.settle(village).statements().map(owner_report)
+  reports = statements(village).map(owner_report)
   expect reports[0].starts_with("Ann\n  No stretch to keep up.\n")
   expect reports[2].contains("build  50.00 m  400.00  on ground at 80%\n")
 }
 
 test "what's assigned is noted under a stretch's path" {
-  reports = settlement.settle(two_fields([assigned("Ann", 70, 100)])).statements().map(owner_report)
+  reports = statements(two_fields([assigned("Ann", 70, 100)])).map(owner_report)
   expect reports[0].contains("(50.00, 100.00)\n    assigned 30.00 m\n    build  50.00 m  500.00\n")
   expect not reports[1].contains("assigned")
 
-  own = settlement.settle(two_fields([at_own_cost("Ann", 0, 30)])).statements()[0]
+  own = statements(two_fields([at_own_cost("Ann", 0, 30)]))[0]
   expect owner_report(own).lines()[2..6] == [
     "    from (50.00, 0.00) to (50.00, 65.00)",
     "    assigned 30.00 m, 30.00 m of it at your own cost",

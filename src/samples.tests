@@ -1,14 +1,19 @@
-// A small village for tests to start from.
+// Small villages for tests to start from, and short ways to ask how one is settled.
+import random
 import ./drawing { path, plot, rectangle }
 import ./geometry { Coordinate }
+import ./ledger { Statement }
 import ./sections { Standard }
 import ./settlement { settle }
+import ./survey { Plot }
 import ./units { Money, Percent }
 import ./village { Assignment, Fence, Owner, Village }
 
 pub const wire = Standard { name: "wire", price: 10 }
 pub const rail = Standard { name: "rail", price: 25 }
 pub const stone = Standard { name: "stone", price: 80 }
+
+pub const tolerance = 5  // the default, in centimeters
 
 // Ann, Bob and Cy are in a row from west to east, with boundaries of 100 m at x = 50 and x = 100.
 pub fn row_of_three() -> Village {
@@ -55,11 +60,19 @@ pub fn enclave(assignments: [Assignment]) -> Village {
   Village { ..two_fields(assignments), plots }
 }
 
+// The owners are still Ann, Bob and Cy.
+pub fn with_plots(plots: [Plot]) -> Village { Village { ..row_of_three(), plots: copy plots } }
+
+pub fn statements(village: Village) -> List<Statement> { settle(village).statements() }
+
 pub fn contributions(village: Village) -> List<Money> {
-  settle(village).statements().map(statement => statement.contribution)
+  statements(village).map(statement => statement.contribution)
 }
 
+// The message that the village is refused with, or else "accepted".
 pub fn refusal(village: Village) -> Text {
   _ = settle(village) catch problem { return "{problem}" }
   "accepted"
 }
+
+pub fn one_of<T: Copy>(choices: [T], edit rng: random.Rng) -> T { choices[rng.below(choices.size)] }

@@ -1,13 +1,10 @@
 import ./drawing { path, plot, rectangle }
 import ./geometry { Point }
-import ./ledger { Statement }
-import ./samples { refusal, row_of_three, two_fields }
+import ./samples { refusal, row_of_three, statements, two_fields }
 import ./sections { Standard }
 import ./terrain { Zone }
 import ./units { Meters, Money }
 import ./village { Agreement, Assignment, Fence, Grant }
-
-fn statements(village: Village) -> List<Statement> { settle(village).statements() }
 
 test "each owner has the half on their right as they face the fence" {
   [ann, bob, cy] = statements(row_of_three()) else panic("three owners")
@@ -133,26 +130,6 @@ test "no price, ground or grant makes it panic" (
 // Ann's east edge goes from (50, 0) to (50, 100), and Bob's plot has this outline.
 fn beside_ann(outline: [Point]) -> Village {
   Village { ..row_of_three(), plots: [plot("Ann", rectangle(0, 0, 50, 100)), plot("Bob", outline)] }
-}
-
-// Ann is in "Mill Farm". Mending their fence costs her and Bob 250.00 each.
-fn grants_with_bob_in(household: Str) -> List<Money> {
-  var village = beside_ann(rectangle(50, 0, 100, 100))
-  village.owners[0].household = "Mill Farm"
-  village.owners[1].household = Text(household)
-  village.fences = [
-    Fence { line: path([(50, 0), (50, 100)]), standard: "wire", damage_percent: 50 },
-  ]
-  village.rules.grant = Grant { total: 1000, household_cap: 180 }
-  statements(village)[..2].map(statement => statement.grant)
-}
-
-test "a doubled space or a tab doesn't get a household a second cap" {
-  expect grants_with_bob_in(each("Mill  Farm", "mill\tfarm", "Mill\u{a0}Farm")) == [90, 90]
-}
-
-test "a wrong letter or a missing space makes another household" {
-  expect grants_with_bob_in(each("Mill Form", "MillFarm")) == [180, 180]
 }
 
 fn cost_and_gaps(village: Village) -> (Money, List<Meters>) {

@@ -1,13 +1,34 @@
-// Writes names of known words, with any case and any white space, and expects the words alone to
-// say whether two names are the same.
+// Which ways of writing a name make one household, with one cap, or one owner.
 import random
-import ./drawing { path }
-import ./samples { row_of_three }
+import ./samples { one_of, row_of_three, statements, two_fields, wire_fence }
 import ./settlement { settle }
 import ./units { Money }
-import ./village { Fence, Grant, Owner, Village }
+import ./village { Grant, Owner, Village }
 
-// All of Unicode's white space.
+// Ann and Bob are in these households. Each has repairs of 500.00, and the cap is 200.00.
+fn with_households(take anns: Text?, take bobs: Text?) -> Village {
+  var village = two_fields([])
+  village.owners[0].household = anns
+  village.owners[1].household = bobs
+  village.fences = [wire_fence(0, 100, 100)]
+  village.rules.grant = Grant { total: 1000, household_cap: 200 }
+  village
+}
+
+fn grants(take anns: Text?, take bobs: Text?) -> List<Money> {
+  statements(with_households(anns, bobs)).map(statement => statement.grant)
+}
+
+test "a doubled space or a tab doesn't get a household a second cap" {
+  expect grants("Mill Farm", each("Mill  Farm", "mill\tfarm", "Mill\u{a0}Farm")) == [100, 100]
+}
+
+test "a wrong letter or a missing space makes another household" {
+  expect grants("Mill Farm", each("Mill Form", "MillFarm")) == [200, 200]
+}
+
+// These write names of known words, with any case and any of Unicode's white space, and expect the
+// words alone to say whether two names are the same.
 const blanks = (
   "\t\n\u{b}\u{c}\r \u{85}\u{a0}\u{1680}\u{2000}\u{2001}\u{2002}\u{2003}\u{2004}"
     + "\u{2005}\u{2006}\u{2007}\u{2008}\u{2009}\u{200a}\u{2028}\u{2029}\u{202f}\u{205f}\u{3000}"
@@ -46,14 +67,8 @@ test "households have one cap if their names have the same words, and otherwise 
   hands: [Hand; 2],
 ) {
   for other in Name.all {
-    var village = row_of_three()
-    village.owners[0].household = hands[0].write(name)
-    village.owners[1].household = hands[1].write(other)
-    village.fences = [
-      Fence { line: path([(50, 0), (50, 100)]), standard: "wire", damage_percent: 50 },
-    ]
-    village.rules.grant = Grant { total: 1000, household_cap: 180 }
-    expect settle(village).granted == if name == other { 180 } else { 360 }
+    grant: Money = if name == other { 100 } else { 200 }
+    expect grants(hands[0].write(name), hands[1].write(other)) == [grant, grant]
   }
 }
 
@@ -68,23 +83,9 @@ test "owners are refused if their names have the same words, and otherwise accep
     if name == other {
       expect settle(village) fails :repeated_owner(_)
     } else {
-      expect settle(village).statements().size == 5
+      expect statements(village).size == 5
     }
   }
-}
-
-// Ann and Bob are in these households. Each has repairs of 500.00, and the cap is 200.00.
-fn with_households(take anns: Text?, take bobs: Text?) -> Village {
-  var village = samples.two_fields([])
-  village.owners[0].household = anns
-  village.owners[1].household = bobs
-  village.fences = [samples.wire_fence(0, 100, 100)]
-  village.rules.grant = Grant { total: 1000, household_cap: 200 }
-  village
-}
-
-fn grants(take anns: Text?, take bobs: Text?) -> List<Money> {
-  settle(with_households(anns, bobs)).statements().map(statement => statement.grant)
 }
 
 test "a household is listed as its first member by name spells it, whoever is listed first" {
@@ -163,8 +164,6 @@ fn typed(name: [Letter], edit rng: random.Rng) -> Text {
 
   text
 }
-
-fn one_of(texts: [Text], edit rng: random.Rng) -> Text { texts[rng.below(texts.size)] }
 
 test "households have one cap if their names have the same letters, however they're typed" (
   name: [Letter; 3],

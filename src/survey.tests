@@ -1,15 +1,11 @@
 import ./drawing { line, path, plot, rectangle }
+import ./samples { refusal, with_plots }
 import ./units { Meters }
 
 // The edges of one owner that another plot has too.
 fn common_edges(plots: [Plot], owner: Str) -> List<Segment> {
   edges = Survey(plots, 0.05).billed_edges
   edges.filter((edge, left) => left == owner and edges.has(edge.reversed())).keys().sorted()
-}
-
-fn refusal(plots: [Plot]) -> Text {
-  _ = Survey(plots, 0.05) catch problem { return "{problem}" }
-  "accepted"
 }
 
 const ann = plot("Ann", rectangle(0, 0, 10, 10))
@@ -53,25 +49,26 @@ test "an outline may go in and out along one line, to draw a hole" {
 }
 
 test "plots that overlap are refused" {
-  expect refusal([ann, plot("Bob", rectangle(8, 2, 20, 6))])
+  expect refusal(with_plots([ann, plot("Bob", rectangle(8, 2, 20, 6))]))
     == "plot 1 (Ann) and plot 2 (Bob) overlap near (10.00, 2.00)"
-  expect refusal([ann, plot("Bob", rectangle(4, 4, 6, 6))])
+  expect refusal(with_plots([ann, plot("Bob", rectangle(4, 4, 6, 6))]))
     == "plot 2 (Bob) and plot 1 (Ann) overlap near (4.00, 4.00)"
-  expect refusal([ann, ann]) == "plot 1 (Ann) and plot 2 (Ann) overlap near (0.00, 0.00)"
+  expect refusal(with_plots([ann, ann]))
+    == "plot 1 (Ann) and plot 2 (Ann) overlap near (0.00, 0.00)"
 }
 
 test "an outline that crosses itself is refused, even at a corner" {
-  expect refusal([plot("Ann", path([(0, 0), (10, 10), (10, 0), (0, 10)]))])
+  expect refusal(with_plots([plot("Ann", path([(0, 0), (10, 10), (10, 0), (0, 10)]))]))
     == "plot 1 (Ann) crosses itself near (5.00, 5.00)"
-  expect refusal([plot("Ann", path([(0, 0), (5, 5), (10, 10), (10, 0), (0, 10)]))])
+  expect refusal(with_plots([plot("Ann", path([(0, 0), (5, 5), (10, 10), (10, 0), (0, 10)]))]))
     == "plot 1 (Ann) crosses itself near (5.00, 5.00)"
-  expect refusal([plot("Ann", ann.outline + ann.outline)])
+  expect refusal(with_plots([plot("Ann", ann.outline + ann.outline)]))
     == "plot 1 (Ann) crosses itself near (0.00, 0.00)"
 }
 
 test "an outline with nothing inside it is refused" {
   outline = each(path([]), path([(1, 1)]), path([(0, 0), (5, 5), (9, 9)]), rectangle(0, 0, 9, 0.04))
-  expect refusal([plot("Ann", outline)]) == "plot 1 (Ann) has no area"
+  expect refusal(with_plots([plot("Ann", outline)])) == "plot 1 (Ann) has no area"
 }
 
 type Place = Int where 0 <= it <= 5
@@ -94,12 +91,12 @@ test "rectangles are refused just when two of them cover the same square" (
     plot("Ann", rectangle(Meters(x), Meters(y), Meters(x + width), Meters(y + height)))
   })
 
-  expect refusal(plots).contains(if is_overlap { "overlap" } else { "accepted" })
+  expect refusal(with_plots(plots)).contains(if is_overlap { "overlap" } else { "accepted" })
 }
 
 test "plots that fit exactly are accepted, though they have corners just short of a sharp tip" {
   south = plot("Ann", rectangle(-50, -50, 100, 0))
   wedge = plot("Bob", path([(0, 0), (0.11, 0), (100, 0), (100, 50)]))
   north = plot("Cy", path([(0, 0), (0.10, 0.05), (100, 50), (-50, 50), (-50, 0)]))
-  expect refusal([south, wedge, north]) == "accepted"
+  expect refusal(with_plots([south, wedge, north])) == "accepted"
 }

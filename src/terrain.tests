@@ -1,4 +1,6 @@
 import ./drawing { line, path, rectangle, run, upright }
+import ./samples { refusal, row_of_three }
+import ./village { Village }
 
 const eastward = BilledEdge.as_fitted(Course { edge: line(0, 0, 100, 0) })
 
@@ -84,41 +86,43 @@ test "a zone needs three corners" {
   expect Terrain([zone], 0.05) fails :terrain_has_no_area(1)
 }
 
-// What's said of this outline, as the second of two zones.
-fn refusal(outline: [Point], tolerance: Tolerance = 0.05) -> Text {
-  zones =
+// A village that has this outline as the second of two zones.
+fn with_second_zone(outline: [Point], tolerance: Tolerance = 0.05) -> Village {
+  var village = row_of_three()
+  village.terrain =
     [rectangle(0, 0, 9, 9), copy outline].map(drawn => Zone { outline: drawn, cost_percent: 200 })
-  _ = Terrain(zones, tolerance) catch problem { return "{problem}" }
-  "accepted"
+  village.rules.tolerance = tolerance
+  village
 }
 
 test "a zone that crosses itself at a corner is refused there, wherever it starts" {
   corners = path([(0, 0), (5, 5), (20, 20), (20, -10), (0, 10)])
   start = each(0..corners.size)
-  expect refusal(corners[start..] + corners[..start])
+  expect refusal(with_second_zone(corners[start..] + corners[..start]))
     == "terrain 2 crosses itself near (5.00, 5.00)"
 }
 
 test "a zone may not go around anything twice" {
   square = rectangle(0, 0, 10, 10)
   again = each(square, path([(0, 0), (4, 4), (6, 4), (6, 6), (4, 6), (4, 4)]))
-  expect refusal(square + again).starts_with("terrain 2 crosses itself")
+  expect refusal(with_second_zone(square + again)).starts_with("terrain 2 crosses itself")
 }
 
 test "corners on a slanted line enclose nothing, though they were rounded" {
-  expect refusal(path([(0, 0), (10, 3.33), (30, 10)])) == "terrain 2 has no area"
+  expect refusal(with_second_zone(path([(0, 0), (10, 3.33), (30, 10)]))) == "terrain 2 has no area"
 }
 
 test "a zone may be narrower than the tolerance, but may not then cross itself" {
   expect parts_in(rectangle(20, -5, 20.04, 5)) == [(2000, 2004)]
-  expect refusal(path([(0, 0), (1, 0), (0, 9), (1, 9)]), tolerance: 2)
+  expect refusal(with_second_zone(path([(0, 0), (1, 0), (0, 9), (1, 9)]), tolerance: 2))
     == "terrain 2 crosses itself near (0.50, 4.50)"
 }
 
 test "the lines to a hole and back may cross within the tolerance" {
   hole = path([(0, 0), (4, 4), (4, 6), (6, 6), (6, 4), (3.97, 4.03)])
-  expect refusal(hole + rectangle(0, 0, 10, 10)) == "accepted"
-  expect refusal(hole + rectangle(0, 0, 10, 10), tolerance: 0.02).contains("crosses itself")
+  expect refusal(with_second_zone(hole + rectangle(0, 0, 10, 10))) == "accepted"
+  expect refusal(with_second_zone(hole + rectangle(0, 0, 10, 10), tolerance: 0.02))
+    .contains("crosses itself")
 }
 
 test "a rim that starts anywhere within the tolerance of a slanted edge is followed" (

@@ -3,7 +3,9 @@
 import ./drawing { path, plot, rectangle, slanted, upright }
 import ./geometry { Point }
 import ./report
-import ./samples { at_own_cost, contributions, refusal, row_of_three, wire_fence }
+import ./samples {
+  at_own_cost, contributions, refusal, row_of_three, statements, wire_fence, with_plots,
+}
 import ./settlement { settle }
 import ./survey { Plot }
 import ./village { Assignment, Fence, Village }
@@ -49,7 +51,7 @@ test "mistakes are refused where the line to one hole runs along another" {
     plot("Bob", rectangle(20, 20, 60, 60)),
     plot("Cy", rectangle(80, 20, 120, 60)),
   ]
-  village = Village { ..row_of_three(), plots }
+  village = with_plots(plots)
   line = path([(20, 20), (60, 20)])
   expect contributions(Village { ..village, assignments: [own("Ann", line)] }) == [1800, 600, 800]
   expect refusals(village, line) == refused_at(line[0])
@@ -152,7 +154,7 @@ fn thin_tip(widths: [Int; 3]) -> Village {
     plot("Bob", path([(50, 0), (50, 40)]) + east + path([(100, 100), (100, 0)])),
     plot("Cy", west + east + path([(100, 100), (100, 150), (0, 150), (0, 100)])),
   ]
-  Village { ..row_of_three(), plots }
+  with_plots(plots)
 }
 
 test "they're allowed along a thin tip between other plots, even one that opens out again" {
@@ -185,7 +187,7 @@ test "an assignment to a thin tip's owner, along that tip, is left out with no w
     plot("Bob", path([(50, 0), (100, 0), (100, 100), (50.02, 100), (50, 40)])),
     plot("Cy", cys),
   ]
-  var village = Village { ..row_of_three(), plots }
+  var village = with_plots(plots)
   if each(false, true) { village.assignments = [at_own_cost("Cy", 40, 100)] }
   expect contributions(village) == [749.90, 750.10, 500]
   expect report.warnings(settle(village)).is_empty()
@@ -200,8 +202,8 @@ test "a zigzag along a thin tip is straightened, and is still a tip" {
     plot("Bob", path([(50.04, 10), (50.04, 0), (99, 0), (99, 10)])),
     plot("Cy", cys + path([(50.04, 10), (99, 10), (0, 20), (0, 10), (50.02, 10), (50.02, 0)])),
   ]
-  village = Village { ..row_of_three(), plots }
-  beside_bob = settle(village).statements()[0].stretches.filter(one => one.neighbor == "Bob")
+  village = with_plots(plots)
+  beside_bob = statements(village)[0].stretches.filter(one => one.neighbor == "Bob")
   expect 4.95 <= beside_bob.sum(stretch => stretch.length) <= 5.05
   expect refusals(village, path([(50, 2), (50, 8)])).all(said => said == "accepted")
 }

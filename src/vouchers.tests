@@ -1,6 +1,6 @@
 import ./drawing { path }
 import ./report
-import ./samples { row_of_three, two_fields }
+import ./samples { row_of_three, statements, two_fields }
 import ./settlement { settle }
 import ./village { Agreement, Fence, Grant, Village }
 import ./geometry
@@ -80,7 +80,7 @@ fn fence_down(percent: units.Percent, grant: Grant) -> Village {
 }
 
 fn grants_and_contributions(village: Village) -> List<(Amount, Money)> {
-  settle(village).statements().map(statement => (statement.grant, statement.contribution))
+  statements(village).map(statement => (statement.grant, statement.contribution))
 }
 
 test "the owners make up the difference, and the village keeps what's left" {
@@ -92,9 +92,9 @@ test "the owners make up the difference, and the village keeps what's left" {
   // Bob's upgrade, and his payment for it, are as they'd be without vouchers.
   village.owners[1].wants = "rail"
   expect grants_and_contributions(village) == [(100, 20), (100, 2280)]
-  expect settle(village).statements()[1].balancing.get("Ann") == 1130
+  expect statements(village)[1].balancing.get("Ann") == 1130
   village.rules.grant.voucher = none
-  expect settle(village).statements()[1].balancing.get("Ann") == 1130
+  expect statements(village)[1].balancing.get("Ann") == 1130
 }
 
 test "one grant goes down and the other up, unless a voucher is a cent" {
@@ -131,7 +131,7 @@ test "a grant is rounded once, for all of an owner's boundaries" {
 
   village.rules.agreements = [Agreement { owner: "Cy", neighbor: "Bob", percent: 64 }]
   village.rules.grant = Grant { total: 100, household_cap: 1000 }
-  expect settle(village).statements().map(statement => statement.grant) == [25, 43, 32]
+  expect statements(village).map(statement => statement.grant) == [25, 43, 32]
 
   village.rules.grant.voucher = 10
   expect grants_and_contributions(village) == [(30, 470), (40, 820), (30, 610)]
@@ -160,6 +160,6 @@ test "Zoe sorts before Émile, and so gets the only voucher" {
   village.rules.grant = Grant { total: 50, household_cap: 1000, voucher: 50 }
   (village.owners[0].name, village.owners[1].name) = ("Émile", "Zoe")
   (village.plots[0].owner, village.plots[1].owner) = ("Émile", "Zoe")
-  expect settle(village).statements().map(statement => (statement.owner, statement.grant))
+  expect statements(village).map(statement => (statement.owner, statement.grant))
     == [("Zoe", 50), ("Émile", 0)]
 }
