@@ -29,10 +29,21 @@ pub fn plot(owner: Str, outline: [Point]) -> Plot { Plot { owner, outline: copy 
 // It takes centimeters along an edge.
 pub fn run(from: Int, to: Int, index: Size) -> Run { Run { span: Span { from, to }, index } }
 
-// This and `slanted` take centimeters.
+// This and the rest take centimeters.
 pub fn upright(x: Int, y: Int) -> Point { Point { x: Meters.units(x), y: Meters.units(y) } }
 
-// Turns the grid by the angle of a 3-4-5 triangle, and moves it far from the origin.
-pub fn slanted(x: Int, y: Int) -> Point {
-  upright(51_234_567 + (4 * x - 3 * y) / 5, -987_654_321 + (3 * x + 4 * y) / 5)
+// How a drawing lies on the map. A slanted one is turned by the angle of a 3-4-5 triangle, and is
+// far from the origin.
+pub type Turn = upright | slanted
+
+pub fn Turn.point(self, x: Int, y: Int) -> Point {
+  match self {
+    :upright => upright(x, y)
+    :slanted => upright(51_234_567 + (4 * x - 3 * y) / 5, -987_654_321 + (3 * x + 4 * y) / 5)
+  }
+}
+
+// It enlarges the drawing by `scale`.
+pub fn Turn.path(self, places: [(Int, Int)], scale: Int = 1) -> List<Point> {
+  places.map(((x, y)) => @point(scale * x, scale * y))
 }

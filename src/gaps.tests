@@ -1,4 +1,4 @@
-import ./drawing { path, plot, point, rectangle, slanted, upright }
+import ./drawing { Turn, path, plot, point, rectangle }
 import ./geometry { Coordinate }
 
 fn gaps_beside_ann(owner: Str, outline: [Point]) -> List<Gap> {
@@ -91,11 +91,8 @@ fn distance(place: (F64, F64), a: (Int, Int), b: (Int, Int)) -> F64 {
 
 // Expects the gap that's made of these centimeters, however the map is turned.
 fn expect_gap(narrow: [(F64, F64)], outlines: [(Str, List<(Int, Int)>)]) {
-  is_slanted = each(false, true)
-  plots = outlines.map(((owner, corners)) => {
-    plot(owner, corners.map(((x, y)) => if is_slanted { slanted(x, y) } else { upright(x, y) }))
-  })
-
+  turn = each(Turn.all)
+  plots = outlines.map(((owner, corners)) => plot(owner, turn.path(corners)))
   found = find_gaps(Survey(plots, 0.05))
   [gap] = found else {
     expect found.is_empty() and narrow.size <= 205
@@ -105,7 +102,7 @@ fn expect_gap(narrow: [(F64, F64)], outlines: [(Str, List<(Int, Int)>)]) {
   expect gap.length > 2 and (gap.length.units - narrow.size).abs() <= 5
   expect narrow.any(place => {
     (x, y) = (place.0.round().to_int_clamped(), place.1.round().to_int_clamped())
-    gap.place.is_near(if is_slanted { slanted(x, y) } else { upright(x, y) }, 0.03)
+    gap.place.is_near(turn.point(x, y), 0.03)
   })
 }
 

@@ -3,7 +3,7 @@
 import random
 import ./deals { Job, Task }
 import ./division_model { Step, stretches_along }
-import ./drawing { slanted, upright }
+import ./drawing { Turn, upright }
 import ./geometry { Point }
 import ./grants { Urgency }
 import ./ledger { Statement }
@@ -29,29 +29,29 @@ fn Wall.end(self) -> (Int, Int) {
   @place(if @is_walked_forward() { cell_size } else { 0 })
 }
 
-// Where two owners' cells meet as on a checkerboard, a boundary may go on either way. `turns` has a
-// bit for each inner corner, which says to turn left there.
-fn Wall.next(self, walls: [Wall], turns: Int) -> Wall? {
+// Where two owners' cells meet as on a checkerboard, a boundary may go on either way. `veers` has a
+// bit for each inner corner, which says to veer left there.
+fn Wall.next(self, walls: [Wall], veers: Int) -> Wall? {
   onward = walls.filter(other => other.pair() == @pair() and other.start() == @end())
   if onward.size < 2 { return onward.first() }
   ((from_x, from_y), (x, y)) = (@start(), @end())
   to_left = (x - (y - from_y), y + (x - from_x))
-  goes_left = (turns >> (x / cell_size + 2 * y / cell_size - 3)) % 2 == 1
+  goes_left = (veers >> (x / cell_size + 2 * y / cell_size - 3)) % 2 == 1
   onward.first_where(other => (other.end() == to_left) == goes_left)
 }
 
 // A ring starts at its westernmost corner on the map.
-fn boundaries_along(walls: [Wall], turns: Int, place: fn(Int, Int) -> Point) -> List<List<Wall>> {
-  followers = walls.filter_map(wall => wall.next(walls, turns))
+fn boundaries_along(walls: [Wall], veers: Int, turn: Turn) -> List<List<Wall>> {
+  followers = walls.filter_map(wall => wall.next(walls, veers))
   var lines = List<List<Wall>>(), walked = List<Wall>()
   for first in walls.sorted_by(
-    wall => (followers.has(wall), place(wall.start().0, wall.start().1))
+    wall => (followers.has(wall), turn.point(wall.start().0, wall.start().1))
   ) {
     var line = List<Wall>(), wall = copy first
     while not walked.has(wall) {
       line.push(wall)
       walked.push(wall)
-      wall = wall.next(walls, turns) else break
+      wall = wall.next(walls, veers) else break
     }
 
     if not line.is_empty() { lines.push(line) }
@@ -182,8 +182,8 @@ fn portion(amount: Int, percent: Int, owner: Int, neighbor: Int) -> Int {
 }
 
 // The place that's this far along a wall as it's walked, to the nearest centimeter.
-fn Wall.point_at(self, along: Int, place: fn(Int, Int) -> Point) -> Point {
-  (from, to) = (place(@start().0, @start().1), place(@end().0, @end().1))
+fn Wall.point_at(self, along: Int, turn: Turn) -> Point {
+  (from, to) = (turn.point(@start().0, @start().1), turn.point(@end().0, @end().1))
   upright(
     from.x.units + (2 * (to.x - from.x).units * along + cell_size).floor_div(2 * cell_size),
     from.y.units + (2 * (to.y - from.y).units * along + cell_size).floor_div(2 * cell_size),
@@ -215,15 +215,9 @@ data Owed {
 // An owner's repairs, from the most urgent to the least, in cents.
 type Tiers = [Int; 3]
 
-fn Sketch.owed_by(
-  self,
-  owner: Int,
-  titles: Titles,
-  turns: Int,
-  place: fn(Int, Int) -> Point,
-) -> (Owed, Tiers) {
+fn Sketch.owed_by(self, owner: Int, titles: Titles, veers: Int, turn: Turn) -> (Owed, Tiers) {
   var owed = Owed {}, tiers: Tiers = [0; 3]
-  for line in boundaries_along(@walls(), turns, place) {
+  for line in boundaries_along(@walls(), veers, turn) {
     (left, right) = line[0].pair()
     if owner != left and owner != right { continue }
     other = left + right - owner
@@ -279,8 +273,8 @@ fn Sketch.owed_by(
       owed.kept.push(Kept {
         neighbor: names[other],
         ends: (
-          line[first / cell_size].point_at(first % cell_size, place),
-          line[last / cell_size].point_at(last % cell_size + 1, place),
+          line[first / cell_size].point_at(first % cell_size, turn),
+          line[last / cell_size].point_at(last % cell_size + 1, turn),
         ),
         assigned: held.steps.count(i => spots[i].title is not none),
         at_own_cost: held.steps.count(i => spots[i].bearer() is not none),
@@ -321,10 +315,10 @@ fn Sketch.read(self, statement: Statement) -> Owed {
 }
 
 // Finds which way the settlement went at each checkerboard corner.
-fn Sketch.turns_taken(self, stated: [Owed], titles: Titles, place: fn(Int, Int) -> Point) -> Int {
-  for turns in 0..16 {
-    if [0, 1, 2].all(owner => @owed_by(owner, titles, turns, place).0 == stated[owner]) {
-      return turns
+fn Sketch.veers_taken(self, stated: [Owed], titles: Titles, turn: Turn) -> Int {
+  for veers in 0..16 {
+    if [0, 1, 2].all(owner => @owed_by(owner, titles, veers, turn).0 == stated[owner]) {
+      return veers
     }
   }
 
@@ -395,8 +389,8 @@ fn Sketch.in_vouchers(self, exact: [Int], repairs: [Tiers], voucher: Int) -> Lis
 
   for way in reverse 0..8 {
     var grants = down
-    for turn, owner in in_turn {
-      if (way >> (2 - turn)) % 2 == 1 { grants[owner] = nearest[owner] }
+    for rank, owner in in_turn {
+      if (way >> (2 - rank)) % 2 == 1 { grants[owner] = nearest[owner] }
     }
 
     if grants.sum() <= @grant
@@ -409,12 +403,12 @@ fn Sketch.in_vouchers(self, exact: [Int], repairs: [Tiers], voucher: Int) -> Lis
   panic("rounding them all down is within the limits")
 }
 
-fn Sketch.compare(self, village: Village, place: fn(Int, Int) -> Point, titles: Titles = Map()) {
+fn Sketch.compare(self, village: Village, turn: Turn, titles: Titles = Map()) {
   settled = settle(village)
   given = settled.statements()
   stated = given.map(statement => @read(statement))
-  turns = @turns_taken(stated, titles, place)
-  modeled = [0, 1, 2].map(owner => @owed_by(owner, titles, turns, place))
+  veers = @veers_taken(stated, titles, turn)
+  modeled = [0, 1, 2].map(owner => @owed_by(owner, titles, veers, turn))
   expect stated == modeled.map(((owed, _)) => owed)
 
   repairs = modeled.map(((_, tiers)) => tiers)
@@ -444,20 +438,15 @@ fn Sketch.compare(self, village: Village, place: fn(Int, Int) -> Point, titles: 
 
 test "each owner keeps and owes what the model says, however the map is turned" (
   sketch: Sketch,
-  is_slanted: Bool,
+  turn: Turn,
 ) {
-  if is_slanted {
-    sketch.compare(sketch.village(slanted), slanted)
-  } else {
-    sketch.compare(sketch.village(upright), upright)
-  }
+  sketch.compare(sketch.village(turn), turn)
 }
 
-test "so they do with assignments" (sketch: Sketch, deeds: List<Deed>, is_slanted: Bool) {
+test "so they do with assignments" (sketch: Sketch, deeds: List<Deed>, turn: Turn) {
   titles = sketch.titles(deeds)
-  place = if is_slanted { slanted } else { upright }
-  village = Village { ..sketch.village(place), assignments: assignments_for(titles, place) }
-  sketch.compare(village, place, titles)
+  village = Village { ..sketch.village(turn), assignments: assignments_for(titles, turn) }
+  sketch.compare(village, turn, titles)
 }
 
 // The total and the cap are cut to some tenths of the repairs, so that they're often reached.
@@ -465,7 +454,7 @@ data Shortage { total_tenths: Tenths, cap_tenths: Tenths }
 type Tenths = Int where 1 <= it <= 12
 
 fn Sketch.short_by(self, shortage: Shortage) -> Sketch {
-  repairs = statements(@village(upright)).sum(statement => statement.repairs.units)
+  repairs = statements(@village(:upright)).sum(statement => statement.repairs.units)
   Sketch {
     ..self,
     grant: u16(min(repairs * shortage.total_tenths / 10, u16.max_value())),
@@ -475,10 +464,10 @@ fn Sketch.short_by(self, shortage: Shortage) -> Sketch {
 
 test "so they do with vouchers" (drawn: Sketch, shortage: Shortage) {
   sketch = drawn.short_by(shortage)
-  var village = sketch.village(upright)
+  var village = sketch.village(:upright)
   for count in [2, 3, 5, 8, 13] {
     village.rules.grant.voucher = Money.units(1 + sketch.grant / count)
-    sketch.compare(village, upright)
+    sketch.compare(village, :upright)
   }
 }
 
@@ -488,8 +477,8 @@ test "vouchers move each grant by less than one of them, and change nothing else
   cents: u8,
 ) {
   voucher = Money.units(1 + Int(cents))
-  var village = sketch.village(upright)
-  village.assignments = assignments_for(sketch.titles(deeds), upright)
+  var village = sketch.village(:upright)
+  village.assignments = assignments_for(sketch.titles(deeds), :upright)
   var expected = settle(village)
   village.rules.grant.voucher = voucher
   settled = settle(village)
@@ -525,10 +514,10 @@ fn points_near(point: Point, reach: Int) -> List<Point> {
 
 test "corners that disagree are settled as if they were all at the westernmost" (
   sketch: Sketch,
-  is_slanted: Bool,
+  turn: Turn,
   seed: u64,
 ) {
-  var village = if is_slanted { sketch.village(slanted) } else { sketch.village(upright) }
+  var village = sketch.village(turn)
   var rng = random.new(seed), corners = Set<Point>()
   rng.shuffle(edit village.plots)
   for edit plot in village.plots {
@@ -546,12 +535,8 @@ test "corners that disagree are settled as if they were all at the westernmost" 
     }
   }
 
-  if is_slanted { sketch.compare(village, slanted) } else { sketch.compare(village, upright) }
+  sketch.compare(village, turn)
 }
-
-// A centimeter of the sketch is a meter on this map, so that a lost quarter is far more than any
-// error.
-fn enlarged(x: Int, y: Int) -> Point { slanted(100 * x, 100 * y) }
 
 // Every point is up to 2 cm out, and some of the plots' sides have a point that the neighbor's
 // lacks.
@@ -600,8 +585,9 @@ test "however every point is off within the tolerance, the same work is found" (
     }
   }
 
+  // A centimeter of the sketch is a meter here, so that a lost quarter is far more than any error.
   var rng = random.new(seed)
-  settled = settle(remeasured(sketch.village(enlarged), edit rng))
+  settled = settle(remeasured(sketch.village(:slanted, scale: 100), edit rng))
   expect settled.gaps.is_empty()
   for statement in settled.statements() {
     for stretch in statement.stretches {
@@ -638,7 +624,7 @@ fn Sketch.expect_one_keeper_each(self, titles: Titles) {
     }
   }
 
-  village = Village { ..@village(upright), assignments: assignments_for(titles, upright) }
+  village = Village { ..@village(:upright), assignments: assignments_for(titles, :upright) }
   for owner, statement in statements(village) {
     for stretch in statement.stretches {
       var length = 0, upkeep = 0
@@ -671,7 +657,7 @@ test "so it is with assignments, and each stays with its owner" (
 }
 
 test "the order of the lists, and of the points in them, changes nothing" (sketch: Sketch) {
-  village = sketch.village(slanted)
+  village = sketch.village(:slanted)
   var backward = copy village
   backward.standards.reverse()
   backward.owners.reverse()
@@ -688,7 +674,7 @@ test "wanting better changes nobody's grant, and costs no other owner more" (ske
   var keener = copy sketch
   dearest = [0, 1, 2].find_max_by(standard => sketch.price(standard)) else panic("there are three")
   keener.needs[1] = Needs { ..sketch.needs[1], wants: Three(dearest), beside_next: none }
-  (before, after) = (statements(sketch.village(upright)), statements(keener.village(upright)))
+  (before, after) = (statements(sketch.village(:upright)), statements(keener.village(:upright)))
   expect after.map(statement => statement.grant) == before.map(statement => statement.grant)
   expect after[0].contribution <= before[0].contribution
   expect after[2].contribution <= before[2].contribution

@@ -1,4 +1,4 @@
-import ./drawing { path, plot, point, rectangle, slanted, upright }
+import ./drawing { Turn, path, plot, point, rectangle }
 import ./geometry { Coordinate, Segment }
 import ./register { Register }
 import ./samples { row_of_three }
@@ -179,7 +179,7 @@ fn expect_modeled_misses(village: Village, slack: Int) {
 
 test "on a grid, the misses are exactly the model's" (sketch: Sketch) {
   // A zone's rim may then be 75 cm from a boundary, or 150 cm.
-  expect_modeled_misses(sketch.village((x, y) => slanted(5 * x, 5 * y)), slack: 0)
+  expect_modeled_misses(sketch.village(:slanted, scale: 5), slack: 0)
 }
 
 // The next corner of a crooked line from west to east, in steps of 10 cm. A zone is `depth` steps
@@ -202,14 +202,14 @@ fn crooked(bends: [Bend], north: fn(Bend) -> Int) -> List<(Int, Int)> {
 test "beside a crooked boundary, a crooked zone's misses are the model's" (
   border: [Bend; 5],
   band: [Bend; 6],
-  is_slanted: Bool,
+  turn: Turn,
 ) {
   line = crooked(border, bend => bend.height)
   outlines = [
     line + [(line[4].0, 900), (line[0].0, 900)],
     line + [(line[4].0, -900), (line[0].0, -900)],
     crooked(band, bend => bend.height) + crooked(band, bend => bend.height + bend.depth).reversed(),
-  ].map(corners => corners.map(((x, y)) => if is_slanted { slanted(x, y) } else { upright(x, y) }))
+  ].map(corners => turn.path(corners))
 
   // A part may end at the very middle of a centimeter, which can be rounded either way.
   plots = [plot("Ann", outlines[0]), plot("Bob", outlines[1])]

@@ -1,5 +1,5 @@
 import random
-import ./drawing { path, plot, rectangle, slanted, upright }
+import ./drawing { Turn, path, plot, rectangle }
 import ./fitting
 import ./samples { assigned, at_own_cost, enclave, row_of_three, statements, two_fields }
 import ./sketches { Deed, Sketch, assignments_for }
@@ -71,7 +71,7 @@ test "a centimeter that has no line is left to the assignments beside it" {
 }
 
 test "with nothing at own cost, the list is the statements' stretches" (sketch: Sketch) {
-  village = sketch.village(slanted)
+  village = sketch.village(:slanted)
   expect assignments(village) == statements(village).flat_map(statement => {
     statement.stretches.map(stretch => Assignment { owner: statement.owner, line: stretch.path })
   })
@@ -105,11 +105,10 @@ fn expect_stretches_stay(village: Village) {
 test "a village accepts its own list, and its stretches stay" (
   sketch: Sketch,
   deeds: List<Deed>,
-  is_slanted: Bool,
+  turn: Turn,
 ) {
-  place = if is_slanted { slanted } else { upright }
-  listed = assignments_for(sketch.titles(deeds), place)
-  expect_stretches_stay(Village { ..sketch.village(place), assignments: listed })
+  listed = assignments_for(sketch.titles(deeds), turn)
+  expect_stretches_stay(Village { ..sketch.village(turn), assignments: listed })
 }
 
 test "so they do at crowded junctions, with cuts close to them" {

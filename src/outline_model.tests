@@ -1,7 +1,7 @@
 // Draws any outline on a small grid, as a plot and as terrain, and compares what's refused with a
 // slow model that shares no code with the library.
 import math { tau }
-import ./drawing { plot, rectangle, slanted, upright }
+import ./drawing { Turn, plot, rectangle, upright }
 import ./samples { refusal, row_of_three }
 import ./settlement { settle }
 import ./terrain { Zone }
@@ -81,12 +81,9 @@ fn verdict(village: Village) -> Verdict {
 
 test "an outline is refused just when it crosses itself or encloses nothing" (
   pegs: Pegs,
-  is_slanted: Bool,
+  turn: Turn,
 ) {
-  outline = pegs.map(((x, y)) => {
-    if is_slanted { slanted(4000 * x, 4000 * y) } else { upright(4000 * x, 4000 * y) }
-  })
-
+  outline = turn.path(pegs.map(((x, y)) => (4000 * x, 4000 * y)))
   as_plot = verdict(Village { ..row_of_three(), plots: [plot("Ann", outline)] })
   as_terrain = verdict(Village { ..row_of_three(), terrain: [Zone { outline, cost_percent: 300 }] })
   expected = flaws(pegs)

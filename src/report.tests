@@ -1,4 +1,4 @@
-import ./drawing { upright }
+import ./drawing
 import ./samples { assigned, at_own_cost, row_of_three, statements, two_fields }
 import ./sketches { Sketch }
 import ./village { Agreement }
@@ -23,7 +23,7 @@ fn position_of(label: Str, rows: [Row]) -> Size {
 fn sum_of(rows: [Row]) -> Int { rows.sum(row => row.cents) }
 
 test "the lines of a printed statement add up to its totals" (sketch: Sketch) {
-  for statement in statements(sketch.village(upright)) {
+  for statement in statements(sketch.village(:upright)) {
     rows = rows_of(owner_report(statement))
     work = position_of("  Work on your stretches", rows)
     total = position_of("  Your contribution, made up of", rows)
@@ -39,7 +39,7 @@ test "the lines of a printed statement add up to its totals" (sketch: Sketch) {
 }
 
 test "the village's printed totals add up" (sketch: Sketch) {
-  settled = settlement.settle(sketch.village(upright))
+  settled = settlement.settle(sketch.village(:upright))
   rows = rows_of(village_report(settled))
   totals = rows[position_of("  Cost of all the work", rows)..]
   expect totals[0].cents == settled.cost.units == sum_of(totals[1..3])

@@ -1,6 +1,6 @@
 // Small villages on a grid, for tests to generate. The model in model.tests says how to settle
 // them.
-import ./geometry { Point }
+import ./drawing { Turn }
 import ./grants { Urgency }
 import ./sections { Standard }
 import ./survey { Plot }
@@ -144,20 +144,18 @@ pub fn Wall.payer_of(self, built: Built) -> Int? {
   }
 }
 
-// Draws the sketch, with `place` to say where on the map each of its points is.
-pub fn Sketch.village(self, place: fn(Int, Int) -> Point) -> Village {
+// Draws the sketch, enlarged by `scale`.
+pub fn Sketch.village(self, turn: Turn, scale: Int = 1) -> Village {
   var plots = List<Plot>(), fences = List<Fence>()
   for x in 0..3 {
     for y in 0..3 {
-      outline = cell_corners(x, y).map(((east, north)) => place(east, north))
+      outline = turn.path(cell_corners(x, y), scale)
       plots.push(Plot { owner: names[@cells[x][y].owner], outline })
     }
   }
 
-  zones = @areas().map(area => Zone {
-    outline: area.corners.map(((x, y)) => place(x, y)),
-    cost_percent: area.ground,
-  })
+  zones = @areas()
+    .map(area => Zone { outline: turn.path(area.corners, scale), cost_percent: area.ground })
 
   for wall in @walls() {
     var from = 0
@@ -165,7 +163,7 @@ pub fn Sketch.village(self, place: fn(Int, Int) -> Point) -> Village {
       to = from + run.size * quarter
       if wall.fence_at(from) is some(built) {
         fences.push(Fence {
-          line: [wall.place(from), wall.place(to)].map(((x, y)) => place(x, y)),
+          line: turn.path([wall.place(from), wall.place(to)], scale),
           standard: "{built.standard}",
           damage_percent: built.damage,
           urgency: built.urgency,
@@ -232,10 +230,10 @@ pub fn Sketch.titles(self, deeds: [Deed]) -> Titles {
   })
 }
 
-pub fn assignments_for(titles: Titles, place: fn(Int, Int) -> Point) -> List<Assignment> {
+pub fn assignments_for(titles: Titles, turn: Turn) -> List<Assignment> {
   titles.map(((wall, from), title) => Assignment {
     owner: names[title.owner],
-    line: [wall.place(from), wall.place(from + quarter)].map(((x, y)) => place(x, y)),
+    line: turn.path([wall.place(from), wall.place(from + quarter)]),
     at_own_cost: title.at_own_cost,
   })
 }

@@ -1,6 +1,6 @@
 // An outline may go out and back along a boundary. Records that contradict each other are refused
 // there too, unless it's a plot's thin tip.
-import ./drawing { path, plot, rectangle, slanted, upright }
+import ./drawing { Turn, path, plot, rectangle, upright }
 import ./geometry { Point }
 import ./report
 import ./samples {
@@ -68,23 +68,10 @@ type Records = List<Record> where it.size <= 3
 type Beyond = hole | field
 
 // Each neighbor's side visits these pegs on its way. Cy's land is north of both.
-data Drawing {
-  anns: Pegs,
-  bobs: Pegs,
-  cys: Beyond?,
-  cys_start: u8,
-  is_reversed: Bool,
-  is_slanted: Bool,
-}
+data Drawing { anns: Pegs, bobs: Pegs, cys: Beyond?, cys_start: u8, is_reversed: Bool, turn: Turn }
 
 // It takes meters.
-fn Drawing.at(self, corners: [(Int, Int)]) -> List<Point> {
-  corners.map(((x, y)) => if @is_slanted {
-    slanted(100 * x, 100 * y)
-  } else {
-    upright(100 * x, 100 * y)
-  })
-}
+fn Drawing.at(self, corners: [(Int, Int)]) -> List<Point> { @turn.path(corners, scale: 100) }
 
 fn Drawing.side(self, visited: [Peg], x: Int) -> List<Point> {
   @at([(0, 0)] + visited.map(peg => (0, 10 * peg)) + [(0, 50), (x, 50), (x, 0)])

@@ -1,7 +1,7 @@
 // Two neighbors each measure their boundary, at different points, and agree within the tolerance.
 import random
 import ./deals
-import ./drawing { path, plot, slanted, upright }
+import ./drawing { Turn, path, plot, upright }
 import ./geometry { Coordinate, Point }
 import ./next_year
 import ./report
@@ -121,24 +121,23 @@ fn Measured.new(edit rng: random.Rng) -> Measured {
     [(0, 0), (0, 2000), (1500, 2000), (1500, 4000), (0, 6000)],
     [(0, 0), (0, 2000), (-2000, 2000), (-2000, -1000), (0, -1000), (0, 0)],
   ]
-  (bends, is_slanted) = (shapes[rng.below(3)], rng.chance(0.5))
-  var anns = on_map(walk(bends, edit rng), is_slanted)
-  var bobs = on_map(walk(bends, edit rng), is_slanted)
+  bends = shapes[rng.below(3)]
+  turn: Turn = if rng.chance(0.5) { :slanted } else { :upright }
+  var anns = turn.path(walk(bends, edit rng))
+  var bobs = turn.path(walk(bends, edit rng))
   var walks = List<Walked>(), bobs_plots = List<List<Point>>(), ends = 0
   if bends.first() == bends.last() {
     (anns[anns.size - 1], bobs[bobs.size - 1]) = (anns[0], bobs[0])
-    around = on_map(
-      [(5000, 0), (5000, 5000), (-5000, 5000), (-5000, -5000), (5000, -5000), (5000, 0)],
-      is_slanted,
-    )
+    around =
+      turn.path([(5000, 0), (5000, 5000), (-5000, 5000), (-5000, -5000), (5000, -5000), (5000, 0)])
     walks = [
       Walked { line: anns, land: anns },
       Walked { line: bobs, land: bobs.reversed() + around },
     ]
     bobs_plots = [walks[1].land]
   } else {
-    west = on_map([(-5000, 6000), (-5000, 0)], is_slanted)
-    east = on_map([(5000, 6000), (5000, 1000), (5000, 0)], is_slanted)
+    west = turn.path([(-5000, 6000), (-5000, 0)])
+    east = turn.path([(5000, 6000), (5000, 1000), (5000, 0)])
     walks = [Walked { line: anns, land: anns + west }, Walked { line: bobs, land: bobs + east }]
     (bobs_plots, ends) = ([walks[1].land], 2)
     if rng.chance(0.5) {
@@ -150,11 +149,7 @@ fn Measured.new(edit rng: random.Rng) -> Measured {
   var village = two_fields([])
   village.plots = [plot("Ann", walks[0].land)] + bobs_plots.map(outline => plot("Bob", outline))
   village.rules.tolerance = 1
-  Measured { village, walks, bends: on_map(bends, is_slanted), ends }
-}
-
-fn on_map(places: [Place], is_slanted: Bool) -> List<Point> {
-  places.map(((x, y)) => if is_slanted { slanted(x, y) } else { upright(x, y) })
+  Measured { village, walks, bends: turn.path(bends), ends }
 }
 
 fn measured() -> List<Measured> {
