@@ -1,5 +1,9 @@
 import ./drawing { line, path, plot, rectangle }
+import ./samples { beside_ann, statements }
+import ./settlement { settle }
 import ./survey { Plot }
+import ./units { Money }
+import ./village { Agreement, Village }
 
 fn boundaries_of(plots: [Plot]) -> List<Boundary> { find_boundaries(Survey(plots, 0.05)) }
 
@@ -61,4 +65,35 @@ test "two boundaries that start at one point are each in one piece" {
     plot("Bob", path([(0, 0), (-20, 20), (-10, 20)])),
   ]
   expect lengths(plots).sorted() == ["Ann-Bob 2000", "Ann-Bob 2828"]
+}
+
+fn cost_and_lone_owners(village: Village) -> (Money, List<Text>) {
+  settled = settle(village)
+  (settled.cost, settled.owners_without_boundary)
+}
+
+test "owners whose plots part too sharply for a gap are listed, in order of their names" {
+  var village = beside_ann(path([(50, 0), (200, 0), (200, 100), (150, 100)]))
+  village.owners = [village.owners[1], village.owners[0]]
+  expect cost_and_lone_owners(village) == (0, ["Ann", "Bob"])
+}
+
+test "an owner with no plot, or one that only touches, is listed, and one with no stretch isn't" {
+  var village = beside_ann(rectangle(50, 0, 100, 100))
+  if each(false, true) {
+    village.plots.push(plot("Cy", rectangle(100, 100, 140, 130)))
+  }
+
+  if each(false, true) {
+    village.rules.agreements = [Agreement { owner: "Ann", neighbor: "Bob", percent: 100 }]
+    expect statements(village)[1].stretches.is_empty()
+  }
+
+  expect cost_and_lone_owners(village) == (1000, ["Cy"])
+}
+
+test "an owner whose plots only meet each other is listed" {
+  var village = beside_ann(rectangle(50, 0, 100, 100))
+  village.plots += [plot("Cy", rectangle(200, 0, 210, 9)), plot("Cy", rectangle(210, 0, 220, 9))]
+  expect cost_and_lone_owners(village) == (1000, ["Cy"])
 }

@@ -1,14 +1,39 @@
-// Draws maps whose true shape is known, with every place measured within the tolerance, and expects
-// the work that's on the true map. Lengths are in centimeters.
 import random
 import ./deals { Task }
-import ./drawing { plot, upright }
+import ./drawing { path, plot, rectangle, upright }
 import ./geometry { Point }
 import ./report
-import ./samples { row_of_three, tolerance, with_plots }
+import ./samples { beside_ann, cost_and_gaps, row_of_three, statements, tolerance, with_plots }
 import ./settlement { settle }
 import ./terrain { Zone }
 import ./village { Fence, Owner, Village }
+
+// Cy is north of Bob, and has the corner of all three plots 4 cm further west than they do.
+fn with_stray_corner(bobs: [Point]) -> Village {
+  var village = beside_ann(bobs)
+  village.plots.push(plot("Cy", rectangle(49.96, 100, 100, 130)))
+  village
+}
+
+test "a third owner's corner doesn't part two plots that agree within the tolerance" {
+  village = with_stray_corner(rectangle(50, 0, 100, 100) + path([(50.04, 50)]))
+  expect cost_and_gaps(village) == (1500.40, [])
+}
+
+test "a third owner's corner doesn't take a boundary off a zone's rim" {
+  var village = with_stray_corner(rectangle(50, 0, 100, 100))
+  village.terrain = [Zone { outline: rectangle(50.03, 0, 70, 100), cost_percent: 300 }]
+  expect statements(village)[0].share == 1500
+}
+
+test "a third owner's corner doesn't take a boundary out from under its fence" {
+  var village = with_stray_corner(rectangle(50, 0, 100, 100))
+  village.fences = [Fence { line: path([(50.03, 0), (50.03, 90)]), standard: "wire" }]
+  expect statements(village)[0].share == 50
+}
+
+// The rest draws maps whose true shape is known, with every place measured within the tolerance,
+// and expects the work that's on the true map. Lengths are in centimeters.
 
 // The length of each task on each kind of ground, between two owners.
 type Work = Map<((Text, Text), Task, Int), Int>

@@ -1,5 +1,7 @@
 import ./drawing { Turn, path, plot, point, rectangle }
 import ./geometry { Coordinate }
+import ./samples { beside_ann, cost_and_gaps }
+import ./settlement { settle }
 
 fn gaps_beside_ann(owner: Str, outline: [Point]) -> List<Gap> {
   find_gaps(Survey([plot("Ann", rectangle(0, 0, 100, 9)), plot(owner, outline)], 0.05))
@@ -59,22 +61,53 @@ test "the place is on the long part of a gap, and not at a corner" {
     == [Gap { owner: "Ann", neighbor: "Bob", length: 21.41, place: point(70, 0) }]
 }
 
+test "a mistyped corner leaves a gap, unless somebody owns the sliver" {
+  var village = beside_ann(path([(50, 0), (100, 0), (100, 100), (53, 100)]))
+  expect cost_and_gaps(village) == (0, [33.35])
+
+  village.plots.push(plot("Cy", path([(50, 0), (53, 100), (50, 100)])))
+  expect cost_and_gaps(village) == (2000.40, [])
+}
+
+test "a gap may begin where a boundary ends" {
+  village = beside_ann(path([(50, 0), (100, 0), (100, 100), (53, 100), (50, 60)]))
+  expect cost_and_gaps(village) == (600, [13.37])
+}
+
+test "two narrow parts are one gap, whose place is on one of them" {
+  village = beside_ann(path([(50, 0), (100, 0), (100, 100), (50, 100), (52, 50)]))
+  expect cost_and_gaps(village) == (0, [50.04])
+
+  place = settle(village).gaps[0].place
+  expect place.x == 50 and (place.y < 25.1 or place.y > 74.9)
+}
+
+test "plots that never touch have a gap as far as they're within a meter" {
+  village = beside_ann(path([(50.5, 0), (100, 0), (100, 100), (51.5, 100)]))
+  expect cost_and_gaps(village) == (0, [50])
+}
+
+test "a lane and a wide corner aren't gaps" {
+  outline = each(rectangle(51.5, 0, 100, 100), path([(50, 0), (150, 0), (150, 100)]))
+  expect cost_and_gaps(beside_ann(outline)) == (0, [])
+}
+
 // The rest compares gaps with a slow model, which measures from every centimeter of an edge. One
 // plot has a straight edge along y = 0, and the plot to its north has a crooked one.
 type Steps = Int where 0 <= it <= 30
 
 // A straight part of the crooked edge, drawn as `pieces` equal ones.
-data Leg { east: Steps, north: Steps, goes_south: Bool, pieces: Pieces }
+data Slope { east: Steps, north: Steps, goes_south: Bool, pieces: Pieces }
 type Pieces = Int where 1 <= it <= 4
 
 // In centimeters, from west to east. It comes no further south than `lowest`.
-fn crooked_edge(start: Int, legs: [Leg], lowest: Int) -> List<(Int, Int)> {
+fn crooked_edge(start: Int, slopes: [Slope], lowest: Int) -> List<(Int, Int)> {
   var x = 0, y = lowest + start
   var corners: List<(Int, Int)> = [(x, y)]
-  for leg in legs {
-    for _ in 0..leg.pieces {
-      x += 10 + 10 * leg.east
-      y = max(lowest, y + leg.north * (if leg.goes_south { -10 } else { 10 }))
+  for slope in slopes {
+    for _ in 0..slope.pieces {
+      x += 10 + 10 * slope.east
+      y = max(lowest, y + slope.north * (if slope.goes_south { -10 } else { 10 }))
       corners.push((x, y))
     }
   }
@@ -116,11 +149,11 @@ fn north_plot(crooked: [(Int, Int)]) -> List<(Int, Int)> {
 
 test "the gap along a straight edge is every centimeter that faces the neighbor within a meter" (
   start: Steps,
-  legs: [Leg; 4],
+  slopes: [Slope; 4],
   shift: Steps,
   width: Steps,
 ) {
-  crooked = crooked_edge(10 * start, legs, lowest: 10)
+  crooked = crooked_edge(10 * start, slopes, lowest: 10)
   west = 20 * shift - 300
   east = west + 300 + 100 * width
   var narrow = List<(F64, F64)>()
@@ -149,10 +182,10 @@ fn unshared_around(x: F64, crooked: [(Int, Int)]) -> (Int, Int)? {
 
 test "the gap along a crooked edge is every centimeter that faces the neighbor within a meter" (
   start: Steps,
-  legs: [Leg; 4],
+  slopes: [Slope; 4],
 ) {
   // Each piece's length is rounded, so there are few of them.
-  crooked = crooked_edge(10 * start, legs.map(leg => Leg { ..leg, pieces: 1 }), lowest: 0)
+  crooked = crooked_edge(10 * start, slopes.map(slope => Slope { ..slope, pieces: 1 }), lowest: 0)
   var narrow = List<(F64, F64)>()
   for i in 1..crooked.size {
     (x, y) = (F64(crooked[i - 1].0), F64(crooked[i - 1].1))

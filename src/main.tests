@@ -229,6 +229,34 @@ test "zones that narrowly miss are warned of after gaps, and before owners with 
   })
 }
 
+test "an assignment on no shared boundary is warned of, and changes no amount" with scenarios {
+  village =
+    two_fields_json(`[{"owner": "Ann", "line": [[100, 0], [100, 30]], "at_own_cost": true}]`)
+  options = each("", "--owner Bob", "--assignments")
+  with_tool(() => {
+    expect run_command(options, input: village) == CommandResult {
+      stdout: run_command(options, input: two_fields_json("[]")).stdout,
+      stderr: "fence-shares: warning: assignment 1 is on no shared boundary, so it's left out\n",
+    }
+
+    listed = run_command("--json", input: village).stdout
+    expect listed.ends_with(`"assignments_without_boundary":[1]}` + "\n")
+  })
+}
+
+test "one that's partly on a boundary isn't, and nor is a fence" with scenarios {
+  village = two_fields_json(
+    `[{"owner": "Ann", "line": [[0, 0], [50, 0], [50, 30]], "at_own_cost": true}],`
+      + `"fences": [{"line": [[100, 0], [100, 100]], "standard": "wire"}]`
+  )
+  with_tool(() => {
+    outcome = run_command("--json", input: village)
+    expect outcome.exit_code == 0 and outcome.stderr == ""
+    expect outcome.stdout.contains(`"contribution":650.00`)
+      and outcome.stdout.contains(`"contribution":350.00`)
+  })
+}
+
 test "all four kinds of warning are given in order, unless the owner is unknown" with scenarios {
   village = """
     \{"standards": [\{"name": "wire", "price": 10}],
@@ -287,33 +315,5 @@ test "a reader that goes away ends the tool with 141" with scenarios {
     process = start_command("village.json")
     process.close_output()
     expect process.wait_for_exit(1m) == 141
-  })
-}
-
-test "an assignment on no shared boundary is warned of, and changes no amount" with scenarios {
-  village =
-    two_fields_json(`[{"owner": "Ann", "line": [[100, 0], [100, 30]], "at_own_cost": true}]`)
-  options = each("", "--owner Bob", "--assignments")
-  with_tool(() => {
-    expect run_command(options, input: village) == CommandResult {
-      stdout: run_command(options, input: two_fields_json("[]")).stdout,
-      stderr: "fence-shares: warning: assignment 1 is on no shared boundary, so it's left out\n",
-    }
-
-    listed = run_command("--json", input: village).stdout
-    expect listed.ends_with(`"assignments_without_boundary":[1]}` + "\n")
-  })
-}
-
-test "one that's partly on a boundary isn't, and nor is a fence" with scenarios {
-  village = two_fields_json(
-    `[{"owner": "Ann", "line": [[0, 0], [50, 0], [50, 30]], "at_own_cost": true}],`
-      + `"fences": [{"line": [[100, 0], [100, 100]], "standard": "wire"}]`
-  )
-  with_tool(() => {
-    outcome = run_command("--json", input: village)
-    expect outcome.exit_code == 0 and outcome.stderr == ""
-    expect outcome.stdout.contains(`"contribution":650.00`)
-      and outcome.stdout.contains(`"contribution":350.00`)
   })
 }

@@ -1,7 +1,7 @@
 import ./drawing { Turn, path, plot, point, rectangle }
 import ./geometry { Coordinate, Segment }
 import ./register { Register }
-import ./samples { row_of_three }
+import ./samples { row_of_three, with_bog }
 import ./settlement { settle }
 import ./sketches { Sketch }
 import ./survey { Survey }
@@ -19,9 +19,7 @@ fn with_bogs(outlines: [List<Point>]) -> Village {
 
 // What Ann and Bob's boundary costs without Cy's plot, and the lengths that are listed.
 fn cost_and_misses(outline: [Point]) -> (Money, List<Meters>) {
-  var village = with_bogs([copy outline])
-  _ = village.plots.pop()
-  settled = settle(village)
+  settled = settle(with_bog(outline))
   (settled.cost, settled.near_misses.map(miss => miss.length))
 }
 

@@ -1,12 +1,13 @@
 // Small villages for tests to start from, and short ways to ask how one is settled.
 import random
 import ./drawing { path, plot, rectangle }
-import ./geometry { Coordinate }
+import ./geometry { Coordinate, Point }
 import ./ledger { Statement }
 import ./sections { Standard }
 import ./settlement { settle }
 import ./survey { Plot }
-import ./units { Money, Percent }
+import ./terrain { Zone }
+import ./units { Meters, Money, Percent }
 import ./village { Assignment, Fence, Owner, Village }
 
 pub const wire = Standard { name: "wire", price: 10 }
@@ -63,10 +64,26 @@ pub fn enclave(assignments: [Assignment]) -> Village {
 // The owners are still Ann, Bob and Cy.
 pub fn with_plots(plots: [Plot]) -> Village { Village { ..row_of_three(), plots: copy plots } }
 
+// Ann's east edge goes from (50, 0) to (50, 100), and Bob's plot has this outline.
+pub fn beside_ann(outline: [Point]) -> Village {
+  with_plots([plot("Ann", rectangle(0, 0, 50, 100)), plot("Bob", outline)])
+}
+
+// Only Ann and Bob have plots.
+pub fn with_bog(outline: [Point]) -> Village {
+  bog = Zone { outline: copy outline, cost_percent: 300 }
+  Village { ..beside_ann(rectangle(50, 0, 100, 100)), terrain: [bog] }
+}
+
 pub fn statements(village: Village) -> List<Statement> { settle(village).statements() }
 
 pub fn contributions(village: Village) -> List<Money> {
   statements(village).map(statement => statement.contribution)
+}
+
+pub fn cost_and_gaps(village: Village) -> (Money, List<Meters>) {
+  settled = settle(village)
+  (settled.cost, settled.gaps.map(gap => gap.length))
 }
 
 // The message that the village is refused with, or else "accepted".

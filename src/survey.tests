@@ -1,5 +1,5 @@
 import ./drawing { line, path, plot, rectangle }
-import ./samples { refusal, with_plots }
+import ./samples { beside_ann, refusal, with_plots }
 import ./units { Meters }
 
 // The edges of one owner that another plot has too.
@@ -64,6 +64,11 @@ test "an outline that crosses itself is refused, even at a corner" {
     == "plot 1 (Ann) crosses itself near (5.00, 5.00)"
   expect refusal(with_plots([plot("Ann", ann.outline + ann.outline)]))
     == "plot 1 (Ann) crosses itself near (0.00, 0.00)"
+}
+
+test "a plot is refused if it goes out through its own side and back" {
+  outline = path([(50, 0), (100, 0), (100, 100), (60, -100), (100, 100), (50, 100)])
+  expect refusal(beside_ann(outline)) == "plot 2 (Bob) crosses itself near (80.00, 0.00)"
 }
 
 test "an outline with nothing inside it is refused" {

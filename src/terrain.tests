@@ -1,5 +1,6 @@
 import ./drawing { line, path, rectangle, run, upright }
-import ./samples { refusal, row_of_three }
+import ./samples { refusal, row_of_three, with_bog }
+import ./settlement { settle }
 import ./village { Village }
 
 const eastward = BilledEdge.as_fitted(Course { edge: line(0, 0, 100, 0) })
@@ -123,6 +124,26 @@ test "the lines to a hole and back may cross within the tolerance" {
   expect refusal(with_second_zone(hole + rectangle(0, 0, 10, 10))) == "accepted"
   expect refusal(with_second_zone(hole + rectangle(0, 0, 10, 10), tolerance: 0.02))
     .contains("crosses itself")
+}
+
+test "terrain whose corners are listed row by row is refused" {
+  expect settle(with_bog(path([(40, 0), (70, 0), (70, 100), (40, 100)]))).cost == 3000
+  expect refusal(with_bog(path([(40, 0), (70, 0), (40, 100), (70, 100)])))
+    == "terrain 1 crosses itself near (55.00, 50.00)"
+}
+
+test "terrain with all its corners on one line is refused" {
+  expect refusal(with_bog(path([(50, 0), (50, 50), (50, 100)]))) == "terrain 1 has no area"
+}
+
+test "terrain may have a hole" {
+  hole = path([(40, 0), (45, 40), (45, 60), (55, 60), (55, 40), (45, 40)])
+  expect settle(with_bog(rectangle(40, 0, 70, 100) + hole)).cost == 2600
+}
+
+test "a line that a zone goes out and back along has no difficult ground" {
+  outline = path([(40, -10), (50, -10), (50, 0), (50, 100), (50, 0), (40, 0)])
+  expect settle(with_bog(outline)).cost == 1000
 }
 
 test "a rim that starts anywhere within the tolerance of a slanted edge is followed" (

@@ -132,6 +132,30 @@ test "records are refused just when they're mistaken, however outlines go back a
   expect (refusal(drawing.village(records)) != "accepted") == are_mistaken(records)
 }
 
+// Bob's field comes to a point between Ann's and Cy's, and Cy has a corner 11 cm short of it.
+fn with_sharp_tip(fences: [Fence]) -> Village {
+  plots = [
+    plot("Ann", rectangle(0, -50, 100, 0)),
+    plot("Bob", path([(0, 0), (100, 0), (100, 50)])),
+    plot("Cy", path([(0, 0), (0.10, 0.05), (100, 50), (0, 50)])),
+  ]
+  Village { ..with_plots(plots), fences: copy fences }
+}
+
+test "a field with a sharp tip may be fenced on both sides" {
+  south = Fence { line: path([(100, 0), (0, 0)]), standard: "wire" }
+  north = Fence { line: path([(0, 0), (100, 50)]), standard: "wire" }
+  around = Fence { ..south, line: south.line + north.line }
+  expect settle(with_sharp_tip([south, north])).cost == 0
+  expect settle(with_sharp_tip([around])).cost == 0
+}
+
+test "an owner may have paid for a fence that goes to the tip of their field" {
+  fence = Fence { line: path([(0, 0), (100, 0)]), standard: "wire", paid_by: "Bob" }
+  expect statements(with_sharp_tip([fence])).map(statement => statement.credit)
+    == [-499.50, 499.50, 0]
+}
+
 // Cy's tip runs south between Ann and Bob, from y = 100 to 40. It has these widths every 20 m.
 fn thin_tip(widths: [Int; 3]) -> Village {
   east = List.filled_by(3, i => upright(5000 + widths[i], 6000 + 2000 * i))
