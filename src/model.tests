@@ -9,9 +9,7 @@ import ./grants { Urgency }
 import ./ledger { Statement }
 import ./samples { one_of, statements, tolerance }
 import ./settlement { settle }
-import ./sketches {
-  Area, Deed, Needs, Sketch, Three, Title, Titles, Wall, assignments_for, cell_size, names, quarter,
-}
+import ./sketches { Deed, Sketch, Spot, Titles, Wall, assignments_for, cell_size, names }
 import ./units { Meters, Money }
 import ./village { Village }
 
@@ -60,44 +58,9 @@ fn boundaries_along(walls: [Wall], veers: Int, turn: Turn) -> List<List<Wall>> {
   lines
 }
 
-// What's on one centimeter. The payer is the owner who's to be credited for the fence.
-data Spot { ground: Int, fence: Standing?, title: Title? }
-data Standing { standard: Int, damage: Int, urgency: Urgency, payer: Int? }
-
 // The owner who bears it alone.
 fn Spot.bearer(self) -> Int? {
   if @title?.at_own_cost == true { @title?.owner } else { none }
-}
-
-// Its rim counts too.
-fn Area.has(self, place: (Int, Int)) -> Bool {
-  for i, (x, y) in @corners {
-    (next_x, next_y) = @corners[(i + 1) % @corners.size]
-    if (next_x - x) * (place.1 - y) < (next_y - y) * (place.0 - x) { return false }
-  }
-
-  true
-}
-
-// From the wall's west or south end.
-fn Sketch.spots_on(self, wall: Wall, titles: Titles = Map()) -> List<Spot> {
-  var spots = List<Spot>()
-  areas = @areas()
-  for from in 0..cell_size by quarter {
-    under =
-      areas.filter(area => area.has(wall.place(from)) and area.has(wall.place(from + quarter)))
-    fence = wall.fence_at(from).map(built => Standing {
-      standard: built.standard,
-      damage: built.damage,
-      urgency: built.urgency,
-      payer: if @ignores_earlier_work { none } else { wall.payer_of(built) },
-    })
-
-    ground = under.map(area => area.ground).max() else 100
-    spots.grow_by(quarter, Spot { ground, fence, title: titles.get((wall, from)) })
-  }
-
-  spots
 }
 
 fn Sketch.spots_along(self, wall: Wall, titles: Titles) -> List<Spot> {
@@ -471,33 +434,6 @@ test "so they do with vouchers" (drawn: Sketch, shortage: Shortage) {
   }
 }
 
-test "vouchers move each grant by less than one of them, and change nothing else" (
-  sketch: Sketch,
-  deeds: List<Deed>,
-  cents: u8,
-) {
-  voucher = Money.units(1 + Int(cents))
-  var village = sketch.village(:upright)
-  village.assignments = assignments_for(sketch.titles(deeds), :upright)
-  var expected = settle(village)
-  village.rules.grant.voucher = voucher
-  settled = settle(village)
-
-  for h, edit household in expected.households {
-    for m, edit statement in household.statements {
-      grant = settled.households[h].statements[m].grant
-      expect grant.units % voucher.units == 0 and -voucher < grant - statement.grant < voucher
-      statement.contribution += statement.grant - grant
-      statement.grant = grant
-    }
-
-    household.grant = household.statements.sum(statement => statement.grant)
-  }
-
-  expected.granted = expected.households.sum(household => household.grant)
-  expect settled == expected
-}
-
 // The points that are at most this many centimeters from a point.
 fn points_near(point: Point, reach: Int) -> List<Point> {
   var near = List<Point>()
@@ -600,82 +536,4 @@ test "however every point is off within the tolerance, the same work is found" (
 
   // The ground or the fence may change at each quarter, and be out by the tolerance there.
   for _, length in missing { expect length.abs() <= 4 * sketch.walls().size * tolerance }
-}
-
-// Names each centimeter of a path by its west or south end, and whether it goes north from there.
-fn centimeters_of(path: [Point]) -> List<((Int, Int), Bool)> {
-  var found = List<((Int, Int), Bool)>()
-  for i in 1..path.size {
-    (from, to) = (min(path[i - 1], path[i]), max(path[i - 1], path[i]))
-    expect (from.x == to.x) != (from.y == to.y)
-    for x in from.x.units..to.x.units { found.push(((x, from.y.units), false)) }
-    for y in from.y.units..to.y.units { found.push(((from.x.units, y), true)) }
-  }
-
-  found
-}
-
-// Follows the stretches' paths, and not the model's rules.
-fn Sketch.expect_one_keeper_each(self, titles: Titles) {
-  var unclaimed = Map<((Int, Int), Bool), (Wall, Spot)>()
-  for wall in @walls() {
-    for along, spot in @spots_on(wall, titles) {
-      unclaimed[(wall.place(along), wall.is_east)] = (wall, spot)
-    }
-  }
-
-  village = Village { ..@village(:upright), assignments: assignments_for(titles, :upright) }
-  for owner, statement in statements(village) {
-    for stretch in statement.stretches {
-      var length = 0, upkeep = 0
-      for centimeter in centimeters_of(stretch.path) {
-        (wall, spot) =
-          unclaimed.swap_remove(centimeter) else panic("it isn't shared, or was given twice")
-        other = wall.owner + wall.neighbor - owner
-        expect (wall.owner == owner or wall.neighbor == owner) and names[other] == stretch.neighbor
-        expect spot.title is none or spot.title?.owner == owner
-        length += 1
-        upkeep += spot.ground
-      }
-
-      expect (stretch.length.units, stretch.upkeep.units) == (length, rounded(upkeep, 100))
-    }
-  }
-
-  expect unclaimed.is_empty()
-}
-
-test "every shared centimeter is in one stretch, of an owner beside it" (sketch: Sketch) {
-  sketch.expect_one_keeper_each(Map())
-}
-
-test "so it is with assignments, and each stays with its owner" (
-  sketch: Sketch,
-  deeds: List<Deed>,
-) {
-  sketch.expect_one_keeper_each(sketch.titles(deeds))
-}
-
-test "the order of the lists, and of the points in them, changes nothing" (sketch: Sketch) {
-  village = sketch.village(:slanted)
-  var backward = copy village
-  backward.standards.reverse()
-  backward.owners.reverse()
-  backward.plots.reverse()
-  backward.terrain.reverse()
-  backward.fences.reverse()
-  for edit plot in backward.plots { plot.outline.reverse() }
-  for edit zone in backward.terrain { zone.outline.reverse() }
-  for edit fence in backward.fences { fence.line.reverse() }
-  expect settle(backward) == settle(village)
-}
-
-test "wanting better changes nobody's grant, and costs no other owner more" (sketch: Sketch) {
-  var keener = copy sketch
-  dearest = [0, 1, 2].find_max_by(standard => sketch.price(standard)) else panic("there are three")
-  keener.needs[1] = Needs { ..sketch.needs[1], wants: Three(dearest), beside_next: none }
-  (before, after) = (statements(sketch.village(:upright)), statements(keener.village(:upright)))
-  expect after.map(statement => statement.grant) == before.map(statement => statement.grant)
-  expect after[0].contribution <= before[0].contribution
-  expect after[2].contribution <= before[2].contribution
 }

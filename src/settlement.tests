@@ -1,6 +1,8 @@
 import ./drawing { path, plot, rectangle }
+import ./geometry { Point }
 import ./samples { beside_ann, cost_and_gaps, refusal, row_of_three, statements, two_fields }
 import ./sections { Standard }
+import ./sketches { Deed, Needs, Sketch, Spot, Three, Titles, Wall, assignments_for, names }
 import ./terrain { Zone }
 import ./units { Money }
 import ./village { Agreement, Assignment, Fence, Grant }
@@ -134,4 +136,82 @@ test "the village's own tolerance holds for plots, terrain and fences" {
   village.rules.tolerance = 0.2
   village.fences = [Fence { line: path([(49.8, 60), (49.8, 90)]), standard: "wire" }]
   expect cost_and_gaps(village) == (1500 + 200, [])
+}
+
+// Names each centimeter of a path by its west or south end, and whether it goes north from there.
+fn centimeters_of(path: [Point]) -> List<((Int, Int), Bool)> {
+  var found = List<((Int, Int), Bool)>()
+  for i in 1..path.size {
+    (from, to) = (min(path[i - 1], path[i]), max(path[i - 1], path[i]))
+    expect (from.x == to.x) != (from.y == to.y)
+    for x in from.x.units..to.x.units { found.push(((x, from.y.units), false)) }
+    for y in from.y.units..to.y.units { found.push(((from.x.units, y), true)) }
+  }
+
+  found
+}
+
+// Follows the stretches' paths along the sketch's walls.
+fn Sketch.expect_one_keeper_each(self, titles: Titles) {
+  var unclaimed = Map<((Int, Int), Bool), (Wall, Spot)>()
+  for wall in @walls() {
+    for along, spot in @spots_on(wall, titles) {
+      unclaimed[(wall.place(along), wall.is_east)] = (wall, spot)
+    }
+  }
+
+  village = Village { ..@village(:upright), assignments: assignments_for(titles, :upright) }
+  for owner, statement in statements(village) {
+    for stretch in statement.stretches {
+      var length = 0, upkeep = 0
+      for centimeter in centimeters_of(stretch.path) {
+        (wall, spot) =
+          unclaimed.swap_remove(centimeter) else panic("it isn't shared, or was given twice")
+        other = wall.owner + wall.neighbor - owner
+        expect (wall.owner == owner or wall.neighbor == owner) and names[other] == stretch.neighbor
+        expect spot.title is none or spot.title?.owner == owner
+        length += 1
+        upkeep += spot.ground
+      }
+
+      expect (stretch.length.units, stretch.upkeep.units) == (length, (upkeep + 50) / 100)
+    }
+  }
+
+  expect unclaimed.is_empty()
+}
+
+test "every shared centimeter is in one stretch, of an owner beside it" (sketch: Sketch) {
+  sketch.expect_one_keeper_each(Map())
+}
+
+test "so it is with assignments, and each stays with its owner" (
+  sketch: Sketch,
+  deeds: List<Deed>,
+) {
+  sketch.expect_one_keeper_each(sketch.titles(deeds))
+}
+
+test "the order of the lists, and of the points in them, changes nothing" (sketch: Sketch) {
+  village = sketch.village(:slanted)
+  var backward = copy village
+  backward.standards.reverse()
+  backward.owners.reverse()
+  backward.plots.reverse()
+  backward.terrain.reverse()
+  backward.fences.reverse()
+  for edit plot in backward.plots { plot.outline.reverse() }
+  for edit zone in backward.terrain { zone.outline.reverse() }
+  for edit fence in backward.fences { fence.line.reverse() }
+  expect settle(backward) == settle(village)
+}
+
+test "wanting better changes nobody's grant, and costs no other owner more" (sketch: Sketch) {
+  var keener = copy sketch
+  dearest = [0, 1, 2].find_max_by(standard => sketch.price(standard)) else panic("there are three")
+  keener.needs[1] = Needs { ..sketch.needs[1], wants: Three(dearest), beside_next: none }
+  (before, after) = (statements(sketch.village(:upright)), statements(keener.village(:upright)))
+  expect after.map(statement => statement.grant) == before.map(statement => statement.grant)
+  expect after[0].contribution <= before[0].contribution
+  expect after[2].contribution <= before[2].contribution
 }

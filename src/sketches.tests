@@ -237,3 +237,38 @@ pub fn assignments_for(titles: Titles, turn: Turn) -> List<Assignment> {
     at_own_cost: title.at_own_cost,
   })
 }
+
+// What's on one centimeter. The payer is the owner who's to be credited for the fence.
+pub data Spot { ground: Int, fence: Standing?, title: Title? }
+pub data Standing { standard: Int, damage: Int, urgency: Urgency, payer: Int? }
+
+// Its rim counts too.
+fn Area.has(self, place: (Int, Int)) -> Bool {
+  for i, (x, y) in @corners {
+    (next_x, next_y) = @corners[(i + 1) % @corners.size]
+    if (next_x - x) * (place.1 - y) < (next_y - y) * (place.0 - x) { return false }
+  }
+
+  true
+}
+
+// From the wall's west or south end.
+pub fn Sketch.spots_on(self, wall: Wall, titles: Titles = Map()) -> List<Spot> {
+  var spots = List<Spot>()
+  areas = @areas()
+  for from in 0..cell_size by quarter {
+    under =
+      areas.filter(area => area.has(wall.place(from)) and area.has(wall.place(from + quarter)))
+    fence = wall.fence_at(from).map(built => Standing {
+      standard: built.standard,
+      damage: built.damage,
+      urgency: built.urgency,
+      payer: if @ignores_earlier_work { none } else { wall.payer_of(built) },
+    })
+
+    ground = under.map(area => area.ground).max() else 100
+    spots.grow_by(quarter, Spot { ground, fence, title: titles.get((wall, from)) })
+  }
+
+  spots
+}

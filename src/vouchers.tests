@@ -2,6 +2,7 @@ import ./drawing { path }
 import ./report
 import ./samples { row_of_three, statements, two_fields }
 import ./settlement { settle }
+import ./sketches { Deed, Sketch, assignments_for }
 import ./village { Agreement, Fence, Grant, Village }
 import ./geometry
 
@@ -162,4 +163,31 @@ test "Zoe sorts before Émile, and so gets the only voucher" {
   (village.plots[0].owner, village.plots[1].owner) = ("Émile", "Zoe")
   expect statements(village).map(statement => (statement.owner, statement.grant))
     == [("Zoe", 50), ("Émile", 0)]
+}
+
+test "vouchers move each grant by less than one of them, and change nothing else" (
+  sketch: Sketch,
+  deeds: List<Deed>,
+  cents: u8,
+) {
+  voucher = Money.units(1 + Int(cents))
+  var village = sketch.village(:upright)
+  village.assignments = assignments_for(sketch.titles(deeds), :upright)
+  var expected = settle(village)
+  village.rules.grant.voucher = voucher
+  settled = settle(village)
+
+  for h, edit household in expected.households {
+    for m, edit statement in household.statements {
+      grant = settled.households[h].statements[m].grant
+      expect grant.units % voucher.units == 0 and -voucher < grant - statement.grant < voucher
+      statement.contribution += statement.grant - grant
+      statement.grant = grant
+    }
+
+    household.grant = household.statements.sum(statement => statement.grant)
+  }
+
+  expected.granted = expected.households.sum(household => household.grant)
+  expect settled == expected
 }
