@@ -21,7 +21,7 @@ fn refused_with(message: Str) -> CommandResult {
   CommandResult { exit_code: 1, stderr: "fence-shares: {message}\n" }
 }
 
-test "the example's statements" with scenarios {
+test "the example's statements are those in examples/village.txt" with scenarios {
   with_tool(() => {
     expect run_command("village.json") == CommandResult { stdout: example_report }
   })
@@ -244,7 +244,8 @@ test "an assignment on no shared boundary is warned of, and changes no amount" w
   })
 }
 
-test "one that's partly on a boundary isn't, and nor is a fence" with scenarios {
+test "neither an assignment that's partly on a boundary, nor a fence on none, is warned of"
+    with scenarios {
   village = two_fields_json(
     `[{"owner": "Ann", "line": [[0, 0], [50, 0], [50, 30]], "at_own_cost": true}],`
       + `"fences": [{"line": [[100, 0], [100, 100]], "standard": "wire"}]`
@@ -289,7 +290,7 @@ test "all four kinds of warning are given in order, unless the owner is unknown"
   })
 }
 
-test "a file that can't be read, and help" with scenarios {
+test "a file that can't be read exits with 2, and --help prints the usage" with scenarios {
   with_tool(() => {
     expect run_command("x")
       == CommandResult { exit_code: 2, stderr: "fence-shares: \"x\": no such file or folder\n" }

@@ -406,7 +406,11 @@ test "each owner keeps and owes what the model says, however the map is turned" 
   sketch.compare(sketch.village(turn), turn)
 }
 
-test "so they do with assignments" (sketch: Sketch, deeds: List<Deed>, turn: Turn) {
+test "with assignments, each owner keeps and owes what the model says" (
+  sketch: Sketch,
+  deeds: List<Deed>,
+  turn: Turn,
+) {
   titles = sketch.titles(deeds)
   village = Village { ..sketch.village(turn), assignments: assignments_for(titles, turn) }
   sketch.compare(village, turn, titles)
@@ -425,7 +429,10 @@ fn Sketch.short_by(self, shortage: Shortage) -> Sketch {
   }
 }
 
-test "so they do with vouchers" (drawn: Sketch, shortage: Shortage) {
+test "with vouchers, each owner is granted and owes what the model says" (
+  drawn: Sketch,
+  shortage: Shortage,
+) {
   sketch = drawn.short_by(shortage)
   var village = sketch.village(:upright)
   for count in [2, 3, 5, 8, 13] {

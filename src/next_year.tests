@@ -111,7 +111,7 @@ test "a village accepts its own list, and its stretches stay" (
   expect_stretches_stay(Village { ..sketch.village(turn), assignments: listed })
 }
 
-test "so they do at crowded junctions, with cuts close to them" {
+test "a village's own list keeps its stretches at crowded junctions, with cuts close to them" {
   var rng = random.new(4)
   for junction in fitting.junctions() {
     var village = copy junction.village
@@ -126,7 +126,7 @@ test "so they do at crowded junctions, with cuts close to them" {
   }
 }
 
-test "so they do where a cut is on both sides of a thin tip" {
+test "a village's own list keeps its stretches where a cut is on both sides of a thin tip" {
   // The middle field is 100 m long, and only 7 cm wide at its base.
   names =
     each(["Ann", "Bob", "Cy"], ["Cy", "Bob", "Ann"], ["Bob", "Ann", "Cy"], ["Ann", "Cy", "Bob"])

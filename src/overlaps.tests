@@ -21,13 +21,13 @@ test "a panel that's recorded over sound fences is refused, in any order" {
     == "fences 3 and 1 overlap near (50.00, 41.00)"
 }
 
-test "a panel that's recorded over a sound fence is refused on the village's outer edge too" {
+test "a panel that's recorded over a sound fence is refused on the village's outer edge" {
   sound = Fence { line: path([(0, 0), (0, 100)]), standard: "wire" }
   outer = Fence { ..panel, line: path([(0, 41), (0, 43.5)]) }
   expect refusal(surveyed_roughly([sound, outer])) == "fences 2 and 1 overlap near (0.00, 41.00)"
 }
 
-test "so is an assignment that lies wholly on another" {
+test "an assignment that lies wholly on another is refused, in either order" {
   (ann, bob) = (assigned("Ann", 0, 100), assigned("Bob", 41, 43.5))
   expect refusal(surveyed_roughly([], [ann, bob]))
     == "assignments 2 and 1 overlap near (50.00, 41.00)"

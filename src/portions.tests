@@ -32,7 +32,7 @@ test "the odd centimeter goes to the left neighbor, whoever goes first" {
     == ["right 0-5", "left 5-11"]
 }
 
-test "one who has stopped takes no easier ground further on" {
+test "a neighbor who has stopped takes no easier ground further on" {
   row = [plain(4, :assigned(:left)), plain(1, ground: 900), plain(9, ground: 10)]
   expect outline(divide(row, 50, is_ring: false)) == ["left 0-4", "right 4-14"]
 }
@@ -64,7 +64,7 @@ test "the portions are those that trying every way gives" (
   compare_with_model(row, percent, is_ring)
 }
 
-test "so they are on short boundaries, where ties are common" {
+test "on short boundaries, where ties are common, the portions are those of trying every way" {
   var rng = random.new(1)
   keepings: List<Keeping> = [
     :free,

@@ -16,7 +16,7 @@ test "each owner has the half on their right as they face the fence" {
   expect [ann.contribution, bob.contribution, cy.contribution] == [500, 1000, 500]
 }
 
-test "difficult ground, existing work, an upgrade and a grant together" {
+test "difficult ground, existing work, an upgrade and a grant are billed together" {
   var village = row_of_three()
   village.terrain = [Zone { outline: rectangle(40, 80, 60, 120), cost_percent: 200 }]
   village.fences = [
@@ -185,7 +185,7 @@ test "every shared centimeter is in one stretch, of an owner beside it" (sketch:
   sketch.expect_one_keeper_each(Map())
 }
 
-test "so it is with assignments, and each stays with its owner" (
+test "with assignments, every shared centimeter is in one stretch, and what's assigned stays" (
   sketch: Sketch,
   deeds: List<Deed>,
 ) {

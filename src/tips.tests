@@ -168,7 +168,7 @@ fn thin_tip(widths: [Int; 3]) -> Village {
   with_plots(plots)
 }
 
-test "they're allowed along a thin tip between other plots, even one that opens out again" {
+test "mistakes are accepted along a thin tip between other plots, even one that opens out again" {
   village = thin_tip(each([1, 3, 4], [12, 3, 4]))
   expect refusals(village, path([(50, 80), (50, 100)])).all(said => said == "accepted")
   expect refusals(village, path([(50, 0), (50, 40)])) == refused_at(upright(5000, 0))

@@ -28,7 +28,7 @@ test "a grant doesn't go up past the owner's repairs" {
   expect apart(50, plenty, [(130, Repairs { soon: 130, routine: 20 })]) == [150]
 }
 
-test "as many go up as the total has room for, the largest remainder first, and then in order" {
+test "as many grants go up as the total has room for, the largest remainder first, and then in order" {
   owners: List<(Amount, Repairs)> = [(25, large), (25, large), (27, large)]
   expect apart(10, 77, owners) == [20, 20, 30]
   expect apart(10, 89.99, owners) == [30, 20, 30]

@@ -61,7 +61,7 @@ test "a fence on one neighbor's line and an assignment on the other's are where 
   expect stretches(village).map(stretch => stretch.length) == [35, 65]
 }
 
-test "a real bend stays" {
+test "a real bend stays when a zigzag is straightened" {
   anns = path([(0, 0)])
     + List.filled_by(25, i => upright(5000, 200 * i))
     + List.filled_by(26, i => upright(5000 + 200 * i, 5000))
@@ -75,7 +75,7 @@ test "a real bend stays" {
   expect 980 <= settle(Village { ..staggered(100, 90, 200), plots }).cost <= 1010
 }
 
-test "so does a zigzag that both outlines have" {
+test "a zigzag that both outlines have isn't straightened" {
   zigzag = List.filled_by(26, i => upright(5000 + 300 * (i % 2), 400 * i))
   expect settle(fields(zigzag, zigzag, 100)).cost == 1250
 }
