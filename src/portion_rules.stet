@@ -10,6 +10,8 @@ spec fn job_for(part: Section) -> Section {
   if part.keeping is :at_own_cost(_) { part } else { Section { ..part, keeping: :free } }
 }
 
+spec fn is_all_free(row: [Section]) -> Bool { row.all(section => section.keeping is :free) }
+
 // Whether these portions are the right ones for a boundary with this row of sections.
 pub spec fn is_divided_into(
   portions: [Portion],
@@ -18,9 +20,7 @@ pub spec fn is_divided_into(
   is_ring: Bool,
 ) -> Bool {
   opaque
-  if row.all(section => section.keeping is :free) {
-    return is_cut_in_two(portions, row, left_percent)
-  }
+  if is_all_free(row) { return is_cut_in_two(portions, row, left_percent) }
 
   pieces = pieces_in(portions)
   start = portions.first()?.start else 0
@@ -41,6 +41,33 @@ pub spec fn is_cut_in_two(portions: [Portion], row: [Section], left_percent: Int
     and is_fairest_cut(first, second, left_percent)
     and are_end_to_end(portions, 0)
     and every i in 1..portions.size { portions[i].side == :right }
+}
+
+// Whether the stretches, end to end, are this row of sections, with its ground and its fences. One
+// section may have been cut, to end the first stretch and start the second.
+spec fn is_division_of(first: [Section], second: [Section], row: [Section]) -> Bool {
+  if first + second == row { return true }
+  at = first.size - 1
+  0 <= at < row.size
+    and second.size > 0
+    and first[..at] == row[..at]
+    and are_pieces_of(first[at], second[0], row[at])
+    and second[1..] == row[at + 1..]
+}
+
+spec fn are_pieces_of(one: Section, other: Section, whole: Section) -> Bool {
+  one.length + other.length == whole.length
+    and one.ground == whole.ground == other.ground
+    and one.fence == whole.fence == other.fence
+    and one.keeping == whole.keeping == other.keeping
+}
+
+// Whether the cut is at the centimeter that brings the first stretch closest to its share of the
+// upkeep. Moving it one centimeter toward that share would bring it no closer.
+spec fn is_fairest_cut(first: [Section], second: [Section], first_percent: Int) -> Bool {
+  excess = 100 * upkeep_of(first) - first_percent * (upkeep_of(first) + upkeep_of(second))
+  (excess <= 0 or (first.last() is some(last) and excess <= 50 * last.ground))
+    and (excess >= 0 or (second.first() is some(next) and -excess <= 50 * next.ground))
 }
 
 spec fn parts_of(side: Side, portions: [Portion]) -> [Section] {

@@ -1,9 +1,7 @@
 // Gives out a boundary's sections, as unbroken portions for its two neighbors to keep.
 part portion_rules, proofs/portions
 
-import ./sections {
-  Division, Section, Side, centimeters_of, is_division_of, is_fairest_cut, is_joined_up, length_of,
-}
+import ./sections { Section, Side, centimeters_of, is_joined_up, length_of, upkeep_of }
 import ./units { Percent }
 import ./ways { Way, shortfall, upkeep_where }
 
@@ -53,9 +51,16 @@ pub fn divide(row: [Section], left_percent: Percent, is_ring: Bool) -> List<Port
   claim is_divided_into(result, row, left_percent, is_ring)
   claim length_of(kept_by(:left, result) + kept_by(:right, result)) == length_of(row)
 
-  if row.all(section => section.is_free()) { return cut_in_two(row, left_percent) }
+  // With nothing assigned, the left neighbor misses their share of the upkeep by at most half a
+  // centimeter of the hardest ground.
+  claim if is_all_free(row) {
+    (first, second) = (parts_of(:left, result), parts_of(:right, result))
+    miss = 100 * upkeep_of(first) - left_percent * upkeep_of(row)
+    upkeep_of(first) + upkeep_of(second) == upkeep_of(row)
+      and (miss == 0 or any section in row { miss.abs() <= 50 * section.ground })
+  }
 
-  pieces = give_out(row, ways.with_fewest_stretches(row, left_percent, is_ring), left_percent)
+  pieces = give_out(row, ways.choose(row, left_percent, is_ring), left_percent)
   carried = if is_ring {
     pieces.find_where(piece => piece.side != pieces.last()?.side)
   } else {
@@ -70,25 +75,18 @@ pub fn divide(row: [Section], left_percent: Percent, is_ring: Bool) -> List<Port
     turning_keeps_shares(pieces, carried else 0, side, shortfall(row, side, left_percent))
   }
 
+  proof if is_all_free(row) {
+    prove (carried else 0) == 0
+    prove pieces_in(portions) == pieces
+    joining_keeps_sections(portions, :left)
+    joining_keeps_sections(portions, :right)
+    joining_keeps_left_first(portions)
+    prove is_cut_in_two(portions, row, left_percent)
+    cut_is_on_ground_of_row(parts_of(:left, portions), parts_of(:right, portions), row)
+  }
+
   proof lengths_add_up(portions)
   proof ends_are_those_of_pieces(portions)
-  portions
-}
-
-// The left neighbor gets the start of the boundary. So each of them, standing on their own land and
-// facing the fence, has the stretch on their right.
-fn cut_in_two(row: [Section], left_percent: Percent) -> List<Portion> {
-  claim is_cut_in_two(result, row, left_percent)
-  claim length_of(kept_by(:left, result) + kept_by(:right, result)) == length_of(row)
-
-  Division { first, second } = sections.divide(row, left_percent)
-  cut = first.sum(section => section.length)
-  var portions = List<Portion>()
-  if not first.is_empty() { portions.push(Portion(:left, 0, first)) }
-
-  if not second.is_empty() { portions.push(Portion(:right, cut, second)) }
-
-  prove parts_of(:left, portions) == first and parts_of(:right, portions) == second
   portions
 }
 
@@ -102,8 +100,19 @@ fn give_out(row: [Section], way: Way, left_percent: Percent) -> List<Piece> {
     is_not_given_too_much(side, result, shortfall(row, side, left_percent))
   }
 
+  claim if is_all_free(row) and way == Way { start: 0, first: :left } {
+    is_fairly_cut(result, row, left_percent)
+  }
+
   var wanted = ways.upkeep_wanted(row, way.first, left_percent)
+  spec at_first = wanted
   onward = take_along(row[way.start..], way.first, edit wanted)
+  proof if is_all_free(row) and way == Way { start: 0, first: :left } {
+    prove at_first == left_percent * upkeep_of(row) and upkeep_of(row) >= 0
+    prove row[way.start..] == row
+    cut_is_fairest(onward, row, left_percent, wanted)
+  }
+
   pieces = take_along(row[..way.start], way.first, edit wanted) + onward
   prove row == row[..way.start] + row[way.start..]
   prove given_to(:left, pieces) + given_to(:right, pieces) == 100 * upkeep_where(:free, row)
@@ -117,6 +126,10 @@ fn take_along(row: [Section], first: Side, edit wanted: Int) -> List<Piece> {
   claim centimeters_of(row_of(result)) == centimeters_of(row) and are_with_their_keepers(result)
   claim given_to(:left, result) + given_to(:right, result) == 100 * upkeep_where(:free, row)
   claim has_taken(first, result, old wanted, wanted)
+  claim if row.is_empty() { result.is_empty() }
+  claim if first == :left and is_all_free(row) and old wanted >= 0 {
+    has_cut_once(result, row, old wanted, wanted)
+  }
 
   spec at_first = wanted
   var pieces = List<Piece>()
@@ -126,6 +139,9 @@ fn take_along(row: [Section], first: Side, edit wanted: Int) -> List<Piece> {
     invariant given_to(:left, pieces) + given_to(:right, pieces)
       == 100 * upkeep_where(:free, row[..at])
     invariant has_taken(first, pieces, at_first, wanted)
+    invariant if first == :left and is_all_free(row) and at_first >= 0 {
+      has_cut_once(pieces, row[..at], at_first, wanted)
+    }
 
     if section.keeper() is some(side) {
       pieces.push(Piece { side, section })
@@ -133,6 +149,11 @@ fn take_along(row: [Section], first: Side, edit wanted: Int) -> List<Piece> {
     }
 
     taken = min(section.length, ways.centimeters_for(wanted, section.ground, first))
+    proof if first == :left and is_all_free(row) and at_first >= 0 {
+      cut_goes_on(pieces, row[..at], section, taken, at_first, wanted)
+      prove row[..at + 1] == row[..at] + [section]
+    }
+
     if taken > 0 {
       pieces.push(Piece { side: first, section: Section { ..section, length: taken } })
     }

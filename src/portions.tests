@@ -13,6 +13,59 @@ fn outline(portions: [Portion]) -> List<Text> {
   })
 }
 
+// The left neighbor's sections and the right one's, on a boundary with nothing assigned.
+fn halves(row: [Section], left_percent: Percent) -> (List<Section>, List<Section>) {
+  portions = divide(row, left_percent, is_ring: false)
+  (sections_of(:left, portions), sections_of(:right, portions))
+}
+
+test "even ground is cut in the middle" {
+  expect halves([plain(1000)], 50) == ([plain(500)], [plain(500)])
+}
+
+test "the stretch on difficult ground is shorter" {
+  expect halves([plain(600), plain(400, ground: 300)], 50)
+    == ([plain(600), plain(100, ground: 300)], [plain(300, ground: 300)])
+}
+
+test "a cut between two sections leaves no empty one" {
+  expect halves([plain(600), plain(200, ground: 300)], 50)
+    == ([plain(600)], [plain(200, ground: 300)])
+}
+
+test "one neighbor may keep up the whole boundary" {
+  whole: List<Section> = [plain(600), plain(200, ground: 300)]
+  expect halves(whole, 100) == (whole, [])
+  expect halves(whole, 0) == ([], whole)
+}
+
+test "with nothing assigned the left neighbor goes first, even if that makes more stretches" {
+  row = [plain(1, ground: 900), plain(9, ground: 10)]
+  expect outline(divide(row, 95, is_ring: each(false, true))) == ["left 0-5", "right 5-10"]
+}
+
+type UpToForty = Int where 1 <= it <= 40
+
+// Lists the ground under each centimeter.
+fn grounds(row: [Section]) -> List<Int> {
+  row.flat_map(section => List.filled(section.length, Int(section.ground)))
+}
+
+test "with nothing assigned the stretches are the boundary in order, and no other cut is fairer" (
+  runs: List<(UpToForty, UpToForty)>,
+  percent: Percent,
+) {
+  row = runs.map(((length, ground)) => plain(length, ground: ground))
+  (left, right) = halves(row, percent)
+  (whole, first) = (grounds(row), grounds(left))
+  expect first + grounds(right) == whole
+
+  target = percent * whole.sum()
+  for other in 0..=whole.size {
+    expect (100 * first.sum() - target).abs() <= (100 * whole[..other].sum() - target).abs()
+  }
+}
+
 test "the left neighbor starts from the far end, if that makes fewer stretches" {
   row = [plain(70), plain(30, :assigned(:left))]
   expect outline(divide(row, 50, is_ring: false)) == ["right 0-50", "left 50-100"]

@@ -1,4 +1,4 @@
-// A boundary as a row of sections, and how one with nothing assigned is cut in two.
+// A boundary as a row of sections, each of which is alike all the way along.
 import ./grants { Urgency }
 import ./units { Amount, GroundPercent, Percent }
 
@@ -91,94 +91,6 @@ pub fn append(edit row: List<Section>, take section: Section) {
   } else {
     row.push(section)
   }
-}
-
-// The two stretches of a boundary, in order along it. Either may be empty.
-pub data Division { first: List<Section>, second: List<Section> }
-
-// Whether the stretches, end to end, are this row of sections, with its ground and its fences. One
-// section may have been cut, to end the first stretch and start the second.
-pub spec fn is_division_of(first: [Section], second: [Section], row: [Section]) -> Bool {
-  if first + second == row { return true }
-  at = first.size - 1
-  0 <= at < row.size
-    and second.size > 0
-    and first[..at] == row[..at]
-    and are_pieces_of(first[at], second[0], row[at])
-    and second[1..] == row[at + 1..]
-}
-
-spec fn are_pieces_of(one: Section, other: Section, whole: Section) -> Bool {
-  one.length + other.length == whole.length
-    and one.ground == whole.ground == other.ground
-    and one.fence == whole.fence == other.fence
-    and one.keeping == whole.keeping == other.keeping
-}
-
-// Whether the cut is at the centimeter that brings the first stretch closest to its share of the
-// upkeep. Moving it one centimeter toward that share would bring it no closer.
-pub spec fn is_fairest_cut(first: [Section], second: [Section], first_percent: Int) -> Bool {
-  excess = 100 * upkeep_of(first) - first_percent * (upkeep_of(first) + upkeep_of(second))
-  (excess <= 0 or (first.last() is some(last) and excess <= 50 * last.ground))
-    and (excess >= 0 or (second.first() is some(next) and -excess <= 50 * next.ground))
-}
-
-// Cuts a boundary in two, at the centimeter that brings the first stretch closest to
-// `first_percent` of the upkeep.
-pub fn divide(sections: [Section], first_percent: Percent) -> Division {
-  claim is_division_of(result.first, result.second, sections)
-  claim is_fairest_cut(result.first, result.second, first_percent)
-
-  // No length is lost or given out twice.
-  claim length_of(result.first) + length_of(result.second) == length_of(sections)
-  claim upkeep_of(result.first) + upkeep_of(result.second) == upkeep_of(sections)
-
-  // The first stretch misses its share by at most half a centimeter of the hardest ground.
-  spec miss = 100 * upkeep_of(result.first) - first_percent * upkeep_of(sections)
-  claim miss == 0 or any section in sections { miss.abs() <= 50 * section.ground }
-
-  // This is in hundredths, so that a percentage needs no rounding.
-  var wanted = first_percent * sections.sum(section => section.upkeep())
-  for at, section in sections {
-    invariant wanted == first_percent * upkeep_of(sections) - 100 * upkeep_of(sections[..at])
-    invariant wanted >= 0
-
-    if wanted < 100 * section.upkeep() {
-      return cut(sections, at, (wanted + 50 * section.ground) / (100 * section.ground))
-    }
-
-    wanted -= 100 * section.upkeep()
-  }
-
-  Division { first: copy sections, second: [] }
-}
-
-// Cuts `offset` centimeters into the section at index `at`.
-fn cut(sections: [Section], at: Size, offset: Size) -> Division {
-  require at < sections.size and offset <= sections[at].length
-
-  claim is_division_of(result.first, result.second, sections)
-  claim if offset > 0 {
-    result.first.last() is some(last) and last.ground == sections[at].ground
-  }
-
-  claim if offset < sections[at].length {
-    result.second.first() is some(next) and next.ground == sections[at].ground
-  }
-
-  claim length_of(result.first) + length_of(result.second) == length_of(sections)
-  claim upkeep_of(result.first) + upkeep_of(result.second) == upkeep_of(sections)
-  claim upkeep_of(result.first) == upkeep_of(sections[..at]) + offset * sections[at].ground
-
-  section = sections[at]
-  var first = copy sections[..at], second = List<Section>()
-  if offset > 0 { first.push(Section { ..section, length: offset }) }
-  if offset < section.length {
-    second.push(Section { ..section, length: section.length - offset })
-  }
-
-  second.extend(sections[at + 1..])
-  Division { first, second }
 }
 
 pub proof fn pieces_add_up(one: Section, other: Section, whole: Section) {

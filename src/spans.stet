@@ -34,7 +34,7 @@ pub fn Span.overlap(self, other: Span) -> Span? {
 
 // Cuts a span wherever one of the others begins or ends, and returns its parts in order.
 pub fn Span.cut_by(self, others: [Span]) -> List<Span> {
-  claim result.sum(part => part.length()) == @length()
+  claim result.sum(part => part.to - part.from) == @to - @from
 
   var marks = List<Int>()
   for other in others { marks.extend([other.from, other.to]) }
@@ -42,6 +42,8 @@ pub fn Span.cut_by(self, others: [Span]) -> List<Span> {
 
   var parts = List<Span>(), from = @from
   for mark in marks {
+    invariant parts.sum(part => part.to - part.from) == from - @from and from <= @to
+
     if from < mark < @to {
       parts.push(Span { from, to: mark })
       from = mark

@@ -39,8 +39,15 @@ pub fn centimeters_for(wanted: Int, ground: GroundPercent, side: Side) -> Int {
   (wanted + 50 * ground - if side == :left { 0 } else { 1 }) / (100 * ground)
 }
 
+// With nothing assigned, the left neighbor gets the start of the boundary. So each of them,
+// standing on their own land and facing the fence, has the stretch on their right.
+pub fn choose(row: [Section], left_percent: Percent, is_ring: Bool) -> Way {
+  if row.all(section => section.is_free()) { return Way { start: 0, first: :left } }
+  with_fewest_stretches(row, left_percent, is_ring)
+}
+
 // In a tie it's the earliest start, and then the left neighbor goes first.
-pub fn with_fewest_stretches(row: [Section], left_percent: Percent, is_ring: Bool) -> Way {
+fn with_fewest_stretches(row: [Section], left_percent: Percent, is_ring: Bool) -> Way {
   free = FreeGround(row, is_ring)
   wants = Side.all.map(side => (side, upkeep_wanted(row, side, left_percent)))
   var best = Way { start: 0, first: :left }, fewest: Int? = none
