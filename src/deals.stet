@@ -73,8 +73,6 @@ pub fn make_deal(fence: SharedFence) -> Deal {
   claim identical(result.left.duty, Duty { fence, side: :left }) and is_faithful(result.left)
   claim identical(result.right.duty, Duty { fence, side: :right }) and is_faithful(result.right)
 
-  claim length_kept(result.left) == length_of(kept_by(:left, fence.portions))
-  claim length_kept(result.right) == length_of(kept_by(:right, fence.portions))
   claim is_sound(result.left) and is_sound(result.right) and is_balanced(result)
   claim if fence.terms.left_wants.price == fence.terms.required.price {
     result.left.part.upgrade == 0

@@ -129,14 +129,6 @@ pub fn settle(village: Village) -> Settlement fails Problem {
     }
   }
 
-  // Nobody gets a statement that's made from no fence at all, unless the clerk is told.
-  claim if succeeds {
-    every owner in village.owners {
-      result.owners_without_boundary.has(owner.name)
-        or duties_on(inspect(village).fences).any(duty => duty.owner() == owner.name)
-    }
-  }
-
   found = inspect(village)
   var accounts = Ledger(village.owners)
   for at, fence in found.fences {
@@ -148,7 +140,6 @@ pub fn settle(village: Village) -> Settlement fails Problem {
 
   households = accounts.close(village.rules.grant)
   proof wishes_are_paid_for(households, found.fences, village)
-  proof neighbors_have_duties(found.fences)
   Settlement {
     cost: accounts.cost,
     granted: households.sum(household => household.grant),

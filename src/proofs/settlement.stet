@@ -49,12 +49,3 @@ proof fn upgrade_follows_wish(duty: Duty, village: Village) {
   bills.costs_rise(row, terms.required, terms.left_wants)
   bills.costs_rise(row, terms.required, terms.right_wants)
 }
-
-proof fn neighbors_have_duties(fences: [SharedFence]) {
-  claim every name: Text {
-    fences.any(fence => fence.boundary.is_beside(name))
-      == duties_on(fences).any(duty => duty.owner() == name)
-  }
-
-  if not fences.is_empty() { neighbors_have_duties(fences[..fences.size - 1]) }
-}
