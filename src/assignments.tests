@@ -1,7 +1,7 @@
 import ./drawing { path, plot, rectangle, run, upright }
-import ./report
 import ./samples {
   assigned, at_own_cost, contributions, enclave, refusal, row_of_three, statements, two_fields,
+  warnings_of,
 }
 import ./settlement { settle }
 import ./terrain { Zone }
@@ -137,8 +137,9 @@ test "a line may cross several boundaries, and is left out where there's none" {
     == ["Ann 60-100", "Bob 0-60", "Bob 0-70", "Cy 70-100"]
 
   outer = Assignment { owner: each("Ann", "Bob"), line: path([(0, 0), (0, 100)]) }
-  expect settle(two_fields([outer]))
-    == settlement.Settlement { ..settle(two_fields([])), assignments_without_boundary: [1] }
+  var expected = settle(two_fields([]))
+  expected.to_check.value.assignments_without_boundary = [1]
+  expect settle(two_fields([outer])) == expected
 }
 
 test "a mistaken assignment is refused by its number" {
@@ -191,7 +192,7 @@ test "every assignment is either in a statement or warned of, in order and after
   var village = row_of_three()
   village.owners.push(Owner { name: "Di", requires: "wire" })
   if is_third_bobs { village.plots[2].owner = "Bob" }
-  before = report.warnings(settle(village))
+  before = warnings_of(village)
 
   var expected = copy before
   for i, side in sides {
@@ -203,5 +204,5 @@ test "every assignment is either in a statement or warned of, in order and after
     }
   }
 
-  expect report.warnings(settle(village)) == expected
+  expect warnings_of(village) == expected
 }

@@ -69,7 +69,7 @@ test "two boundaries that start at one point are each in one piece" {
 
 fn cost_and_lone_owners(village: Village) -> (Money, List<Text>) {
   settled = settle(village)
-  (settled.cost, settled.owners_without_boundary)
+  (settled.cost, settled.warnings().owners_without_boundary)
 }
 
 test "owners whose plots part too sharply for a gap are listed, in order of their names" {

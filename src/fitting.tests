@@ -43,7 +43,7 @@ fn pair(one: Text, other: Text) -> (Text, Text) { (min(one, other), max(one, oth
 // The village has to be accepted with no warning, and no kind of work may be out by more than this.
 fn expect_work(village: Village, take missing: Work, slack: Int) {
   settled = settle(village)
-  expect report.warnings(settled).is_empty()
+  expect report.warning_lines(settled.warnings()).is_empty()
   for statement in settled.statements() {
     for stretch in statement.stretches {
       for job in stretch.jobs {

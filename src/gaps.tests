@@ -78,7 +78,7 @@ test "two narrow parts are one gap, whose place is on one of them" {
   village = beside_ann(path([(50, 0), (100, 0), (100, 100), (50, 100), (52, 50)]))
   expect cost_and_gaps(village) == (0, [50.04])
 
-  place = settle(village).gaps[0].place
+  place = settle(village).warnings().gaps[0].place
   expect place.x == 50 and (place.y < 25.1 or place.y > 74.9)
 }
 

@@ -4,9 +4,9 @@ import ./bills { Terms }
 import ./boundaries
 import ./deals { SharedFence }
 import ./duties { whole_row }
-import ./gaps { Gap }
+import ./gaps
 import ./layout { Layout }
-import ./near_misses { NearMiss }
+import ./near_misses
 import ./portions { is_cut_in_two, is_divided_into }
 import ./problems { Problem }
 import ./register { Register, are_terms_in }
@@ -14,14 +14,9 @@ import ./sections { Section, length_of }
 import ./survey { Survey }
 import ./village { Village }
 import ./units
+import ./warnings { Warnings }
 
-pub data Findings {
-  fences: List<SharedFence>,
-  gaps: List<Gap>,
-  near_misses: List<NearMiss>,
-  owners_without_boundary: List<Text>,
-  assignments_without_boundary: List<Int>,
-}
+pub data Findings { fences: List<SharedFence>, warnings: Warnings }
 
 pub spec fn shared_length(fence: SharedFence) -> Int {
   fence.boundary.edges.sum(edge => edge.length())
@@ -65,12 +60,12 @@ pub fn inspect(village: Village) -> Findings fails Problem {
   }
 
   claim if succeeds {
-    result.gaps == gaps.find_gaps(Survey(village.plots, village.rules.tolerance))
+    result.warnings.gaps == gaps.find_gaps(Survey(village.plots, village.rules.tolerance))
   }
 
   claim if succeeds {
     surveyed = Survey(village.plots, village.rules.tolerance)
-    result.near_misses == near_misses.find_near_misses(
+    result.warnings.near_misses == near_misses.find_near_misses(
       boundaries.find_boundaries(surveyed),
       Layout(village, surveyed),
     )
@@ -78,14 +73,15 @@ pub fn inspect(village: Village) -> Findings fails Problem {
 
   claim if succeeds {
     every name: Text {
-      result.owners_without_boundary.has(name) == has_no_boundary(name, village, result.fences)
+      result.warnings.owners_without_boundary.has(name)
+        == has_no_boundary(name, village, result.fences)
     }
   }
 
   claim if succeeds {
     surveyed = Survey(village.plots, village.rules.tolerance)
     found = boundaries.find_boundaries(surveyed)
-    result.assignments_without_boundary
+    result.warnings.assignments_without_boundary
       == Assignments(village.assignments, surveyed, found).without_boundary(found)
   }
 
@@ -116,8 +112,7 @@ pub fn inspect(village: Village) -> Findings fails Problem {
     fences.push(SharedFence { boundary, portions: divided, terms })
   }
 
-  Findings {
-    fences,
+  to_check = Warnings {
     gaps: gaps.find_gaps(map),
     near_misses: near_misses.find_near_misses(shared, ground),
     owners_without_boundary: boundaries.owners_without(
@@ -126,6 +121,8 @@ pub fn inspect(village: Village) -> Findings fails Problem {
     ),
     assignments_without_boundary: assigned.without_boundary(shared),
   }
+
+  Findings { fences, warnings: to_check }
 }
 
 // No cost, share, upgrade or credit is more than the price of building everything new. These limits

@@ -69,7 +69,7 @@ fn run(options: Options) {
     render(settled, options)
   }
 
-  for warning in report.warnings(settled) {
+  for warning in report.warning_lines(settled.warnings()) {
     Log.line("fence-shares: warning: {system.unquoted_line(warning)}")
   }
 

@@ -396,7 +396,7 @@ fn Sketch.compare(self, village: Village, turn: Turn, titles: Titles = Map()) {
 
   alone =
     [0, 1, 2].filter(owner => @walls().all(wall => wall.owner != owner and wall.neighbor != owner))
-  expect settled.owners_without_boundary == alone.map(owner => names[owner])
+  expect settled.warnings().owners_without_boundary == alone.map(owner => names[owner])
 }
 
 test "each owner keeps and owes what the model says, however the map is turned" (
@@ -531,7 +531,7 @@ test "however every point is off within the tolerance, the same work is found" (
   // A centimeter of the sketch is a meter here, so that a lost quarter is far more than any error.
   var rng = random.new(seed)
   settled = settle(remeasured(sketch.village(:slanted, scale: 100), edit rng))
-  expect settled.gaps.is_empty()
+  expect settled.warnings().gaps.is_empty()
   for statement in settled.statements() {
     for stretch in statement.stretches {
       pair = (min(statement.owner, stretch.neighbor), max(statement.owner, stretch.neighbor))

@@ -20,7 +20,7 @@ fn with_bogs(outlines: [List<Point>]) -> Village {
 // What Ann and Bob's boundary costs without Cy's plot, and the lengths that are listed.
 fn cost_and_misses(outline: [Point]) -> (Money, List<Meters>) {
   settled = settle(with_bog(outline))
-  (settled.cost, settled.near_misses.map(miss => miss.length))
+  (settled.cost, settled.warnings().near_misses.map(miss => miss.length))
 }
 
 fn leaning_to(x: Coordinate) -> List<Point> { path([(50, 0), (80, 0), (80, 100), (x, 100)]) }
@@ -56,7 +56,7 @@ test "each zone and pair of owners has its own total, in order" {
     rectangle(50.5, 80, 99.5, 86),
     rectangle(50.5, 90, 99.5, 96),
   ]
-  expect settle(with_bogs(outlines)).near_misses == [
+  expect settle(with_bogs(outlines)).warnings().near_misses == [
     NearMiss { zone: 1, owner: "Bob", neighbor: "Cy", length: 20, place: point(100, 10) },
     NearMiss { zone: 2, owner: "Ann", neighbor: "Bob", length: 30, place: point(50, 55) },
     NearMiss { zone: 2, owner: "Bob", neighbor: "Cy", length: 30, place: point(100, 55) },
@@ -66,7 +66,7 @@ test "each zone and pair of owners has its own total, in order" {
 test "two owners' separate boundaries are added up" {
   var village = with_bogs([path([(50.5, 0), (99.5, 0), (99.5, 6), (70, 6), (70, 5), (50.5, 5)])])
   village.plots[2].owner = "Ann"
-  expect settle(village).near_misses
+  expect settle(village).warnings().near_misses
     == [NearMiss { zone: 1, owner: "Ann", neighbor: "Bob", length: 11, place: point(100, 3) }]
 }
 
@@ -75,7 +75,8 @@ test "the longest part may have corners on it" {
     path([(49.5, 0), (49.5, 12), (40, 12), (40, 50), (49.5, 50), (49.5, 58), (30, 58), (30, 0)])
   var village = with_bogs([comb])
   village.plots[1].outline += path([(50, 8), (50, 4)])
-  expect settle(village).near_misses.map(miss => (miss.length, miss.place)) == [(20, point(50, 6))]
+  expect settle(village).warnings().near_misses.map(miss => (miss.length, miss.place))
+    == [(20, point(50, 6))]
 }
 
 test "the longest part may go past the start of a ring" {
@@ -85,7 +86,8 @@ test "the longest part may go past the start of a ring" {
   beside_corner = path([(10, 25), (19.5, 25), (19.5, 19.5), (27, 19.5), (27, 15)])
   outline = beside_corner + path([(30, 15), (30, 19.5), (39, 19.5), (39, 10), (10, 10)])
   plots = [plot("Ann", rectangle(0, 0, 50, 50) + hole), plot("Bob", inner)]
-  expect settle(Village { ..with_bogs([outline]), plots }).near_misses
+  expect settle(Village { ..with_bogs([outline]), plots })
+      .warnings().near_misses
       .map(miss => (miss.length, miss.place))
     == [(21, point(21, 20))]
 }
@@ -93,13 +95,13 @@ test "the longest part may go past the start of a ring" {
 test "the village's outer edge, and an edge between one owner's plots, can't be missed" {
   var village = with_bogs([rectangle(0.5, 0.5, 49.5, 99.5)])
   village.plots[1].owner = "Ann"
-  expect settle(village).near_misses.is_empty()
+  expect settle(village).warnings().near_misses.is_empty()
 }
 
 test "a rim that's within the village's own tolerance misses nothing" {
   var village = with_bogs([rectangle(50.5, 0, 80, 100)])
   village.rules.tolerance = each(0.5, 2)
-  expect settle(village).near_misses.is_empty()
+  expect settle(village).warnings().near_misses.is_empty()
 }
 
 // The rest compares with a slow model, which looks straight out from every centimeter of a
@@ -159,7 +161,7 @@ fn expect_modeled_misses(village: Village, slack: Int) {
   }
 
   found = totals(shared, Layout(village, map))
-  expect settle(village).near_misses == found.filter(miss => miss.length > 10)
+  expect settle(village).warnings().near_misses == found.filter(miss => miss.length > 10)
   expect found.map(miss => (miss.zone, miss.owner, miss.neighbor)).is_sorted()
   for miss in found {
     runs = modeled.swap_remove((miss.zone, miss.owner, miss.neighbor)) else panic("it's repeated")

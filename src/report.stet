@@ -8,6 +8,7 @@ import ./near_misses { NearMiss }
 import ./settlement { Settlement }
 import ./terrain
 import ./units { Money }
+import ./warnings { Warnings }
 
 // Every owner's statement, and then the village's totals.
 pub fn village_report(settled: Settlement) -> Text {
@@ -52,11 +53,11 @@ pub fn owner_report(statement: Statement) -> Text {
 }
 
 // What the clerk should check before sending out the statements.
-pub fn warnings(settled: Settlement) -> List<Text> {
-  settled.gaps.map(gap_warning)
-    + settled.near_misses.map(near_miss_warning)
-    + settled.owners_without_boundary.map(owner => "{owner} has no boundary with any other owner")
-    + settled.assignments_without_boundary.map(assignment_warning)
+pub fn warning_lines(found: Warnings) -> List<Text> {
+  found.gaps.map(gap_warning)
+    + found.near_misses.map(near_miss_warning)
+    + found.owners_without_boundary.map(owner => "{owner} has no boundary with any other owner")
+    + found.assignments_without_boundary.map(assignment_warning)
 }
 
 fn assignment_warning(number: Int) -> Text {

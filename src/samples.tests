@@ -3,6 +3,7 @@ import random
 import ./drawing { path, plot, rectangle }
 import ./geometry { Coordinate, Point }
 import ./ledger { Statement }
+import ./report
 import ./sections { Standard }
 import ./settlement { settle }
 import ./survey { Plot }
@@ -81,9 +82,13 @@ pub fn contributions(village: Village) -> List<Money> {
   statements(village).map(statement => statement.contribution)
 }
 
+pub fn warnings_of(village: Village) -> List<Text> {
+  report.warning_lines(settle(village).warnings())
+}
+
 pub fn cost_and_gaps(village: Village) -> (Money, List<Meters>) {
   settled = settle(village)
-  (settled.cost, settled.gaps.map(gap => gap.length))
+  (settled.cost, settled.warnings().gaps.map(gap => gap.length))
 }
 
 // The message that the village is refused with, or else "accepted".

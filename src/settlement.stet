@@ -1,14 +1,14 @@
 // The library's entry point: `settle` takes a village, and says who keeps up and pays for what.
 part proofs/settlement
 
+import format { Flat }
 import json { Json }
 import ./bills
 import ./deals { SharedFence }
 import ./duties { Duty, duties_of, duties_on, length_due }
-import ./gaps { Gap }
+import ./gaps
 import ./inspection { has_no_boundary, inspect, shared_length }
 import ./ledger { Household, Ledger, Statement }
-import ./near_misses { NearMiss }
 import ./problems { Problem }
 import ./promises {
   are_households_of, asks_for_better, has_statements_of, is_granted_by_urgency, is_in_order,
@@ -19,18 +19,16 @@ import ./register { are_terms_in }
 import ./survey { Survey }
 import ./units { Amount }
 import ./village { Village }
+import ./warnings { Warnings }
 
 pub data Settlement is Json {
   cost: Amount,  // of all the work on all the shared boundaries
   granted: Amount,
   households: List<Household>,
-
-  // For the clerk to check. They change no amount.
-  gaps: List<Gap>,              // where plots nearly meet
-  near_misses: List<NearMiss>,  // where a zone nearly covers a boundary
-  owners_without_boundary: List<Text>,
-  assignments_without_boundary: List<Int>,  // by their numbers, from 1
+  to_check: Flat<Warnings>,  // in JSON, its lists are the settlement's own fields
 }
+
+pub fn Settlement.warnings(self) -> read Warnings { @to_check.value }
 
 // Every owner's statement, in order of their names.
 pub fn Settlement.statements(self) -> List<Statement> {
@@ -111,20 +109,16 @@ pub fn settle(village: Village) -> Settlement fails Problem {
     every household in result.households { is_paid_in_vouchers(household, voucher) }
   }
 
+  // Every gap, near miss and assignment on no boundary that was found is listed.
+  claim if succeeds { result.warnings() == inspect(village).warnings }
   claim if succeeds {
-    result.gaps == gaps.find_gaps(Survey(village.plots, village.rules.tolerance))
-  }
-
-  claim if succeeds { result.near_misses == inspect(village).near_misses }
-
-  claim if succeeds {
-    result.assignments_without_boundary == inspect(village).assignments_without_boundary
+    result.warnings().gaps == gaps.find_gaps(Survey(village.plots, village.rules.tolerance))
   }
 
   // Every owner who shares no fence is listed, and nobody else is.
   claim if succeeds {
     every name: Text {
-      result.owners_without_boundary.has(name)
+      result.warnings().owners_without_boundary.has(name)
         == has_no_boundary(name, village, inspect(village).fences)
     }
   }
@@ -144,9 +138,6 @@ pub fn settle(village: Village) -> Settlement fails Problem {
     cost: accounts.cost,
     granted: households.sum(household => household.grant),
     households,
-    gaps: found.gaps,
-    near_misses: found.near_misses,
-    owners_without_boundary: found.owners_without_boundary,
-    assignments_without_boundary: found.assignments_without_boundary,
+    to_check: Flat(found.warnings),
   }
 }

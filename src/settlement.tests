@@ -53,10 +53,12 @@ test "a village with no neighbors costs nothing" {
     cost: 0,
     granted: 0,
     households: [],
-    gaps: [],
-    near_misses: [],
-    owners_without_boundary: [],
-    assignments_without_boundary: [],
+    to_check: Flat(Warnings {
+      gaps: [],
+      near_misses: [],
+      owners_without_boundary: [],
+      assignments_without_boundary: [],
+    }),
   }
 
   alone = Village { ..row_of_three(), plots: [plot("Ann", rectangle(0, 0, 9, 9))] }

@@ -2,9 +2,9 @@
 // there too, unless it's a plot's thin tip.
 import ./drawing { Turn, path, plot, rectangle, upright }
 import ./geometry { Point }
-import ./report
 import ./samples {
-  at_own_cost, contributions, refusal, row_of_three, statements, wire_fence, with_plots,
+  at_own_cost, contributions, refusal, row_of_three, statements, warnings_of, wire_fence,
+  with_plots,
 }
 import ./settlement { settle }
 import ./survey { Plot }
@@ -201,7 +201,7 @@ test "an assignment to a thin tip's owner, along that tip, is left out with no w
   var village = with_plots(plots)
   if each(false, true) { village.assignments = [at_own_cost("Cy", 40, 100)] }
   expect contributions(village) == [749.90, 750.10, 500]
-  expect report.warnings(settle(village)).is_empty()
+  expect warnings_of(village).is_empty()
 }
 
 test "a zigzag along a thin tip is straightened, and is still a tip" {

@@ -1,6 +1,5 @@
 import ./drawing { path }
-import ./report
-import ./samples { row_of_three, statements, two_fields }
+import ./samples { row_of_three, statements, two_fields, warnings_of }
 import ./settlement { settle }
 import ./sketches { Deed, Sketch, assignments_for }
 import ./village { Agreement, Fence, Grant, Village }
@@ -153,7 +152,7 @@ test "a voucher never pays for an upgrade" {
 test "a voucher that's worth more than the cap gives nobody anything, with no warning" {
   village = fence_down(50, Grant { total: 1000, household_cap: 200, voucher: 250 })
   expect grants_and_contributions(village) == [(0, 500), (0, 500)]
-  expect report.warnings(settle(village)).is_empty()
+  expect warnings_of(village).is_empty()
 }
 
 test "Zoe sorts before Émile, and so gets the only voucher" {

@@ -37,7 +37,7 @@ test "a straight boundary isn't billed as a zigzag, whichever plot is listed fir
   (tolerance, apart, step) = each((100, 90, 200), (50, 40, 100), (5, 4, 10))
   village = staggered(tolerance, apart, step)
   settled = settle(village)
-  expect settled.cost == 1000 and report.warnings(settled).is_empty()
+  expect settled.cost == 1000 and report.warning_lines(settled.warnings()).is_empty()
   expect settle(Village { ..village, plots: village.plots.reversed() }) == settled
 }
 
@@ -168,7 +168,7 @@ fn exact_length(line: [Point]) -> F64 {
 
 fn stretches(village: Village) -> List<deals.Stretch> {
   settled = settle(village)
-  expect report.warnings(settled).is_empty()
+  expect report.warning_lines(settled.warnings()).is_empty()
   settled.statements().flat_map(statement => statement.stretches)
 }
 
@@ -231,7 +231,7 @@ test "outlines that agree exactly keep both neighbors' points" {
 test "a rim narrowly misses a boundary as it's straightened, and not its zigzag" {
   var village = staggered(5, 4, 10)
   village.terrain = [Zone { outline: drawing.rectangle(51, -9, 60, 109), cost_percent: 300 }]
-  expect settle(village).near_misses.map(miss => miss.length) == [100]
+  expect settle(village).warnings().near_misses.map(miss => miss.length) == [100]
 }
 
 test "overlaps are measured along the straightened boundary" {
