@@ -5,11 +5,13 @@ import cli
 import io
 import json
 import system
+import ./inspection
 import ./next_year
 import ./problems { Problem }
 import ./report
-import ./settlement { Settlement }
+import ./settlement
 import ./village { Village }
+import ./warnings { Warnings }
 
 // Divides a village's shared fences and its repair grant among the owners.
 data Options {
@@ -29,47 +31,60 @@ fn read_input(file: cli.File?) -> List<u8> {
   reader.read_all()
 }
 
-fn render(settled: Settlement, options: Options) -> Text {
-  name = options.owner else {
-    return if options.as_json {
-      json.encode(settled) + "\n"
-    } else {
-      report.village_report(settled)
-    }
+// Whether this owner's statement or assignments are to be printed.
+fn Options.includes(self, owner: Str) -> Bool { @owner is none or @owner == owner }
+
+// What goes to standard output, and what's warned of.
+data Answer { output: Text, to_check: Warnings }
+
+fn answer(records: Village, options: Options) -> Answer fails Problem {
+  asked_for = if options.assignments {
+    as_assignments(records, options)
+  } else {
+    as_statements(records, options)
   }
 
-  statements = settled.statements()
-  statement = statements.first_where(statement => statement.owner == name)
-    else fail Failure.refused("{Problem.unknown_owner(name)}")
-  if options.as_json { json.encode(statement) + "\n" } else { report.owner_report(statement) }
-}
-
-fn render_assignments(records: Village, owner: Text?) -> Text {
-  var list = next_year.assignments(records) catch problem { fail Failure.refused("{problem}") }
-  if owner is some(name) {
-    if not records.owners.any(known => known.name == name) {
-      fail Failure.refused("{Problem.unknown_owner(name)}")
-    }
-
-    list.retain(assignment => assignment.owner == name)
+  // This comes last, so that a mistake in the village is reported first.
+  if options.owner is some(name) and not records.owners.any(owner => owner.name == name) {
+    fail Problem.unknown_owner(name)
   }
 
-  json.encode(list) + "\n"
+  asked_for
 }
+
+fn as_statements(records: Village, options: Options) -> Answer {
+  settled = settlement.settle(records)
+  output = if options.owner is none {
+    if options.as_json { json_line(settled) } else { report.village_report(settled) }
+  } else {
+    settled.statements()
+      .filter(statement => options.includes(statement.owner))
+      .map(one => if options.as_json { json_line(one) } else { report.owner_report(one) })
+      .join("")
+  }
+
+  Answer { output, to_check: settled.warnings() }
+}
+
+fn as_assignments(records: Village, options: Options) -> Answer {
+  found = inspection.inspect(records)
+  var list = next_year.assignments_along(found.fences)
+  list.retain(assignment => options.includes(assignment.owner))
+  Answer { output: json_line(list), to_check: found.warnings }
+}
+
+fn json_line<T: json.Json>(value: T) -> Text { json.encode(value) + "\n" }
 
 fn run(options: Options) {
   input = read_input(options.file) catch e { fail Failure.read_failed("{e}") }
 
   // It's strict, so that a misspelled rule isn't left at its default.
   records = json.decode_strict<Village>(input) catch e { fail Failure.refused("{e}") }
-  settled = settlement.settle(records) catch problem { fail Failure.refused("{problem}") }
-  output = if options.assignments {
-    render_assignments(records, options.owner)
-  } else {
-    render(settled, options)
+  Answer { output, to_check } = answer(records, options) catch problem {
+    fail Failure.refused("{problem}")
   }
 
-  for warning in report.warning_lines(settled.warnings()) {
+  for warning in report.warning_lines(to_check) {
     Log.line("fence-shares: warning: {system.unquoted_line(warning)}")
   }
 

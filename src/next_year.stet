@@ -9,7 +9,11 @@ import ./village { Assignment, Village }
 // Assigns every stretch to its owner, in the statements' order. Each length at own cost has an
 // entry to itself. It fails where `settle` does.
 pub fn assignments(village: Village) -> List<Assignment> fails Problem {
-  fences = inspect(village).fences
+  assignments_along(inspect(village).fences)
+}
+
+// The same, for a village that's already been inspected.
+pub fn assignments_along(fences: [SharedFence]) -> List<Assignment> {
   tracer = Tracer(fences.map(fence => fence.boundary))
   fences
     .flat_map(fence => assignments_on(fence, tracer))
