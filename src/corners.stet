@@ -166,7 +166,8 @@ fn Corners.between(self, line: Segment, distance: Meters) -> List<Point> {
 
 // The sides that pass both ends of a line, as they were drawn.
 fn Corners.sides_along(self, line: Segment) -> List<Segment> {
-  @sides_at(line.from).filter(side => @sides_at(line.to).has(side))
+  at_far_end = @sides_at(line.to)
+  @sides_at(line.from).filter(side => at_far_end.has(side))
 }
 
 fn Corners.sides_at(self, point: Point) -> [Segment] {

@@ -11,6 +11,8 @@ pub type Placed = Map<Segment, List<Run>>
 // Makes one of a line's runs that touch, and have no other line's between them in the list. A line
 // has a run on each of an edge's legs, and there may be very many of those.
 pub fn unbroken(runs: [Run]) -> List<Run> {
+  if runs.size <= 1 { return copy runs }
+
   runs.chunks_by(run => run.index).flat_map(own => {
     spans.joined(own.map(run => run.span)).map(span => Run { span, index: own[0].index })
   })
@@ -35,6 +37,8 @@ pub fn each_part(runs: [Run], visit: fn(Span, [Run])) {
 
 // Where runs overlap, the line that's listed first counts. This leaves only that one.
 pub fn first_listed(runs: [Run]) -> List<Run> {
+  if runs.size <= 1 { return copy runs }
+
   var apart = List<Run>()
   each_part(runs, (span, open) => {
     if open.min_by(run => run.index) is some(first) { apart.push(Run { span, index: first.index }) }
