@@ -242,6 +242,8 @@ fn split_required(row: [Section], required: Standard, left_percent: Percent) -> 
   cost = total_cost(row, required)
   (left_share, right_share) = split(cost, left_percent)
   (left_repairs, right_repairs) = split_repairs(total_repairs(row, required), left_percent)
+
+  // The repairs are part of the cost, so each neighbor's are within their share of it.
   proof shares_rise(worth(left_repairs) + worth(right_repairs), cost, left_percent)
 
   (_, owed_to_left) = split(saving_by(:left, row, required), left_percent)

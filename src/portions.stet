@@ -22,6 +22,7 @@ fn Portion.new(side: Side, start: Int, parts: [Section]) -> Portion {
 
   var jobs = List<Section>()
   for at, part in parts {
+    // The jobs so far are as long as their parts, and each differs from the next.
     invariant length_of(jobs) == length_of(parts[..at]) and is_joined_up(jobs)
 
     // Joining parts into jobs changes no centimeter.
@@ -75,6 +76,7 @@ pub fn divide(row: [Section], left_percent: Percent, is_ring: Bool) -> List<Port
     turning_keeps_shares(pieces, carried else 0, side, shortfall(row, side, left_percent))
   }
 
+  // With nothing assigned, the pieces are already cut in two, and joining them keeps that.
   proof if is_all_free(row) {
     prove (carried else 0) == 0
     prove pieces_in(portions) == pieces

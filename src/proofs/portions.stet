@@ -98,8 +98,6 @@ proof fn cut_is_fairest(pieces: [Piece], row: [Section], left_percent: Percent, 
   require has_cut_once(pieces, row, left_percent * upkeep_of(row), after)
 
   claim is_fairly_cut(pieces, row, left_percent)
-
-  prove upkeep_of(row) >= 0
 }
 
 proof fn cut_is_on_ground_of_row(first: [Section], second: [Section], row: [Section]) {
@@ -124,12 +122,8 @@ proof fn joining_keeps_left_first(portions: [Portion]) {
   require are_end_to_end(portions, 0) and is_left_first(pieces_in(portions))
 
   claim every i in 1..portions.size { portions[i].side == :right } by {
-    at = pieces_in(portions[..i]).size
-    prove pieces_in(portions) == pieces_in(portions[..i]) + pieces_in(portions[i..])
     ends_are_those_of_pieces(portions[..i])
     ends_are_those_of_pieces(portions[i..])
-    prove pieces_in(portions)[at - 1].side == portions[i - 1].side
-    prove pieces_in(portions)[at].side == portions[i].side
   }
 }
 
