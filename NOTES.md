@@ -1,40 +1,31 @@
 # Notes
 
-## Open questions
-- Should an assignment be warned of if it's on a shared boundary only between two other owners?
-  That's accepted along a thin tip, or within the allowance for an overlap, and it's left out. The
-  ticket lists those with no length along any shared boundary, so this one isn't listed.
-
 ## Rules that must always hold
 1. Every length of fence that two neighbors share has exactly one responsible owner.
 2. If I want more than the required standard, I pay the whole difference, and my neighbor pays none.
 3. What the owners contribute and the grants add up to the cost, to the cent.
 4. A grant never pays for an upgrade, or for more than my own share of the repairs.
-5. The village never gives out more than its grant, and no household gets more than the cap.
+5. The village never gives out more than its grant, and no household gets more than the cap, however
+   its name is spaced or capitalized.
 6. A less urgent repair gets nothing while a more urgent one could still be given more. But rounding
    to vouchers can leave an urgent repair short, or with nothing.
-7. On a boundary with nothing assigned, my stretch is in one piece, and is my share of the upkeep,
+7. If the grant is paid in vouchers, mine is a whole number of them, and is less than one voucher
+   away from what I'd get without them. Only my contribution makes up the difference.
+8. On a boundary with nothing assigned, my stretch is in one piece, and is my share of the upkeep,
    to the centimeter.
-8. If my plot and a neighbor's face each other within 1 m for more than 2 m without meeting, the
-   clerk is warned.
-9. No bill is worked out from an outline, of a plot or of terrain, that crosses itself or encloses
-   nothing.
-10. However my household's name is spaced, we get one cap.
-11. If a zone narrowly misses more than 10 m of my fence with a neighbor, or I have no boundary at
-    all, the clerk is warned.
-12. A warning changes no amount.
-13. What's assigned to me stays mine, whatever happens to the ground, prices or agreements.
-14. My neighbor pays nothing toward the required work on a length that's at my own cost.
-15. A village that's given its own printed assignments is accepted, and no stretch's end moves by
+9. What's assigned to me stays mine, whatever happens to the ground, prices or agreements.
+10. My neighbor pays nothing toward the required work on a length that's at my own cost.
+11. A village that's given its own printed assignments is accepted, and no stretch's end moves by
     more than twice the tolerance. README.md gives two limits, where a centimeter is too coarse.
-16. If the grant is paid in vouchers, mine is a whole number of them, and is less than one voucher
-    away from what I'd get without them.
-17. Vouchers change no stretch, no cost and no payment between neighbors.
-18. Measuring our boundary at different points from my neighbor doesn't add fence to our bill,
+12. No bill is worked out from an outline, of a plot or of terrain, that crosses itself or encloses
+    nothing.
+13. Measuring our boundary at different points from my neighbor doesn't add fence to our bill,
     beyond the allowance that README.md gives.
-19. Except along a thin tip, a fence, or an assignment longer than the tolerance, is never wholly
+14. Except along a thin tip, a fence, or an assignment longer than the tolerance, is never wholly
     lost under others without a refusal.
-20. However my household's name is capitalized, we get one cap.
+15. The clerk is warned, with no change to any amount, if my plot and a neighbor's face each other
+    within 1 m for more than 2 m without meeting, if a zone narrowly misses more than 10 m of my
+    fence with a neighbor, or if I have no boundary at all.
 
 ## Other rules
 The map
@@ -47,18 +38,15 @@ The map
   A fence's point that's within the tolerance of a plot's corner is taken to be at that corner.
 - A plot's side bends to each corner that's within the tolerance of it, as they were drawn or once
   they've been moved. Every side that passes the same two corners takes the same way between them.
-- Where that makes a zigzag, the boundary follows one neighbor's own line, as README.md says. It has
-  one of their points for each corner, and leaves out one that would step back. Where no other
-  boundary meets its end, it goes on to their last point there that's beside the neighbor.
+- The neighbor's own line that replaces a zigzag has one of their points for each corner, and leaves
+  out one that would step back. Where no other boundary meets its end, it goes on to their last
+  point there that's beside the other plot.
 - Fences, rims and assignments are found along the zigzag, and are at the same places on that line.
   An assignment that's right on the line doesn't move to the zigzag's corners.
 - A plot's tip that's narrower than the tolerance, or in places up to three times that, is taken for
   one line. The owners on either side of it share the fence there.
 - It's still a tip if it opens out again further on, to no more than three times the tolerance on
   average. A line or a neck that leads to a hole, or to wider ground, isn't one.
-- A sound map is nearly always accepted, and that's enough. README.md gives the limit.
-- Each straight piece's length is rounded to the centimeter.
-- Plots that overlap, and outlines that cross themselves or enclose nothing, are refused.
 - An outline may meet itself at a corner, so long as it goes around its ground once and one way. A
   line that's drawn out and back, as to a hole, may not cross another side between corners. It's
   no edge of a plot, and no rim of a zone.
@@ -69,9 +57,8 @@ The map
   along the edges of the owner whose name sorts first, with no part counted twice.
 - A place on such an edge faces a neighbor's edge that's straight out from it, and turned toward it
   at less than a right angle. Edges that are back to back don't face each other.
-- Two owners have one gap, with their total, and its place is on the longest narrow part. If it's
-  more than 2 m, the settlement lists it and the command warns of it, even if it's only made of
-  several corners.
+- Two owners have one gap, with their total, even if it's only made of several corners. Its place is
+  on the longest narrow part.
 - A boundary along the rim of a terrain zone is in it. Where zones overlap, the dearest counts.
 - A rim or a fence follows an edge if it's within the tolerance, plus as much as fitting the plots
   together moved that edge.
@@ -89,20 +76,14 @@ Warnings
 - A zone narrowly misses a place on a boundary if it doesn't cover it, by its inside or by its rim,
   and the rim is straight out from it within 1 m, on either side. A side at a right angle to the
   boundary doesn't count, nor does a line that's drawn out and back. Other zones make no difference.
-- Those places are added up for each zone and pair of owners, with no part counted twice. If they
-  come to more than 10 m, the settlement lists the zone's number, the owners, the total, and a place
-  on the longest part. A part goes on around a boundary's corners for as long as it's unbroken.
-- An owner who shares no boundary with anybody is listed, even one with no plot. Someone who has a
-  boundary, but no stretch of it by agreement, isn't.
+- Those places are added up for each zone and pair of owners, with no part counted twice. The
+  warning's place is on the longest part, which goes on around corners for as long as it's unbroken.
+- An owner who has a boundary, but no stretch of it by agreement, isn't warned of.
 - The command warns of gaps first, then of zones by number and owners' names, then of owners by
   name, and then of assignments by number. The run still succeeds, and the statements don't mention
   any of them.
 
 Stretches and costs
-- A village's sharing rules are those that README.md lists.
-- Stretches of "similar upkeep" are similar to each other: each neighbor gets one unbroken stretch
-  of a boundary, and the two take the same effort to keep up, unless they've agreed otherwise or
-  some of it is assigned.
 - Upkeep is length times the ground's cost. Today's damage affects the payments, and not the cut.
 - With nothing assigned, each owner gets the stretch on their right, as they stand on their own land
   and face the fence. So a boundary begins at the right-hand end of the name that sorts first.
@@ -124,9 +105,8 @@ Stretches and costs
   two others, with the same allowance as for an overlap. Within that, nobody is credited.
 
 Assignments
-- An assignment's line is placed, left out and refused as a fence's is, with the same allowances.
-  But its points don't move to other lines' points, so where two overlap, the one that's listed
-  first has all that it was drawn with.
+- An assignment's line has the same allowances as a fence's. But its points don't move to other
+  lines' points, so where two overlap, the one that's listed first has all that it was drawn with.
 - A line that's too short to be a fence is accepted if it ends exactly where another assignment
   does. Its points then don't move to a corner, in any assignment. So a list that was printed with
   `--owner` can be refused if it's given without the others.
@@ -135,21 +115,13 @@ Assignments
   has the owner's land on its left. A line that needs it is printed that way around.
 - One that runs between two other owners is refused, whether or not earlier work is credited. Within
   the allowance for an overlap, that part is free, unless another assignment has it.
-- A free part between two assignments on a boundary, no longer than the tolerance, joins the one
-  that's listed first, and is at own cost if that one is.
-- What's free is divided from a starting point, which is the boundary's beginning or an assignment's
-  far end. One neighbor takes free ground onward, going back to the beginning on reaching the end,
-  and stops at the centimeter that's closest to their share, counting their assignments.
-- Of those ways, the one that makes the fewest stretches is used. In a tie it's the earliest
-  starting point, and then the name that sorts first goes first.
+- A free sliver that joins an assignment is at own cost if that one is.
 - An owner's parts of a boundary that touch are one stretch, even across a ring's start. Stretches
   are listed in order of where they begin, so that one comes last.
-- A length at own cost counts toward neither share. Its owner bears its required cost, has the only
-  claim to a grant for it, and owes the whole credit if the neighbor paid for its fence.
 - A job ends where a length at own cost begins or ends, but not at an ordinary assignment or where
   its stretch crosses a ring's start. An owner's lengths at own cost that touch are one length.
 - The printed assignments leave out a single centimeter on a slant whose two ends round to the same
-  point. It goes to an assignment beside it.
+  point.
 
 The grant
 - It never pays for a new fence, only toward the damage to one that's on record. A fence that has
@@ -163,27 +135,20 @@ The grant
 - A household asks for its most urgent repairs, up to the cap. If the grant runs out within one
   urgency, each household gets the same fraction of what it asked for, and so does each member.
 - An odd cent goes to the largest remainder, and in a tie to the name that sorts first.
-- An owner with no household is in the one with their own name.
+- An owner with no household is in the one with their own name. A household is listed as it's
+  spelled by the member whose name sorts first.
 - In a household's or an owner's name, an accented letter is the same whether it was typed as one
   character or two.
-
-Vouchers
-- Each owner's grant is worked out to the cent, and then rounded to the nearest whole number of
-  vouchers. Halfway goes up. Their contribution makes up the difference, and what's left of the
-  village's grant isn't shared out again.
-- A grant is rounded down instead if going up would take it past the owner's repairs, their
-  household past the cap, or the village past its total. Rules 4 and 5 come first, so just enough
-  grants are rounded down. Room that others leave by rounding down counts.
-- An owner who has their nearest number of vouchers has all that they could be given. So an urgent
-  repair can be short, by less than a voucher, while a less urgent one has money.
-- If there's room for only some to go up, the first is the one whose extra voucher pays most toward
+- In rounding to vouchers, just enough grants are rounded down to keep within the limits, and room
+  that others leave by rounding down counts.
+- Of the grants that could round up, the most urgent is the one whose extra voucher pays most toward
   urgent repairs, and then toward those that are needed soon. An owner's vouchers are taken to pay
-  for their most urgent repairs first. In a tie it's the largest remainder, then the household whose
-  name sorts first, and then the owner whose name does.
-- A voucher of zero or less, or with more than two decimal places, is refused.
+  for their most urgent repairs first.
 
 The file
 - An unknown field or name, something listed twice, and a wish or an agreement between owners who
   aren't neighbors are refused.
 - So is a village whose fences would cost more than about 2 × 10^16 to build new, or whose terrain
   costs are too large to add up.
+- Only one mistake is reported. Unknown and repeated names come first, and then plots, terrain,
+  fences and assignments. An unknown `--owner` comes last, and is refused with no warnings.
